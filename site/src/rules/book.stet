@@ -1,0 +1,63 @@
+// A typeset book, as lines of words with their positions. Every length is in thousandths of an em,
+// so that it doesn't matter whether the proofs were measured in points or in pixels.
+
+pub const em = 1000
+
+pub type Length = Int where it > 0
+
+// A word's edges are measured from the left margin.
+pub data Word { text: Text, left: Int, right: Int }
+
+// Lines are counted from the top of their page.
+pub data Place { page: Int, line: Int }
+
+pub data Line {
+  place: Place,
+  paragraph: Int,
+  words: List<Word>,
+  top: Int = 0,
+  is_heading: Bool = false,
+}
+
+// `measure` is the width of a full line, and `space` is a word space that hasn't been stretched.
+pub data Format { measure: Length, space: Length, leading: Length }
+
+pub type Book { pub readonly format: Format, pub readonly lines: List<Line> = [] }
+  // No two lines have the same page and line number, and no paragraph is interrupted by another.
+  claim every later in 0..@lines.size {
+    every earlier in 0..later { @lines[earlier].precedes(@lines[later]) }
+  }
+
+pub fn Book.new(format: Format) -> Book { Book { format } }
+
+pub fn Book.add(edit self, take line: Line) {
+  require @lines.is_empty() or @lines[@lines.size - 1].precedes(line)
+  claim @lines == old @lines + [line]
+
+  @lines.push(line)
+}
+
+pub fn Line.precedes(self, other: Line) -> Bool {
+  @paragraph <= other.paragraph
+    and (@place.page < other.place.page
+      or (@place.page == other.place.page and @place.line < other.place.line))
+}
+
+pub fn Line.text(self) -> Text { @words.map(word => word.text).join(" ") }
+
+pub fn Line.right(self) -> Int { @words.last()?.right else 0 }
+
+pub fn Book.starts_paragraph(self, at: Int) -> Bool {
+  at == 0 or @lines[at - 1].paragraph != @lines[at].paragraph
+}
+
+pub fn Book.ends_paragraph(self, at: Int) -> Bool {
+  at == @lines.size - 1 or @lines[at + 1].paragraph != @lines[at].paragraph
+}
+
+// Whether this line is printed right under the one before it, as part of the same paragraph.
+pub fn Book.continues_column(self, at: Int) -> Bool {
+  if @starts_paragraph(at) { return false }
+  (above, here) = (@lines[at - 1].place, @lines[at].place)
+  here.page == above.page and here.line == above.line + 1
+}
