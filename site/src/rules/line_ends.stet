@@ -1,0 +1,48 @@
+// Faults in where lines break: stacks of hyphens, and lines that are stranded at a page's edge.
+import ./book { Book, Line }
+
+const hyphens: List<Text> = ["-", "\u{2010}", "\u{ad}"]
+
+// A typewriter's dash, "--", isn't a hyphen, and nor is one that stands by itself.
+pub fn ends_in_hyphen(line: Line) -> Bool {
+  word = line.words.last() else return false
+  hyphens.any(hyphen => word.text.ends_with(hyphen) and word.text.size > hyphen.size)
+    and not word.text.ends_with("--")
+}
+
+// How many lines are in the stack of hyphens that begins at this line, or 0 if none begins here.
+pub fn stack_from(book: Book, first: Int) -> Int {
+  require 0 <= first < book.lines.size
+  claim 0 <= result <= book.lines.size - first
+  claim every at in first..first + result { ends_in_hyphen(book.lines[at]) }
+  claim every at in first + 1..first + result { book.continues_column(at) }
+
+  // The stack is counted whole: it doesn't begin any higher, or go on any further.
+  claim (result > 0) == (ends_in_hyphen(book.lines[first]) and not adds_to_stack(book, first))
+  claim result == 0 or first + result == book.lines.size or not adds_to_stack(book, first + result)
+
+  if not ends_in_hyphen(book.lines[first]) or adds_to_stack(book, first) { return 0 }
+  var end = first + 1
+  while end < book.lines.size and adds_to_stack(book, end) { end += 1 }
+  end - first
+}
+
+fn adds_to_stack(book: Book, at: Int) -> Bool {
+  book.continues_column(at)
+    and ends_in_hyphen(book.lines[at - 1])
+    and ends_in_hyphen(book.lines[at])
+}
+
+// A paragraph's last line, alone at the top of a page.
+pub fn is_widow(book: Book, at: Int) -> Bool {
+  book.ends_paragraph(at) and not book.starts_paragraph(at) and page_turns_before(book, at)
+}
+
+// A paragraph's first line, alone at the foot of a page.
+pub fn is_orphan(book: Book, at: Int) -> Bool {
+  book.starts_paragraph(at) and not book.ends_paragraph(at) and page_turns_before(book, at + 1)
+}
+
+fn page_turns_before(book: Book, at: Int) -> Bool {
+  book.lines[at - 1].place.page != book.lines[at].place.page
+}
