@@ -1,4 +1,4 @@
-// How far a line's spaces are stretched, and when that makes it loose.
+// How far a line's spaces are stretched.
 import ./book { Book, Line }
 
 // The white between two words.
@@ -39,8 +39,4 @@ pub fn stretch_of(book: Book, at: Int) -> Int? {
   gaps = gaps_of(book.lines[at])
   if gaps.is_empty() or is_short_last_line(book, at) { return none }
   percent_of_space(book, gaps.sum(gap => gap.width()), count: gaps.size)
-}
-
-pub fn is_loose(book: Book, at: Int, limit: Int) -> Bool {
-  stretch_of(book, at) is some(stretch) and stretch > limit
 }

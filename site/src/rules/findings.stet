@@ -1,0 +1,126 @@
+// Reads a whole book against the house's standards, and says where each fault is.
+import ./book { Book, Place }
+import ./line_ends { is_orphan, is_widow, stack_from }
+import ./rivers { River, find_rivers, is_true_river }
+import ./spacing { stretch_of }
+
+pub type LooseLimit = Int where 120 <= it <= 400
+pub type StackLimit = Int where 2 <= it <= 6
+pub type RiverLimit = Int where 3 <= it <= 8
+
+pub data Standards {
+  // A line is loose if its spaces are over this percentage of the normal one.
+  loose_above: LooseLimit = 200,
+  // These are the fewest lines that make a stack of hyphens, and a river.
+  stack_lines: StackLimit = 3,
+  river_lines: RiverLimit = 5,
+}
+
+pub fn Standards.is_loose(self, stretch: Int) -> Bool { stretch > @loose_above }
+
+pub type Fault = loose(stretch: Int) | hyphens(lines: Int) | river(River) | widow | orphan
+
+// `at` is the index in the book of the fault's first line, and `place` is where that's printed.
+pub data Finding { fault: Fault, at: Int, place: Place, paragraph: Int }
+
+pub fn Finding.line_count(self) -> Int {
+  match @fault {
+    :hyphens(lines) => lines
+    :river(river) => river.gaps.size
+    else => 1
+  }
+}
+
+// The findings come in the order of the book.
+pub fn inspect(book: Book, standards: Standards) -> List<Finding> {
+  claim every finding in result { is_exact(book, finding) and is_fair(book, finding) }
+  claim every at in 0..book.lines.size { misses_nothing(book, at, standards, result) }
+
+  var found = List<Finding>()
+  for at in 0..book.lines.size {
+    invariant every done in 0..at { misses_nothing(book, done, standards, found) }
+
+    found.append(inspect_line(book, at, standards))
+  }
+
+  for river in find_rivers(book, standards.river_lines) {
+    invariant every at in 0..book.lines.size { misses_nothing(book, at, standards, found) }
+
+    found.push(river_finding(book, river))
+  }
+
+  found.sort_by(finding => finding.at)
+  found
+}
+
+fn inspect_line(book: Book, at: Int, standards: Standards) -> List<Finding> {
+  require 0 <= at < book.lines.size
+  claim every finding in result { is_exact(book, finding) and is_fair(book, finding) }
+  claim misses_nothing(book, at, standards, result)
+
+  var found = List<Finding>()
+  if stretch_of(book, at) is some(stretch) and standards.is_loose(stretch) {
+    found.push(finding_at(book, at, :loose(stretch)))
+  }
+
+  stack = stack_from(book, at)
+  if stack >= standards.stack_lines { found.push(finding_at(book, at, :hyphens(stack))) }
+  if is_widow(book, at) { found.push(finding_at(book, at, :widow)) }
+  if is_orphan(book, at) { found.push(finding_at(book, at, :orphan)) }
+  found
+}
+
+fn river_finding(book: Book, river: River) -> Finding {
+  proved require is_true_river(book, river)
+  claim is_exact(book, result) and is_fair(book, result)
+
+  finding_at(book, river.first, :river(river))
+}
+
+fn finding_at(book: Book, at: Int, take fault: Fault) -> Finding {
+  Finding { fault, at, place: book.lines[at].place, paragraph: book.lines[at].paragraph }
+}
+
+// A finding gives the page and line at which its fault is printed. If it has several lines, they're
+// on that page and are numbered on from there.
+spec fn is_exact(book: Book, finding: Finding) -> Bool {
+  0 <= finding.at
+    and finding.line_count() >= 1
+    and finding.at + finding.line_count() <= book.lines.size
+    and every step in 0..finding.line_count() {
+      line = book.lines[finding.at + step]
+      line.place.page == finding.place.page
+        and line.place.line == finding.place.line + step
+        and line.paragraph == finding.paragraph
+    }
+}
+
+// Nobody is sent to look at a fault that the brief rules out, or at the wrong edge of a page.
+spec fn is_fair(book: Book, finding: Finding) -> Bool {
+  line = book.lines[finding.at]
+  match finding.fault {
+    :loose(_) => line.right() >= book.format.measure
+      or any later in book.lines[finding.at + 1..] { later.paragraph == line.paragraph }
+    :river(river) => river.first == finding.at and is_true_river(book, river)
+    :widow => every earlier in 0..finding.at { book.lines[earlier].place.page < line.place.page }
+    :orphan => every later in finding.at + 1..book.lines.size {
+      book.lines[later].place.page > line.place.page
+    }
+    :hyphens(_) => true
+  }
+}
+
+// Every loose line, stack of hyphens and stranded line is reported.
+spec fn misses_nothing(book: Book, at: Int, standards: Standards, found: [Finding]) -> Bool {
+  stack = stack_from(book, at)
+  (if stretch_of(book, at) is some(stretch) and stretch > standards.loose_above {
+    reports(found, at, :loose(stretch))
+  })
+    and (if stack >= standards.stack_lines { reports(found, at, :hyphens(stack)) })
+    and (if is_widow(book, at) { reports(found, at, :widow) })
+    and (if is_orphan(book, at) { reports(found, at, :orphan) })
+}
+
+spec fn reports(found: [Finding], at: Int, fault: Fault) -> Bool {
+  any finding in found { finding.at == at and finding.fault == fault }
+}
