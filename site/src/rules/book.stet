@@ -17,6 +17,8 @@ pub data Line {
   words: List<Word>,
   top: Int = 0,
   is_heading: Bool = false,
+  // Whether the line ends in a hyphen that the typesetter put there, and not the author.
+  adds_hyphen: Bool = false,
 }
 
 // `measure` is the width of a full line, and `space` is a word space that hasn't been stretched.

@@ -1,0 +1,49 @@
+// Finds the headings and paragraphs in plain text.
+
+pub type Block = heading(Text) | paragraph(Text)
+
+const longest_heading = 80
+
+// Blank lines part the paragraphs. In a text that has none, each line is a paragraph.
+pub fn blocks_of(text: Str) -> List<Block> {
+  rows = text.trim().lines()
+  is_wrapped = rows.any(row => row.is_blank())
+  var blocks = List<Block>(), gathered = ""
+  for row in rows {
+    is_marked = row.starts_with("#")
+    if is_marked { finish(edit blocks, edit gathered) }
+    gathered.add("{row} ")
+    if is_marked or row.is_blank() or not is_wrapped { finish(edit blocks, edit gathered) }
+  }
+
+  finish(edit blocks, edit gathered)
+  blocks
+}
+
+fn finish(edit blocks: List<Block>, edit gathered: Text) {
+  words = gathered.words().list()
+  if words is [mark, _, ..] and mark.bytes.all(byte => byte == '#') {
+    blocks.push(:heading(words[1..].join(" ")))
+  } else if not words.is_empty() {
+    text = words.join(" ")
+    blocks.push(if names_a_chapter(text) { :heading(text) } else { :paragraph(text) })
+  }
+
+  gathered.clear()
+}
+
+// "Chapter 7" and "CHAPTER IV" do, but "Chapter and verse" doesn't.
+pub fn names_a_chapter(text: Str) -> Bool {
+  (first, some(rest)) = text.cut(' ') else return false
+  first is "Chapter" | "CHAPTER"
+    and text.size <= longest_heading
+    and rest.bytes.first() is some('0'..='9' | 'A'..='Z')
+}
+
+expect blocks_of("# One\nIt  was\r\nlate.\r\n\r\nCHAPTER II\n\nChapter and verse.") == [
+  :heading("One"), :paragraph("It was late."), :heading("CHAPTER II"),
+  :paragraph("Chapter and verse."),
+]
+
+expect blocks_of("\nOne.\nTwo.\n\n") == [:paragraph("One."), :paragraph("Two.")]
+expect blocks_of(" \n ") == []
