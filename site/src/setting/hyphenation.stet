@@ -8,13 +8,14 @@ const prefixes: List<Str> = ["any", "counter", "every", "inter", "over", "some",
 
 // A word may always be broken before one of these, or before its plural.
 const endings: List<Str> = [
-  "ble", "ful", "fully", "hood", "house", "keeper", "less", "light", "man", "master", "men", "ment",
-  "ness", "room", "ship", "side", "sion", "stone", "tion", "tious", "ture", "ward", "way", "yard",
+  "able", "ful", "fully", "hood", "house", "keeper", "less", "light", "man", "master", "men",
+  "ment", "ness", "room", "ship", "side", "sion", "stone", "tion", "tious", "ture", "ward", "way",
+  "yard",
 ]
 
 // These stay with the consonant before them, as in "walk-ing" and "strange-ly".
 const inflections: List<Str> = [
-  "e", "ed", "ely", "en", "ened", "er", "ered", "es", "est", "ing", "y",
+  "e", "ed", "ely", "en", "ened", "er", "ered", "ern", "es", "est", "ing", "y",
 ]
 
 // Each of these pairs makes one sound, or begins a syllable.

@@ -9,7 +9,7 @@ pub type MeasureInEms = Int where 16 <= it <= 36
 pub type PageDepth = Int where 20 <= it <= 48
 
 pub data Design {
-  measure: MeasureInEms = 26,
+  measure: MeasureInEms = 28,
   lines_per_page: PageDepth = 32,
   composer: Composer = :line_by_line,
   hyphenates: Bool = true,

@@ -10,8 +10,8 @@ test "a chapter starts a page, with a centered heading and a paragraph that isn'
   book = typeset("Before.\n# 11 22\nFirst.\nSecond.", design)
   expect book.lines.map(line => (line.place.page, line.place.line, line.top / 1300))
     == [(1, 1, 0), (2, 1, 5), (2, 2, 8), (2, 3, 9)]
-  expect book.lines.map(line => line.words[0].left) == [0, 11425, 0, 1200]
-  expect book.lines[1].is_heading and book.lines[1].right() == 26_000 - 11425
+  expect book.lines.map(line => line.words[0].left) == [0, 12425, 0, 1200]
+  expect book.lines[1].is_heading and book.lines[1].right() == 28_000 - 12425
 }
 
 test "any text is set inside the margins and the page" (text: Text, any_design: Design) {
