@@ -20,6 +20,21 @@ pub fn Standards.is_loose(self, stretch: Int) -> Bool { stretch > @loose_above }
 
 pub type Fault = loose(stretch: Int) | hyphens(lines: Int) | river(River) | widow | orphan
 
+// The checker thinks of widows and orphans as one kind of fault.
+pub table Kind | label: Str {
+  loose        | "Loose lines"
+  hyphens      | "Hyphen stacks"
+  river        | "Rivers"
+  stranded     | "Stranded lines"
+}
+
+pub table kind_of(fault: Fault) -> Kind {
+  :loose(_)         => :loose
+  :hyphens(_)       => :hyphens
+  :river(_)         => :river
+  :widow or :orphan => :stranded
+}
+
 // `at` is the index in the book of the fault's first line, and `place` is where that's printed.
 pub data Finding { fault: Fault, at: Int, place: Place, paragraph: Int }
 

@@ -1,0 +1,47 @@
+.strip {
+  --rows: 1.25rem clamp(4rem, 11vh, 8rem) repeat(3, 0.8rem) 1.15rem;
+  display: grid;
+  grid-template-columns: 5.75rem minmax(0, 1fr);
+  padding: 0 1rem 0.25rem 0.25rem;
+  background: var(--night);
+  color: var(--night-muted);
+  font-size: 0.6875rem;
+  user-select: none;
+}
+
+.axis, .track { display: grid; grid-template-rows: var(--rows); align-items: center; }
+.axis { padding-right: 0.5rem; text-align: right; white-space: nowrap; line-height: 1; }
+.caption { color: var(--night-text); font-weight: 600; }
+.scale { position: relative; height: 100%; }
+.scale span { position: absolute; right: 0; translate: 0 -50%; }
+.scale .limit { color: var(--loose-bright); }
+
+.track { position: relative; grid-template-columns: minmax(0, 1fr); overflow: hidden; }
+.track svg { width: 100%; height: 100%; }
+
+.chapters, .folios { position: relative; height: 100%; }
+.chapters span, .folios span {
+  position: absolute;
+  inset-block: 0;
+  overflow: hidden;
+  border-left: 1px solid var(--night-line);
+  text-indent: 0.3rem;
+  white-space: nowrap;
+}
+.chapters span { color: var(--night-text); font: 0.8rem/1.25rem var(--font-heading); text-overflow: ellipsis; }
+
+.bars.tight { fill: #5d6c80; }
+.bars.even { fill: #77726a; }
+.bars.slack { fill: #a08a5f; }
+.bars.loose { fill: var(--loose-bright); }
+.rule { stroke: var(--night-muted); stroke-width: 1; vector-effect: non-scaling-stroke; opacity: 0.5; }
+.rule.limit { stroke: var(--loose-bright); stroke-dasharray: 3 4; opacity: 0.7; }
+
+.lane { border-top: 1px solid var(--night-line); }
+.lane.hyphens { fill: var(--hyphens-bright); }
+.lane.river { fill: var(--river-bright); }
+.lane.stranded { fill: var(--stranded-bright); }
+
+@media (width < 40rem) {
+  .strip { grid-template-columns: 4.9rem minmax(0, 1fr); padding-right: 0.5rem; font-size: 0.625rem; }
+}

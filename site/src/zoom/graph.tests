@@ -1,0 +1,36 @@
+import ./viewport { whole_book }
+import ../rules/sketches { sketch }
+import ../setting/typesetter { Design, typeset }
+
+test "a line gets a bar of its own if there's room, and a short last line gets none" {
+  atlas = Atlas(sketch(["a   b", "aa  b", "a  b"]))
+  expect bars_in(atlas, whole_book(atlas)).map(bar => (bar.slot, bar.width, bar.loosest))
+    == [(16, 1, 300), (17, 1, 200)]
+}
+
+test "however far out the strip is zoomed, a loose line's bar is as tall as the line's own" {
+  var rows = List<Str>()
+  for page in 1..=100 {
+    for line in 1..=20 {
+      rows.push(if page == 61 and line == 7 { "a   b" } else { "aaa b" })
+    }
+
+    rows.push("=")
+  }
+
+  atlas = Atlas(sketch(rows))
+  tall = bars_in(atlas, whole_book(atlas)).filter(bar => bar.loosest > 100)
+  expect tall == [Bar { slot: 1224, width: 4, at: 1206, loosest: 300, tightest: 100 }]
+}
+
+test "pages are numbered in round steps" {
+  atlas = Atlas(typeset("Yes.\n".repeat(1200), Design { lines_per_page: 20 }))
+  expect page_labels(atlas, whole_book(atlas)).map(label => label.text)
+    == ["p. 10", "p. 20", "p. 30", "p. 40", "p. 50", "p. 60"]
+  expect page_labels(atlas, Viewport { start: 50.0, span: 20.0 })
+      .map(label => (label.text, label.left, label.width))
+    == [("p. 2", 0.0, 50.0), ("p. 3", 50.0, 50.0)]
+}
+
+expect [89, 90, 150, 151, 200, 201].map(stretch => tone_of(stretch, Standards {}))
+  == [:tight, :even, :even, :slack, :slack, :loose]
