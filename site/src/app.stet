@@ -1,5 +1,7 @@
+import widgets/toasts
 import ./state/desk
 import ./views/strip { Strip }
+import ./views/toolbar { Toolbar }
 
 view Page() {
   <div class="app">
@@ -13,5 +15,7 @@ view Page() {
       </p>
     </header>
     <Strip/>
+    <main><Toolbar/></main>
+    <toasts.ToastList/>
   </div>
 }

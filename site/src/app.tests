@@ -1,4 +1,4 @@
-import test_tabs { css, open_tab }
+import test_tabs { BrowserTab, css, open_blank_tab, open_tab, wait }
 
 with test_tabs
 
@@ -8,4 +8,73 @@ test "the page opens on the whole of the sample book" {
   expect tab.count(css(".chapters span")) == 18
   expect tab.texts(css(".folios span"))
     == ["p. 50", "p. 100", "p. 150", "p. 200", "p. 250", "p. 300", "p. 350"]
+}
+
+fn pages_shown(tab: BrowserTab) -> Text { tab.texts(css(".pager output")).join("") }
+
+fn level(tab: BrowserTab) -> Text { tab.texts(css(".segmented [aria-pressed=true]")).join("") }
+
+fn go_to(tab: BrowserTab, page: Str) {
+  tab.type("Go to page", page)
+  tab.press("enter")
+}
+
+test "going to a page opens its spread, and the levels zoom about it" {
+  tab = open_tab("/")
+  expect level(tab) == "Book" and pages_shown(tab) == "Pages 1–399"
+  go_to(tab, "25")
+  expect level(tab) == "Pages" and pages_shown(tab) == "Pages 24–25"
+  tab.click("Chapter")
+  wait(1s)
+  expect tab.texts(css(".chapters span")) == ["II. The Second Ledger"]
+  tab.click("Pages")
+  tab.click("Forward")
+  expect pages_shown(tab) == "Pages 26–27"
+}
+
+test "the pages can't be turned past either end, and a page that isn't there is refused" {
+  tab = open_tab("/")
+  go_to(tab, "1")
+  expect pages_shown(tab) == "Page 1" and tab.is_disabled("Back") and tab.is_enabled("Forward")
+  go_to(tab, "399")
+  expect tab.is_disabled("Forward")
+  go_to(tab, "400")
+  expect tab.is_visible("These proofs have no lines on page 400.")
+  expect pages_shown(tab) == "Pages 398–399"
+}
+
+test "a click on the strip opens the line that it names, and a second shows its gaps" {
+  tab = open_tab("/")
+  tab.point_at(css(".track"), 600.0, 60.0)
+  (place, _) = tab.texts(css(".readout b"))[0].cut(',')
+  page = (place.strip_prefix("p. ") else "").to_int() else panic("the readout gives a page")
+  tab.pointer_down()
+  tab.pointer_up()
+  expect pages_shown(tab) == "Pages {page - page % 2}–{page - page % 2 + 1}"
+  wait(1s)
+  tab.click(css(".track"))
+  expect level(tab) == "Word gaps"
+}
+
+test "the wheel zooms the strip, and a drag moves it without counting as a click" {
+  tab = open_tab("/")
+  tab.scroll_by(css(".track"), 0.0, -400.0)
+  expect level(tab) == "Chapter"
+  before = pages_shown(tab)
+  tab.point_at(css(".track"), 600.0, 60.0)
+  tab.pointer_down()
+  tab.point_at(css(".track"), 400.0, 60.0)
+  tab.pointer_up()
+  expect level(tab) == "Chapter" and pages_shown(tab) != before
+}
+
+test "a touch that's interrupted leaves the strip where it is" {
+  tab = open_blank_tab()
+  tab.add_touch_screen()
+  tab.visit("/")
+  tab.finger_down(css(".track"), 600.0, 60.0)
+  tab.cancel_touch()
+  expect level(tab) == "Book"
+  tab.tap(css(".track"))
+  expect level(tab) == "Pages"
 }

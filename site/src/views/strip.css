@@ -16,7 +16,7 @@
 .scale span { position: absolute; right: 0; translate: 0 -50%; }
 .scale .limit { color: var(--loose-bright); }
 
-.track { position: relative; grid-template-columns: minmax(0, 1fr); overflow: hidden; }
+.track { position: relative; grid-template-columns: minmax(0, 1fr); overflow: hidden; cursor: crosshair; touch-action: pan-y; }
 .track svg { width: 100%; height: 100%; }
 
 .chapters, .folios { position: relative; height: 100%; }
@@ -41,6 +41,32 @@
 .lane.hyphens { fill: var(--hyphens-bright); }
 .lane.river { fill: var(--river-bright); }
 .lane.stranded { fill: var(--stranded-bright); }
+
+.readout { position: absolute; inset-block: 0; border-left: 1px solid var(--night-text); pointer-events: none; }
+.readout p {
+  position: absolute;
+  top: 0.1rem;
+  left: 0.5rem;
+  margin: 0;
+  padding: 0.25rem 0.5rem;
+  border-radius: 4px;
+  background: var(--paper);
+  color: var(--ink);
+  font-size: 0.75rem;
+  white-space: nowrap;
+}
+.readout.flipped p { inset-inline: auto 0.5rem; }
+.readout q { display: block; font: 0.875rem var(--font-book); quotes: none; }
+
+.locator {
+  position: relative;
+  grid-column: 2;
+  height: 0.8rem;
+  background: linear-gradient(var(--night-line) 0 0) center / 100% 4px no-repeat;
+  cursor: ew-resize;
+  touch-action: none;
+}
+.locator span { position: absolute; top: calc(50% - 2px); min-width: 6px; height: 4px; border-radius: 2px; background: var(--night-muted); }
 
 @media (width < 40rem) {
   .strip { grid-template-columns: 4.9rem minmax(0, 1fr); padding-right: 0.5rem; font-size: 0.625rem; }

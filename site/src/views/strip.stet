@@ -1,9 +1,12 @@
 // The strip: a bar for the spacing of every line, over a lane for each other kind of fault.
+import extra/gestures
 import ./shapes { add_rectangle }
+import ./wording { place_text }
 import ../rules/findings { Kind, kind_of }
 import ../state/desk
+import ../state/lens
 import ../zoom/graph { Bar, Label, Tone, bars_in, chapter_labels, page_labels, tone_of }
-import ../zoom/viewport { Viewport, whole_book }
+import ../zoom/viewport { Viewport }
 
 const lanes: List<Kind> = [:hyphens, :river, :stranded]
 
@@ -11,19 +14,101 @@ const lanes: List<Kind> = [:hyphens, :river, :stranded]
 const floor = 70
 
 live ceiling = desk.standards.loose_above + 140
-live shown = whole_book(desk.atlas)
+live shown = lens.on_strip
 live bars = bars_in(desk.atlas, @shown)
 
 pub view Strip() {
   <section class="strip" aria-label="The strip">
     <Axis/>
-    <div class="track">
-      <Labels labels={chapter_labels(desk.atlas, @shown)} class="chapters"/>
-      <Graph/>
-      for kind in lanes { <Lane kind={kind}/> }
-      <Labels labels={page_labels(desk.atlas, @shown)} class="folios"/>
-    </div>
+    <Track/>
+    <Locator/>
   </section>
+}
+
+view Track() {
+  var pointers = gestures.Pointers.new()
+
+  // How far across the track the pointer is, from 0 to 1.
+  var hovered: F64? = none
+
+  fn move(event: PointerEvent) {
+    @hovered = if event.touch or @pointers.count() > 0 { none } else { event.x / event.width }
+    if @pointers.move(event) is some(motion) { follow(motion, event.width) }
+  }
+
+  <div
+    class="track"
+    on.pointerdown={if event.button == 0 { @pointers.press(event) }}
+    on.pointermove={move(event)}
+    on.pointerup={if @pointers.lift(event) { lens.look_closer(slot_under(event.x / event.width)) }}
+    on.pointercancel={@pointers.cancel(event)}
+    on.pointerleave={@hovered = none}
+    on.wheel.prevent={follow(
+      gestures.wheel(event, always_zooms: event.dy.abs() >= event.dx.abs()),
+      event.width,
+    )}
+  >
+    <Labels labels={chapter_labels(desk.atlas, @shown)} class="chapters"/>
+    <Graph/>
+    for kind in lanes { <Lane kind={kind}/> }
+    <Labels labels={page_labels(desk.atlas, @shown)} class="folios"/>
+    if @hovered is some(share) { <Readout share={share}/> }
+  </div>
+}
+
+fn follow(motion: gestures.Motion, width: F64) {
+  moved = @shown.moved(desk.atlas, -motion.dx / width)
+  lens.jump_to(moved.zoomed(desk.atlas, motion.scale, motion.x / width))
+}
+
+// Pointing at a bar that stands for many lines means the loosest of them, which gave it its height.
+fn slot_under(share: F64) -> Int {
+  slot = @shown.slot_at(share)
+  bar = @bars.first_where(bar => bar.slot <= slot < bar.slot + bar.width)
+  desk.atlas.slots[bar?.at else desk.atlas.line_nearest(slot)]
+}
+
+view Readout(share: F64) {
+  at = desk.atlas.line_from(slot_under(share))
+
+  <div class="readout" class.flipped={share > 0.6} style.left="{share * 100.0}%">
+    <p>
+      <b>{place_text(desk.book.lines[at].place)}</b>
+      if desk.atlas.stretches[at] is some(stretch) {
+        " · spaces at {stretch}%"
+      } else {
+        " · not justified"
+      }
+      <q>{desk.book.lines[at].text()}</q>
+    </p>
+  </div>
+}
+
+// A scroll bar, which shows how much of the book the strip has in view.
+view Locator() {
+  var is_held = false
+  live total = F64(desk.atlas.slot_count())
+
+  fn center_on(event: PointerEvent) {
+    start = event.x / event.width * @total - lens.viewport.span / 2.0
+    lens.jump_to(Viewport { start, span: lens.viewport.span }.inside(desk.atlas))
+  }
+
+  <div
+    class="locator"
+    on.pointerdown={
+      @is_held = true
+      center_on(event)
+    }
+    on.pointermove={if @is_held { center_on(event) }}
+    on.pointerup={@is_held = false}
+    on.pointercancel={@is_held = false}
+  >
+    <span
+      style.left="{@shown.start * 100.0 / @total}%"
+      style.width="{@shown.span * 100.0 / @total}%"
+    ></span>
+  </div>
 }
 
 view Axis() {
