@@ -46,3 +46,6 @@
 .volume { margin: 0; display: flex; flex: 1; align-items: baseline; gap: 0.6rem; min-width: 0; white-space: nowrap; }
 .volume cite { overflow: hidden; font: italic 1.05rem var(--font-heading); text-overflow: ellipsis; }
 .volume span { color: var(--night-muted); font-size: 0.8125rem; }
+
+main { display: grid; grid-template: minmax(0, 1fr) / minmax(0, 1fr) clamp(19rem, 27vw, 26rem); }
+.bench { display: grid; grid-template: auto minmax(0, 1fr) / minmax(0, 1fr); }

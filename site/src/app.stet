@@ -1,5 +1,6 @@
 import widgets/toasts
 import ./state/desk
+import ./views/stage { Stage }
 import ./views/strip { Strip }
 import ./views/toolbar { Toolbar }
 
@@ -15,7 +16,9 @@ view Page() {
       </p>
     </header>
     <Strip/>
-    <main><Toolbar/></main>
+    <main>
+      <section class="bench" aria-label="Proofs"><Toolbar/><Stage/></section>
+    </main>
     <toasts.ToastList/>
   </div>
 }

@@ -78,3 +78,12 @@ test "a touch that's interrupted leaves the strip where it is" {
   tab.tap(css(".track"))
   expect level(tab) == "Pages"
 }
+
+test "facing pages have the even page on the left, and a click on a line shows its gaps" {
+  tab = open_tab("/")
+  go_to(tab, "3")
+  expect tab.texts(css(".page .folio")) == ["2", "3"]
+  expect tab.texts(css(".page:first-child .line-number")) == List.filled_by(32, i => "{i + 1}")
+  tab.click(css(".page:first-child .row:last-child"))
+  expect level(tab) == "Word gaps"
+}

@@ -1,0 +1,69 @@
+// Two facing pages, with the findings marked in the text and named in the margin.
+import ./printed_line { PrintedLine, baseline }
+import ../rules/findings { Finding, kind_of }
+import ../rules/marks { findings_between }
+import ../state/desk
+import ../state/lens
+import ../zoom/atlas { Spread }
+
+const left_margin = 3000
+const right_margin = 4200
+const top_margin = 2800
+const bottom_margin = 1400
+
+pub live page_width = left_margin + desk.book.format.measure + right_margin
+pub live page_height = top_margin + desk.atlas.depth + bottom_margin
+
+pub view FacingPages(spread: Spread) {
+  live findings = findings_between(desk.findings, spread.first, spread.end)
+
+  <div class="facing">
+    for number in spread.left_page..=spread.left_page + 1 {
+      <svg
+        class="page"
+        class.absent={number == 0}
+        viewBox="0 0 {@page_width} {@page_height}"
+        role="img"
+        aria-label="Page {number}"
+        preserveAspectRatio={if number == spread.left_page { "xMaxYMid" } else { "xMinYMid" }}
+      >
+        <rect class="paper" width={@page_width} height={@page_height}/>
+        <text class="folio" x={left_margin + desk.book.format.measure / 2} y="1700">{number}</text>
+        for at in spread.first..spread.end {
+          if desk.book.lines[at].place.page == number { <Row at={at} findings={@findings}/> }
+        }
+      </svg>
+    }
+  </div>
+}
+
+view Row(at: Int, findings: [Finding]) {
+  (line, format) = (desk.book.lines[at], desk.book.format)
+
+  <g
+    class="row"
+    transform="translate({left_margin} {top_margin + line.top})"
+    on.click={lens.show(:gaps, desk.atlas.slots[at])}
+  >
+    <rect class="band" x="-2400" width={format.measure + 2800} height={format.leading}/>
+    <text class="line-number" x="-800" y={baseline(desk.book)}>{line.place.line}</text>
+    <PrintedLine book={desk.book} findings={findings} at={at} pitch={format.leading}/>
+    <text class="notes" x={format.measure + 500} y={baseline(desk.book)}>
+      for i, finding in findings.filter(finding => finding.at == at) key i {
+        <tspan class={kind_of(finding.fault).name} dx={if i == 0 { 0 } else { 250 }}>
+          {margin_note(finding)}
+        </tspan>
+      }
+    </text>
+  </g>
+}
+
+fn margin_note(finding: Finding) -> Text {
+  match finding.fault {
+    :loose(stretch) => "{stretch}%"
+    :hyphens(_) => "stack"
+    :river(_) => "river"
+    :widow => "widow"
+    :orphan => "orphan"
+  }
+}

@@ -1,0 +1,37 @@
+// One line of type and its marks, in an SVG whose units are the book's own.
+import ../rules/book { Book, em }
+import ../rules/findings { Finding }
+import ../rules/marks { marks_on }
+import ../setting/typesetter { heading_size }
+
+// How far below the top of its line the type stands.
+pub fn baseline(book: Book) -> Int { book.format.leading / 2 + 300 }
+
+// A river's marks are `pitch` high, which is the distance to the next line, so that they join up.
+pub view PrintedLine(book: Book, findings: [Finding], at: Int, pitch: Int) {
+  line = book.lines[at]
+
+  for i, mark in marks_on(book, findings, at) key i {
+    <rect
+      class="mark {mark.kind.name}"
+      x={mark.left}
+      width={max(mark.right - mark.left, 0)}
+      y={if mark.kind is :river | :hyphens { 0 } else { baseline(book) - 800 }}
+      height={if mark.kind is :river | :hyphens { pitch } else { 1050 }}
+    />
+  }
+
+  // Each word is fitted to its measured width, so the gaps are true whatever font the device has.
+  <g class="type" font-size={if line.is_heading { em * heading_size / 100 } else { em }}>
+    for i, word in line.words key i {
+      <text
+        x={word.left}
+        y={baseline(book)}
+        textLength={word.right - word.left}
+        lengthAdjust="spacingAndGlyphs"
+      >
+        {word.text}
+      </text>
+    }
+  </g>
+}
