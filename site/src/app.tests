@@ -4,10 +4,10 @@ with test_tabs
 
 test "the page opens on the whole of the sample book" {
   tab = open_tab("/")
-  expect tab.texts(css(".volume span")) == ["399 pages, 12,354 lines"]
+  expect tab.texts(css(".volume span")) == ["405 pages, 12,585 lines"]
   expect tab.count(css(".chapters span")) == 18
   expect tab.texts(css(".folios span"))
-    == ["p. 50", "p. 100", "p. 150", "p. 200", "p. 250", "p. 300", "p. 350"]
+    == ["p. 50", "p. 100", "p. 150", "p. 200", "p. 250", "p. 300", "p. 350", "p. 400"]
 }
 
 fn pages_shown(tab: BrowserTab) -> Text { tab.texts(css(".pager output")).join("") }
@@ -21,26 +21,26 @@ fn go_to(tab: BrowserTab, page: Str) {
 
 test "going to a page opens its spread, and the levels zoom about it" {
   tab = open_tab("/")
-  expect level(tab) == "Book" and pages_shown(tab) == "Pages 1–399"
-  go_to(tab, "25")
-  expect level(tab) == "Pages" and pages_shown(tab) == "Pages 24–25"
+  expect level(tab) == "Book" and pages_shown(tab) == "Pages 1–405"
+  go_to(tab, "35")
+  expect level(tab) == "Pages" and pages_shown(tab) == "Pages 34–35"
   tab.click("Chapter")
   wait(1s)
   expect tab.texts(css(".chapters span")) == ["II. The Second Ledger"]
   tab.click("Pages")
   tab.click("Forward")
-  expect pages_shown(tab) == "Pages 26–27"
+  expect pages_shown(tab) == "Pages 36–37"
 }
 
 test "the pages can't be turned past either end, and a page that isn't there is refused" {
   tab = open_tab("/")
   go_to(tab, "1")
   expect pages_shown(tab) == "Page 1" and tab.is_disabled("Back") and tab.is_enabled("Forward")
-  go_to(tab, "399")
+  go_to(tab, "405")
   expect tab.is_disabled("Forward")
-  go_to(tab, "400")
-  expect tab.is_visible("These proofs have no lines on page 400.")
-  expect pages_shown(tab) == "Pages 398–399"
+  go_to(tab, "406")
+  expect tab.is_visible("These proofs have no lines on page 406.")
+  expect pages_shown(tab) == "Pages 404–405"
 }
 
 test "a click on the strip opens the line that it names, and a second shows its gaps" {

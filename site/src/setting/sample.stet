@@ -4,50 +4,56 @@ import random { Rng }
 
 pub const title = "The Tide Clerk"
 
-const paragraphs_per_chapter = 131
+const paragraphs_per_chapter = 129
 
 // In the file, a line such as "[place]" names a list of phrases, and "<place>" in a phrase stands
 // for any one of them.
 const phrase_book: Str = embed "sample.txt"
 
-type Phrases = Map<Text, List<Text>>
+// Phrases are dealt like cards, so that one seldom comes up twice in a row.
+data Deck { phrases: List<Text> = [], dealt: Int = 0 }
+
+data Author { decks: Map<Text, Deck>, rng: Rng, text: Text = "" }
 
 pub fn manuscript() -> Text {
-  phrases = read_phrases()
-  var rng = random.new(1871), text = ""
-  for heading in phrases.get("heading") else panic("the phrase book has headings") {
-    text.add("# {heading}\n\n")
-    for i in 0..paragraphs_per_chapter + rng.between(-35, 35) {
-      write(if i == 0 { "<opening>" } else { "<paragraph>" }, phrases, edit rng, edit text)
-      text.add("\n\n")
+  decks = read_decks()
+  headings = decks.get("heading")?.phrases else panic("the phrase book has headings")
+  var author = Author { decks, rng: random.new(1871) }
+  for heading in headings {
+    author.write("# {heading}\n\n<opening>\n\n")
+    for _ in 0..paragraphs_per_chapter + author.rng.between(-35, 35) {
+      author.write("<paragraph>\n\n")
     }
   }
 
-  text
+  take author.text
 }
 
-fn read_phrases() -> Phrases {
-  var phrases = Phrases(), name = ""
+fn read_decks() -> Map<Text, Deck> {
+  var decks = Map<Text, Deck>(), name = ""
   for row in phrase_book.lines() {
     if row.starts_with("[") {
       name = row[1..row.size - 1]
     } else if not row.is_blank() {
-      phrases.get_or_insert(name, []).push(row)
+      decks.get_or_insert(name, Deck {}).phrases.push(row)
     }
   }
 
-  phrases
+  decks
 }
 
-fn write(phrase: Str, phrases: Phrases, edit rng: Rng, edit text: Text) {
+fn Author.write(edit self, phrase: Str) {
   for part in phrase.split('<') {
-    (name, some(words)) = part.cut('>') else {
-      text.add(part)
-      continue
-    }
-
-    choices = phrases.get(name) else panic("the phrase book has no {name}")
-    write(choices[rng.below(choices.size)], phrases, edit rng, edit text)
-    text.add(words)
+    (before, after) = part.cut('>')
+    if after is not none { @write(@deal(before)) }
+    @text.add(after else before)
   }
+}
+
+fn Author.deal(edit self, name: Str) -> Text {
+  edit deck = @decks.get(name) else panic("the phrase book has no {name}")
+  next = deck.dealt % deck.phrases.size
+  if next == 0 { @rng.shuffle(edit deck.phrases) }
+  deck.dealt += 1
+  deck.phrases[next]
 }
