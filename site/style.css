@@ -18,7 +18,7 @@
   --paper: #fdfaf2;
   --ink: #211d18;
   --pencil: #7b7366;
-  --desk: light-dark(#ddd6c8, #2b2825);
+  --desk: light-dark(#c9c1b1, #2b2825);
 
   /* Each kind of fault has one color for paper, and a brighter one for the dark. */
   --loose: #c8371d;

@@ -87,3 +87,10 @@ test "facing pages have the even page on the left, and a click on a line shows i
   tab.click(css(".page:first-child .row:last-child"))
   expect level(tab) == "Word gaps"
 }
+
+test "the overview has every spread, and a click on one opens it" {
+  tab = open_tab("/")
+  expect tab.count(css(".thumbnail")) == 203
+  tab.click(css(".sheet > g:nth-child(6) .thumbnail"))
+  expect pages_shown(tab) == "Pages 10–11" and tab.count(css(".thumbnail")) == 0
+}

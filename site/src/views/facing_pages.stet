@@ -1,18 +1,11 @@
 // Two facing pages, with the findings marked in the text and named in the margin.
+import ./paper { left_margin, top_margin }
 import ./printed_line { PrintedLine, baseline }
 import ../rules/findings { Finding, kind_of }
 import ../rules/marks { findings_between }
 import ../state/desk
 import ../state/lens
 import ../zoom/atlas { Spread }
-
-const left_margin = 3000
-const right_margin = 4200
-const top_margin = 2800
-const bottom_margin = 1400
-
-pub live page_width = left_margin + desk.book.format.measure + right_margin
-pub live page_height = top_margin + desk.atlas.depth + bottom_margin
 
 pub view FacingPages(spread: Spread) {
   live findings = findings_between(desk.findings, spread.first, spread.end)
@@ -22,13 +15,13 @@ pub view FacingPages(spread: Spread) {
       <svg
         class="page"
         class.absent={number == 0}
-        viewBox="0 0 {@page_width} {@page_height}"
+        viewBox="0 0 {paper.width} {paper.height}"
         role="img"
         aria-label="Page {number}"
         preserveAspectRatio={if number == spread.left_page { "xMaxYMid" } else { "xMinYMid" }}
       >
-        <rect class="paper" width={@page_width} height={@page_height}/>
-        <text class="folio" x={left_margin + desk.book.format.measure / 2} y="1700">{number}</text>
+        <rect class="paper" width={paper.width} height={paper.height}/>
+        <text class="folio" x={paper.center} y="1700">{number}</text>
         for at in spread.first..spread.end {
           if desk.book.lines[at].place.page == number { <Row at={at} findings={@findings}/> }
         }
@@ -42,6 +35,7 @@ view Row(at: Int, findings: [Finding]) {
 
   <g
     class="row"
+    role="presentation"
     transform="translate({left_margin} {top_margin + line.top})"
     on.click={lens.show(:gaps, desk.atlas.slots[at])}
   >

@@ -1,13 +1,29 @@
 // What's in view on the strip, shown as closely as there's room for.
 import extra/zoomable/buttons { Buttons }
+import ./contact_sheet { ContactSheet }
 import ./facing_pages { FacingPages }
 import ../state/desk
 import ../state/lens
 
+var window_size = Window.size()
+
+task follow_window {
+  loop {
+    await Window.wait_for(["resize"])
+    @window_size = Window.size()
+  }
+}
+
+// The stage's width divided by its height. It's only used to choose how many spreads go in a row,
+// so an estimate from the window will do.
+live shape = (1.1 * F64(@window_size.0) / F64(max(@window_size.1, 1))).clamp(1.0, 2.6)
+
 pub view Stage() {
   <div class="stage">
-    if lens.level == :pages {
-      <FacingPages spread={desk.atlas.spreads[lens.spread_index]}/>
+    match lens.level {
+      :book | :chapter => <ContactSheet shape={@shape}/>
+      :pages => <FacingPages spread={desk.atlas.spreads[lens.spread_index]}/>
+      :gaps => {}
     }
     <Buttons
       can_zoom_in={lens.can_zoom_in}

@@ -1,0 +1,122 @@
+// Every spread that's in view, as small as they have to be to fit.
+import ./paper { left_margin, top_margin }
+import ./wording { pages_text }
+import ../rules/findings { Kind }
+import ../rules/marks { findings_between, marks_on }
+import ../state/desk
+import ../state/lens
+import ../zoom/atlas { Spread }
+import ../zoom/graph { Tone, tone_of }
+
+const gutter = 7000
+
+// With more spreads than this, words are too small to see, and each line is one stroke.
+const most_with_words = 24
+
+// A mark on a tiny page is drawn wider than its gap, or it would vanish.
+const narrowest_tiny_mark = 3000
+
+// `shape` is the width of the room that there is, divided by its height.
+pub view ContactSheet(shape: F64) {
+  live in_view = spreads_in_view()
+  live cell_width = 2 * paper.width + gutter
+  live cell_height = paper.height + gutter
+  live columns = best_columns(@in_view.size, F64(@cell_width) / F64(@cell_height), shape)
+  live rows = @in_view.size.ceil_div(@columns)
+
+  <svg
+    class="sheet"
+    viewBox="0 0 {@columns * @cell_width - gutter} {@rows * @cell_height - gutter}"
+    role="img"
+    aria-label="{@in_view.size.with_noun("spread", "spreads")}, with their findings marked"
+  >
+    for i, spread in @in_view {
+      <g transform="translate({i % @columns * @cell_width} {i / @columns * @cell_height})">
+        <Thumbnail spread={spread} shows_words={@in_view.size <= most_with_words}/>
+      </g>
+    }
+  </svg>
+}
+
+fn spreads_in_view() -> List<Spread> {
+  (start, end) = lens.viewport.slots()
+  desk.atlas.spreads[desk.atlas.spread_at(start)..desk.atlas.spread_at(end - 1) + 1]
+}
+
+// The number of columns that lets the cells be largest.
+fn best_columns(count: Int, cell_shape: F64, room_shape: F64) -> Int {
+  choices = List.filled_by(count, i => i + 1)
+  choices.min_by(columns => {
+    height = max(F64(count.ceil_div(columns)), F64(columns) * cell_shape / room_shape)
+    (height * 1000.0).to_int_clamped(0, 1 << 48)
+  }) else 1
+}
+
+view Thumbnail(spread: Spread, shows_words: Bool) {
+  (first, last) = (desk.book.lines[spread.first], desk.book.lines[spread.end - 1])
+
+  <g
+    class="thumbnail"
+    class.tiny={not shows_words}
+    role="presentation"
+    on.click={lens.show(:pages, desk.atlas.slots[spread.first])}
+  >
+    <title>{pages_text(first.place.page, last.place.page)}</title>
+    <rect class="paper" width={2 * paper.width} height={paper.height}/>
+    <path class="spine" d="M{paper.width} 0v{paper.height}"/>
+    for tone in Tone.all {
+      <path class="ink {tone.name}" d={ink_path(spread, tone, shows_words)}/>
+    }
+    for kind in Kind.all {
+      <path class="mark {kind.name}" d={marks_path(spread, kind, shows_words)}/>
+    }
+    if shows_words {
+      for side in 0..2 {
+        if spread.left_page + side > 0 {
+          <text x={side * paper.width + paper.center} y="2300">{spread.left_page + side}</text>
+        }
+      }
+    }
+  </g>
+}
+
+fn ink_path(spread: Spread, tone: Tone, shows_words: Bool) -> Text {
+  var path = ""
+  for at in spread.first..spread.end {
+    if tone_of(desk.atlas.stretches[at] else 100, desk.standards) != tone { continue }
+    line = desk.book.lines[at]
+    if shows_words {
+      for word in line.words { path.add(stroke(at, word.left, word.right)) }
+    } else {
+      path.add(stroke(at, line.words[0].left, line.right()))
+    }
+  }
+
+  path
+}
+
+// A loose line needs no marks here, since it has a color of its own.
+fn marks_path(spread: Spread, kind: Kind, shows_words: Bool) -> Text {
+  findings = findings_between(desk.findings, spread.first, spread.end)
+  var path = ""
+  for at in spread.first..spread.end {
+    for mark in marks_on(desk.book, findings, at) {
+      if mark.kind != kind or kind == :loose { continue }
+      spill = if shows_words {
+        200
+      } else {
+        max(narrowest_tiny_mark - (mark.right - mark.left), 0) / 2
+      }
+
+      path.add(stroke(at, mark.left - spill, mark.right + spill))
+    }
+  }
+
+  path
+}
+
+fn stroke(at: Int, left: Int, right: Int) -> Text {
+  line = desk.book.lines[at]
+  x = line.place.page % 2 * paper.width + left_margin + left
+  "M{x} {top_margin + line.top + desk.book.format.leading / 2}h{right - left}"
+}
