@@ -86,6 +86,9 @@ test "facing pages have the even page on the left, and a click on a line shows i
   expect tab.texts(css(".page:first-child .line-number")) == List.filled_by(32, i => "{i + 1}")
   tab.click(css(".page:first-child .row:last-child"))
   expect level(tab) == "Word gaps"
+  expect tab.texts(css(".close-up .place"))[3..6]
+    == ["p. 2, line 31", "p. 2, line 32", "p. 3, line 1"]
+  expect tab.count(css(".page-turn")) == 1
 }
 
 test "the overview has every spread, and a click on one opens it" {

@@ -1,5 +1,6 @@
 // What's in view on the strip, shown as closely as there's room for.
 import extra/zoomable/buttons { Buttons }
+import ./close_up { CloseUp }
 import ./contact_sheet { ContactSheet }
 import ./facing_pages { FacingPages }
 import ../state/desk
@@ -23,7 +24,7 @@ pub view Stage() {
     match lens.level {
       :book | :chapter => <ContactSheet shape={@shape}/>
       :pages => <FacingPages spread={desk.atlas.spreads[lens.spread_index]}/>
-      :gaps => {}
+      :gaps => <CloseUp/>
     }
     <Buttons
       can_zoom_in={lens.can_zoom_in}
