@@ -7,7 +7,7 @@ test "the page opens on the whole of the sample book" {
   expect tab.texts(css(".volume span")) == ["405 pages, 12,585 lines"]
   expect tab.count(css(".chapters span")) == 18
   expect tab.texts(css(".folios span"))
-    == ["p. 50", "p. 100", "p. 150", "p. 200", "p. 250", "p. 300", "p. 350", "p. 400"]
+    == ["p. 50", "p. 100", "p. 150", "p. 200", "p. 250", "p. 300", "p. 350"]
 }
 
 fn pages_shown(tab: BrowserTab) -> Text { tab.texts(css(".pager output")).join("") }
@@ -27,6 +27,10 @@ test "going to a page opens its spread, and the levels zoom about it" {
   tab.click("Chapter")
   wait(1s)
   expect tab.texts(css(".chapters span")) == ["II. The Second Ledger"]
+  tab.click("Forward")
+  wait(1s)
+  expect tab.texts(css(".chapters span")) == ["III. A Letter by the Packet"]
+  tab.click("Back")
   tab.click("Pages")
   tab.click("Forward")
   expect pages_shown(tab) == "Pages 36–37"

@@ -68,6 +68,12 @@ pub fn can_step(direction: Int) -> Bool {
 
 fn stepped(direction: Int) -> Viewport {
   if @level == :pages { return on_spread(desk.atlas, @spread_index + direction) }
+  (start, end) = @viewport.slots()
+  if desk.atlas.chapter_around(start) == (start, end) and @level == :chapter {
+    next = if direction > 0 { end } else { start - 1 }
+    if 0 <= next < desk.atlas.slot_count() { return at_level(desk.atlas, :chapter, next) }
+  }
+
   @viewport.moved(desk.atlas, F64(direction))
 }
 

@@ -34,6 +34,7 @@
 .bars.even { fill: #77726a; }
 .bars.slack { fill: #a08a5f; }
 .bars.loose { fill: var(--loose-bright); }
+.veil { fill: var(--night); opacity: 0.5; }
 .rule { stroke: var(--night-muted); stroke-width: 1; vector-effect: non-scaling-stroke; opacity: 0.5; }
 .rule.limit { stroke: var(--loose-bright); stroke-dasharray: 3 4; opacity: 0.7; }
 

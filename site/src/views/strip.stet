@@ -133,6 +133,11 @@ view Graph() {
     aria-label="How stretched each line's spaces are"
   >
     for tone in Tone.all { <path class="bars {tone.name}" d={bar_path(tone)}/> }
+    if @bars.first() is some(bar) and bar.width > 1 {
+      // Where bars stand for many lines, most are tall, so only what's over the limit is left
+      // bright.
+      <rect class="veil" y={percent_down(desk.standards.loose_above)} width="100" height="100"/>
+    }
     <path class="rule" d="M0 {percent_down(100)}H100"/>
     <path class="rule limit" d="M0 {percent_down(desk.standards.loose_above)}H100"/>
   </svg>

@@ -18,7 +18,7 @@ pub data Bar { key slot: Int, width: Int, at: Int, loosest: Int, tightest: Int }
 
 pub data Label { key slot: Int, text: Text, left: F64, width: F64 }
 
-const most_bars = 800.0
+const most_bars = 1000.0
 const most_page_labels = 10
 
 pub fn bars_in(atlas: Atlas, viewport: Viewport) -> List<Bar> {
@@ -67,7 +67,8 @@ pub fn page_labels(atlas: Atlas, viewport: Viewport) -> List<Label> {
     }
   }
 
-  labels
+  // A label that's squeezed against an edge would be cut off, and might read as another number.
+  labels.filter(label => label.width > 4.0)
 }
 
 fn round_step(least: Int) -> Int {

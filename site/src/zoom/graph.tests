@@ -26,7 +26,7 @@ test "however far out the strip is zoomed, a loose line's bar is as tall as the 
 test "pages are numbered in round steps" {
   atlas = Atlas(typeset("Yes.\n".repeat(1200), Design { lines_per_page: 20 }))
   expect page_labels(atlas, whole_book(atlas)).map(label => label.text)
-    == ["p. 10", "p. 20", "p. 30", "p. 40", "p. 50", "p. 60"]
+    == ["p. 10", "p. 20", "p. 30", "p. 40", "p. 50"]
   expect page_labels(atlas, Viewport { start: 50.0, span: 20.0 })
       .map(label => (label.text, label.left, label.width))
     == [("p. 2", 0.0, 50.0), ("p. 3", 50.0, 50.0)]
