@@ -49,3 +49,13 @@
 
 main { display: grid; grid-template: minmax(0, 1fr) / minmax(0, 1fr) clamp(19rem, 27vw, 26rem); }
 .bench { display: grid; grid-template: auto minmax(0, 1fr) / minmax(0, 1fr); }
+
+/* On a narrow screen the page scrolls, with the list under the proofs. */
+@media (width < 56rem) {
+  .app { height: auto; }
+  main { grid-template: auto minmax(0, 85dvh) / minmax(0, 1fr); }
+}
+
+@media (40rem <= width < 56rem) {
+  .bench { height: 70vw; }
+}

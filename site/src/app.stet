@@ -1,5 +1,6 @@
 import widgets/toasts
 import ./state/desk
+import ./views/ranked_list { RankedList }
 import ./views/stage { Stage }
 import ./views/strip { Strip }
 import ./views/toolbar { Toolbar }
@@ -18,6 +19,7 @@ view Page() {
     <Strip/>
     <main>
       <section class="bench" aria-label="Proofs"><Toolbar/><Stage/></section>
+      <RankedList/>
     </main>
     <toasts.ToastList/>
   </div>

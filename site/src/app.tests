@@ -101,3 +101,31 @@ test "the overview has every spread, and a click on one opens it" {
   tab.click(css(".sheet > g:nth-child(6) .thumbnail"))
   expect pages_shown(tab) == "Pages 10–11" and tab.count(css(".thumbnail")) == 0
 }
+
+test "choosing a paragraph opens its pages, and choosing a finding shows that very line" {
+  tab = open_tab("/")
+  place = tab.texts(css(".entry .where"))[0]
+  tab.click(css(".entry[aria-posinset='1'] .opening"))
+  expect level(tab) == "Pages" and tab.count(css(".row.selected")) > 1
+  tab.click(css(".entry.selected .fault:first-child"))
+  expect tab.texts(css(".close-up .place"))[4] == place
+}
+
+test "a tick outlasts a reload, and a second click takes it back" {
+  tab = open_tab("/")
+  tab.click("Tick off number 2")
+  tab.reload()
+  expect tab.is_checked("Tick off number 2") and not tab.is_checked("Tick off number 1")
+  expect tab.texts(css(".progress"))[0].starts_with("1 of ")
+  tab.click("Tick off number 2")
+  expect tab.texts(css(".progress"))[0].starts_with("0 of ")
+}
+
+test "hiding kinds of fault takes them out of the list" {
+  tab = open_tab("/")
+  for kind in ["Loose lines", "Hyphen stacks", "Stranded lines"] { tab.click(kind) }
+  expect tab.texts(css(".what")).all(text => text.starts_with("River"))
+    and tab.count(css(".what")) > 0
+  tab.click("Rivers")
+  expect tab.has_text(css(".empty"), "All of the findings are hidden.")
+}

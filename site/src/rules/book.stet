@@ -49,6 +49,12 @@ pub fn Line.text(self) -> Text { @words.map(word => word.text).join(" ") }
 
 pub fn Line.right(self) -> Int { @words.last()?.right else 0 }
 
+// The indexes of a paragraph's lines, up to the second.
+pub fn Book.lines_of(self, paragraph: Int) -> (Int, Int) {
+  first = @lines.partition_point(line => line.paragraph < paragraph)
+  (first, @lines.partition_point(line => line.paragraph <= paragraph))
+}
+
 pub fn Book.starts_paragraph(self, at: Int) -> Bool {
   at == 0 or @lines[at - 1].paragraph != @lines[at].paragraph
 }

@@ -1,6 +1,6 @@
 // The book that's on the checker's desk, and what has been found in it.
 import ../rules/book { Book }
-import ../rules/findings { Standards, inspect }
+import ../rules/findings { Kind, Standards, inspect, kind_of }
 import ../setting/sample
 import ../setting/typesetter { Design, typeset }
 import ../zoom/atlas { Atlas }
@@ -8,6 +8,12 @@ import ../zoom/atlas { Atlas }
 pub var title: Text = sample.title
 pub var book: Book = typeset(sample.manuscript(), Design {})
 pub var standards = Standards {}
+pub var hidden_kinds = Set<Kind>()
 
 pub live atlas = Atlas(@book)
-pub live findings = inspect(@book, @standards)
+pub live all_findings = inspect(@book, @standards)
+pub live findings = @all_findings.filter(finding => not @hidden_kinds.has(kind_of(finding.fault)))
+
+pub fn toggle_kind(kind: Kind) {
+  if @hidden_kinds.has(kind) { @hidden_kinds.swap_remove(kind) } else { @hidden_kinds.add(kind) }
+}

@@ -6,7 +6,7 @@
 .place { text-anchor: end; }
 .blank { fill: var(--pencil); font: italic 1000px var(--font-book); text-anchor: middle; }
 .average { font-size: 680px; font-weight: 700; }
-.gauge text { font-size: 420px; text-anchor: middle; }
+.gauge text { font-size: 390px; text-anchor: middle; stroke: var(--paper); stroke-width: 140; paint-order: stroke; }
 
 .tight { fill: #4f6784; }
 .even { fill: var(--pencil); }

@@ -83,7 +83,7 @@ view Thumbnail(spread: Spread, shows_words: Bool) {
 fn ink_path(spread: Spread, tone: Tone, shows_words: Bool) -> Text {
   var path = ""
   for at in spread.first..spread.end {
-    if tone_of(desk.atlas.stretches[at] else 100, desk.standards) != tone { continue }
+    if ink_tone(at) != tone { continue }
     line = desk.book.lines[at]
     if shows_words {
       for word in line.words { path.add(stroke(at, word.left, word.right)) }
@@ -93,6 +93,11 @@ fn ink_path(spread: Spread, tone: Tone, shows_words: Bool) -> Text {
   }
 
   path
+}
+
+fn ink_tone(at: Int) -> Tone {
+  if desk.hidden_kinds.has(:loose) { return :even }
+  tone_of(desk.atlas.stretches[at] else 100, desk.standards)
 }
 
 // A loose line needs no marks here, since it has a color of its own.

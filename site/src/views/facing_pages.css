@@ -13,6 +13,7 @@
 
 .row { cursor: zoom-in; }
 .band { fill: transparent; }
+.row.selected .band { fill: #fcf1c7; shape-rendering: crispEdges; }
 .row:hover .band { fill: rgb(0 0 0 / 0.05); }
 .line-number { fill: var(--pencil); font-size: 720px; text-anchor: end; }
 

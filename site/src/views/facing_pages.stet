@@ -5,6 +5,7 @@ import ../rules/findings { Finding, kind_of }
 import ../rules/marks { findings_between }
 import ../state/desk
 import ../state/lens
+import ../state/review
 import ../zoom/atlas { Spread }
 
 pub view FacingPages(spread: Spread) {
@@ -35,6 +36,7 @@ view Row(at: Int, findings: [Finding]) {
 
   <g
     class="row"
+    class.selected={line.paragraph == review.selected}
     role="presentation"
     transform="translate({left_margin} {top_margin + line.top})"
     on.click={lens.show(:gaps, desk.atlas.slots[at])}

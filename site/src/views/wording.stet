@@ -1,5 +1,16 @@
-// How places in the book are put into words.
+// How places and faults are put into words.
 import ../rules/book { Place }
+import ../rules/findings { Fault }
+
+pub fn fault_text(fault: Fault) -> Text {
+  match fault {
+    :loose(stretch) => "Loose, {stretch}%"
+    :hyphens(lines) => "{lines} hyphens"
+    :river(river) => "River, {river.gaps.size} lines"
+    :widow => "Widow"
+    :orphan => "Orphan"
+  }
+}
 
 pub fn place_text(place: Place, line_count: Int = 1) -> Text {
   if line_count == 1 { return "p. {place.page}, line {place.line}" }

@@ -1,0 +1,62 @@
+// The checker's way down the ranked list: which paragraph she's on, and which she has ticked off.
+import storage
+import ./desk
+import ./lens
+import ../rules/findings { Finding, kind_of }
+import ../rules/ranking { Entry, rank }
+import ../zoom/viewport { Level }
+
+pub live entries = rank(desk.findings, desk.standards)
+
+var chosen: Int? = none
+
+// A change of standards can take the chosen paragraph off the list, and then nothing is selected.
+pub live selected_index = @entries.find_where(entry => entry.paragraph == @chosen)
+pub live selected = @selected_index.map(index => @entries[index].paragraph)
+
+live ticks = storage.slot("ticks", List<Text>())
+live tick_set = Set.of(@ticks.value)
+
+pub live ticked_count = @entries.count(entry => is_ticked(entry))
+
+pub fn select(entry: Entry) {
+  @chosen = entry.paragraph
+  lens.show(:pages, desk.atlas.slots[entry.findings[0].at])
+}
+
+// `direction` is 1 for the next paragraph down the list, and -1 for the one before.
+pub fn select_neighbor(direction: Int) {
+  entry = @entries.get(@selected_index.map(index => index + direction) else 0) else return
+  select(entry)
+  Window.reveal_row("ranking", "{entry.paragraph}")
+}
+
+// A stranded line only makes sense on its page. The other faults are best seen close up.
+pub fn examine(finding: Finding) {
+  @chosen = finding.paragraph
+  level = if kind_of(finding.fault) == :stranded { Level.pages } else { Level.gaps }
+  lens.show(level, desk.atlas.slots[finding.at + finding.line_count() / 2])
+}
+
+pub fn is_ticked(entry: Entry) -> Bool { @tick_set.has(tick_for(entry)) }
+
+pub fn toggle_tick(entry: Entry) {
+  (tick, was_ticked) = (tick_for(entry), is_ticked(entry))
+  @ticks.change(saved => if was_ticked {
+    saved.retain(other => other != tick)
+  } else {
+    saved.push(tick)
+  })
+}
+
+// A tick is for a paragraph as it's set now. If later proofs move or reset it, it needs another
+// look.
+fn tick_for(entry: Entry) -> Text {
+  (first, end) = desk.book.lines_of(entry.paragraph)
+  var hash: u32 = 0
+  for line in desk.book.lines[first..end] {
+    for word in line.words { hash = hash *% 31 +% u32.wrap(word.left * 7 + word.right) }
+  }
+
+  "{desk.book.lines[first].place.page}.{desk.book.lines[first].place.line}.{hash}"
+}

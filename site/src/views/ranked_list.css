@@ -1,0 +1,50 @@
+aside { display: flex; flex-direction: column; min-height: 0; border-left: 1px solid var(--border); }
+
+.loose { --color: light-dark(var(--loose), var(--loose-bright)); }
+.hyphens { --color: light-dark(var(--hyphens), var(--hyphens-bright)); }
+.river { --color: light-dark(var(--river), var(--river-bright)); }
+.stranded { --color: light-dark(var(--stranded), var(--stranded-bright)); }
+
+.kinds { display: grid; grid-template-columns: repeat(4, 1fr); border-bottom: 1px solid var(--border); }
+.kind { display: grid; gap: 0.1rem; padding: 0.45rem 0 0.4rem; border-radius: 0; text-align: center; justify-content: center; }
+.kind:hover { background: var(--muted); }
+.kind b { color: var(--muted-foreground); font: 1.35rem/1 var(--font-heading); text-decoration: line-through; }
+.kind span { color: var(--muted-foreground); font-size: 0.6875rem; white-space: nowrap; }
+.kind[aria-pressed="true"] { box-shadow: inset 0 -2px var(--color); }
+.kind[aria-pressed="true"] b { color: var(--color); text-decoration: none; }
+
+header { display: flex; align-items: baseline; justify-content: space-between; gap: 0.5rem; padding: 0.7rem 0.9rem 0.5rem; }
+h2 { margin: 0; font: 1.2rem var(--font-heading); letter-spacing: 0; }
+.progress { margin: 0; color: var(--muted-foreground); font-size: 0.75rem; }
+.empty { margin: 0.9rem; }
+
+ol { flex: 1; min-height: 0; margin: 0; padding: 0; overflow-y: auto; list-style: none; }
+
+.entry {
+  position: relative;
+  display: grid;
+  grid-template-columns: minmax(0, 1fr) auto;
+  align-items: center;
+  gap: 0.15rem 0.6rem;
+  margin: 0;
+  padding: 0.55rem 0.9rem;
+  border-top: 1px solid var(--border);
+}
+.entry:hover { background: var(--muted); }
+.entry.selected { background: light-dark(#fbf0c8, #3d3620); }
+.entry.ticked .opening > *, .entry.ticked .fault { opacity: 0.55; }
+.entry.ticked q { text-decoration: line-through; }
+
+/* The opening words' button covers the whole card, and the other controls sit above it. */
+.opening { display: grid; grid-template-columns: 1.6rem minmax(0, 1fr) auto; align-items: baseline; gap: 0.3rem; }
+.opening::after { content: ""; position: absolute; inset: 0; }
+.entry input, .faults > * { position: relative; }
+
+.rank { color: var(--muted-foreground); font-weight: 600; font-size: 0.8125rem; }
+q { overflow: hidden; font: 1rem var(--font-book); quotes: none; text-overflow: ellipsis; white-space: nowrap; }
+.points { color: var(--muted-foreground); font-size: 0.75rem; white-space: nowrap; }
+
+.faults { display: grid; grid-column: 1 / -1; justify-items: start; padding-left: 1.9rem; }
+.fault { display: flex; width: auto; gap: 0.4rem; padding: 0.12rem 0; font-size: 0.8125rem; }
+.fault:hover .where { text-decoration: underline; }
+.what { min-width: 6.4rem; color: var(--color); font-weight: 600; }

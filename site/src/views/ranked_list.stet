@@ -1,0 +1,77 @@
+// The paragraphs that are most worth resetting, worst first.
+import ./wording { fault_text, place_text }
+import ../rules/findings { Finding, Kind, kind_of }
+import ../rules/ranking { Entry }
+import ../state/desk
+import ../state/review
+
+pub view RankedList() {
+  <aside aria-label="Findings">
+    <div class="kinds" role="group" aria-label="Kinds of fault to show">
+      for kind in Kind.all { <KindToggle kind={kind}/> }
+    </div>
+    <header>
+      <h2>"Most worth resetting"</h2>
+      <p class="progress">
+        "{review.ticked_count} of {review.entries.size.with_commas()} ticked off"
+      </p>
+    </header>
+    if review.entries.is_empty() {
+      <p class="empty">
+        if desk.all_findings.is_empty() {
+          "Nothing needs resetting. Every line meets your standards."
+        } else {
+          "All of the findings are hidden. Turn a kind of fault back on to see them."
+        }
+      </p>
+    }
+    <ol id="ranking">
+      for index, entry in review.entries row_height 100 { <Card entry={entry} rank={index + 1}/> }
+    </ol>
+  </aside>
+}
+
+view KindToggle(kind: Kind) {
+  live count = desk.all_findings.count(finding => kind_of(finding.fault) == kind)
+
+  <button
+    class="plain kind {kind.name}"
+    aria-label={kind.label}
+    aria-pressed={not desk.hidden_kinds.has(kind)}
+    on.click={desk.toggle_kind(kind)}
+  >
+    <b>{@count.with_commas()}</b>
+    <span>{kind.label}</span>
+  </button>
+}
+
+view Card(entry: Entry, rank: Int) {
+  live is_selected = review.selected == entry.paragraph
+  live is_ticked = review.is_ticked(entry)
+  (first, _) = desk.book.lines_of(entry.paragraph)
+
+  <li class="entry" class.selected={@is_selected} class.ticked={@is_ticked}>
+    <button class="plain opening" aria-current={@is_selected} on.click={review.select(entry)}>
+      <span class="rank">{rank}</span>
+      <q>{desk.book.lines[first].text()}</q>
+      <span class="points">"{entry.points} pts"</span>
+    </button>
+    <input
+      type="checkbox"
+      aria-label="Tick off number {rank}"
+      checked={@is_ticked}
+      on.change={review.toggle_tick(entry)}
+    />
+    <div class="faults">
+      for i, finding in entry.findings key i { <FindingButton finding={finding}/> }
+    </div>
+  </li>
+}
+
+view FindingButton(finding: Finding) {
+  <button class="plain fault {kind_of(finding.fault).name}" on.click={review.examine(finding)}>
+    <span class="what">{fault_text(finding.fault)}</span>
+    " "
+    <span class="where">{place_text(finding.place, line_count: finding.line_count())}</span>
+  </button>
+}
