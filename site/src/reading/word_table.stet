@@ -1,0 +1,148 @@
+// Reads and writes a table that has a row for each word of the proofs. It may be a CSV that numbers
+// its lines, or the TSV that pdftotext and Tesseract write, which only says where each word is.
+import csv
+import ../rules/book { Line }
+
+pub data Unreadable { reason: Text }
+
+// How far down its page a word is.
+pub type Depth = line(Int) | box(top: F64, height: F64)
+
+// Lengths are in whatever unit the file has.
+pub data WordBox { page: Int, depth: Depth, left: F64, width: F64, text: Text }
+
+// These are far beyond any real book, and keep the arithmetic in range.
+const highest_count = 99_999
+const longest_length = 1e9
+
+data Record { names: [Text], cells: [Text], row: Int }
+
+pub fn read_words(text: Str) -> List<WordBox> {
+  rows = split_rows(text)
+  names = (rows.first() else fail Unreadable { reason: "The file is empty." }).map(
+    name => usual_name(name)
+  )
+  check_columns(names)
+
+  var boxes = List<WordBox>()
+  for i, cells in rows[1..] {
+    record = Record { names, cells, row: i + 2 }
+    if record.is_word() { boxes.push(record.word_box()) }
+  }
+
+  if boxes.all(box => box.width == 0.0) {
+    fail Unreadable { reason: "The file has no words in it." }
+  }
+
+  boxes
+}
+
+// Those programs don't quote their cells, and a word may well begin with a quotation mark.
+fn split_rows(text: Str) -> List<List<Text>> {
+  (header, _) = text.cut('\n')
+  if header.has('\t') {
+    return text.lines().map(row => row.split('\t').list().map(cell => "{cell}"))
+  }
+
+  csv.rows(text, ',') catch e {
+    fail Unreadable { reason: "That isn't a well-formed CSV: {e}." }
+  }
+}
+
+fn usual_name(heading: Str) -> Text {
+  name = heading.trim().lower_ascii()
+  match name {
+    "page_num" => "page"
+    "x" => "left"
+    "y" => "top"
+    "word" => "text"
+    else => name
+  }
+}
+
+fn check_columns(names: [Text]) {
+  for needed in ["page", "left", "width", "text"] {
+    if not names.has(needed) {
+      fail Unreadable { reason: "The first row names no “{needed}” column." }
+    }
+  }
+
+  if not names.has("line") and not (names.has("top") and names.has("height")) {
+    fail Unreadable { reason: "The file needs a “line” column, or else “top” and “height”." }
+  }
+}
+
+// A TSV has rows for pages, blocks and lines too. Its words are at level 5.
+fn Record.is_word(self) -> Bool {
+  if @cells.all(cell => cell.is_blank()) { return false }
+  if @names.has("level") and @cell("level") != "5" { return false }
+  not @cell("text").is_empty()
+}
+
+fn Record.word_box(self) -> WordBox {
+  if @cells.size > @names.size {
+    fail Unreadable {
+      reason: "Row {@row} has too many cells. Put a word that has a comma in quotes.",
+    }
+  }
+
+  depth = if @names.has("line") {
+    Depth.line(@count("line"))
+  } else {
+    Depth.box(@length("top"), @size("height"))
+  }
+
+  WordBox {
+    page: @count("page"),
+    depth,
+    left: @length("left"),
+    width: @size("width"),
+    text: @cell("text"),
+  }
+}
+
+fn Record.cell(self, name: Str) -> Text {
+  column = @names.find(name) else panic("the columns have been checked")
+  cell = @cells.get(column) else fail Unreadable { reason: "Row {@row} has too few cells." }
+  cell.trim()
+}
+
+fn Record.count(self, name: Str) -> Int {
+  if @cell(name).to_int() is some(count) and 1 <= count <= highest_count { return count }
+  fail @mistake(name, "a whole number from 1 to {highest_count.with_commas()}")
+}
+
+fn Record.length(self, name: Str) -> F64 {
+  if @cell(name).to_float() is some(length) and length.abs() <= longest_length { return length }
+  fail @mistake(name, "a measurement")
+}
+
+fn Record.size(self, name: Str) -> F64 {
+  size = @length(name)
+  if size < 0.0 { fail @mistake(name, "zero or more") }
+  size
+}
+
+fn Record.mistake(self, name: Str, wanted: Str) -> Unreadable {
+  Unreadable {
+    reason: "In row {@row}, the {name} should be {wanted}, but it's “{@cell(name).first_bytes(40)}”.",
+  }
+}
+
+pub fn write_words(lines: [Line]) -> Text {
+  var table = csv.Writer.for_programs(',')
+  table.write_row(["page", "line", "left", "width", "text"])
+  for line in lines {
+    for word in line.words {
+      table.write_row([
+        "{line.place.page}",
+        "{line.place.line}",
+        "{word.left}",
+        "{word.right - word.left}",
+        word.text,
+      ])
+    }
+  }
+
+  table.take_text()
+}
