@@ -1,0 +1,115 @@
+// Makes a book from a file of word positions. Such a file doesn't say where the margins, paragraphs
+// and headings are, so they're worked out as a reader would, from the shape of the lines.
+import ./rows { Row, Sheet, are_apart, leading_of, percentile, remove_furniture, sheets_of }
+import ./word_table { read_words }
+import ../rules/book { Book, Format, Line, Place, Word, em }
+import ../rules/line_ends { ends_in_hyphen }
+import ../setting/manuscript { names_a_chapter }
+import ../setting/metrics { normal_space }
+
+pub data Proofs { book: Book, furniture_count: Int }
+
+// A line this close to a margin counts as reaching it. That allows for hanging punctuation and for
+// a scanner's wobble, and is less than any indent.
+const tolerance = 700
+
+// `top` is how far down the paper a full page's text begins.
+data Frame { format: Format, top: Int }
+
+pub fn read_proofs(text: Str) -> Proofs {
+  var sheets = sheets_of(read_words(text))
+  leading = leading_of(sheets)
+  furniture_count = remove_furniture(edit sheets, leading)
+  measure = max(percentile(sheets.map(sheet => extent(sheet)), 75) else 0, 1)
+  remove_margins(edit sheets, measure)
+
+  format = Format { measure, space: normal_space_of(sheets, measure), leading: max(leading, 1) }
+  frame = Frame { format, top: percentile(sheets.map(sheet => sheet.rows[0].y), 25) else 0 }
+  var book = Book(format)
+  for sheet in sheets { add_sheet(edit book, sheet, frame) }
+  Proofs { book, furniture_count }
+}
+
+fn leftmost(sheet: Sheet) -> Int { sheet.rows.map(row => row.left()).min() else 0 }
+
+fn extent(sheet: Sheet) -> Int {
+  (sheet.rows.map(row => row.right()).max() else 0) - leftmost(sheet)
+}
+
+// A page that's filled from side to side shows its own margin. Any other is taken to have the same
+// as the filled pages on its side of the spine.
+fn remove_margins(edit sheets: List<Sheet>, measure: Int) {
+  filled = sheets
+    .filter(sheet => is_filled(sheet, measure))
+    .map(sheet => (sheet.page % 2, leftmost(sheet)))
+  either_side = percentile(filled.map(((_, margin)) => margin), 50) else 0
+  usual = [0, 1].map(
+    side => percentile(filled.filter(it => it.0 == side).map(it => it.1), 50) else either_side
+  )
+  for edit sheet in sheets {
+    margin = if is_filled(sheet, measure) { leftmost(sheet) } else { usual[sheet.page % 2] }
+    for edit row in sheet.rows {
+      row.words =
+        row.words.map(word => Word { ..word, left: word.left - margin, right: word.right - margin })
+    }
+  }
+}
+
+fn is_filled(sheet: Sheet, measure: Int) -> Bool { (extent(sheet) - measure).abs() <= tolerance }
+
+// Short lines aren't justified, so they show the normal space. If there are too few to trust, the
+// narrower gaps of the whole file will do.
+fn normal_space_of(sheets: [Sheet], measure: Int) -> Int {
+  var natural = List<Int>(), all = List<Int>()
+  for sheet in sheets {
+    for row in sheet.rows {
+      gaps = List.filled_by(row.words.size - 1, i => row.words[i + 1].left - row.words[i].right)
+      all.extend(gaps.filter(gap => gap > 0))
+      if row.right() < measure - tolerance { natural.extend(gaps.filter(gap => gap > 0)) }
+    }
+  }
+
+  typical = if natural.size >= 20 { percentile(natural, 50) } else { percentile(all, 25) }
+  typical else normal_space
+}
+
+fn add_sheet(edit book: Book, sheet: Sheet, frame: Frame) {
+  leading = frame.format.leading
+  var top = if sheet.rows[0].number is none {
+    (sheet.rows[0].y - frame.top).clamp(0, 12 * leading)
+  } else {
+    0
+  }
+
+  for i, row in sheet.rows {
+    if i > 0 { top += min(row.y - sheet.rows[i - 1].y, 4 * leading) }
+    place = Place { page: sheet.page, line: row.number else (i + 1) }
+    var line = Line { place, paragraph: 0, words: row.words, top }
+    line.is_heading = is_heading(book, line, is_first: i == 0)
+    line.adds_hyphen = ends_in_hyphen(line)
+    if book.lines.last() is some(above) {
+      follows_white = i > 0 and are_apart(sheet.rows[i - 1], row, leading)
+      is_new = follows_white or starts_paragraph(above, line, frame.format)
+      line.paragraph = above.paragraph + (if is_new { 1 } else { 0 })
+    }
+
+    book.add(line)
+  }
+}
+
+fn starts_paragraph(above: Line, line: Line, format: Format) -> Bool {
+  line.is_heading or is_short(above, format) or line.words[0].left > tolerance
+}
+
+fn is_short(line: Line, format: Format) -> Bool { line.right() < format.measure - tolerance }
+
+// A heading says "Chapter", or is centered or lowered at the top of a page.
+fn is_heading(book: Book, line: Line, is_first: Bool = false) -> Bool {
+  (left, format) = (line.words[0].left, book.format)
+  if not is_short(line, format) { return false }
+  if names_a_chapter(line.text()) and not line.text().ends_with(".") { return true }
+
+  is_centered = left > 3 * em and (left + line.right() - format.measure).abs() < em
+  if is_first { return is_centered or line.top > 2 * format.leading }
+  is_centered and book.lines[book.lines.size - 1].is_heading
+}
