@@ -33,20 +33,6 @@
 
 .app { display: grid; grid-template: auto auto minmax(0, 1fr) / minmax(0, 1fr); height: 100dvh; }
 
-.masthead {
-  display: flex;
-  flex-wrap: wrap;
-  align-items: center;
-  gap: 0.25rem 1.25rem;
-  padding: 0.5rem 1rem;
-  background: var(--night);
-  color: var(--night-text);
-}
-.masthead h1 { margin: 0; font-size: 1.35rem; font-weight: 400; letter-spacing: 0; }
-.volume { margin: 0; display: flex; flex: 1; align-items: baseline; gap: 0.6rem; min-width: 0; white-space: nowrap; }
-.volume cite { overflow: hidden; font: italic 1.05rem var(--font-heading); text-overflow: ellipsis; }
-.volume span { color: var(--night-muted); font-size: 0.8125rem; }
-
 main { display: grid; grid-template: minmax(0, 1fr) / minmax(0, 1fr) clamp(19rem, 27vw, 26rem); }
 .bench { display: grid; grid-template: auto minmax(0, 1fr) / minmax(0, 1fr); }
 

@@ -1,26 +1,24 @@
+import uploads
 import widgets/toasts
-import ./state/desk
+import ./state/opening
+import ./views/masthead { Masthead }
+import ./views/open_dialog { OpenDialog, open_first }
 import ./views/ranked_list { RankedList }
 import ./views/stage { Stage }
 import ./views/strip { Strip }
 import ./views/toolbar { Toolbar }
 
 view Page() {
-  <div class="app">
-    <header class="masthead dark">
-      <h1>"Every Line of the Book"</h1>
-      <p class="volume">
-        <cite>{desk.title}</cite>
-        <span>
-          "{desk.atlas.page_count.with_noun("page", "pages")}, {desk.book.lines.size.with_noun("line", "lines")}"
-        </span>
-      </p>
-    </header>
-    <Strip/>
-    <main>
-      <section class="bench" aria-label="Proofs"><Toolbar/><Stage/></section>
-      <RankedList/>
-    </main>
+  <div>
+    <uploads.DropZone class="app" on.files={open_first(value)}>
+      <Masthead/>
+      <Strip/>
+      <main>
+        <section class="bench" aria-label="Proofs"><Toolbar/><Stage/></section>
+        <RankedList/>
+      </main>
+      if opening.is_asking { <OpenDialog/> }
+    </uploads.DropZone>
     <toasts.ToastList/>
   </div>
 }

@@ -1,4 +1,5 @@
-import test_tabs { BrowserTab, css, open_blank_tab, open_tab, wait }
+import test_tabs { css, open_blank_tab, open_tab, wait }
+import ./helpers { go_to, level, pages_shown }
 
 with test_tabs
 
@@ -8,15 +9,6 @@ test "the page opens on the whole of the sample book" {
   expect tab.count(css(".chapters span")) == 18
   expect tab.texts(css(".folios span"))
     == ["p. 50", "p. 100", "p. 150", "p. 200", "p. 250", "p. 300", "p. 350"]
-}
-
-fn pages_shown(tab: BrowserTab) -> Text { tab.texts(css(".pager output")).join("") }
-
-fn level(tab: BrowserTab) -> Text { tab.texts(css(".segmented [aria-pressed=true]")).join("") }
-
-fn go_to(tab: BrowserTab, page: Str) {
-  tab.type("Go to page", page)
-  tab.press("enter")
 }
 
 test "going to a page opens its spread, and the levels zoom about it" {

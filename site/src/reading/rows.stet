@@ -15,7 +15,8 @@ pub fn Row.left(self) -> Int { @words[0].left }
 
 pub fn Row.right(self) -> Int { @words[@words.size - 1].right }
 
-// The value that this percentage of the others are below. It rounds up, so few values give a high one.
+// The value that this percentage of the others are below. It rounds up, so few values give a high
+// one.
 pub fn percentile(values: [Int], percent: Int) -> Int? {
   values.sorted().get(values.size * percent / 100)
 }
@@ -25,10 +26,14 @@ pub fn sheets_of(boxes: [WordBox]) -> List<Sheet> {
   scale = F64(boxes.sum(box => width_of(box.text))) / boxes.sum(box => box.width)
   var pages = Map<Int, List<WordBox>>()
   for box in boxes { pages.get_or_insert(box.page, []).push(box) }
-  pages.map((page, on_page) => Sheet { page, rows: rows_of(on_page, scale) }).sorted_by(sheet => sheet.page)
+  pages
+    .map((page, on_page) => Sheet { page, rows: rows_of(on_page, scale) })
+    .sorted_by(sheet => sheet.page)
 }
 
-fn scaled(length: F64, scale: F64) -> Int { (length * scale).round().to_int_clamped(-1 << 30, 1 << 30) }
+fn scaled(length: F64, scale: F64) -> Int {
+  (length * scale).round().to_int_clamped(-1 << 30, 1 << 30)
+}
 
 fn rows_of(boxes: [WordBox], scale: F64) -> List<Row> {
   var rows = List<Row>(), last_y = 0
@@ -48,7 +53,12 @@ fn rows_of(boxes: [WordBox], scale: F64) -> List<Row> {
 }
 
 fn row_of(box: WordBox, scale: F64) -> Row {
-  word = Word { text: box.text, left: scaled(box.left, scale), right: scaled(box.left + box.width, scale) }
+  word = Word {
+    text: box.text,
+    left: scaled(box.left, scale),
+    right: scaled(box.left + box.width, scale),
+  }
+
   match box.depth {
     :line(number) => Row { number, y: number * usual_leading, words: [word] }
     :box(top, height) => Row { number: none, y: scaled(top + height / 2.0, scale), words: [word] }
@@ -56,12 +66,16 @@ fn row_of(box: WordBox, scale: F64) -> Row {
 }
 
 pub fn leading_of(sheets: [Sheet]) -> Int {
-  steps = sheets.flat_map(sheet => List.filled_by(sheet.rows.size - 1, i => sheet.rows[i + 1].y - sheet.rows[i].y))
+  steps = sheets.flat_map(
+    sheet => List.filled_by(sheet.rows.size - 1, i => sheet.rows[i + 1].y - sheet.rows[i].y)
+  )
   percentile(steps, 40) else usual_leading
 }
 
 // Whether there's a blank line's worth of white between two rows, or nearly.
-pub fn are_apart(above: Row, below: Row, leading: Int) -> Bool { (below.y - above.y) * 10 > leading * 14 }
+pub fn are_apart(above: Row, below: Row, leading: Int) -> Bool {
+  (below.y - above.y) * 10 > leading * 14
+}
 
 // Removes running heads, folios and printer's slugs, and returns how many there were. Those stand
 // alone, above or below where the pages have their text. If a file numbers its lines, all count.
@@ -72,7 +86,10 @@ pub fn remove_furniture(edit sheets: List<Sheet>, leading: Int) -> Int {
   bottom = (percentile(bodies.filter_map(ys => ys.last()), 90) else return 0) + leading / 2
 
   before = sheets.sum(sheet => sheet.rows.size)
-  for i, edit sheet in sheets { sheet.rows.retain(row => top <= row.y <= bottom or bodies[i].has(row.y)) }
+  for i, edit sheet in sheets {
+    sheet.rows.retain(row => top <= row.y <= bottom or bodies[i].has(row.y))
+  }
+
   sheets.retain(sheet => not sheet.rows.is_empty())
   before - sheets.sum(sheet => sheet.rows.size)
 }

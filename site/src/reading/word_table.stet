@@ -17,6 +17,15 @@ const longest_length = 1e9
 
 data Record { names: [Text], cells: [Text], row: Int }
 
+// Whether the first row names some of the columns, so that this is meant as a table and not as
+// prose.
+pub fn is_word_table(text: Str) -> Bool {
+  (header, _) = text.trim().cut('\n')
+  names =
+    header.replace("\t", ",").replace("\"", "").split(',').list().map(name => usual_name(name))
+  ["page", "left", "width", "text"].count(name => names.has(name)) >= 2
+}
+
 pub fn read_words(text: Str) -> List<WordBox> {
   rows = split_rows(text)
   names = (rows.first() else fail Unreadable { reason: "The file is empty." }).map(

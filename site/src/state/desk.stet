@@ -6,13 +6,23 @@ import ../setting/typesetter { Design, typeset }
 import ../zoom/atlas { Atlas }
 
 pub var title: Text = sample.title
-pub var book: Book = typeset(sample.manuscript(), Design {})
+pub var design = Design {}
+
+// The text that the book was set from, or none if it came as word positions.
+pub var manuscript: Text? = sample.manuscript()
+pub var book: Book = typeset(@manuscript else "", @design)
 pub var standards = Standards {}
 pub var hidden_kinds = Set<Kind>()
 
 pub live atlas = Atlas(@book)
 pub live all_findings = inspect(@book, @standards)
 pub live findings = @all_findings.filter(finding => not @hidden_kinds.has(kind_of(finding.fault)))
+
+pub fn set_manuscript(title: Str, text: Str) {
+  (@title, @manuscript, @book) = (title, text, typeset(text, @design))
+}
+
+pub fn set_proofs(title: Str, book: Book) { (@title, @manuscript, @book) = (title, none, book) }
 
 pub fn toggle_kind(kind: Kind) {
   if @hidden_kinds.has(kind) { @hidden_kinds.swap_remove(kind) } else { @hidden_kinds.add(kind) }

@@ -83,6 +83,11 @@ pub fn jump_to(goal: Viewport) {
   (@chosen, @passing) = (goal, none)
 }
 
+pub fn reset() {
+  glide.stop()
+  (@chosen, @interest, @passing) = (none, none, none)
+}
+
 fn glide_to(goal: Viewport) {
   from = @on_strip
   jump_to(goal)

@@ -1,4 +1,5 @@
 // The checker's way down the ranked list: which paragraph she's on, and which she has ticked off.
+import json { Json }
 import storage
 import ./desk
 import ./lens
@@ -14,10 +15,18 @@ var chosen: Int? = none
 pub live selected_index = @entries.find_where(entry => entry.paragraph == @chosen)
 pub live selected = @selected_index.map(index => @entries[index].paragraph)
 
-live ticks = storage.slot("ticks", List<Text>())
-live tick_set = Set.of(@ticks.value)
+data Ticks { paragraphs: List<Text> = [] }
+Ticks is Json
+
+live ticks = storage.slot("ticks", Ticks {})
+live tick_set = Set.of(@ticks.value.paragraphs)
 
 pub live ticked_count = @entries.count(entry => is_ticked(entry))
+
+pub fn reset() {
+  @chosen = none
+  Window.scroll("ranking", 0, 0)
+}
 
 pub fn select(entry: Entry) {
   @chosen = entry.paragraph
@@ -43,9 +52,9 @@ pub fn is_ticked(entry: Entry) -> Bool { @tick_set.has(tick_for(entry)) }
 pub fn toggle_tick(entry: Entry) {
   (tick, was_ticked) = (tick_for(entry), is_ticked(entry))
   @ticks.change(saved => if was_ticked {
-    saved.retain(other => other != tick)
+    saved.paragraphs.retain(other => other != tick)
   } else {
-    saved.push(tick)
+    saved.paragraphs.push(tick)
   })
 }
 

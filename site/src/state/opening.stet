@@ -1,0 +1,83 @@
+// Putting another book on the desk. If it can't be read, the one that's there stays.
+import widgets/toasts
+import ./desk
+import ./lens
+import ./review
+import ../reading/proofs { Proofs, read_proofs }
+import ../reading/word_table { Unreadable, is_word_table }
+import ../setting/sample
+
+// Each of these is some two thousand pages. Much more would freeze the tab.
+const most_table_bytes = 50_000_000
+const most_text_bytes = 4_000_000
+
+const not_text = "That isn't UTF-8 text. For a PDF, run “pdftotext -tsv” on it and open the result."
+
+pub var is_asking = false
+pub var problem: Text? = none
+
+pub fn ask() { (@is_asking, @problem) = (true, none) }
+
+pub fn cancel() {
+  open_file.stop()
+  @is_asking = false
+}
+
+pub action open_file(file: File) {
+  restart if running
+
+  if Files.size(file) > most_table_bytes {
+    return refuse("That file is over 50 MB. Open it in parts.")
+  }
+
+  text = await Files.read_text(file) else return refuse(not_text)
+  if text.starts_with("%PDF") { return refuse(not_text) }
+  name = Files.name(file)
+  (title, extension) = name.cut_last('.')
+  if extension?.lower_ascii() is some("csv" | "tsv") {
+    open_table(title, text)
+  } else {
+    open_text(title, text)
+  }
+}
+
+// The text may be a manuscript, or a table of words.
+pub fn open_text(title: Str, text: Str) {
+  if is_word_table(text) { return open_table(title, text.trim()) }
+  if text.is_blank() { return refuse("There's no text to set.") }
+  if text.size > most_text_bytes { return refuse("That text is over 4 MB. Set it in parts.") }
+  desk.set_manuscript(title, text)
+  start_over()
+}
+
+pub fn open_sample() { open_text(sample.title, sample.manuscript()) }
+
+fn open_table(title: Str, text: Str) {
+  read = read_proofs(text) catch Unreadable(mistake) { return refuse(mistake.reason) }
+  desk.set_proofs(title, read.book)
+  start_over()
+  report_guesses(read)
+}
+
+fn report_guesses(read: Proofs) {
+  if read.furniture_count > 0 {
+    toasts.show(
+      "Left out {read.furniture_count.with_noun("running head or folio", "running heads and folios")}."
+    )
+  }
+
+  if desk.atlas.stretches.count(stretch => stretch is not none) * 4 < read.book.lines.size {
+    toasts.show(
+      "Few of these lines are justified, so there's little spacing to check.",
+      kind: :warning,
+    )
+  }
+}
+
+fn start_over() {
+  cancel()
+  lens.reset()
+  review.reset()
+}
+
+fn refuse(reason: Str) { (@is_asking, @problem) = (true, reason) }

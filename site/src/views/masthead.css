@@ -1,0 +1,15 @@
+.masthead {
+  display: flex;
+  flex-wrap: wrap;
+  align-items: center;
+  gap: 0.25rem 1.25rem;
+  padding: 0.5rem 1rem;
+  background: var(--night);
+  color: var(--night-text);
+}
+h1 { margin: 0; font-size: 1.35rem; font-weight: 400; letter-spacing: 0; }
+.volume { margin: 0; display: flex; flex: 1; align-items: baseline; gap: 0.6rem; min-width: 0; white-space: nowrap; }
+.volume cite { overflow: hidden; font: italic 1.05rem var(--font-heading); text-overflow: ellipsis; }
+.volume span { color: var(--night-muted); font-size: 0.8125rem; }
+
+.actions { display: flex; flex-wrap: wrap; gap: 0.25rem; }

@@ -1,0 +1,19 @@
+// The page's name, the book's, and the buttons for the book as a whole.
+import icons { Icon }
+import ../state/desk
+import ../state/opening
+
+pub view Masthead() {
+  pages = desk.atlas.page_count.with_noun("page", "pages")
+  lines = desk.book.lines.size.with_noun("line", "lines")
+
+  <header class="masthead dark">
+    <h1>"Every Line of the Book"</h1>
+    <p class="volume"><cite>{desk.title}</cite><span>"{pages}, {lines}"</span></p>
+    <div class="actions">
+      <button class="primary small" on.click={opening.ask()}>
+        <Icon name={icons.book_open}/>"Open a book"
+      </button>
+    </div>
+  </header>
+}

@@ -1,0 +1,63 @@
+import test_tabs { css, open_tab, role }
+import ../helpers { drop_file, go_to, level, open_small_proofs, pages_shown }
+
+with test_tabs
+
+test "a file of word positions takes the sample's place" {
+  tab = open_small_proofs()
+  expect tab.texts(css(".volume > *")) == ["Small", "3 pages, 14 lines"]
+}
+
+test "a pasted text is set, and the view of the last book is forgotten" {
+  tab = open_tab("/")
+  go_to(tab, "300")
+  tab.click("Open a book")
+  expect tab.is_disabled("Set this text")
+  tab.type("Text to set", "# One\n\nA short book.")
+  tab.click("Set this text")
+  expect tab.texts(css(".volume > *")) == ["Your text", "1 page, 2 lines"]
+  expect tab.texts(css(".segmented button")) == ["Pages", "Word gaps"]
+  expect level(tab) == "Pages" and pages_shown(tab) == "Page 1"
+  expect tab.is_visible("Nothing needs resetting. Every line meets your standards.")
+
+  tab.click("Open a book")
+  tab.click("Back to the sample novel")
+  expect pages_shown(tab) == "Pages 1–405"
+}
+
+test "a file that can't be read is explained, and the book stays as it was" {
+  tab = open_small_proofs()
+  drop_file(tab, "bad.csv", "page,line,left,width,text\n1,x,0,5,a")
+  expect tab.has_text(role(:alert), "In row 2, the line should be a whole number")
+  drop_file(tab, "proofs.pdf", "%PDF-1.7")
+  expect tab.has_text(role(:alert), "pdftotext")
+  drop_file(tab, "blank.txt", " \n")
+  expect tab.has_text(role(:alert), "There's no text to set.")
+  tab.click("Cancel")
+  expect tab.texts(css(".volume cite")) == ["Small"]
+  tab.click("Open a book")
+  expect not tab.is_visible(css("dialog .alert"))
+}
+
+test "a half-typed text is still there after the dialog is closed" {
+  tab = open_tab("/")
+  tab.click("Open a book")
+  tab.type("Text to set", "So far")
+  tab.press("escape")
+  tab.click("Open a book")
+  expect tab.value("Text to set") == "So far"
+}
+
+test "the example file can be opened" {
+  tab = open_tab("/")
+  tab.click("Open a book")
+  tab.click("Download an example")
+  drop_file(tab, "example.csv", tab.downloads()[0].body)
+  expect tab.texts(css(".volume > *")) == ["example", "19 pages, 600 lines"]
+}
+
+test "she's warned if the proofs aren't justified" {
+  tab = open_tab("/")
+  drop_file(tab, "verse.csv", "page,line,left,width,text\n1,1,0,90,Tyger\n1,2,0,30,In")
+  expect tab.is_visible("Few of these lines are justified, so there's little spacing to check.")
+}
