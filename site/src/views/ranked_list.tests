@@ -1,0 +1,75 @@
+// These read back what the page shows for a small book, whose answers were worked out by hand.
+import test_tabs { css }
+import ../helpers { level, open_small_proofs, pages_shown }
+
+with test_tabs
+
+test "the list has each paragraph once, worst first, with its findings' pages and lines" {
+  tab = open_small_proofs()
+  expect tab.texts(css(".kind b")) == ["1", "1", "1", "2"]
+  expect tab.texts(css(".entry q"))
+    == ["gull cried over reeds", "the tide came in at last", "a boat was out adrift"]
+  expect tab.texts(css(".points")) == ["35 pts", "30 pts", "25 pts"]
+  expect tab.texts(css(".fault")) == [
+    "River, 5 lines p. 2, lines 5–9", "Widow p. 3, line 1",
+    "Loose, 300% p. 1, line 2",
+    "Orphan p. 1, line 4", "3 hyphens p. 2, lines 1–3",
+  ]
+}
+
+test "hiding a kind of fault ranks the paragraphs by what's left" {
+  tab = open_small_proofs()
+  tab.click("Stranded lines")
+  expect tab.texts(css(".points")) == ["30 pts", "15 pts", "15 pts"]
+  expect tab.texts(css(".kind b")) == ["1", "1", "1", "2"]
+  expect tab.attribute(css(".lane.stranded path"), "d") == ""
+}
+
+test "a tick stays with its paragraph when the order changes" {
+  tab = open_small_proofs()
+  tab.click("Tick off number 1")
+  tab.click("Stranded lines")
+  expect tab.texts(css(".ticked q")) == ["gull cried over reeds"]
+    and tab.is_checked("Tick off number 3")
+  expect tab.texts(css(".progress")) == ["1 of 3 ticked off"]
+}
+
+test "the facing pages mark each finding on its own line, and shade the chosen paragraph" {
+  tab = open_small_proofs()
+  tab.click(css(".opening", showing: "gull cried"))
+  expect pages_shown(tab) == "Pages 2–3"
+  expect tab.texts(css(".row:has(.notes tspan) .line-number")) == ["1", "5", "1"]
+  expect tab.texts(css(".notes tspan")) == ["stack", "river", "widow"]
+  expect tab.texts(css(".row:has(.mark.hyphens) .line-number")) == ["1", "2", "3"]
+  expect tab.texts(css(".row:has(.mark.river) .line-number")) == ["5", "6", "7", "8", "9"]
+  expect tab.texts(css(".row.selected .line-number")) == ["5", "6", "7", "8", "9", "1"]
+}
+
+test "close up, each gap is measured, and the short last line isn't judged" {
+  tab = open_small_proofs()
+  tab.click(css(".fault.loose"))
+  expect level(tab) == "Word gaps"
+  expect tab.texts(css(".row:has(.mark.loose) .place")) == ["p. 1, line 2"]
+  expect tab.texts(css(".row:has(.mark.loose) .gauge text")) == ["400", "400", "100"]
+  expect tab.texts(css(".average, .aside")) == ["100%", "300%", "last line", "100%"]
+}
+
+// There are 64 slots, so each is 1.5625% wide, and page 1 begins at the 16th. The graph runs from
+// 340% at the top down to 70%, which puts 300% at 14.8 and 100% at 88.9.
+test "the strip draws the loose line's bar, and the river's lines, in their slots" {
+  tab = open_small_proofs()
+  expect tab.attribute(css(".bars.loose"), "d") == "M26.688 14.8h1.313v74.1h-1.313z"
+  expect tab.attribute(css(".lane.river path"), "d") == "M56.375 2.0h7.563v6.0h-7.563z"
+}
+
+test "the contact sheet colors the loose line's words, and the river's gaps, on their own spreads" {
+  tab = open_small_proofs()
+  strokes = [(1, ".ink.loose"), (2, ".ink.loose"), (1, ".mark.river"), (2, ".mark.river")].map(
+    ((spread, path)) => {
+      (tab.attribute(css(".sheet > g:nth-child({spread}) {path}"), "d") else "").bytes.count(
+        byte => byte == 'M'
+      )
+    }
+  )
+  expect strokes == [4, 0, 0, 5]
+}
