@@ -1,4 +1,5 @@
 // Reads a whole book against the house's standards, and says where each fault is.
+import json { Json }
 import ./book { Book, Place }
 import ./line_ends { is_orphan, is_widow, stack_from }
 import ./rivers { River, find_rivers, is_true_river }
@@ -15,6 +16,8 @@ pub data Standards {
   stack_lines: StackLimit = 3,
   river_lines: RiverLimit = 5,
 }
+
+Standards is Json
 
 pub fn Standards.is_loose(self, stretch: Int) -> Bool { stretch > @loose_above }
 

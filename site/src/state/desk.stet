@@ -1,4 +1,5 @@
 // The book that's on the checker's desk, and what has been found in it.
+import storage
 import ../rules/book { Book }
 import ../rules/findings { Kind, Standards, inspect, kind_of }
 import ../setting/sample
@@ -11,9 +12,11 @@ pub var design = Design {}
 // The text that the book was set from, or none if it came as word positions.
 pub var manuscript: Text? = sample.manuscript()
 pub var book: Book = typeset(@manuscript else "", @design)
-pub var standards = Standards {}
 pub var hidden_kinds = Set<Kind>()
 
+live saved_standards = storage.slot("standards", Standards {})
+
+pub live standards = @saved_standards.value
 pub live atlas = Atlas(@book)
 pub live all_findings = inspect(@book, @standards)
 pub live findings = @all_findings.filter(finding => not @hidden_kinds.has(kind_of(finding.fault)))
@@ -23,6 +26,13 @@ pub fn set_manuscript(title: Str, text: Str) {
 }
 
 pub fn set_proofs(title: Str, book: Book) { (@title, @manuscript, @book) = (title, none, book) }
+
+pub fn set_design(design: Design) {
+  @design = design
+  if @manuscript is some(text) { @book = typeset(text, design) }
+}
+
+pub fn set_standards(standards: Standards) { @saved_standards.set(standards) }
 
 pub fn toggle_kind(kind: Kind) {
   if @hidden_kinds.has(kind) { @hidden_kinds.swap_remove(kind) } else { @hidden_kinds.add(kind) }

@@ -6,6 +6,7 @@ import ./review
 import ../reading/proofs { Proofs, read_proofs }
 import ../reading/word_table { Unreadable, is_word_table }
 import ../setting/sample
+import ../setting/typesetter { Design }
 
 // Each of these is some two thousand pages. Much more would freeze the tab.
 const most_table_bytes = 50_000_000
@@ -51,6 +52,12 @@ pub fn open_text(title: Str, text: Str) {
 }
 
 pub fn open_sample() { open_text(sample.title, sample.manuscript()) }
+
+// Every line moves, so this is as good as a new book.
+pub fn redesign(design: Design) {
+  desk.set_design(design)
+  start_over()
+}
 
 fn open_table(title: Str, text: Str) {
   read = read_proofs(text) catch Unreadable(mistake) { return refuse(mistake.reason) }

@@ -1,5 +1,6 @@
 // The page's name, the book's, and the buttons for the book as a whole.
 import icons { Icon }
+import ./settings { StandardsMenu, TypesettingMenu }
 import ../state/desk
 import ../state/opening
 
@@ -11,6 +12,8 @@ pub view Masthead() {
     <h1>"Every Line of the Book"</h1>
     <p class="volume"><cite>{desk.title}</cite><span>"{pages}, {lines}"</span></p>
     <div class="actions">
+      if desk.manuscript is not none { <TypesettingMenu/> }
+      <StandardsMenu/>
       <button class="primary small" on.click={opening.ask()}>
         <Icon name={icons.book_open}/>"Open a book"
       </button>
