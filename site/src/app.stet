@@ -1,9 +1,11 @@
 import uploads
 import widgets/toasts
 import ./state/opening
+import ./state/review
 import ./views/masthead { Masthead }
 import ./views/open_dialog { OpenDialog, open_first }
 import ./views/ranked_list { RankedList }
+import ./views/reset_dialog { ResetDialog }
 import ./views/stage { Stage }
 import ./views/strip { Strip }
 import ./views/toolbar { Toolbar }
@@ -18,6 +20,9 @@ view Page() {
         <RankedList/>
       </main>
       if opening.is_asking { <OpenDialog/> }
+      if review.on_trial is some(paragraph) {
+        <ResetDialog paragraph={paragraph} on.close={review.end_trial()}/>
+      }
     </uploads.DropZone>
     <toasts.ToastList/>
   </div>

@@ -10,6 +10,14 @@ pub fn ends_in_hyphen(line: Line) -> Bool {
     and not word.text.ends_with("--")
 }
 
+pub fn without_hyphen(text: Str) -> Str {
+  for hyphen in hyphens {
+    if text.strip_suffix(hyphen) is some(stem) { return stem }
+  }
+
+  text
+}
+
 // How many lines are in the stack of hyphens that begins at this line, or 0 if none begins here.
 pub fn stack_from(book: Book, first: Int) -> Int {
   require 0 <= first < book.lines.size

@@ -17,6 +17,9 @@ pub data SetLine { words: List<Word>, adds_hyphen: Bool }
 // A space may shrink to this percentage of its normal width.
 const tightest = 80
 
+// Lines whose spaces are off by more than this percentage are all equally bad.
+const hopeless = 100_000
+
 // A hyphen is as bad as spaces that are 40% too wide, and a second in a row is far worse.
 const hyphen_cost = 40 * 40
 const second_hyphen_cost = 80 * 80
@@ -92,7 +95,8 @@ fn breaks_from(paragraph: Paragraph, start: Int) -> List<Break> {
 }
 
 fn line_cost(paragraph: Paragraph, end: Int, white: Int, spaces: Int) -> Int {
-  excess = white * 100 / (max(spaces, 1) * paragraph.format.space) - 100
+  stretch = white * 100 / (max(spaces, 1) * paragraph.format.space)
+  excess = (stretch - 100).clamp(-hopeless, hopeless)
   if end == paragraph.pieces.size and excess >= 0 { return 0 }
   badness = if excess < 0 { 4 * excess * excess } else { excess * excess }
   if paragraph.splits_word(end) { badness + hyphen_cost } else { badness }

@@ -15,6 +15,9 @@ var chosen: Int? = none
 pub live selected_index = @entries.find_where(entry => entry.paragraph == @chosen)
 pub live selected = @selected_index.map(index => @entries[index].paragraph)
 
+// The paragraph that's being tried in another setting.
+pub var on_trial: Int? = none
+
 data Ticks { paragraphs: List<Text> = [] }
 Ticks is Json
 
@@ -24,7 +27,7 @@ live tick_set = Set.of(@ticks.value.paragraphs)
 pub live ticked_count = @entries.count(entry => is_ticked(entry))
 
 pub fn reset() {
-  @chosen = none
+  (@chosen, @on_trial) = (none, none)
   Window.scroll("ranking", 0, 0)
 }
 
@@ -46,6 +49,18 @@ pub fn examine(finding: Finding) {
   level = if kind_of(finding.fault) == :stranded { Level.pages } else { Level.gaps }
   lens.show(level, desk.atlas.slots[finding.at + finding.line_count() / 2])
 }
+
+// A paragraph of more lines than this is several pages long, and too much to compare by eye.
+const longest_trial = 150
+
+pub fn can_try(paragraph: Int) -> Bool {
+  (first, end) = desk.book.lines_of(paragraph)
+  end - first <= longest_trial
+}
+
+pub fn begin_trial(paragraph: Int) { @on_trial = paragraph }
+
+pub fn end_trial() { @on_trial = none }
 
 pub fn is_ticked(entry: Entry) -> Bool { @tick_set.has(tick_for(entry)) }
 

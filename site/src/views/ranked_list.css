@@ -48,3 +48,4 @@ q { overflow: hidden; font: 1rem var(--font-book); quotes: none; text-overflow: 
 .fault { display: flex; width: auto; gap: 0.4rem; padding: 0.12rem 0; font-size: 0.8125rem; }
 .fault:hover .where { text-decoration: underline; }
 .what { min-width: 6.4rem; color: var(--color); font-weight: 600; }
+.try { margin-top: 0.35rem; border: 1px solid var(--border); background: var(--background); }

@@ -1,4 +1,5 @@
 // The paragraphs that are most worth resetting, worst first.
+import icons { Icon }
 import ./wording { fault_text, place_text }
 import ../rules/findings { Finding, Kind, kind_of }
 import ../rules/ranking { Entry }
@@ -64,6 +65,11 @@ view Card(entry: Entry, rank: Int) {
     />
     <div class="faults">
       for i, finding in entry.findings key i { <FindingButton finding={finding}/> }
+      if @is_selected and review.can_try(entry.paragraph) {
+        <button class="small try" on.click={review.begin_trial(entry.paragraph)}>
+          <Icon name={icons.wand_sparkles}/>"Try resetting it"
+        </button>
+      }
     </div>
   </li>
 }

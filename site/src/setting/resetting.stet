@@ -1,0 +1,94 @@
+// Tries setting one paragraph again, as a compositor would: with other line breaks, and with its
+// letters drawn a shade closer together or further apart.
+import ./composer { Paragraph, compose }
+import ./metrics { width_of }
+import ./pieces { Piece, hyphen_width, pieces_of }
+import ../rules/book { Book, Line, Word, em }
+import ../rules/findings { Finding, Standards, inspect }
+import ../rules/line_ends { ends_in_hyphen, without_hyphen }
+import ../rules/ranking { points_for }
+
+// One way to set a paragraph. `excerpt` has only that paragraph's lines, and `tracking` is what's
+// added to each letter, in thousandths of an em.
+pub data Setting { excerpt: Book, findings: List<Finding>, points: Int, tracking: Int }
+
+// A reader won't notice this much. The least comes first, so that it wins a tie.
+const trackings = [0, -5, 5, -10, 10, -15, 15]
+
+pub fn as_printed(book: Book, paragraph: Int, standards: Standards) -> Setting {
+  (first, end) = book.lines_of(paragraph)
+  var excerpt = Book(book.format)
+  for line in book.lines[first..end] { excerpt.add(line) }
+  judged(excerpt, standards, 0)
+}
+
+// The best setting that has fewer points than the printed one, and no more lines. It keeps the same
+// number if it can, since otherwise the pages after it have to be checked again.
+pub fn improve(printed: Setting, standards: Standards, hyphenates: Bool) -> Setting? {
+  words = whole_words(printed.excerpt.lines)
+  trials = trackings.filter_map(tracking => {
+    pieces = words.flat_map(
+      word => tracked_pieces(word, tracking, hyphenates, printed.excerpt.format.measure)
+    )
+    judged(try recompose(printed.excerpt, pieces), standards, tracking)
+  })
+
+  trials
+    .filter(trial => trial.points < printed.points)
+    .min_by(trial => (trial.points, -trial.excerpt.lines.size))
+}
+
+fn judged(take excerpt: Book, standards: Standards, tracking: Int) -> Setting {
+  findings = inspect(excerpt, standards)
+  points = findings.sum(finding => points_for(finding, standards))
+  Setting { excerpt, findings, points, tracking }
+}
+
+// The new lines go in the old ones' places. It's none if they wouldn't fit there.
+fn recompose(printed: Book, take pieces: List<Piece>) -> Book? {
+  indent = printed.lines[0].words[0].left
+  var excerpt = Book(printed.format)
+  for i, line in compose(Paragraph { pieces, indent, format: printed.format }, :whole_paragraph) {
+    excerpt.add(Line {
+      ..(try printed.lines.get(i)),
+      words: line.words,
+      adds_hyphen: line.adds_hyphen,
+    })
+  }
+
+  excerpt
+}
+
+// Joins the words that were broken between lines. Only their widths mean anything afterward.
+fn whole_words(lines: [Line]) -> List<Word> {
+  var words = List<Word>()
+  for i, line in lines {
+    is_broken = i > 0 and (ends_in_hyphen(lines[i - 1]) or ends_in_dash(lines[i - 1]))
+    if is_broken {
+      edit head = words[words.size - 1]
+      if lines[i - 1].adds_hyphen {
+        (head.text, head.right) = (without_hyphen(head.text), head.right - hyphen_width)
+      }
+
+      head.text.add(line.words[0].text)
+      head.right += line.words[0].right - line.words[0].left
+    }
+
+    words.extend(line.words[if is_broken { 1 } else { 0 }..])
+  }
+
+  words
+}
+
+fn ends_in_dash(line: Line) -> Bool {
+  line.words.last() is some(word) and word.text.ends_with("—") and word.text != "—"
+}
+
+// The proofs may not be in Times, so a word's real width is shared out among its pieces.
+fn tracked_pieces(word: Word, tracking: Int, hyphenates: Bool, measure: Int) -> List<Piece> {
+  (width, width_in_times) = (word.right - word.left, max(width_of(word.text), 1))
+  pieces_of(word.text, hyphenates, max(measure / 2, 2 * em)).map(piece => Piece {
+    ..piece,
+    width: max(piece.width * width / width_in_times + tracking * piece.text.char_count(), 0),
+  })
+}

@@ -1,0 +1,53 @@
+import ./sample
+import ./typesetter { Design, typeset }
+import ../reading/proofs { read_proofs }
+import ../rules/ranking { rank }
+
+fn prose(setting: Setting) -> Text {
+  var text = ""
+  for line in setting.excerpt.lines {
+    text.add(if line.adds_hyphen { without_hyphen(line.text()) } else { line.text() })
+    if not line.text().ends_with("-") { text.add(" ") }
+  }
+
+  text
+}
+
+test "most of a chapter's faulty paragraphs can be improved, with the same words and no more lines" {
+  (chapter, _) = sample.manuscript().cut_text("# III.")
+  book = typeset(chapter, Design {})
+  entries = rank(inspect(book, Standards {}), Standards {})
+  var improved = 0
+  for entry in entries {
+    printed = as_printed(book, entry.paragraph, Standards {})
+    expect printed.points == entry.points
+    better = improve(printed, Standards {}, true) else continue
+    improved += 1
+    expect prose(better) == prose(printed) and better.points < printed.points
+    expect better.excerpt.lines.size <= printed.excerpt.lines.size
+    expect better.excerpt.lines.all(line => line.right() <= book.format.measure)
+  }
+
+  expect improved * 2 > entries.size
+}
+
+test "a paragraph that has no faults is left alone" {
+  printed = as_printed(typeset("All is well.", Design {}), 0, Standards {})
+  expect improve(printed, Standards {}, true) is none
+}
+
+// Each word is given as its line, its left edge and its width.
+fn try_every_paragraph(words: [(u8, i32, u16)]) {
+  var text = "page,line,left,width,text\n1,1,0,1,a\n"
+  for (line, left, width) in words { text.add("1,{line % 5 + 1},{left / 4},{width},har-\n") }
+  book = read_proofs(text).book
+  for line in book.lines {
+    _ = improve(as_printed(book, line.paragraph, Standards {}), Standards {}, true)
+  }
+}
+
+test "proofs of any shape can be tried" (words: [(u8, i32, u16)]) { try_every_paragraph(words) }
+
+test "a line that's absurdly loose doesn't overflow its cost" {
+  try_every_paragraph([(0, 4, 0), (0, 0, 133), (0, 119820996, 60), (0, 0, 0)])
+}

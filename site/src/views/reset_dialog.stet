@@ -1,0 +1,87 @@
+// A paragraph as it's printed, beside a better way to set it.
+import widgets/dialog
+import ./printed_line { PrintedLine, baseline }
+import ./wording { fault_text, place_text }
+import ../rules/spacing { stretch_of }
+import ../setting/resetting { Setting, as_printed, improve }
+import ../state/desk
+
+const left_margin = 1200
+const right_margin = 3200
+const padding = 900
+
+pub view ResetDialog(paragraph: Int, on.close) {
+  live printed = as_printed(desk.book, paragraph, desk.standards)
+  live better = improve(@printed, desk.standards, desk.book.lines.any(line => line.adds_hyphen))
+
+  <dialog.Dialog class="reset" aria-label="A trial resetting" on.close={on.close()}>
+    <h2>"The paragraph at {place_text(@printed.excerpt.lines[0].place)}"</h2>
+    <div class="settings">
+      <Proof setting={@printed} title="As printed"/>
+      if @better is some(better) {
+        <Proof setting={better} title="Reset"/>
+      } else {
+        <p class="empty">
+          "No other line breaks or tracking did better. It may take a change of wording, or a line gained or lost in an earlier paragraph."
+        </p>
+      }
+    </div>
+    <footer>
+      if @better is some(better) { <p class="advice">{advice(@printed, better)}</p> }
+      <button on.click={on.close()}>"Close"</button>
+    </footer>
+  </dialog.Dialog>
+}
+
+fn advice(printed: Setting, better: Setting) -> Text {
+  how = if better.tracking == 0 {
+    "Break the lines as shown."
+  } else {
+    "Track it {if better.tracking < 0 { "in" } else { "out" }} by {better.tracking.abs()}/1000 em, and break the lines as shown."
+  }
+
+  saved = printed.excerpt.lines.size - better.excerpt.lines.size
+  if saved == 0 {
+    return "{how} It has as many lines as before, so nothing after it moves."
+  }
+
+  "{how} It's {saved.with_noun("line", "lines")} shorter, so check the page breaks after it."
+}
+
+view Proof(setting: Setting, title: Str) {
+  (book, format) = (setting.excerpt, setting.excerpt.format)
+  faults = setting.findings.map(finding => fault_text(finding.fault))
+  width = left_margin + format.measure + right_margin
+
+  <figure>
+    <figcaption>
+      <b>{title}</b> <span>
+        if faults.is_empty() { "No faults" } else { {faults.join(" · ")} }
+      </span>
+    </figcaption>
+    <svg
+      viewBox="0 0 {width} {book.lines.size * format.leading + 2 * padding}"
+      role="img"
+      aria-label={title}
+    >
+      for at, line in book.lines key at {
+        <g transform="translate({left_margin} {padding + at * format.leading})">
+          if at > 0 and book.lines[at - 1].place.page != line.place.page {
+            <path class="page-turn" d="M{-left_margin} 0h{width}"/>
+          }
+          <PrintedLine book={book} findings={setting.findings} at={at} pitch={format.leading}/>
+          if stretch_of(book, at) is some(stretch) {
+            <text
+              class="stretch"
+              class.loose={desk.standards.is_loose(stretch)}
+              x={format.measure + 600}
+              y={baseline(book)}
+            >
+              "{stretch}%"
+            </text>
+          }
+        </g>
+      }
+    </svg>
+  </figure>
+}

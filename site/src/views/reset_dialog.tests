@@ -1,0 +1,34 @@
+import test_tabs { css, open_tab }
+import ../helpers { drop_file }
+
+with test_tabs
+
+// Each digit is half an em. Filled in turn, the first line takes all that it can, and leaves the
+// second with only three long words.
+fn text() -> Text {
+  (long, longer) = ("1".repeat(17), "2".repeat(20))
+  "{"333 ".repeat(15)}44 {long} {long} {long} {longer}"
+}
+
+test "a trial shows the paragraph both ways, says what to do, and leaves the proofs as they are" {
+  tab = open_tab("/")
+  drop_file(tab, "Digits.txt", text())
+  tab.click(css(".opening"))
+  tab.click("Try resetting it")
+  expect tab.texts(css("dialog h2")) == ["The paragraph at p. 1, line 1"]
+  expect tab.texts(css("figcaption span")) == ["Loose, 500%", "No faults"]
+  expect tab.texts(css(".advice"))
+    == ["Break the lines as shown. It has as many lines as before, so nothing after it moves."]
+  tab.click("Close")
+  expect tab.texts(css(".fault")) == ["Loose, 500% p. 1, line 2"]
+}
+
+test "a trial that finds nothing better says so" {
+  tab = open_tab("/")
+  drop_file(tab, "Orphan.txt", "{"Yes.\n".repeat(31)}{"3333 ".repeat(30)}")
+  expect tab.texts(css(".fault")) == ["Orphan p. 1, line 32"]
+  tab.click(css(".opening"))
+  tab.click("Try resetting it")
+  expect tab.count(css("figure")) == 1
+    and tab.has_text(css("dialog .empty"), "No other line breaks")
+}
