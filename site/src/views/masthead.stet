@@ -1,10 +1,12 @@
 // The page's name, the book's, and the buttons for the book as a whole.
 import icons { Icon }
+import ./findings_table { FindingsTable }
 import ./settings { StandardsMenu, TypesettingMenu }
 import ../state/desk
 import ../state/opening
 
 pub view Masthead() {
+  var shows_findings = false
   pages = desk.atlas.page_count.with_noun("page", "pages")
   lines = desk.book.lines.size.with_noun("line", "lines")
 
@@ -14,9 +16,13 @@ pub view Masthead() {
     <div class="actions">
       if desk.manuscript is not none { <TypesettingMenu/> }
       <StandardsMenu/>
+      <button class="ghost small" on.click={@shows_findings = true}>
+        <Icon name={icons.list}/>"All findings"
+      </button>
       <button class="primary small" on.click={opening.ask()}>
         <Icon name={icons.book_open}/>"Open a book"
       </button>
     </div>
   </header>
+  if @shows_findings { <FindingsTable on.close={@shows_findings = false}/> }
 }

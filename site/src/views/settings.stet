@@ -28,7 +28,7 @@ view StandardsForm() {
         step="5"
         value={edit @draft.loose_above}
       />
-      <small>"That's its average space, against a normal one."</small>
+      <small>"Its average space, against a normal one."</small>
     </label>
     <label>
       <span>"A stack is " <b>"{@draft.stack_lines} hyphens"</b> " or more"</span>
