@@ -45,3 +45,11 @@ main { display: grid; grid-template: minmax(0, 1fr) / minmax(0, 1fr) clamp(19rem
 @media (40rem <= width < 56rem) {
   .bench { height: 70vw; }
 }
+
+h2 { font: 1.5rem var(--font-heading); letter-spacing: 0; }
+
+/* The color for a kind of fault's name, on the page's own background. */
+.loose { --kind-color: light-dark(var(--loose), var(--loose-bright)); }
+.hyphens { --kind-color: light-dark(var(--hyphens), var(--hyphens-bright)); }
+.river { --kind-color: light-dark(var(--river), var(--river-bright)); }
+.stranded { --kind-color: light-dark(var(--stranded), var(--stranded-bright)); }

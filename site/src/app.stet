@@ -1,7 +1,9 @@
 import uploads
 import widgets/toasts
+import ./state/commands
 import ./state/opening
 import ./state/review
+import ./views/help { Help }
 import ./views/masthead { Masthead }
 import ./views/open_dialog { OpenDialog, open_first }
 import ./views/ranked_list { RankedList }
@@ -11,7 +13,7 @@ import ./views/strip { Strip }
 import ./views/toolbar { Toolbar }
 
 view Page() {
-  <div>
+  <div on.keydown={commands.press(event)}>
     <uploads.DropZone class="app" on.files={open_first(value)}>
       <Masthead/>
       <Strip/>
@@ -20,6 +22,7 @@ view Page() {
         <RankedList/>
       </main>
       if opening.is_asking { <OpenDialog/> }
+      if commands.shows_help { <Help/> }
       if review.on_trial is some(paragraph) {
         <ResetDialog paragraph={paragraph} on.close={review.end_trial()}/>
       }

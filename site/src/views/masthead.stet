@@ -2,6 +2,7 @@
 import icons { Icon }
 import ./findings_table { FindingsTable }
 import ./settings { StandardsMenu, TypesettingMenu }
+import ../state/commands
 import ../state/desk
 import ../state/opening
 
@@ -18,6 +19,9 @@ pub view Masthead() {
       <StandardsMenu/>
       <button class="ghost small" on.click={@shows_findings = true}>
         <Icon name={icons.list}/>"All findings"
+      </button>
+      <button class="ghost small" on.click={commands.obey(:help)}>
+        <Icon name={icons.circle_question_mark}/>"Help"
       </button>
       <button class="primary small" on.click={opening.ask()}>
         <Icon name={icons.book_open}/>"Open a book"

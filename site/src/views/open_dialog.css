@@ -1,5 +1,4 @@
 .open { width: min(50rem, 100vw - 2rem); max-width: none; }
-h2 { font: 1.5rem var(--font-heading); letter-spacing: 0; }
 
 .ways { display: grid; grid-template-columns: repeat(auto-fit, minmax(min(18rem, 100%), 1fr)); gap: 1.5rem 2rem; }
 .way { display: flex; flex-direction: column; gap: 0.6rem; margin: 0; }

@@ -1,20 +1,15 @@
 aside { display: flex; flex-direction: column; min-height: 0; border-left: 1px solid var(--border); }
 
-.loose { --color: light-dark(var(--loose), var(--loose-bright)); }
-.hyphens { --color: light-dark(var(--hyphens), var(--hyphens-bright)); }
-.river { --color: light-dark(var(--river), var(--river-bright)); }
-.stranded { --color: light-dark(var(--stranded), var(--stranded-bright)); }
-
 .kinds { display: grid; grid-template-columns: repeat(4, 1fr); border-bottom: 1px solid var(--border); }
 .kind { display: grid; gap: 0.1rem; padding: 0.45rem 0 0.4rem; border-radius: 0; text-align: center; justify-content: center; }
 .kind:hover { background: var(--muted); }
 .kind b { color: var(--muted-foreground); font: 1.35rem/1 var(--font-heading); text-decoration: line-through; }
 .kind span { color: var(--muted-foreground); font-size: 0.6875rem; white-space: nowrap; }
-.kind[aria-pressed="true"] { box-shadow: inset 0 -2px var(--color); }
-.kind[aria-pressed="true"] b { color: var(--color); text-decoration: none; }
+.kind[aria-pressed="true"] { box-shadow: inset 0 -2px var(--kind-color); }
+.kind[aria-pressed="true"] b { color: var(--kind-color); text-decoration: none; }
 
 header { display: flex; align-items: baseline; justify-content: space-between; gap: 0.5rem; padding: 0.7rem 0.9rem 0.5rem; }
-h2 { margin: 0; font: 1.2rem var(--font-heading); letter-spacing: 0; }
+h2 { margin: 0; font-size: 1.2rem; }
 .progress { margin: 0; color: var(--muted-foreground); font-size: 0.75rem; }
 .empty { margin: 0.9rem; }
 
@@ -47,5 +42,5 @@ q { overflow: hidden; font: 1rem var(--font-book); quotes: none; text-overflow: 
 .faults { display: grid; grid-column: 1 / -1; justify-items: start; padding-left: 1.9rem; }
 .fault { display: flex; width: auto; gap: 0.4rem; padding: 0.12rem 0; font-size: 0.8125rem; }
 .fault:hover .where { text-decoration: underline; }
-.what { min-width: 6.4rem; color: var(--color); font-weight: 600; }
+.what { min-width: 6.4rem; color: var(--kind-color); font-weight: 600; }
 .try { margin-top: 0.35rem; border: 1px solid var(--border); background: var(--background); }

@@ -1,5 +1,4 @@
 .reset { width: min(68rem, 100vw - 2rem); max-width: none; }
-h2 { font: 1.5rem var(--font-heading); letter-spacing: 0; }
 
 .settings { display: grid; grid-template-columns: repeat(auto-fit, minmax(min(20rem, 100%), 1fr)); gap: 0 1.25rem; }
 figure { display: grid; grid-row: span 2; grid-template-rows: subgrid; align-items: start; margin: 0; }

@@ -17,7 +17,12 @@ pub view StandardsMenu() {
 view StandardsForm() {
   var draft = desk.standards
 
-  <div class="stack" on.change={desk.set_standards(@draft)}>
+  <div
+    class="stack"
+    role="presentation"
+    on.keydown={keep_arrows(event)}
+    on.change={desk.set_standards(@draft)}
+  >
     <label>
       <span>"A line is loose above " <b>"{@draft.loose_above}%"</b></span>
       <input
@@ -73,7 +78,12 @@ pub view TypesettingMenu() {
 view DesignForm() {
   var draft = desk.design
 
-  <div class="stack" on.change={opening.redesign(@draft)}>
+  <div
+    class="stack"
+    role="presentation"
+    on.keydown={keep_arrows(event)}
+    on.change={opening.redesign(@draft)}
+  >
     <label>
       "Choose line breaks"
       <select value={edit @draft.composer}>
@@ -98,4 +108,9 @@ view DesignForm() {
       <input type="checkbox" role="switch" checked={edit @draft.hyphenates}/>"Hyphenate"
     </label>
   </div>
+}
+
+// The arrows move a slider here, and mustn't turn the pages instead.
+fn keep_arrows(key: KeyEvent) {
+  if key.key.starts_with("Arrow") { key.stop_propagation() }
 }
