@@ -31,6 +31,17 @@
   --stranded-bright: #55d3a2;
 }
 
+/* The sample takes a moment to set. */
+body:not(:has(.app))::before {
+  content: "Setting four hundred pages…";
+  display: grid;
+  place-items: center;
+  height: 100dvh;
+  background: var(--night);
+  color: var(--night-text);
+  font: italic 1.35rem var(--font-heading);
+}
+
 .app { display: grid; grid-template: auto auto minmax(0, 1fr) / minmax(0, 1fr); height: 100dvh; }
 
 main { display: grid; grid-template: minmax(0, 1fr) / minmax(0, 1fr) clamp(19rem, 27vw, 26rem); }
@@ -38,7 +49,18 @@ main { display: grid; grid-template: minmax(0, 1fr) / minmax(0, 1fr) clamp(19rem
 
 /* On a narrow screen the page scrolls, with the list under the proofs. */
 @media (width < 56rem) {
-  .app { height: auto; }
+  /* The sample takes a moment to set. */
+body:not(:has(.app))::before {
+  content: "Setting four hundred pages…";
+  display: grid;
+  place-items: center;
+  height: 100dvh;
+  background: var(--night);
+  color: var(--night-text);
+  font: italic 1.35rem var(--font-heading);
+}
+
+.app { height: auto; }
   main { grid-template: auto minmax(0, 85dvh) / minmax(0, 1fr); }
 }
 

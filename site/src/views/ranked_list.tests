@@ -1,5 +1,5 @@
 // These read back what the page shows for a small book, whose answers were worked out by hand.
-import test_tabs { css }
+import test_tabs { css, wait }
 import ../helpers { level, open_small_proofs, pages_shown }
 
 with test_tabs
@@ -51,6 +51,8 @@ test "close up, each gap is measured, and the short last line isn't judged" {
   expect level(tab) == "Word gaps"
   expect tab.texts(css(".row:has(.mark.loose) .place")) == ["p. 1, line 2"]
   expect tab.texts(css(".row:has(.mark.loose) .gauge text")) == ["400", "400", "100"]
+  wait(1s)
+  expect tab.texts(css(".numbers span")) == ["line 1", "line 2", "line 3", "line 4"]
   expect tab.texts(css(".average, .aside")) == ["100%", "300%", "last line", "100%"]
 }
 

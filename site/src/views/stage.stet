@@ -26,6 +26,9 @@ pub view Stage() {
       :pages => <FacingPages spread={desk.atlas.spreads[lens.spread_index]}/>
       :gaps => <CloseUp/>
     }
+    if lens.level is :book | :chapter {
+      <p class="hint">"Scroll or pinch on the strip to zoom, or click any spread to read it."</p>
+    }
     <Buttons
       can_zoom_in={lens.can_zoom_in}
       can_zoom_out={lens.can_zoom_out}

@@ -30,6 +30,9 @@
 }
 .chapters span { color: var(--night-text); font: 0.8rem/1.25rem var(--font-heading); text-overflow: ellipsis; }
 
+.numbers { position: absolute; inset: 1.4rem 0 auto; }
+.numbers span { position: absolute; overflow: hidden; color: var(--night-text); text-align: center; white-space: nowrap; }
+
 .bars.tight { fill: #5d6c80; }
 .bars.even { fill: #77726a; }
 .bars.slack { fill: #a08a5f; }

@@ -13,6 +13,9 @@ const lanes: List<Kind> = [:hyphens, :river, :stranded]
 // The graph runs from this percentage of a normal space up to `ceiling`.
 const floor = 70
 
+// With more lines in view than this, their numbers wouldn't fit over their bars.
+const most_numbered_lines = 14.0
+
 live ceiling = desk.standards.loose_above + 140
 live shown = lens.on_strip
 live bars = bars_in(desk.atlas, @shown)
@@ -50,6 +53,7 @@ view Track() {
   >
     <Labels labels={chapter_labels(desk.atlas, @shown)} class="chapters"/>
     <Graph/>
+    if @shown.span <= most_numbered_lines { <Labels labels={line_labels()} class="numbers"/> }
     for kind in lanes { <Lane kind={kind}/> }
     <Labels labels={page_labels(desk.atlas, @shown)} class="folios"/>
     if @hovered is some(share) { <Readout share={share}/> }
@@ -155,6 +159,17 @@ view Labels(labels: [Label], ...div) {
       <span style.left="{label.left}%" style.width="{label.width}%">{label.text}</span>
     }
   </div>
+}
+
+fn line_labels() -> List<Label> {
+  (start, end) = @shown.slots()
+  first = desk.atlas.line_from(start)
+  desk.atlas.slots[first..desk.atlas.line_from(end)].map(slot => Label {
+    slot,
+    text: "line {desk.book.lines[desk.atlas.line_from(slot)].place.line}",
+    left: @shown.percent_at(slot),
+    width: 100.0 / @shown.span,
+  })
 }
 
 fn percent_down(stretch: Int) -> F64 {
