@@ -1,5 +1,5 @@
 import test_tabs { css, open_blank_tab, open_tab, wait }
-import ./helpers { go_to, level, pages_shown }
+import ./helpers { go_to, level, open_small_proofs, pages_shown }
 
 with test_tabs
 
@@ -120,4 +120,19 @@ test "hiding kinds of fault takes them out of the list" {
     and tab.count(css(".what")) > 0
   tab.click("Rivers")
   expect tab.has_text(css(".empty"), "All of the findings are hidden.")
+}
+
+test "the page fits a phone, and choosing a paragraph brings its page into view" {
+  tab = open_tab("/")
+  tab.resize(360, 700)
+  expect not tab.overflows_horizontally(css("html"))
+  tab.click(css(".entry[aria-posinset='4'] .opening"))
+  wait(1s)
+  page = tab.bounding_box(css(".page:has(.row.selected)"))
+  expect page.y > -1.0 and page.y + page.height < 701.0
+}
+
+test "nothing that's clicked or typed at random breaks the page" {
+  set_time_limit(3m)
+  open_small_proofs().run_random_steps(60)
 }

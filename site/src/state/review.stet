@@ -31,10 +31,7 @@ pub fn reset() {
   Window.scroll("ranking", 0, 0)
 }
 
-pub fn select(entry: Entry) {
-  @chosen = entry.paragraph
-  lens.show(:pages, desk.atlas.slots[entry.findings[0].at])
-}
+pub fn select(entry: Entry) { look_at(entry.findings[0], :pages) }
 
 // `direction` is 1 for the next paragraph down the list, and -1 for the one before.
 pub fn select_neighbor(direction: Int) {
@@ -45,9 +42,15 @@ pub fn select_neighbor(direction: Int) {
 
 // A stranded line only makes sense on its page. The other faults are best seen close up.
 pub fn examine(finding: Finding) {
+  look_at(finding, if kind_of(finding.fault) == :stranded { :pages } else { :gaps })
+}
+
+fn look_at(finding: Finding, level: Level) {
   @chosen = finding.paragraph
-  level = if kind_of(finding.fault) == :stranded { Level.pages } else { Level.gaps }
   lens.show(level, desk.atlas.slots[finding.at + finding.line_count() / 2])
+
+  // On a phone the list is below the proofs, which may have been scrolled away.
+  Window.scroll_into_view(if level == :pages { "page-{finding.place.page}" } else { "close-up" })
 }
 
 // A paragraph of more lines than this is several pages long, and too much to compare by eye.

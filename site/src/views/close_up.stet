@@ -21,6 +21,7 @@ pub view CloseUp() {
   height = max(end - first, fewest_rows) * pitch + 2 * padding
 
   <svg
+    id="close-up"
     class="close-up"
     viewBox="0 0 {width} {height}"
     role="img"

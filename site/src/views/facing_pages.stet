@@ -1,5 +1,5 @@
 // Two facing pages, with the findings marked in the text and named in the margin.
-import ./paper { left_margin, top_margin }
+import ./paper { left_margin, right_margin, top_margin }
 import ./printed_line { PrintedLine, baseline }
 import ../rules/findings { Finding, kind_of }
 import ../rules/marks { findings_between }
@@ -14,6 +14,7 @@ pub view FacingPages(spread: Spread) {
   <div class="facing">
     for number in spread.left_page..=spread.left_page + 1 {
       <svg
+        id="page-{number}"
         class="page"
         class.absent={number == 0}
         viewBox="0 0 {paper.width} {paper.height}"
@@ -33,6 +34,7 @@ pub view FacingPages(spread: Spread) {
 
 view Row(at: Int, findings: [Finding]) {
   (line, format) = (desk.book.lines[at], desk.book.format)
+  noted = findings.filter(finding => finding.at == at)
 
   <g
     class="row"
@@ -44,8 +46,15 @@ view Row(at: Int, findings: [Finding]) {
     <rect class="band" x="-2400" width={format.measure + 2800} height={format.leading}/>
     <text class="line-number" x="-800" y={baseline(desk.book)}>{line.place.line}</text>
     <PrintedLine book={desk.book} findings={findings} at={at} pitch={format.leading}/>
-    <text class="notes" x={format.measure + 500} y={baseline(desk.book)}>
-      for i, finding in findings.filter(finding => finding.at == at) key i {
+    // Several notes are squeezed, so that they stay on the paper.
+    <text
+      class="notes"
+      x={format.measure + 500}
+      y={baseline(desk.book)}
+      textLength={if noted.size > 1 { some(right_margin - 650) } else { none }}
+      lengthAdjust="spacingAndGlyphs"
+    >
+      for i, finding in noted key i {
         <tspan class={kind_of(finding.fault).name} dx={if i == 0 { 0 } else { 250 }}>
           {margin_note(finding)}
         </tspan>

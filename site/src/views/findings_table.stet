@@ -29,10 +29,10 @@ pub view FindingsTable(on.close) {
     data_table.column("page", "Page", width: 80, numeric: true),
     data_table.column("line", "Line", width: 80, numeric: true),
     data_table.column("kind", "Kind", filter: true, hidden: true),
-    data_table.column("fault", "Fault", width: 140),
+    data_table.column("fault", "Fault", width: 170),
     data_table.column("text", "Text", sortable: false),
     data_table.column("rank", "Rank", width: 80, numeric: true),
-    data_table.column("ticked", "Ticked off", filter: true, width: 120),
+    data_table.column("ticked", "Ticked off", filter: true, width: 140),
   ]
   live table = data_table.table(@rows, row => "{row.index}", @columns, is_paged: false)
 

@@ -13,3 +13,14 @@ h1 { margin: 0; font-size: 1.35rem; font-weight: 400; letter-spacing: 0; }
 .volume span { color: var(--night-muted); font-size: 0.8125rem; }
 
 .actions { display: flex; flex-wrap: wrap; gap: 0.25rem; }
+
+/* On a narrow screen, the lesser buttons show only their icons. */
+@media (width < 70rem) {
+  .actions :global(.button-words) { position: absolute; width: 1px; height: 1px; overflow: hidden; clip-path: inset(50%); }
+}
+
+@media (width < 40rem) {
+  .volume { flex-basis: 100%; }
+  .actions { flex: 1; }
+  .actions .primary { margin-left: auto; }
+}

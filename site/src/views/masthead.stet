@@ -18,10 +18,10 @@ pub view Masthead() {
       if desk.manuscript is not none { <TypesettingMenu/> }
       <StandardsMenu/>
       <button class="ghost small" on.click={@shows_findings = true}>
-        <Icon name={icons.list}/>"All findings"
+        <Icon name={icons.list}/><span class="button-words">"All findings"</span>
       </button>
       <button class="ghost small" on.click={commands.obey(:help)}>
-        <Icon name={icons.circle_question_mark}/>"Help"
+        <Icon name={icons.circle_question_mark}/><span class="button-words">"Help"</span>
       </button>
       <button class="primary small" on.click={opening.ask()}>
         <Icon name={icons.book_open}/>"Open a book"

@@ -5,7 +5,7 @@ pub const left_margin = 3000
 pub const top_margin = 2800
 
 // The right margin has the checker's notes in it.
-const right_margin = 4200
+pub const right_margin = 4200
 const bottom_margin = 1400
 
 pub live width = left_margin + desk.book.format.measure + right_margin

@@ -9,7 +9,9 @@ import ../state/opening
 
 pub view StandardsMenu() {
   <menus.Popover class="ghost small" popup_label="House standards">
-    view label() { <Icon name={icons.sliders_horizontal}/>"Standards" }
+    view label() {
+      <Icon name={icons.sliders_horizontal}/><span class="button-words">"Standards"</span>
+    }
     <StandardsForm/>
   </menus.Popover>
 }
@@ -70,7 +72,9 @@ view StandardsForm() {
 
 pub view TypesettingMenu() {
   <menus.Popover class="ghost small" popup_label="How the text is set">
-    view label() { <Icon name={icons.pilcrow}/>"Typesetting" }
+    view label() {
+      <Icon name={icons.pilcrow}/><span class="button-words">"Typesetting"</span>
+    }
     <DesignForm/>
   </menus.Popover>
 }

@@ -42,9 +42,10 @@
 .rule.limit { stroke: var(--loose-bright); stroke-dasharray: 3 4; opacity: 0.7; }
 
 .lane { border-top: 1px solid var(--night-line); }
-.lane.hyphens { fill: var(--hyphens-bright); }
-.lane.river { fill: var(--river-bright); }
-.lane.stranded { fill: var(--stranded-bright); }
+.lane path { fill: currentColor; stroke: currentColor; stroke-width: 0.5; vector-effect: non-scaling-stroke; }
+.lane.hyphens { color: var(--hyphens-bright); }
+.lane.river { color: var(--river-bright); }
+.lane.stranded { color: var(--stranded-bright); }
 
 .readout { position: absolute; inset-block: 0; border-left: 1px solid var(--night-text); pointer-events: none; }
 .readout p {
@@ -74,4 +75,5 @@
 
 @media (width < 40rem) {
   .strip { grid-template-columns: 4.9rem minmax(0, 1fr); padding-right: 0.5rem; font-size: 0.625rem; }
+  .chapters .slim { font-size: 0; }
 }

@@ -156,7 +156,9 @@ view Lane(kind: Kind) {
 view Labels(labels: [Label], ...div) {
   <div ...>
     for label in labels {
-      <span style.left="{label.left}%" style.width="{label.width}%">{label.text}</span>
+      <span class.slim={label.width < 15.0} style.left="{label.left}%" style.width="{label.width}%">
+        {label.text}
+      </span>
     }
   </div>
 }
