@@ -1,7 +1,7 @@
 // Makes a book from a file of word positions. Such a file doesn't say where the margins, paragraphs
 // and headings are, so they're worked out as a reader would, from the shape of the lines.
 import ./rows { Row, Sheet, are_apart, leading_of, percentile, remove_furniture, sheets_of }
-import ./word_table { read_words }
+import ./word_table { Unreadable, read_words }
 import ../rules/book { Book, Format, Line, Place, Word, em }
 import ../rules/line_ends { ends_in_hyphen }
 import ../setting/manuscript { names_a_chapter }
@@ -13,11 +13,16 @@ pub data Proofs { book: Book, furniture_count: Int }
 // a scanner's wobble, and is less than any indent.
 const tolerance = 700
 
+// No book's page has more lines than this, nor its line more words. A file that does has lost its
+// page or line numbers, and would take minutes to draw.
+const most_in_a_row = 400
+
 // `top` is how far down the paper a full page's text begins.
 data Frame { format: Format, top: Int }
 
 pub fn read_proofs(text: Str) -> Proofs {
   var sheets = sheets_of(read_words(text))
+  for sheet in sheets { check_size(sheet) }
   leading = leading_of(sheets)
   furniture_count = remove_furniture(edit sheets, leading)
   measure = max(percentile(sheets.map(sheet => extent(sheet)), 75) else 0, 1)
@@ -28,6 +33,14 @@ pub fn read_proofs(text: Str) -> Proofs {
   var book = Book(format)
   for sheet in sheets { add_sheet(edit book, sheet, frame) }
   Proofs { book, furniture_count }
+}
+
+fn check_size(sheet: Sheet) {
+  if sheet.rows.size > most_in_a_row or sheet.rows.any(row => row.words.size > most_in_a_row) {
+    fail Unreadable {
+      reason: "Page {sheet.page} has over {most_in_a_row} lines, or words in a line. Check the file's page and line numbers.",
+    }
+  }
 }
 
 fn leftmost(sheet: Sheet) -> Int { sheet.rows.map(row => row.left()).min() else 0 }

@@ -93,3 +93,9 @@ test "the smallest and the largest measurements don't overflow" {
   book = read_proofs("page,line,left,width,text\n1,1,0,{width},a\n1,1,{left},0,b\n1,2,0,0,c").book
   expect inspect(book, Standards {}).size <= 1
 }
+
+test "a file that has lost its page or line numbers is refused" {
+  is_one_line = each(false, true)
+  rows = List.filled_by(401, i => "7,{if is_one_line { 1 } else { i + 1 }},{i * 10},5,a")
+  expect read_proofs("page,line,left,width,text\n{rows.join("\n")}") fails Unreadable { .. }
+}

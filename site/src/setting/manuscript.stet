@@ -10,7 +10,7 @@ pub fn blocks_of(text: Str) -> List<Block> {
   is_wrapped = rows.any(row => row.is_blank())
   var blocks = List<Block>(), gathered = ""
   for row in rows {
-    is_marked = row.starts_with("#")
+    is_marked = is_heading_mark(row.cut(' ').0)
     if is_marked { finish(edit blocks, edit gathered) }
     gathered.add("{row} ")
     if is_marked or row.is_blank() or not is_wrapped { finish(edit blocks, edit gathered) }
@@ -22,7 +22,7 @@ pub fn blocks_of(text: Str) -> List<Block> {
 
 fn finish(edit blocks: List<Block>, edit gathered: Text) {
   words = gathered.words().list()
-  if words is [mark, _, ..] and mark.bytes.all(byte => byte == '#') {
+  if words is [mark, _, ..] and is_heading_mark(mark) {
     blocks.push(:heading(words[1..].join(" ")))
   } else if not words.is_empty() {
     text = words.join(" ")
@@ -30,6 +30,10 @@ fn finish(edit blocks: List<Block>, edit gathered: Text) {
   }
 
   gathered.clear()
+}
+
+fn is_heading_mark(word: Str) -> Bool {
+  not word.is_empty() and word.bytes.all(byte => byte == '#')
 }
 
 // "Chapter 7" and "CHAPTER IV" do, but "Chapter and verse" doesn't.
@@ -46,4 +50,8 @@ expect blocks_of("# One\nIt  was\r\nlate.\r\n\r\nCHAPTER II\n\nChapter and verse
 ]
 
 expect blocks_of("\nOne.\nTwo.\n\n") == [:paragraph("One."), :paragraph("Two.")]
+
+expect blocks_of("She was\n#1 in\nclass.\n\n## Two")
+  == [:paragraph("She was #1 in class."), :heading("Two")]
+
 expect blocks_of(" \n ") == []

@@ -1,5 +1,8 @@
 import test_tabs { css, open_tab, role }
 import ../helpers { drop_file, go_to, level, open_small_proofs, pages_shown }
+import ../reading/word_table { write_words }
+import ../setting/sample
+import ../setting/typesetter { Design, typeset }
 
 with test_tabs
 
@@ -60,4 +63,13 @@ test "she's warned if the proofs aren't justified" {
   tab = open_tab("/")
   drop_file(tab, "verse.csv", "page,line,left,width,text\n1,1,0,90,Tyger\n1,2,0,30,In")
   expect tab.is_visible("Few of these lines are justified, so there's little spacing to check.")
+}
+
+test "four hundred pages of word positions give the same findings as the book that they came from" {
+  set_time_limit(2m)
+  tab = open_tab("/")
+  (counts, worst) = (tab.texts(css(".kind b")), tab.texts(css(".where"))[..10].map(text => text))
+  drop_file(tab, "Proofs.csv", write_words(typeset(sample.manuscript(), Design {}).lines))
+  expect tab.texts(css(".volume > *")) == ["Proofs", "405 pages, 12,585 lines"]
+  expect tab.texts(css(".kind b")) == counts and tab.texts(css(".where"))[..10] == worst
 }
