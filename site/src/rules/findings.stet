@@ -1,7 +1,7 @@
 // Reads a whole book against the house's standards, and says where each fault is.
 import json { Json }
 import ./book { Book, Place }
-import ./line_ends { is_orphan, is_widow, stack_from }
+import ./line_ends { ends_in_hyphen, is_orphan, is_widow, stack_from }
 import ./rivers { River, find_rivers, is_true_river }
 import ./spacing { stretch_of }
 
@@ -124,7 +124,7 @@ spec fn is_fair(book: Book, finding: Finding) -> Bool {
     :orphan => every later in finding.at + 1..book.lines.size {
       book.lines[later].place.page > line.place.page
     }
-    :hyphens(_) => true
+    :hyphens(lines) => every at in finding.at..finding.at + lines { ends_in_hyphen(book.lines[at]) }
   }
 }
 

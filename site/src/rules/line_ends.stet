@@ -43,12 +43,32 @@ fn adds_to_stack(book: Book, at: Int) -> Bool {
 
 // A paragraph's last line, alone at the top of a page.
 pub fn is_widow(book: Book, at: Int) -> Bool {
+  require 0 <= at < book.lines.size
+  claim result
+    == (is_alone_on_its_page(book, at)
+      and book.ends_paragraph(at)
+      and not book.starts_paragraph(at))
+
   book.ends_paragraph(at) and not book.starts_paragraph(at) and page_turns_before(book, at)
 }
 
 // A paragraph's first line, alone at the foot of a page.
 pub fn is_orphan(book: Book, at: Int) -> Bool {
+  require 0 <= at < book.lines.size
+  claim result
+    == (is_alone_on_its_page(book, at)
+      and book.starts_paragraph(at)
+      and not book.ends_paragraph(at))
+
   book.starts_paragraph(at) and not book.ends_paragraph(at) and page_turns_before(book, at + 1)
+}
+
+// No other line of its paragraph is on the same page.
+spec fn is_alone_on_its_page(book: Book, at: Int) -> Bool {
+  line = book.lines[at]
+  every other_at, other in book.lines {
+    other_at == at or other.paragraph != line.paragraph or other.place.page != line.place.page
+  }
 }
 
 fn page_turns_before(book: Book, at: Int) -> Bool {
