@@ -80,10 +80,6 @@ pub fn Atlas.page_at(self, slot: Int) -> Int {
   @spreads[@spread_at(slot)].left_page + slot / @page_slots % 2
 }
 
-pub fn Atlas.spread_of_page(self, page: Int) -> Int? {
-  @spreads.find_where(spread => spread.left_page <= page <= spread.left_page + 1)
-}
-
 // The slots of the chapter that has this one. What comes before the first heading counts as a
 // chapter.
 pub fn Atlas.chapter_around(self, slot: Int) -> (Int, Int) {

@@ -12,7 +12,6 @@ test "odd pages are on the right, and spreads that have no lines are left out" {
     == [(0, 0, 2), (2, 2, 3), (6, 3, 5)]
   expect atlas.slots == [16, 17, 32, 80, 81] and atlas.slot_count() == 96
   expect atlas.slots.map(slot => atlas.page_at(slot)) == [1, 1, 2, 7, 7]
-  expect [1, 3, 5, 7].map(page => atlas.spread_of_page(page)) == [some(0), some(1), none, some(2)]
 }
 
 test "an empty slot is taken to mean the nearest line" {
