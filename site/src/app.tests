@@ -75,6 +75,29 @@ test "a touch that's interrupted leaves the strip where it is" {
   expect level(tab) == "Pages"
 }
 
+test "two fingers zoom the strip, and lifting them isn't a tap" {
+  tab = open_blank_tab()
+  tab.add_touch_screen()
+  tab.visit("/")
+  tab.finger_down(css(".track"), 500.0, 60.0)
+  tab.finger_down(css(".track"), 600.0, 60.0, finger: 2)
+  tab.finger_move(css(".track"), 900.0, 60.0, finger: 2)
+  tab.finger_up(finger: 2)
+  tab.finger_up()
+  expect level(tab) == "Chapter"
+}
+
+test "the bar under the strip scrubs through the book only while it's held" {
+  tab = open_tab("/")
+  go_to(tab, "200")
+  tab.point_at(css(".locator"), 600.0, 5.0)
+  tab.pointer_down()
+  tab.point_at(css(".locator"), -50.0, 5.0)
+  tab.pointer_up()
+  tab.point_at(css(".locator"), 900.0, 5.0)
+  expect pages_shown(tab) == "Page 1"
+}
+
 test "facing pages have the even page on the left, and a click on a line shows its gaps" {
   tab = open_tab("/")
   go_to(tab, "3")
