@@ -1,6 +1,6 @@
 // These read back what the page shows for a small book, whose answers were worked out by hand.
-import test_tabs { css, wait }
-import ../helpers { level, open_small_proofs, pages_shown }
+import test_tabs { BrowserTab, css, open_tab, wait }
+import ../helpers { drop_file, level, open_small_proofs, pages_shown }
 
 with test_tabs
 
@@ -74,4 +74,39 @@ test "the contact sheet colors the loose line's words, and the river's gaps, on 
     }
   )
   expect strokes == [4, 0, 0, 5]
+}
+
+// Each digit is 500 wide, and a line is 28,000. The first line has ten words, with 222 between
+// them. The second has three, with 1,250 between them.
+fn open_digits(last_word: Str = "2222222222") -> BrowserTab {
+  tab = open_tab("/")
+  drop_file(
+    tab,
+    "Digits.txt",
+    "{"33333 ".repeat(9)}3333333 {"11111111111111111 ".repeat(3)}{last_word}",
+  )
+  tab
+}
+
+test "a tight line hangs below the strip's rule, and a loose one's marks fill its gaps" {
+  tab = open_digits()
+  expect tab.attribute(css(".bars.tight"), "d") == "M50.250 88.9h2.625v4.1h-2.625z"
+  marks = [1, 2].map(n => css(".row:nth-of-type(2) .mark.loose:nth-of-type({n + 1})"))
+  expect marks.map(mark => (tab.attribute(mark, "x") else "", tab.attribute(mark, "width") else ""))
+    == [("8500", "1250"), ("18250", "1250")]
+}
+
+test "the contact sheet has an odd page on the right of its spread" {
+  tab = open_tab("/")
+  drop_file(tab, "Short.txt", "11\n".repeat(33))
+
+  // A page is 35,200 wide, with a margin of 3,000. Page 2's only line has an indent of 1,200.
+  inks = [1, 2].map(n => tab.attribute(css(".sheet > g:nth-child({n}) .ink.even"), "d") else "")
+  expect inks[0].starts_with("M38200 3450h1000M39400 4750h1000") and inks[1] == "M4200 3450h1000"
+}
+
+test "a tick lapses if the paragraph is set differently in later proofs" {
+  open_digits().click("Tick off number 1")
+  expect not open_digits(last_word: "22222222222").is_checked("Tick off number 1")
+  expect open_digits().is_checked("Tick off number 1")
 }

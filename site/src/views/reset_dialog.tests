@@ -32,3 +32,12 @@ test "a trial that finds nothing better says so" {
   expect tab.count(css("figure")) == 1
     and tab.has_text(css("dialog .empty"), "No other line breaks")
 }
+
+test "a line that can't be broken any other way is helped by wider tracking" {
+  tab = open_tab("/")
+  drop_file(tab, "Digits.txt", "{"1".repeat(27)} {"2".repeat(27)} {"3".repeat(20)}")
+  tab.click(css(".opening"))
+  tab.click("Try resetting it")
+  expect tab.texts(css("figcaption span")) == ["Loose, 400%", "No faults"]
+  expect tab.has_text(css(".advice"), "Track it out by 10/1000 em")
+}
