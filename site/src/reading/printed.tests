@@ -1,5 +1,7 @@
 // Tests lay out proofs word by word. The margins are at 0 and 225, the type is 10 high on lines
 // that are 13 apart, and a normal space is 2.5.
+import ./proofs { read_proofs }
+import ../rules/spacing { stretch_of }
 
 // `drop` is how far below the top of its line a word begins.
 pub data Ink {
@@ -10,12 +12,15 @@ pub data Ink {
   drop: F64 = 0.0,
 }
 
-pub data Printed { words: List<Ink> = [] }
+// What a reader makes of a line: whether it opens a paragraph, carries one on, or isn't counted.
+pub type Part = opens | continues | uncounted
 
-pub const blank = Printed {}
+pub data Printed { words: List<Ink>, part: Part = :continues, stretch: F64? = none }
+
+pub const blank = Printed { words: [], part: :uncounted }
 
 // A paragraph's first line, a line at 225%, and a short last line.
-pub const indented = spread(9, 12.0, 225.0)
+pub const indented = spread(9, 12.0, 225.0).opening()
 pub const loose = spread(9, 0.0, 225.0)
 pub const short = spaced(8, 0.0)
 
@@ -23,7 +28,8 @@ pub const filler: List<Printed> = [indented, short, indented, short, indented, s
 
 // A justified line.
 pub fn spread(count: Int, from: F64, to: F64, size: F64 = 10.0) -> Printed {
-  row(count, from, (to - from - 2.0 * size) / F64(count - 1), size)
+  step = (to - from - 2.0 * size) / F64(count - 1)
+  Printed { ..row(count, from, step, size), stretch: (step - 2.0 * size) * 100.0 / 2.5 }
 }
 
 // A line that has normal spaces.
@@ -41,20 +47,61 @@ fn row(count: Int, from: F64, step: F64, size: F64) -> Printed {
   }
 }
 
+pub fn Printed.opening(self) -> Printed { Printed { ..self, part: :opens } }
+
 pub fn Printed.plus(self, word: Ink) -> Printed { Printed { ..self, words: @words + [word] } }
 
 pub fn capital(height: F64, text: Str = "T") -> Ink { Ink { text, left: 0.0, width: 23.0, height } }
 
-pub fn csv_of(pages: [List<Printed>]) -> Text {
-  var text = "page,left,top,width,height,text\n"
+pub type Count = Int where 7 <= it <= 9
+
+// A paragraph, as the number of words in each of its justified lines.
+pub type Shape = List<Count> where 1 <= it.size <= 5
+
+pub fn paragraph(shape: [Count]) -> List<Printed> {
+  [spread(shape[0], 12.0, 225.0).opening()]
+    + shape[1..].map(count => spread(count, 0.0, 225.0))
+    + [short]
+}
+
+// A file may number its lines, as well as saying where they are.
+pub fn csv_of(pages: [List<Printed>], is_numbered: Bool = false) -> Text {
+  var text = "page,{if is_numbered { "line" } else { "unused" }},left,top,width,height,text\n"
   for page, lines in pages {
+    var number = 0
     for i, line in lines {
+      if not line.words.is_empty() { number += 1 }
       for word in line.words {
         top = 100.0 + 13.0 * F64(i) + word.drop
-        text.add("{page + 1},{word.left},{top},{word.width},{word.height},{word.text}\n")
+        text.add("{page + 1},{number},{word.left},{top},{word.width},{word.height},{word.text}\n")
       }
     }
   }
 
   text
+}
+
+// Every line has the place, the paragraph and the stretch that a reader would give it. It's proved
+// that the findings and the ranked list follow from those.
+pub fn expect_read_as_printed(pages: [List<Printed>], is_numbered: Bool = false) {
+  book = read_proofs(csv_of(pages, is_numbered: is_numbered)).book
+  var at = 0
+  for page, lines in pages {
+    for i, line in lines.filter(line => line.part != :uncounted) {
+      place = book.lines[at].place
+      expect (place.page, place.line, book.starts_paragraph(at))
+        == (page + 1, i + 1, line.part == :opens)
+
+      // The measurements are rounded, which can move a stretch by one part in 250.
+      stretch = stretch_of(book, at)
+      expect (stretch is none) == (line.stretch is none)
+      if stretch is some(found) and line.stretch is some(exact) {
+        expect (F64(found) - exact).abs() <= 1.0 + exact / 250.0
+      }
+
+      at += 1
+    }
+  }
+
+  expect book.lines.size == at
 }
