@@ -27,8 +27,22 @@ It opens on a sample novel of 405 pages, which it writes from shuffled phrases a
 To check a book of your own, use **Open a book**, or drop a file on the page. It takes:
 
 - A TSV of word positions, as written by `pdftotext -tsv` or Tesseract.
-- A CSV with a row for each word, and the columns `page,line,left,width,text`, in any unit.
+- A CSV with a row for each word, and the columns `page,line,left,width,text`, in any unit. It may
+  have `top` and `height` as well as `line`, or in its place.
 - Plain text, which it sets in Times. **Typesetting** changes how.
+
+## What isn't plain prose
+
+A file only says where its words are, so these go by simple rules.
+
+**A drop capital** is one letter, perhaps after an opening quotation mark, at the left margin and at
+least twice as tall as the text beside it. It belongs to the top line beside it, and isn't counted as
+a line. The white after it isn't a word space. The lines beside it and the rest of their paragraph are
+one paragraph, and no trial resetting is offered for that.
+
+- In a file without heights it's taken for a word. One that's a picture isn't seen at all.
+- If a second paragraph begins beside the capital, it's listed with the first.
+- The capital is quoted as part of the next word, even where it's a word itself, such as "I".
 
 ## The rules that it keeps
 

@@ -1,7 +1,8 @@
-// What the page shows for proofs that have more in them than plain prose.
+// What the page shows for proofs that have more in them than plain prose. Words are rounded to
+// thousandths of an em as they're read, so a percentage may be one off what's worked out by hand.
 import test_tabs { BrowserTab, css, open_tab }
 import ./helpers { drop_file }
-import ./reading/printed { Printed, capital, csv_of, filler, loose, short, spread }
+import ./reading/printed { Printed, capital, csv_of, filler, indented, loose, short, spread }
 
 with test_tabs
 
@@ -20,8 +21,6 @@ test "a paragraph that opens with a drop capital is listed once" {
   tab = open_three_line_capital()
   expect tab.texts(css(".points")) == ["45 pts"]
 
-  // The first two are at 228.6%, and come to 228 once the words are rounded to thousandths of an
-  // em.
   expect tab.texts(css(".fault"))
     == ["Loose, 228% p. 1, line 1", "Loose, 228% p. 1, line 3", "Loose, 225% p. 1, line 4"]
 }
@@ -30,5 +29,39 @@ test "a two-line capital isn't counted as a line" {
   beside = spread(9, 25.0, 225.0)
   tab = open_pages([[beside.plus(capital(23.0)), beside, loose, short] + filler])
   expect tab.texts(css(".volume span")) == ["1 page, 10 lines"]
-  expect tab.texts(css(".fault")) == ["Loose, 225% p. 1, line 3"]
+  expect tab.texts(css(".fault")) == ["Loose, 226% p. 1, line 3"]
+}
+
+test "a drop capital is drawn as a large letter that stands on the last line beside it" {
+  tab = open_three_line_capital()
+  expect tab.texts(css(".entry q"))[0].starts_with("Tnoon noon")
+  expect tab.texts(css(".page .row:nth-of-type(1) .capital")) == ["T"]
+
+  // The lines are 1,288 apart, and the first one's type stands at 944.
+  expect ["x", "y", "font-size"].map(name => tab.attribute(css(".capital"), name) else "")
+    == ["0", "3520", "4903"]
+
+  tab.click("Word gaps")
+  tab.click(css(".fault:first-child"))
+  expect tab.texts(css(".close-up .capital")) == ["T"]
+  expect tab.count(css(".row:has(.capital) .gauge")) == 7
+}
+
+test "the overview shows a drop capital on its own page" {
+  beside = spread(9, 25.0, 225.0)
+  tab = open_pages([filler, filler, [beside.plus(capital(23.0)), beside, short]])
+  expect tab.texts(css(".sheet > g:nth-child(2) .capital")) == ["T"]
+  expect tab.count(css(".capital")) == 1
+}
+
+test "a trial isn't offered for a paragraph that has a drop capital, though it is for the next" {
+  beside = spread(8, 25.0, 225.0)
+  tab = open_pages([[beside.plus(capital(23.0)), beside, short, indented, loose, short] + filler])
+  tab.press("j")
+  tab.press("r")
+  expect not tab.is_visible("Try resetting it") and tab.count(css("dialog")) == 0
+  tab.press("j")
+  expect tab.is_visible("Try resetting it")
+  tab.press("r")
+  expect tab.count(css("dialog")) == 1
 }

@@ -1,7 +1,9 @@
 import ./printed {
-  Count, Ink, Printed, Shape, capital, expect_read_as_printed, filler, loose, paragraph, short,
-  spread,
+  Count, Ink, Printed, Shape, blank, capital, csv_of, expect_read_as_printed, filler, loose,
+  paragraph, short, spaced, spread,
 }
+import ./proofs { read_proofs }
+import ./word_table { read_words, write_words }
 
 type Depth = Int where 2 <= it <= 4
 
@@ -46,4 +48,55 @@ test "whatever its drop capitals, a book's lines are read as they're printed" (
     if is_one_page { [pages.flatten()] } else { pages },
     is_numbered: is_numbered,
   )
+}
+
+// Each line's capital, and how many words it has besides.
+fn openings(table: Str) -> List<(Text, Int)> {
+  read_proofs(table).book.lines.map(line => (line.capital?.word.text else "", line.words.size))
+}
+
+fn first_line_with(word: Ink) -> (Text, Int) {
+  beside = spread(9, 25.0, 225.0)
+  openings(csv_of([[beside.plus(word), beside, short] + filler]))[0]
+}
+
+test "a drop capital is one letter, at the margin, and at least twice as tall as the text" {
+  expect first_line_with(capital(20.0)) == ("T", 9)
+  expect first_line_with(capital(20.0, text: "‘E\u{301}")) == ("‘E\u{301}", 9)
+  expect first_line_with(capital(19.9)).0 == ""
+  expect first_line_with(Ink { ..capital(23.0), left: 12.0, width: 11.0 }).0 == ""
+  for text in ["Th", "7", "“", "*"] { expect first_line_with(capital(23.0, text: text)).0 == "" }
+}
+
+test "a large letter that has no smaller text beside it is a word" {
+  numeral = Printed { words: [capital(23.0, text: "I")] }
+  title = Printed {
+    words: [capital(23.0, text: "A"), Ink { left: 30.0, width: 46.0, height: 23.0 }],
+  }
+
+  expect openings(csv_of([[numeral, blank, title, blank] + filler]))[..3]
+    == [("", 1), ("", 2), ("", 9)]
+}
+
+test "a heading that the capital's box reaches up to isn't beside it" {
+  (heading, beside) = (spaced(2, 91.25).opening(), spread(9, 25.0, 225.0))
+  letter = Ink { ..capital(36.0), drop: -10.0 }
+  expect_read_as_printed([[heading, beside.opening().plus(letter), beside, short] + filler])
+}
+
+test "a capital marks the margin of a page that has no line under it" {
+  page = [spread(9, 25.0, 225.0).plus(capital(23.0)), spaced(4, 25.0)]
+  expect read_proofs(csv_of([page])).book.lines[0].capital?.word.left == 0
+}
+
+test "a numbered file needs only heights to show a capital, and may leave them out" {
+  header = "page,line,left,width,text,height\n1,1,0,23,T"
+  expect openings("{header},23\n1,1,25,20,noon,10\n1,2,25,20,noon,10") == [("T", 1), ("", 1)]
+  expect openings("{header},0\n1,1,25,20,noon,0\n1,2,25,20,noon,?\n1,3,25,20,noon")
+    == [("", 2), ("", 1), ("", 1)]
+}
+
+test "a capital isn't lost when a book is written out as words" {
+  book = read_proofs(csv_of([[spread(2, 25.0, 225.0).plus(capital(23.0))]])).book
+  expect read_words(write_words(book.lines)).map(box => box.text) == ["T", "noon", "noon"]
 }

@@ -1,6 +1,8 @@
 // Makes a book from a file of word positions. Such a file doesn't say where the margins, paragraphs
 // and headings are, so they're worked out as a reader would, from the shape of the lines.
-import ./rows { Row, Sheet, are_apart, leading_of, percentile, remove_furniture, sheets_of }
+import ./rows {
+  Row, Sheet, are_apart, leading_of, percentile, remove_furniture, sheets_of, tolerance,
+}
 import ./word_table { Unreadable, read_words }
 import ../rules/book { Book, Format, Line, Place, Word, em }
 import ../rules/line_ends { ends_in_hyphen }
@@ -8,10 +10,6 @@ import ../setting/manuscript { names_a_chapter }
 import ../setting/metrics { normal_space }
 
 pub data Proofs { book: Book, furniture_count: Int }
-
-// A line this close to a margin counts as reaching it. That allows for hanging punctuation and for
-// a scanner's wobble, and is less than any indent.
-const tolerance = 700
 
 // No book's page has more lines than this, nor its line more words. A file that does has lost its
 // page or line numbers, and would take minutes to draw.
@@ -43,7 +41,12 @@ fn check_size(sheet: Sheet) {
   }
 }
 
-fn leftmost(sheet: Sheet) -> Int { sheet.rows.map(row => row.left()).min() else 0 }
+// A drop capital may hang out into the margin, so it only counts if no row runs under it.
+fn leftmost(sheet: Sheet) -> Int {
+  left = sheet.rows.map(row => row.left()).min() else 0
+  sheet.rows.filter_map(row => row.capital?.word).first_where(word => word.right <= left)?.left
+    else left
+}
 
 fn extent(sheet: Sheet) -> Int {
   (sheet.rows.map(row => row.right()).max() else 0) - leftmost(sheet)
@@ -62,10 +65,14 @@ fn remove_margins(edit sheets: List<Sheet>, measure: Int) {
   for edit sheet in sheets {
     margin = if is_filled(sheet, measure) { leftmost(sheet) } else { usual[sheet.page % 2] }
     for edit row in sheet.rows {
-      row.words =
-        row.words.map(word => Word { ..word, left: word.left - margin, right: word.right - margin })
+      row.words = row.words.map(word => from_margin(word, margin))
+      if edit row.capital is some(capital) { capital.word = from_margin(capital.word, margin) }
     }
   }
+}
+
+fn from_margin(word: Word, margin: Int) -> Word {
+  Word { ..word, left: word.left - margin, right: word.right - margin }
 }
 
 fn is_filled(sheet: Sheet, measure: Int) -> Bool { (extent(sheet) - measure).abs() <= tolerance }
@@ -97,12 +104,17 @@ fn add_sheet(edit book: Book, sheet: Sheet, frame: Frame) {
   for i, row in sheet.rows {
     if i > 0 { top += min(row.y - sheet.rows[i - 1].y, 4 * leading) }
     place = Place { page: sheet.page, line: row.number else (i + 1) }
-    var line = Line { place, paragraph: 0, words: row.words, top }
-    line.is_heading = is_heading(book, line, is_first: i == 0)
+    var line = Line { place, paragraph: 0, words: row.words, top, capital: row.capital }
+    line.is_heading = not row.is_beside_capital and is_heading(book, line, is_first: i == 0)
     line.adds_hyphen = ends_in_hyphen(line)
     if book.lines.last() is some(above) {
       follows_white = i > 0 and are_apart(sheet.rows[i - 1], row, leading)
-      is_new = follows_white or starts_paragraph(above, line, frame.format)
+      is_new = if row.is_beside_capital {
+        row.capital is not none
+      } else {
+        follows_white or starts_paragraph(above, line, frame.format)
+      }
+
       line.paragraph = above.paragraph + (if is_new { 1 } else { 0 })
     }
 

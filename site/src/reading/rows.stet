@@ -1,15 +1,34 @@
 // Gathers loose words into the rows that they're printed in, and leaves out what isn't the text.
+import ./capitals { gather_around_capitals }
 import ./word_table { WordBox }
-import ../rules/book { Word }
+import ../rules/book { Capital, Word }
 import ../setting/metrics { width_of }
 
 // A row's words are in ems like a book's, but are still measured from the edge of the paper. It has
 // a `number` if the file gave it one.
-pub data Row { number: Int?, y: Int, words: List<Word> }
+pub data Row {
+  number: Int?,
+  // In a file that numbers its lines, `y` goes by the numbers. `middle` is measured if it can be.
+  y: Int,
+  middle: Int,
+  // How tall its type is, if the file gives heights.
+  size: Int?,
+  words: List<Word>,
+  capital: Capital? = none,
+  is_beside_capital: Bool = false,
+}
+
 pub data Sheet { page: Int, rows: List<Row> }
 
 // This is assumed where a file doesn't show the distance between its lines.
 const usual_leading = 1300
+
+// A line this close to a margin counts as reaching it. That allows for hanging punctuation and for
+// a scanner's wobble, and is less than any indent.
+pub const tolerance = 700
+
+// Rounding, in the file and here, can put this much between two sizes that should be equal.
+pub const rounding = 3
 
 pub fn Row.left(self) -> Int { @words[0].left }
 
@@ -36,20 +55,30 @@ fn scaled(length: F64, scale: F64) -> Int {
 }
 
 fn rows_of(boxes: [WordBox], scale: F64) -> List<Row> {
-  var rows = List<Row>(), last_y = 0
-  for single in boxes.map(box => row_of(box, scale)).sorted_by(row => row.y) {
-    // The middles of a row's words differ a little, as "the" stands higher than "you".
-    if rows.is_empty() or single.y - last_y > usual_leading / 3 {
-      rows.push(single)
-    } else {
-      rows[rows.size - 1].words.extend(single.words)
-    }
+  gather_around_capitals(boxes.map(box => row_of(box, scale)).sorted_by(row => row.y))
+}
 
-    last_y = single.y
+// Joins rows of one word, which are in order down the page, into the rows that are printed.
+pub fn gather(singles: [Row]) -> List<Row> {
+  var rows = List<Row>(), start = 0
+  for end in 1..=singles.size {
+    // The middles of a row's words differ a little, as "the" stands higher than "you".
+    if end == singles.size or singles[end].y - singles[end - 1].y > usual_leading / 3 {
+      rows.push(joined(singles[start..end]))
+      start = end
+    }
   }
 
-  for edit row in rows { row.words.sort_by(word => word.left) }
   rows
+}
+
+fn joined(singles: [Row]) -> Row {
+  Row {
+    ..singles[0],
+    middle: singles[singles.size / 2].middle,
+    size: percentile(singles.filter_map(single => single.size), 50),
+    words: singles.map(single => single.words[0]).sorted_by(word => word.left),
+  }
 }
 
 fn row_of(box: WordBox, scale: F64) -> Row {
@@ -60,9 +89,22 @@ fn row_of(box: WordBox, scale: F64) -> Row {
   }
 
   match box.depth {
-    :line(number) => Row { number, y: number * usual_leading, words: [word] }
-    :box(top, height) => Row { number: none, y: scaled(top + height / 2.0, scale), words: [word] }
+    :line(number, top, height) => {
+      (y, size) = (number * usual_leading, size_of(height else 0.0, scale))
+      middle = (top.map(it => scaled(it, scale)) else y) + (size else 0) / 2
+      Row { number, y, middle, size, words: [word] }
+    }
+    :box(top, height) => {
+      y = scaled(top + height / 2.0, scale)
+      Row { number: none, y, middle: y, size: size_of(height, scale), words: [word] }
+    }
   }
+}
+
+// A height of nothing says no more than a missing one.
+fn size_of(height: F64, scale: F64) -> Int? {
+  size = scaled(height, scale)
+  if size > rounding { size } else { none }
 }
 
 pub fn leading_of(sheets: [Sheet]) -> Int {

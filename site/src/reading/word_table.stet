@@ -5,8 +5,8 @@ import ../rules/book { Line }
 
 pub data Unreadable { reason: Text }
 
-// How far down its page a word is.
-pub type Depth = line(Int) | box(top: F64, height: F64)
+// How far down its page a word is. A file that numbers its lines may measure its words too.
+pub type Depth = line(number: Int, top: F64?, height: F64?) | box(top: F64, height: F64)
 
 // Lengths are in whatever unit the file has.
 pub data WordBox { page: Int, depth: Depth, left: F64, width: F64, text: Text }
@@ -96,7 +96,7 @@ fn Record.word_box(self) -> WordBox {
   }
 
   depth = if @names.has("line") {
-    Depth.line(@count("line"))
+    Depth.line(@count("line"), @optional_length("top"), @optional_length("height"))
   } else {
     Depth.box(@length("top"), @size("height"))
   }
@@ -122,8 +122,17 @@ fn Record.count(self, name: Str) -> Int {
 }
 
 fn Record.length(self, name: Str) -> F64 {
-  if @cell(name).to_float() is some(length) and length.abs() <= longest_length { return length }
-  fail @mistake(name, "a measurement")
+  length_in(@cell(name)) else fail @mistake(name, "a measurement")
+}
+
+// A file isn't refused over a column that it could do without.
+fn Record.optional_length(self, name: Str) -> F64? {
+  length_in(try @cells.get(try @names.find(name)))
+}
+
+fn length_in(cell: Str) -> F64? {
+  length = try cell.trim().to_float()
+  if length.abs() <= longest_length { length } else { none }
 }
 
 fn Record.size(self, name: Str) -> F64 {
@@ -142,7 +151,8 @@ pub fn write_words(lines: [Line]) -> Text {
   var table = csv.Writer.for_programs(',')
   table.write_row(["page", "line", "left", "width", "text"])
   for line in lines {
-    for word in line.words {
+    words = if line.capital is some(capital) { [capital.word] + line.words } else { line.words }
+    for word in words {
       table.write_row([
         "{line.place.page}",
         "{line.place.line}",

@@ -1,6 +1,6 @@
 test "a CSV's columns may be in any order, and its cells may be quoted" {
   expect read_words("Word, Page, Line, X, Width\r\n\"Yes,\",3,7,10.5,20\r\n\r\n")
-    == [WordBox { page: 3, depth: :line(7), left: 10.5, width: 20.0, text: "Yes," }]
+    == [WordBox { page: 3, depth: :line(7, none, none), left: 10.5, width: 20.0, text: "Yes," }]
 }
 
 test "only the words of a TSV are read, and a quotation mark is just a letter" {

@@ -11,6 +11,10 @@ pub data Word { text: Text, left: Int, right: Int }
 // Lines are counted from the top of their page.
 pub data Place { page: Int, line: Int }
 
+// A drop capital, and how many lines are beside it. It isn't among its line's words, since the
+// white after it isn't a word space.
+pub data Capital { word: Word, lines: Int }
+
 pub data Line {
   place: Place,
   paragraph: Int,
@@ -19,6 +23,7 @@ pub data Line {
   is_heading: Bool = false,
   // Whether the line ends in a hyphen that the typesetter put there, and not the author.
   adds_hyphen: Bool = false,
+  capital: Capital? = none,
 }
 
 // `measure` is the width of a full line, and `space` is a word space that hasn't been stretched.
@@ -45,7 +50,9 @@ pub fn Line.precedes(self, other: Line) -> Bool {
       or (@place.page == other.place.page and @place.line < other.place.line))
 }
 
-pub fn Line.text(self) -> Text { @words.map(word => word.text).join(" ") }
+pub fn Line.text(self) -> Text {
+  (@capital?.word.text else "") + @words.map(word => word.text).join(" ")
+}
 
 pub fn Line.right(self) -> Int { @words.last()?.right else 0 }
 

@@ -56,9 +56,10 @@ fn look_at(finding: Finding, level: Level) {
 // A paragraph of more lines than this is several pages long, and too much to compare by eye.
 const longest_trial = 150
 
+// The composer can't leave room for a drop capital.
 pub fn can_try(paragraph: Int) -> Bool {
   (first, end) = desk.book.lines_of(paragraph)
-  end - first <= longest_trial
+  end - first <= longest_trial and desk.book.lines[first].capital is none
 }
 
 pub fn begin_trial(paragraph: Int) { @on_trial = paragraph }

@@ -13,7 +13,8 @@
 
 .row { cursor: zoom-in; }
 .band { fill: transparent; }
-.row.selected .band { fill: #fcf1c7; shape-rendering: crispEdges; }
+/* It only darkens, so that it doesn't hide a drop capital that hangs down from the row above. */
+.row.selected .band { fill: #fcf1c7; mix-blend-mode: darken; shape-rendering: crispEdges; }
 .row:hover .band { fill: rgb(0 0 0 / 0.05); }
 .line-number { fill: var(--pencil); font-size: 720px; text-anchor: end; }
 
