@@ -2,7 +2,9 @@
 // thousandths of an em as they're read, so a percentage may be one off what's worked out by hand.
 import test_tabs { BrowserTab, css, open_tab }
 import ./helpers { drop_file }
-import ./reading/printed { Printed, capital, csv_of, filler, indented, loose, short, spread }
+import ./reading/printed {
+  Printed, blank, capital, csv_of, filler, indented, loose, short, spaced, spread,
+}
 
 with test_tabs
 
@@ -64,4 +66,12 @@ test "a trial isn't offered for a paragraph that has a drop capital, though it i
   expect tab.is_visible("Try resetting it")
   tab.press("r")
   expect tab.count(css("dialog")) == 1
+}
+
+test "an indented quotation doesn't change the findings in the text" {
+  text = [indented, loose, short, indented, short, indented, short]
+  quotation = [blank] + List.filled(4, spread(8, 20.0, 205.0)) + [spaced(3, 20.0)]
+  for page in [text.list(), text + quotation] {
+    expect open_pages([page]).texts(css(".fault")) == ["Loose, 225% p. 1, line 2"]
+  }
 }
