@@ -1,0 +1,52 @@
+import ./printed { Printed, blank, csv_of, indented, loose, short, spaced, spread }
+import ./proofs { read_proofs }
+
+fn space_in(pages: [List<Printed>]) -> Int { read_proofs(csv_of(pages)).book.format.space }
+
+table Inset   | left: F64 | right: F64 {
+  even        | 20.0      | 205.0
+  deep        | 28.0      | 197.0
+  uneven      | 20.0      | 215.0
+  left_only   | 20.0      | 225.0
+  like_indent | 12.0      | 213.0
+}
+
+type WordCount = Int where 6 <= it <= 7
+type Justified = List<WordCount> where 1 <= it.size <= 8
+type Few = Int where 1 <= it <= 4
+
+// `justified` has the number of words in each line but the last.
+data Quotation { inset: Inset, justified: Justified, is_indented: Bool, is_set_off: Bool }
+
+test "a quotation's justified lines make no difference to the normal space" (
+  quotation: Quotation,
+  paragraphs: Few,
+  turn: u8,
+) {
+  (left, right) = (quotation.inset.left, quotation.inset.right)
+  var justified = quotation.justified.map(count => spread(count, left, right))
+  if quotation.is_indented {
+    justified[0] = spread(quotation.justified[0], left + 12.0, right)
+  }
+
+  white: List<Printed> = if quotation.is_set_off { [blank] } else { [] }
+
+  // With under three paragraphs, there are too few short lines to go by.
+  before = [indented, loose, short].repeat(paragraphs) + white
+  after = [spaced(3, left)] + white + [indented, loose]
+  on_first_page = Int(turn) % (justified.size + 1)
+  expect space_in([before + justified[..on_first_page], justified[on_first_page..] + after])
+    == space_in([before, after])
+}
+
+test "lines of dialogue show the normal space, even if they're all as long as each other" {
+  speech = spaced(each(4, 8, 9), 12.0)
+  ending = spaced(each(1, 3), 0.0)
+  expect space_in([[indented, loose, loose, loose, loose, loose, ending] + List.filled(7, speech)])
+    == 250
+}
+
+test "full lines at a paragraph's indent aren't a quotation" {
+  // The only short line has too few gaps, so the lower quarter of all the gaps has to do.
+  expect space_in([[indented, indented, indented, loose, short]]) is 412 | 413
+}
