@@ -44,6 +44,15 @@ one paragraph, and no trial resetting is offered for that.
 - If a second paragraph begins beside the capital, it's listed with the first.
 - The capital is quoted as part of the next word, even where it's a word itself, such as "I".
 
+**An indented quotation's** justified lines have no say in what the normal space is. Such a line is
+indented along with the line before or after it. It ends where that one does, or else about as near to
+the right margin as it begins from the left, or nearer.
+
+- A line like that keeps its say if its spaces are those of the other short lines, as in dialogue.
+- A quotation that has the paragraph indent and reaches the right margin can't be told from first
+  lines. That only matters in a file with under 20 spaces in its short lines.
+- A quotation isn't checked as a paragraph, since each of its lines is taken for one.
+
 ## The rules that it keeps
 
 These are proved for every book and every choice of standards, in site/src/rules/:

@@ -1,5 +1,6 @@
 // Makes a book from a file of word positions. Such a file doesn't say where the margins, paragraphs
 // and headings are, so they're worked out as a reader would, from the shape of the lines.
+import ./normal_space { normal_space_of }
 import ./rows {
   Row, Sheet, are_apart, leading_of, percentile, remove_furniture, sheets_of, tolerance,
 }
@@ -7,7 +8,6 @@ import ./word_table { Unreadable, read_words }
 import ../rules/book { Book, Format, Line, Place, Word, em }
 import ../rules/line_ends { ends_in_hyphen }
 import ../setting/manuscript { names_a_chapter }
-import ../setting/metrics { normal_space }
 
 pub data Proofs { book: Book, furniture_count: Int }
 
@@ -76,22 +76,6 @@ fn from_margin(word: Word, margin: Int) -> Word {
 }
 
 fn is_filled(sheet: Sheet, measure: Int) -> Bool { (extent(sheet) - measure).abs() <= tolerance }
-
-// Short lines aren't justified, so they show the normal space. If there are too few to trust, the
-// narrower gaps of the whole file will do.
-fn normal_space_of(sheets: [Sheet], measure: Int) -> Int {
-  var natural = List<Int>(), all = List<Int>()
-  for sheet in sheets {
-    for row in sheet.rows {
-      gaps = List.filled_by(row.words.size - 1, i => row.words[i + 1].left - row.words[i].right)
-      all.extend(gaps.filter(gap => gap > 0))
-      if row.right() < measure - tolerance { natural.extend(gaps.filter(gap => gap > 0)) }
-    }
-  }
-
-  typical = if natural.size >= 20 { percentile(natural, 50) } else { percentile(all, 25) }
-  typical else normal_space
-}
 
 fn add_sheet(edit book: Book, sheet: Sheet, frame: Frame) {
   leading = frame.format.leading

@@ -1,0 +1,88 @@
+// Works out how wide a word space is when it hasn't been stretched.
+import ./rows { Row, Sheet, percentile, rounding, tolerance }
+import ../rules/book { em }
+import ../setting/metrics { normal_space }
+
+// A row's edges and spaces. `inset` is how far it stops from the right margin.
+data Outline { indent: Int, inset: Int, gaps: List<Int> }
+
+// Edges that were set in line with each other are measured as no further apart than this.
+const in_line = 200
+
+// Short lines aren't justified, so they show the normal space. If there are too few to trust, the
+// narrower gaps of the whole file will do.
+pub fn normal_space_of(sheets: [Sheet], measure: Int) -> Int {
+  rows = without_quotations(sheets.flat_map(sheet => sheet.rows.map(row => outline(row, measure))))
+  natural = short_gaps(rows)
+  typical = if natural.size >= 20 {
+    percentile(natural, 50)
+  } else {
+    percentile(rows.flat_map(row => row.gaps), 25)
+  }
+
+  typical else normal_space
+}
+
+fn outline(row: Row, measure: Int) -> Outline {
+  gaps = List.filled_by(row.words.size - 1, i => row.words[i + 1].left - row.words[i].right)
+  Outline {
+    indent: if row.is_beside_capital { 0 } else { row.left() },
+    inset: measure - row.right(),
+    gaps: gaps.filter(gap => gap > 0),
+  }
+}
+
+fn Outline.is_short(self) -> Bool { @inset > tolerance }
+
+fn Outline.is_indented(self) -> Bool { @indent > tolerance }
+
+fn short_gaps(rows: [Outline]) -> List<Int> {
+  rows.filter(row => row.is_short()).flat_map(row => row.gaps)
+}
+
+// Leaves out the justified rows of indented quotations. Lines of dialogue or verse can happen to
+// have the same shape, but then their spaces are those of the other short lines.
+fn without_quotations(rows: [Outline]) -> List<Outline> {
+  indent = paragraph_indent(rows)
+  indexes = List.filled_by(rows.size, i => i)
+  unquoted = indexes.filter(i => not looks_quoted(rows, i, indent)).map(i => rows[i])
+  plain = percentile(short_gaps(unquoted), 50)
+  indexes
+    .filter(i => not looks_quoted(rows, i, indent) or has_spaces_of(rows[i], plain, indent))
+    .map(i => rows[i])
+}
+
+// With no other short lines to go by, one at the paragraph indent is taken for dialogue.
+fn has_spaces_of(row: Outline, plain: Int?, indent: Int?) -> Bool {
+  space = plain else return row.is_at(indent)
+  (row.gaps.sum() - space * row.gaps.size).abs() <= rounding * row.gaps.size
+}
+
+fn paragraph_indent(rows: [Outline]) -> Int? {
+  var indents = List<Int>()
+  for i in 1..rows.size {
+    first = rows[i - 1]
+    if first.is_indented() and not first.is_short() and not rows[i].is_indented() {
+      indents.push(first.indent)
+    }
+  }
+
+  percentile(indents, 50)
+}
+
+fn Outline.is_at(self, indent: Int?) -> Bool {
+  indent is some(it) and (@indent - it).abs() <= in_line
+}
+
+// Whether a row is indented along with the one before or after it, and fills out its narrower
+// measure.
+fn looks_quoted(rows: [Outline], at: Int, indent: Int?) -> Bool {
+  row = rows[at]
+  if not row.is_indented() or (row.is_at(indent) and not row.is_short()) { return false }
+  [at - 1, at + 1].any(
+    i => rows.get(i) is some(other)
+      and other.is_indented()
+      and (other.indent - row.indent).abs() <= 3 * em
+      and (row.inset <= row.indent + tolerance or (row.inset - other.inset).abs() <= in_line)
+  )
+}
