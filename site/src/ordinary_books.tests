@@ -3,7 +3,7 @@
 import test_tabs { BrowserTab, css, open_tab }
 import ./helpers { drop_file }
 import ./reading/printed {
-  Printed, blank, capital, csv_of, filler, indented, loose, short, spaced, spread,
+  Printed, blank, capital, csv_of, filler, footnote, indented, loose, short, spaced, spread,
 }
 
 with test_tabs
@@ -74,4 +74,17 @@ test "an indented quotation doesn't change the findings in the text" {
   for page in [text.list(), text + quotation] {
     expect open_pages([page]).texts(css(".fault")) == ["Loose, 225% p. 1, line 2"]
   }
+}
+
+test "a paragraph that runs past a footnote is listed once, and she's told what was left out" {
+  tab = open_pages([filler + [indented, loose] + footnote, [loose, short] + filler])
+  expect tab.texts(css(".points")) == ["30 pts"]
+  expect tab.texts(css(".fault")) == ["Loose, 225% p. 1, line 8", "Loose, 225% p. 2, line 1"]
+  expect tab.is_visible("Left out 2 lines of footnotes.")
+}
+
+test "a footnote doesn't hide an orphan or a widow" {
+  tab = open_pages([filler + [indented] + footnote, [short] + filler])
+  expect tab.texts(css(".points")) == ["30 pts"]
+  expect tab.texts(css(".fault")) == ["Orphan p. 1, line 7", "Widow p. 2, line 1"]
 }

@@ -26,6 +26,9 @@ pub const short = spaced(8, 0.0)
 
 pub const filler: List<Printed> = [indented, short, indented, short, indented, short]
 
+pub const footnote: List<Printed> =
+  [blank, spread(12, 0.0, 225.0, size: 8.0).left_out(), spaced(4, 0.0, size: 8.0).left_out()]
+
 // A justified line.
 pub fn spread(count: Int, from: F64, to: F64, size: F64 = 10.0) -> Printed {
   step = (to - from - 2.0 * size) / F64(count - 1)
@@ -48,6 +51,8 @@ fn row(count: Int, from: F64, step: F64, size: F64) -> Printed {
 }
 
 pub fn Printed.opening(self) -> Printed { Printed { ..self, part: :opens } }
+
+pub fn Printed.left_out(self) -> Printed { Printed { ..self, part: :uncounted } }
 
 pub fn Printed.plus(self, word: Ink) -> Printed { Printed { ..self, words: @words + [word] } }
 
