@@ -53,6 +53,19 @@ the right margin as it begins from the left, or nearer.
   lines. That only matters in a file with under 20 spaces in its short lines.
 - A quotation isn't checked as a paragraph, since each of its lines is taken for one.
 
+**Footnotes** are the lines at the foot of a page, below white space under its text, whose type is no
+more than nine tenths of the text's size. They're left out, as running heads are, and don't end the
+paragraph above them. A notice says how many lines were left out.
+
+- In a file without heights, or in larger type, they're taken for text.
+- Anything else that fits the rule is left out too, such as a quotation in small type that ends a
+  page. A page that's all in small type is kept, unless its heading is at the margin and the size of
+  the text.
+- The text's size is what at least a quarter of the book's words have. Tesseract gives the height of
+  a word's ink and not of its type, so in its files a line of short letters can pass for small type.
+- If half of the pages have a one-line note below the depth of the text, those are counted as running
+  feet.
+
 ## The rules that it keeps
 
 These are proved for every book and every choice of standards, in site/src/rules/:

@@ -1,5 +1,6 @@
 import ./printed {
-  Ink, Printed, Shape, blank, csv_of, expect_read_as_printed, filler, paragraph, spaced, spread,
+  Ink, Printed, Shape, blank, capital, csv_of, expect_read_as_printed, filler, footnote, indented,
+  loose, paragraph, short, spaced, spread,
 }
 import ./proofs { read_proofs }
 
@@ -59,4 +60,62 @@ test "whatever its footnotes, a book's lines are read as they're printed" (
   }
 
   expect_read_as_printed(pages, is_numbered: dressing == :numbered)
+}
+
+// How many lines are kept, left out as footnotes, and left out as furniture.
+fn counts(pages: [List<Printed>]) -> (Int, Int, Int) {
+  proofs = read_proofs(csv_of(pages))
+  (proofs.book.lines.size, proofs.footnote_count, proofs.furniture_count)
+}
+
+fn small_type(size: F64 = 8.0) -> List<Printed> { List.filled(2, spaced(9, 0.0, size: size)) }
+
+test "footnotes are no more than nine tenths of the text's size" {
+  expect counts([filler + [blank] + small_type(size: 9.0)]) == (6, 2, 0)
+  expect counts([filler + [blank] + small_type(size: 9.1)]) == (8, 0, 0)
+}
+
+test "small type is kept if there's no white above it, or if there's text below it" {
+  expect counts([filler + small_type()]) == (8, 0, 0)
+  expect counts([filler + [blank] + small_type() + [blank] + filler + footnote]) == (14, 2, 0)
+}
+
+test "a page of small type isn't a footnote to its heading, its running head or itself" {
+  top = each(spaced(2, 0.0, size: 14.0), spaced(2, 91.0), spaced(9, 0.0, size: 8.0))
+  expect counts([filler, [top, blank] + small_type() + [blank] + small_type()]) == (11, 0, 0)
+
+  head = [spaced(2, 0.0), blank]
+  expect counts([head + filler, head + small_type() + [blank] + small_type()]) == (10, 0, 2)
+}
+
+test "a page whose text is small can still have smaller footnotes" {
+  expect counts([filler, small_type(size: 9.0) + footnote]) == (8, 2, 0)
+}
+
+test "a footnote of one line is counted as a footnote, and a small folio or running foot isn't" {
+  expect counts([filler + footnote[..2], filler]) == (12, 1, 0)
+  for dressing in [Dressing.small_folios, :running_feet] {
+    expect counts([dressed(filler, dressing), dressed(filler, dressing)]) == (12, 0, 2)
+    expect counts([dressed(filler + footnote[..2], dressing), dressed(filler, dressing)])
+      == (12, 1, 2)
+  }
+
+  expect counts([dressed(filler, :small_folios), filler]) == (12, 0, 1)
+}
+
+test "a folio doesn't hide the footnotes of a single page, and a note may end in a line of figures" {
+  number = Printed { words: [Ink { text: "12", left: 0.0, width: 10.0 }] }
+  expect counts([filler + footnote + [blank, number]]) == (7, 2, 0)
+  figures = Printed { words: [Ink { text: "12–14.", left: 0.0, height: 8.0 }] }
+  expect counts([filler + footnote + [figures]]) == (6, 3, 0)
+}
+
+test "a line that stands alone above a footnote isn't taken for a folio" {
+  expect_read_as_printed([filler + [blank, indented] + footnote, [short] + filler])
+}
+
+test "a footnote under a drop capital's paragraph leaves it whole" {
+  beside = spread(9, 25.0, 225.0)
+  opening = [beside.opening().plus(capital(23.0)), beside]
+  expect_read_as_printed([filler + opening + footnote, [loose, short] + filler])
 }

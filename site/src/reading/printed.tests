@@ -26,8 +26,11 @@ pub const short = spaced(8, 0.0)
 
 pub const filler: List<Printed> = [indented, short, indented, short, indented, short]
 
-pub const footnote: List<Printed> =
-  [blank, spread(12, 0.0, 225.0, size: 8.0).left_out(), spaced(4, 0.0, size: 8.0).left_out()]
+pub const footnote: List<Printed> = [
+  blank,
+  spread(12, 0.0, 225.0, size: 8.0).left_out(),
+  spaced(4, 0.0, size: 8.0).left_out(),
+]
 
 // A justified line.
 pub fn spread(count: Int, from: F64, to: F64, size: F64 = 10.0) -> Printed {

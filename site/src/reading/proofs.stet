@@ -1,5 +1,6 @@
 // Makes a book from a file of word positions. Such a file doesn't say where the margins, paragraphs
 // and headings are, so they're worked out as a reader would, from the shape of the lines.
+import ./footnotes { set_aside_footnotes }
 import ./normal_space { normal_space_of }
 import ./rows {
   Row, Sheet, are_apart, leading_of, percentile, remove_furniture, sheets_of, tolerance,
@@ -9,7 +10,7 @@ import ../rules/book { Book, Format, Line, Place, Word, em }
 import ../rules/line_ends { ends_in_hyphen }
 import ../setting/manuscript { names_a_chapter }
 
-pub data Proofs { book: Book, furniture_count: Int }
+pub data Proofs { book: Book, furniture_count: Int, footnote_count: Int }
 
 // No book's page has more lines than this, nor its line more words. A file that does has lost its
 // page or line numbers, and would take minutes to draw.
@@ -21,6 +22,8 @@ data Frame { format: Format, top: Int }
 pub fn read_proofs(text: Str) -> Proofs {
   var sheets = sheets_of(read_words(text))
   for sheet in sheets { check_size(sheet) }
+  set_aside_footnotes(edit sheets)
+  footnote_count = sheets.sum(sheet => sheet.footnotes.size)
   leading = leading_of(sheets)
   furniture_count = remove_furniture(edit sheets, leading)
   measure = max(percentile(sheets.map(sheet => extent(sheet)), 75) else 0, 1)
@@ -30,7 +33,7 @@ pub fn read_proofs(text: Str) -> Proofs {
   frame = Frame { format, top: percentile(sheets.map(sheet => sheet.rows[0].y), 25) else 0 }
   var book = Book(format)
   for sheet in sheets { add_sheet(edit book, sheet, frame) }
-  Proofs { book, furniture_count }
+  Proofs { book, furniture_count, footnote_count }
 }
 
 fn check_size(sheet: Sheet) {

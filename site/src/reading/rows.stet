@@ -18,10 +18,10 @@ pub data Row {
   is_beside_capital: Bool = false,
 }
 
-pub data Sheet { page: Int, rows: List<Row> }
+pub data Sheet { page: Int, rows: List<Row>, footnotes: List<Row> = [] }
 
 // This is assumed where a file doesn't show the distance between its lines.
-const usual_leading = 1300
+pub const usual_leading = 1300
 
 // A line this close to a margin counts as reaching it. That allows for hanging punctuation and for
 // a scanner's wobble, and is less than any indent.
@@ -119,21 +119,27 @@ pub fn are_apart(above: Row, below: Row, leading: Int) -> Bool {
   (below.y - above.y) * 10 > leading * 14
 }
 
-// Removes running heads, folios and printer's slugs, and returns how many there were. Those stand
-// alone, above or below where the pages have their text. If a file numbers its lines, all count.
+// Removes running heads, folios and printer's slugs, and returns how many there were.
 pub fn remove_furniture(edit sheets: List<Sheet>, leading: Int) -> Int {
-  if sheets.size < 2 or sheets[0].rows[0].number is not none { return 0 }
-  bodies = sheets.map(sheet => ys_in_company(sheet.rows, leading))
-  top = (percentile(bodies.filter_map(ys => ys.first()), 10) else return 0) - leading / 2
-  bottom = (percentile(bodies.filter_map(ys => ys.last()), 90) else return 0) + leading / 2
-
-  before = sheets.sum(sheet => sheet.rows.size)
-  for i, edit sheet in sheets {
-    sheet.rows.retain(row => top <= row.y <= bottom or bodies[i].has(row.y))
-  }
-
+  furniture = furniture_of(sheets, leading)
+  for i, edit sheet in sheets { sheet.rows.retain(row => not furniture[i].has(row.y)) }
   sheets.retain(sheet => not sheet.rows.is_empty())
-  before - sheets.sum(sheet => sheet.rows.size)
+  furniture.sum(ys => ys.size)
+}
+
+// The depths of each sheet's furniture. It stands alone, above or below where the pages have their
+// text and footnotes. If a file numbers its lines, all count.
+pub fn furniture_of(sheets: [Sheet], leading: Int) -> List<List<Int>> {
+  nothing = List.filled(sheets.size, List<Int>())
+  if sheets.size < 2 or sheets[0].rows[0].number is not none { return nothing }
+  bodies = sheets.map(sheet => ys_in_company(sheet.rows, leading))
+  ends = List.filled_by(sheets.size, i => sheets[i].footnotes.last()?.y else bodies[i].last())
+  top = (percentile(bodies.filter_map(ys => ys.first()), 10) else return nothing) - leading / 2
+  bottom = (percentile(ends.filter_map(y => y), 90) else return nothing) + leading / 2
+  List.filled_by(
+    sheets.size,
+    i => sheets[i].rows.map(row => row.y).filter(y => not (top <= y <= bottom or bodies[i].has(y))),
+  )
 }
 
 // The depths of the rows that have another close above or below them.

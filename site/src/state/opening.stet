@@ -73,6 +73,10 @@ fn report_guesses(read: Proofs) {
     )
   }
 
+  if read.footnote_count > 0 {
+    toasts.show("Left out {read.footnote_count.with_noun("line", "lines")} of footnotes.")
+  }
+
   if desk.atlas.stretches.count(stretch => stretch is not none) * 4 < read.book.lines.size {
     toasts.show(
       "Few of these lines are justified, so there's little spacing to check.",
