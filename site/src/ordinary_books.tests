@@ -3,7 +3,7 @@
 import test_tabs { BrowserTab, css, open_tab }
 import ./helpers { drop_file }
 import ./reading/printed {
-  Printed, blank, capital, csv_of, filler, footnote, indented, loose, short, spaced, spread,
+  Ink, Printed, blank, capital, csv_of, filler, footnote, indented, loose, short, spaced, spread,
 }
 
 with test_tabs
@@ -87,4 +87,22 @@ test "a footnote doesn't hide an orphan or a widow" {
   tab = open_pages([filler + [indented] + footnote, [short] + filler])
   expect tab.texts(css(".points")) == ["30 pts"]
   expect tab.texts(css(".fault")) == ["Orphan p. 1, line 7", "Widow p. 2, line 1"]
+}
+
+fn open_contents() -> BrowserTab {
+  entry = spaced(3, 0.0).plus(Ink { text: "12", left: 215.0, width: 10.0 })
+  open_pages([List.filled(5, entry), [indented, loose, short] + filler])
+}
+
+test "a contents page is counted, and has no findings" {
+  tab = open_contents()
+  expect tab.texts(css(".volume span")) == ["2 pages, 14 lines"]
+  expect tab.texts(css(".fault")) == ["Loose, 225% p. 2, line 2"]
+}
+
+test "prose that ends in a number is checked like any other" {
+  var dated = copy loose
+  dated.words[8].text = "1914"
+  tab = open_pages([[indented, dated, short] + filler])
+  expect tab.texts(css(".fault")) == ["Loose, 225% p. 1, line 2"]
 }
