@@ -21,6 +21,7 @@ pub data Line {
   words: List<Word>,
   top: Int = 0,
   is_heading: Bool = false,
+  is_contents_entry: Bool = false,
   // Whether the line ends in a hyphen that the typesetter put there, and not the author.
   adds_hyphen: Bool = false,
   capital: Capital? = none,

@@ -52,6 +52,7 @@ pub fn Finding.line_count(self) -> Int {
 // The findings come in the order of the book.
 pub fn inspect(book: Book, standards: Standards) -> List<Finding> {
   claim every finding in result { is_exact(book, finding) and is_fair(book, finding) }
+  claim every finding in result { spares_contents(book, finding) }
   claim every at in 0..book.lines.size { misses_nothing(book, at, standards, result) }
 
   var found = List<Finding>()
@@ -122,6 +123,11 @@ spec fn is_fair(book: Book, finding: Finding) -> Bool {
     }
     :hyphens(lines) => every at in finding.at..finding.at + lines { ends_in_hyphen(book.lines[at]) }
   }
+}
+
+// None of a finding's lines is an entry on a contents page.
+spec fn spares_contents(book: Book, finding: Finding) -> Bool {
+  every at in finding.at..finding.at + finding.line_count() { not book.lines[at].is_contents_entry }
 }
 
 // Every loose line, stack of hyphens and stranded line is reported.
