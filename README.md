@@ -66,6 +66,14 @@ paragraph above them. A notice says how many lines were left out.
 - If half of the pages have a one-line note below the depth of the text, those are counted as running
   feet.
 
+**A contents entry** is a line that ends in a page number, in digits or lower-case roman, where the gap
+before that number is over two ems and over twice each of the line's other gaps. It's counted and
+drawn, but it has no stretch and no findings, and is a paragraph by itself.
+
+- An entry whose dots lead up to its number isn't one, so rows of dots may be reported as rivers.
+- Any other line in a file that fits the rule is one, such as a row of a table.
+- The em is estimated from how wide the book's words would be in Times.
+
 ## The rules that it keeps
 
 These are proved for every book and every choice of standards, in site/src/rules/:
@@ -77,6 +85,8 @@ These are proved for every book and every choice of standards, in site/src/rules
   same ones. That lines are added to a book in order is checked on every call.
 - **Each paragraph appears only once in the ranked list,** with all of its findings that aren't
   hidden. The list goes down by points.
+- A line that's taken for a contents entry has no stretch, and is in no finding, not even a river.
+  That it's a paragraph by itself is checked on every call.
 - No line whose stretch is over the limit is missed, nor any stack of hyphens, widow or orphan. A stack
   is counted whole, and a widow or an orphan is its paragraph's only line on that page.
 

@@ -1,7 +1,7 @@
 // What the page shows for proofs that have more in them than plain prose. Words are rounded to
 // thousandths of an em as they're read, so a percentage may be one off what's worked out by hand.
 import test_tabs { BrowserTab, css, open_tab }
-import ./helpers { drop_file }
+import ./helpers { drop_file, go_to }
 import ./reading/printed {
   Ink, Printed, blank, capital, csv_of, filler, footnote, indented, loose, short, spaced, spread,
 }
@@ -98,6 +98,15 @@ test "a contents page is counted, and has no findings" {
   tab = open_contents()
   expect tab.texts(css(".volume span")) == ["2 pages, 14 lines"]
   expect tab.texts(css(".fault")) == ["Loose, 225% p. 2, line 2"]
+}
+
+test "a contents entry is drawn, with no measurements" {
+  tab = open_contents()
+  go_to(tab, "1")
+  expect tab.texts(css("#page-1 .row:last-child .type text")) == ["noon", "noon", "noon", "12"]
+  tab.click(css("#page-1 .row:nth-of-type(1)"))
+  expect tab.texts(css(".average, .aside")) == List.filled(5, "contents")
+  expect tab.count(css(".gauge")) == 0
 }
 
 test "prose that ends in a number is checked like any other" {

@@ -1,6 +1,7 @@
 // Finds footnotes: the rows at the foot of a page, below white space under its text, whose type is
 // no more than nine tenths of the text's size.
 import unicode
+import ./contents { is_contents_entry }
 import ./page_numbers { is_page_number }
 import ./rows { Row, Sheet, furniture_of, percentile, rounding, usual_leading }
 import ../rules/book { em }
@@ -97,7 +98,7 @@ fn text_length(rows: [Row], usual: Usual) -> Int {
 
   var length = rows.size
   for at in reverse 0..rows.size {
-    if not is_small(rows[at].size, size) { break }
+    if not is_small(rows[at].size, size) or is_contents_entry(rows[at]) { break }
     if is_below_white(rows, at, usual) { length = at }
   }
 

@@ -1,4 +1,5 @@
 // Works out how wide a word space is when it hasn't been stretched.
+import ./contents { is_contents_entry }
 import ./rows { Row, Sheet, percentile, rounding, tolerance }
 import ../rules/book { em }
 import ../setting/metrics { normal_space }
@@ -24,11 +25,10 @@ pub fn normal_space_of(sheets: [Sheet], measure: Int) -> Int {
 }
 
 fn outline(row: Row, measure: Int) -> Outline {
-  gaps = List.filled_by(row.words.size - 1, i => row.words[i + 1].left - row.words[i].right)
   Outline {
     indent: if row.is_beside_capital { 0 } else { row.left() },
     inset: measure - row.right(),
-    gaps: gaps.filter(gap => gap > 0),
+    gaps: if is_contents_entry(row) { [] } else { row.gaps().filter(gap => gap > 0) },
   }
 }
 

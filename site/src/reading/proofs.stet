@@ -1,5 +1,6 @@
 // Makes a book from a file of word positions. Such a file doesn't say where the margins, paragraphs
 // and headings are, so they're worked out as a reader would, from the shape of the lines.
+import ./contents { is_contents_entry }
 import ./footnotes { set_aside_footnotes }
 import ./normal_space { normal_space_of }
 import ./rows {
@@ -92,11 +93,14 @@ fn add_sheet(edit book: Book, sheet: Sheet, frame: Frame) {
     if i > 0 { top += min(row.y - sheet.rows[i - 1].y, 4 * leading) }
     place = Place { page: sheet.page, line: row.number else (i + 1) }
     var line = Line { place, paragraph: 0, words: row.words, top, capital: row.capital }
+    line.is_contents_entry = is_contents_entry(row)
     line.is_heading = not row.is_beside_capital and is_heading(book, line, is_first: i == 0)
     line.adds_hyphen = ends_in_hyphen(line)
     if book.lines.last() is some(above) {
       follows_white = i > 0 and are_apart(sheet.rows[i - 1], row, leading)
-      is_new = if row.is_beside_capital {
+      is_new = if above.is_contents_entry or line.is_contents_entry {
+        true
+      } else if row.is_beside_capital {
         row.capital is not none
       } else {
         follows_white or starts_paragraph(above, line, frame.format)
@@ -118,7 +122,7 @@ fn is_short(line: Line, format: Format) -> Bool { line.right() < format.measure 
 // A heading says "Chapter", or is centered or lowered at the top of a page.
 fn is_heading(book: Book, line: Line, is_first: Bool = false) -> Bool {
   (left, format) = (line.words[0].left, book.format)
-  if not is_short(line, format) { return false }
+  if not is_short(line, format) or line.is_contents_entry { return false }
   if names_a_chapter(line.text()) and not line.text().ends_with(".") { return true }
 
   is_centered = left > 3 * em and (left + line.right() - format.measure).abs() < em

@@ -34,6 +34,10 @@ pub fn Row.left(self) -> Int { @words[0].left }
 
 pub fn Row.right(self) -> Int { @words[@words.size - 1].right }
 
+pub fn Row.gaps(self) -> List<Int> {
+  List.filled_by(@words.size - 1, i => @words[i + 1].left - @words[i].right)
+}
+
 // The value that this percentage of the others are below. It rounds up, so few values give a high
 // one.
 pub fn percentile(values: [Int], percent: Int) -> Int? {

@@ -32,6 +32,7 @@ pub data Format { measure: Length, space: Length, leading: Length }
 
 pub type Book { pub readonly format: Format, pub readonly lines: List<Line> = [] }
   // No two lines have the same page and line number, and no paragraph is interrupted by another.
+  // A contents entry is a paragraph by itself.
   claim every later in 0..@lines.size {
     every earlier in 0..later { @lines[earlier].precedes(@lines[later]) }
   }
@@ -46,7 +47,8 @@ pub fn Book.add(edit self, take line: Line) {
 }
 
 pub fn Line.precedes(self, other: Line) -> Bool {
-  @paragraph <= other.paragraph
+  may_run_on = not @is_contents_entry and not other.is_contents_entry
+  (@paragraph < other.paragraph or (@paragraph == other.paragraph and may_run_on))
     and (@place.page < other.place.page
       or (@place.page == other.place.page and @place.line < other.place.line))
 }

@@ -62,7 +62,11 @@ pub fn inspect(book: Book, standards: Standards) -> List<Finding> {
     found.append(inspect_line(book, at, standards))
   }
 
-  for river in find_rivers(book, standards.river_lines) { found.push(river_finding(book, river)) }
+  for river in find_rivers(book, standards.river_lines) {
+    invariant every at in 0..book.lines.size { misses_nothing(book, at, standards, found) }
+
+    found.push(river_finding(book, river))
+  }
 
   found.sort_by(finding => finding.at)
   found

@@ -32,11 +32,14 @@ pub fn is_short_last_line(book: Book, at: Int) -> Bool {
 }
 
 // A line's average space, as a percentage of the normal one. It's none for a line that has no
-// spaces, and for a paragraph's short last line.
+// spaces, for a contents entry, and for a paragraph's short last line.
 pub fn stretch_of(book: Book, at: Int) -> Int? {
-  claim (result is none) == (book.lines[at].words.size < 2 or is_short_last_line(book, at))
+  claim (result is none)
+    == (book.lines[at].words.size < 2
+      or book.lines[at].is_contents_entry
+      or is_short_last_line(book, at))
 
   gaps = gaps_of(book.lines[at])
-  if gaps.is_empty() or is_short_last_line(book, at) { return none }
+  if gaps.is_empty() or book.lines[at].is_contents_entry or is_short_last_line(book, at) { return none }
   percent_of_space(book, gaps.sum(gap => gap.width()), count: gaps.size)
 }
