@@ -62,7 +62,8 @@ paragraph above them. A notice says how many lines were left out.
   page. A page that's all in small type is kept, unless its heading is at the margin and the size of
   the text.
 - The text's size is what at least a quarter of the book's words have. Tesseract gives the height of
-  a word's ink and not of its type, so in its files a line of short letters can pass for small type.
+  a word's ink and not of its type, so in its files a line of short letters can pass for small type,
+  and a footnote with a line of tall ones is missed.
 - If half of the pages have a one-line note below the depth of the text, those are counted as running
   feet.
 

@@ -54,7 +54,7 @@ fn without_quotations(rows: [Outline]) -> List<Outline> {
 
 // With no other short lines to go by, one at the paragraph indent is taken for dialogue.
 fn has_spaces_of(row: Outline, plain: Int?, indent: Int?) -> Bool {
-  space = plain else return row.is_at(indent)
+  space = plain else return row.may_be_at(indent)
   (row.gaps.sum() - space * row.gaps.size).abs() <= rounding * row.gaps.size
 }
 
@@ -70,15 +70,16 @@ fn paragraph_indent(rows: [Outline]) -> Int? {
   percentile(indents, 50)
 }
 
-fn Outline.is_at(self, indent: Int?) -> Bool {
-  indent is some(it) and (@indent - it).abs() <= in_line
+// If the book doesn't show what its paragraph indent is, it may be any.
+fn Outline.may_be_at(self, indent: Int?) -> Bool {
+  (@indent - (indent else @indent)).abs() <= in_line
 }
 
 // Whether a row is indented along with the one before or after it, and fills out its narrower
 // measure.
 fn looks_quoted(rows: [Outline], at: Int, indent: Int?) -> Bool {
   row = rows[at]
-  if not row.is_indented() or (row.is_at(indent) and not row.is_short()) { return false }
+  if not row.is_indented() or (row.may_be_at(indent) and not row.is_short()) { return false }
   [at - 1, at + 1].any(
     i => rows.get(i) is some(other)
       and other.is_indented()
