@@ -33,7 +33,7 @@ To check a book of your own, use **Open a book**, or drop a file on the page. It
 
 ## What isn't plain prose
 
-A file only says where its words are, so these go by simple rules.
+A file of word positions doesn't say what its words are part of, so these go by simple rules.
 
 **A drop capital** is one letter, perhaps after an opening quotation mark, at the left margin and at
 least twice as tall as the text beside it. It belongs to the top line beside it, and isn't counted as
@@ -61,9 +61,10 @@ paragraph above them. A notice says how many lines were left out.
 - Anything else that fits the rule is left out too, such as a quotation in small type that ends a
   page. A page that's all in small type is kept, unless its heading is at the margin and the size of
   the text.
-- The text's size is what at least a quarter of the book's words have. Tesseract gives the height of
-  a word's ink and not of its type, so in its files a line of short letters can pass for small type,
-  and a footnote with a line of tall ones is missed.
+- The text's size is judged from the first 60 words of each page. Type that's well over that is taken
+  for a heading, and small type under nothing but a heading is kept.
+- Tesseract gives the height of a word's ink and not of its type. So in its files a line of short
+  letters can pass for small type, and a footnote with a line of tall ones is missed.
 - If half of the pages have a one-line note below the depth of the text, those are counted as running
   feet.
 
@@ -98,6 +99,9 @@ These are only tested:
 - Making the book that the proofs are about: the typesetter, reading a file, numbering the lines, and
   working out where paragraphs end. The TSVs in the tests were written to match `pdftotext`'s format,
   and no file from the real program, or from Tesseract, has been tried.
+- Finding drop capitals, quotations, footnotes and contents entries. Tests draw books that have each
+  in many shapes. They compare every line's place, paragraph and stretch with what was printed, or for
+  quotations, the normal space with that of the same book without their justified lines.
 - The trial resetting.
 - All that's drawn. Page tests read back the list, the table, the strip and the pages for a small book
   whose answers were worked out by hand.
@@ -105,12 +109,12 @@ These are only tested:
 ## What was decided where the brief is silent
 
 - A line's stretch is its average space, as a percentage of the normal one. In proofs from a file, the
-  normal space is taken from the short lines, which aren't justified.
+  normal space is taken from the short lines that aren't justified.
 - By default a line is loose above 200%, a stack is 3 hyphens on one page, and a river is 5 lines whose
   gaps share half a space. Of rivers that fork or meet, only the longest course is given.
-- Lines are counted from the top of the page, with headings but without running heads and folios. A
-  CSV's own line numbers are kept. Page numbers are the file's, which for a PDF may differ from the
-  printed ones. Odd pages are on the right.
+- Lines are counted from the top of the page, with headings but without running heads, folios and
+  footnotes. A CSV's own line numbers are kept, even if it gave a drop capital a line to itself. Page
+  numbers are the file's, which for a PDF may differ from the printed ones. Odd pages are on the right.
 - In a file, a paragraph begins at an indent, after a short line, or after white space. So it expects
   one justified column, and doesn't check verse or an indented quotation for loose lines.
 - Hyphenation is a few cautious rules for English, and not a dictionary. A trial resetting of proofs

@@ -32,7 +32,7 @@ fn indexes_of(rows: [Row]) -> List<Int> { List.filled_by(rows.size, i => i) }
 
 fn find_initials(singles: [Row]) -> List<Initial> {
   small_type = percentile(singles.filter_map(single => single.size), 25) else return []
-  quotes = indexes_of(singles).filter(i => opening_quotes.has(singles[i].words[0].text))
+  var quotes = indexes_of(singles).filter(i => opening_quotes.has(singles[i].words[0].text))
   var initials = List<Initial>()
   for i, single in singles {
     height = single.size else continue
@@ -49,6 +49,7 @@ fn find_initials(singles: [Row]) -> List<Initial> {
       }
 
       initial.parts.push(at)
+      quotes.retain(other => other != at)
     }
 
     initials.push(initial)

@@ -100,3 +100,9 @@ test "a capital isn't lost when a book is written out as words" {
   book = read_proofs(csv_of([[spread(2, 25.0, 225.0).plus(capital(23.0))]])).book
   expect read_words(write_words(book.lines)).map(box => box.text) == ["T", "noon", "noon"]
 }
+
+test "two large letters don't share one quotation mark" {
+  words = "2,1,1,5,5,T\n2,0,0,15,2,“\n2,5,5,10,1,12\n2,0,1,5,2,T\n2,0,5,10,1,12"
+  book = read_proofs("page,top,left,width,height,text\n1,0,0,20,10,noon\n{words}").book
+  expect book.lines.sum(line => line.text().count("“")) == 1
+}

@@ -48,18 +48,30 @@ fn dressed(lines: [Printed], dressing: Dressing) -> List<Printed> {
   lines.list() + List.filled(24 - lines.size, blank) + [foot.left_out()]
 }
 
+fn check_book(shapes: [Shape], depth: Depth, feet: [Foot], dressing: Dressing) {
+  var pages = List<List<Printed>>()
+  for text in (shapes.flat_map(shape => paragraph(shape)) + filler).chunks(depth) {
+    pages.push(dressed(text.list() + lines_of(feet[pages.size % feet.size]), dressing))
+  }
+
+  expect_read_as_printed(pages, is_numbered: dressing == :numbered)
+}
+
 test "whatever its footnotes, a book's lines are read as they're printed" (
   shapes: [Shape; 4],
   depth: Depth,
   feet: [Foot; 3],
   dressing: Dressing,
 ) {
-  var pages = List<List<Printed>>()
-  for text in (shapes.flat_map(shape => paragraph(shape)) + filler).chunks(depth) {
-    pages.push(dressed(text.list() + lines_of(feet[pages.size % 3]), dressing))
-  }
+  check_book(shapes, depth, feet, dressing)
+}
 
-  expect_read_as_printed(pages, is_numbered: dressing == :numbered)
+test "notes that hang as low as a running foot are left out all the same" {
+  shapes: List<Shape> = [[7], [7], [7], [7]]
+  foot = Foot { notes: [1, 1], size: 7, is_close: false }
+  check_book(shapes, 3, [foot], :running_feet)
+  feet = [Foot { ..foot, notes: [2, 1] }, Foot { ..foot, notes: [] }, Foot { ..foot, size: 8 }]
+  check_book(shapes, 3, feet, :small_folios)
 }
 
 // How many lines are kept, left out as footnotes, and left out as furniture.
@@ -105,7 +117,7 @@ test "a footnote of one line is counted as a footnote, and a small folio or runn
 
 test "a folio doesn't hide the footnotes of a single page, and a note may end in a line of figures" {
   number = Printed { words: [Ink { text: "12", left: 0.0, width: 10.0 }] }
-  expect counts([filler + footnote + [blank, number]]) == (7, 2, 0)
+  expect counts([filler + footnote + [blank, number]]) == (6, 2, 1)
   figures = Printed { words: [Ink { text: "12–14.", left: 0.0, height: 8.0 }] }
   expect counts([filler + footnote + [figures]]) == (6, 3, 0)
 }
@@ -118,4 +130,14 @@ test "a footnote under a drop capital's paragraph leaves it whole" {
   beside = spread(9, 25.0, 225.0)
   opening = [beside.opening().plus(capital(23.0)), beside]
   expect_read_as_printed([filler + opening + footnote, [loose, short] + filler])
+
+  // Here the page has no other text, and the capital is so wide that none is near the margin.
+  narrow = spread(8, 40.0, 225.0)
+  wide = [narrow.opening().plus(Ink { ..capital(23.0, text: "W"), width: 38.0 }), narrow]
+  expect_read_as_printed([wide.list() + footnote, [loose, short] + filler])
+}
+
+test "a page may be nearly all footnotes" {
+  notes = List.filled(30, spread(12, 0.0, 225.0, size: 8.0))
+  expect counts([[indented, short, blank] + notes]) == (2, 30, 0)
 }

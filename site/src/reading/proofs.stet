@@ -1,10 +1,11 @@
 // Makes a book from a file of word positions. Such a file doesn't say where the margins, paragraphs
 // and headings are, so they're worked out as a reader would, from the shape of the lines.
 import ./contents { is_contents_entry }
-import ./footnotes { set_aside_footnotes }
+import ./footnotes { remove_footnotes }
 import ./normal_space { normal_space_of }
 import ./rows {
-  Row, Sheet, are_apart, leading_of, percentile, remove_furniture, sheets_of, tolerance,
+  Row, Sheet, are_apart, leading_of, mark_furniture, percentile, remove_furniture, sheets_of,
+  text_size_of, tolerance,
 }
 import ./word_table { Unreadable, read_words }
 import ../rules/book { Book, Format, Line, Place, Word, em }
@@ -23,10 +24,11 @@ data Frame { format: Format, top: Int }
 pub fn read_proofs(text: Str) -> Proofs {
   var sheets = sheets_of(read_words(text))
   for sheet in sheets { check_size(sheet) }
-  set_aside_footnotes(edit sheets)
-  footnote_count = sheets.sum(sheet => sheet.footnotes.size)
-  leading = leading_of(sheets)
-  furniture_count = remove_furniture(edit sheets, leading)
+  text_size = text_size_of(sheets)
+  leading = leading_of(sheets, text_size, row => row.y)
+  mark_furniture(edit sheets, leading)
+  footnote_count = remove_footnotes(edit sheets, text_size)
+  furniture_count = remove_furniture(edit sheets)
   measure = max(percentile(sheets.map(sheet => extent(sheet)), 75) else 0, 1)
   remove_margins(edit sheets, measure)
 

@@ -88,6 +88,33 @@ test "any table of words can be read and inspected" (
   _ = inspect(proofs.book, Standards {})
 }
 
+table Scrap | text: Str {
+  letter    | "T"
+  quote     | "“"
+  number    | "12"
+  word      | "noon"
+}
+
+test "words of any size can be read, and none is lost unless it's said to be left out" (
+  words: [(Scrap, Bool, u8, u8, u8)],
+  is_numbered: Bool,
+) {
+  var text = "page,{if is_numbered { "line" } else { "unused" }},top,left,width,height,text\n"
+  text.add("1,1,0,0,20,10,noon\n")
+  for (scrap, is_second, top, left, height) in words {
+    page = if is_second { 2 } else { 1 }
+    text.add(
+      "{page},{top / 13 + 1},{top},{left},{5 * scrap.text.size},{height % 40},{scrap.text}\n"
+    )
+  }
+
+  proofs = read_proofs(text)
+  kept = proofs.book.lines.sum(line => line.text().replace(" ", "").size)
+  expect (kept == 4 + words.sum(word => word.0.text.size))
+    == (proofs.furniture_count + proofs.footnote_count == 0)
+  _ = inspect(proofs.book, Standards {})
+}
+
 test "the smallest and the largest measurements don't overflow" {
   (left, width) = (each("0", "-1e9", "1e9"), each("1e-320", "1", "1e9"))
   book = read_proofs("page,line,left,width,text\n1,1,0,{width},a\n1,1,{left},0,b\n1,2,0,0,c").book

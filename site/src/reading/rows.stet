@@ -16,12 +16,16 @@ pub data Row {
   words: List<Word>,
   capital: Capital? = none,
   is_beside_capital: Bool = false,
+  is_furniture: Bool = false,
 }
 
-pub data Sheet { page: Int, rows: List<Row>, footnotes: List<Row> = [] }
+pub data Sheet { page: Int, rows: List<Row> }
 
 // This is assumed where a file doesn't show the distance between its lines.
-pub const usual_leading = 1300
+const usual_leading = 1300
+
+// A quarter of this is more words than a heading has, and no more than two lines of text have.
+const opening_words = 60
 
 // A line this close to a margin counts as reaching it. That allows for hanging punctuation and for
 // a scanner's wobble, and is less than any indent.
@@ -111,10 +115,33 @@ fn size_of(height: F64, scale: F64) -> Int? {
   if size > rounding { size } else { none }
 }
 
-pub fn leading_of(sheets: [Sheet]) -> Int {
-  steps = sheets.flat_map(
-    sheet => List.filled_by(sheet.rows.size - 1, i => sheet.rows[i + 1].y - sheet.rows[i].y)
-  )
+// The text's size, if the file gives heights. A learned book may have far more words in its notes
+// than in its text, so this goes by the words at the top of each page, and by the larger of those.
+pub fn text_size_of(sheets: [Sheet]) -> Int? {
+  percentile(sheets.flat_map(sheet => word_sizes(sheet).first_items(opening_words).list()), 75)
+}
+
+fn word_sizes(sheet: Sheet) -> List<Int> {
+  var sizes = List<Int>()
+  for row in sheet.rows { sizes.grow_by(row.words.size, row.size else continue) }
+  sizes
+}
+
+// Whether one size is no more than nine tenths of another.
+pub fn is_small(size: Int?, beside: Int?) -> Bool {
+  size is some(small) and beside is some(large) and 10 * (small - rounding) <= 9 * large
+}
+
+// Small type has no say, since it's set closer.
+pub fn leading_of(sheets: [Sheet], text_size: Int?, depth: fn(Row) -> Int) -> Int {
+  var steps = List<Int>()
+  for sheet in sheets {
+    for i in 1..sheet.rows.size {
+      (above, row) = (sheet.rows[i - 1], sheet.rows[i])
+      if not is_small(row.size, text_size) { steps.push(depth(row) - depth(above)) }
+    }
+  }
+
   percentile(steps, 40) else usual_leading
 }
 
@@ -123,27 +150,26 @@ pub fn are_apart(above: Row, below: Row, leading: Int) -> Bool {
   (below.y - above.y) * 10 > leading * 14
 }
 
-// Removes running heads, folios and printer's slugs, and returns how many there were.
-pub fn remove_furniture(edit sheets: List<Sheet>, leading: Int) -> Int {
-  furniture = furniture_of(sheets, leading)
-  for i, edit sheet in sheets { sheet.rows.retain(row => not furniture[i].has(row.y)) }
-  sheets.retain(sheet => not sheet.rows.is_empty())
-  furniture.sum(ys => ys.size)
+// Marks running heads, folios and printer's slugs. Those stand alone, above or below where the
+// pages have their text. If a file numbers its lines, all count.
+pub fn mark_furniture(edit sheets: List<Sheet>, leading: Int) {
+  if sheets.size < 2 or sheets[0].rows[0].number is not none { return }
+  bodies = sheets.map(sheet => ys_in_company(sheet.rows, leading))
+  top = (percentile(bodies.filter_map(ys => ys.first()), 10) else return) - leading / 2
+  bottom = (percentile(bodies.filter_map(ys => ys.last()), 90) else return) + leading / 2
+  for i, edit sheet in sheets {
+    for edit row in sheet.rows {
+      row.is_furniture = not (top <= row.y <= bottom or bodies[i].has(row.y))
+    }
+  }
 }
 
-// The depths of each sheet's furniture. It stands alone, above or below where the pages have their
-// text and footnotes. If a file numbers its lines, all count.
-pub fn furniture_of(sheets: [Sheet], leading: Int) -> List<List<Int>> {
-  nothing = List.filled(sheets.size, List<Int>())
-  if sheets.size < 2 or sheets[0].rows[0].number is not none { return nothing }
-  bodies = sheets.map(sheet => ys_in_company(sheet.rows, leading))
-  ends = List.filled_by(sheets.size, i => sheets[i].footnotes.last()?.y else bodies[i].last())
-  top = (percentile(bodies.filter_map(ys => ys.first()), 10) else return nothing) - leading / 2
-  bottom = (percentile(ends.filter_map(y => y), 90) else return nothing) + leading / 2
-  List.filled_by(
-    sheets.size,
-    i => sheets[i].rows.map(row => row.y).filter(y => not (top <= y <= bottom or bodies[i].has(y))),
-  )
+// Returns how many rows were marked.
+pub fn remove_furniture(edit sheets: List<Sheet>) -> Int {
+  count = sheets.sum(sheet => sheet.rows.count(row => row.is_furniture))
+  for edit sheet in sheets { sheet.rows.retain(row => not row.is_furniture) }
+  sheets.retain(sheet => not sheet.rows.is_empty())
+  count
 }
 
 // The depths of the rows that have another close above or below them.

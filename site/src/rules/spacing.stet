@@ -40,6 +40,9 @@ pub fn stretch_of(book: Book, at: Int) -> Int? {
       or is_short_last_line(book, at))
 
   gaps = gaps_of(book.lines[at])
-  if gaps.is_empty() or book.lines[at].is_contents_entry or is_short_last_line(book, at) { return none }
+  if gaps.is_empty() or book.lines[at].is_contents_entry or is_short_last_line(book, at) {
+    return none
+  }
+
   percent_of_space(book, gaps.sum(gap => gap.width()), count: gaps.size)
 }

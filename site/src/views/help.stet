@@ -14,7 +14,7 @@ pub view Help() {
         </p>
         <Faults/>
         <p class="muted">
-          "Lines are counted from the top of each page, with headings but without running heads. The sample novel is made of shuffled phrases, so don't wait for the plot."
+          "Lines are counted from the top of each page, with headings but without running heads or footnotes. The sample novel is made of shuffled phrases, so don't wait for the plot."
         </p>
       </div>
       <shortcuts.Sheet commands={commands.all}/>
