@@ -79,3 +79,9 @@ pub fn Book.continues_column(self, at: Int) -> Bool {
   (above, here) = (@lines[at - 1].place, @lines[at].place)
   here.page == above.page and here.line == above.line + 1
 }
+
+pub spec fn is_next_line(above: Line, below: Line) -> Bool {
+  below.place.page == above.place.page
+    and below.place.line == above.place.line + 1
+    and below.paragraph == above.paragraph
+}

@@ -1,9 +1,9 @@
 // Reads a whole book against the house's standards, and says where each fault is.
 import json { Json }
 import ./book { Book, Place }
-import ./line_ends { ends_in_hyphen, is_orphan, is_widow, stack_from }
+import ./line_ends { ends_in_hyphen, is_orphan, is_whole_stack, is_widow, stack_from }
 import ./rivers { River, find_rivers, is_true_river }
-import ./spacing { stretch_of }
+import ./spacing { is_true_stretch, stretch_of }
 
 pub type LooseLimit = Int where 120 <= it <= 400
 pub type StackLimit = Int where 2 <= it <= 6
@@ -53,6 +53,7 @@ pub fn Finding.line_count(self) -> Int {
 pub fn inspect(book: Book, standards: Standards) -> List<Finding> {
   claim every finding in result { is_exact(book, finding) and is_fair(book, finding) }
   claim every finding in result { spares_contents(book, finding) }
+  claim every finding in result { is_real(book, finding, standards) }
   claim every at in 0..book.lines.size { misses_nothing(book, at, standards, result) }
 
   var found = List<Finding>()
@@ -75,6 +76,7 @@ pub fn inspect(book: Book, standards: Standards) -> List<Finding> {
 fn inspect_line(book: Book, at: Int, standards: Standards) -> List<Finding> {
   require 0 <= at < book.lines.size
   claim every finding in result { is_exact(book, finding) and is_fair(book, finding) }
+  claim every finding in result { is_real(book, finding, standards) }
   claim misses_nothing(book, at, standards, result)
 
   var found = List<Finding>()
@@ -126,6 +128,18 @@ spec fn is_fair(book: Book, finding: Finding) -> Bool {
       book.lines[later].place.page > line.place.page
     }
     :hyphens(lines) => every at in finding.at..finding.at + lines { ends_in_hyphen(book.lines[at]) }
+  }
+}
+
+// The fault is there, is as bad as it's said to be, and breaks the house's standard.
+spec fn is_real(book: Book, finding: Finding, standards: Standards) -> Bool {
+  match finding.fault {
+    :loose(stretch) =>
+      stretch > standards.loose_above and is_true_stretch(book, book.lines[finding.at], stretch)
+    :hyphens(lines) => lines >= standards.stack_lines and is_whole_stack(book, finding.at, lines)
+    :river(river) => river.gaps.size >= standards.river_lines
+    :widow => is_widow(book, finding.at)
+    :orphan => is_orphan(book, finding.at)
   }
 }
 

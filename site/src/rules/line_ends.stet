@@ -1,5 +1,5 @@
 // Faults in where lines break: stacks of hyphens, and lines that are stranded at a page's edge.
-import ./book { Book, Line }
+import ./book { Book, Line, is_next_line }
 
 const hyphens: List<Text> = ["-", "\u{2010}", "\u{ad}"]
 
@@ -29,10 +29,29 @@ pub fn stack_from(book: Book, first: Int) -> Int {
   claim (result > 0) == (ends_in_hyphen(book.lines[first]) and not adds_to_stack(book, first))
   claim result == 0 or first + result == book.lines.size or not adds_to_stack(book, first + result)
 
+  claim if result > 0 { is_whole_stack(book, first, result) }
+  claim every lines in 1..=book.lines.size {
+    if is_whole_stack(book, first, lines) { result == lines }
+  }
+
   if not ends_in_hyphen(book.lines[first]) or adds_to_stack(book, first) { return 0 }
   var end = first + 1
   while end < book.lines.size and adds_to_stack(book, end) { end += 1 }
   end - first
+}
+
+// These lines follow each other and end in hyphens, and no line that's next to them does.
+pub spec fn is_whole_stack(book: Book, first: Int, lines: Int) -> Bool {
+  end = first + lines
+  0 <= first < end <= book.lines.size
+    and (every at in first..end { ends_in_hyphen(book.lines[at]) })
+    and (every at in first + 1..end { is_next_line(book.lines[at - 1], book.lines[at]) })
+    and (if first > 0 and is_next_line(book.lines[first - 1], book.lines[first]) {
+      not ends_in_hyphen(book.lines[first - 1])
+    })
+    and (if end < book.lines.size and is_next_line(book.lines[end - 1], book.lines[end]) {
+      not ends_in_hyphen(book.lines[end])
+    })
 }
 
 fn adds_to_stack(book: Book, at: Int) -> Bool {

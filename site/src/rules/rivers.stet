@@ -1,5 +1,5 @@
 // Rivers of white, which are gaps that line up down a paragraph.
-import ./book { Book, Line }
+import ./book { Book, Line, is_next_line }
 import ./spacing { Gap, gaps_of }
 
 // A river has one gap in each line, from the line at `first` down.
@@ -25,12 +25,6 @@ spec fn lies_between_words(gap: Gap, line: Line) -> Bool {
   any i in 0..line.words.size - 1 {
     gap.left == line.words[i].right and gap.right == line.words[i + 1].left
   }
-}
-
-spec fn is_next_line(above: Line, below: Line) -> Bool {
-  below.place.page == above.place.page
-    and below.place.line == above.place.line + 1
-    and below.paragraph == above.paragraph
 }
 
 spec fn share_white(above: Gap, below: Gap) -> Bool {
