@@ -53,6 +53,12 @@ pub fn Line.precedes(self, other: Line) -> Bool {
       or (@place.page == other.place.page and @place.line < other.place.line))
 }
 
+// This says what `precedes` is for without calling it, since both the claim and the guard do.
+pub proof fn a_place_names_one_line(book: Book, one: Int, other: Int) {
+  require 0 <= one < book.lines.size and 0 <= other < book.lines.size
+  claim (book.lines[one].place == book.lines[other].place) == (one == other)
+}
+
 pub fn Line.text(self) -> Text {
   (@capital?.word.text else "") + @words.map(word => word.text).join(" ")
 }
@@ -61,20 +67,33 @@ pub fn Line.right(self) -> Int { @words.last()?.right else 0 }
 
 // The indexes of a paragraph's lines, up to the second.
 pub fn Book.lines_of(self, paragraph: Int) -> (Int, Int) {
+  claim 0 <= result.0 <= result.1 <= @lines.size
+  claim every at, line in @lines { (result.0 <= at < result.1) == (line.paragraph == paragraph) }
+
   first = @lines.partition_point(line => line.paragraph < paragraph)
   (first, @lines.partition_point(line => line.paragraph <= paragraph))
 }
 
 pub fn Book.starts_paragraph(self, at: Int) -> Bool {
+  require 0 <= at < @lines.size
+  claim result == every earlier in 0..at { @lines[earlier].paragraph != @lines[at].paragraph }
+
   at == 0 or @lines[at - 1].paragraph != @lines[at].paragraph
 }
 
 pub fn Book.ends_paragraph(self, at: Int) -> Bool {
+  require 0 <= at < @lines.size
+  claim result
+    == every later in at + 1..@lines.size { @lines[later].paragraph != @lines[at].paragraph }
+
   at == @lines.size - 1 or @lines[at + 1].paragraph != @lines[at].paragraph
 }
 
 // Whether this line is printed right under the one before it, as part of the same paragraph.
 pub fn Book.continues_column(self, at: Int) -> Bool {
+  require 0 <= at < @lines.size
+  claim result == (at > 0 and is_next_line(@lines[at - 1], @lines[at]))
+
   if @starts_paragraph(at) { return false }
   (above, here) = (@lines[at - 1].place, @lines[at].place)
   here.page == above.page and here.line == above.line + 1

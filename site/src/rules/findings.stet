@@ -76,6 +76,7 @@ pub fn inspect(book: Book, standards: Standards) -> List<Finding> {
 fn inspect_line(book: Book, at: Int, standards: Standards) -> List<Finding> {
   require 0 <= at < book.lines.size
   claim every finding in result { is_exact(book, finding) and is_fair(book, finding) }
+  claim every finding in result { spares_contents(book, finding) }
   claim every finding in result { is_real(book, finding, standards) }
   claim misses_nothing(book, at, standards, result)
 
@@ -94,6 +95,7 @@ fn inspect_line(book: Book, at: Int, standards: Standards) -> List<Finding> {
 fn river_finding(book: Book, river: River) -> Finding {
   proved require is_true_river(book, river)
   claim is_exact(book, result) and is_fair(book, result)
+  claim if river.gaps.size > 1 { spares_contents(book, result) }
 
   finding_at(book, river.first, :river(river))
 }

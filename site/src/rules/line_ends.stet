@@ -5,9 +5,17 @@ const hyphens: List<Text> = ["-", "\u{2010}", "\u{ad}"]
 
 // A typewriter's dash, "--", isn't a hyphen, and nor is one that stands by itself.
 pub fn ends_in_hyphen(line: Line) -> Bool {
+  claim result == (line.words.last() is some(last) and is_hyphenated(last.text))
+
   word = line.words.last() else return false
   hyphens.any(hyphen => word.text.ends_with(hyphen) and word.text.size > hyphen.size)
     and not word.text.ends_with("--")
+}
+
+spec fn is_hyphenated(text: Str) -> Bool {
+  (text.ends_with("-") and text != "-" and not text.ends_with("--"))
+    or (text.ends_with("\u{2010}") and text != "\u{2010}")
+    or (text.ends_with("\u{ad}") and text != "\u{ad}")
 }
 
 pub fn without_hyphen(text: Str) -> Str {
