@@ -2,7 +2,7 @@
 import json { Json }
 import ./book { Book, Place }
 import ./line_ends { ends_in_hyphen, is_orphan, is_whole_stack, is_widow, stack_from }
-import ./rivers { River, find_rivers, is_true_river }
+import ./rivers { River, find_rivers, is_true_river, share_a_gap }
 import ./spacing { is_true_stretch, stretch_of }
 
 pub type LooseLimit = Int where 120 <= it <= 400
@@ -56,14 +56,31 @@ pub fn inspect(book: Book, standards: Standards) -> List<Finding> {
   claim every finding in result { is_real(book, finding, standards) }
   claim every at in 0..book.lines.size { misses_nothing(book, at, standards, result) }
 
+  // A fault that was given twice would double its points.
+  claim has_no_repeats(result)
+  claim every i in 1..result.size { result[i - 1].at <= result[i].at }
+
   var found = List<Finding>()
   for at in 0..book.lines.size {
     invariant every done in 0..at { misses_nothing(book, done, standards, found) }
+    invariant every finding in found {
+      finding.at < at and finding.fault is not :river(_) and is_real(book, finding, standards)
+    }
+
+    invariant has_no_repeats(found)
 
     found.append(inspect_line(book, at, standards))
   }
 
-  for river in find_rivers(book, standards.river_lines) {
+  rivers = find_rivers(book, standards.river_lines)
+  for i, river in rivers {
+    invariant has_no_repeats(found)
+    invariant every finding in found {
+      if finding.fault is :river(earlier) {
+        every later in i..rivers.size { not share_a_gap(earlier, rivers[later]) }
+      }
+    }
+
     invariant every at in 0..book.lines.size { misses_nothing(book, at, standards, found) }
 
     found.push(river_finding(book, river))
@@ -79,6 +96,8 @@ fn inspect_line(book: Book, at: Int, standards: Standards) -> List<Finding> {
   claim every finding in result { spares_contents(book, finding) }
   claim every finding in result { is_real(book, finding, standards) }
   claim misses_nothing(book, at, standards, result)
+  claim every finding in result { finding.at == at and finding.fault is not :river(_) }
+  claim has_no_repeats(result)
 
   var found = List<Finding>()
   if stretch_of(book, at) is some(stretch) and standards.is_loose(stretch) {
@@ -142,6 +161,23 @@ spec fn is_real(book: Book, finding: Finding, standards: Standards) -> Bool {
     :river(river) => river.gaps.size >= standards.river_lines
     :widow => is_widow(book, finding.at)
     :orphan => is_orphan(book, finding.at)
+  }
+}
+
+spec fn has_no_repeats(found: [Finding]) -> Bool {
+  every later in 0..found.size {
+    every earlier in 0..later { not are_same_fault(found[earlier], found[later]) }
+  }
+}
+
+// Two stacks count as the same if they have any line in common, and two rivers if they have any
+// gap.
+spec fn are_same_fault(one: Finding, other: Finding) -> Bool {
+  match (one.fault, other.fault) {
+    (:loose(_), :loose(_)) | (:widow, :widow) | (:orphan, :orphan) => one.at == other.at
+    (:hyphens(lines), :hyphens(others)) => one.at < other.at + others and other.at < one.at + lines
+    (:river(river), :river(another)) => share_a_gap(river, another)
+    else => false
   }
 }
 

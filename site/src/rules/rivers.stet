@@ -31,6 +31,16 @@ spec fn share_white(above: Gap, below: Gap) -> Bool {
   max(above.left, below.left) < min(above.right, below.right)
 }
 
+// Some gap is in both rivers.
+pub spec fn share_a_gap(one: River, other: River) -> Bool {
+  any at in max(one.first, other.first)..min(
+    one.first + one.gaps.size,
+    other.first + other.gaps.size,
+  ) {
+    one.gaps[at - one.first] == other.gaps[at - other.first]
+  }
+}
+
 // Gaps that barely touch don't catch the eye, so they have to share half of a normal space.
 fn flows_into(book: Book, above: Gap, below: Gap) -> Bool {
   2 * (min(above.right, below.right) - max(above.left, below.left)) >= book.format.space
@@ -40,9 +50,29 @@ fn flows_into(book: Book, above: Gap, below: Gap) -> Bool {
 // meet, only the longest course is given.
 pub fn find_rivers(book: Book, shortest: Int) -> List<River> {
   claim every river in result { is_true_river(book, river) and river.gaps.size >= shortest }
+  claim every later in 0..result.size {
+    every earlier in 0..later { not share_a_gap(result[earlier], result[later]) }
+  }
 
   var found = Map<(Int, Int), River>(), streams = List<River>()
   for at in 0..book.lines.size {
+    invariant every stream in streams { reaches(book, stream, at - 1) }
+    invariant every source, river in found {
+      river.source() == source and river.first + river.gaps.size <= at
+    }
+
+    invariant every one in streams {
+      every other in streams { only_fork(one, other) }
+    }
+
+    invariant every one in streams {
+      every _, other in found { only_fork(one, other) }
+    }
+
+    invariant every _, one in found {
+      every _, other in found { only_fork(one, other) }
+    }
+
     streams = flow_through(book, at, streams)
 
     // A branch that ends lower down is longer, so it takes the place of any before it.
@@ -61,6 +91,12 @@ fn flow_through(book: Book, at: Int, above: [River]) -> List<River> {
   require 0 <= at < book.lines.size
   proved require every stream in above { reaches(book, stream, at - 1) }
   claim every stream in result { reaches(book, stream, at) }
+  claim every stream in result { comes_from(stream, above) }
+  claim every one in result {
+    every other in result {
+      if one.mouth() == other.mouth() { one == other }
+    }
+  }
 
   gaps_of(book.lines[at]).map(gap => longest_into(book, at, gap, above))
 }
@@ -69,7 +105,7 @@ fn longest_into(book: Book, at: Int, gap: Gap, above: [River]) -> River {
   require 0 <= at < book.lines.size
   proved require lies_between_words(gap, book.lines[at])
   proved require every stream in above { reaches(book, stream, at - 1) }
-  claim reaches(book, result, at)
+  claim reaches(book, result, at) and result.mouth() == gap and comes_from(result, above)
 
   var longest = River { first: at, gaps: [gap] }
   if not book.continues_column(at) { return longest }
@@ -84,6 +120,16 @@ fn longest_into(book: Book, at: Int, gap: Gap, above: [River]) -> River {
 
 spec fn reaches(book: Book, stream: River, at: Int) -> Bool {
   is_true_river(book, stream) and stream.first + stream.gaps.size - 1 == at
+}
+
+spec fn comes_from(stream: River, above: [River]) -> Bool {
+  stream.gaps.size == 1 or any upper in above {
+    upper.first == stream.first and stream.gaps == upper.gaps + [stream.mouth()]
+  }
+}
+
+spec fn only_fork(one: River, other: River) -> Bool {
+  if share_a_gap(one, other) { one.source() == other.source() }
 }
 
 fn flows_on(book: Book, stream: River) -> Bool {
