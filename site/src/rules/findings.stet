@@ -2,7 +2,7 @@
 import json { Json }
 import ./book { Book, Place }
 import ./line_ends { ends_in_hyphen, is_orphan, is_whole_stack, is_widow, stack_from }
-import ./rivers { River, find_rivers, is_true_river, share_a_gap }
+import ./rivers { River, find_rivers, is_plain_to_see, is_true_river, share_a_gap, spans }
 import ./spacing { is_true_stretch, stretch_of }
 
 pub type LooseLimit = Int where 120 <= it <= 400
@@ -55,6 +55,11 @@ pub fn inspect(book: Book, standards: Standards) -> List<Finding> {
   claim every finding in result { spares_contents(book, finding) }
   claim every finding in result { is_real(book, finding, standards) }
   claim every at in 0..book.lines.size { misses_nothing(book, at, standards, result) }
+  claim every course: River {
+    if is_plain_to_see(book, course) and course.gaps.size >= standards.river_lines {
+      any finding in result { finding.fault is :river(river) and spans(river, course) }
+    }
+  }
 
   // A fault that was given twice would double its points.
   claim has_no_repeats(result)
@@ -74,6 +79,7 @@ pub fn inspect(book: Book, standards: Standards) -> List<Finding> {
 
   rivers = find_rivers(book, standards.river_lines)
   for i, river in rivers {
+    invariant every done in rivers[..i] { reports(found, done.first, :river(done)) }
     invariant has_no_repeats(found)
     invariant every finding in found {
       if finding.fault is :river(earlier) {
@@ -158,7 +164,7 @@ spec fn is_real(book: Book, finding: Finding, standards: Standards) -> Bool {
     :loose(stretch) =>
       stretch > standards.loose_above and is_true_stretch(book, book.lines[finding.at], stretch)
     :hyphens(lines) => lines >= standards.stack_lines and is_whole_stack(book, finding.at, lines)
-    :river(river) => river.gaps.size >= standards.river_lines
+    :river(river) => river.gaps.size >= standards.river_lines and is_plain_to_see(book, river)
     :widow => is_widow(book, finding.at)
     :orphan => is_orphan(book, finding.at)
   }

@@ -2,6 +2,8 @@
 import ./book { Book, Line, is_next_line }
 import ./spacing { Gap, gaps_of }
 
+part proofs/rivers
+
 // A river has one gap in each line, from the line at `first` down.
 pub data River { first: Int, gaps: List<Gap> } where not gaps.is_empty()
 
@@ -31,12 +33,25 @@ spec fn share_white(above: Gap, below: Gap) -> Bool {
   max(above.left, below.left) < min(above.right, below.right)
 }
 
+// It's a true river, and each of its gaps shares at least half a space with the next.
+pub spec fn is_plain_to_see(book: Book, river: River) -> Bool {
+  is_true_river(book, river) and every step in 1..river.gaps.size {
+    (above, below) = (river.gaps[step - 1], river.gaps[step])
+    every left in [above.left, below.left] {
+      every right in [above.right, below.right] { 2 * (right - left) >= book.format.space }
+    }
+  }
+}
+
+// The first runs down every line that the second does.
+pub spec fn spans(river: River, course: River) -> Bool {
+  river.first <= course.first and course.first + course.gaps.size <= river.first + river.gaps.size
+}
+
 // Some gap is in both rivers.
 pub spec fn share_a_gap(one: River, other: River) -> Bool {
-  any at in max(one.first, other.first)..min(
-    one.first + one.gaps.size,
-    other.first + other.gaps.size,
-  ) {
+  end = min(one.first + one.gaps.size, other.first + other.gaps.size)
+  any at in max(one.first, other.first)..end {
     one.gaps[at - one.first] == other.gaps[at - other.first]
   }
 }
@@ -50,6 +65,15 @@ fn flows_into(book: Book, above: Gap, below: Gap) -> Bool {
 // meet, only the longest course is given.
 pub fn find_rivers(book: Book, shortest: Int) -> List<River> {
   claim every river in result { is_true_river(book, river) and river.gaps.size >= shortest }
+  claim every river in result { is_plain_to_see(book, river) }
+
+  // One that isn't given itself has one that's given running down all of its lines.
+  claim every course: River {
+    if is_plain_to_see(book, course) and course.gaps.size >= shortest {
+      any river in result { spans(river, course) }
+    }
+  }
+
   claim every later in 0..result.size {
     every earlier in 0..later { not share_a_gap(result[earlier], result[later]) }
   }
@@ -57,33 +81,42 @@ pub fn find_rivers(book: Book, shortest: Int) -> List<River> {
   var found = Map<(Int, Int), River>(), streams = List<River>()
   for at in 0..book.lines.size {
     invariant every stream in streams { reaches(book, stream, at - 1) }
-    invariant every source, river in found {
-      river.source() == source and river.first + river.gaps.size <= at
-    }
+    invariant are_longest(book, streams, at - 1)
+    invariant are_filed(book, found, shortest, at)
+    invariant only_fork(streams, streams) and only_fork(streams, found.values())
+    invariant only_fork(found.values(), found.values())
+    invariant none_is_lost(book, found, streams, shortest, at)
 
-    invariant every one in streams {
-      every other in streams { only_fork(one, other) }
-    }
-
-    invariant every one in streams {
-      every _, other in found { only_fork(one, other) }
-    }
-
-    invariant every _, one in found {
-      every _, other in found { only_fork(one, other) }
-    }
-
+    spec above = streams
+    spec before = found
     streams = flow_through(book, at, streams)
-
-    // A branch that ends lower down is longer, so it takes the place of any before it.
-    for stream in streams {
-      if stream.gaps.size >= shortest and not flows_on(book, stream) {
-        found[stream.source()] = stream
-      }
-    }
+    proof still_only_fork(above, streams, found.values(), at)
+    file_ended(book, at, streams, shortest, edit found)
+    proof still_none_is_lost(book, before, found, above, streams, shortest, at)
   }
 
   found.values()
+}
+
+// A branch that ends lower down is longer, so it takes the place of any before it.
+fn file_ended(
+  book: Book,
+  at: Int,
+  streams: [River],
+  shortest: Int,
+  edit found: Map<(Int, Int), River>,
+) {
+  proved require every stream in streams { reaches(book, stream, at) }
+  proved require are_filed(book, found, shortest, at)
+  claim are_filed(book, found, shortest, at + 1)
+  claim every river in found.values() { (old found).values().has(river) or streams.has(river) }
+  claim keeps_spans(book, old found, found, streams, shortest)
+
+  for stream in streams {
+    if stream.gaps.size >= shortest and not flows_on(book, stream) {
+      found[stream.source()] = stream
+    }
+  }
 }
 
 // Given the longest stream that reaches each gap of the line above, finds those for this line.
@@ -92,11 +125,8 @@ fn flow_through(book: Book, at: Int, above: [River]) -> List<River> {
   proved require every stream in above { reaches(book, stream, at - 1) }
   claim every stream in result { reaches(book, stream, at) }
   claim every stream in result { comes_from(stream, above) }
-  claim every one in result {
-    every other in result {
-      if one.mouth() == other.mouth() { one == other }
-    }
-  }
+  claim if are_longest(book, above, at - 1) { are_longest(book, result, at) }
+  claim carry_on(book, above, result) and have_own_mouths(result)
 
   gaps_of(book.lines[at]).map(gap => longest_into(book, at, gap, above))
 }
@@ -106,6 +136,11 @@ fn longest_into(book: Book, at: Int, gap: Gap, above: [River]) -> River {
   proved require lies_between_words(gap, book.lines[at])
   proved require every stream in above { reaches(book, stream, at - 1) }
   claim reaches(book, result, at) and result.mouth() == gap and comes_from(result, above)
+  claim every stream in above {
+    if book.continues_column(at) and flows_into(book, stream.mouth(), gap) {
+      result.first <= stream.first
+    }
+  }
 
   var longest = River { first: at, gaps: [gap] }
   if not book.continues_column(at) { return longest }
@@ -116,20 +151,6 @@ fn longest_into(book: Book, at: Int, gap: Gap, above: [River]) -> River {
   }
 
   longest
-}
-
-spec fn reaches(book: Book, stream: River, at: Int) -> Bool {
-  is_true_river(book, stream) and stream.first + stream.gaps.size - 1 == at
-}
-
-spec fn comes_from(stream: River, above: [River]) -> Bool {
-  stream.gaps.size == 1 or any upper in above {
-    upper.first == stream.first and stream.gaps == upper.gaps + [stream.mouth()]
-  }
-}
-
-spec fn only_fork(one: River, other: River) -> Bool {
-  if share_a_gap(one, other) { one.source() == other.source() }
 }
 
 fn flows_on(book: Book, stream: River) -> Bool {

@@ -71,3 +71,44 @@ test "the longest river is the longest chain of gaps there is" (ink: [[Bool; 9];
 
   expect (find_rivers(book, 1).map(river => river.gaps.size).max() else 0) == longest
 }
+
+// Every gap that's joined to this one by overlaps, up or down, as its line's index and itself.
+fn basin_of(book: Book, at: Int, gap: Gap) -> List<(Int, Gap)> {
+  var basin: List<(Int, Gap)> = [(at, gap)], done = 0
+  while done < basin.size {
+    (level, known) = copy basin[done]
+    for next in [level - 1, level + 1] {
+      for other in gaps_of(book.lines.get(next) else continue) {
+        overlaps = other.left < known.right and known.left < other.right
+        if overlaps and not basin.has((next, other)) { basin.push((next, other)) }
+      }
+    }
+
+    done += 1
+  }
+
+  basin
+}
+
+// The claims would allow one river to stand for another that only runs beside it.
+test "rivers that never touch are each given, by their longest course" (
+  ink: [[Bool; 12]; 6],
+  wall: u8,
+) {
+  rows: List<Text> = ink.map(row => {
+    cells = List.filled_by(12, i => if row[i] or i == wall % 12 { "a" } else { " " })
+    "a{cells.join("")}a"
+  })
+
+  book = sketch(rows.map(row => row[..]))
+  rivers = find_rivers(book, 3)
+  for at, line in book.lines {
+    for gap in gaps_of(line) {
+      basin = basin_of(book, at, gap)
+      longest = basin.map(((level, other)) => longest_from(book, level, other)).max() else 0
+      given = rivers.filter(river => basin.has((river.first, river.gaps[0])))
+      expect given.map(river => river.gaps.size).max()
+        == if longest >= 3 { some(longest) } else { none }
+    }
+  }
+}
