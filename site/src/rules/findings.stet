@@ -96,6 +96,17 @@ pub fn inspect(book: Book, standards: Standards) -> List<Finding> {
   found
 }
 
+pub fn without_kinds(findings: [Finding], hidden: Set<Kind>) -> List<Finding> {
+  claim result == findings.filter(finding => match finding.fault {
+    :loose(_) => not hidden.has(:loose)
+    :hyphens(_) => not hidden.has(:hyphens)
+    :river(_) => not hidden.has(:river)
+    :widow | :orphan => not hidden.has(:stranded)
+  })
+
+  findings.filter(finding => not hidden.has(kind_of(finding.fault)))
+}
+
 fn inspect_line(book: Book, at: Int, standards: Standards) -> List<Finding> {
   require 0 <= at < book.lines.size
   claim every finding in result { is_exact(book, finding) and is_fair(book, finding) }

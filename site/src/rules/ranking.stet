@@ -1,16 +1,41 @@
 // Ranks paragraphs by how much they'd gain from being reset.
-import ./findings { Finding, Standards }
+import ./book { Book }
+import ./findings { Fault, Finding, Standards, inspect }
 
 pub data Entry { key paragraph: Int, findings: List<Finding>, points: Int }
 
 // A fault that only just breaks a standard gets 10 to 20 points, and a worse one gets more.
 pub fn points_for(finding: Finding, standards: Standards) -> Int {
+  claim are_points_in_help(result, finding.fault, standards)
+
   match finding.fault {
     :loose(stretch) => 10 + (stretch - standards.loose_above) / 5
     :hyphens(lines) => 15 + 10 * (lines - standards.stack_lines)
     :river(river) => 15 + 5 * (river.gaps.size - standards.river_lines)
     :widow => 20
     :orphan => 10
+  }
+}
+
+// This is what the help tells her.
+spec fn are_points_in_help(points: Int, fault: Fault, standards: Standards) -> Bool {
+  match fault {
+    :loose(stretch) => if stretch > standards.loose_above {
+      0 <= stretch - (standards.loose_above + 5 * (points - 10)) < 5
+    }
+    :hyphens(lines) => points - 15 == 10 * (lines - standards.stack_lines)
+    :river(river) => points - 15 == 5 * (river.gaps.size - standards.river_lines)
+    :widow => points == 20
+    :orphan => points == 10
+  }
+}
+
+// Having one more fault never makes a paragraph look better.
+pub proof fn every_fault_counts(book: Book, standards: Standards) {
+  claim if inspect(book, standards) returns found {
+    every finding in found {
+      if points_for(finding, standards) returns points { points >= 10 }
+    }
   }
 }
 
@@ -33,6 +58,12 @@ pub fn rank(findings: [Finding], standards: Standards) -> List<Entry> {
   }
 
   claim every i in 1..result.size { result[i - 1].points >= result[i].points }
+  claim every later in 0..result.size {
+    every earlier in 0..later {
+      result[earlier].points > result[later].points
+        or result[earlier].paragraph < result[later].paragraph
+    }
+  }
 
   var entries = List<Entry>()
   for paragraph, its_own in by_paragraph(findings) {
@@ -40,7 +71,7 @@ pub fn rank(findings: [Finding], standards: Standards) -> List<Entry> {
     entries.push(Entry { paragraph, findings: its_own, points })
   }
 
-  entries.sort_by(entry => -entry.points)
+  entries.sort_by(entry => (-entry.points, entry.paragraph))
   entries
 }
 

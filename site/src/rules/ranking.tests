@@ -22,6 +22,9 @@ test "a longer stack or river gets more points" {
 
 test "paragraphs that tie stay in the order of the book" {
   expect ranked(["a   b", "end", "", "a   b", "end"]) == [(0, 1, 30), (1, 1, 30)]
+
+  findings = inspect(sketch(["a   b", "end", "", "a   b", "end"]), Standards {})
+  expect rank(findings.reversed(), Standards {}).map(entry => entry.paragraph) == [0, 1]
 }
 
 expect ranked(["aa bb", "end"]) == []

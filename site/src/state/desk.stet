@@ -1,7 +1,7 @@
 // The book that's on the checker's desk, and what has been found in it.
 import storage
 import ../rules/book { Book }
-import ../rules/findings { Kind, Standards, inspect, kind_of }
+import ../rules/findings { Kind, Standards, inspect, without_kinds }
 import ../setting/sample
 import ../setting/typesetter { Design, typeset }
 import ../zoom/atlas { Atlas }
@@ -19,7 +19,7 @@ live saved_standards = storage.slot("standards", Standards {})
 pub live standards = @saved_standards.value
 pub live atlas = Atlas(@book)
 pub live all_findings = inspect(@book, @standards)
-pub live findings = @all_findings.filter(finding => not @hidden_kinds.has(kind_of(finding.fault)))
+pub live findings = without_kinds(@all_findings, @hidden_kinds)
 
 pub fn set_manuscript(title: Str, text: Str) {
   (@title, @manuscript, @book) = (title, text, typeset(text, @design))
