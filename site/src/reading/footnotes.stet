@@ -68,7 +68,8 @@ fn text_length(rows: [Row], usual: Usual) -> Int {
   margin = rows.map(row => row.left()).min() else 0
   uncentered = rows.filter(row => row.is_beside_capital or row.left() <= margin + 3 * em)
   sizes = uncentered.filter_map(row => row.size)
-  size = sizes.filter(it => not is_small(usual.size, it)).max() else return rows.size
+  largest = sizes.filter(it => not is_small(usual.size, it)).max() else return rows.size
+  size = min(largest, usual.size)
 
   var length = rows.size
   for at in reverse 0..rows.size {

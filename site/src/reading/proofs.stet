@@ -2,6 +2,7 @@
 // and headings are, so they're worked out as a reader would, from the shape of the lines.
 import ./contents { is_contents_entry }
 import ./footnotes { remove_footnotes }
+import ./ink { with_heights_of_type }
 import ./normal_space { normal_space_of }
 import ./rows {
   Row, Sheet, are_apart, leading_of, mark_furniture, percentile, remove_furniture, sheets_of,
@@ -19,10 +20,10 @@ pub data Proofs { book: Book, furniture_count: Int, footnote_count: Int }
 const most_in_a_row = 400
 
 // `top` is how far down the paper a full page's text begins.
-data Frame { format: Format, top: Int }
+data Frame { format: Format, top: Int, text_size: Int? }
 
 pub fn read_proofs(text: Str) -> Proofs {
-  var sheets = sheets_of(read_words(text))
+  var sheets = sheets_of(with_heights_of_type(read_words(text)))
   for sheet in sheets { check_size(sheet) }
   text_size = text_size_of(sheets)
   leading = leading_of(sheets, text_size, row => row.y)
@@ -33,7 +34,8 @@ pub fn read_proofs(text: Str) -> Proofs {
   remove_margins(edit sheets, measure)
 
   format = Format { measure, space: normal_space_of(sheets, measure), leading: max(leading, 1) }
-  frame = Frame { format, top: percentile(sheets.map(sheet => sheet.rows[0].y), 25) else 0 }
+  top = percentile(sheets.map(sheet => sheet.rows[0].y), 25) else 0
+  frame = Frame { format, top, text_size }
   var book = Book(format)
   for sheet in sheets { add_sheet(edit book, sheet, frame) }
   Proofs { book, furniture_count, footnote_count }
@@ -96,7 +98,8 @@ fn add_sheet(edit book: Book, sheet: Sheet, frame: Frame) {
     place = Place { page: sheet.page, line: row.number else (i + 1) }
     var line = Line { place, paragraph: 0, words: row.words, top, capital: row.capital }
     line.is_contents_entry = is_contents_entry(row)
-    line.is_heading = not row.is_beside_capital and is_heading(book, line, is_first: i == 0)
+    line.is_heading = not row.is_beside_capital
+      and is_heading(book, line, is_first: i == 0, is_displayed: is_displayed(sheet.rows, i, frame))
     line.adds_hyphen = ends_in_hyphen(line)
     if book.lines.last() is some(above) {
       follows_white = i > 0 and are_apart(sheet.rows[i - 1], row, leading)
@@ -121,13 +124,23 @@ fn starts_paragraph(above: Line, line: Line, format: Format) -> Bool {
 
 fn is_short(line: Line, format: Format) -> Bool { line.right() < format.measure - tolerance }
 
-// A heading says "Chapter", or is centered or lowered at the top of a page.
-fn is_heading(book: Book, line: Line, is_first: Bool = false) -> Bool {
+// It's in large type, and ordinary text doesn't go on right under it.
+fn is_displayed(rows: [Row], at: Int, frame: Frame) -> Bool {
+  below = rows.get(at + 1) else return false
+  rows[at].is_large(frame.text_size)
+    and (below.is_large(frame.text_size) or are_apart(rows[at], below, frame.format.leading))
+}
+
+// A heading says "Chapter", or is centered, lowered or in large type at the top of a page.
+fn is_heading(book: Book, line: Line, is_first: Bool = false, is_displayed: Bool = false) -> Bool {
   (left, format) = (line.words[0].left, book.format)
   if not is_short(line, format) or line.is_contents_entry { return false }
   if names_a_chapter(line.text()) and not line.text().ends_with(".") { return true }
 
   is_centered = left > 3 * em and (left + line.right() - format.measure).abs() < em
-  if is_first { return is_centered or line.top > 2 * format.leading }
-  is_centered and book.lines[book.lines.size - 1].is_heading
+  if is_first {
+    return is_centered or is_displayed or line.top > 2 * format.leading
+  }
+
+  (is_centered or is_displayed) and book.lines[book.lines.size - 1].is_heading
 }

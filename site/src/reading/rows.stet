@@ -132,6 +132,8 @@ pub fn is_small(size: Int?, beside: Int?) -> Bool {
   size is some(small) and beside is some(large) and 10 * (small - rounding) <= 9 * large
 }
 
+pub fn Row.is_large(self, text_size: Int?) -> Bool { is_small(text_size, @size) }
+
 // Small type has no say, since it's set closer.
 pub fn leading_of(sheets: [Sheet], text_size: Int?, depth: fn(Row) -> Int) -> Int {
   var steps = List<Int>()

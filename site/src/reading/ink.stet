@@ -1,0 +1,50 @@
+// Tesseract gives the box of a word's ink, in which "by" is twice as tall as "on". Footnotes and
+// headings are known by the size of their type, so that's worked out from each word's letters.
+import ./rows { percentile }
+import ./word_table { Depth, WordBox }
+
+// These are in ems, and are Times's.
+const short_height = 0.45
+const tall_height = 0.68
+const tail_depth = 0.22
+
+const short_letters = ascii_set("acegmnopqrsuvwxyz.,:;-")
+const tails = ascii_set("gjpqyQ,;()[]")
+
+// A file that gives the boxes of its type is left as it is.
+pub fn with_heights_of_type(take boxes: List<WordBox>) -> List<WordBox> {
+  if not measures_ink(boxes) { return boxes }
+  for edit box in boxes {
+    if box.depth is :box(top, height) {
+      size = height / ink_height(box.text)
+      box.depth = Depth.box(top + (height - size) / 2.0, size)
+    }
+  }
+
+  boxes
+}
+
+fn ink_height(text: Str) -> F64 {
+  rise = if text.bytes.all(byte => short_letters.has(byte)) { short_height } else { tall_height }
+  if text.bytes.any(byte => tails.has(byte)) { rise + tail_depth } else { rise }
+}
+
+// Whether most words like "on" are much less tall than a usual one like "the".
+fn measures_ink(boxes: [WordBox]) -> Bool {
+  short = percentile(heights_like(boxes, short_height), 75) else return false
+  tall = percentile(heights_like(boxes, tall_height), 50) else return false
+  short * 100 <= tall * 77
+}
+
+// Only words in lower case are compared, since a capital may be a drop capital. The heights are in
+// thousandths of the file's unit.
+fn heights_like(boxes: [WordBox], ink: F64) -> List<Int> {
+  boxes.filter_map(box => {
+    :box(_, height) = box.depth else return none
+    if ink_height(box.text) != ink or not box.text.bytes.all(byte => byte is 'a'..='z') {
+      return none
+    }
+
+    (height * 1000.0).to_int()
+  })
+}

@@ -1,0 +1,94 @@
+// Reads back TSVs of whole books, with running heads, folios, chapter openings and facing margins.
+import ./press { Chapter, Heading, Slug, Style, Writer, chapter_of, print, tsv_of }
+import ./proofs { read_proofs }
+import ../rules/book { Book }
+import ../rules/spacing { stretch_of }
+
+// Each line's page and number, the part that it plays, and its words.
+fn outline_as_printed(lines: [Slug]) -> List<Text> {
+  List.filled_by(lines.size, at => {
+    slug = lines[at]
+    number = lines[..at + 1].count(other => other.page == slug.page)
+    "{slug.page}.{number} {slug.role.name}: {slug.sorts.map(sort => sort.text).join(" ")}"
+  })
+}
+
+fn outline_as_read(book: Book) -> List<Text> {
+  List.filled_by(book.lines.size, at => {
+    line = book.lines[at]
+    role = if not book.starts_paragraph(at) {
+      "continues"
+    } else if line.is_heading {
+      "heading"
+    } else {
+      "opens"
+    }
+
+    "{line.place.page}.{line.place.line} {role}: {line.text()}"
+  })
+}
+
+// It's proved that the findings and the ranked list follow from what this checks.
+fn expect_read_as_printed(slugs: [Slug], style: Style, writer: Writer) {
+  proofs = read_proofs(tsv_of(slugs, writer))
+  lines = slugs.filter(slug => slug.role != :furniture)
+  expect outline_as_read(proofs.book) == outline_as_printed(lines)
+  expect (proofs.furniture_count, proofs.footnote_count) == (slugs.size - lines.size, 0)
+
+  // With fewer spaces than this in its short lines, a file's normal space is only a guess.
+  short_lines = lines.filter(slug => slug.role != :heading and style.is_well_short(slug))
+  shows_normal_space = short_lines.sum(slug => slug.sorts.size - 1) >= 20
+  for at, slug in lines {
+    stretch = stretch_of(proofs.book, at)
+    expect (stretch is none) == (slug.stretch is none)
+    if shows_normal_space and stretch is some(found) and slug.stretch is some(exact) {
+      expect (F64(found) - exact).abs() <= allowance(exact, style, writer)
+    }
+  }
+}
+
+// A line's spaces and the normal one can each be off by the file's rounding, and by a thousandth of
+// an em as they're read. The percentage is then rounded too.
+fn allowance(stretch: F64, style: Style, writer: Writer) -> F64 {
+  error = writer.gap_error + F64(style.size * style.breadth) / 90_000.0
+  0.5 + (100.0 + stretch) * error / (F64(style.size * style.space) / 100.0 - error)
+}
+
+// It fills a page on each side of the spine.
+const long = chapter_of([7, 5, 6, 7, 4, 6, 7, 7])
+
+type Chapters = List<Chapter> where it.size <= 3
+
+test "whatever its style, a book's lines are read as they're printed" (
+  style: Style,
+  chapters: Chapters,
+  turn: u8,
+  seed: u8,
+  writer: Writer,
+) {
+  var book = chapters.list()
+  book.insert(Int(turn) % (book.size + 1), long)
+  expect_read_as_printed(print(style, book, seed), style, writer)
+}
+
+test "a title in large type is a heading, even if it's wide or at the margin" {
+  heading = each(Heading.numeral_and_title, :large)
+  style = Style { heading, heading_size: 190, measure: 18, breadth: 120, sink: 0 }
+  expect_read_as_printed(print(style, [long, long, long], 0), style, :pdftotext)
+}
+
+test "the text under a heading that's only a little larger isn't taken for a footnote" {
+  style = Style {
+    size: 9,
+    leading: 113,
+    space: 22,
+    breadth: 90,
+    measure: 27,
+    depth: 10,
+    heading: :named,
+    heading_size: 107,
+    sink: 0,
+  }
+
+  expect_read_as_printed(print(style, [long, chapter_of([1])], 0), style, :tesseract)
+}
