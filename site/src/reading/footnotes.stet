@@ -1,8 +1,6 @@
 // Finds footnotes: the rows at the foot of a page, below white space under its text, whose type is
 // no more than nine tenths of the text's size.
-import unicode
 import ./contents { is_contents_entry }
-import ./page_numbers { is_page_number }
 import ./rows { Row, Sheet, is_small, leading_of }
 import ../rules/book { em }
 
@@ -51,15 +49,9 @@ fn usual_foot(sheets: [Sheet]) -> Int? {
 // A footnote of one line can stand alone below the text, just as a folio or a running foot does.
 fn is_foot(rows: [Row], at: Int, usual: Usual) -> Bool {
   row = rows[at]
-  if not is_small(row.size, usual.size) { return row.is_furniture or is_only_a_number(row) }
-  if is_only_a_number(row) { return is_below_white(rows, at, usual) }
+  if not is_small(row.size, usual.size) { return row.is_furniture or row.is_only_a_number() }
+  if row.is_only_a_number() { return is_below_white(rows, at, usual) }
   row.is_furniture and usual.foot is some(foot) and row.y > foot - usual.leading / 2
-}
-
-fn is_only_a_number(row: Row) -> Bool {
-  row.words.all(
-    word => is_page_number(word.text) or not word.text.char_list().any(unicode.is_letter)
-  )
 }
 
 // How many of a page's rows come before its footnotes. The size of its text is the page's own, and

@@ -2,12 +2,10 @@
 // and headings are, so they're worked out as a reader would, from the shape of the lines.
 import ./contents { is_contents_entry }
 import ./footnotes { remove_footnotes }
+import ./furniture { mark_furniture, remove_furniture }
 import ./ink { with_heights_of_type }
 import ./normal_space { normal_space_of }
-import ./rows {
-  Row, Sheet, are_apart, leading_of, mark_furniture, percentile, remove_furniture, sheets_of,
-  text_size_of, tolerance,
-}
+import ./rows { Row, Sheet, are_apart, leading_of, percentile, sheets_of, text_size_of, tolerance }
 import ./word_table { Unreadable, read_words }
 import ../rules/book { Book, Format, Line, Place, Word, em }
 import ../rules/line_ends { ends_in_hyphen }
@@ -27,7 +25,7 @@ pub fn read_proofs(text: Str) -> Proofs {
   for sheet in sheets { check_size(sheet) }
   text_size = text_size_of(sheets)
   leading = leading_of(sheets, text_size, row => row.y)
-  mark_furniture(edit sheets, leading)
+  mark_furniture(edit sheets, leading, text_size)
   footnote_count = remove_footnotes(edit sheets, text_size)
   furniture_count = remove_furniture(edit sheets)
   measure = max(percentile(sheets.map(sheet => extent(sheet)), 75) else 0, 1)

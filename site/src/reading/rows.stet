@@ -1,5 +1,7 @@
 // Gathers loose words into the rows that they're printed in, and leaves out what isn't the text.
+import unicode
 import ./capitals { gather_around_capitals }
+import ./page_numbers { is_page_number }
 import ./word_table { WordBox }
 import ../rules/book { Capital, Word }
 import ../setting/metrics { width_of }
@@ -152,36 +154,12 @@ pub fn are_apart(above: Row, below: Row, leading: Int) -> Bool {
   (below.y - above.y) * 10 > leading * 14
 }
 
-// Marks running heads, folios and printer's slugs. Those stand alone, above or below where the
-// pages have their text. If a file numbers its lines, all count.
-pub fn mark_furniture(edit sheets: List<Sheet>, leading: Int) {
-  if sheets.size < 2 or sheets[0].rows[0].number is not none { return }
-  bodies = sheets.map(sheet => ys_in_company(sheet.rows, leading))
-  top = (percentile(bodies.filter_map(ys => ys.first()), 10) else return) - leading / 2
-  bottom = (percentile(bodies.filter_map(ys => ys.last()), 90) else return) + leading / 2
-  for i, edit sheet in sheets {
-    for edit row in sheet.rows {
-      row.is_furniture = not (top <= row.y <= bottom or bodies[i].has(row.y))
-    }
-  }
+// It ends in a full stop or the like, which may be inside quotation marks or brackets.
+pub fn Row.ends_sentence(self) -> Bool {
+  last = @words[@words.size - 1].text.char_list().last_where(it => not "\"'’”»)]".chars.has(it))
+  last is some('.' | '?' | '!' | '…')
 }
 
-// Returns how many rows were marked.
-pub fn remove_furniture(edit sheets: List<Sheet>) -> Int {
-  count = sheets.sum(sheet => sheet.rows.count(row => row.is_furniture))
-  for edit sheet in sheets { sheet.rows.retain(row => not row.is_furniture) }
-  sheets.retain(sheet => not sheet.rows.is_empty())
-  count
-}
-
-// The depths of the rows that have another close above or below them.
-fn ys_in_company(rows: [Row], leading: Int) -> List<Int> {
-  var ys = List<Int>()
-  for i, row in rows {
-    has_one_above = i > 0 and not are_apart(rows[i - 1], row, leading)
-    has_one_below = i + 1 < rows.size and not are_apart(row, rows[i + 1], leading)
-    if has_one_above or has_one_below { ys.push(row.y) }
-  }
-
-  ys
+pub fn Row.is_only_a_number(self) -> Bool {
+  @words.all(word => is_page_number(word.text) or not word.text.char_list().any(unicode.is_letter))
 }

@@ -29,7 +29,7 @@ fn outline_as_read(book: Book) -> List<Text> {
 }
 
 // It's proved that the findings and the ranked list follow from what this checks.
-fn expect_read_as_printed(slugs: [Slug], style: Style, writer: Writer) {
+pub fn expect_read_as_printed(slugs: [Slug], style: Style, writer: Writer) {
   proofs = read_proofs(tsv_of(slugs, writer))
   lines = slugs.filter(slug => slug.role != :furniture)
   expect outline_as_read(proofs.book) == outline_as_printed(lines)
@@ -55,7 +55,7 @@ fn allowance(stretch: F64, style: Style, writer: Writer) -> F64 {
 }
 
 // It fills a page on each side of the spine.
-const long = chapter_of([7, 5, 6, 7, 4, 6, 7, 7])
+pub const long = chapter_of([7, 5, 6, 7, 4, 6, 7, 7])
 
 type Chapters = List<Chapter> where it.size <= 3
 

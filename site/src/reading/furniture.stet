@@ -1,0 +1,85 @@
+// Finds running heads, folios and printer's slugs. Those stand alone, above or below where the
+// pages have their text.
+import unicode
+import ./rows { Row, Sheet, are_apart, is_small, percentile, tolerance }
+
+// Where the pages have their text, and how wide that is.
+data Block { top: Int, bottom: Int, width: Int, text_size: Int? }
+
+// A page's rows that have another close above or below them. `carries_on` says that they begin in
+// the middle of a sentence, and so as high up as text goes.
+data Body { ys: List<Int>, width: Int, carries_on: Bool }
+
+// If a file numbers its lines, all count.
+pub fn mark_furniture(edit sheets: List<Sheet>, leading: Int, text_size: Int?) {
+  if sheets[0].rows[0].number is not none { return }
+  bodies = sheets.map(sheet => body_of(sheet.rows, leading))
+  block = Block {
+    top: (percentile(bodies.filter_map(body => body.ys.first()), 10) else return) - leading / 2,
+    bottom: (percentile(bodies.filter_map(body => body.ys.last()), 90) else return) + leading / 2,
+    width: bodies.map(body => body.width).max() else return,
+    text_size,
+  }
+
+  // In a file of a few pages, or of short chapters, no page may show how far the text can reach.
+  shows_block = bodies.count(body => body.carries_on) > max(sheets.size / 10, 2)
+  is_one_page = sheets.size == 1
+  for i, edit sheet in sheets {
+    (top, bottom) = if shows_block { (block.top, block.bottom) } else { block.reach_on(sheet) }
+    for edit row in sheet.rows {
+      is_outside = not (top <= row.y <= bottom or bodies[i].ys.has(row.y))
+      row.is_furniture = is_outside and (not is_one_page or block.is_head_or_folio(row, bodies[i]))
+    }
+  }
+}
+
+// With no other page to go by, a row is kept unless it could hardly be anything else.
+fn Block.is_head_or_folio(self, row: Row, body: Body) -> Bool {
+  if row.y > @bottom { return row.is_only_a_number() }
+  body.carries_on or is_small(row.size, @text_size)
+}
+
+// The block's top and bottom, stretched to take in the rows of this page that read as text.
+fn Block.reach_on(self, sheet: Sheet) -> (Int, Int) {
+  first = sheet.rows.first_where(row => row.is_large(@text_size) or @reads_as_prose(row))?.y
+  last = sheet.rows.last_where(row => @reads_as_prose(row))?.y
+  (min(@top, first else @top), max(@bottom, last else @bottom))
+}
+
+// A head that has its folio at the far margin may be as wide as a line, but it's mostly white.
+fn Block.reads_as_prose(self, row: Row) -> Bool {
+  width = row.right() - row.left()
+  is_full = 5 * width > 4 * @width and 2 * row.gaps().sum() < width
+  not is_small(row.size, @text_size)
+    and not row.is_only_a_number()
+    and (is_full or row.ends_sentence())
+}
+
+fn body_of(rows: [Row], leading: Int) -> Body {
+  kept = List.filled_by(rows.size, i => i).filter(i => is_in_company(rows, i, leading))
+  margin = kept.map(i => rows[i].left()).min() else 0
+  Body {
+    ys: kept.map(i => rows[i].y),
+    width: (kept.map(i => rows[i].right()).max() else 0) - margin,
+    carries_on: kept.first() is some(i)
+      and rows[i].left() <= margin + tolerance
+      and begins_in_lower_case(rows[i]),
+  }
+}
+
+fn is_in_company(rows: [Row], at: Int, leading: Int) -> Bool {
+  (at > 0 and not are_apart(rows[at - 1], rows[at], leading))
+    or (at + 1 < rows.size and not are_apart(rows[at], rows[at + 1], leading))
+}
+
+fn begins_in_lower_case(row: Row) -> Bool {
+  row.capital is none and unicode.is_lower(row.words[0].text.char_list()[0])
+}
+
+// Returns how many rows were marked.
+pub fn remove_furniture(edit sheets: List<Sheet>) -> Int {
+  count = sheets.sum(sheet => sheet.rows.count(row => row.is_furniture))
+  for edit sheet in sheets { sheet.rows.retain(row => not row.is_furniture) }
+  sheets.retain(sheet => not sheet.rows.is_empty())
+  count
+}

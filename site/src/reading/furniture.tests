@@ -1,0 +1,56 @@
+// Files that are too short to show where a full page has its text.
+import ./press { Chapter, Furniture, Paragraph, Slug, Style, Writer, chapter_of, print, tsv_of }
+import ./proofs { read_proofs }
+import ./whole_books { expect_read_as_printed, long }
+
+// An opening page has room for seven lines.
+const style = Style { even_margin: 54 }
+
+fn check(chapters: [Chapter], writer: Writer) {
+  expect_read_as_printed(print(style, chapters, 0), style, writer)
+}
+
+test "headings aren't taken for running heads where every page opens a chapter" {
+  check(List.filled(each(2, 30), chapter_of([4, 3])), each(Writer.pdftotext, :tesseract))
+}
+
+test "a widow isn't taken for a running head where no other page has text so high" {
+  check([chapter_of([3, 5])], each(Writer.pdftotext, :tesseract))
+}
+
+test "an orphan isn't taken for a running foot where no other page has text so low" {
+  check(
+    [[Paragraph { lines: 5 }, Paragraph { lines: 4, begins_section: true }]],
+    each(Writer.pdftotext, :tesseract),
+  )
+}
+
+test "a single page's folio is left out, and its heading is kept even in the text's own type" {
+  plain = Style { heading_size: each(100, 140), furniture_size: each(80, 100) }
+  expect_read_as_printed(print(plain, [chapter_of([4, 3])], 0), plain, :pdftotext)
+}
+
+// How many lines and how much furniture are read from these pages.
+fn counts(slugs: [Slug]) -> (Int, Int) {
+  proofs = read_proofs(tsv_of(slugs, :pdftotext))
+  (proofs.book.lines.size, proofs.furniture_count)
+}
+
+test "a single page's running head is left out if it's small, or if the page begins in mid-sentence" {
+  // The second page begins a paragraph, and the third carries one on.
+  (page, size, kept) = each((2, 80, 0), (2, 100, 1), (3, 100, 0))
+  slugs = print(Style { furniture_size: size }, [chapter_of([7, 7, 7, 7, 7])], 0)
+  expect counts(slugs.filter(slug => slug.page == page)) == (12 + kept, 2 - kept)
+}
+
+test "in a longer file, a running head is left out even if it's large or ends in a full stop" {
+  is_large = each(false, true)
+  var slugs = print(Style { furniture_size: 100 }, [long, long], 0)
+  for edit slug in slugs {
+    if slug.role != :furniture { continue }
+    if is_large { slug.size *= 1.3 } else { slug.sorts[slug.sorts.size - 1].text.add(".") }
+  }
+
+  furniture = slugs.count(slug => slug.role == :furniture)
+  expect counts(slugs) == (slugs.size - furniture, furniture)
+}
