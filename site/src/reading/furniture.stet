@@ -7,13 +7,13 @@ import ./rows { Row, Sheet, are_apart, is_small, percentile, tolerance }
 data Block { top: Int, bottom: Int, width: Int, text_size: Int? }
 
 // A page's rows that have another close above or below them. `carries_on` says that they begin in
-// the middle of a sentence, and so as high up as text goes.
-data Body { ys: List<Int>, width: Int, carries_on: Bool }
+// the middle of a sentence, and so as high up as text goes. `breaks_off` says that they end in one.
+data Body { ys: List<Int>, width: Int, carries_on: Bool, breaks_off: Bool }
 
 // If a file numbers its lines, all count.
 pub fn mark_furniture(edit sheets: List<Sheet>, leading: Int, text_size: Int?) {
   if sheets[0].rows[0].number is not none { return }
-  bodies = sheets.map(sheet => body_of(sheet.rows, leading))
+  bodies = sheets.map(sheet => body_of(sheet.rows, leading, text_size))
   block = Block {
     top: (percentile(bodies.filter_map(body => body.ys.first()), 10) else return) - leading / 2,
     bottom: (percentile(bodies.filter_map(body => body.ys.last()), 90) else return) + leading / 2,
@@ -22,7 +22,8 @@ pub fn mark_furniture(edit sheets: List<Sheet>, leading: Int, text_size: Int?) {
   }
 
   // In a file of a few pages, or of short chapters, no page may show how far the text can reach.
-  shows_block = bodies.count(body => body.carries_on) > max(sheets.size / 10, 2)
+  full_pages = min(bodies.count(body => body.carries_on), bodies.count(body => body.breaks_off))
+  shows_block = full_pages > max(sheets.size / 10, 2)
   is_one_page = sheets.size == 1
   for i, edit sheet in sheets {
     (top, bottom) = if shows_block { (block.top, block.bottom) } else { block.reach_on(sheet) }
@@ -46,16 +47,16 @@ fn Block.reach_on(self, sheet: Sheet) -> (Int, Int) {
   (min(@top, first else @top), max(@bottom, last else @bottom))
 }
 
-// A head that has its folio at the far margin may be as wide as a line, but it's mostly white.
+// A head that has its folio at the far margin may be as wide as a line, but it has one great gap.
 fn Block.reads_as_prose(self, row: Row) -> Bool {
   width = row.right() - row.left()
-  is_full = 5 * width > 4 * @width and 2 * row.gaps().sum() < width
+  is_full = 5 * width > 4 * @width and row.gaps().all(gap => 4 * gap < width)
   not is_small(row.size, @text_size)
     and not row.is_only_a_number()
     and (is_full or row.ends_sentence())
 }
 
-fn body_of(rows: [Row], leading: Int) -> Body {
+fn body_of(rows: [Row], leading: Int, text_size: Int?) -> Body {
   kept = List.filled_by(rows.size, i => i).filter(i => is_in_company(rows, i, leading))
   margin = kept.map(i => rows[i].left()).min() else 0
   Body {
@@ -64,6 +65,8 @@ fn body_of(rows: [Row], leading: Int) -> Body {
     carries_on: kept.first() is some(i)
       and rows[i].left() <= margin + tolerance
       and begins_in_lower_case(rows[i]),
+    breaks_off: kept.last_where(i => not is_small(rows[i].size, text_size)) is some(i)
+      and not rows[i].ends_sentence(),
   }
 }
 

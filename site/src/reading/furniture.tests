@@ -19,10 +19,22 @@ test "a widow isn't taken for a running head where no other page has text so hig
 }
 
 test "an orphan isn't taken for a running foot where no other page has text so low" {
-  check(
-    [[Paragraph { lines: 5 }, Paragraph { lines: 4, begins_section: true }]],
-    each(Writer.pdftotext, :tesseract),
-  )
+  chapter = [Paragraph { lines: 5 }, Paragraph { lines: 4, begins_section: true }]
+  check(List.filled(each(1, 3), chapter.list()), each(Writer.pdftotext, :tesseract))
+}
+
+test "nor is one that's more white than ink" {
+  wide = Style { ..style, size: 9, space: 32, breadth: 123, measure: 19 }
+  chapter = [Paragraph { lines: 5 }, Paragraph { lines: 2, begins_section: true }]
+  expect_read_as_printed(print(wide, [chapter], 89), wide, :pdftotext)
+}
+
+test "in a short file, a head is left out though its folio is at the far margin" {
+  var slugs =
+    print(Style { furniture: :folios_in_heads, furniture_size: 100 }, [chapter_of([7, 7])], 0)
+  head = slugs.find_where(slug => slug.page == 2) else panic("there are two pages")
+  for edit sort in slugs[head].sorts[..3] { sort.left += 85.0 }
+  expect counts(slugs) == (15, 2)
 }
 
 test "a single page's folio is left out, and its heading is kept even in the text's own type" {

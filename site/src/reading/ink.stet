@@ -29,11 +29,21 @@ fn ink_height(text: Str) -> F64 {
   if text.bytes.any(byte => tails.has(byte)) { rise + tail_depth } else { rise }
 }
 
-// Whether most words like "on" are much less tall than a usual one like "the".
+// Whether most words like "on" are much less tall than a usual one like "the". A few lines may have
+// none like "on", and then "the" is compared with "by".
 fn measures_ink(boxes: [WordBox]) -> Bool {
-  short = percentile(heights_like(boxes, short_height), 75) else return false
-  tall = percentile(heights_like(boxes, tall_height), 50) else return false
-  short * 100 <= tall * 77
+  (short, tall) = (heights_like(boxes, short_height), heights_like(boxes, tall_height))
+  if short.is_empty() {
+    return are_lower(tall, heights_like(boxes, tall_height + tail_depth))
+  }
+
+  are_lower(short, tall)
+}
+
+fn are_lower(heights: [Int], others: [Int]) -> Bool {
+  percentile(heights, 75) is some(low)
+    and percentile(others, 50) is some(high)
+    and 10 * low < 8 * high
 }
 
 // Only words in lower case are compared, since a capital may be a drop capital. The heights are in

@@ -55,7 +55,11 @@ fn without_quotations(rows: [Outline]) -> List<Outline> {
 // With no other short lines to go by, one at the paragraph indent is taken for dialogue.
 fn has_spaces_of(row: Outline, plain: Int?, indent: Int?) -> Bool {
   space = plain else return row.may_be_at(indent)
-  (row.gaps.sum() - space * row.gaps.size).abs() <= rounding * row.gaps.size
+
+  // A scan is measured in pixels, so spaces that were set equal come out a little different.
+  5 * (row.gaps.sum() - space * row.gaps.size).abs() <= space * row.gaps.size
+    and row.gaps.any(gap => gap <= space + rounding)
+    and row.gaps.any(gap => gap >= space - rounding)
 }
 
 fn paragraph_indent(rows: [Outline]) -> Int? {

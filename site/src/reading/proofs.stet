@@ -28,7 +28,7 @@ pub fn read_proofs(text: Str) -> Proofs {
   mark_furniture(edit sheets, leading, text_size)
   footnote_count = remove_footnotes(edit sheets, text_size)
   furniture_count = remove_furniture(edit sheets)
-  measure = max(percentile(sheets.map(sheet => extent(sheet)), 75) else 0, 1)
+  measure = measure_of(sheets)
   remove_margins(edit sheets, measure)
 
   format = Format { measure, space: normal_space_of(sheets, measure), leading: max(leading, 1) }
@@ -58,6 +58,12 @@ fn extent(sheet: Sheet) -> Int {
   (sheet.rows.map(row => row.right()).max() else 0) - leftmost(sheet)
 }
 
+// A page has a say for each of its lines, so that title pages can't outvote the text.
+fn measure_of(sheets: [Sheet]) -> Int {
+  extents = sheets.flat_map(sheet => List.filled(sheet.rows.size, extent(sheet)))
+  max(percentile(extents, 75) else 0, 1)
+}
+
 // A page that's filled from side to side shows its own margin. Any other is taken to have the same
 // as the filled pages on its side of the spine.
 fn remove_margins(edit sheets: List<Sheet>, measure: Int) {
@@ -65,9 +71,12 @@ fn remove_margins(edit sheets: List<Sheet>, measure: Int) {
     .filter(sheet => is_filled(sheet, measure))
     .map(sheet => (sheet.page % 2, leftmost(sheet)))
   either_side = percentile(filled.map(((_, margin)) => margin), 50) else 0
-  usual = [0, 1].map(
-    side => percentile(filled.filter(it => it.0 == side).map(it => it.1), 50) else either_side
-  )
+  usual = [0, 1].map(side => {
+    percentile(filled.filter(it => it.0 == side).map(it => it.1), 50)
+      else margin_of_run_on(sheets, side, measure)
+      else either_side
+  })
+
   for edit sheet in sheets {
     margin = if is_filled(sheet, measure) { leftmost(sheet) } else { usual[sheet.page % 2] }
     for edit row in sheet.rows {
@@ -75,6 +84,18 @@ fn remove_margins(edit sheets: List<Sheet>, measure: Int) {
       if edit row.capital is some(capital) { capital.word = from_margin(capital.word, margin) }
     }
   }
+}
+
+// A line that goes on with a sentence from the page before begins at the margin.
+fn margin_of_run_on(sheets: [Sheet], side: Int, measure: Int) -> Int? {
+  for i in 1..sheets.size {
+    (before, sheet) = (sheets[i - 1], sheets[i])
+    last = before.rows[before.rows.size - 1]
+    runs_on = last.right() - leftmost(before) >= measure - tolerance and not last.ends_sentence()
+    if sheet.page % 2 == side and runs_on { return leftmost(sheet) }
+  }
+
+  none
 }
 
 fn from_margin(word: Word, margin: Int) -> Word {

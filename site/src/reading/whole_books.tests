@@ -1,5 +1,5 @@
 // Reads back TSVs of whole books, with running heads, folios, chapter openings and facing margins.
-import ./press { Chapter, Heading, Slug, Style, Writer, chapter_of, print, tsv_of }
+import ./press { Chapter, Heading, Paragraph, Slug, Style, Writer, chapter_of, print, tsv_of }
 import ./proofs { read_proofs }
 import ../rules/book { Book }
 import ../rules/spacing { stretch_of }
@@ -35,8 +35,13 @@ pub fn expect_read_as_printed(slugs: [Slug], style: Style, writer: Writer) {
   expect outline_as_read(proofs.book) == outline_as_printed(lines)
   expect (proofs.furniture_count, proofs.footnote_count) == (slugs.size - lines.size, 0)
 
-  // With fewer spaces than this in its short lines, a file's normal space is only a guess.
-  short_lines = lines.filter(slug => slug.role != :heading and style.is_well_short(slug))
+  // With fewer spaces than this in its short lines, a file's normal space is only a guess. In a
+  // scan, a paragraph of one line can pass for a quotation's if its spaces are all a pixel off.
+  short_lines = lines.filter(slug => {
+    style.is_well_short(slug)
+      and (slug.role == :continues or (slug.role == :opens and writer == :pdftotext))
+  })
+
   shows_normal_space = short_lines.sum(slug => slug.sorts.size - 1) >= 20
   for at, slug in lines {
     stretch = stretch_of(proofs.book, at)
@@ -69,6 +74,63 @@ test "whatever its style, a book's lines are read as they're printed" (
   var book = chapters.list()
   book.insert(Int(turn) % (book.size + 1), long)
   expect_read_as_printed(print(style, book, seed), style, writer)
+}
+
+test "a file may begin in the middle of a chapter" (
+  style: Style,
+  chapters: Chapters,
+  seed: u8,
+  writer: Writer,
+) {
+  printed = print(style, [long] + chapters, seed)
+  var slugs = printed.filter(slug => slug.page > printed[0].page)
+  first = slugs.find_where(slug => slug.role != :furniture) else panic("the chapter goes on")
+  slugs[first].role = :opens
+  expect_read_as_printed(slugs, style, writer)
+}
+
+test "a book that may have no full page is read as it's printed too" (
+  drawn: Style,
+  chapters: Chapters,
+  first: Chapter,
+  seed: u8,
+  writer: Writer,
+) {
+  // These keep to the limits that README.md gives. There have to be lines that show the measure and
+  // the leading, a heading has to be in large type, and each side has to show its margin.
+  var book = [first] + chapters
+  book[0][0].lines = max(book[0][0].lines, 5)
+  var style = Style { ..drawn, heading_size: max(drawn.heading_size, 125) }
+  run_on = print(style, book, seed).filter(slug => slug.role == :continues)
+  if Set.of(run_on.map(slug => slug.page % 2)).size < 2 { style.even_margin = style.odd_margin }
+  expect_read_as_printed(print(style, book, seed), style, writer)
+}
+
+test "headings, folios and sections have no say in the leading, though they outnumber the lines" {
+  style = Style { furniture: :folios, furniture_size: 100, heading: :large, even_margin: 54 }
+  sections: Chapter = List.filled(each(1, 4), Paragraph { lines: 1, begins_section: true })
+  chapters = [chapter_of([5]), sections, sections, sections]
+  expect_read_as_printed(print(style, chapters, 0), style, :pdftotext)
+}
+
+test "lines of dialogue that end together show the normal space, though they're measured in pixels" {
+  style = Style { size: 12, indent: 125, breadth: 90, even_margin: 54, heading: :named, sink: 0 }
+  expect_read_as_printed(
+    print(style, [chapter_of([5, 1, 1]), chapter_of([2])], 0),
+    style,
+    :tesseract,
+  )
+}
+
+test "a page of text shows the measure, among pages that have only a short line or two" {
+  style = Style { even_margin: 54 }
+  chapters = [chapter_of([7])] + List.filled(6, chapter_of([1]))
+  expect_read_as_printed(print(style, chapters, 0), style, :pdftotext)
+}
+
+test "a widow shows the margin of a side that has no full line" {
+  style = Style { odd_margin: 72, even_margin: each(36, 110) }
+  expect_read_as_printed(print(style, [chapter_of([3, 5, 1])], 0), style, :pdftotext)
 }
 
 test "a title in large type is a heading, even if it's wide or at the margin" {
