@@ -16,6 +16,10 @@ pub data Setting { excerpt: Book, findings: List<Finding>, points: Int, tracking
 const trackings = [0, -5, 5, -10, 10, -15, 15]
 
 pub fn as_printed(book: Book, paragraph: Int, standards: Standards) -> Setting {
+  claim every line in book.lines {
+    result.excerpt.lines.has(line) == (line.paragraph == paragraph)
+  }
+
   (first, end) = book.lines_of(paragraph)
   var excerpt = Book(book.format)
   for line in book.lines[first..end] { excerpt.add(line) }
@@ -25,6 +29,10 @@ pub fn as_printed(book: Book, paragraph: Int, standards: Standards) -> Setting {
 // The best setting that has fewer points than the printed one, and no more lines. It keeps the same
 // number if it can, since otherwise the pages after it have to be checked again.
 pub fn improve(printed: Setting, standards: Standards, hyphenates: Bool) -> Setting? {
+  claim if result is some(better) {
+    better.points < printed.points and takes_places_of(better.excerpt, printed.excerpt)
+  }
+
   words = whole_words(printed.excerpt.lines)
   trials = trackings.filter_map(tracking => {
     pieces = words.flat_map(
@@ -38,6 +46,14 @@ pub fn improve(printed: Setting, standards: Standards, hyphenates: Bool) -> Sett
     .min_by(trial => (trial.points, -trial.excerpt.lines.size))
 }
 
+// It has the same measure and no more lines, and each is on the page and line of the one it
+// replaces.
+spec fn takes_places_of(trial: Book, printed: Book) -> Bool {
+  trial.format == printed.format
+    and trial.lines.size <= printed.lines.size
+    and every at, line in trial.lines { line.place == printed.lines[at].place }
+}
+
 fn judged(take excerpt: Book, standards: Standards, tracking: Int) -> Setting {
   findings = inspect(excerpt, standards)
   points = findings.sum(finding => points_for(finding, standards))
@@ -46,6 +62,8 @@ fn judged(take excerpt: Book, standards: Standards, tracking: Int) -> Setting {
 
 // The new lines go in the old ones' places. It's none if they wouldn't fit there.
 fn recompose(printed: Book, take pieces: List<Piece>) -> Book? {
+  claim if result is some(trial) { takes_places_of(trial, printed) }
+
   indent = printed.lines[0].words[0].left
   var excerpt = Book(printed.format)
   for i, line in compose(Paragraph { pieces, indent, format: printed.format }, :whole_paragraph) {
