@@ -2,6 +2,7 @@
 // thousandths of an em as they're read, so a percentage may be one off what's worked out by hand.
 import test_tabs { BrowserTab, css, open_tab }
 import ./helpers { drop_file, go_to }
+import ./reading/press { Style, chapter_of, print, tsv_of }
 import ./reading/printed {
   Ink, Printed, blank, capital, csv_of, filler, footnote, indented, loose, short, spaced, spread,
 }
@@ -114,4 +115,29 @@ test "prose that ends in a number is checked like any other" {
   dated.words[8].text = "1914"
   tab = open_pages([[indented, dated, short] + filler])
   expect tab.texts(css(".fault")) == ["Loose, 225% p. 1, line 2"]
+}
+
+test "a TSV's findings are on the pages and lines that were printed, whichever side they're on" {
+  // An opening page has a heading and seven lines, and the others have twelve. Page 4 is blank.
+  chapters = [chapter_of([6, 7, 7, 3]), chapter_of([4, 3, 3, 3, 2, 2, 3])]
+  slugs = print(Style { opens_on_the_right: true }, chapters, 0)
+  tab = open_tab("/")
+  drop_file(tab, "Proofs.tsv", tsv_of(slugs, :pdftotext))
+  expect tab.texts(css(".volume span")) == ["6 pages, 45 lines"]
+  expect tab.is_visible("Left out 10 running heads and folios.")
+  expect tab.texts(css(".chapters span")) == ["A Long Day", "Low Water"]
+
+  lines = slugs.filter(slug => slug.role != :furniture)
+  var printed_loose = List<Text>()
+  for at, slug in lines {
+    number = lines[..at + 1].count(other => other.page == slug.page)
+    if slug.stretch is some(stretch) and stretch > 200.5 {
+      printed_loose.push("p. {slug.page}, line {number}")
+    }
+  }
+
+  expect tab.texts(css(".fault.loose .where")).sorted() == printed_loose.sorted()
+    and printed_loose.size > 5
+  expect tab.texts(css(".fault.stranded")).sorted()
+    == ["Orphan p. 1, line 8", "Widow p. 3, line 1", "Widow p. 7, line 1"]
 }
