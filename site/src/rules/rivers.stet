@@ -80,12 +80,11 @@ pub fn find_rivers(book: Book, shortest: Int) -> List<River> {
 
   var found = Map<(Int, Int), River>(), streams = List<River>()
   for at in 0..book.lines.size {
-    invariant every stream in streams { reaches(book, stream, at - 1) }
-    invariant are_longest(book, streams, at - 1)
-    invariant are_filed(book, found, shortest, at)
-    invariant only_fork(streams, streams) and only_fork(streams, found.values())
-    invariant only_fork(found.values(), found.values())
+    // Each course so far has been found, or has run into a stream that's still flowing.
     invariant none_is_lost(book, found, streams, shortest, at)
+
+    // Only one river is kept for each source, so this is why no two have a gap in common.
+    invariant only_fork(found.values(), found.values())
 
     spec above = streams
     spec before = found

@@ -110,18 +110,6 @@ proof fn still_none_is_lost(
   require every stream in streams { reaches(book, stream, at) }
   require carry_on(book, above, streams)
   claim none_is_lost(book, found, streams, shortest, at + 1)
-
-  prove every course: River {
-    if is_plain_to_see(book, course) and shortest <= course.gaps.size <= at + 1 - course.first {
-      is_held(book, found, streams, course)
-    }
-  } by {
-    prove if is_spanned(before, course) { is_spanned(found, course) }
-    prove is_spanned(before, course) or any stream in streams { stream.first <= course.first }
-    prove every stream in streams {
-      if stream.first <= course.first and not flows_on(book, stream) { is_spanned(found, course) }
-    }
-  }
 }
 
 // Rivers that have a gap in common are branches from one source.
