@@ -75,9 +75,7 @@ fn is_in_company(rows: [Row], at: Int, leading: Int) -> Bool {
     or (at + 1 < rows.size and not are_apart(rows[at], rows[at + 1], leading))
 }
 
-fn begins_in_lower_case(row: Row) -> Bool {
-  row.capital is none and unicode.is_lower(row.words[0].text.char_list()[0])
-}
+fn begins_in_lower_case(row: Row) -> Bool { unicode.is_lower(row.words[0].text.char_list()[0]) }
 
 // Returns how many rows were marked.
 pub fn remove_furniture(edit sheets: List<Sheet>) -> Int {

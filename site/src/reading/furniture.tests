@@ -14,13 +14,17 @@ test "headings aren't taken for running heads where every page opens a chapter" 
   check(List.filled(each(2, 30), chapter_of([4, 3])), each(Writer.pdftotext, :tesseract))
 }
 
+test "nor where only a few chapters run on to a second page" {
+  check(List.filled(60, chapter_of([4, 3])) + List.filled(5, chapter_of([5, 5])), :pdftotext)
+}
+
 test "a widow isn't taken for a running head where no other page has text so high" {
   check([chapter_of([3, 5])], each(Writer.pdftotext, :tesseract))
 }
 
 test "an orphan isn't taken for a running foot where no other page has text so low" {
   chapter = [Paragraph { lines: 5 }, Paragraph { lines: 4, begins_section: true }]
-  check(List.filled(each(1, 3), chapter.list()), each(Writer.pdftotext, :tesseract))
+  check(List.filled(each(1, 3, 6), chapter.list()), each(Writer.pdftotext, :tesseract))
 }
 
 test "nor is one that's more white than ink" {
@@ -35,6 +39,13 @@ test "in a short file, a head is left out though its folio is at the far margin"
   head = slugs.find_where(slug => slug.page == 2) else panic("there are two pages")
   for edit sort in slugs[head].sorts[..3] { sort.left += 85.0 }
   expect counts(slugs) == (15, 2)
+}
+
+test "in a short file, a head in small type is left out though it ends in a full stop" {
+  var slugs = print(Style { furniture: :heads }, [chapter_of([7, 7])], 0)
+  head = slugs.find_where(slug => slug.role == :furniture) else panic("there are two pages")
+  slugs[head].sorts[2].text.add(".")
+  expect counts(slugs) == (15, 1)
 }
 
 test "a single page's folio is left out, and its heading is kept even in the text's own type" {

@@ -154,3 +154,11 @@ test "the text under a heading that's only a little larger isn't taken for a foo
 
   expect_read_as_printed(print(style, [long, chapter_of([1])], 0), style, :tesseract)
 }
+
+test "a widow in a taller font isn't a heading, since the text goes on right under it" {
+  var slugs = print(Style {}, [chapter_of([3, 5, 7]), long], 0)
+  widow =
+    slugs.find_where(slug => slug.page == 2 and slug.role == :continues) else panic("it runs on")
+  slugs[widow].size *= 1.2
+  expect_read_as_printed(slugs, Style {}, :pdftotext)
+}
