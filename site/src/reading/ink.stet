@@ -11,9 +11,12 @@ const tail_depth = 0.22
 const short_letters = ascii_set("acegmnopqrsuvwxyz.,:;-")
 const tails = ascii_set("gjpqyQ,;()[]")
 
+// Ten pages or so are plenty to tell what kind of heights a file has.
+const sample_size = 3000
+
 // A file that gives the boxes of its type is left as it is.
 pub fn with_heights_of_type(take boxes: List<WordBox>) -> List<WordBox> {
-  if not measures_ink(boxes) { return boxes }
+  if not measures_ink(boxes[..min(boxes.size, sample_size)]) { return boxes }
   for edit box in boxes {
     if box.depth is :box(top, height) {
       size = height / ink_height(box.text)
