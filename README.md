@@ -35,6 +35,26 @@ To check a book of your own, use **Open a book**, or drop a file on the page. It
 
 A file of word positions doesn't say what its words are part of, so these go by simple rules.
 
+**A running head or a folio** is a line that stands alone, above or below where the pages have their
+text. It's left out, and a notice says how many were.
+
+- A short file may have no full page to show where that is. Then a line is kept if it's in large type
+  above the text, or is the text's size and is as wide as the rest or ends a sentence. So there a
+  heading in the text's own type can be left out, and a large running head can be kept.
+- A single page loses a number at its foot, and a head that's in small type or stands over text that
+  begins in mid-sentence. Any other head is counted as a line.
+- A head of two lines, or one with under half a line of white below it, is taken for text.
+
+**A heading** is a short line that says "Chapter", or that's at the top of a page and is centered,
+lowered or in large type.
+
+**The margins** are found for each page that has a full line. Any other page takes those of its side of
+the spine.
+
+- A side on which no paragraph goes on to a second line takes the other side's. So may one that has no
+  full line, if the page before happens to end with a sentence.
+- A quarter of the file's lines have to be on pages with a full line, to show the measure.
+
 **A drop capital** is one letter, perhaps after an opening quotation mark, at the left margin and at
 least twice as tall as the text beside it. It belongs to the top line beside it, and isn't counted as
 a line. The white after it isn't a word space. The lines beside it and the rest of their paragraph are
@@ -48,7 +68,8 @@ one paragraph, and no trial resetting is offered for that.
 indented along with the line before or after it. It ends where that one does, or else about as near to
 the right margin as it begins from the left, or nearer.
 
-- A line like that keeps its say if its spaces are those of the other short lines, as in dialogue.
+- A line like that keeps its say if its spaces are those of the other short lines, as in dialogue. In a
+  scan, one whose spaces all come out a pixel off loses it.
 - A quotation that has the paragraph indent and reaches the right margin can't be told from first
   lines. That only matters in a file with under 20 spaces in its short lines.
 - A quotation isn't checked as a paragraph, since each of its lines is taken for one.
@@ -63,8 +84,8 @@ paragraph above them. A notice says how many lines were left out.
   the text.
 - The text's size is judged from the first 60 words of each page. Type that's well over that is taken
   for a heading, and small type under nothing but a heading is kept.
-- Tesseract gives the height of a word's ink and not of its type. So in its files a line of short
-  letters can pass for small type, and a footnote with a line of tall ones is missed.
+- Tesseract gives the height of a word's ink and not of its type, so the size is worked out from its
+  letters, as if they were Times. In another alphabet, a line of short letters can pass for small type.
 - If half of the pages have a one-line note below the depth of the text, those are counted as running
   feet.
 
@@ -86,30 +107,51 @@ These are proved for every book and every choice of standards, in site/src/rules
 - **Every finding gives the exact page and line** that the book has for it, and no two lines have the
   same ones. That lines are added to a book in order is checked on every call.
 - **Each paragraph appears only once in the ranked list,** with all of its findings that aren't
-  hidden. The list goes down by points.
+  hidden. The list goes down by points, and paragraphs that tie are in the order of the book.
+- Every finding is real. A loose line is over the limit, and is given with its true stretch, to the
+  nearest percent. A stack or a river has as many lines as the standard asks. A stack is counted
+  whole, and each gap of a river shares half a space with the next. A widow or an orphan is its
+  paragraph's only line on that page.
+- No loose line, widow or orphan is missed, nor any stack of hyphens within a paragraph and a page.
+  Wherever there's a river, one is reported that runs down all of its lines.
+- No fault is given twice. Two stacks never have a line in common, nor two rivers a gap. The findings
+  come in the order of the book.
+- A line ends in a hyphen if its last word ends in a plain, a typographer's or a soft one, unless that
+  stands alone or is a typewriter's dash.
+- A fault gets the points that the help gives, which are at least 10, and a paragraph gets their sum.
 - A line that's taken for a contents entry has no stretch, and is in no finding, not even a river.
   That it's a paragraph by itself is checked on every call.
-- No line whose stretch is over the limit is missed, nor any stack of hyphens, widow or orphan. A stack
-  is counted whole, and a widow or an orphan is its paragraph's only line on that page.
 
+In site/src/setting/, it's proved that a trial resetting which is offered has fewer points than the
+printed paragraph and no more lines, and that those keep their places.
+
+The proofs begin with the book as it was read, with its paragraphs, measure and normal space, and end
+with the ranked list. They say nothing of a call that panics, as one would if a number overflowed.
 These are only tested:
 
-- The arithmetic of a line's stretch and of the points, and which characters count as hyphens.
-- That rivers aren't missed. The longest one found is compared with a slow search.
-- Making the book that the proofs are about: the typesetter, reading a file, numbering the lines, and
-  working out where paragraphs end. The TSVs in the tests were written to match `pdftotext`'s format,
-  and no file from the real program, or from Tesseract, has been tried.
-- Finding drop capitals, quotations, footnotes and contents entries. Tests draw books that have each
+- Making that book: the typesetter, reading a file, numbering the lines, and working out where
+  paragraphs end. Tests draw whole books, short ones and parts of them, with running heads, folios,
+  chapter openings, section breaks and facing margins, in many sizes, measures and leadings. They
+  write them as TSVs, and compare every line's place, paragraph and words with what was printed. They
+  compare its stretch too, where the file has enough short lines to show the normal space.
+- Those TSVs imitate `pdftotext`'s and Tesseract's. No file from either real program has been tried,
+  and the imitated scans are straight and have no misread words.
+- Finding drop capitals, quotations, footnotes and contents entries. Tests draw CSVs that have each
   in many shapes. They compare every line's place, paragraph and stretch with what was printed, or for
   quotations, the normal space with that of the same book without their justified lines.
-- The trial resetting.
-- All that's drawn. Page tests read back the list, the table, the strip and the pages for a small book
-  whose answers were worked out by hand.
+- That two rivers which run side by side are both given, each by its longest course. That's compared
+  with a slow search.
+- That a trial resetting has the same words, and that one is usually found.
+- All that's drawn, and that the page hands the right book and standards to the rules. Page tests read
+  back the list, the table, the strip and the pages for a small book whose answers were worked out by
+  hand, and the list for a TSV.
 
 ## What was decided where the brief is silent
 
 - A line's stretch is its average space, as a percentage of the normal one. In proofs from a file, the
-  normal space is taken from the short lines that aren't justified.
+  normal space is taken from the short lines that aren't justified. If those have under 20 spaces, it's
+  guessed from the file's narrower gaps, and is often too wide. In a scan it's a whole number of
+  pixels, so at 300 to the inch every stretch can be out by up to a twentieth.
 - By default a line is loose above 200%, a stack is 3 hyphens on one page, and a river is 5 lines whose
   gaps share half a space. Of rivers that fork or meet, only the longest course is given.
 - Lines are counted from the top of the page, with headings but without running heads, folios and
