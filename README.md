@@ -43,7 +43,7 @@ text. It's left out, and a notice says how many were.
   heading in the text's own type can be left out, and a large running head can be kept.
 - A single page loses a number at its foot, and a head that's in small type or stands over text that
   begins in mid-sentence. Any other head is counted as a line.
-- A head of two lines, or one with under half a line of white below it, is taken for text.
+- A head of two lines, or one with less than two fifths of a line of white below it, is taken for text.
 
 **A heading** is a short line that says "Chapter", or that's at the top of a page and is centered,
 lowered or in large type.
@@ -51,8 +51,8 @@ lowered or in large type.
 **The margins** are found for each page that has a full line. Any other page takes those of its side of
 the spine.
 
-- A side on which no paragraph goes on to a second line takes the other side's. So may one that has no
-  full line, if the page before happens to end with a sentence.
+- A side that has no full line takes the other side's, unless one of its pages goes on with a sentence
+  from the page before.
 - A quarter of the file's lines have to be on pages with a full line, to show the measure.
 
 **A drop capital** is one letter, perhaps after an opening quotation mark, at the left margin and at
@@ -113,7 +113,7 @@ These are proved for every book and every choice of standards, in site/src/rules
   whole, and each gap of a river shares half a space with the next. A widow or an orphan is its
   paragraph's only line on that page.
 - No loose line, widow or orphan is missed, nor any stack of hyphens within a paragraph and a page.
-  Wherever there's a river, one is reported that runs down all of its lines.
+  Wherever a river meets the standard, one is reported that runs down all of its lines.
 - No fault is given twice. Two stacks never have a line in common, nor two rivers a gap. The findings
   come in the order of the book.
 - A line ends in a hyphen if its last word ends in a plain, a typographer's or a soft one, unless that

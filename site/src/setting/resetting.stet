@@ -16,6 +16,7 @@ pub data Setting { excerpt: Book, findings: List<Finding>, points: Int, tracking
 const trackings = [0, -5, 5, -10, 10, -15, 15]
 
 pub fn as_printed(book: Book, paragraph: Int, standards: Standards) -> Setting {
+  claim is_scored(result, standards)
   claim every line in book.lines {
     result.excerpt.lines.has(line) == (line.paragraph == paragraph)
   }
@@ -30,7 +31,9 @@ pub fn as_printed(book: Book, paragraph: Int, standards: Standards) -> Setting {
 // number if it can, since otherwise the pages after it have to be checked again.
 pub fn improve(printed: Setting, standards: Standards, hyphenates: Bool) -> Setting? {
   claim if result is some(better) {
-    better.points < printed.points and takes_places_of(better.excerpt, printed.excerpt)
+    is_scored(better, standards)
+      and better.points < printed.points
+      and takes_places_of(better.excerpt, printed.excerpt)
   }
 
   words = whole_words(printed.excerpt.lines)
@@ -44,6 +47,11 @@ pub fn improve(printed: Setting, standards: Standards, hyphenates: Bool) -> Sett
   trials
     .filter(trial => trial.points < printed.points)
     .min_by(trial => (trial.points, -trial.excerpt.lines.size))
+}
+
+spec fn is_scored(setting: Setting, standards: Standards) -> Bool {
+  setting.findings == inspect(setting.excerpt, standards)
+    and setting.points == setting.findings.sum(finding => points_for(finding, standards))
 }
 
 // It has the same measure and no more lines, and each is on the page and line of the one it
