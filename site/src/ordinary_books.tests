@@ -141,3 +141,21 @@ test "a TSV's findings are on the pages and lines that were printed, whichever s
   expect tab.texts(css(".fault.stranded")).sorted()
     == ["Orphan p. 1, line 8", "Widow p. 3, line 1", "Widow p. 7, line 1"]
 }
+
+test "a tick outlasts a correction on another page" {
+  page = [indented, loose, short] + filler
+  tab = open_pages([page, filler])
+  tab.click("Tick off number 1")
+  var corrected = copy filler
+  corrected[1].words[2].text = "moon"
+  drop_file(tab, "Proofs.csv", csv_of([page, corrected]))
+  expect tab.is_checked("Tick off number 1")
+}
+
+test "a tick lapses if the page comes to turn inside its paragraph" {
+  tab = open_pages([filler + [indented, loose, short], filler])
+  tab.click("Tick off number 1")
+  drop_file(tab, "Proofs.csv", csv_of([filler + [indented, loose], [short] + filler]))
+  expect tab.texts(css(".fault.stranded")) == ["Widow p. 2, line 1"]
+  expect not tab.is_checked("Tick off number 1")
+}
