@@ -5,6 +5,7 @@ import ./desk
 import ./lens
 import ../rules/findings { Finding, kind_of }
 import ../rules/ranking { Entry, rank }
+import ../rules/ticks { tick_for }
 import ../zoom/viewport { Level }
 
 pub live entries = rank(desk.findings, desk.standards)
@@ -21,8 +22,8 @@ pub var on_trial: Int? = none
 data Ticks { paragraphs: List<Text> = [] }
 Ticks is Json
 
-live ticks = storage.slot("ticks", Ticks {})
-live tick_set = Set.of(@ticks.value.paragraphs)
+live saved_ticks = storage.slot("ticks", Ticks {})
+live tick_set = Set.of(@saved_ticks.value.paragraphs)
 
 pub live ticked_count = @entries.count(entry => is_ticked(entry))
 
@@ -66,25 +67,13 @@ pub fn begin_trial(paragraph: Int) { @on_trial = paragraph }
 
 pub fn end_trial() { @on_trial = none }
 
-pub fn is_ticked(entry: Entry) -> Bool { @tick_set.has(tick_for(entry)) }
+pub fn is_ticked(entry: Entry) -> Bool { @tick_set.has(tick_for(desk.book, entry.paragraph)) }
 
 pub fn toggle_tick(entry: Entry) {
-  (tick, was_ticked) = (tick_for(entry), is_ticked(entry))
-  @ticks.change(saved => if was_ticked {
+  (tick, was_ticked) = (tick_for(desk.book, entry.paragraph), is_ticked(entry))
+  @saved_ticks.change(saved => if was_ticked {
     saved.paragraphs.retain(other => other != tick)
   } else {
     saved.paragraphs.push(tick)
   })
-}
-
-// A tick is for a paragraph as it's set now. If later proofs move or reset it, it needs another
-// look.
-fn tick_for(entry: Entry) -> Text {
-  (first, end) = desk.book.lines_of(entry.paragraph)
-  var hash: u32 = 0
-  for line in desk.book.lines[first..end] {
-    for word in line.words { hash = hash *% 31 +% u32.wrap(word.left * 7 + word.right) }
-  }
-
-  "{desk.book.lines[first].place.page}.{desk.book.lines[first].place.line}.{hash}"
 }
