@@ -21,7 +21,8 @@ It opens on a sample novel of 405 pages, which it writes from shuffled phrases a
   breaks and tracking, and shows the result beside the original. The proofs aren't changed.
 - Tick paragraphs off as you go. **All findings** has them in a table, to download as a CSV.
 - **Standards** sets what counts as a fault. The standards and the ticks are remembered, but a book
-  has to be opened again after a reload. A tick lapses if its paragraph is moved or reset.
+  has to be opened again after a reload. A tick lapses if any line of its paragraph is moved,
+  reworded or reset, and outlasts changes to the rest of the book.
 - **Help** gives the points for each fault, and the keys.
 
 To check a book of your own, use **Open a book**, or drop a file on the page. It takes:

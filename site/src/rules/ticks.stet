@@ -1,13 +1,42 @@
 // A tick is for a paragraph as it's set now. If later proofs move or reset it, it needs another
 // look.
-import ./book { Book }
+import ./book { Book, Line }
 
-pub fn tick_for(book: Book, paragraph: Int) -> Text {
+// `key` stands for the words and the place of every line. `ink` is the width of all the words, in
+// thousandths of the widest line. It's no length, since a file's em is estimated from the whole
+// file, and so shifts with a correction on any page.
+pub data Tick { key: Text, ink: Int }
+
+// Rounding changes the ink by less than one part in this many, and the least tracking by more.
+const ink_precision = 300
+
+pub fn tick_for(book: Book, paragraph: Int) -> Tick {
+  (first, end) = book.lines_of(paragraph)
+  lines = book.lines[first..end]
+  var hash: u32 = 0
+  for line in lines {
+    for byte in "{place_key(line)} {line.text()}\n".bytes { hash = hash *% 31 +% u32(byte) }
+  }
+
+  ink = lines.sum(line => line.words.sum(word => word.right - word.left))
+  widest =
+    lines.map(line => line.right() - line.words[0].left).max() else panic("a paragraph has a line")
+  Tick { key: "{place_key(lines[0])}.{hash}", ink: 1000 * ink / max(widest, 1) }
+}
+
+pub fn Tick.matches(self, other: Tick) -> Bool {
+  @key == other.key and ink_precision * (@ink - other.ink).abs() <= @ink
+}
+
+// Browsers still have ticks that were saved in this form, which only the very same file matches.
+pub fn old_tick_for(book: Book, paragraph: Int) -> Text {
   (first, end) = book.lines_of(paragraph)
   var hash: u32 = 0
   for line in book.lines[first..end] {
     for word in line.words { hash = hash *% 31 +% u32.wrap(word.left * 7 + word.right) }
   }
 
-  "{book.lines[first].place.page}.{book.lines[first].place.line}.{hash}"
+  "{place_key(book.lines[first])}.{hash}"
 }
+
+fn place_key(line: Line) -> Text { "{line.place.page}.{line.place.line}" }

@@ -5,7 +5,7 @@ import ../reading/whole_books { long }
 // Whether a tick on the paragraph of this line is still there in the later proofs.
 fn stays_ticked(before: [Slug], after: [Slug], at: Int) -> Bool {
   (one, other) = (read(before), read(after))
-  tick_for(one, one.lines[at].paragraph) == tick_for(other, other.lines[at].paragraph)
+  tick_for(one, one.lines[at].paragraph).matches(tick_for(other, other.lines[at].paragraph))
 }
 
 fn read(slugs: [Slug]) -> Book { read_proofs(tsv_of(slugs, :pdftotext)).book }

@@ -5,7 +5,7 @@ import ./desk
 import ./lens
 import ../rules/findings { Finding, kind_of }
 import ../rules/ranking { Entry, rank }
-import ../rules/ticks { tick_for }
+import ../rules/ticks { Tick, old_tick_for, tick_for }
 import ../zoom/viewport { Level }
 
 pub live entries = rank(desk.findings, desk.standards)
@@ -19,11 +19,12 @@ pub live selected = @selected_index.map(index => @entries[index].paragraph)
 // The paragraph that's being tried in another setting.
 pub var on_trial: Int? = none
 
-data Ticks { paragraphs: List<Text> = [] }
+// `inks` has each tick's ink under its key, and `paragraphs` has those saved in the old form.
+data Ticks { paragraphs: List<Text> = [], inks: Map<Text, Int> = Map() }
 Ticks is Json
 
 live saved_ticks = storage.slot("ticks", Ticks {})
-live tick_set = Set.of(@saved_ticks.value.paragraphs)
+live old_ticks = Set.of(@saved_ticks.value.paragraphs)
 
 pub live ticked_count = @entries.count(entry => is_ticked(entry))
 
@@ -67,13 +68,19 @@ pub fn begin_trial(paragraph: Int) { @on_trial = paragraph }
 
 pub fn end_trial() { @on_trial = none }
 
-pub fn is_ticked(entry: Entry) -> Bool { @tick_set.has(tick_for(desk.book, entry.paragraph)) }
+pub fn is_ticked(entry: Entry) -> Bool {
+  tick = tick_for(desk.book, entry.paragraph)
+  (@saved_ticks.value.inks.get(tick.key) is some(ink) and tick.matches(Tick { ..tick, ink }))
+    or @old_ticks.has(old_tick_for(desk.book, entry.paragraph))
+}
 
 pub fn toggle_tick(entry: Entry) {
-  (tick, was_ticked) = (tick_for(desk.book, entry.paragraph), is_ticked(entry))
+  tick = tick_for(desk.book, entry.paragraph)
+  (old_tick, was_ticked) = (old_tick_for(desk.book, entry.paragraph), is_ticked(entry))
   @saved_ticks.change(saved => if was_ticked {
-    saved.paragraphs.retain(other => other != tick)
+    saved.inks.retain((key, _) => key != tick.key)
+    saved.paragraphs.retain(other => other != old_tick)
   } else {
-    saved.paragraphs.push(tick)
+    saved.inks[tick.key] = tick.ink
   })
 }
