@@ -51,3 +51,11 @@ test "proofs of any shape can be tried" (words: [(u8, i32, u16)]) { try_every_pa
 test "a line that's absurdly loose doesn't overflow its cost" {
   try_every_paragraph([(0, 4, 0), (0, 0, 133), (0, 119820996, 60), (0, 0, 0)])
 }
+
+test "a trial neither adds nor loses a space where a line ended in a dash or a hyphen" {
+  (ending, rest) = each(("so--", "Pellington"), ("pre-", " Pellington"), ("so—", " Pellington"))
+  text = "{"333 ".repeat(14)}{ending}{rest}"
+  lines = typeset(text, Design {}).lines
+  expect lines[0].text().ends_with(ending)
+  expect whole_words(lines).map(word => word.text).join(" ") == text
+}
