@@ -59,3 +59,38 @@ test "a trial neither adds nor loses a space where a line ended in a dash or a h
   expect lines[0].text().ends_with(ending)
   expect whole_words(lines).map(word => word.text).join(" ") == text
 }
+
+table Spelling | text: Str {
+  tiny         | "a"
+  plain        | "conversation"
+  compound     | "well-to-do"
+  suspended    | "pre-"
+  dashed       | "so—and"
+  typed        | "so--and"
+  broken_off   | "so—"
+  dash         | "—"
+  address      | "www.example.com/tides/ledgers/1871/harbourmaster/correspondence"
+}
+
+type Spellings = List<Spelling> where it.size >= 8
+
+test "a trial has the author's text, with no space or hyphen gained or lost inside a line" (
+  words: Spellings,
+  design: Design,
+) {
+  text = words.map(word => word.text).join(" ")
+  printed = as_printed(typeset(text, design), 0, Standards {})
+
+  // With so many points to beat, any trial that fits is given.
+  trial =
+    improve(Setting { ..printed, points: 1_000_000 }, Standards {}, design.hyphenates) else return
+  var rest = text[..]
+  for line in trial.excerpt.lines {
+    shown = line.text()
+    kept = if rest.starts_with(shown) { shown[..] } else { shown.strip_suffix("-") else shown }
+    expect rest.starts_with(kept)
+    rest = rest[kept.size..].trim()
+  }
+
+  expect rest == ""
+}
