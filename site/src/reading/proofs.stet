@@ -7,7 +7,7 @@ import ./ink { with_heights_of_type }
 import ./normal_space { normal_space_of }
 import ./rows { Row, Sheet, are_apart, leading_of, percentile, sheets_of, text_size_of, tolerance }
 import ./word_table { Unreadable, read_words }
-import ../rules/book { Book, Format, Line, Place, Word, em }
+import ../rules/book { Book, Format, Joint, Line, Place, Word, em }
 import ../rules/line_ends { ends_in_hyphen }
 import ../setting/manuscript { names_a_chapter }
 
@@ -119,7 +119,7 @@ fn add_sheet(edit book: Book, sheet: Sheet, frame: Frame) {
     line.is_contents_entry = is_contents_entry(row)
     line.is_heading = not row.is_beside_capital
       and is_heading(book, line, is_first: i == 0, is_displayed: is_displayed(sheet.rows, i, frame))
-    line.adds_hyphen = ends_in_hyphen(line)
+    line.ends_at = likely_joint(line)
     if book.lines.last() is some(above) {
       follows_white = i > 0 and are_apart(sheet.rows[i - 1], row, leading)
       is_new = if above.is_contents_entry or line.is_contents_entry {
@@ -135,6 +135,13 @@ fn add_sheet(edit book: Book, sheet: Sheet, frame: Frame) {
 
     book.add(line)
   }
+}
+
+// A file doesn't say whose a hyphen is, or whether a space was to follow a dash.
+fn likely_joint(line: Line) -> Joint {
+  if ends_in_hyphen(line) { return :syllable }
+  last = line.words[line.words.size - 1].text
+  if ["—", "–", "--"].any(dash => last.ends_with(dash) and last != dash) { :seam } else { :space }
 }
 
 fn starts_paragraph(above: Line, line: Line, format: Format) -> Bool {

@@ -126,3 +126,11 @@ test "a file that has lost its page or line numbers is refused" {
   rows = List.filled_by(401, i => "7,{if is_one_line { 1 } else { i + 1 }},{i * 10},5,a")
   expect read_proofs("page,line,left,width,text\n{rows.join("\n")}") fails Unreadable { .. }
 }
+
+test "a line is taken to break inside a word if that ends in a hyphen or a dash" {
+  words = ["har-", "so—", "so--", "1914–", "—", "--", "so"]
+  rows = List.filled_by(words.size, i => "1,{i + 1},0,50,{words[i]}")
+  book = read_proofs("page,line,left,width,text\n{rows.join("\n")}").book
+  expect book.lines.map(line => line.ends_at)
+    == [:syllable, :seam, :seam, :seam, :space, :space, :space]
+}

@@ -15,6 +15,10 @@ pub data Place { page: Int, line: Int }
 // white after it isn't a word space.
 pub data Capital { word: Word, lines: Int }
 
+// A place where a line can be broken. One that ends at a `syllable` has a hyphen that isn't the
+// author's. A `seam` is inside a word too but needs none, as after a dash or a hyphen of its own.
+pub type Joint = space | syllable | seam
+
 pub data Line {
   place: Place,
   paragraph: Int,
@@ -22,8 +26,7 @@ pub data Line {
   top: Int = 0,
   is_heading: Bool = false,
   is_contents_entry: Bool = false,
-  // Whether the line ends in a hyphen that the typesetter put there, and not the author.
-  adds_hyphen: Bool = false,
+  ends_at: Joint = :space,
   capital: Capital? = none,
 }
 

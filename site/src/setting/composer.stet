@@ -1,6 +1,6 @@
 // Breaks a paragraph into lines, and justifies them.
 import ./pieces { Piece, hyphen_width }
-import ../rules/book { Format, Word }
+import ../rules/book { Format, Joint, Word }
 
 // A word processor fills each line in turn. A good compositor weighs the whole paragraph, and will
 // make one line a little worse to save the next.
@@ -11,8 +11,7 @@ pub table Composer | label: Str {
 
 pub data Paragraph { pieces: List<Piece>, indent: Int, format: Format }
 
-// `adds_hyphen` says that the hyphen at the end isn't the author's.
-pub data SetLine { words: List<Word>, adds_hyphen: Bool }
+pub data SetLine { words: List<Word>, ends_at: Joint }
 
 // A space may shrink to this percentage of its normal width.
 const tightest = 80
@@ -123,7 +122,7 @@ fn justify(paragraph: Paragraph, start: Int, end: Int) -> SetLine {
     ink += width
   }
 
-  SetLine { words, adds_hyphen: paragraph.pieces[end - 1].joint == :syllable }
+  SetLine { words, ends_at: paragraph.pieces[end - 1].joint }
 }
 
 // Joins a line's pieces into words, each of which starts at 0.

@@ -46,7 +46,7 @@ test "the lines have all of the text, inside the margins" (words: [Sample], comp
     expect line.words[0].left >= 0 and line.words.all(word => word.right <= format.measure)
     for i in 1..line.words.size { expect line.words[i].left - line.words[i - 1].right >= 200 }
     for word in line.words { printed.add(word.text) }
-    if line.adds_hyphen { printed.truncate(printed.size - 1) }
+    if line.ends_at == :syllable { printed.truncate(printed.size - 1) }
   }
 
   expect printed == words.map(word => word.text).join("")

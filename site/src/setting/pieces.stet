@@ -1,13 +1,11 @@
 // A paragraph as the pieces between which a line may be broken.
 import ./hyphenation { syllables }
 import ./metrics { width_of }
+import ../rules/book { Joint }
 
 pub const hyphen_width = width_of("-")
 
-// What comes after a piece. A line that ends at a `syllable` gets a hyphen. A `seam` needs none, as
-// when the piece ends in a dash or in a hyphen of its own.
-pub type Joint = space | syllable | seam
-
+// `joint` is what comes after the piece.
 pub data Piece { text: Text, width: Int, joint: Joint }
 
 // No piece is wider than `widest`, so even a long address can be fitted into lines.

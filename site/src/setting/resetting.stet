@@ -5,7 +5,7 @@ import ./metrics { width_of }
 import ./pieces { Piece, hyphen_width, pieces_of }
 import ../rules/book { Book, Line, Word, em }
 import ../rules/findings { Finding, Standards, inspect }
-import ../rules/line_ends { ends_in_hyphen, without_hyphen }
+import ../rules/line_ends { without_hyphen }
 import ../rules/ranking { points_for }
 
 // One way to set a paragraph. `excerpt` has only that paragraph's lines, and `tracking` is what's
@@ -75,11 +75,7 @@ fn recompose(printed: Book, take pieces: List<Piece>) -> Book? {
   indent = printed.lines[0].words[0].left
   var excerpt = Book(printed.format)
   for i, line in compose(Paragraph { pieces, indent, format: printed.format }, :whole_paragraph) {
-    excerpt.add(Line {
-      ..(try printed.lines.get(i)),
-      words: line.words,
-      adds_hyphen: line.adds_hyphen,
-    })
+    excerpt.add(Line { ..(try printed.lines.get(i)), words: line.words, ends_at: line.ends_at })
   }
 
   excerpt
@@ -89,10 +85,10 @@ fn recompose(printed: Book, take pieces: List<Piece>) -> Book? {
 fn whole_words(lines: [Line]) -> List<Word> {
   var words = List<Word>()
   for i, line in lines {
-    is_broken = i > 0 and (ends_in_hyphen(lines[i - 1]) or ends_in_dash(lines[i - 1]))
+    is_broken = i > 0 and lines[i - 1].ends_at != :space
     if is_broken {
       edit head = words[words.size - 1]
-      if lines[i - 1].adds_hyphen {
+      if lines[i - 1].ends_at == :syllable {
         (head.text, head.right) = (without_hyphen(head.text), head.right - hyphen_width)
       }
 
@@ -104,10 +100,6 @@ fn whole_words(lines: [Line]) -> List<Word> {
   }
 
   words
-}
-
-fn ends_in_dash(line: Line) -> Bool {
-  line.words.last() is some(word) and word.text.ends_with("—") and word.text != "—"
 }
 
 // The proofs may not be in Times, so a word's real width is shared out among its pieces.

@@ -6,7 +6,7 @@ import ../rules/ranking { rank }
 fn prose(setting: Setting) -> Text {
   var text = ""
   for line in setting.excerpt.lines {
-    text.add(if line.adds_hyphen { without_hyphen(line.text()) } else { line.text() })
+    text.add(if line.ends_at == :syllable { without_hyphen(line.text()) } else { line.text() })
     if not line.text().ends_with("-") { text.add(" ") }
   }
 

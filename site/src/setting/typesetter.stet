@@ -83,9 +83,9 @@ fn centered(words: [Word], measure: Int) -> List<Word> {
 
 fn Galley.add(edit self, take line: SetLine, is_heading: Bool = false) {
   if @row >= @design.lines_per_page { @turn_page() }
-  SetLine { words, adds_hyphen } = take line
+  SetLine { words, ends_at } = take line
   top = @row * leading
-  @book.add(Line { place: @place, paragraph: @paragraph, words, top, is_heading, adds_hyphen })
+  @book.add(Line { place: @place, paragraph: @paragraph, words, top, is_heading, ends_at })
   @place.line += 1
   @row += 1
 }
