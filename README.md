@@ -56,6 +56,9 @@ the spine.
   from the page before.
 - A quarter of the file's lines have to be on pages with a full line, to show the measure.
 
+**A word in several boxes,** as one with a note's number may be, is joined up. Boxes are one word if
+they overlap, or are less than a twentieth of an em apart.
+
 **A drop capital** is one letter, perhaps after an opening quotation mark, at the left margin and at
 least twice as tall as the text beside it. It belongs to the top line beside it, and isn't counted as
 a line. The white after it isn't a word space. The lines beside it and the rest of their paragraph are

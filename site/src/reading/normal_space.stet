@@ -28,7 +28,7 @@ fn outline(row: Row, measure: Int) -> Outline {
   Outline {
     indent: if row.is_beside_capital { 0 } else { row.left() },
     inset: measure - row.right(),
-    gaps: if is_contents_entry(row) { [] } else { row.gaps().filter(gap => gap > 0) },
+    gaps: if is_contents_entry(row) { [] } else { row.gaps() },
   }
 }
 

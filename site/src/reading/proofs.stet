@@ -6,6 +6,7 @@ import ./furniture { mark_furniture, remove_furniture }
 import ./ink { with_heights_of_type }
 import ./normal_space { normal_space_of }
 import ./rows { Row, Sheet, are_apart, leading_of, percentile, sheets_of, text_size_of, tolerance }
+import ./touching { join_touching_words }
 import ./word_table { Unreadable, read_words }
 import ../rules/book { Book, Format, Joint, Line, Place, Word, em }
 import ../rules/line_ends { ends_in_hyphen }
@@ -23,6 +24,7 @@ data Frame { format: Format, top: Int, text_size: Int? }
 pub fn read_proofs(text: Str) -> Proofs {
   var sheets = sheets_of(with_heights_of_type(read_words(text)))
   for sheet in sheets { check_size(sheet) }
+  join_touching_words(edit sheets)
   text_size = text_size_of(sheets)
   leading = leading_of(sheets, text_size, row => row.y)
   mark_furniture(edit sheets, leading, text_size)

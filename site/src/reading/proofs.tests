@@ -82,7 +82,7 @@ test "any table of words can be read and inspected" (
   proofs = read_proofs(text)
   expect not proofs.book.lines.is_empty()
   if is_numbered {
-    expect proofs.book.lines.sum(line => line.words.size) == words.size + 1
+    expect proofs.book.lines.sum(line => line.text().count("a")) == words.size + 1
   }
 
   _ = inspect(proofs.book, Standards {})
