@@ -159,3 +159,10 @@ test "a tick lapses if the page comes to turn inside its paragraph" {
   expect tab.texts(css(".fault.stranded")) == ["Widow p. 2, line 1"]
   expect not tab.is_checked("Tick off number 1")
 }
+
+test "a quotation that's indented only on the left is listed once" {
+  quotation = [blank] + List.filled(3, spread(8, 20.0, 225.0)) + [spaced(3, 20.0)]
+  tab = open_pages([filler + quotation])
+  expect tab.texts(css(".points")) == ["63 pts"]
+  expect tab.texts(css(".where")) == ["p. 1, line 7", "p. 1, line 8", "p. 1, line 9"]
+}
