@@ -76,7 +76,16 @@ the right margin as it begins from the left, or nearer.
   scan, one whose spaces all come out a pixel off loses it.
 - A quotation that has the paragraph indent and reaches the right margin can't be told from first
   lines. That only matters in a file with under 20 spaces in its short lines.
-- A quotation isn't checked as a paragraph, since each of its lines is taken for one.
+- A quotation that stops short of the right margin isn't checked, since each of its lines is taken for
+  a paragraph.
+
+**A paragraph that's indented all the way down,** or that has a hanging indent, is checked as one if it
+reaches the right margin. No trial resetting is offered for it. An indented line carries on from a full
+one that ends in a letter, a comma, a semicolon or a hyphen, or that has the same indent, unless that's
+the paragraph indent.
+
+- So it's cut in two if a sentence ends with a line that's at the paragraph indent, or with a first
+  line whose indent differs from the rest.
 
 **Footnotes** are the lines at the foot of a page, below white space under its text, whose type is no
 more than nine tenths of the text's size. They're left out, as running heads are, and don't end the
@@ -162,7 +171,7 @@ These are only tested:
   footnotes. A CSV's own line numbers are kept, even if it gave a drop capital a line to itself. Page
   numbers are the file's, which for a PDF may differ from the printed ones. Odd pages are on the right.
 - In a file, a paragraph begins at an indent, after a short line, or after white space. So it expects
-  one justified column, and doesn't check verse or an indented quotation for loose lines.
+  one justified column, and doesn't check verse, or a quotation that's indented on the right.
 - Hyphenation is a few cautious rules for English, and not a dictionary. A trial resetting of proofs
   from a file can't tell a compound's own hyphen at a line's end, so it may close that word up.
 - It refuses a table over 50 MB, a text over 4 MB, and a page of over 400 lines or a line of over 400

@@ -165,4 +165,8 @@ test "a quotation that's indented only on the left is listed once" {
   tab = open_pages([filler + quotation])
   expect tab.texts(css(".points")) == ["63 pts"]
   expect tab.texts(css(".where")) == ["p. 1, line 7", "p. 1, line 8", "p. 1, line 9"]
+
+  // A trial would set it to the full measure.
+  tab.press("j")
+  expect tab.count(css(".entry.selected")) == 1 and not tab.is_visible("Try resetting it")
 }

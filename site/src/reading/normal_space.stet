@@ -1,19 +1,16 @@
 // Works out how wide a word space is when it hasn't been stretched.
 import ./contents { is_contents_entry }
-import ./rows { Row, Sheet, percentile, rounding, tolerance }
+import ./rows { Row, Sheet, in_line, percentile, rounding, tolerance }
 import ../rules/book { em }
 import ../setting/metrics { normal_space }
 
 // A row's edges and spaces. `inset` is how far it stops from the right margin.
 data Outline { indent: Int, inset: Int, gaps: List<Int> }
 
-// Edges that were set in line with each other are measured as no further apart than this.
-const in_line = 200
-
 // Short lines aren't justified, so they show the normal space. If there are too few to trust, the
 // narrower gaps of the whole file will do.
 pub fn normal_space_of(sheets: [Sheet], measure: Int) -> Int {
-  rows = without_quotations(sheets.flat_map(sheet => sheet.rows.map(row => outline(row, measure))))
+  rows = without_quotations(outlines(sheets, measure))
   natural = short_gaps(rows)
   typical = if natural.size >= 20 {
     percentile(natural, 50)
@@ -22,6 +19,14 @@ pub fn normal_space_of(sheets: [Sheet], measure: Int) -> Int {
   }
 
   typical else normal_space
+}
+
+pub fn paragraph_indent_of(sheets: [Sheet], measure: Int) -> Int? {
+  paragraph_indent(outlines(sheets, measure))
+}
+
+fn outlines(sheets: [Sheet], measure: Int) -> List<Outline> {
+  sheets.flat_map(sheet => sheet.rows.map(row => outline(row, measure)))
 }
 
 fn outline(row: Row, measure: Int) -> Outline {

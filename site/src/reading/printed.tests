@@ -81,7 +81,9 @@ pub fn csv_of(pages: [List<Printed>], is_numbered: Bool = false) -> Text {
       if not line.words.is_empty() { number += 1 }
       for word in line.words {
         top = 100.0 + 13.0 * F64(i) + word.drop
-        text.add("{page + 1},{number},{word.left},{top},{word.width},{word.height},\"{word.text}\"\n")
+        text.add(
+          "{page + 1},{number},{word.left},{top},{word.width},{word.height},\"{word.text}\"\n"
+        )
       }
     }
   }

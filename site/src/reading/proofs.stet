@@ -1,11 +1,14 @@
 // Makes a book from a file of word positions. Such a file doesn't say where the margins, paragraphs
 // and headings are, so they're worked out as a reader would, from the shape of the lines.
+import unicode
 import ./contents { is_contents_entry }
 import ./footnotes { remove_footnotes }
 import ./furniture { mark_furniture, remove_furniture }
 import ./ink { with_heights_of_type }
-import ./normal_space { normal_space_of }
-import ./rows { Row, Sheet, are_apart, leading_of, percentile, sheets_of, text_size_of, tolerance }
+import ./normal_space { normal_space_of, paragraph_indent_of }
+import ./rows {
+  Row, Sheet, are_apart, in_line, leading_of, percentile, sheets_of, text_size_of, tolerance,
+}
 import ./touching { join_touching_words }
 import ./word_table { Unreadable, read_words }
 import ../rules/book { Book, Format, Joint, Line, Place, Word, em }
@@ -18,8 +21,8 @@ pub data Proofs { book: Book, furniture_count: Int, footnote_count: Int }
 // page or line numbers, and would take minutes to draw.
 const most_in_a_row = 400
 
-// `top` is how far down the paper a full page's text begins.
-data Frame { format: Format, top: Int, text_size: Int? }
+// `top` is how far down the paper a full page's text begins, and `indent` is a paragraph's.
+data Frame { format: Format, top: Int, text_size: Int?, indent: Int? }
 
 pub fn read_proofs(text: Str) -> Proofs {
   var sheets = sheets_of(with_heights_of_type(read_words(text)))
@@ -35,7 +38,7 @@ pub fn read_proofs(text: Str) -> Proofs {
 
   format = Format { measure, space: normal_space_of(sheets, measure), leading: max(leading, 1) }
   top = percentile(sheets.map(sheet => sheet.rows[0].y), 25) else 0
-  frame = Frame { format, top, text_size }
+  frame = Frame { format, top, text_size, indent: paragraph_indent_of(sheets, measure) }
   var book = Book(format)
   for sheet in sheets { add_sheet(edit book, sheet, frame) }
   Proofs { book, furniture_count, footnote_count }
@@ -129,7 +132,7 @@ fn add_sheet(edit book: Book, sheet: Sheet, frame: Frame) {
       } else if row.is_beside_capital {
         row.capital is not none
       } else {
-        follows_white or starts_paragraph(above, line, frame.format)
+        follows_white or starts_paragraph(above, line, frame)
       }
 
       line.paragraph = above.paragraph + (if is_new { 1 } else { 0 })
@@ -146,8 +149,23 @@ fn likely_joint(line: Line) -> Joint {
   if ["—", "–", "--"].any(dash => last.ends_with(dash) and last != dash) { :seam } else { :space }
 }
 
-fn starts_paragraph(above: Line, line: Line, format: Format) -> Bool {
-  line.is_heading or is_short(above, format) or line.words[0].left > tolerance
+fn starts_paragraph(above: Line, line: Line, frame: Frame) -> Bool {
+  if line.is_heading or is_short(above, frame.format) { return true }
+  line.words[0].left > tolerance and not breaks_off(above) and not share_inset(above, line, frame)
+}
+
+// No paragraph ends as this line does.
+fn breaks_off(line: Line) -> Bool {
+  last = line.words[line.words.size - 1].text.char_list().last() else panic("no word is empty")
+  unicode.is_letter(last) or last is ',' | ';' or ends_in_hyphen(line)
+}
+
+// They're indented alike, as in a quotation or a list, and not as first lines are.
+fn share_inset(above: Line, line: Line, frame: Frame) -> Bool {
+  left = line.words[0].left
+  (left - above.words[0].left).abs() <= in_line
+    and frame.indent is some(indent)
+    and (left - indent).abs() > in_line
 }
 
 fn is_short(line: Line, format: Format) -> Bool { line.right() < format.measure - tolerance }

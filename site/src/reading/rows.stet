@@ -33,6 +33,9 @@ const opening_words = 60
 // a scanner's wobble, and is less than any indent.
 pub const tolerance = 700
 
+// Edges that were set in line with each other are measured as no further apart than this.
+pub const in_line = 200
+
 // Rounding, in the file and here, can put this much between two sizes that should be equal.
 pub const rounding = 3
 

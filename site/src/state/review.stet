@@ -3,6 +3,7 @@ import json { Json }
 import storage
 import ./desk
 import ./lens
+import ../reading/rows { tolerance }
 import ../rules/findings { Finding, kind_of }
 import ../rules/ranking { Entry, rank }
 import ../rules/ticks { Tick, old_tick_for, tick_for }
@@ -58,10 +59,12 @@ fn look_at(finding: Finding, level: Level) {
 // A paragraph of more lines than this is several pages long, and too much to compare by eye.
 const longest_trial = 150
 
-// The composer can't leave room for a drop capital.
+// The composer can't leave room for a drop capital, or indent any line but the first.
 pub fn can_try(paragraph: Int) -> Bool {
   (first, end) = desk.book.lines_of(paragraph)
-  end - first <= longest_trial and desk.book.lines[first].capital is none
+  end - first <= longest_trial
+    and desk.book.lines[first].capital is none
+    and desk.book.lines[first + 1..end].all(line => line.words[0].left <= tolerance)
 }
 
 pub fn begin_trial(paragraph: Int) { @on_trial = paragraph }
