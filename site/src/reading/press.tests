@@ -107,6 +107,16 @@ pub fn Style.is_well_short(self, slug: Slug) -> Bool {
   last.left + last.width < @margin(slug.page) + @width() - F64(@size)
 }
 
+// The line, with its spaces changed so that it ends this many ems past the right margin.
+pub fn Style.justified(self, slug: Slug, overrun: F64 = 0.0) -> Slug {
+  right = @margin(slug.page) + @width() + overrun * F64(@size)
+  ink = slug.sorts.sum(sort => sort.width)
+  space = (right - slug.sorts[0].left - ink) / F64(slug.sorts.size - 1)
+  var sorts = copy slug.sorts
+  for i in 1..sorts.size { sorts[i].left = sorts[i - 1].left + sorts[i - 1].width + space }
+  Slug { ..slug, sorts, stretch: 100.0 * space / @part(@space) }
+}
+
 fn Press.open_chapter(edit self, number: Int) {
   if @style.opens_on_the_right and @page % 2 == 1 { @page += 1 }
   @turn_page(is_opening: true)
