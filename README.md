@@ -57,7 +57,7 @@ the spine.
 - A quarter of the file's lines have to be on pages with a full line, to show the measure.
 
 **A word in several boxes,** as one with a note's number may be, is joined up. Boxes are one word if
-they overlap, or are less than a twentieth of an em apart.
+they overlap, or are less than a twelfth of an em apart.
 
 **A drop capital** is one letter, perhaps after an opening quotation mark, at the left margin and at
 least twice as tall as the text beside it. It belongs to the top line beside it, and isn't counted as

@@ -3,8 +3,8 @@
 import ./rows { Sheet }
 import ../rules/book { Word, em }
 
-// The tightest word space is several times this.
-const narrowest_space = em / 20
+// The tightest word space is about twice this.
+const narrowest_space = em / 12
 
 pub fn join_touching_words(edit sheets: List<Sheet>) {
   for edit sheet in sheets {
