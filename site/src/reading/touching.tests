@@ -34,7 +34,7 @@ test "a book reads the same, however its words are cut into boxes" (
     edit slug = slugs[Int(cut.line) % slugs.size]
     at = Int(cut.word) % slug.sorts.size
     Sort { text, left, width } = copy slug.sorts[at]
-    if text.size < 3 { continue }
+    if text.char_count() < 3 { continue }
     (half, kern) = (width / 2.0, slug.size * F64(cut.kern) / 100.0)
     slug.sorts[at] = Sort { text: text[..text.size - 1], left, width: half - kern }
     slug.sorts.push(Sort { text: text[text.size - 1..], left: left + half, width: half })
