@@ -113,7 +113,10 @@ pub fn Style.justified(self, slug: Slug, overrun: F64 = 0.0) -> Slug {
   ink = slug.sorts.sum(sort => sort.width)
   space = (right - slug.sorts[0].left - ink) / F64(slug.sorts.size - 1)
   var sorts = copy slug.sorts
-  for i in 1..sorts.size { sorts[i].left = sorts[i - 1].left + sorts[i - 1].width + space }
+  for i in 1..sorts.size {
+    sorts[i].left = sorts[i - 1].left + sorts[i - 1].width + space
+  }
+
   Slug { ..slug, sorts, stretch: 100.0 * space / @part(@space) }
 }
 

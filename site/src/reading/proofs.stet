@@ -21,6 +21,9 @@ pub data Proofs { book: Book, furniture_count: Int, footnote_count: Int }
 // page or line numbers, and would take minutes to draw.
 const most_in_a_row = 400
 
+// At 300 to the inch, a scan's pixel is no more than this.
+const pixel = 35
+
 // `top` is how far down the paper a full page's text begins, and `indent` is a paragraph's.
 data Frame { format: Format, top: Int, text_size: Int?, indent: Int? }
 
@@ -33,8 +36,9 @@ pub fn read_proofs(text: Str) -> Proofs {
   mark_furniture(edit sheets, leading, text_size)
   footnote_count = remove_footnotes(edit sheets, text_size)
   furniture_count = remove_furniture(edit sheets)
-  measure = measure_of(sheets)
-  remove_margins(edit sheets, measure)
+  full_extent = full_extent_of(sheets)
+  remove_margins(edit sheets, full_extent)
+  measure = measure_of(sheets, full_extent)
 
   format = Format { measure, space: normal_space_of(sheets, measure), leading: max(leading, 1) }
   top = percentile(sheets.map(sheet => sheet.rows[0].y), 25) else 0
@@ -64,9 +68,24 @@ fn extent(sheet: Sheet) -> Int {
 }
 
 // A page has a say for each of its lines, so that title pages can't outvote the text.
-fn measure_of(sheets: [Sheet]) -> Int {
+fn full_extent_of(sheets: [Sheet]) -> Int {
   extents = sheets.flat_map(sheet => List.filled(sheet.rows.size, extent(sheet)))
   max(percentile(extents, 75) else 0, 1)
+}
+
+// Full lines are measured a little differently. The measure is no more than the shortest of those
+// that plainly are full, so that a last line which was justified reaches it too.
+fn measure_of(sheets: [Sheet], full_extent: Int) -> Int {
+  var least = full_extent - pixel
+  for sheet in sheets {
+    for row in sheet.rows {
+      if row.right() >= full_extent - in_line / 2 and not row.ends_sentence() {
+        least = min(least, row.right())
+      }
+    }
+  }
+
+  max(least, 1)
 }
 
 // A page that's filled from side to side shows its own margin. Any other is taken to have the same
