@@ -1,5 +1,5 @@
 import ./press { Style, Writer, print }
-import ./printed { expect_read_as_printed, filler, indented, spread }
+import ./printed { expect_read_as_printed, filler, indented, loose, short, spread }
 import ./whole_books { long }
 
 test "a last line that reaches the margin is checked, though it's measured a hair short" {
@@ -22,4 +22,8 @@ test "a last line is checked just if it's justified" (
   }
 
   whole_books.expect_read_as_printed(slugs, style, writer)
+}
+
+test "a line that sticks out into the margin doesn't make the others short" {
+  expect_read_as_printed([[indented, loose, spread(10, 0.0, 240.0), loose, short] + filler])
 }
