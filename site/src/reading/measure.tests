@@ -1,4 +1,4 @@
-import ./press { Style, Writer, print }
+import ./press { Style, Writer, chapter_of, print }
 import ./printed { expect_read_as_printed, filler, indented, loose, short, spread }
 import ./whole_books { long }
 
@@ -26,4 +26,23 @@ test "a last line is checked just if it's justified" (
 
 test "a line that sticks out into the margin doesn't make the others short" {
   expect_read_as_printed([[indented, loose, spread(10, 0.0, 240.0), loose, short] + filler])
+}
+
+// In tenths of an em, from a hanging comma to a word that couldn't be broken.
+type Overrun = Int where 2 <= it <= 40
+
+test "a short file is read as it's printed, whichever line sticks out and however far" (
+  drawn: Style,
+  overrun: Overrun,
+  line: u8,
+  seed: u8,
+  writer: Writer,
+) {
+  // It fills two pages, which have at least five justified lines each.
+  style = Style { ..drawn, depth: 12, sink: 0, heading: :named, heading_size: 140 }
+  var slugs = print(style, [chapter_of([7, 7, 7])], seed)
+  justified = List.filled_by(slugs.size, i => i).filter(i => slugs[i].stretch is not none)
+  at = justified[Int(line) % justified.size]
+  slugs[at] = style.justified(slugs[at], overrun: F64(overrun) / 10.0)
+  whole_books.expect_read_as_printed(slugs, style, writer)
 }
