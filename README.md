@@ -55,6 +55,8 @@ the spine.
 - A side that has no full line takes the other side's, unless one of its pages goes on with a sentence
   from the page before.
 - A quarter of the file's lines have to be on pages with a full line, to show the measure.
+- A line that sticks out on the right has no say, if its page has three full lines for each such one.
+  It isn't reported as a fault.
 
 **A word in several boxes,** as one with a note's number may be, is joined up. Boxes are one word if
 they overlap, or are less than a twelfth of an em apart.

@@ -63,9 +63,22 @@ fn leftmost(sheet: Sheet) -> Int {
     else left
 }
 
-fn extent(sheet: Sheet) -> Int {
-  (sheet.rows.map(row => row.right()).max() else 0) - leftmost(sheet)
+// A line may stick out past the edge at which most of a page's lines run on to the next.
+fn rightmost(sheet: Sheet) -> Int {
+  (rows, left) = (sheet.rows, leftmost(sheet))
+  furthest = rows.map(row => row.right()).max() else 0
+  var ends = List<Int>()
+  for i in 1..rows.size {
+    if rows[i].left() <= left + tolerance { ends.push(rows[i - 1].right()) }
+  }
+
+  edge = percentile(ends, 50) else return furthest
+  at_edge = ends.count(end => (end - edge).abs() <= in_line / 2)
+  sticking_out = rows.count(row => row.right() > edge + tolerance)
+  if 2 * at_edge > ends.size and at_edge >= 3 * max(sticking_out, 1) { edge } else { furthest }
 }
+
+fn extent(sheet: Sheet) -> Int { rightmost(sheet) - leftmost(sheet) }
 
 // A page has a say for each of its lines, so that title pages can't outvote the text.
 fn full_extent_of(sheets: [Sheet]) -> Int {
