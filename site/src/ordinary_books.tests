@@ -170,3 +170,15 @@ test "a quotation that's indented only on the left is listed once" {
   tab.press("j")
   expect tab.count(css(".entry.selected")) == 1 and not tab.is_visible("Try resetting it")
 }
+
+test "a page that has only one short line still shows its loose ones" {
+  tab = open_pages([[indented, loose, loose, short]])
+  expect tab.texts(css(".fault")) == ["Loose, 225% p. 1, line 2", "Loose, 225% p. 1, line 3"]
+  expect not tab.is_visible(guess_warning)
+}
+
+test "she's warned if no short line shows the normal space" {
+  expect open_pages([[indented, loose, loose, spaced(2, 0.0)]]).is_visible(guess_warning)
+}
+
+const guess_warning = "Too few lines are short to show the normal space, so it's a guess, and loose lines may be missed."
