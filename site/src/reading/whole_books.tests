@@ -35,14 +35,16 @@ pub fn expect_read_as_printed(slugs: [Slug], style: Style, writer: Writer) {
   expect outline_as_read(proofs.book) == outline_as_printed(lines)
   expect (proofs.furniture_count, proofs.footnote_count) == (slugs.size - lines.size, 0)
 
-  // With fewer spaces than this in its short lines, a file's normal space is only a guess. In a
+  // With fewer spaces than these in its short lines, a file's normal space is only a guess. In a
   // scan, a paragraph of one line can pass for a quotation's if its spaces are all a pixel off.
   short_lines = lines.filter(slug => {
     style.is_well_short(slug)
       and (slug.role == :continues or (slug.role == :opens and writer == :pdftotext))
   })
 
+  last_lines = short_lines.filter(slug => slug.role == :continues)
   shows_normal_space = short_lines.sum(slug => slug.sorts.size - 1) >= 20
+    or last_lines.sum(slug => slug.sorts.size - 1) >= 3
   for at, slug in lines {
     stretch = stretch_of(proofs.book, at)
     expect (stretch is none) == (slug.stretch is none)
