@@ -77,7 +77,7 @@ the right margin as it begins from the left, or nearer.
 - A line like that keeps its say if its spaces are those of the other short lines, as in dialogue. In a
   scan, one whose spaces all come out a pixel off loses it.
 - A quotation that has the paragraph indent and reaches the right margin can't be told from first
-  lines. That only matters in a file with under 20 spaces in its short lines.
+  lines. That only matters in a file whose normal space is guessed.
 - A quotation that stops short of the right margin isn't checked, since each of its lines is taken for
   a paragraph.
 
@@ -165,7 +165,8 @@ These are only tested:
 
 - A line's stretch is its average space, as a percentage of the normal one. In proofs from a file, the
   normal space is taken from the short lines that aren't justified. If those have under 20 spaces, it's
-  guessed from the file's narrower gaps, and is often too wide. In a scan it's a whole number of
+  taken from paragraphs' last lines alone. If they have under 3, it's guessed from the file's narrower
+  gaps and is often too wide, and a notice says so. In a scan it's a whole number of
   pixels, so at 300 to the inch every stretch can be out by up to a twentieth.
 - By default a line is loose above 200%, a stack is 3 hyphens on one page, and a river is 5 lines whose
   gaps share half a space. Of rivers that fork or meet, only the longest course is given.

@@ -7,18 +7,33 @@ import ../setting/metrics { normal_space }
 // A row's edges and spaces. `inset` is how far it stops from the right margin.
 data Outline { indent: Int, inset: Int, gaps: List<Int> }
 
-// Short lines aren't justified, so they show the normal space. If there are too few to trust, the
-// narrower gaps of the whole file will do.
-pub fn normal_space_of(sheets: [Sheet], measure: Int) -> Int {
+pub data NormalSpace { width: Int, is_guess: Bool = false }
+
+// Short lines aren't justified, so they show the normal space. A few of them could be titles or
+// captions, so then only the last lines of paragraphs are trusted. If there are too few of those,
+// the narrower gaps of the whole file have to do.
+pub fn normal_space_of(sheets: [Sheet], measure: Int) -> NormalSpace {
   rows = without_quotations(outlines(sheets, measure))
-  natural = short_gaps(rows)
-  typical = if natural.size >= 20 {
-    percentile(natural, 50)
-  } else {
-    percentile(rows.flat_map(row => row.gaps), 25)
+  shown = usual_space(rows.filter(row => row.is_short()), fewest: 20)
+    else usual_space(last_lines(rows), fewest: 3)
+  if shown is some(width) { return NormalSpace { width } }
+  guess = percentile(rows.flat_map(row => row.gaps), 25) else normal_space
+  NormalSpace { width: guess, is_guess: true }
+}
+
+fn usual_space(rows: [Outline], fewest: Int = 1) -> Int? {
+  gaps = rows.flat_map(row => row.gaps)
+  if gaps.size < fewest { none } else { percentile(gaps, 50) }
+}
+
+fn last_lines(rows: [Outline]) -> List<Outline> {
+  var found = List<Outline>()
+  for i in 1..rows.size {
+    row = rows[i]
+    if row.is_short() and not row.is_indented() and not rows[i - 1].is_short() { found.push(row) }
   }
 
-  typical else normal_space
+  found
 }
 
 pub fn paragraph_indent_of(sheets: [Sheet], measure: Int) -> Int? {

@@ -48,7 +48,7 @@ test "lines of dialogue show the normal space, even if they're all as long as ea
 
 test "full lines at a paragraph's indent aren't a quotation" {
   // The only short line has too few gaps, so the lower quarter of all the gaps has to do.
-  expect space_in([[indented, indented, indented, loose, short]]) is 412 | 413
+  expect space_in([[indented, indented, indented, loose, spaced(3, 0.0)]]) is 412 | 413
 
   // Here no paragraph has a second line, to show what the indent is.
   expect space_in([[loose, indented, indented]]) is 412 | 413

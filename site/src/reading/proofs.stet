@@ -15,7 +15,7 @@ import ../rules/book { Book, Format, Joint, Line, Place, Word, em }
 import ../rules/line_ends { ends_in_hyphen }
 import ../setting/manuscript { names_a_chapter }
 
-pub data Proofs { book: Book, furniture_count: Int, footnote_count: Int }
+pub data Proofs { book: Book, furniture_count: Int, footnote_count: Int, is_space_guessed: Bool }
 
 // No book's page has more lines than this, nor its line more words. A file that does has lost its
 // page or line numbers, and would take minutes to draw.
@@ -40,12 +40,13 @@ pub fn read_proofs(text: Str) -> Proofs {
   remove_margins(edit sheets, full_extent)
   measure = measure_of(sheets, full_extent)
 
-  format = Format { measure, space: normal_space_of(sheets, measure), leading: max(leading, 1) }
+  space = normal_space_of(sheets, measure)
+  format = Format { measure, space: space.width, leading: max(leading, 1) }
   top = percentile(sheets.map(sheet => sheet.rows[0].y), 25) else 0
   frame = Frame { format, top, text_size, indent: paragraph_indent_of(sheets, measure) }
   var book = Book(format)
   for sheet in sheets { add_sheet(edit book, sheet, frame) }
-  Proofs { book, furniture_count, footnote_count }
+  Proofs { book, furniture_count, footnote_count, is_space_guessed: space.is_guess }
 }
 
 fn check_size(sheet: Sheet) {

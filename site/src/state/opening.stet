@@ -82,6 +82,11 @@ fn report_guesses(read: Proofs) {
       "Few of these lines are justified, so there's little spacing to check.",
       kind: :warning,
     )
+  } else if read.is_space_guessed {
+    toasts.show(
+      "Too few lines are short to show the normal space, so it's a guess, and loose lines may be missed.",
+      kind: :warning,
+    )
   }
 }
 
