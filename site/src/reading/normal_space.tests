@@ -1,5 +1,7 @@
+import ./press { Style, Writer, print, tsv_of }
 import ./printed { Printed, blank, csv_of, indented, loose, short, spaced, spread }
 import ./proofs { read_proofs }
+import ./whole_books { long }
 
 fn space_in(pages: [List<Printed>]) -> Int { read_proofs(csv_of(pages)).book.format.space }
 
@@ -52,4 +54,13 @@ test "full lines at a paragraph's indent aren't a quotation" {
 
   // Here no paragraph has a second line, to show what the indent is.
   expect space_in([[loose, indented, indented]]) is 412 | 413
+}
+
+fn space_of_book(style: Style, seed: u8, writer: Writer) -> Int {
+  read_proofs(tsv_of(print(style, List.filled(6, long), seed), writer)).book.format.space
+}
+
+test "a scan's normal space isn't rounded to a whole pixel" {
+  // The space is 11.46 pixels.
+  expect (space_of_book(Style {}, 0, :tesseract) - 250).abs() <= 4
 }
