@@ -64,3 +64,12 @@ test "a scan's normal space isn't rounded to a whole pixel" {
   // The space is 11.46 pixels.
   expect (space_of_book(Style {}, 0, :tesseract) - 250).abs() <= 4
 }
+
+test "a long scan has the normal space of its PDF, to within a third of a pixel" (
+  style: Style,
+  seed: u8,
+) {
+  pixels_in_em = F64(style.size * style.breadth) / 24.0
+  error = space_of_book(style, seed, :tesseract) - space_of_book(style, seed, :pdftotext)
+  expect F64(error.abs()) / 1000.0 * pixels_in_em <= 1.0 / 3.0
+}
