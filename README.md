@@ -166,8 +166,8 @@ These are only tested:
 - A line's stretch is its average space, as a percentage of the normal one. In proofs from a file, the
   normal space is taken from the short lines that aren't justified. If those have under 20 spaces, it's
   taken from paragraphs' last lines alone. If they have under 3, it's guessed from the file's narrower
-  gaps and is often too wide, and a notice says so. In a scan it's a whole number of
-  pixels, so at 300 to the inch every stretch can be out by up to a twentieth.
+  gaps and is often too wide, and a notice says so. In a long scan it's right to a third of a pixel, so at
+  300 to the inch every stretch can be out by up to a thirtieth.
 - By default a line is loose above 200%, a stack is 3 hyphens on one page, and a river is 5 lines whose
   gaps share half a space. Of rivers that fork or meet, only the longest course is given.
 - Lines are counted from the top of the page, with headings but without running heads, folios and

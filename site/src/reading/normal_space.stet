@@ -21,9 +21,10 @@ pub fn normal_space_of(sheets: [Sheet], measure: Int) -> NormalSpace {
   NormalSpace { width: guess, is_guess: true }
 }
 
+// In a scan each gap is a whole number of pixels, so this goes by each row's average.
 fn usual_space(rows: [Outline], fewest: Int = 1) -> Int? {
-  gaps = rows.flat_map(row => row.gaps)
-  if gaps.size < fewest { none } else { percentile(gaps, 50) }
+  spaces = rows.flat_map(row => row.gaps.map(_ => row.average_gap()))
+  if spaces.size < fewest { none } else { percentile(spaces, 50) }
 }
 
 fn last_lines(rows: [Outline]) -> List<Outline> {
@@ -51,6 +52,8 @@ fn outline(row: Row, measure: Int) -> Outline {
     gaps: if is_contents_entry(row) { [] } else { row.gaps() },
   }
 }
+
+fn Outline.average_gap(self) -> Int { (@gaps.sum() + @gaps.size / 2) / @gaps.size }
 
 fn Outline.is_short(self) -> Bool { @inset > tolerance }
 
