@@ -47,3 +47,7 @@ test "a paragraph that happens to fill its last line is apart from the next" {
   full = ending_in(indented, each("noon.", "noon?”", "noon:", "noon—”", "noon.7", "noon。"))
   expect_read_as_printed([filler + [full, full, indented, short]])
 }
+
+test "where the file skips a page, an indent begins a paragraph" {
+  expect_read_as_printed([filler + [indented], [], filler])
+}

@@ -184,7 +184,9 @@ fn likely_joint(line: Line) -> Joint {
 
 fn starts_paragraph(above: Line, line: Line, frame: Frame) -> Bool {
   if line.is_heading or is_short(above, frame.format) { return true }
-  line.words[0].left > tolerance and not breaks_off(above) and not share_inset(above, line, frame)
+  is_next = line.place.page <= above.place.page + 1
+  carries_on = is_next and (breaks_off(above) or share_inset(above, line, frame))
+  line.words[0].left > tolerance and not carries_on
 }
 
 // No paragraph ends as this line does.
