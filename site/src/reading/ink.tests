@@ -1,5 +1,5 @@
 import ./printed {
-  Ink, Printed, capital, expect_read_as_printed, filler, footnote, loose, short, spread,
+  Ink, Printed, blank, capital, expect_read_as_printed, filler, footnote, loose, short, spread,
 }
 import ./word_table { read_words }
 
@@ -57,4 +57,21 @@ test "a scan's drop capital and footnotes are found, whichever letters their lin
 
   scanned[0] = scanned[0].opening().plus(Ink { ..capital(13.0 * F64(depth) - 6.2), drop: 1.2 })
   expect_read_as_printed([scanned])
+}
+
+fn spelled(line: Printed, spelling: Spelling) -> Printed {
+  Printed {
+    ..line,
+    words: line.words.map(word => Ink {
+      ..word,
+      text: spelling.name,
+      drop: spelling.top * word.height,
+      height: spelling.height * word.height,
+    }),
+  }
+}
+
+test "in a scan that numbers its lines, a last line of short letters isn't a footnote" {
+  text = filler.map(line => spelled(line, :bond))
+  expect_read_as_printed([text + [blank, spelled(short.opening(), :noon)]], is_numbered: true)
 }
