@@ -34,6 +34,7 @@ table Spelling | top: F64 | height: F64 {
 test "a scan's drop capital and footnotes are found, whichever letters their lines have" (
   spellings: [Spelling; 7],
   is_deep: Bool,
+  is_numbered: Bool,
 ) {
   depth = if is_deep { 4 } else { 2 }
   page = List.filled(depth, spread(9, 25.0, 225.0)) + [loose, short] + filler + footnote
@@ -56,7 +57,7 @@ test "a scan's drop capital and footnotes are found, whichever letters their lin
   }
 
   scanned[0] = scanned[0].opening().plus(Ink { ..capital(13.0 * F64(depth) - 6.2), drop: 1.2 })
-  expect_read_as_printed([scanned])
+  expect_read_as_printed([scanned], is_numbered: is_numbered)
 }
 
 fn spelled(line: Printed, spelling: Spelling) -> Printed {
