@@ -18,13 +18,23 @@ const sample_size = 3000
 pub fn with_heights_of_type(take boxes: List<WordBox>) -> List<WordBox> {
   if not measures_ink(boxes[..min(boxes.size, sample_size)]) { return boxes }
   for edit box in boxes {
-    if box.depth is :box(top, height) {
-      size = height / ink_height(box.text)
-      box.depth = Depth.box(top + (height - size) / 2.0, size)
+    height = height_of(box) else continue
+    size = height / ink_height(box.text)
+    shift = (height - size) / 2.0
+    box.depth = match box.depth {
+      :box(top, _) => Depth.box(top + shift, size)
+      :line(number, top, _) => Depth.line(number, top.map(it => it + shift), size)
     }
   }
 
   boxes
+}
+
+fn height_of(box: WordBox) -> F64? {
+  match box.depth {
+    :box(_, height) => height
+    :line(_, _, height) => height
+  }
 }
 
 fn ink_height(text: Str) -> F64 {
@@ -53,7 +63,7 @@ fn are_lower(heights: [Int], others: [Int]) -> Bool {
 // thousandths of the file's unit.
 fn heights_like(boxes: [WordBox], ink: F64) -> List<Int> {
   boxes.filter_map(box => {
-    :box(_, height) = box.depth else return none
+    height = try height_of(box)
     if ink_height(box.text) != ink or not box.text.bytes.all(byte => byte is 'a'..='z') {
       return none
     }
