@@ -4,3 +4,35 @@ test "a chapter's line is a heading even if its text follows with no blank line"
   expect blocks_of("The end.\n\nChapter 2\n{prose}")
     == [:paragraph("The end."), :heading("Chapter 2"), :paragraph(prose)]
 }
+
+table Title | source: Str            | heading: Str {
+  marked    | "# Low Water"          | "Low Water"
+  numbered  | "Chapter 12"           | "Chapter 12"
+  roman     | "CHAPTER IV."          | "CHAPTER IV."
+  titled    | "Chapter 3: Low Water" | "Chapter 3: Low Water"
+}
+
+// These are the first lines of wrapped paragraphs, and so no headings.
+table Opening | source: Str {
+  plain       | "The tide was out."
+  verse       | "Chapter and verse were given."
+  reference   | "Chapter 7 was her favourite, and"
+}
+
+data Section { title: Title?, is_set_off: Bool, opening: Opening }
+
+test "a text has the headings and paragraphs that it was written with" (sections: [Section]) {
+  var text = "Preface.\n\n", expected: List<Block> = [:paragraph("Preface.")]
+  for section in sections + [Section { title: none, is_set_off: false, opening: :plain }] {
+    if section.title is some(title) {
+      text.add("{title.source}\n{if section.is_set_off { "\n" } else { "" }}")
+      expected.push(:heading(title.heading))
+    }
+
+    // Nor is a line in the middle of a paragraph.
+    text.add("{section.opening.source}\n{prose}\nChapter 9.\n\n")
+    expected.push(:paragraph("{section.opening.source} {prose} Chapter 9."))
+  }
+
+  expect blocks_of(text) == expected
+}
