@@ -30,7 +30,8 @@ To check a book of your own, use **Open a book**, or drop a file on the page. It
 - A TSV of word positions, as written by `pdftotext -tsv` or Tesseract.
 - A CSV with a row for each word, and the columns `page,line,left,width,text`, in any unit. It may
   have `top` and `height` as well as `line`, or in its place.
-- Plain text, which it sets in Times. **Typesetting** changes how.
+- Plain text, which it sets in Times. **Typesetting** changes how. Blank lines part its paragraphs,
+  and if it has none at all, each line is one.
 
 ## What isn't plain prose
 

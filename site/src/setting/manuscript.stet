@@ -12,7 +12,7 @@ pub fn blocks_of(text: Str) -> List<Block> {
   for row in rows {
     is_marked = is_heading_mark(row.cut(' ').0)
     if is_marked { finish(edit blocks, edit gathered) }
-    gathered.add("{row} ")
+    gathered.add("{row}\n")
     if is_marked or row.is_blank() or not is_wrapped { finish(edit blocks, edit gathered) }
   }
 
@@ -22,14 +22,24 @@ pub fn blocks_of(text: Str) -> List<Block> {
 
 fn finish(edit blocks: List<Block>, edit gathered: Text) {
   words = gathered.words().list()
+  (text, first_row) = (words.join(" "), gathered.cut('\n').0.words().list())
   if words is [mark, _, ..] and is_heading_mark(mark) {
     blocks.push(:heading(words[1..].join(" ")))
+  } else if names_a_chapter(text) {
+    blocks.push(:heading(text))
+  } else if is_chapter_title(first_row) {
+    blocks.push(:heading(first_row.join(" ")))
+    blocks.push(:paragraph(words[first_row.size..].join(" ")))
   } else if not words.is_empty() {
-    text = words.join(" ")
-    blocks.push(if names_a_chapter(text) { :heading(text) } else { :paragraph(text) })
+    blocks.push(:paragraph(text))
   }
 
   gathered.clear()
+}
+
+// "Chapter 7: Low Water" is one, but "Chapter 7 was her favourite, and" begins a sentence.
+fn is_chapter_title(words: [Str]) -> Bool {
+  names_a_chapter(words.join(" ")) and words.get(2)?.bytes.first() is not some('a'..='z')
 }
 
 fn is_heading_mark(word: Str) -> Bool {
