@@ -36,3 +36,9 @@ test "a text has the headings and paragraphs that it was written with" (sections
 
   expect blocks_of(text) == expected
 }
+
+test "a line of nothing but a wide or a no-break space is blank" {
+  space = each("\u{2028}", "\u{a0}", "\u{3000}")
+  expect blocks_of("One.\n{space}\nTwo.") == [:paragraph("One."), :paragraph("Two.")]
+  expect blocks_of(space) == []
+}
