@@ -12,7 +12,7 @@ pub fn blocks_of(text: Str) -> List<Block> {
   for row in rows {
     is_marked = is_heading_mark(row.cut(' ').0)
     if is_marked { finish(edit blocks, edit gathered) }
-    gathered.add("{row}\n")
+    if not row.is_blank() { gathered.add("{row}\n") }
     if is_marked or row.is_blank() or not is_wrapped { finish(edit blocks, edit gathered) }
   }
 
