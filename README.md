@@ -12,6 +12,31 @@ It's written in Stet, whose pages are experimental. It has only been tried in Ch
     stet prove          # proves the claims
     stet release        # writes the site to site/dist
 
+## Questions for the owner
+
+The brief doesn't settle these. Each says what happens today, and what could happen instead.
+
+1. **Should dot leaders make a contents entry?** The rule below doesn't cover them, so such a page is
+   listed for loose lines and a river at every column of dots, and can head the list. The dots could
+   count as the gap before the number.
+2. **Should a finding give the printed page number?** It gives the file's, which front matter puts out
+   of step. It could read the folios, or ask which page is page 1.
+3. **Should what's printed around the text be known by its repeating?** A running head of two lines,
+   line numbers in the margin, and the heads and folios of a CSV that numbers its lines are all read
+   as text. Then a paragraph that runs over a page can be listed twice and lose its widow, and a TSV's
+   line numbers can be out.
+4. **Does a paragraph run on past a picture, or past pages that the file lacks?** A caption ends it, so
+   it's listed twice. Missing pages don't, so a file of only the corrected pages can join two
+   paragraphs, and report an orphan and a widow that aren't there. Each could be the other way.
+5. **Is it a stack if the page turns in the middle?** Two hyphens at the foot of a page and two at the
+   top of the next aren't reported. The brief keeps only rivers to one page.
+6. **Does a short line beside a drop capital end its paragraph?** It doesn't, so if its spaces are wide
+   it's called loose, though a reader would take it for a short last line.
+7. **May a trial resetting close up a compound?** In proofs from a file, "well-" and "known" on two
+   lines become "wellknown". It could keep every such break, and would then find fewer improvements.
+8. **Is a text with a line for each paragraph to be set so, if it has some blank lines too?** Blank
+   lines alone part it, so a whole chapter can be one paragraph. It could go by the lines' lengths.
+
 ## Using it
 
 It opens on a sample novel of 405 pages, which it writes from shuffled phrases and sets itself.
@@ -38,7 +63,7 @@ To check a book of your own, use **Open a book**, or drop a file on the page. It
 A file of word positions doesn't say what its words are part of, so these go by simple rules.
 
 **A running head or a folio** is a line that stands alone, above or below where the pages have their
-text. It's left out, and a notice says how many were.
+text. It's left out, and a notice says how many were. In a CSV that numbers its lines, it's kept.
 
 - A short file may have no full page to show where that is. Then a line is kept if it's in large type
   above the text, or is the text's size and is as wide as the rest or ends a sentence. So there a
@@ -109,7 +134,8 @@ paragraph above them. A notice says how many lines were left out.
 before that number is over two ems and over twice each of the line's other gaps. It's counted and
 drawn, but it has no stretch and no findings, and is a paragraph by itself.
 
-- An entry whose dots lead up to its number isn't one, so rows of dots may be reported as rivers.
+- An entry whose dots lead up to its number isn't one, so rows of dots may be reported as rivers
+  and as loose lines.
 - Any other line in a file that fits the rule is one, such as a row of a table.
 - The em is estimated from how wide the book's words would be in Times.
 
@@ -120,6 +146,7 @@ These are proved for every book and every choice of standards, in site/src/rules
 - **A river passes only through overlapping gaps on consecutive lines of one page,** and of one
   paragraph.
 - **A paragraph's short last line is never called loose.** A last line that reaches the margin can be.
+  In a file, the margin is found from the full lines, and is up to a tenth of an em inside them.
 - **Every finding gives the exact page and line** that the book has for it, and no two lines have the
   same ones. That lines are added to a book in order is checked on every call.
 - **Each paragraph appears only once in the ranked list,** with all of its findings that aren't
@@ -138,6 +165,9 @@ These are proved for every book and every choice of standards, in site/src/rules
 - A line that's taken for a contents entry has no stretch, and is in no finding, not even a river.
   That it's a paragraph by itself is checked on every call.
 
+In site/src/reading/, it's proved that joining a line's boxes leaves a twelfth of an em or more between
+its words.
+
 In site/src/setting/, it's proved that a trial resetting which is offered has fewer points than the
 printed paragraph and no more lines, and that those keep their places.
 
@@ -149,15 +179,18 @@ These are only tested:
   paragraphs end. Tests draw whole books, short ones and parts of them, with running heads, folios,
   chapter openings, section breaks and facing margins, in many sizes, measures and leadings. They
   write them as TSVs, and compare every line's place, paragraph and words with what was printed. They
-  compare its stretch too, where the file has enough short lines to show the normal space.
+  compare its stretch too, where the file has enough short lines to show the normal space. Some have
+  justified last lines, a line that sticks out, or words that are cut into several boxes.
 - Those TSVs imitate `pdftotext`'s and Tesseract's. No file from either real program has been tried,
   and the imitated scans are straight and have no misread words.
-- Finding drop capitals, quotations, footnotes and contents entries. Tests draw CSVs that have each
+- Finding drop capitals, quotations, hanging indents, footnotes and contents entries. Tests draw CSVs that have each
   in many shapes. They compare every line's place, paragraph and stretch with what was printed, or for
   quotations, the normal space with that of the same book without their justified lines.
 - That two rivers which run side by side are both given, each by its longest course. That's compared
   with a slow search.
-- That a trial resetting has the same words, and that one is usually found.
+- That a trial resetting has the same words, and that one is usually found. Its spaces and hyphens are
+  compared with the author's only for a text that the page has set itself.
+- That a tick stays just as long as its paragraph does.
 - All that's drawn, and that the page hands the right book and standards to the rules. Page tests read
   back the list, the table, the strip and the pages for a small book whose answers were worked out by
   hand, and the list for a TSV.
