@@ -14,10 +14,14 @@ pub data NormalSpace { width: Int, is_guess: Bool = false }
 // the narrower gaps of the whole file have to do.
 pub fn normal_space_of(sheets: [Sheet], measure: Int) -> NormalSpace {
   rows = without_quotations(outlines(sheets, measure))
-  shown = usual_space(rows.filter(row => row.is_short()), fewest: 20)
-    else usual_space(last_lines(rows), fewest: 3)
-  if shown is some(width) { return NormalSpace { width } }
+  if usual_space(rows.filter(row => row.is_short()), fewest: 20) is some(width) {
+    return NormalSpace { width }
+  }
+
+  // No justified line is tight by a third, so a last line with such wide spaces was spaced out.
   guess = percentile(rows.flat_map(row => row.gaps), 25) else normal_space
+  natural = last_lines(rows).filter(row => 2 * row.gaps.sum() <= 3 * guess * row.gaps.size)
+  if usual_space(natural, fewest: 3) is some(width) { return NormalSpace { width } }
   NormalSpace { width: guess, is_guess: true }
 }
 

@@ -73,3 +73,8 @@ test "a long scan has the normal space of its PDF, to within a third of a pixel"
   error = space_of_book(style, seed, :tesseract) - space_of_book(style, seed, :pdftotext)
   expect F64(error.abs()) / 1000.0 * pixels_in_em <= 1.0 / 3.0
 }
+
+test "a last line that was spaced out doesn't pass for normal" {
+  even = spread(10, 0.0, 225.0)
+  expect space_in([[indented, even, even, loose, spread(4, 0.0, 120.0)]]) is 277 | 278
+}

@@ -12,7 +12,8 @@ const padding = 900
 
 pub view ResetDialog(paragraph: Int, on.close) {
   live printed = as_printed(desk.book, paragraph, desk.standards)
-  live better = improve(@printed, desk.standards, desk.book.lines.any(line => line.ends_at == :syllable))
+  live better =
+    improve(@printed, desk.standards, desk.book.lines.any(line => line.ends_at == :syllable))
 
   <dialog.Dialog class="reset" aria-label="A trial resetting" on.close={on.close()}>
     <h2>"The paragraph at {place_text(@printed.excerpt.lines[0].place)}"</h2>
