@@ -183,9 +183,10 @@ These are only tested:
   justified last lines, a line that sticks out, or words that are cut into several boxes.
 - Those TSVs imitate `pdftotext`'s and Tesseract's. No file from either real program has been tried,
   and the imitated scans are straight and have no misread words.
-- Finding drop capitals, quotations, hanging indents, footnotes and contents entries. Tests draw CSVs that have each
-  in many shapes. They compare every line's place, paragraph and stretch with what was printed, or for
-  quotations, the normal space with that of the same book without their justified lines.
+- Finding drop capitals, quotations, hanging indents, footnotes and contents entries. Tests draw CSVs
+  that have each in many shapes. They compare every line's place, paragraph and stretch with what was
+  printed, or for quotations, the normal space with that of the same book without their justified
+  lines.
 - That two rivers which run side by side are both given, each by its longest course. That's compared
   with a slow search.
 - That a trial resetting has the same words, and that one is usually found. Its spaces and hyphens are
@@ -199,15 +200,16 @@ These are only tested:
 
 - A line's stretch is its average space, as a percentage of the normal one. In proofs from a file, the
   normal space is taken from the short lines that aren't justified. If those have under 20 spaces, it's
-  taken from paragraphs' last lines alone. If they have under 3, it's guessed from the file's narrower
-  gaps and is often too wide, and a notice says so. In a long scan it's right to a third of a pixel, so at
-  300 to the inch every stretch can be out by up to a thirtieth.
+  taken from paragraphs' last lines alone, leaving out any that are plainly spaced out. If they have
+  under 3, it's guessed from the file's narrower gaps and is often too wide, and a notice says so. In a
+  long scan it's right to a third of a pixel, so at 300 to the inch every stretch can be out by up to a
+  thirtieth.
 - By default a line is loose above 200%, a stack is 3 hyphens on one page, and a river is 5 lines whose
   gaps share half a space. Of rivers that fork or meet, only the longest course is given.
 - Lines are counted from the top of the page, with headings but without running heads, folios and
   footnotes. A CSV's own line numbers are kept, even if it gave a drop capital a line to itself. Page
   numbers are the file's, which for a PDF may differ from the printed ones. Odd pages are on the right.
-- In a file, a paragraph begins at an indent, after a short line, or after white space. So it expects
+- In a file, a paragraph begins at a new indent, after a short line, or after white space. So it expects
   one justified column, and doesn't check verse, or a quotation that's indented on the right.
 - Hyphenation is a few cautious rules for English, and not a dictionary. A trial resetting of proofs
   from a file can't tell a compound's own hyphen at a line's end, so it may close that word up.
