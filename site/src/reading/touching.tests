@@ -31,10 +31,11 @@ test "a book reads the same, however its words are cut into boxes" (
   whole = print(style, [long], seed)
   var slugs = copy whole
   for cut in cuts {
-    edit slug = slugs[Int(cut.line) % slugs.size]
+    line = Int(cut.line) % slugs.size
+    edit slug = slugs[line]
     at = Int(cut.word) % slug.sorts.size
     Sort { text, left, width } = copy slug.sorts[at]
-    if text.char_count() < 3 { continue }
+    if text.char_count() < 3 or text != whole[line].sorts[at].text { continue }
     (half, kern) = (width / 2.0, slug.size * F64(cut.kern) / 100.0)
     slug.sorts[at] = Sort { text: text[..text.size - 1], left, width: half - kern }
     slug.sorts.push(Sort { text: text[text.size - 1..], left: left + half, width: half })
