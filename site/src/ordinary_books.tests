@@ -5,6 +5,7 @@ import ./helpers { drop_file, go_to }
 import ./reading/press { Style, chapter_of, print, tsv_of }
 import ./reading/printed {
   Ink, Printed, blank, capital, csv_of, filler, footnote, indented, loose, short, spaced, spread,
+  three_pages, with_line,
 }
 
 with test_tabs
@@ -182,3 +183,25 @@ test "she's warned if no short line shows the normal space" {
 }
 
 const guess_warning = "Too few lines are short to show the normal space, so it's a guess, and loose lines may be missed."
+
+fn expect_findings_of_three_pages(tab: BrowserTab) {
+  expect tab.texts(css(".volume span")) == ["3 pages, 24 lines"]
+  expect tab.texts(css(".points")) == ["30 pts"]
+  expect tab.texts(css(".fault")) == ["Loose, 225% p. 1, line 8", "Loose, 225% p. 2, line 1"]
+}
+
+test "a running head of two lines, or one that's close to the text, changes no finding" {
+  head = spaced(3, 86.5, size: 8.0).saying("book")
+  tab = open_pages(three_pages.map(page => with_line(with_line(page, head, -40.0), head, -30.0)))
+  expect_findings_of_three_pages(tab)
+  expect tab.is_visible("Left out 6 running heads and folios.")
+
+  drop_file(tab, "Close.csv", csv_of(three_pages.map(page => with_line(page, head, -16.0))))
+  expect_findings_of_three_pages(tab)
+  expect tab.is_visible("Left out 3 running heads and folios.")
+}
+
+test "nor does a folio that's close under the text" {
+  folio = Printed { words: [Ink { text: "12", left: 107.5, width: 10.0 }] }
+  expect_findings_of_three_pages(open_pages(three_pages.map(page => with_line(page, folio, 107.0))))
+}

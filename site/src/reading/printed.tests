@@ -32,6 +32,13 @@ pub const footnote: List<Printed> = [
   spaced(4, 0.0, size: 8.0).left_out(),
 ]
 
+// One paragraph runs from the first page to the second, and is loose on both.
+pub const three_pages: List<List<Printed>> = [
+  filler + [indented, loose],
+  [loose, short] + filler,
+  filler + [indented, short],
+]
+
 // A justified line.
 pub fn spread(count: Int, from: F64, to: F64, size: F64 = 10.0) -> Printed {
   step = (to - from - 2.0 * size) / F64(count - 1)
@@ -58,6 +65,17 @@ pub fn Printed.opening(self) -> Printed { Printed { ..self, part: :opens } }
 pub fn Printed.left_out(self) -> Printed { Printed { ..self, part: :uncounted } }
 
 pub fn Printed.plus(self, word: Ink) -> Printed { Printed { ..self, words: @words + [word] } }
+
+pub fn Printed.saying(self, text: Str) -> Printed {
+  Printed { ..self, words: @words.map(word => Ink { ..word, text }) }
+}
+
+// The page with a line that isn't on its grid, and whose top is this far below its first line's.
+pub fn with_line(page: [Printed], line: Printed, drop: F64) -> List<Printed> {
+  var lines = page.list()
+  lines[0].words += line.words.map(word => Ink { ..word, drop })
+  lines
+}
 
 pub fn capital(height: F64, text: Str = "T") -> Ink { Ink { text, left: 0.0, width: 23.0, height } }
 
