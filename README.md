@@ -62,15 +62,31 @@ To check a book of your own, use **Open a book**, or drop a file on the page. It
 
 A file of word positions doesn't say what its words are part of, so these go by simple rules.
 
-**A running head or a folio** is a line that stands alone, above or below where the pages have their
-text. It's left out, and a notice says how many were. In a CSV that numbers its lines, it's kept.
+**A running head** is one or two lines at the top of a page, no larger than the text, and set off from
+it by at least a fifth of a line of extra white. Over half of the pages, and at least three, have to
+have such lines at that height that repeat another page's words, numbers aside. Feet and folios are
+found in the same way. They're left out, a notice says how many lines were, and the rest is read just as
+if the file had never had them.
+
+- Heights are the same if they're within about half a line. Type counts as no larger if it's within a
+  scan's pixel, or some 4%, and a scan may need a quarter of a line of white.
+- Two lines have to repeat together. Once a head is left out, the rule is tried on what's under it, so
+  that a printer's slug doesn't hide one.
+- A footnote or a heading that fits the rule is taken for one, as "Chapter 7" is in the text's own
+  type, if most pages open a chapter.
+- A CSV that numbers its lines keeps its heads and folios.
+
+A line that stands alone, above or below where the pages have their text, is left out in the same way,
+even if it doesn't repeat.
 
 - A short file may have no full page to show where that is. Then a line is kept if it's in large type
-  above the text, or is the text's size and is as wide as the rest or ends a sentence. So there a
-  heading in the text's own type can be left out, and a large running head can be kept.
+  above the text, or is the text's size and is as wide as the rest or ends a sentence. So in a
+  short file, a heading in the text's own type can be taken for a running head, and a large running
+  head can be kept.
 - A single page loses a number at its foot, and a head that's in small type or stands over text that
   begins in mid-sentence. Any other head is counted as a line.
-- A head of two lines, or one with less than two fifths of a line of white below it, is taken for text.
+- A head that fits neither rule is taken for text. That's one of three lines, or one that doesn't
+  repeat and has two lines or under two fifths of a line of white below it.
 
 **A heading** is a short line that says "Chapter", or that's at the top of a page and is centered,
 lowered or in large type.

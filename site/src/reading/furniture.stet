@@ -1,5 +1,5 @@
-// Finds running heads, folios and printer's slugs. Those stand alone, above or below where the
-// pages have their text.
+// Finds the running heads, folios and printer's slugs that stand alone, above or below where the
+// pages have their text. These needn't repeat, and are found even in a short file.
 import unicode
 import ./rows { Row, Sheet, are_apart, is_small, percentile, tolerance }
 

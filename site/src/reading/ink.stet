@@ -20,7 +20,9 @@ pub fn with_heights_of_type(take boxes: List<WordBox>) -> List<WordBox> {
   for edit box in boxes {
     height = height_of(box) else continue
     size = height / ink_height(box.text)
-    shift = (height - size) / 2.0
+
+    // The words of a line get the same middle, which is that of a tall letter.
+    shift = size * (rise_of(box.text) - tall_height / 2.0 - 0.5)
     box.depth = match box.depth {
       :box(top, _) => Depth.box(top + shift, size)
       :line(number, top, _) => Depth.line(number, top.map(it => it + shift), size)
@@ -37,8 +39,12 @@ fn height_of(box: WordBox) -> F64? {
   }
 }
 
+fn rise_of(text: Str) -> F64 {
+  if text.bytes.all(byte => short_letters.has(byte)) { short_height } else { tall_height }
+}
+
 fn ink_height(text: Str) -> F64 {
-  rise = if text.bytes.all(byte => short_letters.has(byte)) { short_height } else { tall_height }
+  rise = rise_of(text)
   if text.bytes.any(byte => tails.has(byte)) { rise + tail_depth } else { rise }
 }
 

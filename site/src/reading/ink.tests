@@ -13,10 +13,11 @@ fn evened(words: [(Str, Int)]) -> List<Text> {
   })
 }
 
-test "words of one size get one height, whatever their letters, and keep their middles" {
+test "words of one size get one height, whatever their letters, and are placed by their baselines" {
+  // Those of "on" and "you" are at 145, and the others' at 168.
   expect evened([("on", 45), ("the", 68), ("you", 67), ("by", 90), ("Anne,", 90)])
-    == ["72.5 100.0", "84.0 100.0", "83.5 100.0", "95.0 100.0", "95.0 100.0"]
-  expect evened([("the", 68), ("by", 90)]) == ["84.0 100.0", "95.0 100.0"]
+    == ["61.0 100.0", "84.0 100.0", "61.0 100.0", "84.0 100.0", "84.0 100.0"]
+  expect evened([("the", 68), ("by", 90)]) == ["84.0 100.0", "84.0 100.0"]
 }
 
 test "a file that gives the size of its type is left alone, though it has notes and a capital" {

@@ -8,10 +8,12 @@ import ./ink { with_heights_of_type }
 import ./measure { align_with_margins }
 import ./normal_space { normal_space_of, paragraph_indent_of }
 import ./rows {
-  Row, Sheet, are_apart, in_line, leading_of, percentile, sheets_of, text_size_of, tolerance,
+  Row, Sheet, Source, are_apart, in_line, leading_of, percentile, sheets_of, text_size_of,
+  tolerance,
 }
+import ./running_heads { take_running_heads }
 import ./touching { join_touching_words }
-import ./word_table { Unreadable, read_words }
+import ./word_table { Unreadable, WordBox, read_words }
 import ../rules/book { Book, Format, Joint, Line, Place, em }
 import ../rules/line_ends { ends_in_hyphen }
 import ../setting/manuscript { names_a_chapter }
@@ -26,9 +28,38 @@ const most_in_a_row = 400
 data Frame { format: Format, top: Int, text_size: Int?, indent: Int? }
 
 pub fn read_proofs(text: Str) -> Proofs {
-  var sheets = sheets_of(with_heights_of_type(read_words(text)))
+  var boxes = with_heights_of_type(read_words(text))
+  var sheets = checked_sheets(boxes)
+  heads = take_running_heads(edit sheets)
+
+  // Every word has a say in the size of the em, so the rest are read as if they were the whole
+  // file.
+  left_out = heads.flat_map(row => row.sources)
+  if not left_out.is_empty() {
+    remove_boxes(edit boxes, left_out)
+    sheets = checked_sheets(boxes)
+  }
+
+  var proofs = proofs_of(sheets)
+  proofs.furniture_count += heads.size
+  proofs
+}
+
+fn checked_sheets(boxes: [WordBox]) -> List<Sheet> {
+  var sheets = sheets_of(boxes)
   for sheet in sheets { check_size(sheet) }
   join_touching_words(edit sheets)
+  sheets
+}
+
+fn remove_boxes(edit boxes: List<WordBox>, sources: [Source]) {
+  unwanted = Set.of(sources.map(source => source.box))
+  for at, box in replace(edit boxes, []) {
+    if not unwanted.has(at) { boxes.push(box) }
+  }
+}
+
+fn proofs_of(take sheets: List<Sheet>) -> Proofs {
   text_size = text_size_of(sheets)
   leading = leading_of(sheets, text_size, row => row.y)
   mark_furniture(edit sheets, leading, text_size)

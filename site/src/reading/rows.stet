@@ -16,10 +16,14 @@ pub data Row {
   // How tall its type is, if the file gives heights.
   size: Int?,
   words: List<Word>,
+  sources: List<Source>,
   capital: Capital? = none,
   is_beside_capital: Bool = false,
   is_furniture: Bool = false,
 }
+
+// One of the file's boxes, by its index, and where that begins in its row.
+pub data Source { box: Int, left: Int }
 
 pub data Sheet { page: Int, rows: List<Row> }
 
@@ -56,10 +60,10 @@ pub fn percentile(values: [Int], percent: Int) -> Int? {
 pub fn sheets_of(boxes: [WordBox]) -> List<Sheet> {
   // The type's size is estimated from how wide these words would be in Times.
   scale = F64(boxes.sum(box => width_of(box.text))) / boxes.sum(box => box.width)
-  var pages = Map<Int, List<WordBox>>()
-  for box in boxes { pages.get_or_insert(box.page, []).push(box) }
+  var pages = Map<Int, List<Int>>()
+  for at, box in boxes { pages.get_or_insert(box.page, []).push(at) }
   pages
-    .map((page, on_page) => Sheet { page, rows: rows_of(on_page, scale) })
+    .map((page, on_page) => Sheet { page, rows: rows_of(boxes, on_page, scale) })
     .sorted_by(sheet => sheet.page)
 }
 
@@ -67,15 +71,15 @@ fn scaled(length: F64, scale: F64) -> Int {
   (length * scale).round().to_int_clamped(-1 << 30, 1 << 30)
 }
 
-fn rows_of(boxes: [WordBox], scale: F64) -> List<Row> {
-  gather_around_capitals(boxes.map(box => row_of(box, scale)).sorted_by(row => row.y))
+fn rows_of(boxes: [WordBox], on_page: [Int], scale: F64) -> List<Row> {
+  gather_around_capitals(on_page.map(at => row_of(boxes[at], at, scale)).sorted_by(row => row.y))
 }
 
 // Joins rows of one word, which are in order down the page, into the rows that are printed.
 pub fn gather(singles: [Row]) -> List<Row> {
   var rows = List<Row>(), start = 0
   for end in 1..=singles.size {
-    // The middles of a row's words differ a little, as "the" stands higher than "you".
+    // The middles of a row's words differ a little, as a note's number stands higher than the rest.
     if end == singles.size or singles[end].y - singles[end - 1].y > usual_leading / 3 {
       rows.push(joined(singles[start..end]))
       start = end
@@ -91,25 +95,27 @@ fn joined(singles: [Row]) -> Row {
     middle: singles[singles.size / 2].middle,
     size: percentile(singles.filter_map(single => single.size), 50),
     words: singles.map(single => single.words[0]).sorted_by(word => word.left),
+    sources: singles.map(single => single.sources[0]),
   }
 }
 
-fn row_of(box: WordBox, scale: F64) -> Row {
+fn row_of(box: WordBox, at: Int, scale: F64) -> Row {
   word = Word {
     text: box.text,
     left: scaled(box.left, scale),
     right: scaled(box.left + box.width, scale),
   }
 
+  sources: List<Source> = [Source { box: at, left: word.left }]
   match box.depth {
     :line(number, top, height) => {
       (y, size) = (number * usual_leading, size_of(height else 0.0, scale))
       middle = (top.map(it => scaled(it, scale)) else y) + (size else 0) / 2
-      Row { number, y, middle, size, words: [word] }
+      Row { number, y, middle, size, words: [word], sources }
     }
     :box(top, height) => {
       y = scaled(top + height / 2.0, scale)
-      Row { number: none, y, middle: y, size: size_of(height, scale), words: [word] }
+      Row { number: none, y, middle: y, size: size_of(height, scale), words: [word], sources }
     }
   }
 }

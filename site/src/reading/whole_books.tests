@@ -67,7 +67,7 @@ pub const long = chapter_of([7, 5, 6, 7, 4, 6, 7, 7])
 type Chapters = List<Chapter> where it.size <= 3
 
 test "whatever its style, a book's lines are read as they're printed" (
-  style: Style,
+  drawn: Style,
   chapters: Chapters,
   turn: u8,
   seed: u8,
@@ -75,7 +75,24 @@ test "whatever its style, a book's lines are read as they're printed" (
 ) {
   var book = chapters.list()
   book.insert(Int(turn) % (book.size + 1), long)
+
+  // README.md gives this limit: a heading that repeats on most pages has to be larger than the
+  // text.
+  var style = drawn
+  pages = Set.of(print(style, book, seed).map(slug => slug.page))
+  if 2 * book.size > pages.size and style.heading is :named | :numeral_and_title {
+    style.heading_size = max(style.heading_size, 115)
+  }
+
   expect_read_as_printed(print(style, book, seed), style, writer)
+}
+
+test "a heading that repeats on most pages is a running head, unless it's larger than the text" {
+  (heading_size, headings) = each((100, 0), (105, 4))
+  style = Style { depth: 13, heading: :named, heading_size, sink: 0 }
+  slugs = print(style, [long] + List.filled(3, chapter_of([1])), 0)
+  expect read_proofs(tsv_of(slugs, :pdftotext)).book.lines.count(line => line.is_heading)
+    == headings
 }
 
 test "a file may begin in the middle of a chapter" (
