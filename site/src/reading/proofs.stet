@@ -45,6 +45,11 @@ pub fn read_proofs(text: Str) -> Proofs {
   proofs
 }
 
+// The book with its lengths in the em of all the file's words, as ticks in the old form have them.
+pub fn read_for_old_ticks(text: Str) -> Book {
+  proofs_of(checked_sheets(with_heights_of_type(read_words(text)))).book
+}
+
 fn checked_sheets(boxes: [WordBox]) -> List<Sheet> {
   var sheets = sheets_of(boxes)
   for sheet in sheets { check_size(sheet) }

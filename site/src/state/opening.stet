@@ -61,6 +61,7 @@ pub fn redesign(design: Design) {
 
 fn open_table(title: Str, text: Str) {
   read = read_proofs(text) catch Unreadable(mistake) { return refuse(mistake.reason) }
+  if read.furniture_count > 0 { review.renew_old_ticks(text) }
   desk.set_proofs(title, read.book)
   start_over()
   report_guesses(read)

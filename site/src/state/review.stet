@@ -3,6 +3,7 @@ import json { Json }
 import storage
 import ./desk
 import ./lens
+import ../reading/proofs { read_for_old_ticks }
 import ../reading/rows { tolerance }
 import ../rules/findings { Finding, kind_of }
 import ../rules/ranking { Entry, rank }
@@ -86,4 +87,19 @@ pub fn toggle_tick(entry: Entry) {
   } else {
     saved.inks[tick.key] = tick.ink
   })
+}
+
+// Saves in the new form any old ticks that are for this table of words.
+pub fn renew_old_ticks(table: Str) {
+  if @old_ticks.is_empty() { return }
+  book = read_for_old_ticks(table)
+  for paragraph in Set.of(book.lines.map(line => line.paragraph)) {
+    old_tick = old_tick_for(book, paragraph)
+    if not @old_ticks.has(old_tick) { continue }
+    tick = tick_for(book, paragraph)
+    @saved_ticks.change(saved => {
+      saved.inks[tick.key] = tick.ink
+      saved.paragraphs.retain(other => other != old_tick)
+    })
+  }
 }
