@@ -4,8 +4,8 @@ import test_tabs { BrowserTab, css, open_tab }
 import ./helpers { drop_file, go_to }
 import ./reading/press { Style, chapter_of, print, tsv_of }
 import ./reading/printed {
-  Ink, Printed, blank, capital, csv_of, filler, footnote, indented, loose, short, spaced, spread,
-  three_pages, with_line,
+  Ink, Printed, blank, capital, csv_of, filler, footnote, indented, loose, numbered, short, spaced,
+  spread, three_pages, with_line,
 }
 
 with test_tabs
@@ -216,4 +216,11 @@ test "a tick in the old form is kept in a file that has running heads, and can b
   tab.click("Tick off number 1")
   drop_file(tab, "Proofs.csv", table)
   expect not tab.is_checked("Tick off number 1")
+}
+
+test "line numbers in either margin change no finding, and she's told how many were left out" {
+  (step, left, count) = each((5, 241.0, 3), (1, -20.0, 24))
+  tab = open_pages(three_pages.map(page => numbered(page, step, left)))
+  expect_findings_of_three_pages(tab)
+  expect tab.is_visible("Left out {count} numbers in the margins.")
 }

@@ -77,6 +77,17 @@ pub fn with_line(page: [Printed], line: Printed, drop: F64) -> List<Printed> {
   lines
 }
 
+pub fn margin_number(number: Int, left: F64) -> Ink {
+  Ink { text: "{number}", left, width: 4.0, height: 8.0 }
+}
+
+// The page with its number beside every so many lines.
+pub fn numbered(page: [Printed], step: Int, left: F64) -> List<Printed> {
+  var lines = page.list()
+  for number in step..=lines.size by step { lines[number - 1].words.push(margin_number(number, left)) }
+  lines
+}
+
 pub fn capital(height: F64, text: Str = "T") -> Ink { Ink { text, left: 0.0, width: 23.0, height } }
 
 pub type Count = Int where 7 <= it <= 9
