@@ -95,9 +95,9 @@ pub fn print(style: Style, chapters: [Chapter], seed: u8) -> List<Slug> {
 
 fn Style.part(self, percent: Int) -> F64 { F64(@size * percent) / 100.0 }
 
-fn Style.width(self) -> F64 { F64(@size * @measure) }
+pub fn Style.width(self) -> F64 { F64(@size * @measure) }
 
-fn Style.margin(self, page: Int) -> F64 {
+pub fn Style.margin(self, page: Int) -> F64 {
   F64(if page % 2 == 1 { @odd_margin } else { @even_margin })
 }
 
