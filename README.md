@@ -100,6 +100,16 @@ the spine.
 - A line that sticks out on the right has no say, if its page has three full lines for each such one.
   It isn't reported as a fault.
 
+**A number in the margin** is one in digits that's half an em or more outside the margins of the
+justified text, on either side. It's left out, and a notice says how many were. The rest is read just as
+if the file had never had them, so lines are still counted from the top of the page.
+
+- Some page has to have two justified lines, to show the margins. Punctuation that hangs into a margin on
+  a quarter of the pages moves that margin by as much.
+- A number with anything else in it, such as "5." or "[5]", is read as a word.
+- A contents entry keeps its number even out there, if it's next to another entry or on a page with no
+  justified text. That's unless the number is in line with those beside the justified text.
+
 **A word in several boxes,** as one with a note's number may be, is joined up. Boxes are one word if
 they overlap, or are less than a twelfth of an em apart.
 

@@ -5,10 +5,35 @@ import ../rules/book { Word }
 // At 300 to the inch, a scan's pixel is no more than this.
 const pixel = 35
 
+// `filled` has both edges of the pages that show theirs, and `usual` has the left margin of each
+// side of the spine.
+pub type Margins { width: Int, filled: Map<Int, (Int, Int)>, usual: List<Int> }
+
+fn Margins.left_on(self, page: Int) -> Int { @filled.get(page)?.0 else @usual[page % 2] }
+
+// Punctuation may hang past either edge of a page's text, so each is checked against the other.
+pub fn Margins.on(self, page: Int) -> (Int, Int) {
+  (left, right) = @filled.get(page) else (@left_on(page), @left_on(page) + @width)
+  (max(left, right - @width), min(right, left + @width))
+}
+
+// It's none if no page has justified text.
+pub fn justified_margins(sheets: [Sheet]) -> Margins? {
+  justified = sheets.filter(sheet => is_justified(sheet))
+  if justified.is_empty() { none } else { margins_of(sheets, full_extent_of(justified)) }
+}
+
+// Two lines end at its right edge, and not just by having the same words, as titles might.
+pub fn is_justified(sheet: Sheet) -> Bool {
+  (edge, gaps) = (rightmost(sheet), sheet.rows.flat_map(row => row.gaps()))
+  sheet.rows.count(row => (row.right() - edge).abs() <= in_line / 2) >= 2
+    and gaps.any(gap => (gap - gaps[0]).abs() > 2 * pixel)
+}
+
 // Has every word measured from its page's left margin, and returns the measure.
 pub fn align_with_margins(edit sheets: List<Sheet>) -> Int {
   full_extent = full_extent_of(sheets)
-  remove_margins(edit sheets, full_extent)
+  remove_margins(edit sheets, margins_of(sheets, full_extent))
   measure_of(sheets, full_extent)
 }
 
@@ -59,19 +84,23 @@ fn measure_of(sheets: [Sheet], full_extent: Int) -> Int {
 
 // A page that's filled from side to side shows its own margin. Any other is taken to have the same
 // as the filled pages on its side of the spine.
-fn remove_margins(edit sheets: List<Sheet>, full_extent: Int) {
+fn margins_of(sheets: [Sheet], full_extent: Int) -> Margins {
   filled = sheets
     .filter(sheet => is_filled(sheet, full_extent))
-    .map(sheet => (sheet.page % 2, leftmost(sheet)))
-  either_side = percentile(filled.map(((_, margin)) => margin), 50) else 0
+    .map(sheet => (sheet.page, leftmost(sheet), rightmost(sheet)))
+  either_side = percentile(filled.map(it => it.1), 50) else 0
   usual = [0, 1].map(side => {
-    percentile(filled.filter(it => it.0 == side).map(it => it.1), 50)
+    percentile(filled.filter(it => it.0 % 2 == side).map(it => it.1), 50)
       else margin_of_run_on(sheets, side, full_extent)
       else either_side
   })
 
+  Margins { width: full_extent, filled: Map.of(filled, it => (it.0, (it.1, it.2))), usual }
+}
+
+fn remove_margins(edit sheets: List<Sheet>, margins: Margins) {
   for edit sheet in sheets {
-    margin = if is_filled(sheet, full_extent) { leftmost(sheet) } else { usual[sheet.page % 2] }
+    margin = margins.left_on(sheet.page)
     for edit row in sheet.rows {
       row.words = row.words.map(word => from_margin(word, margin))
       if edit row.capital is some(capital) { capital.word = from_margin(capital.word, margin) }

@@ -10,8 +10,10 @@ const roman_digits: List<List<Text>> = [
 
 // It's in digits, or in lower-case roman.
 pub fn is_page_number(text: Str) -> Bool {
-  not text.is_empty() and (text.bytes.all(byte => byte.is_digit()) or is_roman(text))
+  not text.is_empty() and (is_in_digits(text) or is_roman(text))
 }
+
+pub fn is_in_digits(word: Str) -> Bool { word.bytes.all(byte => byte.is_digit()) }
 
 // Having the right letters isn't enough, since "did" and "civil" have those.
 fn is_roman(text: Str) -> Bool {

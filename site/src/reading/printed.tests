@@ -84,7 +84,10 @@ pub fn margin_number(number: Int, left: F64) -> Ink {
 // The page with its number beside every so many lines.
 pub fn numbered(page: [Printed], step: Int, left: F64) -> List<Printed> {
   var lines = page.list()
-  for number in step..=lines.size by step { lines[number - 1].words.push(margin_number(number, left)) }
+  for number in step..=lines.size by step {
+    lines[number - 1].words.push(margin_number(number, left))
+  }
+
   lines
 }
 

@@ -5,6 +5,7 @@ import ./contents { is_contents_entry }
 import ./footnotes { remove_footnotes }
 import ./furniture { mark_furniture, remove_furniture }
 import ./ink { with_heights_of_type }
+import ./margin_numbers { find_margin_numbers }
 import ./measure { align_with_margins }
 import ./normal_space { normal_space_of, paragraph_indent_of }
 import ./rows {
@@ -18,7 +19,13 @@ import ../rules/book { Book, Format, Joint, Line, Place, em }
 import ../rules/line_ends { ends_in_hyphen }
 import ../setting/manuscript { names_a_chapter }
 
-pub data Proofs { book: Book, furniture_count: Int, footnote_count: Int, is_space_guessed: Bool }
+pub data Proofs {
+  book: Book,
+  furniture_count: Int,
+  footnote_count: Int,
+  margin_number_count: Int = 0,
+  is_space_guessed: Bool,
+}
 
 // No book's page has more lines than this, nor its line more words. A file that does has lost its
 // page or line numbers, and would take minutes to draw.
@@ -31,10 +38,11 @@ pub fn read_proofs(text: Str) -> Proofs {
   var boxes = with_heights_of_type(read_words(text))
   var sheets = checked_sheets(boxes)
   heads = take_running_heads(edit sheets)
+  numbers = find_margin_numbers(sheets)
 
   // Every word has a say in the size of the em, so the rest are read as if they were the whole
   // file.
-  left_out = heads.flat_map(row => row.sources)
+  left_out = heads.flat_map(row => row.sources) + numbers.flatten()
   if not left_out.is_empty() {
     remove_boxes(edit boxes, left_out)
     sheets = checked_sheets(boxes)
@@ -42,6 +50,7 @@ pub fn read_proofs(text: Str) -> Proofs {
 
   var proofs = proofs_of(sheets)
   proofs.furniture_count += heads.size
+  proofs.margin_number_count = numbers.size
   proofs
 }
 

@@ -61,7 +61,7 @@ pub fn redesign(design: Design) {
 
 fn open_table(title: Str, text: Str) {
   read = read_proofs(text) catch Unreadable(mistake) { return refuse(mistake.reason) }
-  if read.furniture_count > 0 { review.renew_old_ticks(text) }
+  if read.furniture_count + read.margin_number_count > 0 { review.renew_old_ticks(text) }
   desk.set_proofs(title, read.book)
   start_over()
   report_guesses(read)
@@ -72,6 +72,10 @@ fn report_guesses(read: Proofs) {
     toasts.show(
       "Left out {read.furniture_count.with_noun("running head or folio", "running heads and folios")}."
     )
+  }
+
+  if read.margin_number_count > 0 {
+    toasts.show("Left out {read.margin_number_count.with_noun("number in the margin", "numbers in the margins")}.")
   }
 
   if read.footnote_count > 0 {
