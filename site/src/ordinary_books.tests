@@ -224,3 +224,22 @@ test "line numbers in either margin change no finding, and she's told how many w
   expect_findings_of_three_pages(tab)
   expect tab.is_visible("Left out {count} numbers in the margins.")
 }
+
+test "a paragraph that runs past a picture is listed once, and no river crosses the picture" {
+  three = List.filled(3, loose)
+  tab = open_pages([[indented] + three + List.filled(5, blank) + three + [short] + filler])
+  expect tab.texts(css(".volume span")) == ["1 page, 14 lines"]
+  expect tab.texts(css(".points")) == ["90 pts"]
+  expect tab.texts(css(".fault")) == List.filled_by(6, i => "Loose, 225% p. 1, line {i + 2}")
+}
+
+const caption = spaced(4, 77.5, size: 8.0).saying("moon")
+
+test "a caption doesn't hide an orphan or a widow, or start a chapter" {
+  pictured = List.filled(4, blank) + [caption, blank, short, indented, short]
+  tab = open_pages([filler + [indented], pictured, filler + [indented, short]])
+  expect tab.texts(css(".volume span")) == ["3 pages, 19 lines"]
+  expect tab.texts(css(".points")) == ["30 pts"]
+  expect tab.texts(css(".fault")) == ["Orphan p. 1, line 7", "Widow p. 2, line 2"]
+  expect not tab.has_text(css(".chapters"), "moon")
+}
