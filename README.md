@@ -156,6 +156,21 @@ paragraph above them. A notice says how many lines were left out.
 - If half of the pages have a one-line note below the depth of the text, those are counted as running
   feet.
 
+**A picture** shows only as white space. A paragraph runs on past white space or a caption if its line
+before them is full and ends in a letter, a comma, a semicolon or a hyphen, and the next line of text
+begins at the left margin. No river or stack crosses the picture. A caption is a run of lines in type as
+small as a footnote's, with white or the page's edge above and below. One that interrupts a paragraph is
+counted and drawn, but has no findings, starts no chapter, and is no part of a trial resetting or a tick.
+
+- So a paragraph is cut in two if a sentence ends just before the picture, or if it's indented after it.
+  A picture that the text runs around isn't seen.
+- A full line reaches the right margin and begins in the first third of the measure. The next line has
+  to be in about the same size of type, and not a "Chapter" heading or a contents entry.
+- A caption under the last text on its page is left out as a footnote. One between paragraphs, or in a
+  file without heights, is read as text. A quotation in small type that fits the rule is a caption.
+- In a CSV that numbers its lines, a skipped number counts as white space.
+- A paragraph can run on past pages that the file lacks, and so have a false widow and orphan.
+
 **A contents entry** is a line that ends in a page number, in digits or lower-case roman, where the gap
 before that number is over two ems and over twice each of the line's other gaps. It's counted and
 drawn, but it has no stretch and no findings, and is a paragraph by itself.
@@ -180,7 +195,7 @@ These are proved for every book and every choice of standards, in site/src/rules
 - Every finding is real. A loose line is over the limit, and is given with its true stretch, to the
   nearest percent. A stack or a river has as many lines as the standard asks. A stack is counted
   whole, and each gap of a river shares half a space with the next. A widow or an orphan is its
-  paragraph's only line on that page.
+  paragraph's only line on that page, captions aside.
 - No loose line, widow or orphan is missed, nor any stack of hyphens within a paragraph and a page.
   Wherever a river meets the standard, one is reported that runs down all of its lines.
 - No fault is given twice. Two stacks never have a line in common, nor two rivers a gap. The findings
@@ -190,12 +205,15 @@ These are proved for every book and every choice of standards, in site/src/rules
 - A fault gets the points that the help gives, which are at least 10, and a paragraph gets their sum.
 - A line that's taken for a contents entry has no stretch, and is in no finding, not even a river.
   That it's a paragraph by itself is checked on every call.
+- Nor has a line that's taken for a caption any stretch or finding, and no river or stack crosses what's
+  taken for a picture.
 
 In site/src/reading/, it's proved that joining a line's boxes leaves a twelfth of an em or more between
 its words.
 
 In site/src/setting/, it's proved that a trial resetting which is offered has fewer points than the
-printed paragraph and no more lines, and that those keep their places.
+printed paragraph and no more lines, and that those keep their places. The paragraph that's tried has all
+of its lines and none of a caption's.
 
 The proofs begin with the book as it was read, with its paragraphs, measure and normal space, and end
 with the ranked list. They say nothing of a call that panics, as one would if a number overflowed.
@@ -232,11 +250,11 @@ These are only tested:
   thirtieth.
 - By default a line is loose above 200%, a stack is 3 hyphens on one page, and a river is 5 lines whose
   gaps share half a space. Of rivers that fork or meet, only the longest course is given.
-- Lines are counted from the top of the page, with headings but without running heads, folios and
+- Lines are counted from the top of the page, with headings and captions but without running heads, folios and
   footnotes. A CSV's own line numbers are kept, even if it gave a drop capital a line to itself. Page
   numbers are the file's, which for a PDF may differ from the printed ones. Odd pages are on the right.
-- In a file, a paragraph begins at a new indent, after a short line, or after white space. So it expects
-  one justified column, and doesn't check verse, or a quotation that's indented on the right.
+- In a file, a paragraph begins at a new indent, after a short line, or after white space that it
+  doesn't run on past. So it expects one justified column, and doesn't check verse, or a quotation that's indented on the right.
 - Hyphenation is a few cautious rules for English, and not a dictionary. A trial resetting of proofs
   from a file can't tell a compound's own hyphen at a line's end, so it may close that word up.
 - It refuses a table over 50 MB, a text over 4 MB, and a page of over 400 lines or a line of over 400

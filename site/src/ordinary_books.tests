@@ -243,3 +243,28 @@ test "a caption doesn't hide an orphan or a widow, or start a chapter" {
   expect tab.texts(css(".fault")) == ["Orphan p. 1, line 7", "Widow p. 2, line 2"]
   expect not tab.has_text(css(".chapters"), "moon")
 }
+
+fn pictured(caption_line: Printed) -> List<Printed> {
+  [indented, loose, blank, caption_line, blank, loose, spaced(4, 0.0)] + filler
+}
+
+test "a caption is drawn with no measurements, and is no part of its paragraph's trial" {
+  tab = open_pages([pictured(caption)])
+  tab.press("j")
+  expect tab.texts(css("#page-1 .row:nth-of-type(3) .type text")) == List.filled(4, "moon")
+  expect tab.texts(css(".row.selected .line-number")) == ["1", "2", "4", "5"]
+  tab.click("Try resetting it")
+  expect tab.texts(css("figcaption span")) == ["Loose, 225% · Loose, 225%", "No faults"]
+  expect tab.texts(css("dialog .type text")) == List.filled(2 * 31, "noon")
+  tab.click("Close")
+  tab.click(css("#page-1 .row:nth-of-type(3)"))
+  expect tab.count(css(".aside", text: "caption")) == 1
+  expect tab.count(css(".row:has(.aside) .gauge")) == 0
+}
+
+test "a tick outlasts a correction to a caption" {
+  tab = open_pages([pictured(caption)])
+  tab.click("Tick off number 1")
+  drop_file(tab, "Proofs.csv", csv_of([pictured(caption.saying("soon"))]))
+  expect tab.is_checked("Tick off number 1")
+}

@@ -1,4 +1,7 @@
-import ./printed { Printed, blank, csv_of, filler, loose, spaced, spread }
+import ./printed {
+  Ink, Printed, blank, capital, csv_of, expect_read_as_printed, filler, footnote, indented, loose,
+  short, spaced, spread,
+}
 import ./proofs { read_proofs }
 import ../rules/findings { Standards, inspect, kind_of }
 import ../rules/ranking { rank }
@@ -56,8 +59,7 @@ test "a paragraph has its own faults and is listed once, whatever pictures it ru
   rest: CaptionLength,
   is_numbered: Bool,
 ) {
-  // The first page shows how deep the text goes.
-  var pages: List<List<Printed>> = [filler.repeat(10), filler], faults = Set<Text>()
+  var pages: List<List<Printed>> = [filler, filler], faults = Set<Text>()
   if pictures[0].after == 1 and pictures[0].position != :mid_page { faults.add("stranded 2.7 1") }
   for picture in pictures {
     add_run(edit pages, edit faults, picture.after)
@@ -73,7 +75,10 @@ test "a paragraph has its own faults and is listed once, whatever pictures it ru
   }
 
   pages[page - 1] += [spaced(1, 0.0)] + filler
-  pages += List.filled(pages.size, filler)
+
+  // Most pages are plain, and show how deep the text goes. Or a lone line could be a head or a
+  // foot.
+  pages += List.filled(pages.size, filler.repeat(8))
   book = read_proofs(csv_of(pages, is_numbered: is_numbered)).book
   expect book.lines.size == pages.flatten().count(it => not it.words.is_empty())
   expect not book.lines.any(it => it.is_heading)
@@ -83,4 +88,64 @@ test "a paragraph has its own faults and is listed once, whatever pictures it ru
   told =
     found.map(it => "{kind_of(it.fault).name} {it.place.page}.{it.place.line} {it.line_count()}")
   expect Set.of(told).keys().sorted() == faults.keys().sorted()
+}
+
+const caption = spaced(4, 77.5, size: 8.0)
+
+// Whether the line after this white is in the paragraph of the one before it.
+fn runs_on(before: Printed, between: [Printed], after: Printed) -> Bool {
+  book = read_proofs(csv_of([filler + [indented, before] + between + [after, short] + filler])).book
+  book.lines[7].paragraph == book.lines[book.lines.size - 8].paragraph
+}
+
+test "the line before has to be full and unfinished, and the next has to be text at the margin" {
+  white: List<Printed> = if each(false, true) { [blank, caption, blank] } else { [blank] }
+  for text in ["noon", "café", "noon,", "noon;", "noon-"] {
+    expect runs_on(loose.saying(text), white, loose)
+  }
+
+  for text in ["noon.", "noon:", "noon”", "noon—", "1914"] {
+    expect not runs_on(loose.saying(text), white, loose)
+  }
+
+  for before in [short, spread(3, 160.0, 225.0), spread(6, 0.0, 225.0, size: 14.0)] {
+    expect not runs_on(before, white, loose)
+  }
+
+  title = Printed { words: [Ink { text: "Chapter", left: 0.0 }, Ink { text: "2", left: 22.5 }] }
+  entry = spaced(3, 0.0).plus(Ink { text: "12", left: 215.0, width: 10.0 })
+  dropped = spread(9, 25.0, 225.0).plus(capital(20.0))
+  for after in [indented, title, spaced(2, 0.0, size: 14.0), entry, dropped] {
+    expect not runs_on(loose, white, after)
+  }
+}
+
+test "a caption is as small as a footnote, and has white above and below" {
+  expect runs_on(loose, [blank, spaced(4, 77.5, size: 9.0), blank], loose)
+  expect runs_on(loose, [blank, caption, blank, caption, caption, blank], loose)
+  expect not runs_on(loose, [blank, spaced(4, 77.5, size: 9.1), blank], loose)
+  expect not runs_on(loose, [caption, blank], loose)
+  expect not runs_on(loose, [blank, caption], loose)
+}
+
+test "a caption that's shaped like a contents entry is only a caption" {
+  row = spaced(3, 0.0, size: 8.0).plus(Ink { text: "12", left: 215.0, width: 8.0, height: 8.0 })
+  expect runs_on(loose, [blank, row, blank], loose)
+}
+
+test "a paragraph in small type runs on past a picture too" {
+  small = spread(11, 0.0, 225.0, size: 8.0)
+  page = [small.opening(), small, blank, small, spaced(4, 0.0, size: 8.0), blank] + filler
+  expect_read_as_printed([filler, page])
+}
+
+test "small type at the foot of a page is still a footnote, and a caption between paragraphs is as before" {
+  expect_read_as_printed([filler + [indented] + footnote, [short] + filler])
+  expect_read_as_printed([filler + [blank, caption.opening(), blank] + filler])
+}
+
+test "a file that numbers its lines may measure them from the foot of the page" {
+  rows = List.filled_by(6, i => "1,{i + 1},0,50,a,{700 - 13 * i - (if i > 3 { 40 } else { 0 })}")
+  book = read_proofs("page,line,left,width,text,top\n{rows.join("\n")}").book
+  expect book.lines.map(line => line.is_below_white) == [false, false, false, false, true, false]
 }

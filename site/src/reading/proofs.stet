@@ -1,6 +1,5 @@
 // Makes a book from a file of word positions. Such a file doesn't say where the margins, paragraphs
 // and headings are, so they're worked out as a reader would, from the shape of the lines.
-import unicode
 import ./contents { is_contents_entry }
 import ./footnotes { remove_footnotes }
 import ./furniture { mark_furniture, remove_furniture }
@@ -8,16 +7,17 @@ import ./ink { with_heights_of_type }
 import ./margin_numbers { find_margin_numbers }
 import ./measure { align_with_margins }
 import ./normal_space { normal_space_of, paragraph_indent_of }
+import ./pictures { mark_pictures }
 import ./rows {
-  Row, Sheet, Source, are_apart, in_line, leading_of, percentile, sheets_of, text_size_of,
-  tolerance,
+  Row, Sheet, Source, are_apart, breaks_off, in_line, leading_of, percentile, sheets_of,
+  text_size_of, tolerance,
 }
 import ./running_heads { take_running_heads }
 import ./touching { join_touching_words }
 import ./word_table { Unreadable, WordBox, read_words }
 import ../rules/book { Book, Format, Joint, Line, Place, em }
 import ../rules/line_ends { ends_in_hyphen }
-import ../setting/manuscript { names_a_chapter }
+import ../setting/manuscript { is_chapter_line }
 
 pub data Proofs {
   book: Book,
@@ -80,6 +80,7 @@ fn proofs_of(take sheets: List<Sheet>) -> Proofs {
   footnote_count = remove_footnotes(edit sheets, text_size)
   furniture_count = remove_furniture(edit sheets)
   measure = align_with_margins(edit sheets)
+  mark_pictures(edit sheets, measure, text_size)
 
   space = normal_space_of(sheets, measure)
   format = Format { measure, space: space.width, leading: max(leading, 1) }
@@ -110,13 +111,19 @@ fn add_sheet(edit book: Book, sheet: Sheet, frame: Frame) {
     if i > 0 { top += min(row.y - sheet.rows[i - 1].y, 4 * leading) }
     place = Place { page: sheet.page, line: row.number else (i + 1) }
     var line = Line { place, paragraph: 0, words: row.words, top, capital: row.capital }
-    line.is_contents_entry = is_contents_entry(row)
+    follows_white = i > 0 and are_apart(sheet.rows[i - 1], row, leading)
+    is_mid_paragraph = row.is_caption or row.runs_on
+    line.is_below_white = follows_white or row.has_unnumbered_white
+    line.is_caption = row.is_caption
+    line.is_contents_entry = not row.is_caption and is_contents_entry(row)
     line.is_heading = not row.is_beside_capital
+      and not is_mid_paragraph
       and is_heading(book, line, is_first: i == 0, is_displayed: is_displayed(sheet.rows, i, frame))
     line.ends_at = likely_joint(line)
     if book.lines.last() is some(above) {
-      follows_white = i > 0 and are_apart(sheet.rows[i - 1], row, leading)
-      is_new = if above.is_contents_entry or line.is_contents_entry {
+      is_new = if is_mid_paragraph {
+        false
+      } else if above.is_contents_entry or line.is_contents_entry {
         true
       } else if row.is_beside_capital {
         row.capital is not none
@@ -141,14 +148,8 @@ fn likely_joint(line: Line) -> Joint {
 fn starts_paragraph(above: Line, line: Line, frame: Frame) -> Bool {
   if line.is_heading or is_short(above, frame.format) { return true }
   is_next = line.place.page <= above.place.page + 1
-  carries_on = is_next and (breaks_off(above) or share_inset(above, line, frame))
+  carries_on = is_next and (breaks_off(above.words) or share_inset(above, line, frame))
   line.words[0].left > tolerance and not carries_on
-}
-
-// No paragraph ends as this line does.
-fn breaks_off(line: Line) -> Bool {
-  last = line.words[line.words.size - 1].text.char_list().last() else panic("no word is empty")
-  unicode.is_letter(last) or last is ',' | ';' or ends_in_hyphen(line)
 }
 
 // They're indented alike, as in a quotation or a list, and not as first lines are.
@@ -172,7 +173,7 @@ fn is_displayed(rows: [Row], at: Int, frame: Frame) -> Bool {
 fn is_heading(book: Book, line: Line, is_first: Bool = false, is_displayed: Bool = false) -> Bool {
   (left, format) = (line.words[0].left, book.format)
   if not is_short(line, format) or line.is_contents_entry { return false }
-  if names_a_chapter(line.text()) and not line.text().ends_with(".") { return true }
+  if is_chapter_line(line.text()) { return true }
 
   is_centered = left > 3 * em and (left + line.right() - format.measure).abs() < em
   if is_first {

@@ -58,10 +58,11 @@ test "running heads, folios and slugs aren't counted as lines" {
   expect proofs.furniture_count == 3 * book.lines[book.lines.size - 1].place.page - 3
 }
 
-test "the file's own line numbers are kept, and a paragraph ends where lines are missing" {
-  book = read_proofs("page,line,left,width,text\n9,31,0,50,c\n9,28,0,50,a\n9,29,0,50,b").book
+test "the file's own line numbers are kept, and a paragraph may end where lines are missing" {
+  (last, paragraph) = each(("b.", 1), ("b", 0))
+  book = read_proofs("page,line,left,width,text\n9,31,0,50,c\n9,28,0,50,a\n9,29,0,50,{last}").book
   expect book.lines.map(line => (line.place.line, line.paragraph, line.text()))
-    == [(28, 0, "a"), (29, 0, "b"), (31, 1, "c")]
+    == [(28, 0, "a"), (29, 0, last), (31, paragraph, "c")]
 }
 
 test "any table of words can be read and inspected" (

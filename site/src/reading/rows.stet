@@ -4,6 +4,7 @@ import ./capitals { gather_around_capitals }
 import ./page_numbers { is_page_number }
 import ./word_table { WordBox }
 import ../rules/book { Capital, Word }
+import ../rules/line_ends { has_final_hyphen }
 import ../setting/metrics { width_of }
 
 // A row's words are in ems like a book's, but are still measured from the edge of the paper. It has
@@ -20,6 +21,11 @@ pub data Row {
   capital: Capital? = none,
   is_beside_capital: Bool = false,
   is_furniture: Bool = false,
+  // There's white above it that the file's line numbers may not show.
+  has_unnumbered_white: Bool = false,
+  // It's a caption inside a paragraph, or the row with which that runs on after a picture.
+  is_caption: Bool = false,
+  runs_on: Bool = false,
 }
 
 // One of the file's boxes, by its index, and where that begins in its row.
@@ -171,6 +177,13 @@ pub fn are_apart(above: Row, below: Row, leading: Int) -> Bool {
 pub fn Row.ends_sentence(self) -> Bool {
   last = @words[@words.size - 1].text.char_list().last_where(it => not "\"'’”»)]".chars.has(it))
   last is some('.' | '?' | '!' | '…')
+}
+
+// No paragraph ends as these words do.
+pub fn breaks_off(words: [Word]) -> Bool {
+  word = words[words.size - 1].text
+  last = word.char_list().last() else panic("no word is empty")
+  unicode.is_letter(last) or last is ',' | ';' or has_final_hyphen(word)
 }
 
 pub fn Row.is_only_a_number(self) -> Bool {

@@ -26,6 +26,10 @@ pub data Line {
   top: Int = 0,
   is_heading: Bool = false,
   is_contents_entry: Bool = false,
+  // A caption has the number of the paragraph that it interrupts, but is no part of its text.
+  is_caption: Bool = false,
+  // Inside a paragraph, white space is a picture.
+  is_below_white: Bool = false,
   ends_at: Joint = :space,
   capital: Capital? = none,
 }
@@ -77,6 +81,16 @@ pub fn Book.lines_of(self, paragraph: Int) -> (Int, Int) {
   (first, @lines.partition_point(line => line.paragraph <= paragraph))
 }
 
+// A paragraph's lines, without any captions that interrupt it.
+pub fn Book.text_of(self, paragraph: Int) -> List<Line> {
+  claim every line in @lines {
+    result.has(line) == (line.paragraph == paragraph and not line.is_caption)
+  }
+
+  (first, end) = @lines_of(paragraph)
+  @lines[first..end].filter(line => not line.is_caption)
+}
+
 pub fn Book.starts_paragraph(self, at: Int) -> Bool {
   require 0 <= at < @lines.size
   claim result == every earlier in 0..at { @lines[earlier].paragraph != @lines[at].paragraph }
@@ -98,12 +112,14 @@ pub fn Book.continues_column(self, at: Int) -> Bool {
   claim result == (at > 0 and is_next_line(@lines[at - 1], @lines[at]))
 
   if @starts_paragraph(at) { return false }
-  (above, here) = (@lines[at - 1].place, @lines[at].place)
-  here.page == above.page and here.line == above.line + 1
+  (above, here) = (@lines[at - 1], @lines[at])
+  if above.is_caption or here.is_caption or here.is_below_white { return false }
+  here.place.page == above.place.page and here.place.line == above.place.line + 1
 }
 
 pub spec fn is_next_line(above: Line, below: Line) -> Bool {
   below.place.page == above.place.page
     and below.place.line == above.place.line + 1
     and below.paragraph == above.paragraph
+    and not (above.is_caption or below.is_caption or below.is_below_white)
 }

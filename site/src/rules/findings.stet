@@ -52,7 +52,10 @@ pub fn Finding.line_count(self) -> Int {
 // The findings come in the order of the book.
 pub fn inspect(book: Book, standards: Standards) -> List<Finding> {
   claim every finding in result { is_exact(book, finding) and is_fair(book, finding) }
-  claim every finding in result { spares_contents(book, finding) }
+  claim every finding in result {
+    spares_contents(book, finding) and spares_pictures(book, finding)
+  }
+
   claim every finding in result { is_real(book, finding, standards) }
   claim every at in 0..book.lines.size { misses_nothing(book, at, standards, result) }
   claim every course: River {
@@ -110,7 +113,10 @@ pub fn without_kinds(findings: [Finding], hidden: Set<Kind>) -> List<Finding> {
 fn inspect_line(book: Book, at: Int, standards: Standards) -> List<Finding> {
   require 0 <= at < book.lines.size
   claim every finding in result { is_exact(book, finding) and is_fair(book, finding) }
-  claim every finding in result { spares_contents(book, finding) }
+  claim every finding in result {
+    spares_contents(book, finding) and spares_pictures(book, finding)
+  }
+
   claim every finding in result { is_real(book, finding, standards) }
   claim misses_nothing(book, at, standards, result)
   claim every finding in result { finding.at == at and finding.fault is not :river(_) }
@@ -131,7 +137,9 @@ fn inspect_line(book: Book, at: Int, standards: Standards) -> List<Finding> {
 fn river_finding(book: Book, river: River) -> Finding {
   proved require is_true_river(book, river)
   claim is_exact(book, result) and is_fair(book, result)
-  claim if river.gaps.size > 1 { spares_contents(book, result) }
+  claim if river.gaps.size > 1 {
+    spares_contents(book, result) and spares_pictures(book, result)
+  }
 
   finding_at(book, river.first, :river(river))
 }
@@ -161,9 +169,11 @@ spec fn is_fair(book: Book, finding: Finding) -> Bool {
     :loose(_) => line.right() >= book.format.measure
       or any later in book.lines[finding.at + 1..] { later.paragraph == line.paragraph }
     :river(river) => river.first == finding.at and is_true_river(book, river)
-    :widow => every earlier in 0..finding.at { book.lines[earlier].place.page < line.place.page }
+    :widow => every earlier in 0..finding.at {
+      book.lines[earlier].place.page < line.place.page or book.lines[earlier].is_caption
+    }
     :orphan => every later in finding.at + 1..book.lines.size {
-      book.lines[later].place.page > line.place.page
+      book.lines[later].place.page > line.place.page or book.lines[later].is_caption
     }
     :hyphens(lines) => every at in finding.at..finding.at + lines { ends_in_hyphen(book.lines[at]) }
   }
@@ -201,6 +211,13 @@ spec fn are_same_fault(one: Finding, other: Finding) -> Bool {
 // None of a finding's lines is an entry on a contents page.
 spec fn spares_contents(book: Book, finding: Finding) -> Bool {
   every at in finding.at..finding.at + finding.line_count() { not book.lines[at].is_contents_entry }
+}
+
+// None of a finding's lines is a caption, and no river or stack crosses a picture.
+spec fn spares_pictures(book: Book, finding: Finding) -> Bool {
+  every at in finding.at..finding.at + finding.line_count() {
+    not book.lines[at].is_caption and (at == finding.at or not book.lines[at].is_below_white)
+  }
 }
 
 // Every loose line, stack of hyphens and stranded line is reported.

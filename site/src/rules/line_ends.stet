@@ -7,9 +7,12 @@ const hyphens: List<Text> = ["-", "\u{2010}", "\u{ad}"]
 pub fn ends_in_hyphen(line: Line) -> Bool {
   claim result == (line.words.last() is some(last) and is_hyphenated(last.text))
 
-  word = line.words.last() else return false
-  hyphens.any(hyphen => word.text.ends_with(hyphen) and word.text.size > hyphen.size)
-    and not word.text.ends_with("--")
+  line.words.last() is some(word) and has_final_hyphen(word.text)
+}
+
+pub fn has_final_hyphen(word: Str) -> Bool {
+  hyphens.any(hyphen => word.ends_with(hyphen) and word.size > hyphen.size)
+    and not word.ends_with("--")
 }
 
 spec fn is_hyphenated(text: Str) -> Bool {
@@ -34,7 +37,10 @@ pub fn stack_from(book: Book, first: Int) -> Int {
   claim every at in first + 1..first + result { book.continues_column(at) }
 
   // The stack is counted whole: it doesn't begin any higher, or go on any further.
-  claim (result > 0) == (ends_in_hyphen(book.lines[first]) and not adds_to_stack(book, first))
+  claim (result > 0)
+    == (ends_in_hyphen(book.lines[first])
+      and not book.lines[first].is_caption
+      and not adds_to_stack(book, first))
   claim result == 0 or first + result == book.lines.size or not adds_to_stack(book, first + result)
 
   claim if result > 0 { is_whole_stack(book, first, result) }
@@ -42,6 +48,7 @@ pub fn stack_from(book: Book, first: Int) -> Int {
     if is_whole_stack(book, first, lines) { result == lines }
   }
 
+  if book.lines[first].is_caption { return 0 }
   if not ends_in_hyphen(book.lines[first]) or adds_to_stack(book, first) { return 0 }
   var end = first + 1
   while end < book.lines.size and adds_to_stack(book, end) { end += 1 }
@@ -52,6 +59,7 @@ pub fn stack_from(book: Book, first: Int) -> Int {
 pub spec fn is_whole_stack(book: Book, first: Int, lines: Int) -> Bool {
   end = first + lines
   0 <= first < end <= book.lines.size
+    and not book.lines[first].is_caption
     and (every at in first..end { ends_in_hyphen(book.lines[at]) })
     and (every at in first + 1..end { is_next_line(book.lines[at - 1], book.lines[at]) })
     and (if first > 0 and is_next_line(book.lines[first - 1], book.lines[first]) {
@@ -68,36 +76,50 @@ fn adds_to_stack(book: Book, at: Int) -> Bool {
     and ends_in_hyphen(book.lines[at])
 }
 
-// A paragraph's last line, alone at the top of a page.
+// A paragraph's last line, alone at the top of a page, or with only a caption above it.
 pub fn is_widow(book: Book, at: Int) -> Bool {
   require 0 <= at < book.lines.size
   claim result
-    == (is_alone_on_its_page(book, at)
-      and book.ends_paragraph(at)
-      and not book.starts_paragraph(at))
+    == (is_alone_on_its_page(book, at) and book.ends_paragraph(at) and has_more_text(book, at))
 
-  book.ends_paragraph(at) and not book.starts_paragraph(at) and page_turns_before(book, at)
+  line = book.lines[at]
+  not line.is_caption
+    and book.ends_paragraph(at)
+    and book.lines[..at].find_last_where(other => not other.is_caption) is some(before)
+    and page_turns_between(book.lines[before], line)
 }
 
-// A paragraph's first line, alone at the foot of a page.
+// A paragraph's first line, alone at the foot of a page, or with only a caption below it.
 pub fn is_orphan(book: Book, at: Int) -> Bool {
   require 0 <= at < book.lines.size
   claim result
-    == (is_alone_on_its_page(book, at)
-      and book.starts_paragraph(at)
-      and not book.ends_paragraph(at))
+    == (is_alone_on_its_page(book, at) and book.starts_paragraph(at) and has_more_text(book, at))
 
-  book.starts_paragraph(at) and not book.ends_paragraph(at) and page_turns_before(book, at + 1)
+  line = book.lines[at]
+  not line.is_caption
+    and book.starts_paragraph(at)
+    and book.lines[at + 1..].find_where(other => not other.is_caption) is some(skipped)
+    and page_turns_between(line, book.lines[at + 1 + skipped])
 }
 
-// No other line of its paragraph is on the same page.
+// It's a line of its paragraph's text, and no other is on the same page.
 spec fn is_alone_on_its_page(book: Book, at: Int) -> Bool {
   line = book.lines[at]
-  every other_at, other in book.lines {
-    other_at == at or other.paragraph != line.paragraph or other.place.page != line.place.page
+  not line.is_caption and every other_at, other in book.lines {
+    other_at == at or not is_text_of(other, line.paragraph) or other.place.page != line.place.page
   }
 }
 
-fn page_turns_before(book: Book, at: Int) -> Bool {
-  book.lines[at - 1].place.page != book.lines[at].place.page
+spec fn has_more_text(book: Book, at: Int) -> Bool {
+  any other_at, other in book.lines {
+    other_at != at and is_text_of(other, book.lines[at].paragraph)
+  }
+}
+
+spec fn is_text_of(line: Line, paragraph: Int) -> Bool {
+  line.paragraph == paragraph and not line.is_caption
+}
+
+fn page_turns_between(before: Line, after: Line) -> Bool {
+  before.paragraph == after.paragraph and before.place.page != after.place.page
 }

@@ -39,20 +39,22 @@ pub fn is_short_last_line(book: Book, at: Int) -> Bool {
 }
 
 // A line's average space, as a percentage of the normal one. It's none for a line that has no
-// spaces, for a contents entry, and for a paragraph's short last line.
+// spaces, for a contents entry or a caption, and for a paragraph's short last line.
 pub fn stretch_of(book: Book, at: Int) -> Int? {
   claim (result is none)
     == (book.lines[at].words.size < 2
       or book.lines[at].is_contents_entry
+      or book.lines[at].is_caption
       or is_short_last_line(book, at))
   claim if result is some(stretch) { is_true_stretch(book, book.lines[at], stretch) }
 
-  gaps = gaps_of(book.lines[at])
-  if gaps.is_empty() or book.lines[at].is_contents_entry or is_short_last_line(book, at) {
+  line = book.lines[at]
+  gaps = gaps_of(line)
+  if gaps.is_empty() or line.is_contents_entry or line.is_caption or is_short_last_line(book, at) {
     return none
   }
 
-  proof gaps_and_words_fill_line(gaps, book.lines[at].words)
+  proof gaps_and_words_fill_line(gaps, line.words)
   percent_of_space(book, gaps.sum(gap => gap.width()), count: gaps.size)
 }
 

@@ -11,8 +11,7 @@ pub data Tick { key: Text, ink: Int }
 const ink_precision = 300
 
 pub fn tick_for(book: Book, paragraph: Int) -> Tick {
-  (first, end) = book.lines_of(paragraph)
-  lines = book.lines[first..end]
+  lines = book.text_of(paragraph)
   var hash: u32 = 0
   for line in lines {
     for byte in "{place_key(line)} {line.text()}\n".bytes { hash = hash *% 31 +% u32(byte) }

@@ -46,8 +46,11 @@ fn is_heading_mark(word: Str) -> Bool {
   not word.is_empty() and word.bytes.all(byte => byte == '#')
 }
 
+// In print, one that ends in a full stop is more likely the end of a paragraph.
+pub fn is_chapter_line(text: Str) -> Bool { names_a_chapter(text) and not text.ends_with(".") }
+
 // "Chapter 7" and "CHAPTER IV" do, but "Chapter and verse" doesn't.
-pub fn names_a_chapter(text: Str) -> Bool {
+fn names_a_chapter(text: Str) -> Bool {
   (first, some(rest)) = text.cut(' ') else return false
   first is "Chapter" | "CHAPTER"
     and text.size <= longest_heading

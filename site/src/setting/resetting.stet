@@ -8,7 +8,7 @@ import ../rules/findings { Finding, Standards, inspect }
 import ../rules/line_ends { without_hyphen }
 import ../rules/ranking { points_for }
 
-// One way to set a paragraph. `excerpt` has only that paragraph's lines, and `tracking` is what's
+// One way to set a paragraph. `excerpt` has only that paragraph's text, and `tracking` is what's
 // added to each letter, in thousandths of an em.
 pub data Setting { excerpt: Book, findings: List<Finding>, points: Int, tracking: Int }
 
@@ -18,12 +18,11 @@ const trackings = [0, -5, 5, -10, 10, -15, 15]
 pub fn as_printed(book: Book, paragraph: Int, standards: Standards) -> Setting {
   claim is_scored(result, standards)
   claim every line in book.lines {
-    result.excerpt.lines.has(line) == (line.paragraph == paragraph)
+    result.excerpt.lines.has(line) == (line.paragraph == paragraph and not line.is_caption)
   }
 
-  (first, end) = book.lines_of(paragraph)
   var excerpt = Book(book.format)
-  for line in book.lines[first..end] { excerpt.add(line) }
+  for line in book.text_of(paragraph) { excerpt.add(line) }
   judged(excerpt, standards, 0)
 }
 

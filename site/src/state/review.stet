@@ -62,10 +62,10 @@ const longest_trial = 150
 
 // The composer can't leave room for a drop capital, or indent any line but the first.
 pub fn can_try(paragraph: Int) -> Bool {
-  (first, end) = desk.book.lines_of(paragraph)
-  end - first <= longest_trial
-    and desk.book.lines[first].capital is none
-    and desk.book.lines[first + 1..end].all(line => line.words[0].left <= tolerance)
+  lines = desk.book.text_of(paragraph)
+  lines.size <= longest_trial
+    and lines[0].capital is none
+    and lines[1..].all(line => line.words[0].left <= tolerance)
 }
 
 pub fn begin_trial(paragraph: Int) { @on_trial = paragraph }

@@ -61,6 +61,8 @@ view Row(at: Int, findings: [Finding], is_first: Bool) {
     </text>
   } else if line.is_contents_entry {
     <text class="aside" x={measure + 700} y={baseline(desk.book)}>"contents"</text>
+  } else if line.is_caption {
+    <text class="aside" x={measure + 700} y={baseline(desk.book)}>"caption"</text>
   } else if is_short_last_line(desk.book, at) and not line.is_heading {
     <text class="aside" x={measure + 700} y={baseline(desk.book)}>"last line"</text>
   }

@@ -38,7 +38,7 @@ view Row(at: Int, findings: [Finding]) {
 
   <g
     class="row"
-    class.selected={line.paragraph == review.selected}
+    class.selected={line.paragraph == review.selected and not line.is_caption}
     role="presentation"
     transform="translate({left_margin} {top_margin + line.top})"
     on.click={lens.show(:gaps, desk.atlas.slots[at])}
