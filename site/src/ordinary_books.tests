@@ -268,3 +268,14 @@ test "a tick outlasts a correction to a caption" {
   drop_file(tab, "Proofs.csv", csv_of([pictured(caption.saying("soon"))]))
   expect tab.is_checked("Tick off number 1")
 }
+
+test "a short line beside a drop capital ends its paragraph, and isn't called loose" {
+  beside = [
+    spread(8, 25.0, 225.0).plus(capital(36.0)),
+    spread(4, 25.0, 123.0),
+    spread(8, 37.0, 225.0),
+  ]
+  tab = open_pages([beside + [loose, short] + filler])
+  expect tab.texts(css(".points")) == ["15 pts", "15 pts"]
+  expect tab.texts(css(".fault")) == ["Loose, 228% p. 1, line 1", "Loose, 225% p. 1, line 4"]
+}
