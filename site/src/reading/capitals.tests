@@ -106,3 +106,31 @@ test "two large letters don't share one quotation mark" {
   book = read_proofs("page,top,left,width,height,text\n1,0,0,20,10,noon\n{words}").book
   expect book.lines.sum(line => line.text().count("“")) == 1
 }
+
+// How far a last line stops from the margin, where an em is 10.
+type Shortfall = Int where 2 <= it <= 60
+
+test "no short last line is checked, whichever of the lines beside a capital end paragraphs" (
+  depth: Depth,
+  endings: [Shortfall?; 4],
+  is_numbered: Bool,
+) {
+  var lines = List<Printed>(), opens = true
+  for ending in endings[..depth] {
+    left = if opens and not lines.is_empty() { 37.0 } else { 25.0 }
+    line = match ending {
+      some(shortfall) => Printed {
+        ..spread(5, left, 225.0 - F64(shortfall)).saying("noon."),
+        stretch: none,
+      }
+      none => spread(8, left, 225.0)
+    }
+
+    lines.push(if opens { line.opening() } else { line })
+    opens = ending is not none
+  }
+
+  lines[0] = lines[0].plus(capital(13.0 * F64(depth) - 3.0))
+  rest: List<Printed> = if opens { [] } else { [loose, short] }
+  expect_read_as_printed([lines + rest + filler], is_numbered: is_numbered)
+}
