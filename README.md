@@ -115,11 +115,13 @@ they overlap, or are less than a twelfth of an em apart.
 
 **A drop capital** is one letter, perhaps after an opening quotation mark, at the left margin and at
 least twice as tall as the text beside it. It belongs to the top line beside it, and isn't counted as
-a line. The white after it isn't a word space. The lines beside it and the rest of their paragraph are
-one paragraph, and no trial resetting is offered for that.
+a line. The white after it isn't a word space. A short line beside it ends its paragraph, and the next
+line begins another. No trial resetting is offered for the capital's paragraph, or for another that has
+two lines beside it.
 
 - In a file without heights it's taken for a word. One that's a picture isn't seen at all.
-- If a second paragraph begins beside the capital, it's listed with the first.
+- If a paragraph's last line beside the capital is full, the next paragraph is listed with it. So it is
+  if that line is within 0.7 em of full, unless it ends as a paragraph might and the next is indented.
 - The capital is quoted as part of the next word, even where it's a word itself, such as "I".
 
 **An indented quotation's** justified lines have no say in what the normal space is. Such a line is

@@ -134,3 +134,8 @@ test "no short last line is checked, whichever of the lines beside a capital end
   rest: List<Printed> = if opens { [] } else { [loose, short] }
   expect_read_as_printed([lines + rest + filler], is_numbered: is_numbered)
 }
+
+test "a sentence may end with a full line that's tucked in closer to the capital than the next" {
+  tucked = spread(9, 20.0, 225.0).saying("noon.").opening().plus(capital(23.0))
+  expect_read_as_printed([[tucked, spread(8, 30.0, 225.0), short] + filler])
+}

@@ -126,7 +126,7 @@ fn add_sheet(edit book: Book, sheet: Sheet, frame: Frame) {
       } else if above.is_contents_entry or line.is_contents_entry {
         true
       } else if row.is_beside_capital {
-        row.capital is not none
+        starts_beside_capital(sheet.rows[..i + 1], above, frame.format)
       } else {
         follows_white or starts_paragraph(above, line, frame)
       }
@@ -150,6 +150,16 @@ fn starts_paragraph(above: Line, line: Line, frame: Frame) -> Bool {
   is_next = line.place.page <= above.place.page + 1
   carries_on = is_next and (breaks_off(above.words) or share_inset(above, line, frame))
   line.words[0].left > tolerance and not carries_on
+}
+
+// Whether the last of these rows begins a paragraph. Its indent is from the capital's own row.
+fn starts_beside_capital(rows: [Row], above: Line, format: Format) -> Bool {
+  row = rows[rows.size - 1]
+  if row.capital is not none or is_short(above, format) { return true }
+  above.right() < format.measure
+    and not breaks_off(above.words)
+    and rows.last_where(other => other.capital is not none) is some(first)
+    and row.left() > first.left() + tolerance
 }
 
 // They're indented alike, as in a quotation or a list, and not as first lines are.
