@@ -279,3 +279,13 @@ test "a short line beside a drop capital ends its paragraph, and isn't called lo
   expect tab.texts(css(".points")) == ["15 pts", "15 pts"]
   expect tab.texts(css(".fault")) == ["Loose, 228% p. 1, line 1", "Loose, 225% p. 1, line 4"]
 }
+
+test "a text with a line for each paragraph is set so, though its heading has a blank line after it" {
+  lines = List.filled(10, List.filled(60, "noon").join(" "))
+  tab = open_tab("/")
+  drop_file(tab, "Spaced.txt", "Chapter 1\n\n{lines.join("\n\n")}")
+  (points, faults) = (tab.texts(css(".points")), tab.texts(css(".fault")))
+  drop_file(tab, "Close.txt", "Chapter 1\n\n{lines.join("\n")}")
+  expect tab.texts(css(".points")) == points and tab.texts(css(".fault")) == faults
+  expect tab.texts(css(".progress")) == ["0 of 10 ticked off"]
+}
