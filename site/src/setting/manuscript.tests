@@ -42,3 +42,28 @@ test "a line of nothing but a wide or a no-break space is blank" {
   expect blocks_of("One.\n{space}\nTwo.") == [:paragraph("One."), :paragraph("Two.")]
   expect blocks_of(space) == []
 }
+
+type Sentences = Int where 1 <= it <= 4
+
+data Passage { title: Title?, sentences: Sentences, has_blank_after: Bool }
+
+type Passages = List<Passage> where it.size <= 4
+
+test "a text that isn't wrapped has the same paragraphs, wherever its blank lines are" (
+  passages: Passages,
+) {
+  // However short the others are, one line in nine is long.
+  var text = "{prose} {prose}\n", expected: List<Block> = [:paragraph("{prose} {prose}")]
+  for passage in passages {
+    if passage.title is some(title) {
+      text.add("{title.source}\n\n")
+      expected.push(:heading(title.heading))
+    }
+
+    words = List.filled(passage.sentences, prose).join(" ")
+    text.add("{words}\n{if passage.has_blank_after { "\n" } else { "" }}")
+    expected.push(:paragraph(words))
+  }
+
+  expect blocks_of(text) == expected
+}
