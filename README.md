@@ -55,8 +55,10 @@ To check a book of your own, use **Open a book**, or drop a file on the page. It
 - A TSV of word positions, as written by `pdftotext -tsv` or Tesseract.
 - A CSV with a row for each word, and the columns `page,line,left,width,text`, in any unit. It may
   have `top` and `height` as well as `line`, or in its place.
-- Plain text, which it sets in Times. **Typesetting** changes how. Blank lines part its paragraphs,
-  and if it has none at all, each line is one.
+- Plain text, which it sets in Times. **Typesetting** changes how. Blank lines part its paragraphs.
+  But each line is a paragraph if it has none at all, or if over a tenth of its other lines have over 120
+  characters, not counting spaces at their ends. So a text of short paragraphs needs blank lines between
+  all of them or none, and one that's wrapped has to be wrapped at 120 or less.
 
 ## What isn't plain prose
 

@@ -287,5 +287,5 @@ test "a text with a line for each paragraph is set so, though its heading has a 
   (points, faults) = (tab.texts(css(".points")), tab.texts(css(".fault")))
   drop_file(tab, "Close.txt", "Chapter 1\n\n{lines.join("\n")}")
   expect tab.texts(css(".points")) == points and tab.texts(css(".fault")) == faults
-  expect tab.texts(css(".progress")) == ["0 of 10 ticked off"]
+  expect points == ["30 pts", "20 pts"]
 }

@@ -3,11 +3,13 @@
 pub type Block = heading(Text) | paragraph(Text)
 
 const longest_heading = 80
+const longest_wrapped_line = 120
 
-// Blank lines part the paragraphs. In a text that has none, each line is a paragraph.
+// Blank lines part the paragraphs. In a text that has none, or that has many long lines, each line
+// is a paragraph.
 pub fn blocks_of(text: Str) -> List<Block> {
   rows = text.trim().lines()
-  is_wrapped = rows.any(row => row.is_blank())
+  is_wrapped = rows.any(row => row.is_blank()) and not has_many_long_lines(rows)
   var blocks = List<Block>(), gathered = ""
   for row in rows {
     is_marked = is_heading_mark(row.cut(' ').0)
@@ -18,6 +20,11 @@ pub fn blocks_of(text: Str) -> List<Block> {
 
   finish(edit blocks, edit gathered)
   blocks
+}
+
+fn has_many_long_lines(rows: [Str]) -> Bool {
+  long = rows.count(row => not row.is_blank() and row.trim().char_count() > longest_wrapped_line)
+  10 * long > rows.count(row => not row.is_blank())
 }
 
 fn finish(edit blocks: List<Block>, edit gathered: Text) {

@@ -67,3 +67,17 @@ test "a text that isn't wrapped has the same paragraphs, wherever its blank line
 
   expect blocks_of(text) == expected
 }
+
+// How many blocks a text has, if it's a heading, this line, and some short ones.
+fn count_with(line: Str, short_lines: Int) -> Int {
+  blocks_of("Chapter 1\n\n\n{line}\n{"Yes.\n".repeat(short_lines)}").size
+}
+
+test "over a tenth of the lines that aren't blank have to have over 120 characters" {
+  expect count_with("a".repeat(121), 7) == 9
+  expect count_with("a".repeat(121), 8) == 2
+  expect count_with("é".repeat(120), 7) == 2
+  expect count_with("Yes.".pad_end(132), 7) == 2
+}
+
+expect blocks_of("Chapter 1\n\n{"{"noon ".repeat(60)}\n".repeat(10)}").size == 1 + 10
