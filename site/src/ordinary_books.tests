@@ -289,3 +289,14 @@ test "a text with a line for each paragraph is set so, though its heading has a 
   expect tab.texts(css(".points")) == points and tab.texts(css(".fault")) == faults
   expect points == ["30 pts", "20 pts"]
 }
+
+test "a trial keeps the hyphen of a compound that the book prints elsewhere" {
+  var broken = [indented, loose, loose, spaced(4, 0.0)].list()
+  (broken[1].words[8].text, broken[2].words[0].text) = ("well-", "known")
+  whole = spaced(3, 0.0).plus(Ink { text: "well-known", left: 67.5, width: 46.0 })
+  tab = open_pages([broken + filler + [indented, whole]])
+  tab.press("j")
+  tab.click("Try resetting it")
+  words = tab.texts(css("[aria-label=Reset] .type text")).filter(word => word != "noon")
+  expect words == ["well-known"] or words == ["well-", "known"]
+}
