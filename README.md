@@ -12,31 +12,6 @@ It's written in Stet, whose pages are experimental. It has only been tried in Ch
     stet prove          # proves the claims
     stet release        # writes the site to site/dist
 
-## Questions for the owner
-
-The brief doesn't settle these. Each says what happens today, and what could happen instead.
-
-1. **Should dot leaders make a contents entry?** The rule below doesn't cover them, so such a page is
-   listed for loose lines and a river at every column of dots, and can head the list. The dots could
-   count as the gap before the number.
-2. **Should a finding give the printed page number?** It gives the file's, which front matter puts out
-   of step. It could read the folios, or ask which page is page 1.
-3. **Should what's printed around the text be known by its repeating?** A running head of two lines,
-   line numbers in the margin, and the heads and folios of a CSV that numbers its lines are all read
-   as text. Then a paragraph that runs over a page can be listed twice and lose its widow, and a TSV's
-   line numbers can be out.
-4. **Does a paragraph run on past a picture, or past pages that the file lacks?** A caption ends it, so
-   it's listed twice. Missing pages don't, so a file of only the corrected pages can join two
-   paragraphs, and report an orphan and a widow that aren't there. Each could be the other way.
-5. **Is it a stack if the page turns in the middle?** Two hyphens at the foot of a page and two at the
-   top of the next aren't reported. The brief keeps only rivers to one page.
-6. **Does a short line beside a drop capital end its paragraph?** It doesn't, so if its spaces are wide
-   it's called loose, though a reader would take it for a short last line.
-7. **May a trial resetting close up a compound?** In proofs from a file, "well-" and "known" on two
-   lines become "wellknown". It could keep every such break, and would then find fewer improvements.
-8. **Is a text with a line for each paragraph to be set so, if it has some blank lines too?** Blank
-   lines alone part it, so a whole chapter can be one paragraph. It could go by the lines' lengths.
-
 ## Using it
 
 It opens on a sample novel of 405 pages, which it writes from shuffled phrases and sets itself.
@@ -259,8 +234,11 @@ These are only tested:
   numbers are the file's, which for a PDF may differ from the printed ones. Odd pages are on the right.
 - In a file, a paragraph begins at a new indent, after a short line, or after white space that it
   doesn't run on past. So it expects one justified column, and doesn't check verse, or a quotation that's indented on the right.
-- Hyphenation is a few cautious rules for English, and not a dictionary. A trial resetting of proofs
-  from a file can't tell a compound's own hyphen at a line's end, so it may close that word up.
+- Hyphenation is a few cautious rules for English, and not a dictionary. In a trial resetting of proofs
+  from a file, a word that was broken keeps its hyphen if the book prints the same compound within a
+  line anywhere, whatever its capitals and the punctuation around it. Footnotes and running heads count.
+  Otherwise it's closed up, so a compound that's printed only once, or only in the plural or with a
+  note's number, can lose its hyphen.
 - It refuses a table over 50 MB, a text over 4 MB, and a page of over 400 lines or a line of over 400
   words.
 

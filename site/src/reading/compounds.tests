@@ -1,5 +1,5 @@
 import unicode
-import ./printed { Printed, blank, csv_of, filler, indented, spaced }
+import ./printed { Printed, blank, capital, csv_of, filler, indented, short, spaced, spread }
 import ./proofs { read_proofs }
 import ../rules/findings { Standards }
 import ../setting/resetting { Setting, as_printed, improve }
@@ -70,4 +70,26 @@ test "a trial from a file has a broken word's hyphen just if the book prints it 
   closed_up = "{broken.head.strip_suffix("-") else "ill"}{broken.tail}"
   word = if elsewhere == :nowhere { closed_up } else { "{broken.whole}" }
   expect trial_of(pages, 4).filter(it => it != "noon").join("") == "{here.before}{word}{here.after}"
+}
+
+// What a trial makes of a word that's broken so, in a book that has this page too.
+fn tried(head: Str, tail: Str, page: List<Printed>) -> Text {
+  var above = copy indented, below = spaced(4, 0.0)
+  (above.words[8].text, below.words[0].text) = (head, tail)
+  trial_of([[above, below] + filler, page], 0).filter(it => it != "noon").join("")
+}
+
+test "a compound's hyphen shows in a trial though the file broke it with a soft one" {
+  expect tried("well\u{ad}", "known", [indented, short.saying("well-known")]) == "well-known"
+}
+
+test "it has to be the same compound, and within a line" {
+  expect tried("well-", "known", [indented, short.saying("less-well-known")]) == "wellknown"
+  expect tried("well-", "known", [indented.saying("well-"), short.saying("known")]) == "wellknown"
+}
+
+test "it may begin with a drop capital" {
+  beside = spread(9, 25.0, 225.0).saying("ell-known")
+  expect tried("well-", "known", [beside.plus(capital(23.0, text: "W")), beside, short])
+    == "well-known"
 }

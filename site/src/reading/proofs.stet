@@ -1,5 +1,6 @@
 // Makes a book from a file of word positions. Such a file doesn't say where the margins, paragraphs
 // and headings are, so they're worked out as a reader would, from the shape of the lines.
+import ./compounds { compounds_in, mark_broken_compounds }
 import ./contents { is_contents_entry }
 import ./footnotes { remove_footnotes }
 import ./furniture { mark_furniture, remove_furniture }
@@ -37,6 +38,7 @@ data Frame { format: Format, top: Int, text_size: Int?, indent: Int? }
 pub fn read_proofs(text: Str) -> Proofs {
   var boxes = with_heights_of_type(read_words(text))
   var sheets = checked_sheets(boxes)
+  compounds = compounds_in(sheets)
   heads = take_running_heads(edit sheets)
   numbers = find_margin_numbers(sheets)
 
@@ -48,7 +50,7 @@ pub fn read_proofs(text: Str) -> Proofs {
     sheets = checked_sheets(boxes)
   }
 
-  var proofs = proofs_of(sheets)
+  var proofs = proofs_of(sheets, compounds)
   proofs.furniture_count += heads.size
   proofs.margin_number_count = numbers.size
   proofs
@@ -56,7 +58,7 @@ pub fn read_proofs(text: Str) -> Proofs {
 
 // The book with its lengths in the em of all the file's words, as ticks in the old form have them.
 pub fn read_for_old_ticks(text: Str) -> Book {
-  proofs_of(checked_sheets(with_heights_of_type(read_words(text)))).book
+  proofs_of(checked_sheets(with_heights_of_type(read_words(text))), Set<Text>()).book
 }
 
 fn checked_sheets(boxes: [WordBox]) -> List<Sheet> {
@@ -73,7 +75,7 @@ fn remove_boxes(edit boxes: List<WordBox>, sources: [Source]) {
   }
 }
 
-fn proofs_of(take sheets: List<Sheet>) -> Proofs {
+fn proofs_of(take sheets: List<Sheet>, compounds: Set<Text>) -> Proofs {
   text_size = text_size_of(sheets)
   leading = leading_of(sheets, text_size, row => row.y)
   mark_furniture(edit sheets, leading, text_size)
@@ -81,6 +83,7 @@ fn proofs_of(take sheets: List<Sheet>) -> Proofs {
   furniture_count = remove_furniture(edit sheets)
   measure = align_with_margins(edit sheets)
   mark_pictures(edit sheets, measure, text_size)
+  mark_broken_compounds(edit sheets, compounds)
 
   space = normal_space_of(sheets, measure)
   format = Format { measure, space: space.width, leading: max(leading, 1) }
@@ -119,7 +122,7 @@ fn add_sheet(edit book: Book, sheet: Sheet, frame: Frame) {
     line.is_heading = not row.is_beside_capital
       and not is_mid_paragraph
       and is_heading(book, line, is_first: i == 0, is_displayed: is_displayed(sheet.rows, i, frame))
-    line.ends_at = likely_joint(line)
+    line.ends_at = if row.breaks_compound { :seam } else { likely_joint(line) }
     if book.lines.last() is some(above) {
       is_new = if is_mid_paragraph {
         false

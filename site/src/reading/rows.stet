@@ -26,6 +26,8 @@ pub data Row {
   // It's a caption inside a paragraph, or the row with which that runs on after a picture.
   is_caption: Bool = false,
   runs_on: Bool = false,
+  // It ends in a compound's own hyphen.
+  breaks_compound: Bool = false,
 }
 
 // One of the file's boxes, by its index, and where that begins in its row.

@@ -1,7 +1,7 @@
 // Faults in where lines break: stacks of hyphens, and lines that are stranded at a page's edge.
 import ./book { Book, Line, is_next_line }
 
-const hyphens: List<Text> = ["-", "\u{2010}", "\u{ad}"]
+pub const hyphens: List<Text> = ["-", "\u{2010}", "\u{ad}"]
 
 // A typewriter's dash, "--", isn't a hyphen, and nor is one that stands by itself.
 pub fn ends_in_hyphen(line: Line) -> Bool {

@@ -89,6 +89,9 @@ fn whole_words(lines: [Line]) -> List<Word> {
       edit head = words[words.size - 1]
       if lines[i - 1].ends_at == :syllable {
         (head.text, head.right) = (without_hyphen(head.text), head.right - hyphen_width)
+      } else if head.text.ends_with("\u{ad}") {
+        // A soft hyphen wouldn't show inside a line.
+        head.text = "{without_hyphen(head.text)}-"
       }
 
       head.text.add(line.words[0].text)
