@@ -2,7 +2,7 @@
 import ./contents { is_contents_entry }
 import ./footnotes { remove_footnotes }
 import ./furniture { mark_furniture, remove_furniture }
-import ./measure { is_justified, justified_margins }
+import ./measure { full_extent_of, is_justified, margins_of }
 import ./page_numbers { is_in_digits }
 import ./rows { Row, Sheet, Source, leading_of, rounding, text_size_of, tolerance }
 import ../rules/book { em }
@@ -15,8 +15,9 @@ const clearance = em / 2 - rounding
 // Gives the boxes of each number.
 pub fn find_margin_numbers(sheets: [Sheet]) -> List<List<Source>> {
   text = text_of(sheets)
-  margins = justified_margins(text) else return []
   justified = Set.of(text.filter_map(sheet => if is_justified(sheet) { sheet.page } else { none }))
+  if justified.is_empty() { return [] }
+  margins = margins_of(text, full_extent_of(text, sheet => justified.has(sheet.page)))
   numbers = sheets.flat_map(sheet => {
     numbers_on(sheet, margins.on(sheet.page), justified.has(sheet.page))
   })

@@ -17,22 +17,17 @@ pub fn Margins.on(self, page: Int) -> (Int, Int) {
   (max(left, right - @width), min(right, left + @width))
 }
 
-// It's none if no page has justified text.
-pub fn justified_margins(sheets: [Sheet]) -> Margins? {
-  justified = sheets.filter(sheet => is_justified(sheet))
-  if justified.is_empty() { none } else { margins_of(sheets, full_extent_of(justified)) }
-}
-
 // Two lines end at its right edge, and not just by having the same words, as titles might.
 pub fn is_justified(sheet: Sheet) -> Bool {
-  (edge, gaps) = (rightmost(sheet), sheet.rows.flat_map(row => row.gaps()))
+  edge = rightmost(sheet)
   sheet.rows.count(row => (row.right() - edge).abs() <= in_line / 2) >= 2
-    and gaps.any(gap => (gap - gaps[0]).abs() > 2 * pixel)
+    and sheet.rows.first_where(row => row.words.size > 1)?.gaps() is some([space, ..])
+    and sheet.rows.any(row => row.gaps().any(gap => (gap - space).abs() > 2 * pixel))
 }
 
 // Has every word measured from its page's left margin, and returns the measure.
 pub fn align_with_margins(edit sheets: List<Sheet>) -> Int {
-  full_extent = full_extent_of(sheets)
+  full_extent = full_extent_of(sheets, _ => true)
   remove_margins(edit sheets, margins_of(sheets, full_extent))
   measure_of(sheets, full_extent)
 }
@@ -62,8 +57,12 @@ fn rightmost(sheet: Sheet) -> Int {
 fn extent(sheet: Sheet) -> Int { rightmost(sheet) - leftmost(sheet) }
 
 // A page has a say for each of its lines, so that title pages can't outvote the text.
-fn full_extent_of(sheets: [Sheet]) -> Int {
-  extents = sheets.flat_map(sheet => List.filled(sheet.rows.size, extent(sheet)))
+pub fn full_extent_of(sheets: [Sheet], has_say: fn(Sheet) -> Bool) -> Int {
+  var extents = List<Int>()
+  for sheet in sheets {
+    if has_say(sheet) { extents.grow_by(sheet.rows.size, extent(sheet)) }
+  }
+
   max(percentile(extents, 75) else 0, 1)
 }
 
@@ -84,10 +83,15 @@ fn measure_of(sheets: [Sheet], full_extent: Int) -> Int {
 
 // A page that's filled from side to side shows its own margin. Any other is taken to have the same
 // as the filled pages on its side of the spine.
-fn margins_of(sheets: [Sheet], full_extent: Int) -> Margins {
-  filled = sheets
-    .filter(sheet => is_filled(sheet, full_extent))
-    .map(sheet => (sheet.page, leftmost(sheet), rightmost(sheet)))
+pub fn margins_of(sheets: [Sheet], full_extent: Int) -> Margins {
+  filled = sheets.filter_map(sheet => {
+    if is_filled(sheet, full_extent) {
+      (sheet.page, leftmost(sheet), rightmost(sheet))
+    } else {
+      none
+    }
+  })
+
   either_side = percentile(filled.map(it => it.1), 50) else 0
   usual = [0, 1].map(side => {
     percentile(filled.filter(it => it.0 % 2 == side).map(it => it.1), 50)
