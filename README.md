@@ -51,15 +51,13 @@ if the file had never had them.
   that a printer's slug doesn't hide one.
 - A footnote or a heading that fits the rule is taken for one, as "Chapter 7" is in the text's own
   type, if most pages open a chapter.
-- A CSV that numbers its lines keeps its heads and folios.
 
 A line that stands alone, above or below where the pages have their text, is left out in the same way,
 even if it doesn't repeat.
 
 - A short file may have no full page to show where that is. Then a line is kept if it's in large type
-  above the text, or is the text's size and is as wide as the rest or ends a sentence. So in a
-  short file, a heading in the text's own type can be taken for a running head, and a large running
-  head can be kept.
+  above the text, or is the text's size and is as wide as the rest or ends a sentence. So a large
+  running head can be kept there.
 - A single page loses a number at its foot, and a head that's in small type or stands over text that
   begins in mid-sentence. Any other head is counted as a line.
 - A head that fits neither rule is taken for text. That's one of three lines, or one that doesn't
@@ -97,8 +95,9 @@ line begins another. No trial resetting is offered for the capital's paragraph, 
 two lines beside it.
 
 - In a file without heights it's taken for a word. One that's a picture isn't seen at all.
-- If a paragraph's last line beside the capital is full, the next paragraph is listed with it. So it is
-  if that line is within 0.7 em of full, unless it ends as a paragraph might and the next is indented.
+- If a paragraph's last line beside the capital is full, the next paragraph is listed with it. A line
+  within 0.7 em of the margin counts as full, unless it stops short, ends as a paragraph might, and has
+  an indent after it.
 - The capital is quoted as part of the next word, even where it's a word itself, such as "I".
 
 **An indented quotation's** justified lines have no say in what the normal space is. Such a line is
@@ -148,16 +147,24 @@ counted and drawn, but has no findings, starts no chapter, and is no part of a t
 - A caption under the last text on its page is left out as a footnote. One between paragraphs, or in a
   file without heights, is read as text. A quotation in small type that fits the rule is a caption.
 - In a CSV that numbers its lines, a skipped number counts as white space.
-- A paragraph can run on past pages that the file lacks, and so have a false widow and orphan.
 
 **A contents entry** is a line that ends in a page number, in digits or lower-case roman, where the gap
 before that number is over two ems and over twice each of the line's other gaps. It's counted and
 drawn, but it has no stretch and no findings, and is a paragraph by itself.
 
-- An entry whose dots lead up to its number isn't one, so rows of dots may be reported as rivers
-  and as loose lines.
-- Any other line in a file that fits the rule is one, such as a row of a table.
+- Any line in a file that fits the rule is one, such as a row of a table.
 - The em is estimated from how wide the book's words would be in Times.
+
+## Limits
+
+Besides those that are given with each rule above:
+
+- Dot leaders don't make a contents entry, so rows of dots may be reported as rivers and loose lines.
+- Page numbers are the file's, which for a PDF may differ from the printed ones.
+- A CSV that numbers its lines keeps its heads and folios.
+- A paragraph can run on past pages that the file lacks, and so have a false widow and orphan.
+- A stack is on one page, so hyphens on both sides of a page turn aren't added up.
+- In a short file, a heading in the text's own type can be taken for a running head.
 
 ## The rules that it keeps
 
@@ -210,10 +217,15 @@ These are only tested:
   that have each in many shapes. They compare every line's place, paragraph and stretch with what was
   printed, or for quotations, the normal space with that of the same book without their justified
   lines.
+- That running heads, folios and numbers in the margins change no finding. Tests add them to drawn
+  books, and expect the very same book to be read.
+- Finding pictures and captions, and so that a paragraph which runs past one is listed once. Tests draw
+  such paragraphs, and compare all of their findings with what a reader would see.
+- That a short line beside a drop capital is taken for its paragraph's last.
 - That two rivers which run side by side are both given, each by its longest course. That's compared
   with a slow search.
 - That a trial resetting has the same words, and that one is usually found. Its spaces and hyphens are
-  compared with the author's only for a text that the page has set itself.
+  compared with the author's for a text that the page has set itself, and for words that a file breaks.
 - That a tick stays just as long as its paragraph does.
 - All that's drawn, and that the page hands the right book and standards to the rules. Page tests read
   back the list, the table, the strip and the pages for a small book whose answers were worked out by
@@ -229,11 +241,12 @@ These are only tested:
   thirtieth.
 - By default a line is loose above 200%, a stack is 3 hyphens on one page, and a river is 5 lines whose
   gaps share half a space. Of rivers that fork or meet, only the longest course is given.
-- Lines are counted from the top of the page, with headings and captions but without running heads, folios and
-  footnotes. A CSV's own line numbers are kept, even if it gave a drop capital a line to itself. Page
-  numbers are the file's, which for a PDF may differ from the printed ones. Odd pages are on the right.
+- Lines are counted from the top of the page, with headings and captions but without running heads,
+  folios and footnotes. A CSV's own line numbers are kept, even if it gave a drop capital a line to
+  itself. Odd pages are on the right.
 - In a file, a paragraph begins at a new indent, after a short line, or after white space that it
-  doesn't run on past. So it expects one justified column, and doesn't check verse, or a quotation that's indented on the right.
+  doesn't run on past. So it expects one justified column, and doesn't check verse, or a quotation
+  that's indented on the right.
 - Hyphenation is a few cautious rules for English, and not a dictionary. In a trial resetting of proofs
   from a file, a word that was broken keeps its hyphen if the book prints the same compound within a
   line anywhere, whatever its capitals and the punctuation around it. Footnotes and running heads count.
