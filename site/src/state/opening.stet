@@ -75,7 +75,9 @@ fn report_guesses(read: Proofs) {
   }
 
   if read.margin_number_count > 0 {
-    toasts.show("Left out {read.margin_number_count.with_noun("number in the margin", "numbers in the margins")}.")
+    toasts.show(
+      "Left out {read.margin_number_count.with_noun("number in the margin", "numbers in the margins")}."
+    )
   }
 
   if read.footnote_count > 0 {
