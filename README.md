@@ -19,10 +19,14 @@ It opens on a sample novel of 405 pages, which it writes from shuffled phrases a
 - Scroll or pinch on the strip to zoom, drag to move, and click to look closer.
 - Choose a paragraph in the list to see it on its page. **Try resetting it** looks for better line
   breaks and tracking, and shows the result beside the original. The proofs aren't changed.
-- Tick paragraphs off as you go. **All findings** has them in a table, to download as a CSV.
-- **Standards** sets what counts as a fault. The standards and the ticks are remembered, but a book
-  has to be opened again after a reload. A tick lapses if any line of its paragraph is moved,
-  reworded or reset, and outlasts changes to the rest of the book.
+- Tick a paragraph off to let it stand, or **Ask** for it to be reset, with a note of up to 200
+  characters. Choosing one clears the other. **All findings** has them in a table, to download as a CSV.
+- **Corrections** has the requests in the order of the book, to withdraw or to download as plain text.
+  Each has all of its findings by the present standards, hidden or not, and any better trial resetting.
+- **Open revised proofs** compares a file with the book that's open, as the next section says.
+- **Standards** sets what counts as a fault. The standards, ticks and requests are remembered, but a book
+  has to be opened again after a reload. A tick or a request lapses if any line of its paragraph is
+  moved, reworded or reset, and outlasts changes to the rest of the book.
 - **Help** gives the points for each fault, and the keys.
 
 To check a book of your own, use **Open a book**, or drop a file on the page. It takes:
@@ -34,6 +38,54 @@ To check a book of your own, use **Open a book**, or drop a file on the page. It
   But each line is a paragraph if it has none at all, or if over a tenth of its other lines have over 120
   characters, not counting spaces at their ends. So a text of short paragraphs needs blank lines between
   all of them or none, and one that's wrapped has to be wrapped at 120 or less.
+
+## Checking a revise
+
+The revise becomes the book, and is compared with the one that was open, as it then stood. That lasts
+until another book is opened, or the page is reloaded. Comparing changes no finding or rank.
+
+**Pairing.** Paragraphs are compared by their letters and digits alone, captions aside. Identical ones
+are paired first, then those with the same first 30 characters, and then those with the same last 30.
+Where several match, the first goes with the first, and so on.
+
+- A paragraph that's changed within 30 characters of both ends is Gone, and then New. So is one of under
+  30 that's changed at all. A capital, an accent or a ligature is a change, and so is a scan's misreading.
+- Of a paragraph that's split, only one part is paired, and the other is New. Of two that are joined, one
+  is Gone. That's also so if they're only read that way, as when a page turn hides an indent.
+- Where a paragraph is has no say. If one of several identical ones is added or cut, those after it get
+  their neighbors' partners. Unrelated paragraphs that begin or end alike can be paired, and so can any
+  that have no letters or digits.
+
+A pair is **set alike** if its lines have the same words, and the words take the same share of the lines
+to one part in 300, which is what a tick demands. So white that's only moved from one line to another,
+or an indent that's changed, isn't seen. Two faults are the same if they're of one kind, on the same
+lines of the paragraph.
+
+**Verdicts** follow the present standards, and count hidden faults too. Each pair or unpaired paragraph
+that has findings in either proofs gets the first that fits:
+
+1. **Same:** it's set alike, and either has the same faults, or pages and pictures break it at the same
+   lines. A page turn where there was a picture is another break, since it can strand a line.
+2. **Gone:** it's only in the earlier proofs.
+3. **Fixed:** it has no findings now.
+4. **New:** it had no findings, or is only in the revise.
+5. **Worse**, **Better** or **Level**, by its points.
+
+**Needs a look** narrows the list to the entries that are neither ticked nor Same, and those that are
+asked for.
+
+**Carrying over** happens as the revise is opened, by the standards of that moment, and is remembered.
+
+- A tick carries over if the pair is set alike, and each fault was there before. If other standards
+  later show a fault that the earlier proofs didn't have by them, the tick is off for as long as they do.
+- A request is done if its paragraph is Fixed, and not found if that has no partner, even if it has no
+  findings to be Gone with. Any other carries over with its note, as "asked before".
+- Whatever was set or cleared on the revise itself stands, however the revise had been opened. What was
+  only carried over is carried afresh by another comparison, wherever the earlier proofs have something
+  set or cleared.
+- Once two proofs have been compared, each keeps its own ticks and requests, even for a paragraph that
+  hasn't moved. They're known by all of their words and where those are, and not by the file's name.
+- Changing **Typesetting** makes another revise, which is compared with the same earlier proofs.
 
 ## What isn't plain prose
 
