@@ -27,6 +27,23 @@ pub fn Tick.matches(self, other: Tick) -> Bool {
   @key == other.key and ink_precision * (@ink - other.ink).abs() <= @ink
 }
 
+// Stands for a whole set of proofs: every word, and just where it is.
+pub fn edition_of(book: Book) -> Int {
+  var hash: u32 = 0
+  for line in book.lines {
+    hash = stir(stir(hash, line.place.page), line.place.line)
+    for word in line.words {
+      hash = stir(stir(hash, word.left), word.right)
+      for byte in word.text.bytes { hash = stir(hash, byte) }
+    }
+  }
+
+  hash
+}
+
+// The shift lets a number's high bits count as much as its low ones.
+fn stir(hash: u32, number: Int) -> u32 { (hash ^ (hash >> 15) ^ u32.wrap(number)) *% 16_777_619 }
+
 // Browsers still have ticks that were saved in this form, which only the very same file matches.
 pub fn old_tick_for(book: Book, paragraph: Int) -> Text {
   (first, end) = book.lines_of(paragraph)

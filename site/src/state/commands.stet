@@ -8,6 +8,7 @@ pub type Order =
   | next_entry
   | previous_entry
   | tick
+  | ask
   | trial
   | forward
   | back
@@ -20,7 +21,8 @@ pub type Order =
 pub const all: List<Command<Order>> = [
   Command { id: :next_entry, label: "Next paragraph in the list", keys: "j" },
   Command { id: :previous_entry, label: "Previous paragraph", keys: "k" },
-  Command { id: :tick, label: "Tick it off", keys: "x" },
+  Command { id: :tick, label: "Tick it off, to let it stand", keys: "x" },
+  Command { id: :ask, label: "Ask for it", keys: "a" },
   Command { id: :trial, label: "Try resetting it", keys: "r" },
   Command { id: :forward, label: "Forward", keys: "right" },
   Command { id: :back, label: "Back", keys: "left" },
@@ -49,7 +51,8 @@ pub fn obey(order: Order) {
   match order {
     :next_entry => review.select_neighbor(1)
     :previous_entry => review.select_neighbor(-1)
-    :tick => if review.selected_index is some(index) { review.toggle_tick(review.entries[index]) }
+    :tick => if review.selected is some(paragraph) { review.toggle_tick(paragraph) }
+    :ask => if review.selected is some(paragraph) { review.toggle_request(paragraph) }
     :trial => if review.selected is some(paragraph) and review.can_try(paragraph) {
       review.begin_trial(paragraph)
     }

@@ -1,4 +1,4 @@
-// The checker's way down the ranked list: which paragraph she's on, and which she has ticked off.
+// The checker's way down the ranked list: which paragraph she's on, and what she has decided.
 import json { Json }
 import storage
 import ./desk
@@ -6,8 +6,9 @@ import ./lens
 import ../reading/proofs { read_for_old_ticks }
 import ../reading/rows { tolerance }
 import ../rules/findings { Finding, kind_of }
+import ../rules/ledger { Ledger, Note, Request, Stance }
 import ../rules/ranking { Entry, rank }
-import ../rules/ticks { Tick, old_tick_for, tick_for }
+import ../rules/ticks { Tick, edition_of, old_tick_for, tick_for }
 import ../zoom/viewport { Level }
 
 pub live entries = rank(desk.findings, desk.standards)
@@ -21,14 +22,18 @@ pub live selected = @selected_index.map(index => @entries[index].paragraph)
 // The paragraph that's being tried in another setting.
 pub var on_trial: Int? = none
 
-// `inks` has each tick's ink under its key, and `paragraphs` has those saved in the old form.
+// Ticks that were made before there was a ledger. `inks` has each one's ink under its key, and
+// `paragraphs` has those saved in the old form.
 data Ticks { paragraphs: List<Text> = [], inks: Map<Text, Int> = Map() }
 Ticks is Json
 
 live saved_ticks = storage.slot("ticks", Ticks {})
 live old_ticks = Set.of(@saved_ticks.value.paragraphs)
 
-pub live ticked_count = @entries.count(entry => is_ticked(entry))
+live saved_ledger = storage.slot("ledger", Ledger())
+live edition = edition_of(desk.book)
+
+pub live ticked_count = @entries.count(entry => is_ticked(entry.paragraph))
 
 pub fn reset() {
   (@chosen, @on_trial) = (none, none)
@@ -72,21 +77,40 @@ pub fn begin_trial(paragraph: Int) { @on_trial = paragraph }
 
 pub fn end_trial() { @on_trial = none }
 
-pub fn is_ticked(entry: Entry) -> Bool {
-  tick = tick_for(desk.book, entry.paragraph)
-  (@saved_ticks.value.inks.get(tick.key) is some(ink) and tick.matches(Tick { ..tick, ink }))
-    or @old_ticks.has(old_tick_for(desk.book, entry.paragraph))
+pub fn is_ticked(paragraph: Int) -> Bool { stance_on(paragraph) == :ticked }
+
+pub fn request_for(paragraph: Int) -> Request? {
+  if stance_on(paragraph) is :asked(request) { request } else { none }
 }
 
-pub fn toggle_tick(entry: Entry) {
-  tick = tick_for(desk.book, entry.paragraph)
-  (old_tick, was_ticked) = (old_tick_for(desk.book, entry.paragraph), is_ticked(entry))
-  @saved_ticks.change(saved => if was_ticked {
-    saved.inks.retain((key, _) => key != tick.key)
-    saved.paragraphs.retain(other => other != old_tick)
-  } else {
-    saved.inks[tick.key] = tick.ink
-  })
+pub fn toggle_tick(paragraph: Int) {
+  decide(paragraph, if is_ticked(paragraph) { :clear } else { :ticked })
+}
+
+pub fn toggle_request(paragraph: Int) {
+  decide(paragraph, if request_for(paragraph) is none { :asked(Request {}) } else { :clear })
+}
+
+pub fn set_note(paragraph: Int, note: Note) {
+  if request_for(paragraph) is some(request) {
+    decide(paragraph, :asked(Request { ..request, note }))
+  }
+}
+
+fn stance_on(paragraph: Int) -> Stance {
+  tick = tick_for(desk.book, paragraph)
+  if @saved_ledger.value.latest(tick) is some(decision) { return decision.stance }
+  if was_ticked_of_old(paragraph, tick) { :ticked } else { :clear }
+}
+
+fn was_ticked_of_old(paragraph: Int, tick: Tick) -> Bool {
+  (@saved_ticks.value.inks.get(tick.key) is some(ink) and tick.matches(Tick { ..tick, ink }))
+    or @old_ticks.has(old_tick_for(desk.book, paragraph))
+}
+
+fn decide(paragraph: Int, stance: Stance) {
+  (proofs, tick) = (@edition, tick_for(desk.book, paragraph))
+  @saved_ledger.change(ledger => ledger.decide(proofs, tick, stance))
 }
 
 // Saves in the new form any old ticks that are for this table of words.

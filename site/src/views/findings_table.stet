@@ -70,7 +70,7 @@ pub view FindingsTable(on.close) {
 fn list_rows() -> List<Row> {
   var standings = Map<Int, (Int, Bool)>()
   for index, entry in review.entries {
-    standings[entry.paragraph] = (index + 1, review.is_ticked(entry))
+    standings[entry.paragraph] = (index + 1, review.is_ticked(entry.paragraph))
   }
 
   List.filled_by(desk.findings.size, index => {

@@ -18,7 +18,7 @@ ol { flex: 1; min-height: 0; margin: 0; padding: 0; overflow-y: auto; list-style
 .entry {
   position: relative;
   display: grid;
-  grid-template-columns: minmax(0, 1fr) auto;
+  grid-template-columns: minmax(0, 1fr) auto auto;
   align-items: center;
   gap: 0.15rem 0.6rem;
   margin: 0;
@@ -33,7 +33,7 @@ ol { flex: 1; min-height: 0; margin: 0; padding: 0; overflow-y: auto; list-style
 /* The opening words' button covers the whole card, and the other controls sit above it. */
 .opening { display: grid; grid-template-columns: 1.6rem minmax(0, 1fr) auto; align-items: baseline; gap: 0.3rem; }
 .opening::after { content: ""; position: absolute; inset: 0; }
-.entry input, .faults > * { position: relative; }
+.entry input, .ask, .faults > * { position: relative; }
 
 .rank { color: var(--muted-foreground); font-weight: 600; font-size: 0.8125rem; }
 q { overflow: hidden; font: 1rem var(--font-book); quotes: none; text-overflow: ellipsis; white-space: nowrap; }
@@ -44,3 +44,8 @@ q { overflow: hidden; font: 1rem var(--font-book); quotes: none; text-overflow: 
 .fault:hover .where { text-decoration: underline; }
 .what { min-width: 6.4rem; color: var(--kind-color); font-weight: 600; }
 .try { margin-top: 0.35rem; border: 1px solid var(--border); background: var(--background); }
+
+.ask { min-height: 1.6rem; padding: 0 0.45rem; font-size: 0.75rem; }
+.ask[aria-pressed="true"] { border-color: var(--foreground); background: var(--foreground); color: var(--background); }
+.request { display: flex; align-items: center; gap: 0.5rem; width: 100%; margin-top: 0.3rem; }
+.request input { flex: 1; min-width: 0; min-height: 1.9rem; padding-block: 0; }

@@ -2,6 +2,7 @@
 import icons { Icon }
 import ./wording { fault_text, place_text }
 import ../rules/findings { Finding, Kind, kind_of }
+import ../rules/ledger { Note, longest_note }
 import ../rules/ranking { Entry }
 import ../state/desk
 import ../state/review
@@ -48,7 +49,8 @@ view KindToggle(kind: Kind) {
 
 view Card(entry: Entry, rank: Int) {
   live is_selected = review.selected == entry.paragraph
-  live is_ticked = review.is_ticked(entry)
+  live is_ticked = review.is_ticked(entry.paragraph)
+  live request = review.request_for(entry.paragraph)
   (first, _) = desk.book.lines_of(entry.paragraph)
 
   <li class="entry" class.selected={@is_selected} class.ticked={@is_ticked}>
@@ -57,14 +59,35 @@ view Card(entry: Entry, rank: Int) {
       <q>{desk.book.lines[first].text()}</q>
       <span class="points">"{entry.points} pts"</span>
     </button>
+    <button
+      class="small ask"
+      aria-label="Ask for number {rank}"
+      aria-pressed={@request is not none}
+      on.click={review.toggle_request(entry.paragraph)}
+    >
+      "Ask"
+    </button>
     <input
       type="checkbox"
+      title="Let it stand"
       aria-label="Tick off number {rank}"
       checked={@is_ticked}
-      on.change={review.toggle_tick(entry)}
+      on.change={review.toggle_tick(entry.paragraph)}
     />
     <div class="faults">
       for i, finding in entry.findings key i { <FindingButton finding={finding}/> }
+      if @request is some(request) {
+        <div class="request">
+          <span class="badge warning">"Asked for"</span>
+          <input
+            aria-label="Note for number {rank}"
+            placeholder="A note for the typesetter"
+            maxlength={longest_note}
+            value={request.note}
+            on.input={if Note.of(value) is some(note) { review.set_note(entry.paragraph, note) }}
+          />
+        </div>
+      }
       if @is_selected and review.can_try(entry.paragraph) {
         <button class="small try" on.click={review.begin_trial(entry.paragraph)}>
           <Icon name={icons.wand_sparkles}/>"Try resetting it"

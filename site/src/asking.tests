@@ -1,0 +1,67 @@
+import test_tabs
+import ./reading/printed { filler }
+import ./sample_proofs {
+  bad, entries, first_proofs, good, loose, open_book, open_marked_proofs, open_proofs,
+}
+
+with test_tabs
+
+const marked: List<Text> = [
+  "1 book, Asked for",
+  "2 hook, ticked",
+  "3 pond, Asked for, Take back a word",
+]
+
+test "asking clears a tick, and requests outlast a reload with their notes" {
+  tab = open_marked_proofs()
+  expect entries(tab) == marked
+  tab.reload()
+  open_book(tab, first_proofs)
+  expect entries(tab) == marked
+}
+
+test "ticking clears a request, and a second click takes one back" {
+  tab = open_marked_proofs()
+  tab.click("Tick off number 3")
+  tab.click("Ask for number 1")
+  expect entries(tab) == ["1 book", "2 hook, ticked", "3 pond, ticked"]
+}
+
+test "a request lapses if its paragraph is reset or moved, and outlasts other changes" {
+  tab = open_marked_proofs()
+  open_book(tab, bad("book") + loose("hook") + good("body") + loose("pond") + filler)
+  expect entries(tab) == ["1 book", "2 hook, ticked", "3 pond, Asked for, Take back a word"]
+  open_book(tab, filler + first_proofs)
+  expect entries(tab) == ["1 book", "2 hook", "3 pond"]
+}
+
+test "a note can have 200 characters, whatever their bytes, and its keys aren't shortcuts" {
+  tab = open_proofs(first_proofs)
+  for key in ["j", "a"] { tab.press(key) }
+  tab.press_in("Note for number 1", "x")
+  tab.type("Note for number 1", "é".repeat(200))
+  expect tab.attribute("Note for number 1", "maxlength") == "200"
+  tab.reload()
+  open_book(tab, first_proofs)
+  expect entries(tab) == ["1 book, Asked for, {"é".repeat(200)}", "2 hook", "3 pond"]
+}
+
+test "two tabs keep each other's decisions" {
+  (one, other) = (open_proofs(first_proofs), open_proofs(first_proofs))
+  one.click("Ask for number 1")
+  other.click("Tick off number 2")
+  one.click("Tick off number 3")
+  for tab in [one, other] {
+    expect entries(tab) == ["1 book, Asked for", "2 hook, ticked", "3 pond, ticked"]
+  }
+}
+
+test "a tick from before there were requests is kept, and asking clears it" {
+  tab = open_proofs(first_proofs)
+  tab.store(:local, "ticks", `{"paragraphs":[],"inks":{"1.4.2998230898":2311}}`)
+  expect entries(tab) == ["1 book", "2 hook, ticked", "3 pond"]
+  tab.click("Ask for number 2")
+  expect entries(tab) == ["1 book", "2 hook, Asked for", "3 pond"]
+  tab.click("Ask for number 2")
+  expect entries(tab) == ["1 book", "2 hook", "3 pond"]
+}

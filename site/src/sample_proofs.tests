@@ -1,0 +1,61 @@
+// Small proofs to mark and to revise. Each paragraph has three lines, and one word 26 times.
+import test_tabs { BrowserTab, css, open_tab }
+import ./helpers { drop_file }
+import ./reading/printed { Printed, csv_of, filler, spaced, spread }
+
+pub fn good(word: Str) -> List<Printed> { set(word, 9, 10) }
+
+// It has 15 points, for 225% on its second line.
+pub fn loose(word: Str) -> List<Printed> { set(word, 9, 9) }
+
+// It has 45 points, for 303% and 225%.
+pub fn bad(word: Str) -> List<Printed> { set(word, 8, 9) }
+
+fn set(word: Str, first: Int, second: Int) -> List<Printed> {
+  [spread(first, 12.0, 225.0), spread(second, 0.0, 225.0), spaced(26 - first - second, 0.0)].map(
+    line => line.saying(word)
+  )
+}
+
+pub const first_proofs = loose("book") + loose("hook") + good("pony") + loose("pond") + filler
+
+pub fn open_proofs(lines: List<Printed>) -> BrowserTab {
+  tab = open_tab("/")
+  open_book(tab, lines)
+  tab
+}
+
+pub fn open_book(tab: BrowserTab, lines: List<Printed>) {
+  drop_file(tab, "First.csv", csv_of([lines]))
+}
+
+// Book and pond end up asked for, and hook ticked.
+pub fn open_marked_proofs() -> BrowserTab {
+  tab = open_proofs(first_proofs)
+  tab.click("Ask for number 3")
+  tab.type("Note for number 3", "Take back a word")
+  tab.click("Tick off number 2")
+  tab.click("Tick off number 1")
+  tab.click("Ask for number 1")
+  tab
+}
+
+// Each entry's rank and first word, its badges, its tick and its note.
+pub fn entries(tab: BrowserTab) -> List<Text> {
+  openings = tab.texts(css(".entry q"))
+  ranks = tab.texts(css(".entry .rank"))
+  List.filled_by(ranks.size, i => {
+    var parts = ["{ranks[i]} {openings[i].cut(' ').0}"].list()
+    parts += tab.texts(css(".entry:has([aria-label='Tick off number {ranks[i]}']) .badge"))
+    if tab.is_checked("Tick off number {ranks[i]}") { parts.push("ticked") }
+    note = "Note for number {ranks[i]}"
+    if tab.count(note) > 0 and tab.value(note) != "" { parts.push(tab.value(note)) }
+    parts.join(", ")
+  })
+}
+
+pub fn set_loose_limit(tab: BrowserTab, percent: Int) {
+  tab.click("Standards")
+  tab.type("Loose above", "{percent}")
+  tab.press("escape")
+}
