@@ -81,6 +81,18 @@ pub fn Book.lines_of(self, paragraph: Int) -> (Int, Int) {
   (first, @lines.partition_point(line => line.paragraph <= paragraph))
 }
 
+// The paragraphs' numbers, in the order of the book.
+pub fn Book.paragraphs(self) -> List<Int> {
+  var numbers = List<Int>()
+  for line in @lines {
+    if numbers.last() != line.paragraph { numbers.push(line.paragraph) }
+  }
+
+  numbers
+}
+
+pub fn Book.first_line_of(self, paragraph: Int) -> read Line { @lines[@lines_of(paragraph).0] }
+
 // A paragraph's lines, without any captions that interrupt it.
 pub fn Book.text_of(self, paragraph: Int) -> List<Line> {
   claim every line in @lines {

@@ -18,6 +18,7 @@ live saved_standards = storage.slot("standards", Standards {})
 
 pub live standards = @saved_standards.value
 pub live atlas = Atlas(@book)
+pub live hyphenates = @book.lines.any(line => line.ends_at == :syllable)
 pub live all_findings = inspect(@book, @standards)
 pub live findings = without_kinds(@all_findings, @hidden_kinds)
 

@@ -83,6 +83,11 @@ pub fn request_for(paragraph: Int) -> Request? {
   if stance_on(paragraph) is :asked(request) { request } else { none }
 }
 
+// Each paragraph that's asked for, in the order of the book, whether or not it's in the list.
+pub fn list_requests() -> Map<Int, Request> {
+  Map.of_pairs(desk.book.paragraphs().filter_map(it => (it, try request_for(it))))
+}
+
 pub fn toggle_tick(paragraph: Int) {
   decide(paragraph, if is_ticked(paragraph) { :clear } else { :ticked })
 }

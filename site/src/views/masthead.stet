@@ -1,5 +1,6 @@
 // The page's name, the book's, and the buttons for the book as a whole.
 import icons { Icon }
+import ./corrections { Corrections }
 import ./findings_table { FindingsTable }
 import ./settings { StandardsMenu, TypesettingMenu }
 import ../state/commands
@@ -8,6 +9,7 @@ import ../state/opening
 
 pub view Masthead() {
   var shows_findings = false
+  var shows_corrections = false
   pages = desk.atlas.page_count.with_noun("page", "pages")
   lines = desk.book.lines.size.with_noun("line", "lines")
 
@@ -20,6 +22,9 @@ pub view Masthead() {
       <button class="ghost small" on.click={@shows_findings = true}>
         <Icon name={icons.list}/><span class="button-words">"All findings"</span>
       </button>
+      <button class="ghost small" on.click={@shows_corrections = true}>
+        <Icon name={icons.pencil_line}/><span class="button-words">"Corrections"</span>
+      </button>
       <button class="ghost small" on.click={commands.obey(:help)}>
         <Icon name={icons.circle_question_mark}/><span class="button-words">"Help"</span>
       </button>
@@ -29,4 +34,5 @@ pub view Masthead() {
     </div>
   </header>
   if @shows_findings { <FindingsTable on.close={@shows_findings = false}/> }
+  if @shows_corrections { <Corrections on.close={@shows_corrections = false}/> }
 }

@@ -1,7 +1,7 @@
 // A paragraph as it's printed, beside a better way to set it.
 import widgets/dialog
 import ./printed_line { PrintedLine, baseline }
-import ./wording { fault_text, place_text }
+import ./wording { advice, fault_text, place_text }
 import ../rules/spacing { stretch_of }
 import ../setting/resetting { Setting, as_printed, improve }
 import ../state/desk
@@ -12,8 +12,7 @@ const padding = 900
 
 pub view ResetDialog(paragraph: Int, on.close) {
   live printed = as_printed(desk.book, paragraph, desk.standards)
-  live better =
-    improve(@printed, desk.standards, desk.book.lines.any(line => line.ends_at == :syllable))
+  live better = improve(@printed, desk.standards, desk.hyphenates)
 
   <dialog.Dialog class="reset" aria-label="A trial resetting" on.close={on.close()}>
     <h2>"The paragraph at {place_text(@printed.excerpt.lines[0].place)}"</h2>
@@ -32,21 +31,6 @@ pub view ResetDialog(paragraph: Int, on.close) {
       <button on.click={on.close()}>"Close"</button>
     </footer>
   </dialog.Dialog>
-}
-
-fn advice(printed: Setting, better: Setting) -> Text {
-  how = if better.tracking == 0 {
-    "Break the lines as shown."
-  } else {
-    "Track it {if better.tracking < 0 { "in" } else { "out" }} by {better.tracking.abs()}/1000 em, and break the lines as shown."
-  }
-
-  saved = printed.excerpt.lines.size - better.excerpt.lines.size
-  if saved == 0 {
-    return "{how} It has as many lines as before, so nothing after it moves."
-  }
-
-  "{how} It's {saved.with_noun("line", "lines")} shorter, so check the page breaks after it."
 }
 
 view Proof(setting: Setting, title: Str) {

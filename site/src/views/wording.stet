@@ -1,6 +1,7 @@
-// How places and faults are put into words.
+// How places, faults and trials are put into words.
 import ../rules/book { Place }
 import ../rules/findings { Fault }
+import ../setting/resetting { Setting }
 
 pub fn fault_text(fault: Fault) -> Text {
   match fault {
@@ -19,6 +20,21 @@ pub fn place_text(place: Place, line_count: Int = 1) -> Text {
 
 pub fn pages_text(first: Int, last: Int) -> Text {
   if first == last { "Page {first}" } else { "Pages {first}–{last}" }
+}
+
+pub fn advice(printed: Setting, better: Setting) -> Text {
+  how = if better.tracking == 0 {
+    "Break the lines as shown."
+  } else {
+    "Track it {if better.tracking < 0 { "in" } else { "out" }} by {better.tracking.abs()}/1000 em, and break the lines as shown."
+  }
+
+  saved = printed.excerpt.lines.size - better.excerpt.lines.size
+  if saved == 0 {
+    return "{how} It has as many lines as before, so nothing after it moves."
+  }
+
+  "{how} It's {saved.with_noun("line", "lines")} shorter, so check the page breaks after it."
 }
 
 expect place_text(Place { page: 7, line: 3 }, line_count: 4) == "p. 7, lines 3–6"
