@@ -17,15 +17,27 @@ pub fn tick_for(book: Book, paragraph: Int) -> Tick {
     for byte in "{place_key(line)} {line.text()}\n".bytes { hash = hash *% 31 +% u32(byte) }
   }
 
-  ink = lines.sum(line => line.words.sum(word => word.right - word.left))
-  widest =
-    lines.map(line => line.right() - line.words[0].left).max() else panic("a paragraph has a line")
-  Tick { key: "{place_key(lines[0])}.{hash}", ink: 1000 * ink / max(widest, 1) }
+  Tick { key: "{place_key(lines[0])}.{hash}", ink: ink_of(lines) }
 }
 
 pub fn Tick.matches(self, other: Tick) -> Bool {
-  @key == other.key and ink_precision * (@ink - other.ink).abs() <= @ink
+  @key == other.key and is_same_ink(@ink, other.ink)
 }
+
+// Whether a tick would take one paragraph's lines for another's, if they were in the same places.
+pub fn are_set_alike(lines: [Line], others: [Line]) -> Bool {
+  lines.map(line => line.text()) == others.map(line => line.text())
+    and is_same_ink(ink_of(lines), ink_of(others))
+}
+
+fn ink_of(lines: [Line]) -> Int {
+  ink = lines.sum(line => line.words.sum(word => word.right - word.left))
+  widest =
+    lines.map(line => line.right() - line.words[0].left).max() else panic("a paragraph has a line")
+  1000 * ink / max(widest, 1)
+}
+
+fn is_same_ink(ink: Int, other: Int) -> Bool { ink_precision * (ink - other).abs() <= ink }
 
 // Stands for a whole set of proofs: every word, and just where it is.
 pub fn edition_of(book: Book) -> Int {

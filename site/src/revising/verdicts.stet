@@ -1,0 +1,104 @@
+// What the revise has done to each paragraph.
+import ./pairing { Pair, pair_up }
+import ../rules/book { Book, Line }
+import ../rules/findings { Finding, Kind, Standards, kind_of }
+import ../rules/ranking { rank }
+import ../rules/ticks { are_set_alike }
+
+pub table Verdict | label: Str {
+  same            | "Same"
+  gone            | "Gone"
+  fixed           | "Fixed"
+  new             | "New"
+  worse           | "Worse"
+  better          | "Better"
+  level           | "Level"
+}
+
+// Neither of these depends on the standards. Both are false of a paragraph that has no partner.
+pub data Comparison { pair: Pair, is_set_alike: Bool = false, breaks_alike: Bool = false }
+
+// A fault, by its lines in its paragraph's text, which are counted from 0.
+pub data Flaw { kind: Kind, first: Int, lines: Int }
+
+// What's wrong with one paragraph.
+pub data Account { flaws: List<Flaw> = [], points: Int = 0 }
+
+// What comes between two lines of a paragraph.
+type Interval = nothing | page | picture
+
+pub fn compare(earlier: Book, revised: Book) -> List<Comparison> {
+  pair_up(earlier, revised).map(pair => {
+    (some(one), some(other)) = (pair.earlier, pair.revised) else return Comparison { pair }
+    (before, now) = (earlier.text_of(one), revised.text_of(other))
+    Comparison {
+      pair,
+      is_set_alike: are_set_alike(now, before),
+      breaks_alike: intervals_of(before) == intervals_of(now),
+    }
+  })
+}
+
+fn intervals_of(lines: [Line]) -> List<Interval> {
+  List.filled_by(lines.size - 1, i => {
+    (above, below) = (lines[i].place, lines[i + 1].place)
+    if below.page != above.page { return Interval.page }
+    if lines[i + 1].is_below_white or below.line != above.line + 1 { :picture } else { :nothing }
+  })
+}
+
+// It has the paragraphs that have findings.
+pub fn accounts_of(book: Book, findings: [Finding], standards: Standards) -> Map<Int, Account> {
+  numbers = numbers_in_paragraphs(book)
+  Map.of(rank(findings, standards), entry => {
+    flaws = entry.findings.map(it => Flaw {
+      kind: kind_of(it.fault),
+      first: numbers[it.at],
+      lines: it.line_count(),
+    })
+
+    (entry.paragraph, Account { flaws, points: entry.points })
+  })
+}
+
+// How many lines of its paragraph's text come before each line of the book.
+fn numbers_in_paragraphs(book: Book) -> List<Int> {
+  var numbers = List<Int>(), count = 0
+  for at, line in book.lines {
+    if book.starts_paragraph(at) { count = 0 }
+    numbers.push(count)
+    if not line.is_caption { count += 1 }
+  }
+
+  numbers
+}
+
+pub fn account_for(accounts: Map<Int, Account>, paragraph: Int?) -> Account {
+  accounts.get(paragraph else return Account {}) else Account {}
+}
+
+// It's none if neither proofs have a finding there.
+pub fn Comparison.verdict(
+  self,
+  earlier: Map<Int, Account>,
+  revised: Map<Int, Account>,
+) -> Verdict? {
+  (before, now) = (account_for(earlier, @pair.earlier), account_for(revised, @pair.revised))
+  if before.flaws.is_empty() and now.flaws.is_empty() { return none }
+  if @is_set_alike and (@breaks_alike or (before.has_all_of(now) and now.has_all_of(before))) {
+    return :same
+  }
+
+  if @pair.revised is none { return :gone }
+  if now.flaws.is_empty() { return :fixed }
+  if before.flaws.is_empty() { return :new }
+  if now.points > before.points {
+    :worse
+  } else if now.points < before.points {
+    :better
+  } else {
+    :level
+  }
+}
+
+fn Account.has_all_of(self, other: Account) -> Bool { other.flaws.all(flaw => @flaws.has(flaw)) }
