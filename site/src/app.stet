@@ -5,7 +5,7 @@ import ./state/opening
 import ./state/review
 import ./views/help { Help }
 import ./views/masthead { Masthead }
-import ./views/open_dialog { OpenDialog, open_first }
+import ./views/open_dialog { OpenDialog, ReviseDialog, open_first }
 import ./views/ranked_list { RankedList }
 import ./views/reset_dialog { ResetDialog }
 import ./views/stage { Stage }
@@ -21,7 +21,8 @@ view Page() {
         <section class="bench" aria-label="Proofs"><Toolbar/><Stage/></section>
         <RankedList/>
       </main>
-      if opening.is_asking { <OpenDialog/> }
+      if opening.asking_for == :book { <OpenDialog/> }
+      if opening.asking_for == :revise { <ReviseDialog/> }
       if commands.shows_help { <Help/> }
       if review.on_trial is some(paragraph) {
         <ResetDialog paragraph={paragraph} on.close={review.end_trial()}/>

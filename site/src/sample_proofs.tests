@@ -29,6 +29,11 @@ pub fn open_book(tab: BrowserTab, lines: List<Printed>) {
   drop_file(tab, "First.csv", csv_of([lines]))
 }
 
+pub fn open_revise(tab: BrowserTab, pages: [List<Printed>]) {
+  tab.click("Open revised proofs")
+  drop_file(tab, "Revise.csv", csv_of(pages))
+}
+
 // Book and pond end up asked for, and hook ticked.
 pub fn open_marked_proofs() -> BrowserTab {
   tab = open_proofs(first_proofs)

@@ -61,7 +61,7 @@ pub fn obey(order: Order) {
     :zoom_in => lens.zoom(2.0)
     :zoom_out => lens.zoom(0.5)
     :whole_book => lens.set_level(:book)
-    :open => opening.ask()
+    :open => opening.ask(:book)
     :help => @shows_help = true
   }
 }

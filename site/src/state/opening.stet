@@ -3,6 +3,7 @@ import widgets/toasts
 import ./desk
 import ./lens
 import ./review
+import ./revise
 import ../reading/proofs { Proofs, read_proofs }
 import ../reading/word_table { Unreadable, is_word_table }
 import ../setting/sample
@@ -14,44 +15,48 @@ const most_text_bytes = 4_000_000
 
 const not_text = "That isn't UTF-8 text. For a PDF, run “pdftotext -tsv” on it and open the result."
 
-pub var is_asking = false
+// A file is opened as a book by itself, or as the revise of the one on the desk.
+pub type Purpose = book | revise
+
+pub var asking_for: Purpose? = none
 pub var problem: Text? = none
 
-pub fn ask() { (@is_asking, @problem) = (true, none) }
+pub fn ask(purpose: Purpose) { (@asking_for, @problem) = (purpose, none) }
 
 pub fn cancel() {
   open_file.stop()
-  @is_asking = false
+  @asking_for = none
 }
 
-pub action open_file(file: File) {
+pub action open_file(file: File, purpose: Purpose) {
   restart if running
 
   if Files.size(file) > most_table_bytes {
-    return refuse("That file is over 50 MB. Open it in parts.")
+    return refuse(purpose, "That file is over 50 MB. Open it in parts.")
   }
 
-  text = await Files.read_text(file) else return refuse(not_text)
-  if text.starts_with("%PDF") { return refuse(not_text) }
+  text = await Files.read_text(file) else return refuse(purpose, not_text)
+  if text.starts_with("%PDF") { return refuse(purpose, not_text) }
   name = Files.name(file)
   (title, extension) = name.cut_last('.')
   if extension?.lower_ascii() is some("csv" | "tsv") {
-    open_table(title, text)
+    open_table(title, text, purpose)
   } else {
-    open_text(title, text)
+    open_text(title, text, purpose)
   }
 }
 
 // The text may be a manuscript, or a table of words.
-pub fn open_text(title: Str, text: Str) {
-  if is_word_table(text) { return open_table(title, text.trim()) }
-  if text.is_blank() { return refuse("There's no text to set.") }
-  if text.size > most_text_bytes { return refuse("That text is over 4 MB. Set it in parts.") }
+pub fn open_text(title: Str, text: Str, purpose: Purpose) {
+  if is_word_table(text) { return open_table(title, text.trim(), purpose) }
+  if text.is_blank() { return refuse(purpose, "There's no text to set.") }
+  if text.size > most_text_bytes { return refuse(purpose, "That text is over 4 MB. Set it in parts.") }
+  make_room(purpose)
   desk.set_manuscript(title, text)
   start_over()
 }
 
-pub fn open_sample() { open_text(sample.title, sample.manuscript()) }
+pub fn open_sample() { open_text(sample.title, sample.manuscript(), :book) }
 
 // Every line moves, so this is as good as a new book.
 pub fn redesign(design: Design) {
@@ -59,9 +64,10 @@ pub fn redesign(design: Design) {
   start_over()
 }
 
-fn open_table(title: Str, text: Str) {
-  read = read_proofs(text) catch Unreadable(mistake) { return refuse(mistake.reason) }
+fn open_table(title: Str, text: Str, purpose: Purpose) {
+  read = read_proofs(text) catch Unreadable(mistake) { return refuse(purpose, mistake.reason) }
   if read.furniture_count + read.margin_number_count > 0 { review.renew_old_ticks(text) }
+  make_room(purpose)
   desk.set_proofs(title, read.book)
   start_over()
   report_guesses(read)
@@ -97,10 +103,12 @@ fn report_guesses(read: Proofs) {
   }
 }
 
+fn make_room(purpose: Purpose) { if purpose == :revise { revise.begin() } else { revise.end() } }
+
 fn start_over() {
   cancel()
   lens.reset()
   review.reset()
 }
 
-fn refuse(reason: Str) { (@is_asking, @problem) = (true, reason) }
+fn refuse(purpose: Purpose, reason: Str) { (@asking_for, @problem) = (purpose, reason) }

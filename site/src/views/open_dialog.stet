@@ -1,4 +1,4 @@
-// Asks for proofs to check, or for a text to set.
+// Asks for proofs to check, for a text to set, or for a revise.
 import icons { Icon }
 import uploads
 import widgets/dialog
@@ -27,6 +27,33 @@ pub view OpenDialog() {
   </dialog.Dialog>
 }
 
+pub view ReviseDialog() {
+  <dialog.Dialog aria-label="Open revised proofs" on.close={opening.cancel()}>
+    <h2>"Open revised proofs"</h2>
+    <p>
+      "They'll be compared with " <cite>{desk.title}</cite>
+      ", which is open now, and your ticks and requests will be carried over. Choose or drop any file that you could open as a book."
+    </p>
+    if opening.problem is some(problem) { <p class="alert danger" role="alert">{problem}</p> }
+    <footer>
+      <button on.click={opening.cancel()}>"Cancel"</button>
+      <ChooseFile/>
+    </footer>
+  </dialog.Dialog>
+}
+
+view ChooseFile() {
+  <uploads.FileButton
+    class="primary"
+    accept=".tsv,.csv,.txt,.md"
+    multiple={false}
+    on.files={open_first(value)}
+  >
+    <Icon name={icons.folder_open}/>
+    "Choose a file"
+  </uploads.FileButton>
+}
+
 view FromProofs() {
   <div class="way">
     <h3>"Check typeset proofs"</h3>
@@ -35,22 +62,14 @@ view FromProofs() {
     <p>"Or use a CSV with a row for each word, in any unit:"</p>
     <pre>"page,line,left,width,text\n12,1,72.0,17.1,The"</pre>
     <div class="row">
-      <uploads.FileButton
-        class="primary"
-        accept=".tsv,.csv,.txt,.md"
-        multiple={false}
-        on.files={open_first(value)}
-      >
-        <Icon name={icons.folder_open}/>
-        "Choose a file"
-      </uploads.FileButton>
+      <ChooseFile/>
       <button class="link" on.click={download_example()}>"Download an example"</button>
     </div>
   </div>
 }
 
 view FromText() {
-  <form class="way" on.submit={opening.open_text("Your text", @pasted)}>
+  <form class="way" on.submit={opening.open_text("Your text", @pasted, :book)}>
     <h3>"Or have a text set"</h3>
     <p>
       "Paste it, or choose a .txt file. A line that begins with “# ” or “Chapter 1” starts a chapter."
@@ -64,8 +83,9 @@ view FromText() {
   </form>
 }
 
+// A file that's dropped is a revise only while she's being asked for one.
 pub fn open_first(files: [File]) {
-  if files.first() is some(file) { opening.open_file(file) }
+  if files.first() is some(file) { opening.open_file(file, opening.asking_for else :book) }
 }
 
 fn download_example() {

@@ -1,11 +1,13 @@
 // The paragraphs that are most worth resetting, worst first.
 import icons { Icon }
+import ./verdict_badge { VerdictBadge }
 import ./wording { fault_text, place_text }
 import ../rules/findings { Finding, Kind, kind_of }
 import ../rules/ledger { Note, longest_note }
 import ../rules/ranking { Entry }
 import ../state/desk
 import ../state/review
+import ../state/revise
 
 pub view RankedList() {
   <aside aria-label="Findings">
@@ -75,6 +77,9 @@ view Card(entry: Entry, rank: Int) {
       on.change={review.toggle_tick(entry.paragraph)}
     />
     <div class="faults">
+      if revise.verdict_on(entry.paragraph) is some(verdict) {
+        <div class="verdict"><VerdictBadge verdict={verdict}/></div>
+      }
       for i, finding in entry.findings key i { <FindingButton finding={finding}/> }
       if @request is some(request) {
         <div class="request">
