@@ -1,9 +1,10 @@
 // What the page shows for revised proofs. A percentage may be one off what's worked out by hand.
-import test_tabs { css, open_tab, role }
+import test_tabs { BrowserTab, css, open_tab, role }
 import ./helpers { drop_file }
-import ./reading/printed { filler }
+import ./reading/printed { Printed, csv_of, filler }
 import ./sample_proofs {
-  bad, entries, first_proofs, good, loose, open_book, open_proofs, open_revise, set_loose_limit,
+  bad, entries, first_proofs, good, loose, open_book, open_marked_proofs, open_proofs, open_revise,
+  set_loose_limit,
 }
 
 with test_tabs
@@ -61,4 +62,92 @@ test "a text can be a revise, and new typesetting leaves the earlier proofs as t
   tab.type("Lines on a page", "33")
   tab.press("escape")
   expect tab.texts(css(".what")) == ["Widow"] and entries(tab) == ["1 3333, Worse"]
+}
+
+fn corrections(tab: BrowserTab) -> List<Text> {
+  tab.click("Corrections")
+  places = tab.texts(css(".correction h3"))
+  tab.click("Close")
+  places
+}
+
+test "a tick and a request follow their paragraphs, and that's remembered" {
+  tab = open_marked_proofs()
+  open_revise(tab, [revise])
+  expect entries(tab)
+    == ["1 hook, Same, ticked", "2 pony, New", "3 pond, Same, Asked before, Take back a word"]
+  expect tab.texts(css(".where")) == ["p. 1, line 11", "p. 1, line 14", "p. 1, line 17"]
+  expect corrections(tab) == ["p. 1, line 16"]
+  tab.reload()
+  open_book(tab, revise)
+  tab.type("Note for number 3", "Again")
+  expect entries(tab) == ["1 hook, ticked", "2 pony", "3 pond, Asked before, Again"]
+}
+
+test "what she sets or clears on the revise stands, and the first proofs keep their own" {
+  tab = open_marked_proofs()
+  open_revise(tab, [revise])
+  for rank in [1, 3] { tab.click("Tick off number {rank}") }
+  tab.reload()
+  open_book(tab, first_proofs)
+  expect entries(tab)
+    == ["1 book, Asked for", "2 hook, ticked", "3 pond, Asked for, Take back a word"]
+  open_revise(tab, [revise])
+  expect entries(tab) == ["1 hook, Same", "2 pony, New", "3 pond, Same, ticked"]
+}
+
+test "a tick doesn't cover a new widow, even if stranded lines are hidden" {
+  hides = each(false, true)
+  tab = open_marked_proofs()
+  if hides { tab.click("Stranded lines") }
+  open_revise(tab, [first_proofs[..5].list(), first_proofs[5..].list()])
+  if hides {
+    expect entries(tab)[1] == "2 hook, Worse"
+    tab.click("Stranded lines")
+  }
+
+  expect entries(tab) == [
+    "1 hook, Worse",
+    "2 book, Same, Asked before",
+    "3 pond, Same, Asked before, Take back a word",
+  ]
+  expect tab.texts(css(".points"))[0] == "35 pts"
+  expect tab.texts(css(".fault"))[..2] == ["Loose, 225% p. 1, line 5", "Widow p. 2, line 1"]
+}
+
+fn reworded() -> List<Printed> {
+  var lines = bad("book") + loose("hook") + good("pony") + loose("body") + filler
+  (lines[0].words[0].text, lines[4].words[0].text) = ("good", "hood")
+  lines
+}
+
+test "a reworded paragraph keeps its request, and loses its tick" {
+  tab = open_marked_proofs()
+  open_revise(tab, [reworded()])
+  expect entries(tab) == ["1 good, Worse, Asked before", "2 hook, Level", "3 body, New"]
+}
+
+test "of two identical paragraphs, only the ticked one's partner is ticked" {
+  tab = open_proofs(loose("book") + loose("book") + filler)
+  tab.click("Tick off number 2")
+  open_revise(tab, [filler + loose("book") + loose("book")])
+  expect entries(tab) == ["1 book, Same", "2 book, Same, ticked"]
+  expect tab.texts(css(".ticked .where")) == ["p. 1, line 11"]
+}
+
+test "a revise in another unit is the Same, and a further one that's refused changes nothing" {
+  tab = open_marked_proofs()
+  tab.click("Open revised proofs")
+  drop_file(tab, "Revise.csv", csv_of([filler + first_proofs[..12]], scale: 1.37))
+  expected: List<Text> = [
+    "1 book, Same, Asked before",
+    "2 hook, Same, ticked",
+    "3 pond, Same, Asked before, Take back a word",
+  ]
+
+  expect entries(tab) == expected
+  open_revise(tab, [])
+  expect tab.has_text(role(:alert), "The file has no words in it.")
+  tab.click("Cancel")
+  expect entries(tab) == expected and tab.texts(css(".where"))[0] == "p. 1, line 8"
 }

@@ -105,7 +105,7 @@ pub fn paragraph(shape: [Count]) -> List<Printed> {
 }
 
 // A file may number its lines, as well as saying where they are.
-pub fn csv_of(pages: [List<Printed>], is_numbered: Bool = false) -> Text {
+pub fn csv_of(pages: [List<Printed>], is_numbered: Bool = false, scale: F64 = 1.0) -> Text {
   var text = "page,{if is_numbered { "line" } else { "unused" }},left,top,width,height,text\n"
   for page, lines in pages {
     var number = 0
@@ -113,9 +113,8 @@ pub fn csv_of(pages: [List<Printed>], is_numbered: Bool = false) -> Text {
       if not line.words.is_empty() { number += 1 }
       for word in line.words {
         top = 100.0 + 13.0 * F64(i) + word.drop
-        text.add(
-          "{page + 1},{number},{word.left},{top},{word.width},{word.height},\"{word.text}\"\n"
-        )
+        box = [word.left, top, word.width, word.height].map(length => "{length * scale}").join(",")
+        text.add("{page + 1},{number},{box},\"{word.text}\"\n")
       }
     }
   }

@@ -1,7 +1,7 @@
 // What the revise has done to each paragraph.
 import ./pairing { Pair, pair_up }
 import ../rules/book { Book, Line }
-import ../rules/findings { Finding, Kind, Standards, kind_of }
+import ../rules/findings { Finding, Kind, Standards, degree_of, inspect, kind_of }
 import ../rules/ranking { rank }
 import ../rules/ticks { are_set_alike }
 
@@ -19,7 +19,11 @@ pub table Verdict | label: Str {
 pub data Comparison { pair: Pair, is_set_alike: Bool = false, breaks_alike: Bool = false }
 
 // A fault, by its lines in its paragraph's text, which are counted from 0.
-pub data Flaw { kind: Kind, first: Int, lines: Int }
+pub data Flaw { kind: Kind, first: Int, lines: Int, degree: Int }
+
+pub fn Flaw.is_same_as(self, other: Flaw) -> Bool {
+  @kind == other.kind and @first == other.first and @lines == other.lines
+}
 
 // What's wrong with one paragraph.
 pub data Account { flaws: List<Flaw> = [], points: Int = 0 }
@@ -55,10 +59,15 @@ pub fn accounts_of(book: Book, findings: [Finding], standards: Standards) -> Map
       kind: kind_of(it.fault),
       first: numbers[it.at],
       lines: it.line_count(),
+      degree: degree_of(it.fault),
     })
 
     (entry.paragraph, Account { flaws, points: entry.points })
   })
+}
+
+pub fn accounts_by(book: Book, standards: Standards) -> Map<Int, Account> {
+  accounts_of(book, inspect(book, standards), standards)
 }
 
 // How many lines of its paragraph's text come before each line of the book.
@@ -101,4 +110,6 @@ pub fn Comparison.verdict(
   }
 }
 
-fn Account.has_all_of(self, other: Account) -> Bool { other.flaws.all(flaw => @flaws.has(flaw)) }
+fn Account.has_all_of(self, other: Account) -> Bool {
+  other.flaws.all(flaw => @flaws.any(it => it.is_same_as(flaw)))
+}

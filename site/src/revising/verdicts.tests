@@ -2,14 +2,12 @@ import ../reading/press { Slug, Style, print, tsv_of }
 import ../reading/printed { Printed, blank, csv_of, filler, spaced, spread }
 import ../reading/proofs { read_proofs }
 import ../reading/whole_books { long }
-import ../rules/findings { inspect }
 import ../sample_proofs { bad, good, loose }
 
 fn read(pages: [List<Printed>]) -> Book { read_proofs(csv_of(pages)).book }
 
 fn verdicts(earlier: Book, revised: Book, standards: Standards = Standards {}) -> List<Verdict> {
-  before = accounts_of(earlier, inspect(earlier, standards), standards)
-  now = accounts_of(revised, inspect(revised, standards), standards)
+  (before, now) = (accounts_by(earlier, standards), accounts_by(revised, standards))
   compare(earlier, revised).filter_map(it => it.verdict(before, now))
 }
 

@@ -31,11 +31,32 @@ pub table Kind | label: Str {
   stranded     | "Stranded lines"
 }
 
+pub Kind is Json
+
 pub table kind_of(fault: Fault) -> Kind {
   :loose(_)         => :loose
   :hyphens(_)       => :hyphens
   :river(_)         => :river
   :widow or :orphan => :stranded
+}
+
+// How bad a fault is, in the unit of its kind's standard. No fault has a degree of 0.
+pub fn degree_of(fault: Fault) -> Int {
+  match fault {
+    :loose(stretch) => stretch
+    :hyphens(lines) => lines
+    :river(river) => river.gaps.size
+    :widow | :orphan => 1
+  }
+}
+
+pub fn Standards.forbids(self, kind: Kind, degree: Int) -> Bool {
+  match kind {
+    :loose => @is_loose(degree)
+    :hyphens => degree >= @stack_lines
+    :river => degree >= @river_lines
+    :stranded => degree > 0
+  }
 }
 
 // `at` is the index in the book of the fault's first line, and `place` is where that's printed.

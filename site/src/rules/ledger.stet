@@ -1,33 +1,83 @@
 // What the checker has decided about paragraphs, in all of the proofs that she has opened.
 import json { Json }
+import ./findings { Kind, Standards }
 import ./ticks { Tick }
 
 pub const longest_note = 200
 
 pub type Note = Text where it.char_count() <= longest_note
 
-pub data Request is Json { note: Note = "" }
+// One that `is_repeat` was carried over from earlier proofs.
+pub data Request is Json { note: Note = "", is_repeat: Bool = false }
+
+// A fault whose degree has gone up since its paragraph was ticked in earlier proofs. Standards that
+// come between the two degrees show it only in the later ones.
+pub data Novelty is Json { kind: Kind, before: Int, now: Int }
 
 // A paragraph is let stand or asked for, and never both.
-pub type Stance = clear | ticked | asked(Request)
+pub type Stance = clear | ticked(List<Novelty>) | asked(Request)
 pub Stance is Json
 
-// `edition` stands for the proofs that it was made on, and `ink` is its paragraph's, as in a tick.
-pub data Decision is Json { edition: Int, ink: Int, stance: Stance }
+// `edition` is the id of the proofs that it's for, and `ink` is its paragraph's, as in a tick. It
+// `is_carried` if she didn't make it on those very proofs.
+pub data Decision is Json { edition: Int, ink: Int, stance: Stance, is_carried: Bool = false }
 
-// Decisions are kept under their paragraphs' tick keys, with the latest last.
-pub type Ledger { decisions: Map<Text, List<Decision>> = Map() }
+// One set of proofs, with what each of its paragraphs is known by, and which of those were ticked
+// before there was a ledger.
+pub data Edition { id: Int, ticks: Map<Int, Tick>, ticked_of_old: Set<Int> = Set() }
+
+// Decisions are kept under their paragraphs' tick keys, with the latest last. `apart` has the
+// editions that have been compared with another.
+pub type Ledger { decisions: Map<Text, List<Decision>> = Map(), apart: List<Int> = [] }
 pub Ledger is Json
+
+pub fn Stance.is_ticked(self, standards: Standards) -> Bool {
+  self is :ticked(novelties) and novelties.all(
+    it => standards.forbids(it.kind, it.before) or not standards.forbids(it.kind, it.now)
+  )
+}
 
 pub fn Ledger.new() -> Ledger { Ledger {} }
 
-// A decision holds for any proofs that have its paragraph in the same place and set the same way.
-pub fn Ledger.latest(self, tick: Tick) -> Decision? {
-  (try @decisions.get(tick.key)).last_where(it => tick.matches(Tick { ..tick, ink: it.ink }))
+// A decision holds for any proofs that have its paragraph in the same place and set the same way,
+// unless they've been set apart.
+pub fn Ledger.decision_on(self, edition: Edition, paragraph: Int) -> Decision? {
+  if @apart.has(edition.id) { return @own_decision_on(edition, paragraph) }
+  tick = edition.ticks[paragraph]
+  latest = @decisions.get(tick.key)?.last_where(it => tick.matches(Tick { ..tick, ink: it.ink }))
+  if latest is not none or not edition.ticked_of_old.has(paragraph) { return latest }
+  Decision { edition: edition.id, ink: tick.ink, stance: :ticked([]) }
 }
 
-pub fn Ledger.decide(edit self, edition: Int, tick: Tick, stance: Stance) {
+pub fn Ledger.own_decision_on(self, edition: Edition, paragraph: Int) -> Decision? {
+  (try @decisions.get(edition.ticks[paragraph].key)).last_where(it => it.edition == edition.id)
+}
+
+pub fn Ledger.decide(
+  edit self,
+  edition: Edition,
+  paragraph: Int,
+  stance: Stance,
+  is_carried: Bool = false,
+) {
+  tick = edition.ticks[paragraph]
   edit decisions = @decisions.get_or_insert(tick.key, [])
-  decisions.retain(other => other.edition != edition)
-  decisions.push(Decision { edition, ink: tick.ink, stance })
+  decisions.retain(other => other.edition != edition.id)
+  decisions.push(Decision { edition: edition.id, ink: tick.ink, stance, is_carried })
+}
+
+// Proofs and their revise have many paragraphs in the same places, and not always with the same
+// faults. So from now on, these go by their own decisions alone. They may keep copies of those that
+// they had from other proofs.
+pub fn Ledger.set_apart(edit self, edition: Edition, keeps_others: Bool) {
+  if @apart.has(edition.id) { return }
+  for paragraph, _ in edition.ticks {
+    decision = @decision_on(edition, paragraph) else continue
+    is_own = decision.edition == edition.id
+    if is_own or keeps_others {
+      @decide(edition, paragraph, decision.stance, is_carried: not is_own)
+    }
+  }
+
+  @apart.push(edition.id)
 }

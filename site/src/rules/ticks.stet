@@ -40,10 +40,14 @@ fn ink_of(lines: [Line]) -> Int {
 fn is_same_ink(ink: Int, other: Int) -> Bool { ink_precision * (ink - other).abs() <= ink }
 
 // Stands for a whole set of proofs: every word, and just where it is.
-pub fn edition_of(book: Book) -> Int {
+pub fn fingerprint_of(book: Book) -> Int {
   var hash: u32 = 0
   for line in book.lines {
-    hash = stir(stir(hash, line.place.page), line.place.line)
+    for number in [line.place.page, line.place.line, line.top, line.paragraph] {
+      hash = stir(hash, number)
+    }
+
+    for flag in [line.is_caption, line.is_below_white] { hash = stir(hash, if flag { 1 } else { 0 }) }
     for word in line.words {
       hash = stir(stir(hash, word.left), word.right)
       for byte in word.text.bytes { hash = stir(hash, byte) }

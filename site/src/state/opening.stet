@@ -109,6 +109,7 @@ fn start_over() {
   cancel()
   lens.reset()
   review.reset()
+  revise.carry_over()
 }
 
 fn refuse(purpose: Purpose, reason: Str) { (@asking_for, @problem) = (purpose, reason) }

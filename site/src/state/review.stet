@@ -5,10 +5,12 @@ import ./desk
 import ./lens
 import ../reading/proofs { read_for_old_ticks }
 import ../reading/rows { tolerance }
+import ../revising/carrying { Change, Outcome, carry_over }
+import ../rules/book { Book }
 import ../rules/findings { Finding, kind_of }
-import ../rules/ledger { Ledger, Note, Request, Stance }
+import ../rules/ledger { Edition, Ledger, Note, Request, Stance }
 import ../rules/ranking { Entry, rank }
-import ../rules/ticks { Tick, edition_of, old_tick_for, tick_for }
+import ../rules/ticks { Tick, fingerprint_of, old_tick_for, tick_for }
 import ../zoom/viewport { Level }
 
 pub live entries = rank(desk.findings, desk.standards)
@@ -77,7 +79,7 @@ pub fn begin_trial(paragraph: Int) { @on_trial = paragraph }
 
 pub fn end_trial() { @on_trial = none }
 
-pub fn is_ticked(paragraph: Int) -> Bool { stance_on(paragraph) == :ticked }
+pub fn is_ticked(paragraph: Int) -> Bool { stance_on(paragraph).is_ticked(desk.standards) }
 
 pub fn request_for(paragraph: Int) -> Request? {
   if stance_on(paragraph) is :asked(request) { request } else { none }
@@ -85,11 +87,11 @@ pub fn request_for(paragraph: Int) -> Request? {
 
 // Each paragraph that's asked for, in the order of the book, whether or not it's in the list.
 pub fn list_requests() -> Map<Int, Request> {
-  Map.of_pairs(desk.book.paragraphs().filter_map(it => (it, try request_for(it))))
+  Map.of_pairs(@edition.ticks.filter_map((it, _) => (it, try request_for(it))))
 }
 
 pub fn toggle_tick(paragraph: Int) {
-  decide(paragraph, if is_ticked(paragraph) { :clear } else { :ticked })
+  decide(paragraph, if is_ticked(paragraph) { :clear } else { :ticked([]) })
 }
 
 pub fn toggle_request(paragraph: Int) {
@@ -102,20 +104,29 @@ pub fn set_note(paragraph: Int, note: Note) {
   }
 }
 
-fn stance_on(paragraph: Int) -> Stance {
-  tick = tick_for(desk.book, paragraph)
-  if @saved_ledger.value.latest(tick) is some(decision) { return decision.stance }
-  if was_ticked_of_old(paragraph, tick) { :ticked } else { :clear }
+// The book on the desk is the revise of this one.
+pub fn carry_from(earlier: Book, changes: [Change]) -> Map<Int, Outcome> {
+  (from, to, standards) = (edition_of(earlier), @edition, desk.standards)
+  @saved_ledger.change(ledger => carry_over(edit ledger, from, to, changes, standards))
 }
 
-fn was_ticked_of_old(paragraph: Int, tick: Tick) -> Bool {
-  (@saved_ticks.value.inks.get(tick.key) is some(ink) and tick.matches(Tick { ..tick, ink }))
-    or @old_ticks.has(old_tick_for(desk.book, paragraph))
+fn stance_on(paragraph: Int) -> Stance {
+  @saved_ledger.value.decision_on(@edition, paragraph)?.stance else :clear
 }
 
 fn decide(paragraph: Int, stance: Stance) {
-  (proofs, tick) = (@edition, tick_for(desk.book, paragraph))
-  @saved_ledger.change(ledger => ledger.decide(proofs, tick, stance))
+  proofs = @edition
+  @saved_ledger.change(ledger => ledger.decide(proofs, paragraph, stance))
+}
+
+fn edition_of(book: Book) -> Edition {
+  ticks = Map.of(book.paragraphs(), paragraph => (paragraph, tick_for(book, paragraph)))
+  ticked = ticks.filter((paragraph, tick) => {
+    (@saved_ticks.value.inks.get(tick.key) is some(ink) and tick.matches(Tick { ..tick, ink }))
+      or (not @old_ticks.is_empty() and @old_ticks.has(old_tick_for(book, paragraph)))
+  })
+
+  Edition { id: fingerprint_of(book), ticks, ticked_of_old: Set.of(ticked.keys()) }
 }
 
 // Saves in the new form any old ticks that are for this table of words.

@@ -1,12 +1,16 @@
 // The earlier proofs, for as long as the book on the desk is their revise.
 import ./desk
-import ../revising/verdicts { Account, Comparison, Verdict, accounts_of, compare }
+import ./review
+import ../revising/carrying { Outcome, changes_between }
+import ../revising/verdicts { Comparison, Verdict, accounts_by, accounts_of, compare }
 import ../rules/book { Book }
-import ../rules/findings { inspect }
 
 pub data Earlier { title: Text, book: Book }
 
 pub var earlier: Earlier? = none
+
+// What became of each request as the revise was opened, under its earlier paragraph's number.
+pub var outcomes = Map<Int, Outcome>()
 
 live comparisons: List<Comparison> = @earlier.map(it => compare(it.book, desk.book)) else []
 
@@ -18,13 +22,19 @@ live verdicts = Map.of_pairs(@rulings.filter_map(((it, verdict)) => (try it.pair
 // This is called just before the revise takes the book's place.
 pub fn begin() { @earlier = Earlier { title: desk.title, book: desk.book } }
 
-pub fn end() { @earlier = none }
+pub fn end() { (@earlier, @outcomes) = (none, Map()) }
+
+// This is called whenever another book has been put on the desk.
+pub fn carry_over() {
+  Earlier { book, .. } = @earlier else return
+  @outcomes = review.carry_from(book, changes_between(book, desk.book, @comparisons, desk.standards))
+}
 
 pub fn verdict_on(paragraph: Int) -> Verdict? { @verdicts.get(paragraph) }
 
 fn find_rulings() -> List<(Comparison, Verdict)> {
   Earlier { book, .. } = @earlier else return []
-  before = accounts_of(book, inspect(book, desk.standards), desk.standards)
+  before = accounts_by(book, desk.standards)
   now = accounts_of(desk.book, desk.all_findings, desk.standards)
   @comparisons.filter_map(it => (it, try it.verdict(before, now)))
 }

@@ -1,7 +1,7 @@
 // The paragraphs that are most worth resetting, worst first.
 import icons { Icon }
 import ./verdict_badge { VerdictBadge }
-import ./wording { fault_text, place_text }
+import ./wording { fault_text, place_text, request_text }
 import ../rules/findings { Finding, Kind, kind_of }
 import ../rules/ledger { Note, longest_note }
 import ../rules/ranking { Entry }
@@ -83,7 +83,7 @@ view Card(entry: Entry, rank: Int) {
       for i, finding in entry.findings key i { <FindingButton finding={finding}/> }
       if @request is some(request) {
         <div class="request">
-          <span class="badge warning">"Asked for"</span>
+          <span class="badge warning">{request_text(request)}</span>
           <input
             aria-label="Note for number {rank}"
             placeholder="A note for the typesetter"

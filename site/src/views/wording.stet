@@ -1,6 +1,7 @@
 // How places, faults and trials are put into words.
 import ../rules/book { Place }
 import ../rules/findings { Fault }
+import ../rules/ledger { Request }
 import ../setting/resetting { Setting }
 
 pub fn fault_text(fault: Fault) -> Text {
@@ -20,6 +21,10 @@ pub fn place_text(place: Place, line_count: Int = 1) -> Text {
 
 pub fn pages_text(first: Int, last: Int) -> Text {
   if first == last { "Page {first}" } else { "Pages {first}–{last}" }
+}
+
+pub fn request_text(request: Request) -> Str {
+  if request.is_repeat { "Asked before" } else { "Asked for" }
 }
 
 pub fn advice(printed: Setting, better: Setting) -> Text {
