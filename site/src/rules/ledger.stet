@@ -73,9 +73,11 @@ pub fn Ledger.set_apart(edit self, edition: Edition, keeps_others: Bool) {
   if @apart.has(edition.id) { return }
   for paragraph, _ in edition.ticks {
     decision = @decision_on(edition, paragraph) else continue
-    is_own = decision.edition == edition.id
-    if is_own or keeps_others {
-      @decide(edition, paragraph, decision.stance, is_carried: not is_own)
+    if decision.edition == edition.id {
+      @decide(edition, paragraph, decision.stance)
+    } else if keeps_others {
+      is_carried = @own_decision_on(edition, paragraph) is none
+      @decide(edition, paragraph, decision.stance, is_carried: is_carried)
     }
   }
 
