@@ -1,31 +1,29 @@
 // What the page shows for revised proofs. A percentage may be one off what's worked out by hand.
 import test_tabs { BrowserTab, css, open_tab, role }
 import ./helpers { drop_file }
-import ./reading/printed { Printed, csv_of, filler }
+import ./reading/printed { csv_of, filler }
 import ./sample_proofs {
-  bad, entries, first_proofs, good, loose, open_book, open_marked_proofs, open_proofs, open_revise,
-  set_loose_limit,
+  bad, entries, first_proofs, first_revise, loose, open_book, open_marked_proofs, open_proofs,
+  open_revise, reworded_revise, set_loose_limit,
 }
 
 with test_tabs
 
-const revise = filler + good("book") + loose("hook") + loose("pony") + loose("pond")
-
 test "each entry shows its verdict, until another book is opened" {
   tab = open_proofs(first_proofs)
-  open_revise(tab, [revise])
+  open_revise(tab, [first_revise])
   expect tab.texts(css(".volume cite")) == ["Revise"]
   expect entries(tab) == ["1 hook, Same", "2 pony, New", "3 pond, Same"]
   tab.click("Open a book")
   tab.click("Cancel")
   expect entries(tab) == ["1 hook, Same", "2 pony, New", "3 pond, Same"]
-  open_book(tab, revise)
+  open_book(tab, first_revise)
   expect entries(tab) == ["1 hook", "2 pony", "3 pond"]
 }
 
 test "a further revise is compared with the one before it, and a reload ends that" {
   tab = open_proofs(first_proofs)
-  open_revise(tab, [revise])
+  open_revise(tab, [first_revise])
   open_revise(tab, [loose("book") + loose("pony") + filler])
   expect entries(tab) == ["1 book, New", "2 pony, Same"]
   tab.reload()
@@ -47,7 +45,7 @@ test "a file that's refused changes nothing, and the next is still taken for a r
   expect tab.has_text(role(:alert), "pdftotext")
   expect tab.is_visible(role(:dialog, "Open revised proofs"))
   expect entries(tab) == ["1 book", "2 hook", "3 pond"]
-  open_book(tab, revise)
+  open_book(tab, first_revise)
   expect entries(tab) == ["1 hook, Same", "2 pony, New", "3 pond, Same"]
 }
 
@@ -73,26 +71,26 @@ fn corrections(tab: BrowserTab) -> List<Text> {
 
 test "a tick and a request follow their paragraphs, and that's remembered" {
   tab = open_marked_proofs()
-  open_revise(tab, [revise])
+  open_revise(tab, [first_revise])
   expect entries(tab)
     == ["1 hook, Same, ticked", "2 pony, New", "3 pond, Same, Asked before, Take back a word"]
   expect tab.texts(css(".where")) == ["p. 1, line 11", "p. 1, line 14", "p. 1, line 17"]
   expect corrections(tab) == ["p. 1, line 16"]
   tab.reload()
-  open_book(tab, revise)
+  open_book(tab, first_revise)
   tab.type("Note for number 3", "Again")
   expect entries(tab) == ["1 hook, ticked", "2 pony", "3 pond, Asked before, Again"]
 }
 
 test "what she sets or clears on the revise stands, and the first proofs keep their own" {
   tab = open_marked_proofs()
-  open_revise(tab, [revise])
+  open_revise(tab, [first_revise])
   for rank in [1, 3] { tab.click("Tick off number {rank}") }
   tab.reload()
   open_book(tab, first_proofs)
   expect entries(tab)
     == ["1 book, Asked for", "2 hook, ticked", "3 pond, Asked for, Take back a word"]
-  open_revise(tab, [revise])
+  open_revise(tab, [first_revise])
   expect entries(tab) == ["1 hook, Same", "2 pony, New", "3 pond, Same, ticked"]
 }
 
@@ -115,15 +113,9 @@ test "a tick doesn't cover a new widow, even if stranded lines are hidden" {
   expect tab.texts(css(".fault"))[..2] == ["Loose, 225% p. 1, line 5", "Widow p. 2, line 1"]
 }
 
-fn reworded() -> List<Printed> {
-  var lines = bad("book") + loose("hook") + good("pony") + loose("body") + filler
-  (lines[0].words[0].text, lines[4].words[0].text) = ("good", "hood")
-  lines
-}
-
 test "a reworded paragraph keeps its request, and loses its tick" {
   tab = open_marked_proofs()
-  open_revise(tab, [reworded()])
+  open_revise(tab, [reworded_revise()])
   expect entries(tab) == ["1 good, Worse, Asked before", "2 hook, Level", "3 body, New"]
 }
 

@@ -19,6 +19,14 @@ fn set(word: Str, first: Int, second: Int) -> List<Printed> {
 
 pub const first_proofs = loose("book") + loose("hook") + good("pony") + loose("pond") + filler
 
+pub const first_revise = filler + good("book") + loose("hook") + loose("pony") + loose("pond")
+
+pub fn reworded_revise() -> List<Printed> {
+  var lines = bad("book") + loose("hook") + good("pony") + loose("body") + filler
+  (lines[0].words[0].text, lines[4].words[0].text) = ("good", "hood")
+  lines
+}
+
 pub fn open_proofs(lines: List<Printed>) -> BrowserTab {
   tab = open_tab("/")
   open_book(tab, lines)

@@ -2,6 +2,7 @@
 import ./desk
 import ./review
 import ../revising/carrying { Outcome, changes_between }
+import ../revising/pairing { Pair }
 import ../revising/verdicts { Comparison, Verdict, accounts_by, accounts_of, compare }
 import ../rules/book { Book }
 
@@ -14,10 +15,12 @@ pub var outcomes = Map<Int, Outcome>()
 
 live comparisons: List<Comparison> = @earlier.map(it => compare(it.book, desk.book)) else []
 
-// Each comparison that has a verdict by the present standards.
+// A verdict by the present standards, if the paragraph has findings in either proofs.
+pub data Ruling { pair: Pair, verdict: Verdict? }
+
 pub live rulings = find_rulings()
 
-live verdicts = Map.of_pairs(@rulings.filter_map(((it, verdict)) => (try it.pair.revised, verdict)))
+live by_paragraph = Map.of_pairs(@rulings.filter_map(it => (try it.pair.revised, it)))
 
 // This is called just before the revise takes the book's place.
 pub fn begin() { @earlier = Earlier { title: desk.title, book: desk.book } }
@@ -30,11 +33,11 @@ pub fn carry_over() {
   @outcomes = review.carry_from(book, changes_between(book, desk.book, @comparisons, desk.standards))
 }
 
-pub fn verdict_on(paragraph: Int) -> Verdict? { @verdicts.get(paragraph) }
+pub fn verdict_on(paragraph: Int) -> Verdict? { (try @by_paragraph.get(paragraph)).verdict }
 
-fn find_rulings() -> List<(Comparison, Verdict)> {
+fn find_rulings() -> List<Ruling> {
   Earlier { book, .. } = @earlier else return []
   before = accounts_by(book, desk.standards)
   now = accounts_of(desk.book, desk.all_findings, desk.standards)
-  @comparisons.filter_map(it => (it, try it.verdict(before, now)))
+  @comparisons.map(it => Ruling { pair: it.pair, verdict: it.verdict(before, now) })
 }

@@ -1,5 +1,6 @@
 // The paragraphs that are most worth resetting, worst first.
 import icons { Icon }
+import ./summary { ComparisonBar }
 import ./verdict_badge { VerdictBadge }
 import ./wording { fault_text, place_text, request_text }
 import ../rules/findings { Finding, Kind, kind_of }
@@ -14,6 +15,7 @@ pub view RankedList() {
     <div class="kinds" role="group" aria-label="Kinds of fault to show">
       for kind in Kind.all { <KindToggle kind={kind}/> }
     </div>
+    <ComparisonBar/>
     <header>
       <h2>"Most worth resetting"</h2>
       <p class="progress">
