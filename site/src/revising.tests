@@ -143,3 +143,32 @@ test "a revise in another unit is the Same, and a further one that's refused cha
   tab.click("Cancel")
   expect entries(tab) == expected and tab.texts(css(".where"))[0] == "p. 1, line 8"
 }
+
+test "what needs a look is what's asked for, or neither ticked nor the Same, with its own rank" {
+  tab = open_marked_proofs()
+  open_revise(tab, [first_revise])
+  tab.click("Needs a look")
+  expect entries(tab) == ["2 pony, New", "3 pond, Same, Asked before, Take back a word"]
+  tab.click("Ask for number 3")
+  expect entries(tab) == ["2 pony, New"]
+  tab.click("Tick off number 2")
+  expect entries(tab) == [] and tab.has_text(css("aside .empty"), "Nothing needs a look.")
+  tab.click("Needs a look")
+  expect entries(tab) == ["1 hook, Same, ticked", "2 pony, New, ticked", "3 pond, Same"]
+  tab.click("Needs a look")
+  open_book(tab, first_revise)
+  expect entries(tab).size == 3
+}
+
+test "the keys go through just what needs a look, and on from an entry that's ticked away" {
+  tab = open_proofs(loose("hook") + loose("pond") + filler)
+  open_revise(tab, [["hook", "book", "pond", "pony", "body"].flat_map(it => loose(it)) + filler])
+  tab.click("Needs a look")
+  var visited = List<Text>()
+  for key in ["j", "j", "x", "j", "k", "k"] {
+    tab.press(key)
+    visited.push(tab.texts(css(".entry.selected .rank")).join(""))
+  }
+
+  expect visited == ["2", "4", "", "5", "2", "2"]
+}

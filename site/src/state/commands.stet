@@ -3,6 +3,7 @@ import widgets/shortcuts { Command }
 import ./lens
 import ./opening
 import ./review
+import ./revise
 
 pub type Order =
   | next_entry
@@ -49,8 +50,8 @@ pub fn press(key: KeyEvent) {
 
 pub fn obey(order: Order) {
   match order {
-    :next_entry => review.select_neighbor(1)
-    :previous_entry => review.select_neighbor(-1)
+    :next_entry => review.select_neighbor(1, it => revise.is_listed(it))
+    :previous_entry => review.select_neighbor(-1, it => revise.is_listed(it))
     :tick => if review.selected is some(paragraph) { review.toggle_tick(paragraph) }
     :ask => if review.selected is some(paragraph) { review.toggle_request(paragraph) }
     :trial => if review.selected is some(paragraph) and review.can_try(paragraph) {

@@ -44,9 +44,16 @@ pub fn reset() {
 
 pub fn select(entry: Entry) { look_at(entry.findings[0], :pages) }
 
-// `direction` is 1 for the next paragraph down the list, and -1 for the one before.
-pub fn select_neighbor(direction: Int) {
-  entry = @entries.get(@selected_index.map(index => index + direction) else 0) else return
+// `direction` is 1 for the next paragraph down the list, and -1 for the one before. The selected
+// one may itself have left the list, by being ticked.
+pub fn select_neighbor(direction: Int, is_listed: fn(Int) -> Bool) {
+  found = match @selected_index {
+    some(index) if direction < 0 => @entries[..index].last_where(it => is_listed(it.paragraph))
+    some(index) => @entries[index + 1..].first_where(it => is_listed(it.paragraph))
+    none => @entries.first_where(it => is_listed(it.paragraph))
+  }
+
+  entry = found else return
   select(entry)
   Window.reveal_row("ranking", "{entry.paragraph}")
 }

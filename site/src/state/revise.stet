@@ -13,6 +13,9 @@ pub var earlier: Earlier? = none
 // What became of each request as the revise was opened, under its earlier paragraph's number.
 pub var outcomes = Map<Int, Outcome>()
 
+// Whether the list has only the entries that need a look.
+pub var is_narrowed = false
+
 live comparisons: List<Comparison> = @earlier.map(it => compare(it.book, desk.book)) else []
 
 // A verdict by the present standards, if the paragraph has findings in either proofs.
@@ -25,7 +28,7 @@ live by_paragraph = Map.of_pairs(@rulings.filter_map(it => (try it.pair.revised,
 // This is called just before the revise takes the book's place.
 pub fn begin() { @earlier = Earlier { title: desk.title, book: desk.book } }
 
-pub fn end() { (@earlier, @outcomes) = (none, Map()) }
+pub fn end() { (@earlier, @outcomes, @is_narrowed) = (none, Map(), false) }
 
 // This is called whenever another book has been put on the desk.
 pub fn carry_over() {
@@ -34,6 +37,14 @@ pub fn carry_over() {
 }
 
 pub fn verdict_on(paragraph: Int) -> Verdict? { (try @by_paragraph.get(paragraph)).verdict }
+
+pub fn toggle_narrowing() { @is_narrowed = not @is_narrowed }
+
+pub fn is_listed(paragraph: Int) -> Bool {
+  not @is_narrowed
+    or review.request_for(paragraph) is not none
+    or not (review.is_ticked(paragraph) or verdict_on(paragraph) == :same)
+}
 
 fn find_rulings() -> List<Ruling> {
   Earlier { book, .. } = @earlier else return []

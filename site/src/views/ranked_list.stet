@@ -30,9 +30,11 @@ pub view RankedList() {
           "All of the findings are hidden. Turn a kind of fault back on to see them."
         }
       </p>
+    } else if not review.entries.any(entry => revise.is_listed(entry.paragraph)) {
+      <p class="empty">"Nothing needs a look. Every entry is ticked or the Same."</p>
     }
     <ol id="ranking">
-      for index, entry in review.entries row_height 100 { <Card entry={entry} rank={index + 1}/> }
+      for index, entry in review.entries if revise.is_listed(entry.paragraph) row_height 100 { <Card entry={entry} rank={index + 1}/> }
     </ol>
   </aside>
 }

@@ -1,5 +1,6 @@
 .comparison { display: flex; flex-wrap: wrap; align-items: center; gap: 0.4rem; padding: 0.5rem 0.9rem; border-bottom: 1px solid var(--border); }
 .comparison p { flex: 1; min-width: 0; margin: 0; overflow: hidden; color: var(--muted-foreground); font-size: 0.8125rem; text-overflow: ellipsis; white-space: nowrap; }
+.narrow[aria-pressed="true"] { border-color: var(--foreground); background: var(--foreground); color: var(--background); }
 
 .counts { display: flex; flex-wrap: wrap; justify-content: space-between; gap: 0.2rem 0.1rem; width: 100%; max-width: 32rem; margin: 0; }
 .counts div { display: flex; flex-direction: column-reverse; align-items: center; }

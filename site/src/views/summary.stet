@@ -30,6 +30,9 @@ pub view ComparisonBar() {
   <div class="comparison" role="group" aria-label="Comparison">
     <p>"Compared with " <cite>{earlier.title}</cite></p>
     <button class="small" on.click={@shows_summary = true}>"Summary"</button>
+    <button class="small narrow" aria-pressed={revise.is_narrowed} on.click={revise.toggle_narrowing()}>
+      "Needs a look"
+    </button>
     <Counts/>
   </div>
   if @shows_summary {
