@@ -3,11 +3,12 @@ import widgets/toasts
 import ./state/commands
 import ./state/opening
 import ./state/review
+import ./state/revise
 import ./views/help { Help }
 import ./views/masthead { Masthead }
 import ./views/open_dialog { OpenDialog, ReviseDialog, open_first }
 import ./views/ranked_list { RankedList }
-import ./views/reset_dialog { ResetDialog }
+import ./views/reset_dialog { EarlierDialog, ResetDialog }
 import ./views/stage { Stage }
 import ./views/strip { Strip }
 import ./views/toolbar { Toolbar }
@@ -26,6 +27,9 @@ view Page() {
       if commands.shows_help { <Help/> }
       if review.on_trial is some(paragraph) {
         <ResetDialog paragraph={paragraph} on.close={review.end_trial()}/>
+      }
+      if revise.on_show is some(paragraph) {
+        <EarlierDialog paragraph={paragraph} on.close={revise.show(none)}/>
       }
     </uploads.DropZone>
     <toasts.ToastList/>

@@ -109,6 +109,7 @@ fn start_over() {
   cancel()
   lens.reset()
   review.reset()
+  revise.show(none)
   revise.carry_over()
 }
 

@@ -16,6 +16,9 @@ pub var outcomes = Map<Int, Outcome>()
 // Whether the list has only the entries that need a look.
 pub var is_narrowed = false
 
+// The paragraph that's shown beside its earlier setting.
+pub var on_show: Int? = none
+
 live comparisons: List<Comparison> = @earlier.map(it => compare(it.book, desk.book)) else []
 
 // A verdict by the present standards, if the paragraph has findings in either proofs.
@@ -37,6 +40,10 @@ pub fn carry_over() {
 }
 
 pub fn verdict_on(paragraph: Int) -> Verdict? { (try @by_paragraph.get(paragraph)).verdict }
+
+pub fn partner_of(paragraph: Int) -> Int? { (try @by_paragraph.get(paragraph)).pair.earlier }
+
+pub fn show(paragraph: Int?) { @on_show = paragraph }
 
 pub fn toggle_narrowing() { @is_narrowed = not @is_narrowed }
 

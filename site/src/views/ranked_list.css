@@ -50,3 +50,4 @@ q { overflow: hidden; font: 1rem var(--font-book); quotes: none; text-overflow: 
 .request { display: flex; align-items: center; gap: 0.5rem; width: 100%; margin-top: 0.3rem; }
 .request input { flex: 1; min-width: 0; min-height: 1.9rem; padding-block: 0; }
 .verdict { display: flex; align-items: center; gap: 0.6rem; margin-bottom: 0.15rem; }
+.verdict .link { color: var(--muted-foreground); font-size: 0.75rem; }

@@ -82,7 +82,16 @@ view Card(entry: Entry, rank: Int) {
     />
     <div class="faults">
       if revise.verdict_on(entry.paragraph) is some(verdict) {
-        <div class="verdict"><VerdictBadge verdict={verdict}/></div>
+        <div class="verdict">
+          <VerdictBadge verdict={verdict}/>
+          <button
+            class="link"
+            aria-label="Earlier setting of number {rank}"
+            on.click={revise.show(entry.paragraph)}
+          >
+            "Earlier setting"
+          </button>
+        </div>
       }
       for i, finding in entry.findings key i { <FindingButton finding={finding}/> }
       if @request is some(request) {

@@ -13,3 +13,4 @@ svg { width: 100%; border: 1px solid var(--border); border-radius: 3px; backgrou
 .stretch.loose { fill: var(--loose); font-weight: 700; }
 
 .advice { flex: 1; align-self: center; margin: 0; min-width: 14rem; }
+h2 :global(.badge) { font-family: var(--font-sans); vertical-align: middle; }

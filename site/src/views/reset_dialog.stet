@@ -1,10 +1,12 @@
-// A paragraph as it's printed, beside a better way to set it.
+// A paragraph as it's printed, beside a better way to set it, or beside its earlier setting.
 import widgets/dialog
 import ./printed_line { PrintedLine, baseline }
+import ./verdict_badge { VerdictBadge }
 import ./wording { advice, fault_text, place_text }
 import ../rules/spacing { stretch_of }
 import ../setting/resetting { Setting, as_printed, improve }
 import ../state/desk
+import ../state/revise
 
 const left_margin = 1200
 const right_margin = 3200
@@ -31,6 +33,31 @@ pub view ResetDialog(paragraph: Int, on.close) {
       <button on.click={on.close()}>"Close"</button>
     </footer>
   </dialog.Dialog>
+}
+
+pub view EarlierDialog(paragraph: Int, on.close) {
+  live now = as_printed(desk.book, paragraph, desk.standards)
+  live before = earlier_setting(paragraph)
+
+  <dialog.Dialog class="reset" aria-label="Earlier and revised" on.close={on.close()}>
+    <h2>
+      "The paragraph at {place_text(@now.excerpt.lines[0].place)} "
+      if revise.verdict_on(paragraph) is some(verdict) { <VerdictBadge verdict={verdict}/> }
+    </h2>
+    <div class="settings">
+      if @before is some(before) {
+        <Proof setting={before} title="Earlier, at {place_text(before.excerpt.lines[0].place)}"/>
+      } else {
+        <p class="empty">"This paragraph wasn't found in the earlier proofs."</p>
+      }
+      <Proof setting={@now} title="Revised"/>
+    </div>
+    <footer><button on.click={on.close()}>"Close"</button></footer>
+  </dialog.Dialog>
+}
+
+fn earlier_setting(paragraph: Int) -> Setting? {
+  as_printed((try revise.earlier).book, try revise.partner_of(paragraph), desk.standards)
 }
 
 view Proof(setting: Setting, title: Str) {
