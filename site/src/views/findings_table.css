@@ -1,2 +1,2 @@
-.all { width: min(70rem, 100vw - 2rem); max-width: none; }
+.all { width: min(90rem, 100vw - 2rem); max-width: none; }
 .link { color: inherit; font: 1rem var(--font-book); text-align: start; text-decoration-color: var(--border); }

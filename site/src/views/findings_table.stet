@@ -4,10 +4,11 @@ import fields
 import icons { Icon }
 import extra/data_table
 import widgets/dialog
-import ./wording { fault_text }
+import ./wording { fault_text, request_text }
 import ../rules/findings { kind_of }
 import ../state/desk
 import ../state/review
+import ../state/revise
 
 // `index` is the finding's position among the desk's, and `rank` is its paragraph's in the list.
 data Row {
@@ -19,6 +20,9 @@ data Row {
   text: Text,
   rank: Int,
   ticked: Text,
+  verdict: Text,
+  request: Text,
+  note: Text,
 }
 
 Row is fields.Fields
@@ -33,6 +37,9 @@ pub view FindingsTable(on.close) {
     data_table.column("text", "Text", sortable: false),
     data_table.column("rank", "Rank", width: 80, numeric: true),
     data_table.column("ticked", "Ticked off", filter: true, width: 140),
+    data_table.column("verdict", "Verdict", filter: true, width: 110),
+    data_table.column("request", "Request", filter: true, width: 130),
+    data_table.column("note", "Note", sortable: false, width: 170),
   ]
   live table = data_table.table(@rows, row => "{row.index}", @columns, is_paged: false)
 
@@ -77,6 +84,7 @@ fn list_rows() -> List<Row> {
     finding = desk.findings[index]
     (rank, is_ticked) =
       standings.get(finding.paragraph) else panic("every finding's paragraph is ranked")
+    request = review.request_for(finding.paragraph)
     Row {
       index,
       page: finding.place.page,
@@ -86,15 +94,30 @@ fn list_rows() -> List<Row> {
       text: desk.book.lines[finding.at].text(),
       rank,
       ticked: if is_ticked { "Yes" } else { "No" },
+      verdict: revise.verdict_on(finding.paragraph)?.label else "",
+      request: request.map(it => request_text(it)) else "",
+      note: request?.note else "",
     }
   })
 }
 
 fn download(rows: [Row]) {
   var sheet = csv.Writer.for_people(',')
-  sheet.write_row(["Page", "Line", "Fault", "Text", "Rank", "Ticked off"])
+  sheet.write_row([
+    "Page", "Line", "Fault", "Text", "Rank", "Ticked off", "Verdict", "Request", "Note",
+  ])
   for row in rows {
-    sheet.write_row(["{row.page}", "{row.line}", row.fault, row.text, "{row.rank}", row.ticked])
+    sheet.write_row([
+      "{row.page}",
+      "{row.line}",
+      row.fault,
+      row.text,
+      "{row.rank}",
+      row.ticked,
+      row.verdict,
+      row.request,
+      row.note,
+    ])
   }
 
   // Excel needs the mark at the start to read curly quotes.
