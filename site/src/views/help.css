@@ -8,3 +8,6 @@
 dt { color: var(--kind-color); font-weight: 600; }
 dd { margin: 0; }
 small { display: block; color: var(--muted-foreground); }
+
+h2:focus { outline: none; }
+h3 { margin-bottom: 0; font-size: 1.1rem; }

@@ -1,12 +1,15 @@
-// What the marks mean, how paragraphs are ranked, and the keys.
+// What the marks mean, how paragraphs are ranked, the keys, and how a revise is checked.
 import widgets/dialog
 import widgets/shortcuts
+import ./verdict_badge { VerdictBadge }
+import ../revising/verdicts { Verdict }
+import ../rules/ledger { longest_note }
 import ../state/commands
 import ../state/desk
 
 pub view Help() {
   <dialog.Dialog class="help" aria-label="Help" on.close={commands.close_help()}>
-    <h2>"Reading the proofs"</h2>
+    <h2 tabindex="-1" autofocus>"Reading the proofs"</h2>
     <div class="sides">
       <div>
         <p>
@@ -19,6 +22,7 @@ pub view Help() {
       </div>
       <shortcuts.Sheet commands={commands.all}/>
     </div>
+    <Revising/>
     <footer><button on.click={commands.close_help()}>"Close"</button></footer>
   </dialog.Dialog>
 }
@@ -48,4 +52,47 @@ view Faults() {
       <small>"20 points for a widow, and 10 for an orphan"</small>
     </dd>
   </dl>
+}
+
+view Revising() {
+  <h3>"Sending corrections"</h3>
+  <p>
+    "Tick a paragraph to let it stand, or press Ask to have it reset, with a note of up to {longest_note} characters. Choosing one clears the other. Both are remembered until the paragraph is moved, reworded or reset. "
+    <b>"Corrections"</b>
+    " has your requests in book order, with their findings and any better trial resetting. You can withdraw one there, or download them all for the typesetter."
+  </p>
+  <h3>"Checking the revise"</h3>
+  <p>
+    "With the earlier proofs open, choose " <b>"Open revised proofs"</b>
+    ". Paragraphs are paired by their letters and digits: those that are identical, then those with the same first 30, and then the same last 30. Each that has findings in either proofs gets the first of these verdicts that fits, by your present standards, and counting hidden faults too."
+  </p>
+  <dl class="faults verdicts">
+    for verdict in Verdict.all {
+      <dt><VerdictBadge verdict={verdict}/></dt>
+      <dd>{meaning(verdict)}</dd>
+    }
+  </dl>
+  <p>
+    "A tick carries over only if its paragraph is set alike and each fault was there before. A request is done if its paragraph is Fixed, and not found if it's Gone. Any other carries over with its note, as “asked before”. Whatever you set or clear on the revise stands, even if you compare the two again."
+  </p>
+  <p>
+    <b>"Summary"</b>
+    " lists the Fixed and Gone paragraphs, and what became of each request. "
+    <b>"Needs a look"</b>
+    " narrows the list to the entries that are neither ticked nor Same, and those that you've asked for. "
+    <b>"Earlier setting"</b>
+    " shows a paragraph both ways, and "
+    <b>"All findings"</b>
+    " has each verdict, request and note. Opening a book, or reloading the page, ends the comparison."
+  </p>
+}
+
+table meaning(verdict: Verdict) -> Str {
+  :same   => "It's set alike, with the same words and spacing in each line, wherever it now falls. It has the same faults, or pages and pictures break it at the same lines."
+  :gone   => "It's only in the earlier proofs."
+  :fixed  => "It has no findings now."
+  :new    => "It had no findings, or is only in the revise."
+  :worse  => "It has more points than it had."
+  :better => "It has fewer points."
+  :level  => "It has changed, but has as many points."
 }
