@@ -5,7 +5,7 @@
 .correction p { margin: 0; }
 
 header { display: flex; align-items: center; justify-content: space-between; gap: 0.5rem; }
-h3 { margin: 0; font-size: 1rem; }
+h3 { flex: 1; margin: 0; font-size: 1rem; }
 q, .lines { font: 1.1rem var(--font-book); quotes: none; }
 .note { font-weight: 600; }
 .lines { margin: 0; padding: 0.5rem 0.7rem 0.5rem 2.4rem; border-radius: var(--radius); background: var(--muted); }

@@ -1,7 +1,7 @@
 // What the checker has asked for, to send to the typesetter.
 import icons { Icon }
 import widgets/dialog
-import ./wording { advice, fault_text, place_text }
+import ./wording { advice, fault_text, place_text, request_text }
 import ../rules/ledger { Request }
 import ../setting/resetting { as_printed, improve }
 import ../state/desk
@@ -42,6 +42,7 @@ view Item(paragraph: Int, request: Request) {
   <li class="correction">
     <header>
       <h3>{@correction.place}</h3>
+      if request.is_repeat { <span class="badge warning">{request_text(request)}</span> }
       <button
         class="small"
         aria-label="Withdraw {@correction.place}"
@@ -89,6 +90,7 @@ fn download(requests: Map<Int, Request>) {
   for paragraph, request in requests {
     correction = correction_for(paragraph, request)
     text.add("\n{correction.place}: {correction.opening}\n")
+    if request.is_repeat { text.add("  {request_text(request)}\n") }
     for finding in correction.findings { text.add("  {finding}\n") }
     if not correction.note.is_blank() { text.add("  Note: {correction.note}\n") }
     if correction.trial is some(trial) {

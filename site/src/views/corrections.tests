@@ -2,7 +2,8 @@ import test_tabs { BrowserTab, css }
 import ../helpers { drop_file, open_small_proofs }
 import ../reading/printed { capital, filler, loose, short, spread }
 import ../sample_proofs {
-  entries, first_proofs, open_book, open_marked_proofs, open_proofs, set_loose_limit,
+  entries, first_proofs, first_revise, open_book, open_marked_proofs, open_proofs, open_revise,
+  set_loose_limit,
 }
 
 with test_tabs
@@ -15,7 +16,7 @@ fn times(word: Str, count: Int) -> Text { "{word} ".repeat(count).trim() }
 // The dialog's lines, and then the download's.
 fn read_corrections(tab: BrowserTab) -> (List<Text>, List<Text>) {
   tab.click("Corrections")
-  shown = tab.texts(css(".correction :is(h3, q, p, li)"))
+  shown = tab.texts(css(".correction :is(h3, .badge, q, p, li)"))
   tab.click("Download as text")
   tab.click("Close")
   file = tab.downloads().last() else panic("it has been downloaded")
@@ -101,4 +102,17 @@ test "a paragraph that can't be tried is sent without a trial" {
   tab.click("Ask for number 1")
   expect read_corrections(tab).0
     == ["p. 1, line 1", "T{times("noon", 9)}", "Loose, 226% at p. 1, line 3"]
+}
+
+test "a request that was carried over says so, to her and to the typesetter" {
+  tab = open_marked_proofs()
+  open_revise(tab, [first_revise])
+  (shown, sent) = read_corrections(tab)
+  expect shown[..2] == ["p. 1, line 16", "Asked before"]
+  expect sent[2..6] == [
+    "p. 1, line 16: {times("pond", 9)}",
+    "  Asked before",
+    "  Loose, 225% at p. 1, line 17",
+    "  Note: Take back a word",
+  ]
 }
