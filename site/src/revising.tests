@@ -172,3 +172,26 @@ test "the keys go through just what needs a look, and on from an entry that's ti
 
   expect visited == ["2", "4", "", "5", "2", "2"]
 }
+
+test "a comparison and each of its dialogs fit a phone" {
+  tab = open_marked_proofs()
+  tab.resize(360, 700)
+  tab.type("Note for number 3", "w".repeat(200))
+  open_revise(tab, [first_revise])
+  tab.click("Needs a look")
+  expect ["html", "#ranking"].all(box => not tab.overflows_horizontally(css(box)))
+  for button in ["Summary", "Earlier setting of number 3", "Corrections", "All findings", "Help"] {
+    tab.click(button)
+    box = tab.bounding_box(css("dialog"))
+    expect box.x >= 0.0 and box.x + box.width <= 360.0
+    expect not tab.overflows_horizontally(css("dialog"))
+    tab.click("Close")
+  }
+}
+
+test "nothing that's clicked or typed at random breaks a comparison" {
+  set_time_limit(3m)
+  tab = open_marked_proofs()
+  open_revise(tab, [first_revise])
+  tab.run_random_steps(40)
+}

@@ -34,12 +34,12 @@ pub view FindingsTable(on.close) {
     data_table.column("line", "Line", width: 80, numeric: true),
     data_table.column("kind", "Kind", filter: true, hidden: true),
     data_table.column("fault", "Fault", width: 170),
-    data_table.column("text", "Text", sortable: false),
+    data_table.column("text", "Text", sortable: false, width: 260),
     data_table.column("rank", "Rank", width: 80, numeric: true),
     data_table.column("ticked", "Ticked off", filter: true, width: 140),
     data_table.column("verdict", "Verdict", filter: true, width: 110),
     data_table.column("request", "Request", filter: true, width: 130),
-    data_table.column("note", "Note", sortable: false, width: 170),
+    data_table.column("note", "Note", sortable: false, width: 140),
   ]
   live table = data_table.table(@rows, row => "{row.index}", @columns, is_paged: false)
 
@@ -60,6 +60,8 @@ pub view FindingsTable(on.close) {
       view cell(row, field) {
         if field == "text" {
           <button class="link" on.click={go_to(row)}>{row.text}</button>
+        } else if field == "note" and not row.note.is_empty() {
+          <span class="note">{row.note}</span>
         } else {
           "{@table.cell_text(row, field)}"
         }

@@ -28,7 +28,9 @@ pub view Masthead() {
       <button class="ghost small" on.click={commands.obey(:help)}>
         <Icon name={icons.circle_question_mark}/><span class="button-words">"Help"</span>
       </button>
-      <button class="small revised" on.click={opening.ask(:revise)}>
+    </div>
+    <div class="actions open">
+      <button class="small" on.click={opening.ask(:revise)}>
         <Icon name={icons.book_copy}/>"Open revised proofs"
       </button>
       <button class="primary small" on.click={opening.ask(:book)}>

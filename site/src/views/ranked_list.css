@@ -39,7 +39,7 @@ ol { flex: 1; min-height: 0; margin: 0; padding: 0; overflow-y: auto; list-style
 q { overflow: hidden; font: 1rem var(--font-book); quotes: none; text-overflow: ellipsis; white-space: nowrap; }
 .points { color: var(--muted-foreground); font-size: 0.75rem; white-space: nowrap; }
 
-.faults { display: grid; grid-column: 1 / -1; justify-items: start; padding-left: 1.9rem; }
+.faults { display: grid; grid-template-columns: minmax(0, 1fr); grid-column: 1 / -1; justify-items: start; padding-left: 1.9rem; }
 .fault { display: flex; width: auto; gap: 0.4rem; padding: 0.12rem 0; font-size: 0.8125rem; }
 .fault:hover .where { text-decoration: underline; }
 .what { min-width: 6.4rem; color: var(--kind-color); font-weight: 600; }

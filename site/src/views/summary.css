@@ -5,6 +5,8 @@
 .counts { display: flex; flex-wrap: wrap; justify-content: space-between; gap: 0.2rem 0.1rem; width: 100%; max-width: 32rem; margin: 0; }
 .counts div { display: flex; flex-direction: column-reverse; align-items: center; }
 .counts dd { margin: 0; font: 1.1rem var(--font-heading); }
-.counts :global(.badge) { padding-inline: 0.3rem; }
+.counts :global(.badge) { padding-inline: 0.2rem; font-size: 0.6875rem; }
 
 .summary { width: min(70rem, 100vw - 2rem); max-width: none; }
+.fates { margin-top: 1rem; font-weight: 600; }
+.note { overflow-wrap: anywhere; white-space: normal; }

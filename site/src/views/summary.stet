@@ -3,6 +3,7 @@ import fields
 import extra/data_table
 import widgets/dialog
 import ./verdict_badge { VerdictBadge }
+import ./wording { place_text }
 import ../revising/carrying { Fate }
 import ../revising/verdicts { Verdict }
 import ../rules/book { Book }
@@ -10,15 +11,7 @@ import ../state/review
 import ../state/revise { Ruling }
 
 // A paragraph of the earlier proofs.
-data Row {
-  paragraph: Int,
-  page: Int,
-  line: Int,
-  text: Text,
-  verdict: Text,
-  request: Text,
-  note: Text,
-}
+data Row { paragraph: Int, place: Text, text: Text, verdict: Text, request: Text, note: Text }
 
 Row is fields.Fields
 
@@ -30,7 +23,11 @@ pub view ComparisonBar() {
   <div class="comparison" role="group" aria-label="Comparison">
     <p>"Compared with " <cite>{earlier.title}</cite></p>
     <button class="small" on.click={@shows_summary = true}>"Summary"</button>
-    <button class="small narrow" aria-pressed={revise.is_narrowed} on.click={revise.toggle_narrowing()}>
+    <button
+      class="small narrow"
+      aria-pressed={revise.is_narrowed}
+      on.click={revise.toggle_narrowing()}
+    >
       "Needs a look"
     </button>
     <Counts/>
@@ -54,12 +51,11 @@ view Counts() {
 view Summary(earlier: Book, on.close) {
   live rows = revise.rulings.filter_map(it => row_for(earlier, it)).sorted_by(row => row.paragraph)
   live columns = [
-    data_table.column("page", "Page", width: 80, numeric: true),
-    data_table.column("line", "Line", width: 80, numeric: true),
+    data_table.column("place", "Was at", sortable: false, width: 140),
     data_table.column("text", "Opening words", sortable: false),
     data_table.column("verdict", "Verdict", filter: true, width: 110),
-    data_table.column("request", "Request", filter: true, width: 150),
-    data_table.column("note", "Note", sortable: false, width: 200),
+    data_table.column("request", "Request", filter: true, width: 210),
+    data_table.column("note", "Note", sortable: false, width: 220),
   ]
   live table = data_table.table(@rows, row => "{row.paragraph}", @columns, is_paged: false)
   fates = Fate.all.map(
@@ -81,7 +77,15 @@ view Summary(earlier: Book, on.close) {
       label="Earlier paragraphs"
       empty="Nothing is Fixed or Gone, and nothing was asked for."
       style.max-height="45dvh"
-    />
+    >
+      view cell(row, field) {
+        if field == "note" and not row.note.is_empty() {
+          <span class="note">{row.note}</span>
+        } else {
+          "{@table.cell_text(row, field)}"
+        }
+      }
+    </data_table.Table>
     <footer><button on.click={on.close()}>"Close"</button></footer>
   </dialog.Dialog>
 }
@@ -94,8 +98,7 @@ fn row_for(earlier: Book, ruling: Ruling) -> Row? {
   first = earlier.first_line_of(paragraph)
   Row {
     paragraph,
-    page: first.place.page,
-    line: first.place.line,
+    place: place_text(first.place),
     text: first.text(),
     verdict: ruling.verdict?.label else "",
     request: outcome.map(it => fate_text(it.fate, ruling.pair.revised)) else "",

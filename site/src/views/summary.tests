@@ -16,9 +16,9 @@ fn summary(tab: BrowserTab) -> List<Text> {
   expect tab.texts(css("dialog .counts dd")).join(" ") == counts(tab)
   cells = tab.texts(css("dialog tbody td"))
   var lines = tab.texts(css(".fates"))
-  for at in 0..cells.size / 6 {
-    var row = cells[6 * at..6 * at + 6].list()
-    row[2] = "{row[2].cut(' ').0}"
+  for at in 0..cells.size / 5 {
+    var row = cells[5 * at..5 * at + 5].list()
+    row[1] = "{row[1].cut(' ').0}"
     lines.push(row.filter(cell => not cell.is_empty()).join(" | "))
   }
 
@@ -34,12 +34,13 @@ test "the summary counts each verdict, and says what's fixed and what became of 
   expect counts(tab) == "2 0 1 1 0 0 0" and tab.texts(css(".comparison cite")) == ["First"]
   expect summary(tab) == [
     "2 requests: 1 done, 0 not found, 1 carried over.",
-    "1 | 1 | book | Fixed | Done",
-    "1 | 10 | pond | Same | Carried over | Take back a word",
+    "p. 1, line 1 | book | Fixed | Done",
+    "p. 1, line 10 | pond | Same | Carried over | Take back a word",
   ]
 
   tab.click("Tick off number 3")
-  expect summary(tab)[2] == "1 | 10 | pond | Same | Carried over, then ticked | Take back a word"
+  expect summary(tab)[2]
+    == "p. 1, line 10 | pond | Same | Carried over, then ticked | Take back a word"
 }
 
 test "a request whose paragraph is gone isn't found" {
@@ -48,8 +49,8 @@ test "a request whose paragraph is gone isn't found" {
   expect counts(tab) == "0 1 0 1 1 0 1"
   expect summary(tab) == [
     "2 requests: 0 done, 1 not found, 1 carried over.",
-    "1 | 1 | book | Worse | Carried over",
-    "1 | 10 | pond | Gone | Not found | Take back a word",
+    "p. 1, line 1 | book | Worse | Carried over",
+    "p. 1, line 10 | pond | Gone | Not found | Take back a word",
   ]
 }
 
@@ -58,7 +59,7 @@ test "the other way round, what was worse is better, and what was new is gone" {
   open_revise(tab, [first_proofs])
   expect entries(tab) == ["1 book, Better", "2 hook, Level", "3 pond, New"]
   expect summary(tab)
-    == ["0 requests: 0 done, 0 not found, 0 carried over.", "1 | 10 | body | Gone"]
+    == ["0 requests: 0 done, 0 not found, 0 carried over.", "p. 1, line 10 | body | Gone"]
 }
 
 test "the counts follow the standards and not what's hidden, and every request is still listed" {
@@ -69,7 +70,7 @@ test "the counts follow the standards and not what's hidden, and every request i
   set_loose_limit(tab, 250)
   expect counts(tab) == "0 0 0 0 0 0 0"
   expect summary(tab)[1..]
-    == ["1 | 1 | book | Done", "1 | 10 | pond | Carried over | Take back a word"]
+    == ["p. 1, line 1 | book | Done", "p. 1, line 10 | pond | Carried over | Take back a word"]
 }
 
 test "twins are both the Same, until the limit leaves them no findings" {
