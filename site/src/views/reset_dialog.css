@@ -7,10 +7,12 @@ figcaption b { flex: none; }
 figcaption span { color: var(--muted-foreground); }
 .empty { grid-row: span 2; }
 
-svg { width: 100%; border: 1px solid var(--border); border-radius: 3px; background: var(--paper); }
+svg { display: block; width: 100%; }
+.galley { border: 1px solid var(--border); border-radius: 3px; background: var(--paper); }
 .page-turn { stroke: var(--pencil); stroke-dasharray: 4 4; vector-effect: non-scaling-stroke; }
 .stretch { fill: var(--pencil); font-size: 720px; }
 .stretch.loose { fill: var(--loose); font-weight: 700; }
 
 .advice { flex: 1; align-self: center; margin: 0; min-width: 14rem; }
 h2 :global(.badge) { font-family: var(--font-sans); vertical-align: middle; }
+h2:focus { outline: none; }

@@ -12,6 +12,9 @@ const left_margin = 1200
 const right_margin = 3200
 const padding = 900
 
+// A paragraph can be hundreds of pages long, so it's drawn in blocks, as they come into view.
+const block_lines = 150
+
 pub view ResetDialog(paragraph: Int, on.close) {
   live printed = as_printed(desk.book, paragraph, desk.standards)
   live better = improve(@printed, desk.standards, desk.hyphenates)
@@ -40,7 +43,7 @@ pub view EarlierDialog(paragraph: Int, on.close) {
   live before = earlier_setting(paragraph)
 
   <dialog.Dialog class="reset" aria-label="Earlier and revised" on.close={on.close()}>
-    <h2>
+    <h2 tabindex="-1" autofocus>
       "The paragraph at {place_text(@now.excerpt.lines[0].place)} "
       if revise.verdict_on(paragraph) is some(verdict) { <VerdictBadge verdict={verdict}/> }
     </h2>
@@ -61,9 +64,7 @@ fn earlier_setting(paragraph: Int) -> Setting? {
 }
 
 view Proof(setting: Setting, title: Str) {
-  (book, format) = (setting.excerpt, setting.excerpt.format)
   faults = setting.findings.map(finding => fault_text(finding.fault))
-  width = left_margin + format.measure + right_margin
 
   <figure>
     <figcaption>
@@ -71,29 +72,38 @@ view Proof(setting: Setting, title: Str) {
         if faults.is_empty() { "No faults" } else { {faults.join(" · ")} }
       </span>
     </figcaption>
-    <svg
-      viewBox="0 0 {width} {book.lines.size * format.leading + 2 * padding}"
-      role="img"
-      aria-label={title}
-    >
-      for at, line in book.lines key at {
-        <g transform="translate({left_margin} {padding + at * format.leading})">
-          if at > 0 and book.lines[at - 1].place.page != line.place.page {
-            <path class="page-turn" d="M{-left_margin} 0h{width}"/>
-          }
-          <PrintedLine book={book} findings={setting.findings} at={at} pitch={format.leading}/>
-          if stretch_of(book, at) is some(stretch) {
-            <text
-              class="stretch"
-              class.loose={desk.standards.is_loose(stretch)}
-              x={format.measure + 600}
-              y={baseline(book)}
-            >
-              "{stretch}%"
-            </text>
-          }
-        </g>
+    <div class="galley" role="img" aria-label={title}>
+      for first in 0..setting.excerpt.lines.size by block_lines row_height 3000 {
+        <Block setting={setting} first={first}/>
       }
-    </svg>
+    </div>
   </figure>
+}
+
+view Block(setting: Setting, first: Int) {
+  (book, format) = (setting.excerpt, setting.excerpt.format)
+  end = min(first + block_lines, book.lines.size)
+  width = left_margin + format.measure + right_margin
+
+  <svg viewBox="0 {first * format.leading} {width} {(end - first) * format.leading + 2 * padding}">
+    for at in first..end {
+      line = book.lines[at]
+      <g transform="translate({left_margin} {padding + at * format.leading})">
+        if at > 0 and book.lines[at - 1].place.page != line.place.page {
+          <path class="page-turn" d="M{-left_margin} 0h{width}"/>
+        }
+        <PrintedLine book={book} findings={setting.findings} at={at} pitch={format.leading}/>
+        if stretch_of(book, at) is some(stretch) {
+          <text
+            class="stretch"
+            class.loose={desk.standards.is_loose(stretch)}
+            x={format.measure + 600}
+            y={baseline(book)}
+          >
+            "{stretch}%"
+          </text>
+        }
+      </g>
+    }
+  </svg>
 }

@@ -58,3 +58,12 @@ test "an entry can be seen beside its earlier setting, if it had one" {
   expect tab.texts(css("figcaption b")) == ["Revised"]
   expect tab.is_visible("This paragraph wasn't found in the earlier proofs.")
 }
+
+test "a paragraph of many pages is drawn only where it's in view" {
+  tab = open_tab("/")
+  drop_file(tab, "First.txt", "3333 ".repeat(20_000))
+  tab.click("Open revised proofs")
+  drop_file(tab, "Revise.txt", "3333 ".repeat(20_001))
+  tab.click("Earlier setting of number 1")
+  expect 0 < tab.count(css("dialog .type text")) < 20_000
+}
