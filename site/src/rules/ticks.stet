@@ -47,7 +47,10 @@ pub fn fingerprint_of(book: Book) -> Int {
       hash = stir(hash, number)
     }
 
-    for flag in [line.is_caption, line.is_below_white] { hash = stir(hash, if flag { 1 } else { 0 }) }
+    for flag in [line.is_caption, line.is_below_white] {
+      hash = stir(hash, if flag { 1 } else { 0 })
+    }
+
     for word in line.words {
       hash = stir(stir(hash, word.left), word.right)
       for byte in word.text.bytes { hash = stir(hash, byte) }

@@ -50,7 +50,10 @@ pub action open_file(file: File, purpose: Purpose) {
 pub fn open_text(title: Str, text: Str, purpose: Purpose) {
   if is_word_table(text) { return open_table(title, text.trim(), purpose) }
   if text.is_blank() { return refuse(purpose, "There's no text to set.") }
-  if text.size > most_text_bytes { return refuse(purpose, "That text is over 4 MB. Set it in parts.") }
+  if text.size > most_text_bytes {
+    return refuse(purpose, "That text is over 4 MB. Set it in parts.")
+  }
+
   make_room(purpose)
   desk.set_manuscript(title, text)
   start_over()
@@ -103,7 +106,9 @@ fn report_guesses(read: Proofs) {
   }
 }
 
-fn make_room(purpose: Purpose) { if purpose == :revise { revise.begin() } else { revise.end() } }
+fn make_room(purpose: Purpose) {
+  if purpose == :revise { revise.begin() } else { revise.end() }
+}
 
 fn start_over() {
   cancel()

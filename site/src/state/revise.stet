@@ -36,7 +36,8 @@ pub fn end() { (@earlier, @outcomes, @is_narrowed) = (none, Map(), false) }
 // This is called whenever another book has been put on the desk.
 pub fn carry_over() {
   Earlier { book, .. } = @earlier else return
-  @outcomes = review.carry_from(book, changes_between(book, desk.book, @comparisons, desk.standards))
+  @outcomes =
+    review.carry_from(book, changes_between(book, desk.book, @comparisons, desk.standards))
 }
 
 pub fn verdict_on(paragraph: Int) -> Verdict? { (try @by_paragraph.get(paragraph)).verdict }

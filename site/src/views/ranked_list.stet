@@ -34,7 +34,9 @@ pub view RankedList() {
       <p class="empty">"Nothing needs a look. Every entry is ticked or the Same."</p>
     }
     <ol id="ranking">
-      for index, entry in review.entries if revise.is_listed(entry.paragraph) row_height 100 { <Card entry={entry} rank={index + 1}/> }
+      for index, entry in review.entries if revise.is_listed(entry.paragraph) row_height 100 {
+        <Card entry={entry} rank={index + 1}/>
+      }
     </ol>
   </aside>
 }
