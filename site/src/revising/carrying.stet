@@ -1,5 +1,5 @@
 // Carries the checker's ticks and requests over from the earlier proofs to their revise.
-import ./verdicts { Comparison, Flaw, Verdict, account_for, accounts_by }
+import ./verdicts { Comparison, Flaw, Verdict, account_for, accounts_by, is_among }
 import ../rules/book { Book }
 import ../rules/findings { Standards }
 import ../rules/ledger { Edition, Ledger, Novelty, Request, Stance }
@@ -45,33 +45,83 @@ pub fn carry_over(
   ledger.set_apart(earlier, true)
   ledger.set_apart(revised, false)
 
+  outcomes = outcomes_of(ledger, earlier, changes)
+  for change in changes {
+    (some(from), some(to)) =
+      (change.comparison.pair.earlier, change.comparison.pair.revised) else continue
+    stance = ledger.decision_on(earlier, from)?.stance else continue
+    receive(edit ledger, revised, to, change.carry(stance, standards), earlier.id == revised.id)
+  }
+
+  outcomes
+}
+
+fn outcomes_of(ledger: Ledger, earlier: Edition, changes: [Change]) -> Map<Int, Outcome> {
+  claim every change in changes {
+    if change.comparison.pair.earlier is some(from)
+        and ledger.decision_on(earlier, from)?.stance is some(:asked(request)) {
+      result.get(from)?.request == request
+    }
+  }
+
   var outcomes = Map<Int, Outcome>()
   for change in changes {
     from = change.comparison.pair.earlier else continue
-    stance = ledger.decision_on(earlier, from)?.stance else continue
-    if stance is :asked(request) { outcomes[from] = Outcome { request, fate: change.fate() } }
-
-    to = change.comparison.pair.revised else continue
-    (own, carried) = (ledger.own_decision_on(revised, to), change.carry(stance, standards))
-    is_hers = own is some(decision) and not decision.is_carried
-
-    // If the very same proofs have come back, all that changes is that she has asked before.
-    if is_hers and earlier.id != revised.id { continue }
-    if carried != :clear or own is not none {
-      ledger.decide(revised, to, carried, is_carried: not is_hers)
+    if ledger.decision_on(earlier, from)?.stance is some(:asked(request)) {
+      outcomes[from] = Outcome { request, fate: change.fate() }
     }
   }
 
   outcomes
 }
 
+// If the very same proofs have come back, her own request becomes one that was asked before.
+fn receive(edit ledger: Ledger, revised: Edition, paragraph: Int, stance: Stance, is_same: Bool) {
+  spec stands =
+    not is_same and (old ledger).own_decision_on(revised, paragraph)?.is_carried == false
+  claim if stands {
+    identical(ledger, old ledger)
+  } else {
+    (ledger.own_decision_on(revised, paragraph)?.stance else :clear) == stance
+  }
+
+  own = ledger.own_decision_on(revised, paragraph)
+  is_hers = own is some(decision) and not decision.is_carried
+  if is_hers and not is_same { return }
+  if stance != :clear or own is not none {
+    ledger.decide(revised, paragraph, stance, is_carried: not is_hers)
+  }
+}
+
 fn Change.fate(self) -> Fate {
+  claim (result == :not_found) == (@comparison.pair.revised is none)
+  claim (result == :done) == (@comparison.pair.revised is not none and @verdict == :fixed)
+
   if @comparison.pair.revised is none { return :not_found }
   if @verdict == :fixed { :done } else { :carried }
 }
 
 // What the revised paragraph gets of the earlier one's stance.
 fn Change.carry(self, stance: Stance, standards: Standards) -> Stance {
+  // Whatever the standards become, a carried tick covers no fault that wasn't there before.
+  claim every later: Standards {
+    if result.is_ticked(later) {
+      stance.is_ticked(later) and @comparison.is_set_alike and has_nothing_new(self, later)
+    }
+  }
+
+  claim if stance.is_ticked(standards)
+      and @comparison.is_set_alike
+      and has_nothing_new(self, standards) {
+    result.is_ticked(standards)
+  }
+
+  claim if stance is :asked(request) and @fate() == :carried {
+    result is :asked(again) and again.note == request.note and again.is_repeat
+  } else {
+    result is not :asked(_)
+  }
+
   match stance {
     :asked(request) if @fate() == :carried => :asked(Request { ..request, is_repeat: true })
     :ticked(novelties) if @comparison.is_set_alike => {
@@ -82,9 +132,17 @@ fn Change.carry(self, stance: Stance, standards: Standards) -> Stance {
   }
 }
 
+spec fn has_nothing_new(change: Change, standards: Standards) -> Bool {
+  every flaw in change.now {
+    if standards.forbids(flaw.kind, flaw.degree) {
+      is_among(flaw, change.before.filter(it => standards.forbids(it.kind, it.degree)))
+    }
+  }
+}
+
 fn Change.novelties(self) -> List<Novelty> {
   @now.filter_map(flaw => {
-    before = @before.first_where(other => other.is_same_as(flaw))?.degree else 0
+    before = @before.filter(it => it.is_same_as(flaw)).max_by(it => it.degree)?.degree else 0
     if before < flaw.degree { Novelty { kind: flaw.kind, before, now: flaw.degree } } else { none }
   })
 }

@@ -12,10 +12,32 @@ const clue_length = 30
 
 // The revise's paragraphs come first, in their order, and then those that it lacks.
 pub fn pair_up(earlier: Book, revised: Book) -> List<Pair> {
+  claim have_nothing_in_common(result)
+  claim every line in earlier.lines {
+    any pair in result { pair.earlier == line.paragraph }
+  }
+
+  claim every line in revised.lines {
+    any pair in result { pair.revised == line.paragraph }
+  }
+
   pair_texts(letters_by_paragraph(earlier), letters_by_paragraph(revised))
 }
 
+// No paragraph is in two of them, so none has two partners.
+pub spec fn have_nothing_in_common(pairs: [Pair]) -> Bool {
+  every later in 0..pairs.size {
+    every sooner in 0..later {
+      (one, other) = (pairs[sooner], pairs[later])
+      (one.earlier is none or one.earlier != other.earlier)
+        and (one.revised is none or one.revised != other.revised)
+    }
+  }
+}
+
 fn letters_by_paragraph(book: Book) -> Map<Int, Text> {
+  claim every line in book.lines { result.has(line.paragraph) }
+
   var letters = Map<Int, Text>()
   for line in book.lines {
     edit text = letters.get_or_insert(line.paragraph, "")
@@ -29,8 +51,23 @@ fn letters_by_paragraph(book: Book) -> Map<Int, Text> {
 }
 
 fn pair_texts(earlier: Map<Int, Text>, revised: Map<Int, Text>) -> List<Pair> {
+  claim have_nothing_in_common(result)
+  claim every paragraph, _ in earlier {
+    any pair in result { pair.earlier == paragraph }
+  }
+
+  claim every paragraph, _ in revised {
+    any pair in result { pair.revised == paragraph }
+  }
+
   var unpaired = copy earlier, partners = Map<Int, Int>()
-  for clue in Clue.all { pair_by(clue, revised, edit unpaired, edit partners) }
+  for clue in Clue.all {
+    invariant each_is_used_once(unpaired, partners, revised)
+    invariant every paragraph, _ in earlier { is_left_or_taken(paragraph, unpaired, partners) }
+
+    pair_by(clue, revised, edit unpaired, edit partners)
+  }
+
   revised.map((paragraph, _) => Pair { earlier: partners.get(paragraph), revised: paragraph })
     + unpaired.map((paragraph, _) => Pair { earlier: paragraph, revised: none })
 }
@@ -42,6 +79,13 @@ fn pair_by(
   edit unpaired: Map<Int, Text>,
   edit partners: Map<Int, Int>,
 ) {
+  proved require each_is_used_once(unpaired, partners, revised)
+  claim each_is_used_once(unpaired, partners, revised)
+  claim every paragraph: Int {
+    is_left_or_taken(paragraph, unpaired, partners)
+      == is_left_or_taken(paragraph, old unpaired, old partners)
+  }
+
   // Each queue is taken from its end, so its first paragraph goes in last.
   var queues = Map<Text, List<Int>>()
   for paragraph in reverse unpaired.keys().sorted() {
@@ -49,12 +93,38 @@ fn pair_by(
   }
 
   for paragraph, letters in revised {
+    invariant each_is_used_once(unpaired, partners, revised)
+    invariant every other: Int {
+      is_left_or_taken(other, unpaired, partners)
+        == is_left_or_taken(other, old unpaired, old partners)
+    }
+
     if partners.has(paragraph) { continue }
     if edit queues.get(clue.of(letters)) is some(queue) and queue.pop() is some(partner) {
-      unpaired.swap_remove(partner)
+      _ = unpaired.swap_remove(partner) else panic("a paragraph is in only one queue")
       partners[paragraph] = partner
     }
   }
+}
+
+spec fn each_is_used_once(
+  unpaired: Map<Int, Text>,
+  partners: Map<Int, Int>,
+  revised: Map<Int, Text>,
+) -> Bool {
+  every paragraph, partner in partners {
+    revised.has(paragraph)
+      and not unpaired.has(partner)
+      and every other, its_partner in partners { other == paragraph or its_partner != partner }
+  }
+}
+
+spec fn is_left_or_taken(
+  paragraph: Int,
+  unpaired: Map<Int, Text>,
+  partners: Map<Int, Int>,
+) -> Bool {
+  unpaired.has(paragraph) or any _, partner in partners { partner == paragraph }
 }
 
 fn Clue.of(self, letters: Str) -> Text {

@@ -1,5 +1,5 @@
 // What the revise has done to each paragraph.
-import ./pairing { Pair, pair_up }
+import ./pairing { Pair, have_nothing_in_common, pair_up }
 import ../rules/book { Book, Line }
 import ../rules/findings { Finding, Kind, Standards, degree_of, inspect, kind_of }
 import ../rules/ranking { rank }
@@ -32,6 +32,20 @@ pub data Account { flaws: List<Flaw> = [], points: Int = 0 }
 type Interval = nothing | page | picture
 
 pub fn compare(earlier: Book, revised: Book) -> List<Comparison> {
+  // A comparison has one verdict, so no paragraph has two.
+  claim have_nothing_in_common(result.map(it => it.pair))
+  claim every line in earlier.lines {
+    any it in result { it.pair.earlier == line.paragraph }
+  }
+
+  claim every line in revised.lines {
+    any it in result { it.pair.revised == line.paragraph }
+  }
+
+  claim every it in result {
+    if it.is_set_alike { it.pair.earlier is not none and it.pair.revised is not none }
+  }
+
   pair_up(earlier, revised).map(pair => {
     (some(one), some(other)) = (pair.earlier, pair.revised) else return Comparison { pair }
     (before, now) = (earlier.text_of(one), revised.text_of(other))
@@ -92,6 +106,20 @@ pub fn Comparison.verdict(
   earlier: Map<Int, Account>,
   revised: Map<Int, Account>,
 ) -> Verdict? {
+  spec had = account_for(earlier, @pair.earlier)
+  spec has = account_for(revised, @pair.revised)
+  claim (result is none) == (had.flaws.is_empty() and has.flaws.is_empty())
+  claim if result is some(verdict) {
+    fits(verdict, self, had, has) and every other: Verdict {
+      if Int(other) < Int(verdict) { not fits(other, self, had, has) }
+    }
+  }
+
+  // Good news is never given of a paragraph that has lost ground, or that couldn't be found.
+  claim if result is some(:fixed | :better) {
+    @pair.revised is not none and (has.flaws.is_empty() or has.points < had.points)
+  }
+
   (before, now) = (account_for(earlier, @pair.earlier), account_for(revised, @pair.revised))
   if before.flaws.is_empty() and now.flaws.is_empty() { return none }
   if @is_set_alike and (@breaks_alike or (before.has_all_of(now) and now.has_all_of(before))) {
@@ -107,6 +135,29 @@ pub fn Comparison.verdict(
     :better
   } else {
     :level
+  }
+}
+
+// A paragraph gets the first verdict that fits.
+spec fn fits(verdict: Verdict, comparison: Comparison, had: Account, has: Account) -> Bool {
+  match verdict {
+    :same => comparison.is_set_alike
+      and (comparison.breaks_alike
+        or ((every flaw in has.flaws { is_among(flaw, had.flaws) })
+          and every flaw in had.flaws { is_among(flaw, has.flaws) }))
+    :gone => comparison.pair.revised is none
+    :fixed => has.flaws.is_empty()
+    :new => had.flaws.is_empty() or comparison.pair.earlier is none
+    :worse => has.points > had.points
+    :better => has.points < had.points
+    :level => has.points == had.points
+  }
+}
+
+// One of them is of its kind, and on the same lines of the paragraph.
+pub spec fn is_among(flaw: Flaw, flaws: [Flaw]) -> Bool {
+  any it in flaws {
+    it.kind == flaw.kind and it.first == flaw.first and it.lines == flaw.lines
   }
 }
 

@@ -50,6 +50,7 @@ pub fn degree_of(fault: Fault) -> Int {
   }
 }
 
+// Whether a fault of this kind and degree breaks them.
 pub fn Standards.forbids(self, kind: Kind, degree: Int) -> Bool {
   match kind {
     :loose => @is_loose(degree)

@@ -32,9 +32,10 @@ pub type Ledger { decisions: Map<Text, List<Decision>> = Map(), apart: List<Int>
 pub Ledger is Json
 
 pub fn Stance.is_ticked(self, standards: Standards) -> Bool {
-  self is :ticked(novelties) and novelties.all(
-    it => standards.forbids(it.kind, it.before) or not standards.forbids(it.kind, it.now)
-  )
+  self is :ticked(novelties)
+    and novelties.all(
+      it => standards.forbids(it.kind, it.before) or not standards.forbids(it.kind, it.now)
+    )
 }
 
 pub fn Ledger.new() -> Ledger { Ledger {} }
@@ -60,6 +61,10 @@ pub fn Ledger.decide(
   stance: Stance,
   is_carried: Bool = false,
 ) {
+  claim @own_decision_on(edition, paragraph) is some(it)
+    and it.stance == stance
+    and it.is_carried == is_carried
+
   tick = edition.ticks[paragraph]
   edit decisions = @decisions.get_or_insert(tick.key, [])
   decisions.retain(other => other.edition != edition.id)
