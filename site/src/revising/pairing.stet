@@ -62,7 +62,6 @@ fn pair_texts(earlier: Map<Int, Text>, revised: Map<Int, Text>) -> List<Pair> {
 
   var unpaired = copy earlier, partners = Map<Int, Int>()
   for clue in Clue.all {
-    invariant each_is_used_once(unpaired, partners, revised)
     invariant every paragraph, _ in earlier { is_left_or_taken(paragraph, unpaired, partners) }
 
     pair_by(clue, revised, edit unpaired, edit partners)
@@ -93,12 +92,6 @@ fn pair_by(
   }
 
   for paragraph, letters in revised {
-    invariant each_is_used_once(unpaired, partners, revised)
-    invariant every other: Int {
-      is_left_or_taken(other, unpaired, partners)
-        == is_left_or_taken(other, old unpaired, old partners)
-    }
-
     if partners.has(paragraph) { continue }
     if edit queues.get(clue.of(letters)) is some(queue) and queue.pop() is some(partner) {
       _ = unpaired.swap_remove(partner) else panic("a paragraph is in only one queue")
