@@ -1,7 +1,11 @@
 // What the page shows for revised proofs. A percentage may be one off what's worked out by hand.
+import csv
 import test_tabs { BrowserTab, css, open_tab, role }
 import ./helpers { drop_file }
 import ./reading/printed { csv_of, filler }
+import ./reading/word_table { write_words }
+import ./setting/sample
+import ./setting/typesetter { Design, typeset }
 import ./sample_proofs {
   bad, entries, first_proofs, first_revise, loose, open_book, open_marked_proofs, open_proofs,
   open_revise, reworded_revise, set_loose_limit,
@@ -194,4 +198,29 @@ test "nothing that's clicked or typed at random breaks a comparison" {
   tab = open_marked_proofs()
   open_revise(tab, [first_revise])
   tab.run_random_steps(40)
+}
+
+test "comparing four hundred pages changes no finding or rank, and gives every entry a verdict" {
+  set_time_limit(3m)
+  tab = open_tab("/")
+  for rank in [1, 2] { tab.click("Ask for number {rank}") }
+  table = write_words(typeset(sample.manuscript(), Design { lines_per_page: 31 }).lines)
+  tab.click("Open revised proofs")
+  drop_file(tab, "Revise.csv", table)
+  tab.click("Corrections")
+  expect tab.texts(css(".correction .badge")) == ["Asked before", "Asked before"]
+  tab.click("Close")
+
+  compared = findings(tab)
+  expect compared.size > 400 and compared.all(row => row[6] != "")
+  drop_file(tab, "Revise.csv", table)
+  expect findings(tab).map(row => row[..6].list()) == compared.map(row => row[..6].list())
+}
+
+fn findings(tab: BrowserTab) -> List<List<Text>> {
+  tab.click("All findings")
+  tab.click("Download these as CSV")
+  tab.click("Close")
+  file = tab.downloads().last() else panic("it has been downloaded")
+  csv.rows(file.body.utf8_lossy(), ',')[1..].list()
 }
