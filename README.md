@@ -48,8 +48,8 @@ until another book is opened, or the page is reloaded. Comparing changes no find
 are paired first, then those with the same first 30 characters, and then those with the same last 30.
 Where several match, the first goes with the first, and so on.
 
-- A paragraph that's changed within 30 characters of both ends is Gone, and then New. So is one of under
-  30 that's changed at all. A capital, an accent or a ligature is a change, and so is a scan's misreading.
+- A paragraph that's changed within 30 characters of both ends is Gone, and then New. So is one of 30 or
+  fewer that's changed at all. A capital, an accent or a ligature is a change, and so is a scan's misreading.
 - Of a paragraph that's split, only one part is paired, and the other is New. Of two that are joined, one
   is Gone. That's also so if they're only read that way, as when a page turn hides an indent.
 - Where a paragraph is has no say. If one of several identical ones is added or cut, those after it get
@@ -85,6 +85,7 @@ asked for.
   set or cleared.
 - Once two proofs have been compared, each keeps its own ticks and requests, even for a paragraph that
   hasn't moved. They're known by all of their words and where those are, and not by the file's name.
+- If the very same proofs come back, their requests are shown as asked before.
 - Changing **Typesetting** makes another revise, which is compared with the same earlier proofs.
 
 ## What isn't plain prose
@@ -217,6 +218,8 @@ Besides those that are given with each rule above:
 - A paragraph can run on past pages that the file lacks, and so have a false widow and orphan.
 - A stack is on one page, so hyphens on both sides of a page turn aren't added up.
 - In a short file, a heading in the text's own type can be taken for a running head.
+- Ticks and requests are kept in the browser's 5 MB, and are never cleared out. Marking 600 paragraphs
+  and carrying them to a revise takes about 120 kB. If there's no room, a notice says so.
 
 ## The rules that it keeps
 
@@ -253,8 +256,24 @@ In site/src/setting/, it's proved that a trial resetting which is offered has fe
 printed paragraph and no more lines, and that those keep their places. The paragraph that's tried has all
 of its lines and none of a caption's.
 
+In site/src/revising/, these are proved for any two books:
+
+- **No paragraph has two partners or two verdicts,** and none is left out of the comparison. That a
+  paragraph is taken as a partner only once is checked on every call. Which partner it gets is only tested.
+- **A tick that's carried over never covers a fault that the earlier proofs didn't have,** by the
+  standards that it was carried under or by any others. It's carried just if the pair is set alike and
+  each fault was there before. Listing each paragraph's faults for that, and judging that a pair is set
+  alike, are only tested.
+- **No request is lost.** Each that the earlier proofs have is done, not found or carried over. One that's
+  carried keeps its note, and is put on its partner unless she has set or cleared something on the revise
+  itself, which is left as it is. That's proved of each paragraph by itself. That carrying one disturbs
+  no other, and that the earlier proofs keep theirs, are only tested.
+- A paragraph gets the first verdict that fits its faults and points, and has one just if it has findings
+  in either proofs. It's never called Fixed or Better unless it's in the revise, with no findings or
+  fewer points.
+
 The proofs begin with the book as it was read, with its paragraphs, measure and normal space, and end
-with the ranked list. They say nothing of a call that panics, as one would if a number overflowed.
+with the ranked list and the comparison. They say nothing of a call that panics, as one would if a number overflowed.
 These are only tested:
 
 - Making that book: the typesetter, reading a file, numbering the lines, and working out where
@@ -278,10 +297,16 @@ These are only tested:
   with a slow search.
 - That a trial resetting has the same words, and that one is usually found. Its spaces and hyphens are
   compared with the author's for a text that the page has set itself, and for words that a file breaks.
-- That a tick stays just as long as its paragraph does.
+- That a tick or a request stays just as long as its paragraph does.
+- Pairing, which is compared with a slow search, and being set alike. Tests draw books that are only
+  scaled and moved, and expect them to be the Same throughout.
+- Carrying over as a whole. Tests draw page depths, spaces and two sets of standards, and compare each
+  tick with both books' findings. Others draw sessions of opening, marking and comparing four proofs.
+- That comparing changes no finding or rank, for a book of 400 pages. Timed by hand in Chromium, a revise
+  of that length opens in one to two seconds, and one of 47 MB in about nine.
 - All that's drawn, and that the page hands the right book and standards to the rules. Page tests read
   back the list, the table, the strip and the pages for a small book whose answers were worked out by
-  hand, and the list for a TSV.
+  hand, and the list for a TSV. Others read back the corrections, the verdicts and the summary.
 
 ## What was decided where the brief is silent
 
@@ -310,16 +335,17 @@ These are only tested:
 ## The code
 
 In site/src, rules/ has the book and its faults, setting/ has the typesetter, reading/ makes a book
-from a file, and zoom/ lays it out along the strip. None of those has a var or a view. state/ has the
-vars, and views/ draws them.
+from a file, revising/ compares two books, and zoom/ lays one out along the strip. None of those has a var
+or a view. state/ has the vars, and views/ draws them.
 
 It uses Stet's look, dialogs, popovers, toasts, shortcuts, uploads, icons, data table, gestures and zoom
 buttons. It leaves these parts:
 
 - extra/zoomable's frame, which scales a picture both ways. The strip zooms along one axis, and is
   redrawn with more detail as it does, so it uses extra/gestures.
-- extra/data_table for the ranked list, whose order is fixed and whose entries each have several
-  findings. It's used for the table of all findings.
+- extra/data_table for the ranked list and the corrections, whose order is fixed and whose entries each
+  have several findings. It's used for the table of all findings, and for the summary of a revise.
+- extra/diff_view for a paragraph's earlier setting. It marks changed words, and can't show spacing.
 - widgets/tabs for the zoom levels, which are shortcuts along one continuous zoom, and not panels.
 - widgets/tooltips for the strip's readout, which follows the pointer across a single element.
 - extra/panes, since the pages already take all the room that they can use, and the list goes below
