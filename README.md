@@ -23,10 +23,12 @@ It opens on a sample novel of 405 pages, which it writes from shuffled phrases a
   characters. Choosing one clears the other. **All findings** has them in a table, to download as a CSV.
 - **Corrections** has the requests in the order of the book, to withdraw or to download as plain text.
   Each has all of its findings by the present standards, hidden or not, and any better trial resetting.
-- **Open revised proofs** compares a file with the book that's open, as the next section says.
+- **Page numbers** calls pages by their printed numbers, and **Open revised proofs** compares a file with
+  the book that's open. Each has a section below.
 - **Standards** sets what counts as a fault. The standards, ticks and requests are remembered, but a book
   has to be opened again after a reload. A tick or a request lapses if any line of its paragraph is
-  moved, reworded or reset, and outlasts changes to the rest of the book.
+  moved, reworded or reset, or has its indent changed by half an em or more. It outlasts changes to the
+  rest of the book.
 - **Help** gives the points for each fault, and the keys.
 
 To check a book of your own, use **Open a book**, or drop a file on the page. It takes:
@@ -38,6 +40,26 @@ To check a book of your own, use **Open a book**, or drop a file on the page. It
   But each line is a paragraph if it has none at all, or if over a tenth of its other lines have over 120
   characters, not counting spaces at their ends. So a text of short paragraphs needs blank lines between
   all of them or none, and one that's wrapped has to be wrapped at 120 or less.
+
+## Page numbers
+
+Pick a page of the file, and give its printed number, in digits from 1 to 9,999 or in lower-case roman.
+The pages after it count on in the same style, blank ones included, until the next that's numbered. Pages
+before the first keep the file's numbers. Numbers are never read off the pages.
+
+Printed numbers are used wherever a page is named. Odd ones are on the right, and a page with no partner
+faces a blank. Whatever is in the order of the book stays so, as does **All findings** when it's sorted by
+page. Its last column is the file's page. Numbering changes no fault, points, rank, tick, request or verdict.
+
+- Two pages can have the same number, as they do if the front matter is left unnumbered. If both have
+  lines, a place on either is given as "p. 5, line 2 (file page 17)", so that it's still exact. **Go to
+  page** opens the first that she has numbered, and the next if the number is entered again.
+- Any page can be picked, up to the last that has lines. A roman number has to be in its usual form, so the
+  highest is mmmcmxcix. The counting goes on past that, and past 9,999.
+- The numbering is remembered for those very proofs. Changing **Typesetting** makes other proofs.
+- A revise that has none of its own starts with a copy of the earlier proofs', which is then its own. If she
+  removes all of its numbers, that stands too. A copied number that's past its last page is kept.
+- The earlier proofs' places, in the summary and the earlier setting, go by their own numbering.
 
 ## Checking a revise
 
@@ -56,10 +78,14 @@ Where several match, the first goes with the first, and so on.
   their neighbors' partners. Unrelated paragraphs that begin or end alike can be paired, and so can any
   that have no letters or digits.
 
-A pair is **set alike** if its lines have the same words, and the words take the same share of the lines
-to one part in 300, which is what a tick demands. So white that's only moved from one line to another,
-or an indent that's changed, isn't seen. Two faults are the same if they're of one kind, on the same
-lines of the paragraph.
+A pair is **set alike** if its lines have the same words, the words take the same share of the lines to
+one part in 300, and no line's indent has changed by half an em or more. That's what a tick demands. So
+white that's only moved from one line to another isn't seen. Two faults are the same if they're of one
+kind, on the same lines of the paragraph.
+
+- An indent is measured from the page's margin, as that was found, to the line's first word.
+- A tick or a request that was saved before indents counted doesn't say what they were. So in a file
+  that's opened as a book, it holds whatever they are, until its paragraph is marked again or compared.
 
 **Verdicts** follow the present standards, and count hidden faults too. Each pair or unpaired paragraph
 that has findings in either proofs gets the first that fits:
@@ -213,7 +239,6 @@ drawn, but it has no stretch and no findings, and is a paragraph by itself.
 Besides those that are given with each rule above:
 
 - Dot leaders don't make a contents entry, so rows of dots may be reported as rivers and loose lines.
-- Page numbers are the file's, which for a PDF may differ from the printed ones.
 - A CSV that numbers its lines keeps its heads and folios.
 - A paragraph can run on past pages that the file lacks, and so have a false widow and orphan.
 - A stack is on one page, so hyphens on both sides of a page turn aren't added up.
