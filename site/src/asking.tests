@@ -1,7 +1,7 @@
 import test_tabs
-import ./reading/printed { filler }
+import ./reading/printed { Printed, filler }
 import ./sample_proofs {
-  bad, entries, first_proofs, good, loose, open_book, open_marked_proofs, open_proofs,
+  bad, entries, first_proofs, good, indented_by, loose, open_book, open_marked_proofs, open_proofs,
 }
 
 with test_tabs
@@ -64,4 +64,50 @@ test "a tick from before there were requests is kept, and asking clears it" {
   expect entries(tab) == ["1 book", "2 hook, Asked for", "3 pond"]
   tab.click("Ask for number 2")
   expect entries(tab) == ["1 book", "2 hook", "3 pond"]
+}
+
+fn with_indents(indent: F64) -> List<Printed> {
+  indented_by(indent, "book") + loose("hook") + good("pony") + loose("pond") + filler
+}
+
+test "a tick or a request lapses if an indent changes by half an em" {
+  (button, entry) =
+    each(("Tick off number 1", "1 book, ticked"), ("Ask for number 1", "1 book, Asked for"))
+  tab = open_proofs(first_proofs)
+  tab.click(button)
+  tab.reload()
+  shown = [0.0, 7.0, 10.0, 12.0].map(indent => {
+    open_book(tab, with_indents(indent))
+    entries(tab)[0]
+  })
+
+  expect shown == ["1 book", "1 book", entry, entry]
+}
+
+// The build before indents counted saved this for the marked proofs.
+const ledger_without_indents = `{"decisions":{`
+  + `"1.10.2792269577":[{"edition":183992105,"ink":2311,"stance":{"asked":{"note":"Take back a word","is_repeat":false}},"is_carried":false}],`
+  + `"1.4.2998230898":[{"edition":183992105,"ink":2311,"stance":{"ticked":[]},"is_carried":false}],`
+  + `"1.1.2258358773":[{"edition":183992105,"ink":2311,"stance":{"asked":{"note":"","is_repeat":false}},"is_carried":false}]`
+  + `},"apart":[]}`
+
+test "what was saved without indents still counts, in those proofs and in others" {
+  tab = open_proofs(first_proofs)
+  tab.store(:local, "ledger", ledger_without_indents)
+  expect entries(tab) == marked
+  open_book(tab, with_indents(0.0))
+  expect entries(tab) == marked
+
+  // What she decides there is for that indent alone.
+  tab.click("Tick off number 1")
+  open_book(tab, first_proofs)
+  expect entries(tab) == marked
+}
+
+test "a changed indent doesn't bring back what was saved without indents and then taken off" {
+  tab = open_proofs(with_indents(11.0))
+  tab.store(:local, "ledger", ledger_without_indents)
+  tab.click("Ask for number 1")
+  open_book(tab, with_indents(0.0))
+  expect entries(tab) == ["1 book", marked[1], marked[2]]
 }

@@ -7,8 +7,8 @@ import ./reading/word_table { write_words }
 import ./setting/sample
 import ./setting/typesetter { Design, typeset }
 import ./sample_proofs {
-  bad, entries, first_proofs, first_revise, loose, open_book, open_marked_proofs, open_proofs,
-  open_revise, reworded_revise, set_loose_limit,
+  bad, entries, first_proofs, first_revise, indented_by, loose, open_book, open_marked_proofs,
+  open_proofs, open_revise, reworded_revise, set_loose_limit,
 }
 
 with test_tabs
@@ -121,6 +121,17 @@ test "a reworded paragraph keeps its request, and loses its tick" {
   tab = open_marked_proofs()
   open_revise(tab, [reworded_revise()])
   expect entries(tab) == ["1 good, Worse, Asked before", "2 hook, Level", "3 body, New"]
+}
+
+test "a paragraph that loses its indent needs a look, and one whose indent is eased is the Same" {
+  (indent, entry, points) =
+    each((0.0, "1 book, Worse", "30 pts"), (10.0, "1 book, Same, ticked", "15 pts"))
+  tab = open_proofs(loose("book") + filler)
+  tab.click("Tick off number 1")
+  open_revise(tab, [indented_by(indent, "book") + filler])
+  expect entries(tab) == [entry] and tab.texts(css(".points")) == [points]
+  tab.click("Needs a look")
+  expect entries(tab).size == (if indent == 0.0 { 1 } else { 0 })
 }
 
 test "of two identical paragraphs, only the ticked one's partner is ticked" {

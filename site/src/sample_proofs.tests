@@ -11,6 +11,11 @@ pub fn loose(word: Str) -> List<Printed> { set(word, 9, 9) }
 // It has 45 points, for 303% and 225%.
 pub fn bad(word: Str) -> List<Printed> { set(word, 8, 9) }
 
+// It's loose, with its first line spread from `indent` in place of 12. An em is 10.
+pub fn indented_by(indent: F64, word: Str) -> List<Printed> {
+  [spread(9, indent, 225.0).saying(word)] + loose(word)[1..]
+}
+
 fn set(word: Str, first: Int, second: Int) -> List<Printed> {
   [spread(first, 12.0, 225.0), spread(second, 0.0, 225.0), spaced(26 - first - second, 0.0)].map(
     line => line.saying(word)

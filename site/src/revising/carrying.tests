@@ -1,10 +1,10 @@
 import ./verdicts { compare }
-import ../reading/printed { Printed, csv_of, filler, spread }
+import ../reading/printed { Printed, csv_of, filler }
 import ../reading/proofs { read_proofs }
 import ../rules/book { Format }
 import ../rules/findings { inspect, kind_of }
 import ../rules/ticks { fingerprint_of, tick_for }
-import ../sample_proofs { bad, good, loose }
+import ../sample_proofs { bad, good, indented_by, loose }
 import ../setting/sample
 import ../setting/typesetter { Design, PageDepth, typeset }
 
@@ -43,9 +43,8 @@ fn marked(proofs: Opened, paragraph: Int, stance: Stance) -> Ledger {
 }
 
 test "a paragraph that stays in its place and gains a fault loses its tick, in the revise alone" {
-  var unindented = loose("book")
-  unindented[0] = spread(9, 0.0, 225.0).saying("book")
-  (first, second) = (read(loose("book")), read(unindented))
+  // The first line goes from 185% to 205%.
+  (first, second) = (read(indented_by(8.0, "book")), read(indented_by(4.0, "book")))
   var ledger = marked(first, 0, ticked)
   expect stance(ledger, second, 0) == ticked
   _ = revise(edit ledger, first, second)
@@ -106,6 +105,15 @@ test "ticks from before the ledger are carried over, and stand on the revise" {
   _ = revise(edit ledger, first, second)
   expect [stance(ledger, first, 0), stance(ledger, second, 0)].all(it => it == ticked)
   expect stance(ledger, second, 1).is_ticked(Standards {})
+}
+
+test "a tick from before the ledger doesn't stand on a revise that has lost the indent" {
+  var first = read(loose("book")), second = read(indented_by(0.0, "book"))
+  first.edition.ticked_of_old = Set.of([0])
+  second.edition.ticked_of_old = Set.of([0])
+  var ledger = Ledger()
+  _ = revise(edit ledger, first, second)
+  expect (stance(ledger, first, 0), stance(ledger, second, 0)) == (ticked, :clear)
 }
 
 // Each fault's kind and lines. These books have no captions.

@@ -2,7 +2,7 @@ import ../reading/press { Slug, Style, print, tsv_of }
 import ../reading/printed { Printed, blank, csv_of, filler, spaced, spread }
 import ../reading/proofs { read_proofs }
 import ../reading/whole_books { long }
-import ../sample_proofs { bad, good, loose }
+import ../sample_proofs { bad, good, indented_by, loose }
 
 fn read(pages: [List<Printed>]) -> Book { read_proofs(csv_of(pages)).book }
 
@@ -37,6 +37,15 @@ test "a paragraph with the same points is Level if a word, a comma or its tracki
   }
 
   expect verdicts_on(loose("book"), revised) == [:level]
+}
+
+test "a paragraph isn't set alike if any line's indent changes by half an em, either way" {
+  expect [6.0, 7.0, 7.1, 16.9, 17.0].map(it => verdicts_on(loose("book"), indented_by(it, "book")))
+    == [[:level], [:level], [:same], [:same], [:level]]
+
+  (last_indent, verdict) = each((4.9, Verdict.same), (5.0, Verdict.level))
+  revised = loose("book")[..2] + [spaced(8, last_indent).saying("book")]
+  expect verdicts_on(loose("book"), revised) == [verdict]
 }
 
 test "a fault that rounding makes or unmakes leaves a paragraph the Same" {

@@ -1,7 +1,7 @@
 // What the checker has decided about paragraphs, in all of the proofs that she has opened.
 import json { Json }
 import ./findings { Kind, Standards }
-import ./ticks { Tick }
+import ./ticks { Indents, Tick }
 
 pub const longest_note = 200
 
@@ -18,9 +18,16 @@ pub data Novelty is Json { kind: Kind, before: Int, now: Int }
 pub type Stance = clear | ticked(List<Novelty>) | asked(Request)
 pub Stance is Json
 
-// `edition` is the id of the proofs that it's for, and `ink` is its paragraph's, as in a tick. It
-// `is_carried` if she didn't make it on those very proofs.
-pub data Decision is Json { edition: Int, ink: Int, stance: Stance, is_carried: Bool = false }
+// `edition` is the id of the proofs that it's for. `ink` and `indents` are its paragraph's, as in a
+// tick, but older builds saved no indents. It `is_carried` if she didn't make it on those very
+// proofs.
+pub data Decision is Json {
+  edition: Int,
+  ink: Int,
+  stance: Stance,
+  is_carried: Bool = false,
+  indents: Indents? = none,
+}
 
 // One set of proofs, with what each of its paragraphs is known by, and which of those were ticked
 // before there was a ledger.
@@ -45,9 +52,19 @@ pub fn Ledger.new() -> Ledger { Ledger {} }
 pub fn Ledger.decision_on(self, edition: Edition, paragraph: Int) -> Decision? {
   if @apart.has(edition.id) { return @own_decision_on(edition, paragraph) }
   tick = edition.ticks[paragraph]
-  latest = @decisions.get(tick.key)?.last_where(it => tick.matches(Tick { ..tick, ink: it.ink }))
-  if latest is not none or not edition.ticked_of_old.has(paragraph) { return latest }
-  Decision { edition: edition.id, ink: tick.ink, stance: :ticked([]) }
+  alike = @decisions.get(tick.key)?.filter(it => tick.matches(Tick { ..tick, ink: it.ink })) else []
+  latest = alike.last() else {
+    if not edition.ticked_of_old.has(paragraph) { return none }
+    return Decision { edition: edition.id, ink: tick.ink, stance: :ticked([]) }
+  }
+
+  // One that was saved without indents holds for any, but only while it's her latest word.
+  // Otherwise a changed indent would bring back a tick that she has since taken off.
+  if latest.indents is none { return latest }
+  alike.last_where(
+    it => it.edition == edition.id
+      or (it.indents is some(indents) and tick.indents.are_like(indents))
+  )
 }
 
 pub fn Ledger.own_decision_on(self, edition: Edition, paragraph: Int) -> Decision? {
@@ -68,7 +85,13 @@ pub fn Ledger.decide(
   tick = edition.ticks[paragraph]
   edit decisions = @decisions.get_or_insert(tick.key, [])
   decisions.retain(other => other.edition != edition.id)
-  decisions.push(Decision { edition: edition.id, ink: tick.ink, stance, is_carried })
+  decisions.push(Decision {
+    edition: edition.id,
+    ink: tick.ink,
+    stance,
+    is_carried,
+    indents: tick.indents,
+  })
 }
 
 // Proofs and their revise have many paragraphs in the same places, and not always with the same

@@ -1,11 +1,15 @@
 // A tick is for a paragraph as it's set now. If later proofs move or reset it, it needs another
 // look.
-import ./book { Book, Line }
+import json { Json }
+import ./book { Book, Length, Line, em }
 
 // `key` stands for the words and the place of every line. `ink` is the width of all the words, in
 // thousandths of the widest line. It's no length, since a file's em is estimated from the whole
 // file, and so shifts with a correction on any page.
-pub data Tick { key: Text, ink: Int }
+pub data Tick { key: Text, ink: Int, indents: Indents }
+
+// Where each line begins. The widest line is kept with them, to bring them to another file's em.
+pub data Indents is Json { lefts: List<Int>, widest: Length }
 
 // Rounding changes the ink by less than one part in this many, and the least tracking by more.
 const ink_precision = 300
@@ -17,27 +21,47 @@ pub fn tick_for(book: Book, paragraph: Int) -> Tick {
     for byte in "{place_key(line)} {line.text()}\n".bytes { hash = hash *% 31 +% u32(byte) }
   }
 
-  Tick { key: "{place_key(lines[0])}.{hash}", ink: ink_of(lines) }
+  Tick { key: "{place_key(lines[0])}.{hash}", ink: ink_of(lines), indents: indents_of(lines) }
 }
 
 pub fn Tick.matches(self, other: Tick) -> Bool {
-  @key == other.key and is_same_ink(@ink, other.ink)
+  @key == other.key and is_same_ink(@ink, other.ink) and @indents.are_like(other.indents)
 }
 
 // Whether a tick would take one paragraph's lines for another's, if they were in the same places.
 pub fn are_set_alike(lines: [Line], others: [Line]) -> Bool {
   lines.map(line => line.text()) == others.map(line => line.text())
     and is_same_ink(ink_of(lines), ink_of(others))
+    and indents_of(lines).are_like(indents_of(others))
 }
 
 fn ink_of(lines: [Line]) -> Int {
   ink = lines.sum(line => line.words.sum(word => word.right - word.left))
+  1000 * ink / widest_of(lines)
+}
+
+fn widest_of(lines: [Line]) -> Length {
   widest =
     lines.map(line => line.right() - line.words[0].left).max() else panic("a paragraph has a line")
-  1000 * ink / max(widest, 1)
+  max(widest, 1)
 }
 
 fn is_same_ink(ink: Int, other: Int) -> Bool { ink_precision * (ink - other).abs() <= ink }
+
+fn indents_of(lines: [Line]) -> Indents {
+  Indents { lefts: lines.map(line => line.words[0].left), widest: widest_of(lines) }
+}
+
+// No line's indent differs by half an em or more.
+pub fn Indents.are_like(self, other: Indents) -> Bool {
+  if @lefts.size != other.lefts.size { return false }
+  for i, left in other.lefts {
+    in_this_em = (left * @widest + other.widest / 2).floor_div(other.widest)
+    if (@lefts[i] - in_this_em).abs() >= em / 2 { return false }
+  }
+
+  true
+}
 
 // Stands for a whole set of proofs: every word, and just where it is.
 pub fn fingerprint_of(book: Book) -> Int {

@@ -57,7 +57,7 @@ view Faults() {
 view Revising() {
   <h3>"Sending corrections"</h3>
   <p>
-    "Tick a paragraph to let it stand, or press Ask to have it reset, with a note of up to {longest_note} characters. Choosing one clears the other. Both are remembered until the paragraph is moved, reworded or reset. "
+    "Tick a paragraph to let it stand, or press Ask to have it reset, with a note of up to {longest_note} characters. Choosing one clears the other. Both are remembered until the paragraph is moved, reworded or reset, as it is if an indent changes by half an em or more. "
     <b>"Corrections"</b>
     " has your requests in book order, with their findings and any better trial resetting. You can withdraw one there, or download them all for the typesetter."
   </p>
@@ -88,7 +88,7 @@ view Revising() {
 }
 
 table meaning(verdict: Verdict) -> Str {
-  :same   => "It's set alike, with the same words and spacing in each line, wherever it now falls. It has the same faults, or pages and pictures break it at the same lines."
+  :same   => "It's set alike, with the same words and spacing in each line and no indent changed by half an em, wherever it now falls. It has the same faults, or pages and pictures break it at the same lines."
   :gone   => "It's only in the earlier proofs."
   :fixed  => "It has no findings now."
   :new    => "It had no findings, or is only in the revise."
