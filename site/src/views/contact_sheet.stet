@@ -2,7 +2,6 @@
 import ./paper { left_margin, top_margin }
 import ./printed_line { DropCapital }
 import ./wording { pages_text }
-import ../rules/book { Line }
 import ../rules/findings { Kind }
 import ../rules/marks { findings_between, marks_on }
 import ../state/desk
@@ -76,13 +75,13 @@ view Thumbnail(spread: Spread, shows_words: Bool) {
       for at in spread.first..spread.end {
         line = desk.book.lines[at]
         if line.capital is none { continue }
-        <g transform="translate({margin_of(line)} {top_margin + line.top})">
+        <g transform="translate({margin_of(at)} {top_margin + line.top})">
           <DropCapital book={desk.book} at={at}/>
         </g>
       }
       for side in 0..2 {
-        if spread.left_page + side > 0 {
-          <text x={side * paper.width + paper.center} y="2300">{spread.left_page + side}</text>
+        if spread.page_on(side) is some(page) {
+          <text x={side * paper.width + paper.center} y="2300">{desk.atlas.numbering.folio_of(page).text()}</text>
         }
       }
     }
@@ -131,8 +130,8 @@ fn marks_path(spread: Spread, kind: Kind, shows_words: Bool) -> Text {
 
 fn stroke(at: Int, left: Int, right: Int) -> Text {
   line = desk.book.lines[at]
-  "M{margin_of(line) + left} {top_margin + line.top + desk.book.format.leading / 2}h{right - left}"
+  "M{margin_of(at) + left} {top_margin + line.top + desk.book.format.leading / 2}h{right - left}"
 }
 
 // How far across its spread a line's left margin is.
-fn margin_of(line: Line) -> Int { line.place.page % 2 * paper.width + left_margin }
+fn margin_of(at: Int) -> Int { desk.atlas.side_at(desk.atlas.slots[at]) * paper.width + left_margin }

@@ -28,5 +28,5 @@
 @media (width < 40rem) {
   .facing { grid-template: auto / minmax(0, 1fr); gap: 0.5rem; height: auto; }
   .page { height: auto; }
-  .page.absent { display: none; }
+  .page.blank { display: none; }
 }

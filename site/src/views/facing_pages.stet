@@ -12,20 +12,23 @@ pub view FacingPages(spread: Spread) {
   live findings = findings_between(desk.findings, spread.first, spread.end)
 
   <div class="facing">
-    for number in spread.left_page..=spread.left_page + 1 {
+    for side in 0..2 {
+      page = spread.page_on(side)
+      number = page.map(it => desk.atlas.numbering.folio_of(it).text())
       <svg
-        id="page-{number}"
+        id="page-{page else 0}"
         class="page"
-        class.absent={number == 0}
+        class.blank={page is none}
+        class.absent={page is none and spread.right == 1}
         viewBox="0 0 {paper.width} {paper.height}"
         role="img"
-        aria-label="Page {number}"
-        preserveAspectRatio={if number == spread.left_page { "xMaxYMid" } else { "xMinYMid" }}
+        aria-label={number.map(it => "Page {it}") else "A blank"}
+        preserveAspectRatio={if side == 0 { "xMaxYMid" } else { "xMinYMid" }}
       >
         <rect class="paper" width={paper.width} height={paper.height}/>
-        <text class="folio" x={paper.center} y="1700">{number}</text>
+        if number is some(folio) { <text class="folio" x={paper.center} y="1700">{folio}</text> }
         for at in spread.first..spread.end {
-          if desk.book.lines[at].place.page == number { <Row at={at} findings={@findings}/> }
+          if desk.book.lines[at].place.page == page { <Row at={at} findings={@findings}/> }
         }
       </svg>
     }

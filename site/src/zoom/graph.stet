@@ -3,6 +3,7 @@
 import ./atlas { Atlas }
 import ./viewport { Viewport }
 import ../rules/findings { Standards }
+import ../rules/numbering { Start }
 
 pub type Tone = tight | even | slack | loose
 
@@ -59,12 +60,20 @@ pub fn page_labels(atlas: Atlas, viewport: Viewport) -> List<Label> {
   (start, end) = viewport.slots()
   (first, last) = (start / atlas.page_slots, (end - 1) / atlas.page_slots)
   step = round_step((last - first + 1).ceil_div(most_page_labels))
-  var labels = List<Label>()
+  var labels = List<Label>(), counted_from: Start? = none
   for slot in first * atlas.page_slots..end by atlas.page_slots {
-    page = atlas.page_at(slot)
-    if page > 0 and page % step == 0 {
-      labels.push(label_over(viewport, slot, slot + step * atlas.page_slots, "p. {page}"))
+    page = atlas.page_at(slot) else continue
+    folio = atlas.numbering.folio_of(page)
+    if folio.number % step != 0 { continue }
+    label = label_over(viewport, slot, slot + step * atlas.page_slots, "p. {folio.text()}")
+
+    // Where the counting starts afresh, two round numbers can be less than a step apart.
+    if atlas.numbering.start_for(page) != counted_from and edit labels.last() is some(previous) {
+      previous.width = min(previous.width, label.left - previous.left)
     }
+
+    counted_from = atlas.numbering.start_for(page)
+    labels.push(label)
   }
 
   // A label that's squeezed against an edge would be cut off, and might read as another number.

@@ -1,4 +1,5 @@
 import ./viewport { whole_book }
+import ../rules/numbering { Folio, Numbering }
 import ../rules/sketches { sketch }
 import ../setting/typesetter { Design, typeset }
 
@@ -30,6 +31,18 @@ test "pages are numbered in round steps" {
   expect page_labels(atlas, Viewport { start: 50.0, span: 20.0 })
       .map(label => (label.text, label.left, label.width))
     == [("p. 2", 0.0, 50.0), ("p. 3", 50.0, 50.0)]
+}
+
+test "the labels are round printed numbers, and don't overlap where the counting starts afresh" {
+  var numbering = Numbering()
+  numbering.give(1, Folio { number: 1, is_roman: true })
+  numbering.give(21, Folio { number: 7 })
+  book = typeset("Yes.\n".repeat(1180), Design { lines_per_page: 20 })
+  atlas = Atlas(book, numbering: numbering)
+  labels = page_labels(atlas, whole_book(atlas))
+  expect labels.map(label => (label.text, label.slot / 20))
+    == [("p. x", 10), ("p. xx", 20), ("p. 10", 24), ("p. 20", 34), ("p. 30", 44), ("p. 40", 54)]
+  expect labels[1].width == labels[2].left - labels[1].left
 }
 
 expect [89, 90, 150, 151, 200, 201].map(stretch => tone_of(stretch, Standards {}))
