@@ -110,6 +110,8 @@ pub fn PageNames.name_of(self, page: Int) -> PageName {
   PageName { number, file_page: if is_shared { page } else { none } }
 }
 
+pub fn PageNames.has_repeats(self) -> Bool { @pages.any((_, pages) => pages.size > 1) }
+
 // The pages that have lines and this number. One that only has it from the file comes last.
 pub fn PageNames.pages_called(self, number: Str) -> List<Int> {
   (@pages.get(number) else return []).sorted_by(page => @numbering.start_for(page) is none)

@@ -1,7 +1,10 @@
 // The book that's on the checker's desk, and what has been found in it.
+import json { Json }
 import storage
 import ../rules/book { Book }
 import ../rules/findings { Kind, Standards, inspect, without_kinds }
+import ../rules/numbering { Folio, Numbering, PageNames }
+import ../rules/ticks { fingerprint_of }
 import ../setting/sample
 import ../setting/typesetter { Design, typeset }
 import ../zoom/atlas { Atlas }
@@ -16,8 +19,16 @@ pub var hidden_kinds = Set<Kind>()
 
 live saved_standards = storage.slot("standards", Standards {})
 
+// Each is kept under the fingerprint of its proofs.
+data Numberings is Json { by_proofs: Map<Int, Numbering> = Map() }
+
+live saved_numberings = storage.slot("numberings", Numberings {})
+
 pub live standards = @saved_standards.value
-pub live atlas = Atlas(@book)
+pub live fingerprint = fingerprint_of(@book)
+pub live numbering = numbering_for(@fingerprint)
+pub live page_names = PageNames(@book, @numbering)
+pub live atlas = Atlas(@book, numbering: @numbering)
 pub live hyphenates = @book.lines.any(line => line.ends_at == :syllable)
 pub live all_findings = inspect(@book, @standards)
 pub live findings = without_kinds(@all_findings, @hidden_kinds)
@@ -34,6 +45,19 @@ pub fn set_design(design: Design) {
 }
 
 pub fn set_standards(standards: Standards) { @saved_standards.set(standards) }
+
+pub fn numbering_for(proofs: Int) -> Numbering {
+  @saved_numberings.value.by_proofs.get(proofs) else Numbering()
+}
+
+// With none, the page loses the number that it was given.
+pub fn number_page(page: Int, folio: Folio?) {
+  proofs = @fingerprint
+  @saved_numberings.change(saved => {
+    edit its_own = saved.by_proofs.get_or_insert(proofs, Numbering())
+    if folio is some(given) { its_own.give(page, given) } else { its_own.remove(page) }
+  })
+}
 
 pub fn toggle_kind(kind: Kind) {
   if @hidden_kinds.has(kind) { @hidden_kinds.swap_remove(kind) } else { @hidden_kinds.add(kind) }

@@ -10,7 +10,7 @@ import ../rules/book { Book }
 import ../rules/findings { Finding, kind_of }
 import ../rules/ledger { Edition, Ledger, Note, Request, Stance }
 import ../rules/ranking { Entry, rank }
-import ../rules/ticks { Tick, fingerprint_of, old_tick_for, tick_for }
+import ../rules/ticks { Tick, old_tick_for, tick_for }
 import ../zoom/viewport { Level }
 
 pub live entries = rank(desk.findings, desk.standards)
@@ -33,7 +33,7 @@ live saved_ticks = storage.slot("ticks", Ticks {})
 live old_ticks = Set.of(@saved_ticks.value.paragraphs)
 
 live saved_ledger = storage.slot("ledger", Ledger())
-live edition = edition_of(desk.book)
+live edition = edition_of(desk.book, desk.fingerprint)
 
 pub live ticked_count = @entries.count(entry => is_ticked(entry.paragraph))
 
@@ -112,8 +112,8 @@ pub fn set_note(paragraph: Int, note: Note) {
 }
 
 // The book on the desk is the revise of this one.
-pub fn carry_from(earlier: Book, changes: [Change]) -> Map<Int, Outcome> {
-  (from, to, standards) = (edition_of(earlier), @edition, desk.standards)
+pub fn carry_from(earlier: Book, fingerprint: Int, changes: [Change]) -> Map<Int, Outcome> {
+  (from, to, standards) = (edition_of(earlier, fingerprint), @edition, desk.standards)
   @saved_ledger.change(ledger => carry_over(edit ledger, from, to, changes, standards))
 }
 
@@ -126,14 +126,14 @@ fn decide(paragraph: Int, stance: Stance) {
   @saved_ledger.change(ledger => ledger.decide(proofs, paragraph, stance))
 }
 
-fn edition_of(book: Book) -> Edition {
+fn edition_of(book: Book, id: Int) -> Edition {
   ticks = Map.of(book.paragraphs(), paragraph => (paragraph, tick_for(book, paragraph)))
   ticked = ticks.filter((paragraph, tick) => {
     (@saved_ticks.value.inks.get(tick.key) is some(ink) and tick.matches(Tick { ..tick, ink }))
       or (not @old_ticks.is_empty() and @old_ticks.has(old_tick_for(book, paragraph)))
   })
 
-  Edition { id: fingerprint_of(book), ticks, ticked_of_old: Set.of(ticked.keys()) }
+  Edition { id, ticks, ticked_of_old: Set.of(ticked.keys()) }
 }
 
 // Saves in the new form any old ticks that are for this table of words.

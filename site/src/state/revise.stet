@@ -5,8 +5,9 @@ import ../revising/carrying { Outcome, changes_between }
 import ../revising/pairing { Pair }
 import ../revising/verdicts { Comparison, Verdict, accounts_by, accounts_of, compare }
 import ../rules/book { Book }
+import ../rules/numbering { PageNames }
 
-pub data Earlier { title: Text, book: Book }
+pub data Earlier { title: Text, book: Book, fingerprint: Int }
 
 pub var earlier: Earlier? = none
 
@@ -29,16 +30,23 @@ pub live rulings = find_rulings()
 live by_paragraph = Map.of_pairs(@rulings.filter_map(it => (try it.pair.revised, it)))
 
 // This is called just before the revise takes the book's place.
-pub fn begin() { @earlier = Earlier { title: desk.title, book: desk.book } }
+pub fn begin() {
+  @earlier = Earlier { title: desk.title, book: desk.book, fingerprint: desk.fingerprint }
+}
 
 pub fn end() { (@earlier, @outcomes, @is_narrowed) = (none, Map(), false) }
 
 // This is called whenever another book has been put on the desk.
 pub fn carry_over() {
-  Earlier { book, .. } = @earlier else return
-  @outcomes =
-    review.carry_from(book, changes_between(book, desk.book, @comparisons, desk.standards))
+  Earlier { book, fingerprint, .. } = @earlier else return
+  @outcomes = review.carry_from(
+    book,
+    fingerprint,
+    changes_between(book, desk.book, @comparisons, desk.standards),
+  )
 }
+
+pub fn Earlier.page_names(self) -> PageNames { PageNames(@book, desk.numbering_for(@fingerprint)) }
 
 pub fn verdict_on(paragraph: Int) -> Verdict? { (try @by_paragraph.get(paragraph)).verdict }
 

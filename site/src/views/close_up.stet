@@ -1,5 +1,6 @@
 // A few lines, large enough to measure every gap.
 import ./printed_line { PrintedLine, baseline }
+import ./wording { place_in_parts }
 import ../rules/findings { Finding }
 import ../rules/marks { findings_between }
 import ../rules/spacing { Gap, gaps_of, is_short_last_line, percent_of_space }
@@ -42,13 +43,15 @@ pub view CloseUp() {
 view Row(at: Int, findings: [Finding], is_first: Bool) {
   (line, measure) = (desk.book.lines[at], desk.book.format.measure)
   turns_page = not is_first and desk.book.lines[at - 1].place.page != line.place.page
+  (place, aside) = place_in_parts(desk.page_names, line.place)
 
   if turns_page {
     <path class="page-turn" d="M{-margin} -100h{measure + 2 * margin}"/>
   }
-  <text class="place" x="-700" y={baseline(desk.book)}>
-    "p. {line.place.page}, line {line.place.line}"
-  </text>
+  <text class="place" x="-700" y={baseline(desk.book)}>{place}</text>
+  if aside is some(file_page) {
+    <text class="place" x="-700" y={baseline(desk.book) + 600}>{file_page}</text>
+  }
   <PrintedLine book={desk.book} findings={findings} at={at} pitch={pitch}/>
   if desk.atlas.stretches[at] is some(stretch) {
     for i, gap in gaps_of(line) key i { <Gauge gap={gap}/> }

@@ -62,7 +62,7 @@ view Thumbnail(spread: Spread, shows_words: Bool) {
     role="presentation"
     on.click={lens.show(:pages, desk.atlas.slots[spread.first])}
   >
-    <title>{pages_text(first.place.page, last.place.page)}</title>
+    <title>{pages_text(desk.page_names, first.place.page, last.place.page)}</title>
     <rect class="paper" width={2 * paper.width} height={paper.height}/>
     <path class="spine" d="M{paper.width} 0v{paper.height}"/>
     for tone in Tone.all {
@@ -81,7 +81,9 @@ view Thumbnail(spread: Spread, shows_words: Bool) {
       }
       for side in 0..2 {
         if spread.page_on(side) is some(page) {
-          <text x={side * paper.width + paper.center} y="2300">{desk.atlas.numbering.folio_of(page).text()}</text>
+          <text x={side * paper.width + paper.center} y="2300">
+            {desk.atlas.numbering.folio_of(page).text()}
+          </text>
         }
       }
     }
@@ -134,4 +136,6 @@ fn stroke(at: Int, left: Int, right: Int) -> Text {
 }
 
 // How far across its spread a line's left margin is.
-fn margin_of(at: Int) -> Int { desk.atlas.side_at(desk.atlas.slots[at]) * paper.width + left_margin }
+fn margin_of(at: Int) -> Int {
+  desk.atlas.side_at(desk.atlas.slots[at]) * paper.width + left_margin
+}

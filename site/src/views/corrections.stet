@@ -67,10 +67,12 @@ fn correction_for(paragraph: Int, request: Request) -> Correction {
   first = desk.book.first_line_of(paragraph)
   findings = desk.all_findings
     .filter(finding => finding.paragraph == paragraph)
-    .map(it => "{fault_text(it.fault)} at {place_text(it.place, line_count: it.line_count())}")
+    .map(
+      it => "{fault_text(it.fault)} at {place_text(desk.page_names, it.place, line_count: it.line_count())}"
+    )
 
   Correction {
-    place: place_text(first.place),
+    place: place_text(desk.page_names, first.place),
     opening: first.text(),
     findings: if findings.is_empty() { ["No findings by the present standards"] } else { findings },
     note: request.note,

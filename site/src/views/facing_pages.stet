@@ -26,7 +26,9 @@ pub view FacingPages(spread: Spread) {
         preserveAspectRatio={if side == 0 { "xMaxYMid" } else { "xMinYMid" }}
       >
         <rect class="paper" width={paper.width} height={paper.height}/>
-        if number is some(folio) { <text class="folio" x={paper.center} y="1700">{folio}</text> }
+        if number is some(folio) {
+          <text class="folio" x={paper.center} y="1700">{folio}</text>
+        }
         for at in spread.first..spread.end {
           if desk.book.lines[at].place.page == page { <Row at={at} findings={@findings}/> }
         }

@@ -121,6 +121,8 @@ view FindingButton(finding: Finding) {
   <button class="plain fault {kind_of(finding.fault).name}" on.click={review.examine(finding)}>
     <span class="what">{fault_text(finding.fault)}</span>
     " "
-    <span class="where">{place_text(finding.place, line_count: finding.line_count())}</span>
+    <span class="where">
+      {place_text(desk.page_names, finding.place, line_count: finding.line_count())}
+    </span>
   </button>
 }

@@ -20,7 +20,7 @@ pub view ResetDialog(paragraph: Int, on.close) {
   live better = improve(@printed, desk.standards, desk.hyphenates)
 
   <dialog.Dialog class="reset" aria-label="A trial resetting" on.close={on.close()}>
-    <h2>"The paragraph at {place_text(@printed.excerpt.lines[0].place)}"</h2>
+    <h2>"The paragraph at {place_text(desk.page_names, @printed.excerpt.lines[0].place)}"</h2>
     <div class="settings">
       <Proof setting={@printed} title="As printed"/>
       if @better is some(better) {
@@ -44,12 +44,13 @@ pub view EarlierDialog(paragraph: Int, on.close) {
 
   <dialog.Dialog class="reset" aria-label="Earlier and revised" on.close={on.close()}>
     <h2 tabindex="-1" autofocus>
-      "The paragraph at {place_text(@now.excerpt.lines[0].place)} "
+      "The paragraph at {place_text(desk.page_names, @now.excerpt.lines[0].place)} "
       if revise.verdict_on(paragraph) is some(verdict) { <VerdictBadge verdict={verdict}/> }
     </h2>
     <div class="settings">
-      if @before is some(before) {
-        <Proof setting={before} title="Earlier, at {place_text(before.excerpt.lines[0].place)}"/>
+      if @before is some(before) and revise.earlier is some(earlier) {
+        place = place_text(earlier.page_names(), before.excerpt.lines[0].place)
+        <Proof setting={before} title="Earlier, at {place}"/>
       } else {
         <p class="empty">"This paragraph wasn't found in the earlier proofs."</p>
       }

@@ -77,7 +77,7 @@ view Readout(share: F64) {
 
   <div class="readout" class.flipped={share > 0.6} style.left="{share * 100.0}%">
     <p>
-      <b>{place_text(desk.book.lines[at].place)}</b>
+      <b>{place_text(desk.page_names, desk.book.lines[at].place)}</b>
       if desk.atlas.stretches[at] is some(stretch) {
         " · spaces at {stretch}%"
       } else {

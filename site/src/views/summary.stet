@@ -7,6 +7,7 @@ import ./wording { place_text }
 import ../revising/carrying { Fate }
 import ../revising/verdicts { Verdict }
 import ../rules/book { Book }
+import ../rules/numbering { PageNames }
 import ../state/review
 import ../state/revise { Ruling }
 
@@ -33,7 +34,7 @@ pub view ComparisonBar() {
     <Counts/>
   </div>
   if @shows_summary {
-    <Summary earlier={earlier.book} on.close={@shows_summary = false}/>
+    <Summary earlier={earlier.book} names={earlier.page_names()} on.close={@shows_summary = false}/>
   }
 }
 
@@ -48,8 +49,9 @@ view Counts() {
   </dl>
 }
 
-view Summary(earlier: Book, on.close) {
-  live rows = revise.rulings.filter_map(it => row_for(earlier, it)).sorted_by(row => row.paragraph)
+view Summary(earlier: Book, names: PageNames, on.close) {
+  live rows =
+    revise.rulings.filter_map(it => row_for(earlier, names, it)).sorted_by(row => row.paragraph)
   live columns = [
     data_table.column("place", "Was at", sortable: false, width: 140),
     data_table.column("text", "Opening words", sortable: false),
@@ -90,7 +92,7 @@ view Summary(earlier: Book, on.close) {
   </dialog.Dialog>
 }
 
-fn row_for(earlier: Book, ruling: Ruling) -> Row? {
+fn row_for(earlier: Book, names: PageNames, ruling: Ruling) -> Row? {
   paragraph = try ruling.pair.earlier
   outcome = revise.outcomes.get(paragraph)
   if outcome is none and ruling.verdict is not some(:fixed | :gone) { return none }
@@ -98,7 +100,7 @@ fn row_for(earlier: Book, ruling: Ruling) -> Row? {
   first = earlier.first_line_of(paragraph)
   Row {
     paragraph,
-    place: place_text(first.place),
+    place: place_text(names, first.place),
     text: first.text(),
     verdict: ruling.verdict?.label else "",
     request: outcome.map(it => fate_text(it.fate, ruling.pair.revised)) else "",

@@ -63,5 +63,9 @@ view PageFinder() {
 fn pages_in_view() -> Text {
   (first, end) = lens.lines_in_view
   if first == end { return "No lines here" }
-  pages_text(desk.book.lines[first].place.page, desk.book.lines[end - 1].place.page)
+  pages_text(
+    desk.page_names,
+    desk.book.lines[first].place.page,
+    desk.book.lines[end - 1].place.page,
+  )
 }

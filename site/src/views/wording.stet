@@ -2,6 +2,7 @@
 import ../rules/book { Place }
 import ../rules/findings { Fault }
 import ../rules/ledger { Request }
+import ../rules/numbering { PageNames }
 import ../setting/resetting { Setting }
 
 pub fn fault_text(fault: Fault) -> Text {
@@ -14,13 +15,26 @@ pub fn fault_text(fault: Fault) -> Text {
   }
 }
 
-pub fn place_text(place: Place, line_count: Int = 1) -> Text {
-  if line_count == 1 { return "p. {place.page}, line {place.line}" }
-  "p. {place.page}, lines {place.line}–{place.line + line_count - 1}"
+pub fn place_text(names: PageNames, place: Place, line_count: Int = 1) -> Text {
+  (printed, aside) = place_in_parts(names, place, line_count: line_count)
+  if aside is some(file_page) { "{printed} {file_page}" } else { printed }
 }
 
-pub fn pages_text(first: Int, last: Int) -> Text {
-  if first == last { "Page {first}" } else { "Pages {first}–{last}" }
+// The second part tells apart two pages that have the same number.
+pub fn place_in_parts(names: PageNames, place: Place, line_count: Int = 1) -> (Text, Text?) {
+  name = names.name_of(place.page)
+  lines = if line_count == 1 {
+    "line {place.line}"
+  } else {
+    "lines {place.line}–{place.line + line_count - 1}"
+  }
+
+  ("p. {name.number}, {lines}", name.file_page.map(page => "(file page {page})"))
+}
+
+pub fn pages_text(names: PageNames, first: Int, last: Int) -> Text {
+  if first == last { return "Page {names.number_of(first)}" }
+  "Pages {names.number_of(first)}–{names.number_of(last)}"
 }
 
 pub fn request_text(request: Request) -> Str {
@@ -41,5 +55,3 @@ pub fn advice(printed: Setting, better: Setting) -> Text {
 
   "{how} It's {saved.with_noun("line", "lines")} shorter, so check the page breaks after it."
 }
-
-expect place_text(Place { page: 7, line: 3 }, line_count: 4) == "p. 7, lines 3–6"

@@ -1,0 +1,150 @@
+// What the page shows once pages have been given their printed numbers.
+import test_tabs { BrowserTab, css, open_tab, role }
+import ./helpers { drop_file }
+import ./reading/printed { Printed, csv_of, filler }
+import ./sample_proofs { entries, loose }
+
+with test_tabs
+
+// The file's fifth page has no words.
+const proofs: List<List<Printed>> = [
+  loose("book") + filler,
+  filler + loose("pony")[..2],
+  loose("pony")[2..] + filler,
+  loose("hook") + filler,
+  [],
+  filler + loose("pond"),
+]
+
+fn open_unnumbered() -> BrowserTab {
+  tab = open_tab("/")
+  drop_file(tab, "Proofs.csv", csv_of(proofs))
+  tab
+}
+
+fn open_numbered() -> BrowserTab {
+  tab = open_unnumbered()
+  number(tab, [("1", "ii"), ("4", "1")])
+  tab
+}
+
+fn give(tab: BrowserTab, page: Str, printed: Str) {
+  tab.type("File page", page)
+  tab.type("Printed number", printed)
+  tab.click("Number it")
+}
+
+fn number(tab: BrowserTab, given: [(Str, Str)]) {
+  tab.click("Page numbers")
+  for (page, printed) in given { give(tab, page, printed) }
+  expect tab.count(role(:alert)) == 0
+  tab.click("Close")
+}
+
+// Pony has two findings, and then come book, hook and pond.
+fn places(tab: BrowserTab) -> List<Text> { tab.texts(css(".where")) }
+
+const numbered_places: List<Text> = [
+  "p. iii, line 8", "p. iv, line 1", "p. ii, line 2", "p. 1, line 2", "p. 3, line 8",
+]
+
+const file_places: List<Text> = [
+  "p. 2, line 8", "p. 3, line 1", "p. 1, line 2", "p. 4, line 2", "p. 6, line 8",
+]
+
+test "the list and a trial resetting have printed numbers, and a blank page is counted" {
+  tab = open_numbered()
+  expect entries(tab) == ["1 pony", "2 book", "3 hook", "4 pond"]
+  expect tab.texts(css(".points")) == ["35 pts", "15 pts", "15 pts", "15 pts"]
+  expect tab.texts(css(".what"))[..2] == ["Loose, 225%", "Widow"]
+  expect places(tab) == numbered_places
+  for key in ["j", "r"] { tab.press(key) }
+  expect tab.texts(css("dialog h2")) == ["The paragraph at p. iii, line 7"]
+}
+
+test "ticks and requests stay, the corrections are in book order, and it's all remembered" {
+  tab = open_unnumbered()
+  tab.click("Tick off number 2")
+  for rank in [4, 3, 1] { tab.click("Ask for number {rank}") }
+  number(tab, [("1", "ii"), ("4", "1")])
+  for _ in 0..2 {
+    expect entries(tab)
+      == ["1 pony, Asked for", "2 book, ticked", "3 hook, Asked for", "4 pond, Asked for"]
+    tab.click("Corrections")
+    expect tab.texts(css(".correction h3")) == ["p. iii, line 7", "p. 1, line 1", "p. 3, line 7"]
+    tab.click("Download as text")
+    file = tab.downloads().last() else panic("it has been downloaded")
+    expect file.body.utf8_lossy()
+        .lines()
+        .filter(it => it.contains("p. "))
+        .map(it => "{it.cut(':').0}")
+      == [
+        "p. iii, line 7", "  Loose, 225% at p. iii, line 8", "  Widow at p. iv, line 1",
+        "p. 1, line 1", "  Loose, 225% at p. 1, line 2",
+        "p. 3, line 7", "  Loose, 225% at p. 3, line 8",
+      ]
+
+    tab.reload()
+    drop_file(tab, "Renamed.csv", csv_of(proofs))
+  }
+
+  // Other proofs have their own.
+  drop_file(tab, "Proofs.csv", csv_of(proofs + [filler]))
+  expect places(tab) == file_places
+}
+
+test "a number or a page that can't be used is refused with the reason, and changes nothing" {
+  tab = open_numbered()
+  tab.click("Page numbers")
+  for printed in ["0", "iiii", "12a", "10000", "IV", ""] {
+    give(tab, "6", printed)
+    expect tab.has_text(role(:alert), "digits from 1 to 9999, or in lower-case roman")
+  }
+
+  for page in ["0", "7", "ii", ""] {
+    give(tab, page, "5")
+    expect tab.has_text(role(:alert), "a whole number from 1 to 6")
+  }
+
+  expect tab.texts(css(".given")) == ["File page 1 is p. ii", "File page 4 is p. 1"]
+  expect places(tab) == numbered_places
+  give(tab, " 5 ", " 9999 ")
+  expect tab.count(role(:alert)) == 0 and tab.texts(css(".preview")) == ["It has no lines."]
+  expect places(tab)[4] == "p. 10000, line 8"
+}
+
+test "a number can be changed or removed" {
+  tab = open_numbered()
+  tab.click("Page numbers")
+  tab.click("Remove file page 4")
+  expect places(tab)[3..] == ["p. v, line 2", "p. vii, line 8"]
+  tab.click("Change file page 1")
+  expect tab.value("Printed number") == "ii" and tab.has_text(css(".preview"), "book book")
+  tab.type("Printed number", "117")
+  tab.press("enter")
+  expect places(tab)[2..] == ["p. 117, line 2", "p. 120, line 2", "p. 122, line 8"]
+  tab.click("Remove file page 1")
+  expect places(tab) == file_places and tab.has_text(css("dialog .empty"), "the file's numbers")
+}
+
+test "pages that come to have the same number are told apart" {
+  tab = open_numbered()
+  tab.click("Page numbers")
+  expect tab.count(css("dialog .warning")) == 0
+  tab.click("Remove file page 1")
+  expect tab.has_text(css("dialog .warning"), "Some pages have the same number")
+  expect places(tab) == [
+    "p. 2, line 8",
+    "p. 3, line 1 (file page 3)",
+    "p. 1, line 2 (file page 1)",
+    "p. 1, line 2 (file page 4)",
+    "p. 3, line 8 (file page 6)",
+  ]
+}
+
+test "two tabs keep each other's numbers" {
+  (one, other) = (open_unnumbered(), open_unnumbered())
+  number(one, [("4", "1")])
+  number(other, [("1", "ii")])
+  for tab in [one, other] { expect places(tab) == numbered_places }
+}
