@@ -1,6 +1,6 @@
 // What the page shows once pages have been given their printed numbers.
-import test_tabs { BrowserTab, css, open_tab, role }
-import ./helpers { drop_file }
+import test_tabs { BrowserTab, css, open_tab, role, wait }
+import ./helpers { drop_file, go_to, level, pages_shown }
 import ./reading/printed { Printed, csv_of, filler }
 import ./sample_proofs { entries, loose }
 
@@ -147,4 +147,80 @@ test "two tabs keep each other's numbers" {
   number(one, [("4", "1")])
   number(other, [("1", "ii")])
   for tab in [one, other] { expect places(tab) == numbered_places }
+}
+
+// The left and the right page's names, each with its first word.
+fn spread(tab: BrowserTab) -> List<Text> {
+  [1, 2].map(side => {
+    page = ".page:nth-child({side})"
+    words = tab.texts(css("{page} .folio")) + tab.texts(css("{page} .type text")).first_items(1)
+    ([tab.attribute(css(page), "aria-label") else ""] + words).join(", ")
+  })
+}
+
+test "Go to page takes printed numbers, odd ones are on the right, and a lone page faces a blank" {
+  tab = open_numbered()
+  go_to(tab, "iv")
+  expect spread(tab) == ["Page iv, iv, pony", "Page 1, 1, hook"]
+    and pages_shown(tab) == "Pages iv–1"
+  go_to(tab, "3")
+  expect spread(tab) == ["Page 2, 2", "Page 3, 3, noon"] and pages_shown(tab) == "Page 3"
+  expect tab.texts(css(".page:nth-child(2) .type text")).has("pond")
+  for page in ["6", "2", "i"] {
+    go_to(tab, page)
+    expect tab.is_visible("These proofs have no lines on page {page}.")
+  }
+
+  number(tab, [("1", "i")])
+  go_to(tab, "II")
+  expect spread(tab) == ["Page ii, ii, noon", "Page iii, iii, pony"]
+  go_to(tab, "1")
+  expect spread(tab) == ["A blank", "Page 1, 1, hook"]
+  number(tab, [("4", "4"), ("3", "10")])
+  go_to(tab, "10")
+  expect spread(tab) == ["Page 10, 10, pony", "A blank"]
+}
+
+test "the strip, the contact sheet and the close-up have printed numbers" {
+  tab = open_numbered()
+  expect pages_shown(tab) == "Pages ii–3"
+  expect tab.texts(css(".folios span")) == ["p. ii", "p. iii", "p. iv", "p. 1", "p. 2", "p. 3"]
+  expect tab.texts(css(".thumbnail text")) == ["ii", "iii", "iv", "1", "2", "3"]
+
+  // Page ii is on the left. Its margin is 3,000, and its first line has an indent of 1,200.
+  expect (tab.attribute(css(".sheet > g:first-child .ink.slack"), "d") else "").starts_with(
+    "M4200 "
+  )
+  tab.point_at(css(".track"), 2.0, 60.0)
+  expect tab.texts(css(".readout b")) == ["p. ii, line 1"]
+  tab.click(css(".fault", showing: "p. iii, line 8"))
+  expect tab.texts(css(".row:has(.mark.loose) .place")) == ["p. iii, line 8"]
+}
+
+test "of pages that have the same number, she's taken first to the one that she numbered" {
+  tab = open_unnumbered()
+  number(tab, [("4", "1")])
+  visited = List.filled_by(3, _ => {
+    go_to(tab, "1")
+    spread(tab)[1]
+  })
+
+  expect visited == ["Page 1, 1, hook", "Page 1, 1, book", "Page 1, 1, hook"]
+  expect tab.has_text(css("body"), "2 pages are numbered 1. This is file page 4.")
+  tab.click(css(".fault", showing: "(file page 4)"))
+  expect tab.texts(css(".row:has(.mark.loose) .place")) == ["p. 1, line 2", "(file page 4)"]
+}
+
+test "numbering the pages leaves her looking at the same lines" {
+  tab = open_unnumbered()
+  go_to(tab, "4")
+  tab.click("Page numbers")
+  expect tab.value("File page") == "4"
+  give(tab, "2", "21")
+  tab.click("Close")
+  expect spread(tab) == ["Page 22, 22, pony", "Page 23, 23, hook"]
+  tab.click(css(".fault", showing: "p. 25, line 8"))
+  wait(1s)
+  number(tab, [("3", "31"), ("4", "41")])
+  expect level(tab) == "Word gaps" and tab.texts(css(".close-up .place"))[4] == "p. 43, line 8"
 }

@@ -77,6 +77,22 @@ fn stepped(direction: Int) -> Viewport {
   @viewport.moved(desk.atlas, F64(direction))
 }
 
+// For a change that moves the lines along the strip. She goes on looking at the same one.
+pub fn keep_place(change: fn()) {
+  (before, was_at, (first, end)) = (@viewport, @level, @lines_in_view)
+  var at = desk.atlas.line_nearest(focus())
+  if first < end { at = at.clamp(first, end - 1) }
+  old_slot = desk.atlas.slots[at]
+  change()
+
+  slot = desk.atlas.slots[at]
+  @interest = slot
+  jump_to(match was_at {
+    :book | :pages => at_level(desk.atlas, was_at, slot)
+    else => Viewport { ..before, start: before.start + F64(slot - old_slot) }
+  })
+}
+
 // A hand on the strip moves it at once, from wherever it's seen to be.
 pub fn jump_to(goal: Viewport) {
   glide.stop()

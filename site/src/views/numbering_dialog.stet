@@ -22,7 +22,7 @@ pub view NumberingDialog(on.close) {
       return
     }
 
-    desk.number_page(chosen, folio)
+    lens.keep_place(() => desk.number_page(chosen, folio))
     (@number, @problem) = ("", none)
   }
 
@@ -32,7 +32,7 @@ pub view NumberingDialog(on.close) {
   }
 
   fn remove(start: Start) {
-    desk.number_page(start.page, none)
+    lens.keep_place(() => desk.number_page(start.page, none))
     @problem = none
   }
 

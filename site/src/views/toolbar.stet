@@ -40,24 +40,43 @@ pub view Toolbar() {
 view PageFinder() {
   var typed = ""
 
+  // The page of the file that it last went to.
+  var found: Int? = none
+
   fn go() {
     if @typed.is_blank() { return }
-    page = @typed.trim().to_int()
-    at = desk.book.lines.find_where(line => line.place.page == page)
-      else return toasts.show("These proofs have no lines on page {@typed.trim()}.", kind: :warning)
+    number = @typed.trim().to_int().map(it => "{it}") else @typed.trim().lower_ascii()
+    pages = desk.page_names.pages_called(number)
+    if pages.is_empty() {
+      return toasts.show("These proofs have no lines on page {@typed.trim()}.", kind: :warning)
+    }
 
-    lens.show(:pages, desk.atlas.slots[at])
-    @typed = ""
+    latest = pages.find_where(it => it == @found and is_open_at(it))
+    page = pages[latest.map(it => (it + 1) % pages.size) else 0]
+    lens.show(:pages, desk.atlas.slots[desk.book.lines.partition_point(it => it.place.page < page)])
+    (@typed, @found) = ("", page)
+    if pages.size > 1 {
+      toasts.show(
+        "{pages.size} pages are numbered {number}. This is file page {page}. Enter {number} again for the next."
+      )
+    }
   }
 
   <form on.submit={go()}>
     <input
       aria-label="Go to page"
       placeholder="Go to page"
-      inputmode="numeric"
+      inputmode={
+        if desk.numbering.starts.any(it => it.folio.is_roman) { "text" } else { "numeric" }
+      }
       value={edit @typed}
     />
   </form>
+}
+
+fn is_open_at(page: Int) -> Bool {
+  spread = desk.atlas.spreads[lens.spread_index]
+  lens.level == :pages and (spread.left == page or spread.right == page)
 }
 
 fn pages_in_view() -> Text {
