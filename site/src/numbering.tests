@@ -1,4 +1,5 @@
 // What the page shows once pages have been given their printed numbers.
+import csv
 import test_tabs { BrowserTab, css, open_tab, role, wait }
 import ./helpers { drop_file, go_to, level, pages_shown }
 import ./reading/printed { Printed, csv_of, filler }
@@ -223,4 +224,31 @@ test "numbering the pages leaves her looking at the same lines" {
   wait(1s)
   number(tab, [("3", "31"), ("4", "41")])
   expect level(tab) == "Word gaps" and tab.texts(css(".close-up .place"))[4] == "p. 43, line 8"
+}
+
+fn downloaded_findings(tab: BrowserTab) -> List<List<Text>> {
+  tab.click("Download these as CSV")
+  file = tab.downloads().last() else panic("it has been downloaded")
+  csv.rows(file.body.utf8_lossy(), ',')[1..].list()
+}
+
+// Each row's page and file page, which have to be the same in the download.
+fn pages_in_table(tab: BrowserTab) -> Text {
+  shown = tab.texts(css("tbody td:first-child, tbody td:last-child"))
+  expect downloaded_findings(tab).flat_map(row => [row[0], row[9]]) == shown
+  shown.chunks(2).map(it => it.join("=")).join(" ")
+}
+
+test "All findings has both numbers, sorts by page in book order, and finds a printed one" {
+  tab = open_numbered()
+  tab.click("All findings")
+  expect tab.texts(css("thead th")).last() == "File page"
+  for order in ["ii=1 iii=2 iv=3 1=4 3=6", "3=6 1=4 iv=3 iii=2 ii=1"] {
+    tab.click(css("thead th:first-child button"))
+    expect pages_in_table(tab) == order
+  }
+
+  tab.type(css("dialog input[type=search]"), "iii")
+  wait(1s)
+  expect pages_in_table(tab) == "iii=2"
 }

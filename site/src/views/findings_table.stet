@@ -11,9 +11,11 @@ import ../state/review
 import ../state/revise
 
 // `index` is the finding's position among the desk's, and `rank` is its paragraph's in the list.
+// The Page column shows `printed` and sorts by `page`, which is the file's.
 data Row {
   index: Int,
   page: Int,
+  printed: Text,
   line: Int,
   kind: Text,
   fault: Text,
@@ -23,6 +25,7 @@ data Row {
   verdict: Text,
   request: Text,
   note: Text,
+  file_page: Int,
 }
 
 Row is fields.Fields
@@ -30,7 +33,7 @@ Row is fields.Fields
 pub view FindingsTable(on.close) {
   live rows = list_rows()
   live columns = [
-    data_table.column("page", "Page", width: 80, numeric: true),
+    data_table.column("page", "Page", width: 80, numeric: true, also_shows: ["printed"]),
     data_table.column("line", "Line", width: 80, numeric: true),
     data_table.column("kind", "Kind", filter: true, hidden: true),
     data_table.column("fault", "Fault", width: 170),
@@ -40,6 +43,7 @@ pub view FindingsTable(on.close) {
     data_table.column("verdict", "Verdict", filter: true, width: 110),
     data_table.column("request", "Request", filter: true, width: 130),
     data_table.column("note", "Note", sortable: false, width: 140),
+    data_table.column("file_page", "File page", width: 110, numeric: true),
   ]
   live table = data_table.table(@rows, row => "{row.index}", @columns, is_paged: false)
 
@@ -58,7 +62,9 @@ pub view FindingsTable(on.close) {
       style.height="55dvh"
     >
       view cell(row, field) {
-        if field == "text" {
+        if field == "page" {
+          {row.printed}
+        } else if field == "text" {
           <button class="link" on.click={go_to(row)}>{row.text}</button>
         } else if field == "note" and not row.note.is_empty() {
           <span class="note">{row.note}</span>
@@ -90,6 +96,7 @@ fn list_rows() -> List<Row> {
     Row {
       index,
       page: finding.place.page,
+      printed: desk.page_names.number_of(finding.place.page),
       line: finding.place.line,
       kind: kind_of(finding.fault).label,
       fault: fault_text(finding.fault),
@@ -99,6 +106,7 @@ fn list_rows() -> List<Row> {
       verdict: revise.verdict_on(finding.paragraph)?.label else "",
       request: request.map(it => request_text(it)) else "",
       note: request?.note else "",
+      file_page: finding.place.page,
     }
   })
 }
@@ -107,10 +115,11 @@ fn download(rows: [Row]) {
   var sheet = csv.Writer.for_people(',')
   sheet.write_row([
     "Page", "Line", "Fault", "Text", "Rank", "Ticked off", "Verdict", "Request", "Note",
+    "File page",
   ])
   for row in rows {
     sheet.write_row([
-      "{row.page}",
+      row.printed,
       "{row.line}",
       row.fault,
       row.text,
@@ -119,6 +128,7 @@ fn download(rows: [Row]) {
       row.verdict,
       row.request,
       row.note,
+      "{row.file_page}",
     ])
   }
 
