@@ -3,7 +3,7 @@ import csv
 import test_tabs { BrowserTab, css, open_tab, role, wait }
 import ./helpers { drop_file, go_to, level, pages_shown }
 import ./reading/printed { Printed, csv_of, filler }
-import ./sample_proofs { entries, loose }
+import ./sample_proofs { entries, good, loose, open_revise }
 
 with test_tabs
 
@@ -251,4 +251,86 @@ test "All findings has both numbers, sorts by page in book order, and finds a pr
   tab.type(css("dialog input[type=search]"), "iii")
   wait(1s)
   expect pages_in_table(tab) == "iii=2"
+}
+
+const revise = proofs[..3] + [good("hook") + filler, [], loose("pond") + filler]
+
+fn summary_row(tab: BrowserTab) -> List<Text> {
+  tab.click("Summary")
+  cells = tab.texts(css("dialog tbody td"))
+  tab.click("Close")
+  [cells[0], cells[2], cells[3]]
+}
+
+test "a revise starts with a copy of the numbering, and the earlier proofs go by their own" {
+  tab = open_numbered()
+  tab.click("Tick off number 4")
+  tab.click("Ask for number 3")
+  open_revise(tab, revise)
+  for page in ["3", "13"] {
+    expect entries(tab) == ["1 pony, Same", "2 book, Same", "3 pond, Same, ticked"]
+    expect places(tab)[3] == "p. {page}, line 2"
+    expect summary_row(tab) == ["p. 1, line 1", "Fixed", "Done"]
+    tab.click("Earlier setting of number 3")
+    expect tab.has_text(css("dialog h2"), "The paragraph at p. {page}, line 1")
+    expect tab.texts(css("figcaption b"))[0] == "Earlier, at p. 3, line 7"
+    tab.click("Close")
+    number(tab, [("4", "11")])
+  }
+
+  tab.reload()
+  drop_file(tab, "Proofs.csv", csv_of(proofs))
+  expect places(tab) == numbered_places
+  open_revise(tab, revise)
+  expect places(tab)[3] == "p. 13, line 2"
+}
+
+test "a revise's copy is remembered, and so is its removal" {
+  tab = open_unnumbered()
+  open_revise(tab, revise)
+  drop_file(tab, "Proofs.csv", csv_of(proofs))
+  number(tab, [("1", "11")])
+  open_revise(tab, revise)
+  tab.reload()
+  drop_file(tab, "Revise.csv", csv_of(revise))
+  expect places(tab)[3] == "p. 16, line 2"
+
+  for button in ["Page numbers", "Remove file page 1", "Close"] { tab.click(button) }
+  drop_file(tab, "Proofs.csv", csv_of(proofs))
+  open_revise(tab, revise)
+  expect places(tab)[3] == "p. 6, line 2"
+}
+
+test "a copied number that's past the revise's last page can still be changed" {
+  tab = open_numbered()
+  open_revise(tab, proofs[..1])
+  tab.click("Page numbers")
+  give(tab, "4", "9")
+  expect tab.texts(css(".given")) == ["File page 1 is p. ii", "File page 4 is p. 9"]
+}
+
+test "no numbering changes a fault, its points, a rank, a tick, a request or a verdict" {
+  tab = open_unnumbered()
+  for button in ["Tick off number 2", "Ask for number 1"] { tab.click(button) }
+  open_revise(tab, revise)
+  tab.click("Ask for number 3")
+
+  // These part the widow from its page, turn pages over, run backward and repeat a number.
+  var seen = List<(List<Text>, List<List<Text>>)>()
+  for given in [
+    List<(Str, Str)>(),
+    [("3", "40")],
+    [("1", "ii"), ("2", "100")],
+    [("6", "ii"), ("4", "9")],
+  ] {
+    number(tab, given)
+    tab.click("All findings")
+    rows = downloaded_findings(tab).map(row => row[1..].list())
+    tab.click("Close")
+    seen.push((entries(tab) + tab.texts(css(".points, .kind b, .comparison dd")), rows))
+  }
+
+  expect seen.all(it => it == seen[0])
+  expect entries(tab)
+    == ["1 pony, Same, Asked before", "2 book, Same, ticked", "3 pond, Same, Asked for"]
 }

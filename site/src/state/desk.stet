@@ -59,6 +59,15 @@ pub fn number_page(page: Int, folio: Folio?) {
   })
 }
 
+// A numbering that she has emptied is still the book's own.
+pub fn start_numbering_from(earlier: Int) {
+  (proofs, inherited) = (@fingerprint, numbering_for(earlier))
+  if inherited.starts.is_empty() { return }
+  @saved_numberings.change(saved => {
+    if not saved.by_proofs.has(proofs) { saved.by_proofs[proofs] = inherited }
+  })
+}
+
 pub fn toggle_kind(kind: Kind) {
   if @hidden_kinds.has(kind) { @hidden_kinds.swap_remove(kind) } else { @hidden_kinds.add(kind) }
 }

@@ -39,6 +39,7 @@ pub fn end() { (@earlier, @outcomes, @is_narrowed) = (none, Map(), false) }
 // This is called whenever another book has been put on the desk.
 pub fn carry_over() {
   Earlier { book, fingerprint, .. } = @earlier else return
+  desk.start_numbering_from(fingerprint)
   @outcomes = review.carry_from(
     book,
     fingerprint,

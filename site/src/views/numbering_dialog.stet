@@ -97,7 +97,9 @@ fn first_page_in_view() -> Int {
   desk.book.lines.get(lens.lines_in_view.0)?.place.page else @last_page
 }
 
+// A revise may be shorter than the proofs that its numbers were copied from.
 fn read_page(typed: Str) -> Int? {
   page = try typed.trim().parse_digits(10)
-  if 1 <= page <= @last_page { page } else { none }
+  is_given = desk.numbering.starts.any(start => start.page == page)
+  if 1 <= page <= @last_page or is_given { page } else { none }
 }
