@@ -1,9 +1,11 @@
-// What the marks mean, how paragraphs are ranked, the keys, and how a revise is checked.
+// What the marks mean, how paragraphs are ranked, the keys, and how pages are numbered and a revise
+// is checked.
 import widgets/dialog
 import widgets/shortcuts
 import ./verdict_badge { VerdictBadge }
 import ../revising/verdicts { Verdict }
 import ../rules/ledger { longest_note }
+import ../rules/numbering { highest_given }
 import ../state/commands
 import ../state/desk
 
@@ -22,6 +24,7 @@ pub view Help() {
       </div>
       <shortcuts.Sheet commands={commands.all}/>
     </div>
+    <Numbering/>
     <Revising/>
     <footer><button on.click={commands.close_help()}>"Close"</button></footer>
   </dialog.Dialog>
@@ -52,6 +55,22 @@ view Faults() {
       <small>"20 points for a widow, and 10 for an orphan"</small>
     </dd>
   </dl>
+}
+
+view Numbering() {
+  <h3>"Numbering the pages"</h3>
+  <p>
+    "Pages go by their place in the file until you number them. In " <b>"Page numbers"</b>
+    ", pick a page of the file and give its printed number, in digits from 1 to {highest_given} or in lower-case roman. The pages after it count on in the same style, blank ones included, until the next that you number. Those before the first keep the file's numbers. You can change or remove a number there too."
+  </p>
+  <p>
+    "Printed numbers are then used everywhere, with odd ones on the right, and "
+    <b>"All findings"</b>
+    " has the file's page as well. So does any place on a page that shares its number with another. Numbering changes no finding, tick, request or verdict."
+  </p>
+  <p>
+    "It's remembered for those very proofs. A revise that has no numbering of its own starts with a copy, and the earlier proofs' places go by theirs."
+  </p>
 }
 
 view Revising() {

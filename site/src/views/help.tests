@@ -46,11 +46,13 @@ test "the selection stays in view, far down a long list" {
   expect tab.bounding_box(css(".entry.selected")).y < 800.0
 }
 
-test "the help explains requests, each verdict and what carries over" {
+test "the help explains page numbers, requests, each verdict and what carries over" {
   tab = open_small_proofs()
   tab.click("Help")
-  expect tab.texts(css("dialog h3")) == ["Sending corrections", "Checking the revise"]
+  expect tab.texts(css("dialog h3"))
+    == ["Numbering the pages", "Sending corrections", "Checking the revise"]
   expect tab.texts(css(".verdicts dt")).join(" ") == "Same Gone Fixed New Worse Better Level"
   expect tab.texts(css(".verdicts dd"))[2] == "It has no findings now."
   expect tab.has_text(css("dialog"), "A tick carries over only if")
+  expect tab.has_text(css("dialog"), "The pages after it count on in the same style")
 }
