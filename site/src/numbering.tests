@@ -334,3 +334,32 @@ test "no numbering changes a fault, its points, a rank, a tick, a request or a v
   expect entries(tab)
     == ["1 pony, Same, Asked before", "2 book, Same, ticked", "3 pond, Same, Asked for"]
 }
+
+test "pages can be numbered and found on a phone" {
+  tab = open_unnumbered()
+  tab.resize(360, 700)
+  tab.click("Page numbers")
+  for (page, printed) in [("1", "xxxviii"), ("4", "xxxviii"), ("6", "iiii")] {
+    give(tab, page, printed)
+  }
+
+  box = tab.bounding_box(css("dialog"))
+  expect box.x >= 0.0 and box.x + box.width <= 360.0
+  expect not tab.overflows_horizontally(css("dialog"))
+  expect tab.attribute("Printed number", "autocapitalize") == "none"
+  tab.click("Close")
+
+  // A keypad of digits couldn't type this.
+  expect tab.attribute("Go to page", "inputmode") == "text"
+  go_to(tab, "xl")
+  expect pages_shown(tab) == "Page xl"
+  expect ["html", "#ranking"].all(it => not tab.overflows_horizontally(css(it)))
+}
+
+test "nothing that's clicked or typed at random breaks a numbered book" {
+  set_time_limit(3m)
+  tab = open_numbered()
+  number(tab, [("2", "i")])
+  tab.click("Page numbers")
+  tab.run_random_steps(30)
+}

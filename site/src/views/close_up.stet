@@ -15,6 +15,9 @@ const padding = 800
 // The paper is never shorter than this many lines, so that a few aren't blown up out of proportion.
 const fewest_rows = 9
 
+// A place that has more letters than this, as it may in roman, is squeezed into the margin.
+const longest_place = 16
+
 pub view CloseUp() {
   (first, end) = lens.lines_in_view
   findings = findings_between(desk.findings, first, end)
@@ -48,7 +51,15 @@ view Row(at: Int, findings: [Finding], is_first: Bool) {
   if turns_page {
     <path class="page-turn" d="M{-margin} -100h{measure + 2 * margin}"/>
   }
-  <text class="place" x="-700" y={baseline(desk.book)}>{place}</text>
+  <text
+    class="place"
+    x="-700"
+    y={baseline(desk.book)}
+    textLength={if place.size > longest_place { some(margin - 900) } else { none }}
+    lengthAdjust="spacingAndGlyphs"
+  >
+    {place}
+  </text>
   if aside is some(file_page) {
     <text class="place" x="-700" y={baseline(desk.book) + 600}>{file_page}</text>
   }

@@ -2,14 +2,12 @@
 import icons { Icon }
 import ./corrections { Corrections }
 import ./findings_table { FindingsTable }
-import ./numbering_dialog { NumberingDialog }
 import ./settings { StandardsMenu, TypesettingMenu }
 import ../state/commands
 import ../state/desk
 import ../state/opening
 
 pub view Masthead() {
-  var shows_numbering = false
   var shows_findings = false
   var shows_corrections = false
   pages = desk.atlas.page_count.with_noun("page", "pages")
@@ -21,9 +19,6 @@ pub view Masthead() {
     <div class="actions">
       if desk.manuscript is not none { <TypesettingMenu/> }
       <StandardsMenu/>
-      <button class="ghost small" on.click={@shows_numbering = true}>
-        <Icon name={icons.hash}/><span class="button-words">"Page numbers"</span>
-      </button>
       <button class="ghost small" on.click={@shows_findings = true}>
         <Icon name={icons.list}/><span class="button-words">"All findings"</span>
       </button>
@@ -43,7 +38,6 @@ pub view Masthead() {
       </button>
     </div>
   </header>
-  if @shows_numbering { <NumberingDialog on.close={@shows_numbering = false}/> }
   if @shows_findings { <FindingsTable on.close={@shows_findings = false}/> }
   if @shows_corrections { <Corrections on.close={@shows_corrections = false}/> }
 }

@@ -26,9 +26,10 @@
   overflow: hidden;
   border-left: 1px solid var(--night-line);
   text-indent: 0.3rem;
+  text-overflow: ellipsis;
   white-space: nowrap;
 }
-.chapters span { color: var(--night-text); font: 0.8rem/1.25rem var(--font-heading); text-overflow: ellipsis; }
+.chapters span { color: var(--night-text); font: 0.8rem/1.25rem var(--font-heading); }
 
 .numbers { position: absolute; inset: 1.4rem 0 auto; }
 .numbers span { position: absolute; overflow: hidden; color: var(--night-text); text-align: center; white-space: nowrap; }

@@ -53,7 +53,7 @@ view Summary(earlier: Book, names: PageNames, on.close) {
   live rows =
     revise.rulings.filter_map(it => row_for(earlier, names, it)).sorted_by(row => row.paragraph)
   live columns = [
-    data_table.column("place", "Was at", sortable: false, width: 140),
+    data_table.column("place", "Was at", sortable: false, width: 140, cell_class: "wrap"),
     data_table.column("text", "Opening words", sortable: false),
     data_table.column("verdict", "Verdict", filter: true, width: 110),
     data_table.column("request", "Request", filter: true, width: 210),

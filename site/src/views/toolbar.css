@@ -8,6 +8,7 @@
   border-bottom: 1px solid var(--border);
 }
 
-.pager { display: flex; align-items: center; }
+.pager, .finding-pages { display: flex; align-items: center; }
 .pager output { min-width: 7.5rem; font: 1.05rem var(--font-heading); text-align: center; }
+.finding-pages { gap: 0.25rem; }
 input { width: 6.5rem; }

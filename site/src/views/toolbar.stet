@@ -1,11 +1,14 @@
 // The controls for moving about the book.
 import icons { Icon }
 import widgets/toasts
+import ./numbering_dialog { NumberingDialog }
 import ./wording { pages_text }
 import ../state/desk
 import ../state/lens
 
 pub view Toolbar() {
+  var shows_numbering = false
+
   <nav class="toolbar" aria-label="Move about the book">
     <div class="segmented" role="group" aria-label="Zoom level">
       for level in lens.levels {
@@ -33,8 +36,14 @@ pub view Toolbar() {
         <Icon name={icons.chevron_right}/>
       </button>
     </div>
-    <PageFinder/>
+    <div class="finding-pages">
+      <PageFinder/>
+      <button class="ghost" on.click={@shows_numbering = true}>
+        <Icon name={icons.hash}/>"Page numbers"
+      </button>
+    </div>
   </nav>
+  if @shows_numbering { <NumberingDialog on.close={@shows_numbering = false}/> }
 }
 
 view PageFinder() {
