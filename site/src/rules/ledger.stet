@@ -50,6 +50,11 @@ pub fn Ledger.new() -> Ledger { Ledger {} }
 // A decision holds for any proofs that have its paragraph in the same place and set the same way,
 // unless they've been set apart.
 pub fn Ledger.decision_on(self, edition: Edition, paragraph: Int) -> Decision? {
+  // One from other proofs lapses with a changed indent, unless it was saved without any.
+  claim if result is some(it) and it.edition != edition.id and it.indents is some(indents) {
+    edition.ticks[paragraph].indents.are_like(indents)
+  }
+
   if @apart.has(edition.id) { return @own_decision_on(edition, paragraph) }
   tick = edition.ticks[paragraph]
   alike = @decisions.get(tick.key)?.filter(it => tick.matches(Tick { ..tick, ink: it.ink })) else []
@@ -81,6 +86,7 @@ pub fn Ledger.decide(
   claim @own_decision_on(edition, paragraph) is some(it)
     and it.stance == stance
     and it.is_carried == is_carried
+    and it.indents == edition.ticks[paragraph].indents
 
   tick = edition.ticks[paragraph]
   edit decisions = @decisions.get_or_insert(tick.key, [])

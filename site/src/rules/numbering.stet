@@ -68,7 +68,7 @@ pub fn Numbering.folio_of(self, page: Int) -> Folio {
   }
 
   start = @start_for(page) else return Folio { number: page }
-  Folio { ..start.folio, number: start.folio.number + page - start.page }
+  Folio { ..start.folio, number: start.folio.number + (page - start.page) }
 }
 
 // The file's pages on the left and the right of this one's spread. A page that has no partner faces
@@ -76,7 +76,9 @@ pub fn Numbering.folio_of(self, page: Int) -> Folio {
 pub fn Numbering.spread_of(self, page: Int) -> (Int?, Int?) {
   require page >= 1
   claim if @folio_of(page).number % 2 == 0 { result.0 == page } else { result.1 == page }
-  claim if result is (some(left), some(right)) { right == left + 1 }
+  claim if result is (some(left), some(right)) {
+    right == left + 1 and @folio_of(left).number % 2 == 0 and @folio_of(right).number % 2 != 0
+  }
 
   if @is_on_right(page) {
     (if page > 1 and not @is_on_right(page - 1) { page - 1 } else { none }, page)
@@ -94,8 +96,20 @@ pub data PageName { number: Text, file_page: Int? }
 pub type PageNames { numbering: Numbering, pages: Map<Text, List<Int>> }
 
 pub fn PageNames.new(book: Book, numbering: Numbering) -> PageNames {
+  claim result.numbering == numbering
+  claim every line in book.lines {
+    result.pages.get(numbering.folio_of(line.place.page).text()) is some(pages)
+      and pages.has(line.place.page)
+  }
+
+  claim every number, pages in result.pages {
+    every page in pages { numbering.folio_of(page).text() == number }
+  }
+
   var pages = Map<Text, List<Int>>()
-  for page in Set.of(book.lines.map(line => line.place.page)) {
+  for at, line in book.lines {
+    page = line.place.page
+    if at > 0 and book.lines[at - 1].place.page == page { continue }
     pages.get_or_insert(numbering.folio_of(page).text(), []).push(page)
   }
 
@@ -108,6 +122,23 @@ pub fn PageNames.name_of(self, page: Int) -> PageName {
   number = @number_of(page)
   is_shared = @pages.get(number)?.any(other => other != page) else false
   PageName { number, file_page: if is_shared { page } else { none } }
+}
+
+// However the pages are numbered, a place never names two lines.
+pub proof fn a_name_is_one_page(book: Book, numbering: Numbering, one: Int, other: Int) {
+  require 0 <= one < book.lines.size and 0 <= other < book.lines.size
+  claim if PageNames(book, numbering) returns names {
+    (page, other_page) = (book.lines[one].place.page, book.lines[other].place.page)
+    if names.name_of(page) returns name and names.name_of(other_page) returns other_name {
+      (name == other_name) == (page == other_page)
+    }
+  }
+}
+
+pub proof fn an_unnumbered_page_has_the_files_number(book: Book, page: Int) {
+  claim if PageNames(book, Numbering()) returns names and names.name_of(page) returns name {
+    name.number == "{page}" and name.file_page is none
+  }
 }
 
 pub fn PageNames.has_repeats(self) -> Bool { @pages.any((_, pages) => pages.size > 1) }

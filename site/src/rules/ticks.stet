@@ -30,6 +30,10 @@ pub fn Tick.matches(self, other: Tick) -> Bool {
 
 // Whether a tick would take one paragraph's lines for another's, if they were in the same places.
 pub fn are_set_alike(lines: [Line], others: [Line]) -> Bool {
+  claim if result and widest_of(lines) == widest_of(others) {
+    every i, line in lines { -500 < line.words[0].left - others[i].words[0].left < 500 }
+  }
+
   lines.map(line => line.text()) == others.map(line => line.text())
     and is_same_ink(ink_of(lines), ink_of(others))
     and indents_of(lines).are_like(indents_of(others))
@@ -54,6 +58,12 @@ fn indents_of(lines: [Line]) -> Indents {
 
 // No line's indent differs by half an em or more.
 pub fn Indents.are_like(self, other: Indents) -> Bool {
+  claim if @widest == other.widest {
+    result
+      == (@lefts.size == other.lefts.size
+        and every i, left in @lefts { -500 < left - other.lefts[i] < 500 })
+  }
+
   if @lefts.size != other.lefts.size { return false }
   for i, left in other.lefts {
     in_this_em = (left * @widest + other.widest / 2).floor_div(other.widest)
