@@ -243,8 +243,8 @@ Besides those that are given with each rule above:
 - A paragraph can run on past pages that the file lacks, and so have a false widow and orphan.
 - A stack is on one page, so hyphens on both sides of a page turn aren't added up.
 - In a short file, a heading in the text's own type can be taken for a running head.
-- Ticks and requests are kept in the browser's 5 MB, and are never cleared out. Marking 600 paragraphs
-  and carrying them to a revise takes about 120 kB. If there's no room, a notice says so.
+- Ticks, requests and numberings are kept in the browser's 5 MB, and are never cleared out. Marking 600
+  paragraphs and carrying them to a revise takes about 190 kB. If there's no room, a notice says so.
 
 ## The rules that it keeps
 
@@ -256,6 +256,10 @@ These are proved for every book and every choice of standards, in site/src/rules
   In a file, the margin is found from the full lines, and is up to a tenth of an em inside them.
 - **Every finding gives the exact page and line** that the book has for it, and no two lines have the
   same ones. That lines are added to a book in order is checked on every call.
+- However the pages are numbered, no two that have lines get the same name, counting the file's page where
+  that's added. **With no numbering, a page's name is just the file's number.** Otherwise it counts on from
+  the nearest number given at or before it. Odd numbers are on the right, and a page only ever faces its
+  neighbor in the file. Reading what she types, writing roman and wording a place are only tested.
 - **Each paragraph appears only once in the ranked list,** with all of its findings that aren't
   hidden. The list goes down by points, and paragraphs that tie are in the order of the book.
 - Every finding is real. A loose line is over the limit, and is given with its true stretch, to the
@@ -273,6 +277,9 @@ These are proved for every book and every choice of standards, in site/src/rules
   That it's a paragraph by itself is checked on every call.
 - Nor has a line that's taken for a caption any stretch or finding, and no river or stack crosses what's
   taken for a picture.
+- Two paragraphs whose widest lines measure the same aren't set alike if an indent differs by half an em
+  or more. A tick or a request that was saved with its indents holds in other proofs only if they pass
+  that same comparison. Allowing for another estimate of the em, by the widest line, is only tested.
 
 In site/src/reading/, it's proved that joining a line's boxes leaves a twelfth of an em or more between
 its words.
@@ -322,6 +329,9 @@ These are only tested:
   with a slow search.
 - That a trial resetting has the same words, and that one is usually found. Its spaces and hyphens are
   compared with the author's for a text that the page has set itself, and for words that a file breaks.
+- **That numbering changes no fault, points, rank, tick, request or verdict.** The rules for those are
+  never given the numbering, and a page test compares all of them under several. Others read back the
+  printed numbers in each view and download, and what a revise starts with.
 - That a tick or a request stays just as long as its paragraph does.
 - Pairing, which is compared with a slow search, and being set alike. Tests draw books that are only
   scaled and moved, and expect them to be the Same throughout.
@@ -359,9 +369,9 @@ These are only tested:
 
 ## The code
 
-In site/src, rules/ has the book and its faults, setting/ has the typesetter, reading/ makes a book
-from a file, revising/ compares two books, and zoom/ lays one out along the strip. None of those has a var
-or a view. state/ has the vars, and views/ draws them.
+In site/src, rules/ has the book, its faults and its numbering, setting/ has the typesetter, reading/ makes
+a book from a file, revising/ compares two books, and zoom/ lays one out along the strip. None of those has
+a var or a view. state/ has the vars, and views/ draws them.
 
 It uses Stet's look, dialogs, popovers, toasts, shortcuts, uploads, icons, data table, gestures and zoom
 buttons. It leaves these parts:
@@ -369,7 +379,8 @@ buttons. It leaves these parts:
 - extra/zoomable's frame, which scales a picture both ways. The strip zooms along one axis, and is
   redrawn with more detail as it does, so it uses extra/gestures.
 - extra/data_table for the ranked list and the corrections, whose order is fixed and whose entries each
-  have several findings. It's used for the table of all findings, and for the summary of a revise.
+  have several findings, and for the few page numbers that she has given. It's used for the table of all
+  findings, and for the summary of a revise.
 - extra/diff_view for a paragraph's earlier setting. It marks changed words, and can't show spacing.
 - widgets/tabs for the zoom levels, which are shortcuts along one continuous zoom, and not panels.
 - widgets/tooltips for the strip's readout, which follows the pointer across a single element.
