@@ -248,7 +248,12 @@ Besides those that are given with each rule above:
 
 ## The rules that it keeps
 
-These are proved for every book and every choice of standards, in site/src/rules/:
+These rules are about the book as it was read. Finding its lines, paragraphs, margins and normal space is
+only tested. If one of those is wrong, a fault can be missed or made up, although every rule below holds.
+A long index or many pages of notes can put the normal space out for the whole book, as REVIEWS.md shows.
+Nothing is proved about what's drawn, or about a call that panics, as one would if a number overflowed.
+
+In site/src/rules/, these are proved for every book and every choice of standards:
 
 - **A river passes only through overlapping gaps on consecutive lines of one page,** and of one
   paragraph.
@@ -256,10 +261,10 @@ These are proved for every book and every choice of standards, in site/src/rules
   In a file, the margin is found from the full lines, and is up to a tenth of an em inside them.
 - **Every finding gives the exact page and line** that the book has for it, and no two lines have the
   same ones. That lines are added to a book in order is checked on every call.
-- However the pages are numbered, no two that have lines get the same name, counting the file's page where
-  that's added. **With no numbering, a page's name is just the file's number.** Otherwise it counts on from
-  the nearest number given at or before it. Odd numbers are on the right, and a page only ever faces its
-  neighbor in the file. Reading what she types, writing roman and wording a place are only tested.
+- **With no numbering, a page's name is just the file's number.** Otherwise its number counts on from the
+  nearest one given at or before it. Two pages that have lines and the same number are told apart by the
+  file's page. Odd numbers are on the right, and a page only ever faces its neighbor in the file. Reading
+  what she types, writing roman and wording a place are only tested.
 - **Each paragraph appears only once in the ranked list,** with all of its findings that aren't
   hidden. The list goes down by points, and paragraphs that tie are in the order of the book.
 - Every finding is real. A loose line is over the limit, and is given with its true stretch, to the
@@ -275,40 +280,43 @@ These are proved for every book and every choice of standards, in site/src/rules
 - A fault gets the points that the help gives, which are at least 10, and a paragraph gets their sum.
 - A line that's taken for a contents entry has no stretch, and is in no finding, not even a river.
   That it's a paragraph by itself is checked on every call.
-- Nor has a line that's taken for a caption any stretch or finding, and no river or stack crosses what's
+- A line that's taken for a caption has no stretch or finding, and no river or stack crosses what's
   taken for a picture.
-- Two paragraphs whose widest lines measure the same aren't set alike if an indent differs by half an em
-  or more. A tick or a request that was saved with its indents holds in other proofs only if they pass
-  that same comparison. Allowing for another estimate of the em, by the widest line, is only tested.
+- If an indent changes by half an em or more, the paragraph isn't set alike. In a file that's opened as a
+  book, its tick or request then lapses, unless that was saved before indents counted. This is proved where
+  the paragraph's widest line measures the same in both. Two files often differ a little in that, since each
+  has its own estimate of the em, and allowing for it is only tested.
 
 In site/src/reading/, it's proved that joining a line's boxes leaves a twelfth of an em or more between
 its words.
 
 In site/src/setting/, it's proved that a trial resetting which is offered has fewer points than the
 printed paragraph and no more lines, and that those keep their places. The paragraph that's tried has all
-of its lines and none of a caption's.
+of its lines and none of a caption's. That the trial has the same words and fits the measure is only tested.
 
 In site/src/revising/, these are proved for any two books:
 
 - **No paragraph has two partners or two verdicts,** and none is left out of the comparison. That a
   paragraph is taken as a partner only once is checked on every call. Which partner it gets is only tested.
-- **A tick that's carried over never covers a fault that the earlier proofs didn't have,** by the
-  standards that it was carried under or by any others. It's carried just if the pair is set alike and
-  each fault was there before. Listing each paragraph's faults for that, and judging that a pair is set
-  alike, are only tested.
+- **A tick that's carried over never covers a fault that the earlier proofs didn't have,** even if the
+  standards are changed later. It's carried if the pair is set alike and each fault was there before, and
+  not otherwise. A fault that has got worse on the same lines counts as there before. A file that's opened
+  as a book has no such check, so a tick that lasts there can cover a new fault.
 - **No request is lost.** Each that the earlier proofs have is done, not found or carried over. One that's
-  carried keeps its note, and is put on its partner unless she has set or cleared something on the revise
-  itself, which is left as it is. That's proved of each paragraph by itself. That carrying one disturbs
-  no other, and that the earlier proofs keep theirs, are only tested.
-- A paragraph gets the first verdict that fits its faults and points, and has one just if it has findings
-  in either proofs. It's never called Fixed or Better unless it's in the revise, with no findings or
-  fewer points.
+  carried keeps its note. It's put on the paragraph's partner, unless she has already set or cleared
+  something there, which is left as it is.
+- A paragraph gets the first verdict that fits its faults and points. It has no verdict only if it has no
+  findings in either proofs. It's never called Fixed or Better unless it's in the revise, with no findings
+  or fewer points.
 
-The proofs begin with the book as it was read, with its paragraphs, measure and normal space, and end
-with the ranked list and the comparison. They say nothing of a call that panics, as one would if a number overflowed.
-These are only tested:
+Those last three are proved for one paragraph at a time, given its faults and whether it's set alike. Listing
+its faults and judging that it's set alike are only tested, and a paragraph that's wrongly judged so can be
+called Same although it has a new fault. It's also only tested that carrying one mark disturbs no other, and
+that the earlier proofs keep theirs.
 
-- Making that book: the typesetter, reading a file, numbering the lines, and working out where
+### What's only tested
+
+- Making the book: the typesetter, reading a file, numbering the lines, and working out where
   paragraphs end. Tests draw whole books, short ones and parts of them, with running heads, folios,
   chapter openings, section breaks and facing margins, in many sizes, measures and leadings. They
   write them as TSVs, and compare every line's place, paragraph and words with what was printed. They
