@@ -110,3 +110,90 @@ type gets a notice.
 
 These are still as an earlier ticket settled them: dot leaders give rivers and loose lines, missing pages give
 a false widow and orphan, and four hyphens across a page turn aren't a stack.
+
+## 2027-01-09, of 6ea47cd
+
+The code is the same as above, so this looks elsewhere, and doesn't repeat those bugs.
+
+**Tried,** on the released page in Chromium, with dropped files and real keys and clicks:
+
+- Generated TSVs of 400 to 690 pages, against the loose and stranded lines that were put into them. Those were
+  all right for plain prose, at a narrow measure, and with punctuation hung in either margin or both.
+- Asking for all 370 entries of a 402-page book, and comparing each trial in the download with the print.
+- Files joined end to end, a byte order mark, other line ends, and the page's own example as a revise.
+- Two tabs that mark and change standards in turn, and 1,800 random scrolls, drags, clicks, keys and files.
+  No mark or standard was lost between the tabs, and nothing panicked.
+- A text of 1,957 pages at the strictest limits for loose lines and rivers. Its revise took under 4 s, and
+  nothing else took 2.
+- Still no real `pdftotext` or Tesseract file, so the stamp and the speck below are imitated.
+
+The cases use the files and paragraphs of the review above.
+
+### Bugs, worst first
+
+**1. A stamp across the page puts findings on the wrong line, and lists a paragraph twice.** SPEC.md rules out
+both, README.md gives no such limit, and there's no notice. It needs the stamp's middle to fall between two lines.
+
+- Input: bad book and filler, and the word "PROOF" with left 50, top 91, width 125 and height 40.
+  - Right: 9 lines, and one entry of 45 points, loose at lines 1 and 2, as without the stamp.
+  - Seen: 10 lines, and two entries, loose at lines 1 and 3. It's the same with a scan's speck in its place: a
+    "." that's 1 by 1, with left 100 and top 111.
+- Input: open loose book and filler, and ask for book. The revise is the same, with that stamp.
+  - Right: Same, and asked before.
+  - Seen: Fixed, and the request is Done. The loose line is New, at line 3.
+- With a stamp in the middle of each of 402 pages, 190 of the 368 loose and stranded lines were given a line too
+  far down. "UNCORRECTED PROOF" set sideways in the margin of 501 pages gave 642 misplaced or false ones.
+
+**2. Two TSVs that are joined end to end are printed over each other, with no notice.** That's what joining
+the files of a book's front matter and text gives, since each counts its pages from 1.
+
+- Input: a TSV with `pdftotext`'s columns, whose page 1 has loose book and filler. After it, with its own header
+  row, comes another whose page 1 has good pony and filler.
+  - Right: it's refused, as the same two are in CSV, or else both pages are checked.
+  - Seen: one page, and "Nothing needs resetting. Every line meets your standards."
+- With 12 pages joined to 390, the book had 390, and the first 12 were garbled. With two halves, it had 24
+  loose lines in place of 212.
+
+**3. A trial resetting puts a space into the author's text,** and Corrections sends that to the typesetter.
+README.md says that a trial has the same words, and only names a lost hyphen as a limit.
+
+- Input: loose book and filler, where line 2 ends in "example.org/" and line 3 begins with "tides", each still
+  20 wide. Ask for book.
+  - Right: "example.org/tides", whole or broken where it was.
+  - Seen: "Break the lines as shown", with "example.org/ tides" inside a line.
+- Likewise "and/" and "or" give "and/ or", and a line that begins with "—book" gives "book —book".
+
+**4. A trial can claim to cure a paragraph by setting it just as it's printed.**
+
+- Input: loose book and filler, but the 9 words of line 2 are 20.53 wide, and the last line is the one word
+  "bookshelves", 50 wide. It's Loose 201%. Try resetting it, or ask for it.
+  - Right: some tracking, or no better setting. The same words in the same measure have the same spaces.
+  - Seen: the same three lines with no tracking, at 199% and with "No faults". The advice is "Break the lines
+    as shown", so a typesetter who follows it changes nothing.
+- That was so for 2 of the 249 trials in the 402-page book.
+- A trial's percentages can be out by far more. Take loose book, good pony and filler, and book's trial has its
+  second line at 110%, of a true 111%. If pony's second line begins with a quotation mark that hangs 4.44 into
+  the margin, that same line of the trial is given as 129%.
+
+**5. In a text, a soft hyphen takes up half an em, although it doesn't show.** E-books and web pages have them.
+
+- Input: the text "the harbourmaster", with U+00AD after "har", "bour" and "mas".
+  - Right: the word is 5.8 ems wide, as it is without them.
+  - Seen: it's stretched to 7.3. A combining accent is given half an em too.
+- A text of 402 pages had 411 loose lines. With a soft hyphen in each word of seven letters or more, it had 420
+  pages and 1,678.
+
+### Gaps for the owner to decide
+
+I saw each of these, and none gets a notice.
+
+1. **Closing up a hyphen can change a number.** "12-" and "15" reach the typesetter as "1215". It's the rule of
+   gap 1 above, but nothing looks misspelt.
+2. **A table heads the list.** Five rows of three words, across the measure, got 3,175 points, for Loose 3297%
+   and rivers. A short last line with "□" at the right margin was Loose 2104%.
+3. **Proofs that are exported as spreads** are read straight across the spine. README.md expects one column,
+   but nothing warns her. The 402 pages became 201, with 592 rivers in place of 21.
+4. **A hanging quotation mark can take the tick off another paragraph.** Tick loose book, above good pony. If
+   the revise only gives pony a mark that hangs by half an em, book is Level and isn't ticked. At 0.444 em it's
+   Same. README.md measures indents from the margin as it was found, but also says that a tick outlasts
+   changes to the rest of the book.
