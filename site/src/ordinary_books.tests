@@ -7,6 +7,7 @@ import ./reading/printed {
   Ink, Printed, blank, capital, csv_of, filler, footnote, indented, loose, numbered, short, spaced,
   spread, three_pages, with_line,
 }
+import ./sample_proofs
 
 with test_tabs
 
@@ -299,4 +300,18 @@ test "a trial keeps the hyphen of a compound that the book prints elsewhere" {
   tab.click("Try resetting it")
   words = tab.texts(css("[aria-label=Reset] .type text")).filter(word => word != "noon")
   expect words == ["well-known"] or words == ["well-", "known"]
+}
+
+test "an index doesn't hide the text's loose lines" {
+  entries = Printed { words: spaced(3, 0.0).words + spaced(3, 120.0).words }
+  tab = open_pages([sample_proofs.loose("book") + filler, List.filled(8, entries)])
+  expect tab.texts(css(".volume span")) == ["2 pages, 17 lines"]
+  expect tab.texts(css(".fault")) == ["Loose, 225% p. 1, line 2"]
+}
+
+test "endnotes don't make the text's lines loose" {
+  notes = List.filled(8, spaced(6, 0.0, size: 8.0))
+  tab = open_pages([sample_proofs.good("book") + filler, notes])
+  expect tab.texts(css(".volume span")) == ["2 pages, 17 lines"]
+  expect tab.texts(css(".fault")) == []
 }
