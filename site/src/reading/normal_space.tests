@@ -1,5 +1,8 @@
 import ./press { Style, Writer, print, tsv_of }
-import ./printed { Printed, blank, csv_of, indented, loose, short, spaced, spread }
+import ./printed {
+  Printed, Shape, blank, csv_of, expect_read_as_printed, filler, indented, loose, paragraph, short,
+  spaced, spread,
+}
 import ./proofs { read_proofs }
 import ./whole_books { long }
 
@@ -77,4 +80,59 @@ test "a long scan has the normal space of its PDF, to within a third of a pixel"
 test "a last line that was spaced out doesn't pass for normal" {
   even = spread(10, 0.0, 225.0)
   expect space_in([[indented, even, even, loose, spread(4, 0.0, 120.0)]]) is 277 | 278
+}
+
+// An em is 10, and so is the text's size.
+type WideGap = Int where 25 <= it <= 50
+type AnySize = Int where 7 <= it <= 10
+type SmallSize = Int where 7 <= it <= 9
+type Column = Int where 1 <= it <= 3
+
+type BackMatter =
+  | two_columns(left: Column, gap: WideGap, right: Column, size: AnySize)
+  | short_note(words: WordCount, size: SmallSize)
+  | long_note(words: WordCount, size: SmallSize)
+
+type BackPage = List<BackMatter> where 1 <= it.size <= 12
+
+fn lines_of(matter: BackMatter) -> List<Printed> {
+  match matter {
+    :two_columns(left, gap, right, size) => {
+      first = spaced(left, 0.0, size: F64(size))
+      from = first.words[left - 1].left + F64(2 * size + gap)
+      [Printed { words: first.words + spaced(right, from, size: F64(size)).words }.opening()]
+    }
+    :short_note(words, size) => [spaced(words, 0.0, size: F64(size)).opening()]
+    :long_note(words, size) => [
+      spread(11, 0.0, 225.0, size: F64(size)).opening(),
+      spaced(words, 0.0, size: F64(size)),
+    ]
+  }
+}
+
+test "whatever index or notes follow the text, every line is counted and has its true stretch" (
+  shape: Shape,
+  back: [BackPage; 2],
+  has_few_short_lines: Bool,
+) {
+  // With few short lines, the normal space is taken from the last lines of paragraphs.
+  text = if has_few_short_lines {
+    [indented] + List.filled(15, spread(10, 0.0, 225.0)) + [short]
+  } else {
+    paragraph(shape) + filler + filler + filler
+  }
+
+  expect_read_as_printed([text] + back.map(page => page.flat_map(it => lines_of(it))))
+}
+
+test "a line keeps its say with a gap of just two ems, or in type that's over nine tenths" {
+  gapped =
+    [20.0, 20.1].map(gap => Printed { words: spaced(2, 0.0).words + spaced(1, 42.5 + gap).words })
+  expect gapped.map(line => space_in([filler + List.filled(12, line)])) == [1125, 250]
+
+  // The notes change the estimate of the em, so the space is compared with the measure.
+  expect [9.1, 9.0].map(size => {
+    format = read_proofs(csv_of([filler, List.filled(6, spaced(6, 0.0, size: size))])).book.format
+    (format.measure + format.space / 2) / format.space
+  }) == [99, 90]
 }
