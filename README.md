@@ -179,6 +179,14 @@ two lines beside it.
   an indent after it.
 - The capital is quoted as part of the next word, even where it's a word itself, such as "I".
 
+**An index and endnotes** are counted and checked like the text. But a line has no say in what the normal
+space is if it has a gap of over two ems, or its type is no more than nine tenths of the text's size.
+
+- Notes in larger type than that, or in a file without heights, keep their say. So does an index in the
+  text's size whose columns are no more than two ems apart.
+- The text's size is judged from the first 60 words of each page, and a quarter of those have to be in it.
+- Small type is checked against the text's normal space, so its lines seem a little tighter than they are.
+
 **An indented quotation's** justified lines have no say in what the normal space is. Such a line is
 indented along with the line before or after it. It ends where that one does, or else about as near to
 the right margin as it begins from the left, or nearer.
@@ -250,7 +258,6 @@ Besides those that are given with each rule above:
 
 These rules are about the book as it was read. Finding its lines, paragraphs, margins and normal space is
 only tested. If one of those is wrong, a fault can be missed or made up, although every rule below holds.
-A long index or many pages of notes can put the normal space out for the whole book, as REVIEWS.md shows.
 Nothing is proved about what's drawn, or about a call that panics, as one would if a number overflowed.
 
 In site/src/rules/, these are proved for every book and every choice of standards:
@@ -328,6 +335,8 @@ that the earlier proofs keep theirs.
   that have each in many shapes. They compare every line's place, paragraph and stretch with what was
   printed, or for quotations, the normal space with that of the same book without their justified
   lines.
+- That an index or endnotes leave the normal space alone. Tests draw pages of both after a text, and compare
+  every line's stretch with what was printed.
 - That running heads, folios and numbers in the margins change no finding. Tests add them to drawn
   books, and expect the very same book to be read.
 - Finding pictures and captions, and so that a paragraph which runs past one is listed once. Tests draw

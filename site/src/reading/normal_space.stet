@@ -1,10 +1,10 @@
 // Works out how wide a word space is when it hasn't been stretched.
-import ./contents { is_contents_entry }
-import ./rows { Row, Sheet, in_line, percentile, rounding, tolerance }
+import ./rows { Row, Sheet, in_line, is_small, percentile, rounding, tolerance }
 import ../rules/book { em }
 import ../setting/metrics { normal_space }
 
-// A row's edges and spaces. `inset` is how far it stops from the right margin.
+// A row's edges, and its spaces if they have a say. `inset` is how far it stops from the right
+// margin.
 data Outline { indent: Int, inset: Int, gaps: List<Int> }
 
 pub data NormalSpace { width: Int, is_guess: Bool = false }
@@ -12,8 +12,8 @@ pub data NormalSpace { width: Int, is_guess: Bool = false }
 // Short lines aren't justified, so they show the normal space. A few of them could be titles or
 // captions, so then only the last lines of paragraphs are trusted. If there are too few of those,
 // the narrower gaps of the whole file have to do.
-pub fn normal_space_of(sheets: [Sheet], measure: Int) -> NormalSpace {
-  rows = without_quotations(outlines(sheets, measure))
+pub fn normal_space_of(sheets: [Sheet], measure: Int, text_size: Int?) -> NormalSpace {
+  rows = without_quotations(outlines(sheets, measure, text_size))
   if usual_space(rows.filter(row => row.is_short()), fewest: 20) is some(width) {
     return NormalSpace { width }
   }
@@ -41,19 +41,23 @@ fn last_lines(rows: [Outline]) -> List<Outline> {
   found
 }
 
-pub fn paragraph_indent_of(sheets: [Sheet], measure: Int) -> Int? {
-  paragraph_indent(outlines(sheets, measure))
+pub fn paragraph_indent_of(sheets: [Sheet], measure: Int, text_size: Int?) -> Int? {
+  paragraph_indent(outlines(sheets, measure, text_size))
 }
 
-fn outlines(sheets: [Sheet], measure: Int) -> List<Outline> {
-  sheets.flat_map(sheet => sheet.rows.map(row => outline(row, measure)))
+fn outlines(sheets: [Sheet], measure: Int, text_size: Int?) -> List<Outline> {
+  sheets.flat_map(sheet => sheet.rows.map(row => outline(row, measure, text_size)))
 }
 
-fn outline(row: Row, measure: Int) -> Outline {
+// A gap of over two ems is no word space, but parts two columns or comes before a page number.
+// Small type has smaller spaces than the text.
+fn outline(row: Row, measure: Int, text_size: Int?) -> Outline {
+  gaps = row.gaps()
+  has_say = gaps.all(gap => gap <= 2 * em) and not is_small(row.size, text_size)
   Outline {
     indent: if row.is_beside_capital { 0 } else { row.left() },
     inset: measure - row.right(),
-    gaps: if is_contents_entry(row) { [] } else { row.gaps() },
+    gaps: if has_say { gaps } else { [] },
   }
 }
 

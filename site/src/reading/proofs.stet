@@ -85,10 +85,10 @@ fn proofs_of(take sheets: List<Sheet>, compounds: Set<Text>) -> Proofs {
   mark_pictures(edit sheets, measure, text_size)
   mark_broken_compounds(edit sheets, compounds)
 
-  space = normal_space_of(sheets, measure)
+  space = normal_space_of(sheets, measure, text_size)
   format = Format { measure, space: space.width, leading: max(leading, 1) }
   top = percentile(sheets.map(sheet => sheet.rows[0].y), 25) else 0
-  frame = Frame { format, top, text_size, indent: paragraph_indent_of(sheets, measure) }
+  frame = Frame { format, top, text_size, indent: paragraph_indent_of(sheets, measure, text_size) }
   var book = Book(format)
   for sheet in sheets { add_sheet(edit book, sheet, frame) }
   Proofs { book, furniture_count, footnote_count, is_space_guessed: space.is_guess }
