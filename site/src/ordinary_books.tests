@@ -315,3 +315,19 @@ test "endnotes don't make the text's lines loose" {
   expect tab.texts(css(".volume span")) == ["2 pages, 17 lines"]
   expect tab.texts(css(".fault")) == []
 }
+
+test "a stamp or a speck changes no finding, and she's told that it was left out" {
+  mark = each(
+    Ink { text: "PROOF", left: 50.0, drop: -9.0, width: 125.0, height: 40.0 },
+    Ink { text: ".", left: 100.0, drop: 11.0, width: 1.0, height: 1.0 },
+    Ink { text: "UNCORRECTED", left: -30.0, width: 12.0, height: 87.0 },
+  )
+
+  var page = sample_proofs.bad("book") + filler
+  page[0] = page[0].plus(mark)
+  tab = open_pages([page])
+  expect tab.texts(css(".volume span")) == ["1 page, 9 lines"]
+  expect tab.texts(css(".points")) == ["45 pts"]
+  expect tab.texts(css(".fault")) == ["Loose, 303% p. 1, line 1", "Loose, 225% p. 1, line 2"]
+  expect tab.is_visible("Left out 1 stray mark, such as a stamp or a speck.")
+}
