@@ -118,6 +118,24 @@ asked for.
 
 A file of word positions doesn't say what its words are part of, so these go by simple rules.
 
+**A stray mark,** such as a stamp or a scan's speck, is a word that's at least twice as tall as the text, has
+two or more lines of text beside or behind it, and isn't a drop capital. So is one that would make a line by
+itself between two lines at their usual spacing. It's left out, a notice says how many were, and the rest is
+read just as if the file had never had them.
+
+- A line is beside or behind a word if its middle is level with some part of it. So a stamp on a blank page,
+  or in the white above a chapter, is still read as a line.
+- A speck that's within about a third of a line of a line's middle is read as a word of that line. One that's
+  above or below the text, or in white space, is read as any other word would be there.
+- Lines are at their usual spacing if they're no more than a fifth further apart than the text's, and under
+  half as far again as the lines around them. Several specks between them are all left out, unless two that
+  have letters or digits are within two ems of each other.
+- Anything else that fits the rule is left out too, such as a large chapter number beside two lines, or a
+  large initial that isn't at the margin. A large letter that's stamped at the margin can pass for a drop capital.
+- A CSV that numbers its lines has to give every word's top, and a speck has to have a line number to itself.
+- A file that was opened before marks were left out now counts as other proofs. It has to be numbered again.
+  Its ticks and requests lapse where a line has moved, or all of them if it had been compared.
+
 **A running head** is one or two lines at the top of a page, no larger than the text, and set off from
 it by at least a fifth of a line of extra white. Over half of the pages, and at least three, have to
 have such lines at that height that repeat another page's words, numbers aside. Feet and folios are
@@ -337,8 +355,8 @@ that the earlier proofs keep theirs.
   lines.
 - That an index or endnotes leave the normal space alone. Tests draw pages of both after a text, and compare
   every line's stretch with what was printed.
-- That running heads, folios and numbers in the margins change no finding. Tests add them to drawn
-  books, and expect the very same book to be read.
+- That stray marks, running heads, folios and numbers in the margins change no finding. Tests add them to
+  drawn books, and expect the very same book to be read.
 - Finding pictures and captions, and so that a paragraph which runs past one is listed once. Tests draw
   such paragraphs, and compare all of their findings with what a reader would see.
 - That a short line beside a drop capital is taken for its paragraph's last.
@@ -371,7 +389,7 @@ that the earlier proofs keep theirs.
 - By default a line is loose above 200%, a stack is 3 hyphens on one page, and a river is 5 lines whose
   gaps share half a space. Of rivers that fork or meet, only the longest course is given.
 - Lines are counted from the top of the page, with headings and captions but without running heads,
-  folios and footnotes. A CSV's own line numbers are kept, even if it gave a drop capital a line to
+  folios, footnotes and stray marks. A CSV's own line numbers are kept, even if it gave a drop capital a line to
   itself. Odd pages are on the right.
 - In a file, a paragraph begins at a new indent, after a short line, or after white space that it
   doesn't run on past. So it expects one justified column, and doesn't check verse, or a quotation

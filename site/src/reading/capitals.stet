@@ -58,7 +58,9 @@ fn find_initials(singles: [Row]) -> List<Initial> {
   initials
 }
 
-fn is_twice(height: Int, size: Int) -> Bool { height + rounding >= 2 * size }
+pub fn is_twice(height: Int, size: Int) -> Bool { height + rounding >= 2 * size }
+
+pub fn may_be_in_capital(text: Str) -> Bool { is_one_letter(text) or opening_quotes.has(text) }
 
 fn is_one_letter(text: Str) -> Bool {
   letter = opening_quotes.filter_map(quote => text.strip_prefix(quote)).first() else text

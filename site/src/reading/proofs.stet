@@ -14,6 +14,7 @@ import ./rows {
   text_size_of, tolerance,
 }
 import ./running_heads { take_running_heads }
+import ./stray_marks { find_stray_marks }
 import ./touching { join_touching_words }
 import ./word_table { Unreadable, WordBox, read_words }
 import ../rules/book { Book, Format, Joint, Line, Place, em }
@@ -25,6 +26,7 @@ pub data Proofs {
   furniture_count: Int,
   footnote_count: Int,
   margin_number_count: Int = 0,
+  stray_mark_count: Int = 0,
   is_space_guessed: Bool,
 }
 
@@ -36,8 +38,10 @@ const most_in_a_row = 400
 data Frame { format: Format, top: Int, text_size: Int?, indent: Int? }
 
 pub fn read_proofs(text: Str) -> Proofs {
-  var boxes = with_heights_of_type(read_words(text))
-  var sheets = checked_sheets(boxes)
+  words = read_words(text)
+  word_count = words.size
+  var (boxes, sheets) = without_stray_marks(words)
+  stray_mark_count = word_count - boxes.size
   compounds = compounds_in(sheets)
   heads = take_running_heads(edit sheets)
   numbers = find_margin_numbers(sheets)
@@ -53,7 +57,20 @@ pub fn read_proofs(text: Str) -> Proofs {
   var proofs = proofs_of(sheets, compounds)
   proofs.furniture_count += heads.size
   proofs.margin_number_count = numbers.size
+  proofs.stray_mark_count = stray_mark_count
   proofs
+}
+
+// A mark has a say in the em and in what the heights mean, so those are worked out again without
+// it.
+fn without_stray_marks(take words: List<WordBox>) -> (List<WordBox>, List<Sheet>) {
+  loop {
+    boxes = with_heights_of_type(words)
+    sheets = checked_sheets(boxes)
+    marks = find_stray_marks(sheets, boxes)
+    if marks.is_empty() { return (boxes, sheets) }
+    remove_boxes(edit words, marks)
+  }
 }
 
 // The book with its lengths in the em of all the file's words, as ticks in the old form have them.

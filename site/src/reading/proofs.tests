@@ -112,7 +112,11 @@ test "words of any size can be read, and none is lost unless it's said to be lef
   proofs = read_proofs(text)
   kept = proofs.book.lines.sum(line => line.text().replace(" ", "").size)
   expect (kept == 4 + words.sum(word => word.0.text.size))
-    == (proofs.furniture_count + proofs.footnote_count + proofs.margin_number_count == 0)
+    == (proofs.furniture_count
+        + proofs.footnote_count
+        + proofs.margin_number_count
+        + proofs.stray_mark_count
+      == 0)
   _ = inspect(proofs.book, Standards {})
 }
 

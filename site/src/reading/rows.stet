@@ -30,13 +30,17 @@ pub data Row {
   breaks_compound: Bool = false,
 }
 
-// One of the file's boxes, by its index, and where that begins in its row.
-pub data Source { box: Int, left: Int }
+// One of the file's boxes, by its index, with where that is and how tall.
+pub data Source { box: Int, left: Int, middle: Int, size: Int? }
 
 pub data Sheet { page: Int, rows: List<Row> }
 
 // This is assumed where a file doesn't show the distance between its lines.
 const usual_leading = 1300
+
+// The middles of a row's words differ by up to this, as a note's number stands higher than the
+// rest.
+pub const row_reach = usual_leading / 3
 
 // A quarter of this is more words than a heading has, and no more than two lines of text have.
 const opening_words = 60
@@ -87,8 +91,7 @@ fn rows_of(boxes: [WordBox], on_page: [Int], scale: F64) -> List<Row> {
 pub fn gather(singles: [Row]) -> List<Row> {
   var rows = List<Row>(), start = 0
   for end in 1..=singles.size {
-    // The middles of a row's words differ a little, as a note's number stands higher than the rest.
-    if end == singles.size or singles[end].y - singles[end - 1].y > usual_leading / 3 {
+    if end == singles.size or singles[end].y - singles[end - 1].y > row_reach {
       rows.push(joined(singles[start..end]))
       start = end
     }
@@ -114,18 +117,20 @@ fn row_of(box: WordBox, at: Int, scale: F64) -> Row {
     right: scaled(box.left + box.width, scale),
   }
 
-  sources: List<Source> = [Source { box: at, left: word.left }]
-  match box.depth {
+  (number, y, middle, size): (Int?, Int, Int, Int?) = match box.depth {
     :line(number, top, height) => {
       (y, size) = (number * usual_leading, size_of(height else 0.0, scale))
       middle = (top.map(it => scaled(it, scale)) else y) + (size else 0) / 2
-      Row { number, y, middle, size, words: [word], sources }
+      (number, y, middle, size)
     }
     :box(top, height) => {
       y = scaled(top + height / 2.0, scale)
-      Row { number: none, y, middle: y, size: size_of(height, scale), words: [word], sources }
+      (none, y, y, size_of(height, scale))
     }
   }
+
+  source = Source { box: at, left: word.left, middle, size }
+  Row { number, y, middle, size, words: [word], sources: [source] }
 }
 
 // A height of nothing says no more than a missing one.

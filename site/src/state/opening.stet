@@ -69,7 +69,7 @@ pub fn redesign(design: Design) {
 
 fn open_table(title: Str, text: Str, purpose: Purpose) {
   read = read_proofs(text) catch Unreadable(mistake) { return refuse(purpose, mistake.reason) }
-  if read.furniture_count + read.margin_number_count > 0 { review.renew_old_ticks(text) }
+  if read.furniture_count + read.margin_number_count + read.stray_mark_count > 0 { review.renew_old_ticks(text) }
   make_room(purpose)
   desk.set_proofs(title, read.book)
   start_over()
@@ -86,6 +86,12 @@ fn report_guesses(read: Proofs) {
   if read.margin_number_count > 0 {
     toasts.show(
       "Left out {read.margin_number_count.with_noun("number in the margin", "numbers in the margins")}."
+    )
+  }
+
+  if read.stray_mark_count > 0 {
+    toasts.show(
+      "Left out {read.stray_mark_count.with_noun("stray mark", "stray marks")}, such as a stamp or a speck."
     )
   }
 
