@@ -158,22 +158,26 @@ pub fn is_small(size: Int?, beside: Int?) -> Bool {
 
 pub fn Row.is_large(self, text_size: Int?) -> Bool { is_small(text_size, @size) }
 
-// Small type has no say, since it's set closer. Nor has a step that may have white in it, as one
-// after a heading or a sentence, or before a folio.
 pub fn leading_of(sheets: [Sheet], text_size: Int?, depth: fn(Row) -> Int) -> Int {
   var steps = List<Int>()
   for sheet in sheets {
     for i in 1..sheet.rows.size {
       (above, row) = (sheet.rows[i - 1], sheet.rows[i])
-      may_be_white = above.is_large(text_size) or above.ends_sentence() or row.is_only_a_number()
-      if not may_be_white and not is_small(row.size, text_size) {
-        steps.push(depth(row) - depth(above))
-      }
+      if show_leading(above, row, text_size) { steps.push(depth(row) - depth(above)) }
     }
   }
 
-  percentile(steps, 40) else usual_leading
+  usual_step(steps)
 }
+
+// Small type has no say, since it's set closer. Nor has a step that may have white in it, as one
+// after a heading or a sentence, or before a folio.
+pub fn show_leading(above: Row, row: Row, text_size: Int?) -> Bool {
+  may_be_white = above.is_large(text_size) or above.ends_sentence() or row.is_only_a_number()
+  not may_be_white and not is_small(row.size, text_size)
+}
+
+pub fn usual_step(steps: [Int]) -> Int { percentile(steps, 40) else usual_leading }
 
 // Whether there's a blank line's worth of white between two rows, or nearly.
 pub fn are_apart(above: Row, below: Row, leading: Int) -> Bool {

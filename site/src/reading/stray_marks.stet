@@ -2,7 +2,7 @@
 import unicode
 import ./capitals { is_twice, may_be_in_capital }
 import ./margin_numbers { find_margin_numbers }
-import ./rows { Row, Sheet, Source, leading_of, row_reach, sheets_of, text_size_of }
+import ./rows { Row, Sheet, Source, row_reach, sheets_of, show_leading, text_size_of, usual_step }
 import ./word_table { WordBox }
 import ../rules/book { em }
 
@@ -32,11 +32,11 @@ fn without_capitals(letters: [Source], sheets: [Sheet], boxes: [WordBox]) -> Lis
 
 // A drop capital isn't in any row, so it isn't among these.
 fn stamps_on(sheet: Sheet, text_size: Int?) -> List<Source> {
-  words = sheet.rows.flat_map(row => row.sources)
-  tall = words.filter(word => is_double(word.size, text_size))
+  tall = sheet.rows.flat_map(row => row.sources.filter(word => is_double(word.size, text_size)))
   if tall.is_empty() { return [] }
 
   // The rows aren't to be trusted, since a stamp can join two of them into one.
+  words = sheet.rows.flat_map(row => row.sources)
   text = words.filter(it => not is_double(it.size, text_size) and not is_double(text_size, it.size))
   lines = middles_of_lines(text.map(word => word.middle).sorted())
   tall.filter(word => {
@@ -69,12 +69,16 @@ fn specks_in(sheets: [Sheet], text_size: Int?) -> List<Source> {
   pages = sheets.map(sheet => tiers_of(sheet, text_size))
 
   // A scan may have so many specks that they'd halve the leading.
-  roomy = List.filled_by(sheets.size, i => Sheet {
-    page: sheets[i].page,
-    rows: with_room(pages[i]).map(tier => sheets[i].rows[tier.at]),
-  })
+  var steps = List<Int>()
+  for i, sheet in sheets {
+    lines = with_room(pages[i])
+    for j in 1..lines.size {
+      (above, row) = (sheet.rows[lines[j - 1].at], sheet.rows[lines[j].at])
+      if show_leading(above, row, text_size) { steps.push(row.middle - above.middle) }
+    }
+  }
 
-  leading = leading_of(roomy, text_size, row => row.middle)
+  leading = usual_step(steps)
   var specks = List<Source>()
   for i, tiers in pages {
     for tier in between_lines(tiers, leading) { specks.extend(sheets[i].rows[tier.at].sources) }

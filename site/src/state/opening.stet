@@ -69,7 +69,10 @@ pub fn redesign(design: Design) {
 
 fn open_table(title: Str, text: Str, purpose: Purpose) {
   read = read_proofs(text) catch Unreadable(mistake) { return refuse(purpose, mistake.reason) }
-  if read.furniture_count + read.margin_number_count + read.stray_mark_count > 0 { review.renew_old_ticks(text) }
+  if read.furniture_count + read.margin_number_count + read.stray_mark_count > 0 {
+    review.renew_old_ticks(text)
+  }
+
   make_room(purpose)
   desk.set_proofs(title, read.book)
   start_over()
