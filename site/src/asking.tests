@@ -1,7 +1,8 @@
 import test_tabs
 import ./reading/printed { Printed, filler }
 import ./sample_proofs {
-  bad, entries, first_proofs, good, indented_by, loose, open_book, open_marked_proofs, open_proofs,
+  bad, ended, entries, first_proofs, good, indented_by, loose, open_book, open_marked_proofs,
+  open_proofs,
 }
 
 with test_tabs
@@ -82,6 +83,19 @@ test "a tick or a request lapses if an indent changes by half an em" {
   })
 
   expect shown == ["1 book", "1 book", entry, entry]
+}
+
+test "a tick or a request lapses if the last line is spaced out" {
+  (button, entry) =
+    each(("Tick off number 1", "1 book, ticked"), ("Ask for number 1", "1 book, Asked for"))
+  tab = open_proofs(ended(loose("book"), false) + filler)
+  tab.click(button)
+  shown = [true, false].map(is_spaced_out => {
+    open_book(tab, ended(loose("book"), is_spaced_out) + filler)
+    entries(tab)[0]
+  })
+
+  expect shown == ["1 book", entry]
 }
 
 // The build before indents counted saved this for the marked proofs.

@@ -7,8 +7,8 @@ import ./reading/word_table { write_words }
 import ./setting/sample
 import ./setting/typesetter { Design, typeset }
 import ./sample_proofs {
-  bad, entries, first_proofs, first_revise, indented_by, loose, open_book, open_marked_proofs,
-  open_proofs, open_revise, reworded_revise, set_loose_limit,
+  bad, ended, entries, first_proofs, first_revise, good, indented_by, loose, open_book,
+  open_marked_proofs, open_proofs, open_revise, reworded_revise, set_loose_limit, tracked_to,
 }
 
 with test_tabs
@@ -132,6 +132,39 @@ test "a paragraph that loses its indent needs a look, and one whose indent is ea
   expect entries(tab) == [entry] and tab.texts(css(".points")) == [points]
   tab.click("Needs a look")
   expect entries(tab).size == (if indent == 0.0 { 1 } else { 0 })
+}
+
+test "a paragraph whose last line is spaced out is New, and needs a look" {
+  tab = open_proofs(ended(good("book"), false) + filler)
+  open_revise(tab, [ended(good("book"), true) + filler])
+  tab.click("Needs a look")
+  expect entries(tab) == ["1 book, New"]
+  expect tab.texts(css(".fault")) == ["Loose, 568% p. 1, line 3"]
+}
+
+test "a paragraph whose last line is closed up again is Fixed, and its request is done" {
+  tab = open_proofs(ended(good("book"), true) + filler)
+  tab.click("Ask for number 1")
+  open_revise(tab, [ended(good("book"), false) + filler])
+  expect corrections(tab) == []
+  tab.click("Summary")
+  expect tab.has_text(css("dialog tbody"), "Fixed") and tab.has_text(css("dialog tbody"), "Done")
+}
+
+test "an entry that's the Same needs a look if it has a new fault, until it's ticked" {
+  tab = open_proofs(tracked_to(20.6, "book") + filler)
+  expect entries(tab) == []
+  open_revise(tab, [tracked_to(20.5, "book") + filler])
+  tab.click("Needs a look")
+  expect entries(tab) == ["1 book, Same"]
+  expect tab.texts(css(".fault")) == ["Loose, 203% p. 1, line 2"]
+
+  // By these standards, the earlier proofs have the fault too.
+  set_loose_limit(tab, 190)
+  expect entries(tab) == []
+  set_loose_limit(tab, 200)
+  tab.click("Tick off number 1")
+  expect entries(tab) == []
 }
 
 test "of two identical paragraphs, only the ticked one's partner is ticked" {
