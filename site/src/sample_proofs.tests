@@ -19,7 +19,12 @@ pub fn indented_by(indent: F64, word: Str) -> List<Printed> {
 // The paragraph with a full stop, and with its last line spread to the margin or left as it was.
 pub fn ended(paragraph: [Printed], is_spaced_out: Bool) -> List<Printed> {
   words = paragraph[2].words
-  var last = if is_spaced_out { spread(words.size, 0.0, 225.0).saying(words[0].text) } else { paragraph[2] }
+  var last = if is_spaced_out {
+    spread(words.size, 0.0, 225.0).saying(words[0].text)
+  } else {
+    paragraph[2]
+  }
+
   last.words[words.size - 1].text.add(".")
   paragraph[..2] + [last]
 }
@@ -27,7 +32,10 @@ pub fn ended(paragraph: [Printed], is_spaced_out: Bool) -> List<Printed> {
 // It's loose, but with words of this width on its second line. That line is at 200% for 20.56.
 pub fn tracked_to(width: F64, word: Str) -> List<Printed> {
   var lines = loose(word)
-  for i, edit ink in lines[1].words { (ink.left, ink.width) = (F64(i) * (225.0 - width) / 8.0, width) }
+  for i, edit ink in lines[1].words {
+    (ink.left, ink.width) = (F64(i) * (225.0 - width) / 8.0, width)
+  }
+
   lines
 }
 

@@ -2,6 +2,7 @@
 import ./pairing { Pair, have_nothing_in_common, pair_up }
 import ../rules/book { Book, Line }
 import ../rules/findings { Finding, Kind, Standards, degree_of, inspect, kind_of }
+import ../rules/ledger { Stance }
 import ../rules/ranking { rank }
 import ../rules/ticks { are_set_alike }
 
@@ -27,6 +28,9 @@ pub fn Flaw.is_same_as(self, other: Flaw) -> Bool {
 
 // What's wrong with one paragraph.
 pub data Account { flaws: List<Flaw> = [], points: Int = 0 }
+
+// A verdict by the present standards, if the paragraph has findings in either proofs.
+pub data Ruling { pair: Pair, verdict: Verdict? }
 
 // What comes between two lines of a paragraph.
 type Interval = nothing | page | picture
@@ -135,6 +139,36 @@ pub fn Comparison.verdict(
     :better
   } else {
     :level
+  }
+}
+
+pub fn Comparison.ruling(self, earlier: Map<Int, Account>, revised: Map<Int, Account>) -> Ruling {
+  Ruling { pair: @pair, verdict: @verdict(earlier, revised) }
+}
+
+pub fn Ruling.needs_a_look(self, stance: Stance, standards: Standards) -> Bool {
+  stance is :asked(_) or not (stance.is_ticked(standards) or @verdict == :same)
+}
+
+pub proof fn what_needs_a_look(
+  comparison: Comparison,
+  earlier: Map<Int, Account>,
+  revised: Map<Int, Account>,
+  stance: Stance,
+  standards: Standards,
+) {
+  spec is_listed = comparison.ruling(earlier, revised).needs_a_look(stance, standards)
+  spec had = account_for(earlier, comparison.pair.earlier)
+  spec has = account_for(revised, comparison.pair.revised)
+  spec has_new_fault = any flaw in has.flaws { not is_among(flaw, had.flaws) }
+
+  // She never passes a new fault unseen, whatever the verdict.
+  claim if has_new_fault and not stance.is_ticked(standards) { is_listed }
+
+  claim if not has_new_fault or stance.is_ticked(standards) {
+    is_listed
+      == (stance is :asked(_)
+        or (not stance.is_ticked(standards) and comparison.verdict(earlier, revised) != :same))
   }
 }
 

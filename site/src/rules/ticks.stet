@@ -1,7 +1,7 @@
 // A tick is for a paragraph as it's set now. If later proofs move or reset it, it needs another
 // look.
 import json { Json }
-import ./book { Book, Length, Line, em }
+import ./book { Book, Length, Line, Word, em }
 
 // `key` stands for the words and the place of every line. `ink` is the width of all the words, in
 // thousandths of the widest line. It's no length, since a file's em is estimated from the whole
@@ -34,9 +34,20 @@ pub fn are_set_alike(lines: [Line], others: [Line]) -> Bool {
     every i, line in lines { -500 < line.words[0].left - others[i].words[0].left < 500 }
   }
 
+  claim if result and widest_of(lines) == widest_of(others) {
+    every i, line in lines {
+      -500 < white_between(line.words) - white_between(others[i].words) < 500
+    }
+  }
+
   lines.map(line => line.text()) == others.map(line => line.text())
     and is_same_ink(ink_of(lines), ink_of(others))
     and indents_of(lines).are_like(indents_of(others))
+}
+
+// It's what is left of a line's length without its words.
+spec fn white_between(words: [Word]) -> Int {
+  words[words.size - 1].right - words[0].left - words.sum(word => word.right - word.left)
 }
 
 fn ink_of(lines: [Line]) -> Int {

@@ -117,7 +117,7 @@ pub fn carry_from(earlier: Book, fingerprint: Int, changes: [Change]) -> Map<Int
   @saved_ledger.change(ledger => carry_over(edit ledger, from, to, changes, standards))
 }
 
-fn stance_on(paragraph: Int) -> Stance {
+pub fn stance_on(paragraph: Int) -> Stance {
   @saved_ledger.value.decision_on(@edition, paragraph)?.stance else :clear
 }
 

@@ -2,8 +2,7 @@
 import ./desk
 import ./review
 import ../revising/carrying { Outcome, changes_between }
-import ../revising/pairing { Pair }
-import ../revising/verdicts { Comparison, Verdict, accounts_by, accounts_of, compare }
+import ../revising/verdicts { Comparison, Ruling, Verdict, accounts_by, accounts_of, compare }
 import ../rules/book { Book }
 import ../rules/numbering { PageNames }
 
@@ -21,9 +20,6 @@ pub var is_narrowed = false
 pub var on_show: Int? = none
 
 live comparisons: List<Comparison> = @earlier.map(it => compare(it.book, desk.book)) else []
-
-// A verdict by the present standards, if the paragraph has findings in either proofs.
-pub data Ruling { pair: Pair, verdict: Verdict? }
 
 pub live rulings = find_rulings()
 
@@ -59,13 +55,12 @@ pub fn toggle_narrowing() { @is_narrowed = not @is_narrowed }
 
 pub fn is_listed(paragraph: Int) -> Bool {
   not @is_narrowed
-    or review.request_for(paragraph) is not none
-    or not (review.is_ticked(paragraph) or verdict_on(paragraph) == :same)
+    or @by_paragraph[paragraph].needs_a_look(review.stance_on(paragraph), desk.standards)
 }
 
 fn find_rulings() -> List<Ruling> {
   Earlier { book, .. } = @earlier else return []
   before = accounts_by(book, desk.standards)
   now = accounts_of(desk.book, desk.all_findings, desk.standards)
-  @comparisons.map(it => Ruling { pair: it.pair, verdict: it.verdict(before, now) })
+  @comparisons.map(it => it.ruling(before, now))
 }

@@ -5,11 +5,11 @@ import widgets/dialog
 import ./verdict_badge { VerdictBadge }
 import ./wording { place_text }
 import ../revising/carrying { Fate }
-import ../revising/verdicts { Verdict }
+import ../revising/verdicts { Ruling, Verdict }
 import ../rules/book { Book }
 import ../rules/numbering { PageNames }
 import ../state/review
-import ../state/revise { Ruling }
+import ../state/revise
 
 // A paragraph of the earlier proofs.
 data Row { paragraph: Int, place: Text, text: Text, verdict: Text, request: Text, note: Text }
