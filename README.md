@@ -27,8 +27,8 @@ It opens on a sample novel of 405 pages, which it writes from shuffled phrases a
   the book that's open. Each has a section below.
 - **Standards** sets what counts as a fault. The standards, ticks and requests are remembered, but a book
   has to be opened again after a reload. A tick or a request lapses if any line of its paragraph is
-  moved, reworded or reset, or has its indent changed by half an em or more. It outlasts changes to the
-  rest of the book.
+  moved, reworded or reset, or has its indent or all the white between its words changed by half an em or
+  more. It outlasts changes to the rest of the book.
 - **Help** gives the points for each fault, and the keys.
 
 To check a book of your own, use **Open a book**, or drop a file on the page. It takes:
@@ -79,13 +79,14 @@ Where several match, the first goes with the first, and so on.
   that have no letters or digits.
 
 A pair is **set alike** if its lines have the same words, the words take the same share of the lines to
-one part in 300, and no line's indent has changed by half an em or more. That's what a tick demands. So
-white that's only moved from one line to another isn't seen. Two faults are the same if they're of one
-kind, on the same lines of the paragraph.
+one part in 300, and no line's indent has changed by half an em or more. Nor may the white between the words
+of any one line have changed by that much in all, the last line included. That's what a tick demands. Two
+faults are the same if they're of one kind, on the same lines of the paragraph.
 
+- So a smaller change isn't seen, and nor is white that's only moved from one gap of a line to another.
 - An indent is measured from the page's margin, as that was found, to the line's first word.
-- A tick or a request that was saved before indents counted doesn't say what they were. So in a file
-  that's opened as a book, it holds whatever they are, until its paragraph is marked again or compared.
+- A tick or a request that was saved before indents or white counted doesn't say what they were. So in a
+  file that's opened as a book, it holds whatever they are, until its paragraph is marked again or compared.
 
 **Verdicts** follow the present standards, and count hidden faults too. Each pair or unpaired paragraph
 that has findings in either proofs gets the first that fits:
@@ -97,8 +98,9 @@ that has findings in either proofs gets the first that fits:
 4. **New:** it had no findings, or is only in the revise.
 5. **Worse**, **Better** or **Level**, by its points.
 
-**Needs a look** narrows the list to the entries that are neither ticked nor Same, and those that are
-asked for.
+**Needs a look** narrows the list to the entries that are asked for, and the unticked ones that aren't Same or
+have a fault that the earlier proofs lacked, hidden or not. A fault that has only got worse on the same lines
+isn't new, and nor is a second river down the same lines.
 
 **Carrying over** happens as the revise is opened, by the standards of that moment, and is remembered.
 
@@ -270,7 +272,7 @@ Besides those that are given with each rule above:
 - A stack is on one page, so hyphens on both sides of a page turn aren't added up.
 - In a short file, a heading in the text's own type can be taken for a running head.
 - Ticks, requests and numberings are kept in the browser's 5 MB, and are never cleared out. Marking 600
-  paragraphs and carrying them to a revise takes about 190 kB. If there's no room, a notice says so.
+  paragraphs and carrying them to a revise takes about 250 kB. If there's no room, a notice says so.
 
 ## The rules that it keeps
 
@@ -307,10 +309,10 @@ In site/src/rules/, these are proved for every book and every choice of standard
   That it's a paragraph by itself is checked on every call.
 - A line that's taken for a caption has no stretch or finding, and no river or stack crosses what's
   taken for a picture.
-- If an indent changes by half an em or more, the paragraph isn't set alike. In a file that's opened as a
-  book, its tick or request then lapses, unless that was saved before indents counted. This is proved where
-  the paragraph's widest line measures the same in both. Two files often differ a little in that, since each
-  has its own estimate of the em, and allowing for it is only tested.
+- If a line's indent, or all the white between its words, changes by half an em or more, the paragraph isn't
+  set alike. In a file that's opened as a book, its tick or request then lapses, unless that was saved before
+  they counted. This is proved where the paragraph's widest line measures the same in both. Two files often
+  differ a little in that, since each has its own estimate of the em, and allowing for it is only tested.
 
 In site/src/reading/, it's proved that joining a line's boxes leaves a twelfth of an em or more between
 its words.
@@ -333,11 +335,12 @@ In site/src/revising/, these are proved for any two books:
 - A paragraph gets the first verdict that fits its faults and points. It has no verdict only if it has no
   findings in either proofs. It's never called Fixed or Better unless it's in the revise, with no findings
   or fewer points.
+- **Needs a look never leaves out an unticked entry that has a new fault.** It has any other just if that's
+  asked for, or neither ticked nor Same.
 
-Those last three are proved for one paragraph at a time, given its faults and whether it's set alike. Listing
-its faults and judging that it's set alike are only tested, and a paragraph that's wrongly judged so can be
-called Same although it has a new fault. It's also only tested that carrying one mark disturbs no other, and
-that the earlier proofs keep theirs.
+Those last four are proved for one paragraph at a time, given its faults and whether it's set alike. Listing
+its faults and judging that it's set alike are only tested. It's also only tested that carrying one mark
+disturbs no other, and that the earlier proofs keep theirs.
 
 ### What's only tested
 

@@ -1,8 +1,8 @@
 import test_tabs
-import ./reading/printed { Printed, filler }
+import ./reading/printed { Printed, filler, spread }
 import ./sample_proofs {
   bad, ended, entries, first_proofs, good, indented_by, loose, open_book, open_marked_proofs,
-  open_proofs,
+  open_proofs, open_revise,
 }
 
 with test_tabs
@@ -124,4 +124,40 @@ test "a changed indent doesn't bring back what was saved without indents and the
   tab.click("Ask for number 1")
   open_book(tab, with_indents(0.0))
   expect entries(tab) == ["1 book", marked[1], marked[2]]
+}
+
+// The build before a line's white counted saved this for the marked proofs.
+const ledger_without_whites = ledger_without_indents.replace(
+  `"is_carried":false`,
+  `"is_carried":false,"indents":{"lefts":[1200,0,0],"widest":22500}`,
+)
+
+// Hook's last line has spaces of this width, in place of 2.5.
+fn with_spaces(space: F64) -> List<Printed> {
+  var lines = copy first_proofs
+  lines[5] = spread(8, 0.0, 160.0 + 7.0 * space).saying("hook")
+  lines
+}
+
+test "what was saved without its lines' white still counts, unless an indent has changed" {
+  tab = open_proofs(first_proofs)
+  tab.store(:local, "ledger", ledger_without_whites)
+  expect entries(tab) == marked
+  open_book(tab, with_spaces(4.0))
+  expect entries(tab) == marked
+  open_book(tab, with_indents(0.0))
+  expect entries(tab) == ["1 book", marked[1], marked[2]]
+
+  // Comparing has both proofs to go by.
+  open_book(tab, first_proofs)
+  open_revise(tab, [with_spaces(4.0)])
+  expect entries(tab)[1] == "2 hook, Level"
+}
+
+test "changed white doesn't bring back what was saved without it and then taken off" {
+  tab = open_proofs(with_spaces(2.6))
+  tab.store(:local, "ledger", ledger_without_whites)
+  tab.click("Tick off number 2")
+  open_book(tab, with_spaces(4.0))
+  expect entries(tab) == [marked[0], "2 hook", marked[2]]
 }

@@ -30,7 +30,7 @@ pub fn Flaw.is_same_as(self, other: Flaw) -> Bool {
 pub data Account { flaws: List<Flaw> = [], points: Int = 0 }
 
 // A verdict by the present standards, if the paragraph has findings in either proofs.
-pub data Ruling { pair: Pair, verdict: Verdict? }
+pub data Ruling { pair: Pair, verdict: Verdict?, has_new_fault: Bool }
 
 // What comes between two lines of a paragraph.
 type Interval = nothing | page | picture
@@ -143,11 +143,17 @@ pub fn Comparison.verdict(
 }
 
 pub fn Comparison.ruling(self, earlier: Map<Int, Account>, revised: Map<Int, Account>) -> Ruling {
-  Ruling { pair: @pair, verdict: @verdict(earlier, revised) }
+  (before, now) = (account_for(earlier, @pair.earlier), account_for(revised, @pair.revised))
+  Ruling {
+    pair: @pair,
+    verdict: @verdict(earlier, revised),
+    has_new_fault: not before.has_all_of(now),
+  }
 }
 
+// A paragraph that's the Same can have a new fault, since a slight change can cross a limit.
 pub fn Ruling.needs_a_look(self, stance: Stance, standards: Standards) -> Bool {
-  stance is :asked(_) or not (stance.is_ticked(standards) or @verdict == :same)
+  stance is :asked(_) or (not stance.is_ticked(standards) and (@verdict != :same or @has_new_fault))
 }
 
 pub proof fn what_needs_a_look(

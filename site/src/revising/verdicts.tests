@@ -2,7 +2,7 @@ import ../reading/press { Slug, Style, print, tsv_of }
 import ../reading/printed { Printed, blank, csv_of, filler, spaced, spread }
 import ../reading/proofs { read_proofs }
 import ../reading/whole_books { long }
-import ../sample_proofs { bad, good, indented_by, loose }
+import ../sample_proofs { bad, good, indented_by, loose, tracked_to }
 
 fn read(pages: [List<Printed>]) -> Book { read_proofs(csv_of(pages)).book }
 
@@ -46,6 +46,25 @@ test "a paragraph isn't set alike if any line's indent changes by half an em, ei
   (last_indent, verdict) = each((4.9, Verdict.same), (5.0, Verdict.level))
   revised = loose("book")[..2] + [spaced(8, last_indent).saying("book")]
   expect verdicts_on(loose("book"), revised) == [verdict]
+}
+
+test "a paragraph isn't set alike if any line's white changes by half an em in all, either way" {
+  // The line is drawn in at its end, and is still full or still short.
+  (at, count, left, right) = each((0, 9, 12.0, 225.0), (1, 9, 0.0, 225.0), (3, 8, 0.0, 177.5))
+  [one, slight, other] = [0.0, 4.9, 5.0].map(less => {
+    var lines = loose("book")[..2] + loose("book")[1..]
+    lines[at] = spread(count, left, right - less).saying("book")
+    read([lines + filler]).text_of(0)
+  }) else return
+
+  expect are_set_alike(one, slight) and are_set_alike(slight, one)
+  expect not are_set_alike(one, other) and not are_set_alike(other, one)
+}
+
+test "white that's moved from one line to another is seen" {
+  var earlier = tracked_to(20.7, "book")
+  for i, edit word in earlier[2].words { (word.left, word.width) = (F64(i) * 22.6, 19.2) }
+  expect verdicts_on(earlier, loose("book")) == [:new]
 }
 
 test "a fault that rounding makes or unmakes leaves a paragraph the Same" {

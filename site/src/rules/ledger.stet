@@ -1,7 +1,7 @@
 // What the checker has decided about paragraphs, in all of the proofs that she has opened.
 import json { Json }
 import ./findings { Kind, Standards }
-import ./ticks { Indents, Tick }
+import ./ticks { Layout, Tick }
 
 pub const longest_note = 200
 
@@ -18,16 +18,18 @@ pub data Novelty is Json { kind: Kind, before: Int, now: Int }
 pub type Stance = clear | ticked(List<Novelty>) | asked(Request)
 pub Stance is Json
 
-// `edition` is the id of the proofs that it's for. `ink` and `indents` are its paragraph's, as in a
-// tick, but older builds saved no indents. It `is_carried` if she didn't make it on those very
+// `edition` is the id of the proofs that it's for. `ink` and `layout` are its paragraph's, as in a
+// tick, but the oldest builds saved no layout. It `is_carried` if she didn't make it on those very
 // proofs.
-pub data Decision is Json {
+pub data Decision {
   edition: Int,
   ink: Int,
   stance: Stance,
   is_carried: Bool = false,
-  indents: Indents? = none,
+  layout: Layout? = none,
 }
+
+pub Decision is Json { layout as "indents" }
 
 // One set of proofs, with what each of its paragraphs is known by, and which of those were ticked
 // before there was a ledger.
@@ -50,9 +52,9 @@ pub fn Ledger.new() -> Ledger { Ledger {} }
 // A decision holds for any proofs that have its paragraph in the same place and set the same way,
 // unless they've been set apart.
 pub fn Ledger.decision_on(self, edition: Edition, paragraph: Int) -> Decision? {
-  // One from other proofs lapses with a changed indent, unless it was saved without any.
-  claim if result is some(it) and it.edition != edition.id and it.indents is some(indents) {
-    edition.ticks[paragraph].indents.are_like(indents)
+  // One from other proofs lapses with a changed indent or white, unless it was saved without those.
+  claim if result is some(it) and it.edition != edition.id and it.layout is some(layout) {
+    edition.ticks[paragraph].layout.is_like(layout)
   }
 
   if @apart.has(edition.id) { return @own_decision_on(edition, paragraph) }
@@ -65,10 +67,17 @@ pub fn Ledger.decision_on(self, edition: Edition, paragraph: Int) -> Decision? {
 
   // One that was saved without indents holds for any, but only while it's her latest word.
   // Otherwise a changed indent would bring back a tick that she has since taken off.
-  if latest.indents is none { return latest }
-  alike.last_where(
+  if latest.layout is none { return latest }
+  indented_alike = alike.filter(
     it => it.edition == edition.id
-      or (it.indents is some(indents) and tick.indents.are_like(indents))
+      or (it.layout is some(layout) and tick.layout.is_indented_like(layout))
+  )
+
+  // The same goes for one that was saved without its lines' white.
+  if indented_alike.last() is some(it) and it.layout?.whites is none { return it }
+  indented_alike.last_where(
+    it => it.edition == edition.id
+      or (it.layout is some(layout) and layout.whites is not none and tick.layout.is_like(layout))
   )
 }
 
@@ -86,7 +95,7 @@ pub fn Ledger.decide(
   claim @own_decision_on(edition, paragraph) is some(it)
     and it.stance == stance
     and it.is_carried == is_carried
-    and it.indents == edition.ticks[paragraph].indents
+    and it.layout == edition.ticks[paragraph].layout
 
   tick = edition.ticks[paragraph]
   edit decisions = @decisions.get_or_insert(tick.key, [])
@@ -96,7 +105,7 @@ pub fn Ledger.decide(
     ink: tick.ink,
     stance,
     is_carried,
-    indents: tick.indents,
+    layout: tick.layout,
   })
 }
 

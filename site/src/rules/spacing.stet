@@ -18,6 +18,20 @@ pub fn gaps_of(line: Line) -> List<Gap> {
   })
 }
 
+// All the white between a line's words.
+pub fn white_in(line: Line) -> Int {
+  claim if line.words.first() is some(first) {
+    result == line.right() - first.left - line.words.sum(word => word.right - word.left)
+  }
+
+  gaps = gaps_of(line)
+  if not line.words.is_empty() {
+    proof gaps_and_words_fill_line(gaps, line.words)
+  }
+
+  gaps.sum(gap => gap.width())
+}
+
 // A width as a percentage of the normal word space, to the nearest whole number.
 pub fn percent_of_space(book: Book, width: Int, count: Int = 1) -> Int {
   require count > 0

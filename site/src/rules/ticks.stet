@@ -1,15 +1,17 @@
 // A tick is for a paragraph as it's set now. If later proofs move or reset it, it needs another
 // look.
 import json { Json }
-import ./book { Book, Length, Line, Word, em }
+import ./book { Book, Length, Line, em }
+import ./spacing { white_in }
 
 // `key` stands for the words and the place of every line. `ink` is the width of all the words, in
 // thousandths of the widest line. It's no length, since a file's em is estimated from the whole
 // file, and so shifts with a correction on any page.
-pub data Tick { key: Text, ink: Int, indents: Indents }
+pub data Tick { key: Text, ink: Int, layout: Layout }
 
-// Where each line begins. The widest line is kept with them, to bring them to another file's em.
-pub data Indents is Json { lefts: List<Int>, widest: Length }
+// Where each line begins, and how much white is between its words, which older builds didn't save.
+// The widest line is kept with them, to bring them to another file's em.
+pub data Layout is Json { lefts: List<Int>, widest: Length, whites: List<Int>? = none }
 
 // Rounding changes the ink by less than one part in this many, and the least tracking by more.
 const ink_precision = 300
@@ -21,11 +23,11 @@ pub fn tick_for(book: Book, paragraph: Int) -> Tick {
     for byte in "{place_key(line)} {line.text()}\n".bytes { hash = hash *% 31 +% u32(byte) }
   }
 
-  Tick { key: "{place_key(lines[0])}.{hash}", ink: ink_of(lines), indents: indents_of(lines) }
+  Tick { key: "{place_key(lines[0])}.{hash}", ink: ink_of(lines), layout: layout_of(lines) }
 }
 
 pub fn Tick.matches(self, other: Tick) -> Bool {
-  @key == other.key and is_same_ink(@ink, other.ink) and @indents.are_like(other.indents)
+  @key == other.key and is_same_ink(@ink, other.ink) and @layout.is_like(other.layout)
 }
 
 // Whether a tick would take one paragraph's lines for another's, if they were in the same places.
@@ -35,19 +37,12 @@ pub fn are_set_alike(lines: [Line], others: [Line]) -> Bool {
   }
 
   claim if result and widest_of(lines) == widest_of(others) {
-    every i, line in lines {
-      -500 < white_between(line.words) - white_between(others[i].words) < 500
-    }
+    every i, line in lines { -500 < white_in(line) - white_in(others[i]) < 500 }
   }
 
   lines.map(line => line.text()) == others.map(line => line.text())
     and is_same_ink(ink_of(lines), ink_of(others))
-    and indents_of(lines).are_like(indents_of(others))
-}
-
-// It's what is left of a line's length without its words.
-spec fn white_between(words: [Word]) -> Int {
-  words[words.size - 1].right - words[0].left - words.sum(word => word.right - word.left)
+    and layout_of(lines).is_like(layout_of(others))
 }
 
 fn ink_of(lines: [Line]) -> Int {
@@ -63,25 +58,49 @@ fn widest_of(lines: [Line]) -> Length {
 
 fn is_same_ink(ink: Int, other: Int) -> Bool { ink_precision * (ink - other).abs() <= ink }
 
-fn indents_of(lines: [Line]) -> Indents {
-  Indents { lefts: lines.map(line => line.words[0].left), widest: widest_of(lines) }
+fn layout_of(lines: [Line]) -> Layout {
+  Layout {
+    lefts: lines.map(line => line.words[0].left),
+    widest: widest_of(lines),
+    whites: lines.map(line => white_in(line)),
+  }
 }
 
-// No line's indent differs by half an em or more.
-pub fn Indents.are_like(self, other: Indents) -> Bool {
+// No line's indent differs by half an em or more, and nor does its white, where that's known.
+pub fn Layout.is_like(self, other: Layout) -> Bool {
   claim if @widest == other.widest {
     result
-      == (@lefts.size == other.lefts.size
-        and every i, left in @lefts { -500 < left - other.lefts[i] < 500 })
+      == (are_close(@lefts, other.lefts)
+        and if @whites is some(whites) and other.whites is some(others) {
+          are_close(whites, others)
+        })
   }
 
-  if @lefts.size != other.lefts.size { return false }
-  for i, left in other.lefts {
-    in_this_em = (left * @widest + other.widest / 2).floor_div(other.widest)
-    if (@lefts[i] - in_this_em).abs() >= em / 2 { return false }
+  if @whites is some(whites)
+      and other.whites is some(others)
+      and not @agree(whites, other, others) {
+    return false
+  }
+
+  @is_indented_like(other)
+}
+
+pub fn Layout.is_indented_like(self, other: Layout) -> Bool { @agree(@lefts, other, other.lefts) }
+
+fn Layout.agree(self, lengths: [Int], other: Layout, others: [Int]) -> Bool {
+  claim if @widest == other.widest { result == are_close(lengths, others) }
+
+  if lengths.size != others.size { return false }
+  for i, length in others {
+    in_this_em = (length * @widest + other.widest / 2).floor_div(other.widest)
+    if (lengths[i] - in_this_em).abs() >= em / 2 { return false }
   }
 
   true
+}
+
+spec fn are_close(lengths: [Int], others: [Int]) -> Bool {
+  lengths.size == others.size and every i, length in lengths { -500 < length - others[i] < 500 }
 }
 
 // Stands for a whole set of proofs: every word, and just where it is.

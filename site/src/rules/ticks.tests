@@ -47,8 +47,8 @@ test "a tick lapses if its paragraph is reworded or tracked, or if any line of i
 }
 
 test "a deep indent isn't changed by another estimate of the em" {
-  saved = Indents { lefts: [0, 10_000], widest: 20_000 }
+  saved = Layout { lefts: [0, 10_000], widest: 20_000 }
   expect [10_500, 10_501, 11_000, 11_499, 11_500].map(
-    left => Indents { lefts: [0, left], widest: 22_000 }.are_like(saved)
+    left => Layout { lefts: [0, left], widest: 22_000 }.is_like(saved)
   ) == [false, true, true, true, false]
 }

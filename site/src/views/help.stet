@@ -76,7 +76,7 @@ view Numbering() {
 view Revising() {
   <h3>"Sending corrections"</h3>
   <p>
-    "Tick a paragraph to let it stand, or press Ask to have it reset, with a note of up to {longest_note} characters. Choosing one clears the other. Both are remembered until the paragraph is moved, reworded or reset, as it is if an indent changes by half an em or more. "
+    "Tick a paragraph to let it stand, or press Ask to have it reset, with a note of up to {longest_note} characters. Choosing one clears the other. Both are remembered until the paragraph is moved, reworded or reset, as it is if a line's indent, or all the white between its words, changes by half an em or more. "
     <b>"Corrections"</b>
     " has your requests in book order, with their findings and any better trial resetting. You can withdraw one there, or download them all for the typesetter."
   </p>
@@ -98,7 +98,7 @@ view Revising() {
     <b>"Summary"</b>
     " lists the Fixed and Gone paragraphs, and what became of each request. "
     <b>"Needs a look"</b>
-    " narrows the list to the entries that are neither ticked nor Same, and those that you've asked for. "
+    " narrows the list to the entries that you've asked for, and the unticked ones that aren't Same or have a new fault. "
     <b>"Earlier setting"</b>
     " shows a paragraph both ways, and "
     <b>"All findings"</b>
@@ -107,7 +107,7 @@ view Revising() {
 }
 
 table meaning(verdict: Verdict) -> Str {
-  :same   => "It's set alike, with the same words and spacing in each line and no indent changed by half an em, wherever it now falls. It has the same faults, or pages and pictures break it at the same lines."
+  :same   => "It's set alike, with the same words in each line and no line's indent or white changed by half an em, wherever it now falls. It has the same faults, or pages and pictures break it at the same lines."
   :gone   => "It's only in the earlier proofs."
   :fixed  => "It has no findings now."
   :new    => "It had no findings, or is only in the revise."
