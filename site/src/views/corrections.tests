@@ -1,6 +1,6 @@
 import test_tabs { BrowserTab, css }
 import ../helpers { drop_file, open_small_proofs }
-import ../reading/printed { capital, filler, loose, short, spread }
+import ../reading/printed { capital, filler, indented, loose, short, spread }
 import ../sample_proofs {
   entries, first_proofs, first_revise, open_book, open_marked_proofs, open_proofs, open_revise,
   set_loose_limit,
@@ -115,4 +115,21 @@ test "a request that was carried over says so, to her and to the typesetter" {
     "  Loose, 225% at p. 1, line 17",
     "  Note: Take back a word",
   ]
+}
+
+test "a trial has no space at a slash or a dash that a line was broken at, unless that stands alone" {
+  (last, first, whole) = each(
+    ("and/", "or", "and/or"),
+    ("example.org", "/tides", "example.org/tides"),
+    ("book", "—book", "book—book"),
+    ("/", "or", "/ or"),
+  )
+
+  var book = [indented, loose, short].map(line => line.saying("book"))
+  (book[1].words[8].text, book[2].words[0].text) = (last, first)
+  tab = open_proofs(book + filler)
+  tab.click("Ask for number 1")
+  (shown, sent) = read_corrections(tab)
+  expect shown[3..] == [as_shown, times("book", 9), "{times("book", 8)} {whole}", times("book", 7)]
+  expect sent[5..].map(line => line.trim()) == shown[4..].map(line => line[..])
 }
