@@ -1,5 +1,6 @@
 import ./sample
 import ./typesetter { Design, typeset }
+import ../reading/printed { Printed, csv_of, filler, indented, loose, spaced }
 import ../reading/proofs { read_proofs }
 import ../rules/ranking { rank }
 
@@ -84,6 +85,10 @@ test "a trial has the author's text, with no space or hyphen gained or lost insi
   // With so many points to beat, any trial that fits is given.
   trial =
     improve(Setting { ..printed, points: 1_000_000 }, Standards {}, design.hyphenates) else return
+  expect_text(trial, text)
+}
+
+fn expect_text(trial: Setting, text: Str) {
   var rest = text[..]
   for line in trial.excerpt.lines {
     shown = line.text()
@@ -93,4 +98,46 @@ test "a trial has the author's text, with no space or hyphen gained or lost insi
   }
 
   expect rest == ""
+}
+
+// One line's last word and the next one's first, and what the author had between them.
+table Parting  | last: Str     | between: Str | first: Str {
+  plain        | "noon"        | " "          | "noon"
+  after_slash  | "and/"        | ""           | "or"
+  before_slash | "example.org" | ""           | "/tides"
+  in_address   | "https://"    | ""           | "example.org"
+  after_dash   | "book—"       | ""           | "“Yes"
+  before_dash  | "book"        | ""           | "—book"
+  broken_off   | "book"        | ""           | "—”"
+  lone_slash   | "/"           | " "          | "or"
+  slash_next   | "and"         | " "          | "/"
+  lone_dash    | "—"           | " "          | "/tides"
+  dash_next    | "and/"        | " "          | "—"
+  long_dash    | "——"          | " "          | "said"
+  suffix       | "noon"        | " "          | "-ing"
+}
+
+type Partings = List<Parting> where 1 <= it.size <= 4
+
+test "a trial from a file has the author's spaces, wherever its lines were broken" (
+  partings: Partings,
+  turn: u8,
+) {
+  var lines = [indented] + List.filled(partings.size - 1, loose) + [spaced(3, 0.0)], text = ""
+  for i, parting in partings {
+    (lines[i].words[8].text, lines[i + 1].words[0].text) = (parting.last, parting.first)
+  }
+
+  for i, line in lines {
+    text.add(line.words.map(word => word.text).join(" ") + (partings.get(i)?.between else ""))
+  }
+
+  on_first_page = 1 + Int(turn) % lines.size
+  book =
+    read_proofs(csv_of([filler + lines[..on_first_page], lines[on_first_page..] + filler])).book
+  printed = as_printed(book, 3, Standards {})
+  expect_text(
+    improve(Setting { ..printed, points: 1_000_000 }, Standards {}, false) else panic("it fits"),
+    text,
+  )
 }
