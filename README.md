@@ -366,7 +366,8 @@ disturbs no other, and that the earlier proofs keep theirs.
 - That two rivers which run side by side are both given, each by its longest course. That's compared
   with a slow search.
 - That a trial resetting has the same words, and that one is usually found. Its spaces and hyphens are
-  compared with the author's for a text that the page has set itself, and for words that a file breaks.
+  compared with the author's for a text that the page has set itself, and for words that a file breaks
+  at a hyphen, a slash or a dash.
 - **That numbering changes no fault, points, rank, tick, request or verdict.** The rules for those are
   never given the numbering, and a page test compares all of them under several. Others read back the
   printed numbers in each view and download, and what a revise starts with.
@@ -402,6 +403,10 @@ disturbs no other, and that the earlier proofs keep theirs.
   line anywhere, whatever its capitals and the punctuation around it. Footnotes and running heads count.
   Otherwise it's closed up, so a compound that's printed only once, or only in the plural or with a
   note's number, can lose its hyphen.
+- Where a file's line ends or begins with a slash or an em dash that's attached to a word, a trial has no
+  space at that break, and may break there again with no hyphen. One that stands alone keeps its spaces. So a
+  space that the author did put there is lost, as in "and/ or", and an address that was broken anywhere else
+  gains one. A text that the page sets itself always keeps the author's spaces.
 - It refuses a table over 50 MB, a text over 4 MB, and a page of over 400 lines or a line of over 400
   words.
 

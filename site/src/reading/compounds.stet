@@ -2,7 +2,7 @@
 // book prints the same compound within a line.
 import unicode
 import ./rows { Sheet }
-import ../rules/line_ends { has_final_hyphen, hyphens }
+import ../rules/line_ends { hyphens }
 
 pub fn compounds_in(sheets: [Sheet]) -> Set<Text> {
   var compounds = Set<Text>()
@@ -23,21 +23,11 @@ pub fn compounds_in(sheets: [Sheet]) -> Set<Text> {
   compounds
 }
 
-// The captions have to have been marked.
-pub fn mark_broken_compounds(edit sheets: List<Sheet>, compounds: Set<Text>) {
-  var next_word = ""
-  for at in reverse 0..sheets.size {
-    for i in reverse 0..sheets[at].rows.size {
-      edit row = sheets[at].rows[i]
-      if row.is_caption { continue }
-      last_word = row.words[row.words.size - 1].text
-      row.breaks_compound = has_final_hyphen(last_word)
-        and spellings(last_word).last() is some(head)
-        and spellings(next_word).first() is some(tail)
-        and compounds.has("{head}-{tail}")
-      next_word = row.words[0].text
-    }
-  }
+// `last` ends a line with a hyphen, and `next` begins the line after it.
+pub fn is_compound(last: Str, next: Str, compounds: Set<Text>) -> Bool {
+  spellings(last).last() is some(head)
+    and spellings(next).first() is some(tail)
+    and compounds.has("{head}-{tail}")
 }
 
 // The words in a text, with no capitals or punctuation but for a plain hyphen inside a compound.

@@ -1,10 +1,11 @@
 // Makes a book from a file of word positions. Such a file doesn't say where the margins, paragraphs
 // and headings are, so they're worked out as a reader would, from the shape of the lines.
-import ./compounds { compounds_in, mark_broken_compounds }
+import ./compounds { compounds_in }
 import ./contents { is_contents_entry }
 import ./footnotes { remove_footnotes }
 import ./furniture { mark_furniture, remove_furniture }
 import ./ink { with_heights_of_type }
+import ./joints { mark_joints }
 import ./margin_numbers { find_margin_numbers }
 import ./measure { align_with_margins }
 import ./normal_space { normal_space_of, paragraph_indent_of }
@@ -17,8 +18,7 @@ import ./running_heads { take_running_heads }
 import ./stray_marks { find_stray_marks }
 import ./touching { join_touching_words }
 import ./word_table { Unreadable, WordBox, read_words }
-import ../rules/book { Book, Format, Joint, Line, Place, em }
-import ../rules/line_ends { ends_in_hyphen }
+import ../rules/book { Book, Format, Line, Place, em }
 import ../setting/manuscript { is_chapter_line }
 
 pub data Proofs {
@@ -100,7 +100,7 @@ fn proofs_of(take sheets: List<Sheet>, compounds: Set<Text>) -> Proofs {
   furniture_count = remove_furniture(edit sheets)
   measure = align_with_margins(edit sheets)
   mark_pictures(edit sheets, measure, text_size)
-  mark_broken_compounds(edit sheets, compounds)
+  mark_joints(edit sheets, compounds)
 
   space = normal_space_of(sheets, measure, text_size)
   format = Format { measure, space: space.width, leading: max(leading, 1) }
@@ -139,7 +139,7 @@ fn add_sheet(edit book: Book, sheet: Sheet, frame: Frame) {
     line.is_heading = not row.is_beside_capital
       and not is_mid_paragraph
       and is_heading(book, line, is_first: i == 0, is_displayed: is_displayed(sheet.rows, i, frame))
-    line.ends_at = if row.breaks_compound { :seam } else { likely_joint(line) }
+    line.ends_at = row.ends_at
     if book.lines.last() is some(above) {
       is_new = if is_mid_paragraph {
         false
@@ -156,13 +156,6 @@ fn add_sheet(edit book: Book, sheet: Sheet, frame: Frame) {
 
     book.add(line)
   }
-}
-
-// A file doesn't say whose a hyphen is, or whether a space was to follow a dash.
-fn likely_joint(line: Line) -> Joint {
-  if ends_in_hyphen(line) { return :syllable }
-  last = line.words[line.words.size - 1].text
-  if ["—", "–", "--"].any(dash => last.ends_with(dash) and last != dash) { :seam } else { :space }
 }
 
 fn starts_paragraph(above: Line, line: Line, frame: Frame) -> Bool {

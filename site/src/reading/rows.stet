@@ -3,7 +3,7 @@ import unicode
 import ./capitals { gather_around_capitals }
 import ./page_numbers { is_page_number }
 import ./word_table { WordBox }
-import ../rules/book { Capital, Word }
+import ../rules/book { Capital, Joint, Word }
 import ../rules/line_ends { has_final_hyphen }
 import ../setting/metrics { width_of }
 
@@ -26,8 +26,7 @@ pub data Row {
   // It's a caption inside a paragraph, or the row with which that runs on after a picture.
   is_caption: Bool = false,
   runs_on: Bool = false,
-  // It ends in a compound's own hyphen.
-  breaks_compound: Bool = false,
+  ends_at: Joint = :space,
 }
 
 // One of the file's boxes, by its index, with where that is and how tall.

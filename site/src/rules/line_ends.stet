@@ -29,6 +29,14 @@ pub fn without_hyphen(text: Str) -> Str {
   text
 }
 
+// Whether one line's last word and the next one's first are attached by a slash or an em dash. One
+// that stands alone has a space on each side.
+pub fn meet_at_slash_or_dash(last: Str, next: Str) -> Bool {
+  ["/", "—"].any(mark => last.ends_with(mark) or next.starts_with(mark))
+    and not has_final_hyphen(last)
+    and not [last, next].any(word => word.char_list().all(it => it is '/' | '—' | '–' | '-'))
+}
+
 // How many lines are in the stack of hyphens that begins at this line, or 0 if none begins here.
 pub fn stack_from(book: Book, first: Int) -> Int {
   require 0 <= first < book.lines.size

@@ -3,9 +3,9 @@
 import ./composer { Paragraph, compose }
 import ./metrics { width_of }
 import ./pieces { Piece, hyphen_width, pieces_of }
-import ../rules/book { Book, Line, Word, em }
+import ../rules/book { Book, Joint, Line, Word, em }
 import ../rules/findings { Finding, Standards, inspect }
-import ../rules/line_ends { without_hyphen }
+import ../rules/line_ends { meet_at_slash_or_dash, without_hyphen }
 import ../rules/ranking { points_for }
 
 // One way to set a paragraph. `excerpt` has only that paragraph's text, and `tracking` is what's
@@ -38,7 +38,7 @@ pub fn improve(printed: Setting, standards: Standards, hyphenates: Bool) -> Sett
   words = whole_words(printed.excerpt.lines)
   trials = trackings.filter_map(tracking => {
     pieces = words.flat_map(
-      word => tracked_pieces(word, tracking, hyphenates, printed.excerpt.format.measure)
+      parts => pieces_of_parts(parts, tracking, hyphenates, printed.excerpt.format.measure)
     )
     judged(try recompose(printed.excerpt, pieces), standards, tracking)
   })
@@ -80,28 +80,45 @@ fn recompose(printed: Book, take pieces: List<Piece>) -> Book? {
   excerpt
 }
 
-// Joins the words that were broken between lines. Only their widths mean anything afterward.
-fn whole_words(lines: [Line]) -> List<Word> {
-  var words = List<Word>()
+// Joins the words that were broken between lines. One that was broken at a slash or a dash is kept
+// in parts, so that it can be broken there again. Only their widths mean anything afterward.
+fn whole_words(lines: [Line]) -> List<List<Word>> {
+  var words = List<List<Word>>()
   for i, line in lines {
     is_broken = i > 0 and lines[i - 1].ends_at != :space
     if is_broken {
-      edit head = words[words.size - 1]
-      if lines[i - 1].ends_at == :syllable {
-        (head.text, head.right) = (without_hyphen(head.text), head.right - hyphen_width)
-      } else if head.text.ends_with("\u{ad}") {
-        // A soft hyphen wouldn't show inside a line.
-        head.text = "{without_hyphen(head.text)}-"
-      }
-
-      head.text.add(line.words[0].text)
-      head.right += line.words[0].right - line.words[0].left
+      rejoin(edit words[words.size - 1], lines[i - 1].ends_at, line.words[0])
     }
 
-    words.extend(line.words[if is_broken { 1 } else { 0 }..])
+    for word in line.words[if is_broken { 1 } else { 0 }..] { words.push([word]) }
   }
 
   words
+}
+
+fn rejoin(edit parts: List<Word>, joint: Joint, tail: Word) {
+  if meet_at_slash_or_dash(parts[parts.size - 1].text, tail.text) { return parts.push(tail) }
+  edit head = parts[parts.size - 1]
+  if joint == :syllable {
+    (head.text, head.right) = (without_hyphen(head.text), head.right - hyphen_width)
+  } else if head.text.ends_with("\u{ad}") {
+    // A soft hyphen wouldn't show inside a line.
+    head.text = "{without_hyphen(head.text)}-"
+  }
+
+  head.text.add(tail.text)
+  head.right += tail.right - tail.left
+}
+
+// A word that's in parts may be an address, so it's given no hyphen.
+fn pieces_of_parts(parts: [Word], tracking: Int, hyphenates: Bool, measure: Int) -> List<Piece> {
+  var pieces = List<Piece>()
+  for part in parts {
+    if edit pieces.last() is some(before) { before.joint = :seam }
+    pieces += tracked_pieces(part, tracking, hyphenates and parts.size == 1, measure)
+  }
+
+  pieces
 }
 
 // The proofs may not be in Times, so a word's real width is shared out among its pieces.

@@ -1,6 +1,6 @@
 import ./sample
 import ./typesetter { Design, typeset }
-import ../reading/printed { Printed, csv_of, filler, indented, loose, spaced }
+import ../reading/printed { blank, csv_of, filler, indented, loose, spaced }
 import ../reading/proofs { read_proofs }
 import ../rules/ranking { rank }
 
@@ -58,7 +58,7 @@ test "a trial neither adds nor loses a space where a line ended in a dash or a h
   text = "{"333 ".repeat(14)}{ending}{rest}"
   lines = typeset(text, Design {}).lines
   expect lines[0].text().ends_with(ending)
-  expect whole_words(lines).map(word => word.text).join(" ") == text
+  expect whole_words(lines).map(parts => parts.map(it => it.text).join("")).join(" ") == text
 }
 
 table Spelling | text: Str {
@@ -140,4 +140,23 @@ test "a trial from a file has the author's spaces, wherever its lines were broke
     improve(Setting { ..printed, points: 1_000_000 }, Standards {}, false) else panic("it fits"),
     text,
   )
+}
+
+test "a trial may break at a slash again, and adds no hyphen there or in the address" {
+  (last, first) = each(("harbourmaster.org/", "tides"), ("harbourmaster.org", "/tides"))
+  var lines = [indented, spaced(3, 0.0)].list()
+  (lines[0].words[8].text, lines[1].words[0].text) = (last, first)
+  printed = as_printed(read_proofs(csv_of([lines + filler])).book, 0, Standards {})
+  trial =
+    improve(Setting { ..printed, points: 1_000_000 }, Standards {}, true) else panic("it fits")
+  expect trial.excerpt.lines.map(line => line.text())
+    == printed.excerpt.lines.map(line => line.text())
+}
+
+test "a line that begins with a dash is attached to the one before a caption" {
+  var below = spaced(3, 0.0)
+  below.words[0].text = "—or"
+  page = [indented, loose, blank, spaced(4, 77.5, size: 8.0), blank, below] + filler
+  words = whole_words(read_proofs(csv_of([page])).book.text_of(0))
+  expect words[17].map(part => part.text) == ["noon", "—or"]
 }
