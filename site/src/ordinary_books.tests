@@ -5,7 +5,7 @@ import ./helpers { drop_file, go_to }
 import ./reading/press { Style, chapter_of, print, tsv_of }
 import ./reading/printed {
   Ink, Printed, blank, capital, csv_of, filler, footnote, indented, loose, numbered, short, spaced,
-  spread, three_pages, with_line,
+  spread, three_pages, tsv_of_page, with_line,
 }
 import ./sample_proofs
 
@@ -330,4 +330,16 @@ test "a stamp or a speck changes no finding, and she's told that it was left out
   expect tab.texts(css(".points")) == ["45 pts"]
   expect tab.texts(css(".fault")) == ["Loose, 303% p. 1, line 1", "Loose, 225% p. 1, line 2"]
   expect tab.is_visible("Left out 1 stray mark, such as a stamp or a speck.")
+}
+
+test "two TSVs that are joined keep their pages apart, and she's told if any were renumbered" {
+  (page, shown) = each((1, 2), (5, 5))
+  tab = open_tab("/")
+  first = tsv_of_page(1, sample_proofs.good("pony") + filler)
+  drop_file(tab, "Joined.tsv", first + tsv_of_page(page, sample_proofs.loose("book") + filler))
+  expect tab.texts(css(".volume span")) == ["2 pages, 18 lines"]
+  expect tab.texts(css(".fault")) == ["Loose, 225% p. {shown}, line 2"]
+  expect tab.is_visible(
+    "Renumbered 1 part of this file to follow the pages before it, since it repeated a page number."
+  ) == (page == 1)
 }

@@ -122,6 +122,20 @@ pub fn csv_of(pages: [List<Printed>], is_numbered: Bool = false, scale: F64 = 1.
   text
 }
 
+// One page, as pdftotext would write it.
+pub fn tsv_of_page(page: Int, lines: [Printed]) -> Text {
+  var text = "level page_num par_num block_num line_num word_num left top width height conf text\n"
+  text.add("1 {page} 0 0 0 0 0 0 612 792 -1 ###PAGE###\n")
+  for i, line in lines {
+    for j, word in line.words {
+      top = 100.0 + 13.0 * F64(i) + word.drop
+      text.add("5 {page} 0 0 {i} {j} {word.left} {top} {word.width} {word.height} 100 {word.text}\n")
+    }
+  }
+
+  text.replace(" ", "\t")
+}
+
 // Every line has the place, the paragraph and the stretch that a reader would give it. It's proved
 // that the findings and the ranked list follow from those.
 pub fn expect_read_as_printed(pages: [List<Printed>], is_numbered: Bool = false) {
