@@ -41,6 +41,16 @@ To check a book of your own, use **Open a book**, or drop a file on the page. It
   characters, not counting spaces at their ends. So a text of short paragraphs needs blank lines between
   all of them or none, and one that's wrapped has to be wrapped at 120 or less.
 
+**Several TSVs can be joined** end to end, each with its header row, which begins another part. If a part uses
+a page number that an earlier one has, the highest page so far is added to all of its page numbers, and a
+notice says so. Other parts keep their numbers.
+
+- Blank pages count, if the part has a row for them. An earlier part has the numbers that it was given, so
+  after two parts that count from 1, a third that goes on from the second's own numbers is moved up too.
+- The parts are read as one book, so they have to be in one unit, and all from a PDF or all from scans.
+- A header row has to begin a line. Parts that are joined without theirs are printed over each other, and
+  CSVs that are joined with theirs are refused.
+
 ## Page numbers
 
 Pick a page of the file, and give its printed number, in digits from 1 to 9,999 or in lower-case roman.
@@ -315,7 +325,9 @@ In site/src/rules/, these are proved for every book and every choice of standard
   differ a little in that, since each has its own estimate of the em, and allowing for it is only tested.
 
 In site/src/reading/, it's proved that joining a line's boxes leaves a twelfth of an em or more between
-its words.
+its words. It's also proved that the page numbers which are worked out for a joined TSV give no page to two
+parts, and that a part keeps its own unless one was taken. Finding the parts, how far one is moved, and that
+each keeps all of its lines are only tested.
 
 In site/src/setting/, it's proved that a trial resetting which is offered has fewer points than the
 printed paragraph and no more lines, and that those keep their places. The paragraph that's tried has all

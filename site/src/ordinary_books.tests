@@ -340,6 +340,6 @@ test "two TSVs that are joined keep their pages apart, and she's told if any wer
   expect tab.texts(css(".volume span")) == ["2 pages, 18 lines"]
   expect tab.texts(css(".fault")) == ["Loose, 225% p. {shown}, line 2"]
   expect tab.is_visible(
-    "Renumbered 1 part of this file to follow the pages before it, since it repeated a page number."
+    "Renumbered 1 part of this file, so that no two pages have the same number."
   ) == (page == 1)
 }

@@ -3,7 +3,7 @@ import ./printed {
   paragraph, short, spaced, spread,
 }
 import ./proofs { read_proofs }
-import ./word_table { read_words, write_words }
+import ./word_table { read_table, write_words }
 
 type Depth = Int where 2 <= it <= 4
 
@@ -98,7 +98,7 @@ test "a numbered file needs only heights to show a capital, and may leave them o
 
 test "a capital isn't lost when a book is written out as words" {
   book = read_proofs(csv_of([[spread(2, 25.0, 225.0).plus(capital(23.0))]])).book
-  expect read_words(write_words(book.lines)).map(box => box.text) == ["T", "noon", "noon"]
+  expect read_table(write_words(book.lines)).boxes.map(box => box.text) == ["T", "noon", "noon"]
 }
 
 test "two large letters don't share one quotation mark" {

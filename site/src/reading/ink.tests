@@ -1,12 +1,12 @@
 import ./printed {
   Ink, Printed, blank, capital, expect_read_as_printed, filler, footnote, loose, short, spread,
 }
-import ./word_table { read_words }
+import ./word_table { read_table }
 
 // Each word is given with its height, and they all have their tops at 100.
 fn evened(words: [(Str, Int)]) -> List<Text> {
   rows = words.map(((text, height)) => "1\t0\t100\t20\t{height}\t{text}")
-  boxes = read_words("page\tleft\ttop\twidth\theight\ttext\n{rows.join("\n")}")
+  boxes = read_table("page\tleft\ttop\twidth\theight\ttext\n{rows.join("\n")}").boxes
   with_heights_of_type(boxes).map(box => {
     :box(top, height) = box.depth else panic("the file has no line numbers")
     "{top.to_fixed(1)} {height.to_fixed(1)}"

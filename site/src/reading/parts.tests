@@ -1,16 +1,16 @@
 import ./printed { filler, tsv_of_page }
 import ./proofs { read_proofs }
 
-type PageNumber = Int where 1 <= it <= 6
+type Page = Int where 1 <= it <= 6
 
 // A part's pages, and whether each has any words.
-type Pages = List<(PageNumber, Bool)> where 1 <= it.size <= 3
+type Pages = List<(Page, Bool)> where 1 <= it.size <= 3
 type Parts = List<Pages> where 1 <= it.size <= 4
 
 const part_words: List<Text> = ["book", "hook", "pond", "pony"]
 
 // All of a part's words are the same, and differ from those of the others.
-fn joined(parts: [Map<PageNumber, Bool>]) -> Text {
+fn joined(parts: [Map<Page, Bool>]) -> Text {
   var text = ""
   for i, pages in parts {
     var part = ""
@@ -43,4 +43,9 @@ test "a joined TSV has every line of each part, in its own order, and no page mi
   }
 
   expect on_page.size == parts.sum(pages => pages.count((_, has_words) => has_words))
+}
+
+test "a part that repeats a page has the highest so far added to all of its own" {
+  expect page_shifts([[1], [1], [1]]) == [0, 1, 2]
+  expect page_shifts([[1, 9], [4, 5], [2, 5], [3], [11]]) == [0, 0, 9, 0, 14]
 }

@@ -129,7 +129,9 @@ pub fn tsv_of_page(page: Int, lines: [Printed]) -> Text {
   for i, line in lines {
     for j, word in line.words {
       top = 100.0 + 13.0 * F64(i) + word.drop
-      text.add("5 {page} 0 0 {i} {j} {word.left} {top} {word.width} {word.height} 100 {word.text}\n")
+      text.add(
+        "5 {page} 0 0 {i} {j} {word.left} {top} {word.width} {word.height} 100 {word.text}\n"
+      )
     }
   }
 

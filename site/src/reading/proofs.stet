@@ -17,7 +17,7 @@ import ./rows {
 import ./running_heads { take_running_heads }
 import ./stray_marks { find_stray_marks }
 import ./touching { join_touching_words }
-import ./word_table { Unreadable, WordBox, read_words }
+import ./word_table { Unreadable, WordBox, WordTable, read_table }
 import ../rules/book { Book, Format, Line, Place, em }
 import ../setting/manuscript { is_chapter_line }
 
@@ -27,6 +27,7 @@ pub data Proofs {
   footnote_count: Int,
   margin_number_count: Int = 0,
   stray_mark_count: Int = 0,
+  renumbered_count: Int = 0,
   is_space_guessed: Bool,
 }
 
@@ -38,7 +39,7 @@ const most_in_a_row = 400
 data Frame { format: Format, top: Int, text_size: Int?, indent: Int? }
 
 pub fn read_proofs(text: Str) -> Proofs {
-  words = read_words(text)
+  WordTable { boxes: words, renumbered_count } = take read_table(text)
   word_count = words.size
   var (boxes, sheets) = without_stray_marks(words)
   stray_mark_count = word_count - boxes.size
@@ -58,6 +59,7 @@ pub fn read_proofs(text: Str) -> Proofs {
   proofs.furniture_count += heads.size
   proofs.margin_number_count = numbers.size
   proofs.stray_mark_count = stray_mark_count
+  proofs.renumbered_count = renumbered_count
   proofs
 }
 
@@ -75,7 +77,7 @@ fn without_stray_marks(take words: List<WordBox>) -> (List<WordBox>, List<Sheet>
 
 // The book with its lengths in the em of all the file's words, as ticks in the old form have them.
 pub fn read_for_old_ticks(text: Str) -> Book {
-  proofs_of(checked_sheets(with_heights_of_type(read_words(text))), Set<Text>()).book
+  proofs_of(checked_sheets(with_heights_of_type(read_table(text).boxes)), Set<Text>()).book
 }
 
 fn checked_sheets(boxes: [WordBox]) -> List<Sheet> {

@@ -1,6 +1,7 @@
 // Reads and writes a table that has a row for each word of the proofs. It may be a CSV that numbers
 // its lines, or the TSV that pdftotext and Tesseract write, which only says where each word is.
 import csv
+import ./parts { PageNumber, page_shifts }
 import ../rules/book { Line }
 
 pub data Unreadable { reason: Text }
@@ -17,39 +18,65 @@ const longest_length = 1e9
 
 data Record { names: [Text], cells: [Text], row: Int }
 
+// `renumbered_count` is how many of its parts were given other page numbers.
+pub data WordTable { boxes: List<WordBox>, renumbered_count: Int }
+
+// What follows one header row. Its `pages` include any that have no words.
+data Part { names: List<Text>, pages: List<PageNumber> = [], boxes: List<WordBox> = [] }
+
 // Whether the first row names some of the columns, so that this is meant as a table and not as
 // prose.
 pub fn is_word_table(text: Str) -> Bool {
   (header, _) = text.trim().cut('\n')
-  names =
-    header.replace("\t", ",").replace("\"", "").split(',').list().map(name => usual_name(name))
+  is_header(header.replace("\t", ",").replace("\"", "").split(',').list().map(cell => "{cell}"))
+}
+
+fn is_header(cells: [Text]) -> Bool {
+  names = cells.map(name => usual_name(name))
   ["page", "left", "width", "text"].count(name => names.has(name)) >= 2
 }
 
-pub fn read_words(text: Str) -> List<WordBox> {
-  rows = split_rows(text)
-  names = (rows.first() else fail Unreadable { reason: "The file is empty." }).map(
-    name => usual_name(name)
-  )
-  check_columns(names)
-
+pub fn read_table(text: Str) -> WordTable {
+  parts = read_parts(text)
+  shifts = page_shifts(parts.map(part => part.pages))
   var boxes = List<WordBox>()
-  for i, cells in rows[1..] {
-    record = Record { names, cells, row: i + 2 }
-    if record.is_word() { boxes.push(record.word_box()) }
+  for i, part in take parts {
+    for box in take part.boxes { boxes.push(WordBox { ..box, page: box.page + shifts[i] }) }
   }
 
   if boxes.all(box => box.width == 0.0) {
     fail Unreadable { reason: "The file has no words in it." }
   }
 
-  boxes
+  WordTable { boxes, renumbered_count: shifts.count(shift => shift > 0) }
 }
+
+// In a TSV, each further header row begins another part, which may have other columns.
+fn read_parts(text: Str) -> List<Part> {
+  (rows, can_have_parts) = (split_rows(text), is_tsv(text))
+  header = rows.first() else fail Unreadable { reason: "The file is empty." }
+  var parts: List<Part> = [Part { names: column_names(header, "The first row") }]
+  for i, cells in rows[1..] {
+    edit part = parts[parts.size - 1]
+    record = Record { names: part.names, cells, row: i + 2 }
+    page = record.page()
+    if page is none and can_have_parts and is_header(cells) {
+      parts.push(Part { names: column_names(cells, "Row {i + 2}") })
+      continue
+    }
+
+    if record.is_word() { part.boxes.push(record.word_box()) }
+    if page is some(number) and part.pages.last() != number { part.pages.push(number) }
+  }
+
+  parts
+}
+
+fn is_tsv(text: Str) -> Bool { text.cut('\n').0.has('\t') }
 
 // Those programs don't quote their cells, and a word may well begin with a quotation mark.
 fn split_rows(text: Str) -> List<List<Text>> {
-  (header, _) = text.cut('\n')
-  if header.has('\t') {
+  if is_tsv(text) {
     return text.lines().map(row => row.split('\t').list().map(cell => "{cell}"))
   }
 
@@ -58,8 +85,9 @@ fn split_rows(text: Str) -> List<List<Text>> {
   }
 }
 
+// A part that was joined on may still have its byte order mark.
 fn usual_name(heading: Str) -> Text {
-  name = heading.trim().lower_ascii()
+  name = heading.replace("\u{feff}", "").trim().lower_ascii()
   match name {
     "page_num" => "page"
     "x" => "left"
@@ -69,16 +97,24 @@ fn usual_name(heading: Str) -> Text {
   }
 }
 
-fn check_columns(names: [Text]) {
+fn column_names(header: [Text], row: Str) -> List<Text> {
+  names = header.map(name => usual_name(name))
   for needed in ["page", "left", "width", "text"] {
     if not names.has(needed) {
-      fail Unreadable { reason: "The first row names no “{needed}” column." }
+      fail Unreadable { reason: "{row} names no “{needed}” column." }
     }
   }
 
   if not names.has("line") and not (names.has("top") and names.has("height")) {
     fail Unreadable { reason: "The file needs a “line” column, or else “top” and “height”." }
   }
+
+  names
+}
+
+fn Record.page(self) -> PageNumber? {
+  number = try (try @cells.get(try @names.find("page"))).trim().to_int()
+  if number <= highest_count { PageNumber.of(number) } else { none }
 }
 
 // A TSV has rows for pages, blocks and lines too. Its words are at level 5.

@@ -1,5 +1,5 @@
 test "a CSV's columns may be in any order, and its cells may be quoted" {
-  expect read_words("Word, Page, Line, X, Width\r\n\"Yes,\",3,7,10.5,20\r\n\r\n")
+  expect read_table("Word, Page, Line, X, Width\r\n\"Yes,\",3,7,10.5,20\r\n\r\n").boxes
     == [WordBox { page: 3, depth: :line(7, none, none), left: 10.5, width: 20.0, text: "Yes," }]
 }
 
@@ -11,12 +11,12 @@ test "only the words of a TSV are read, and a quotation mark is just a letter" {
     "5 2 0 0 0 0 72.0 74.5 30.25 11.0 100 \"Low",
     "5 2 0 0 0 1 110.0 74.5 3.0 11.0 95 ",
   ]
-  expect read_words(rows.join("\n").replace(" ", "\t"))
+  expect read_table(rows.join("\n").replace(" ", "\t")).boxes
     == [WordBox { page: 2, depth: :box(74.5, 11.0), left: 72.0, width: 30.25, text: "\"Low" }]
 }
 
 fn complaint(text: Str) -> Text {
-  _ = read_words(text) catch e { return e.reason }
+  _ = read_table(text) catch e { return e.reason }
   "none"
 }
 
@@ -41,4 +41,24 @@ test "a file that can't be read is refused, with where and why" {
 test "a comma that isn't quoted is refused, rather than losing part of a word" {
   expect complaint("{header}1,1,0,5,10,000")
     == "Row 2 has too many cells. Put a word that has a comma in quotes."
+}
+
+test "each part of a TSV has its own columns, and its blank pages count" {
+  rows = [
+    "level page_num left top width height text",
+    "5 1 0 0 5 5 front",
+    "1 2 0 0 612 792 ###PAGE###",
+    "\u{feff}text page line left width\r",
+    "text 1 1 0 5\r",
+  ]
+  table = read_table(rows.join("\n").replace(" ", "\t"))
+  expect table.boxes.map(box => (box.page, box.text)) == [(1, "front"), (3, "text")]
+  expect table.renumbered_count == 1
+}
+
+test "a further header is refused in a CSV, or if it lacks a column" {
+  first = "{header}1,1,0,5,a\n"
+  expect complaint(first + first).starts_with("In row 3, the line should be")
+  expect complaint("{first}page,line,left,text".replace(",", "\t"))
+    == "Row 3 names no “width” column."
 }

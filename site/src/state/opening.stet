@@ -80,6 +80,12 @@ fn open_table(title: Str, text: Str, purpose: Purpose) {
 }
 
 fn report_guesses(read: Proofs) {
+  if read.renumbered_count > 0 {
+    toasts.show(
+      "Renumbered {read.renumbered_count.with_noun("part", "parts")} of this file, so that no two pages have the same number."
+    )
+  }
+
   if read.furniture_count > 0 {
     toasts.show(
       "Left out {read.furniture_count.with_noun("running head or folio", "running heads and folios")}."
