@@ -343,3 +343,9 @@ test "two TSVs that are joined keep their pages apart, and she's told if any wer
     "Renumbered 1 part of this file, so that no two pages have the same number."
   ) == (page == 1)
 }
+
+test "a deeply indented quotation that begins a page isn't a chapter" {
+  quotation = List.filled(3, spread(6, 45.0, 180.0)) + [spaced(3, 45.0)]
+  tab = open_pages([[spaced(2, 91.25).saying("Home")] + filler, quotation + filler])
+  expect tab.texts(css(".chapters span")) == ["Home Home"]
+}
