@@ -173,7 +173,14 @@ even if it doesn't repeat.
   repeat and has two lines or under two fifths of a line of white below it.
 
 **A heading** is a short line that says "Chapter", or that's at the top of a page and is centered,
-lowered or in large type.
+lowered or in large type. Consecutive lines of the text's size that begin and end at the same places, to a
+fifth of an em, are a quotation's and not a heading's, unless they say "Chapter". Lines aren't consecutive if
+there's white between them, or a page turn after the end of a sentence.
+
+- So a quotation can still start a chapter if it's in small type, or if its line at the top of the page is
+  indented further than the next or is its only full one.
+- A title in the text's size is missed if two of its lines are that close in length. In a file without
+  heights, every line counts as the text's size.
 
 **The margins** are found for each page that has a full line. Any other page takes those of its side of
 the spine.

@@ -58,8 +58,7 @@ fn is_unfinished(row: Row, measure: Int) -> Bool {
 
 // It's a line of the same text, at the margin.
 fn can_follow(above: Row, row: Row, measure: Int) -> Bool {
-  is_title = row.right() < measure - tolerance
-    and is_chapter_line(row.words.map(word => word.text).join(" "))
+  is_title = row.right() < measure - tolerance and is_chapter_line(row.text())
   row.left() <= tolerance
     and not is_small(above.size, row.size)
     and not is_small(row.size, above.size)

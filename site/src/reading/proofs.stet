@@ -1,5 +1,6 @@
 // Makes a book from a file of word positions. Such a file doesn't say where the margins, paragraphs
 // and headings are, so they're worked out as a reader would, from the shape of the lines.
+import ./blocks { mark_blocks }
 import ./compounds { compounds_in }
 import ./contents { is_contents_entry }
 import ./footnotes { remove_footnotes }
@@ -102,6 +103,7 @@ fn proofs_of(take sheets: List<Sheet>, compounds: Set<Text>) -> Proofs {
   furniture_count = remove_furniture(edit sheets)
   measure = align_with_margins(edit sheets)
   mark_pictures(edit sheets, measure, text_size)
+  mark_blocks(edit sheets, leading, text_size)
   mark_joints(edit sheets, compounds)
 
   space = normal_space_of(sheets, measure, text_size)
@@ -156,6 +158,8 @@ fn add_sheet(edit book: Book, sheet: Sheet, frame: Frame) {
       line.paragraph = above.paragraph + (if is_new { 1 } else { 0 })
     }
 
+    // A block that's set off like a heading begins a paragraph as one would, but no chapter.
+    if row.is_in_block { line.is_heading = false }
     book.add(line)
   }
 }

@@ -21,6 +21,7 @@ pub data Row {
   capital: Capital? = none,
   is_beside_capital: Bool = false,
   is_furniture: Bool = false,
+  is_in_block: Bool = false,
   // There's white above it that the file's line numbers may not show.
   has_unnumbered_white: Bool = false,
   // It's a caption inside a paragraph, or the row with which that runs on after a picture.
@@ -57,6 +58,8 @@ pub const rounding = 3
 pub fn Row.left(self) -> Int { @words[0].left }
 
 pub fn Row.right(self) -> Int { @words[@words.size - 1].right }
+
+pub fn Row.text(self) -> Text { @words.map(word => word.text).join(" ") }
 
 pub fn Row.gaps(self) -> List<Int> {
   List.filled_by(@words.size - 1, i => @words[i + 1].left - @words[i].right)

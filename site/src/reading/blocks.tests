@@ -47,3 +47,9 @@ test "a quotation at the top of a page isn't joined to the paragraph that leads 
   pages = [filler + [indented, loose], List.filled(3, spread(6, 45.0, 180.0)) + filler]
   expect read_proofs(csv_of(pages)).book.starts_paragraph(8)
 }
+
+test "a title may be as long as the last chapter's last line, or as a line that's set off from it" {
+  (title, ending) = (spaced(2, 0.0).saying("Home"), spaced(2, 0.0).saying("noon."))
+  lowered = List.filled(4, blank) + [title, blank, ending]
+  expect headings_in([filler + [indented, ending], lowered + filler]) == ["Home Home"]
+}
