@@ -155,6 +155,15 @@ test "the page fits a phone, and choosing a paragraph brings its page into view"
   expect page.y > -1.0 and page.y + page.height < 701.0
 }
 
+test "on a phone, going to a right-hand page brings its first lines into view" {
+  tab = open_tab("/")
+  tab.resize(390, 800)
+  go_to(tab, "5")
+  wait(1s)
+  lines = [1, 3].map(it => tab.bounding_box(css("#page-5 .row:nth-of-type({it})")))
+  expect lines.all(line => line.y >= 0.0 and line.y + line.height <= 800.0)
+}
+
 test "nothing that's clicked or typed at random breaks the page" {
   set_time_limit(3m)
   open_small_proofs().run_random_steps(60)
