@@ -164,6 +164,23 @@ test "on a phone, going to a right-hand page brings its first lines into view" {
   expect lines.all(line => line.y >= 0.0 and line.y + line.height <= 800.0)
 }
 
+test "in a window of any shape, the page that she asks for begins in view" {
+  set_time_limit(2m)
+  tab = open_tab("/")
+  var missed = List<(Int, Int)>()
+  for (width, height) in [(320, 568), (390, 800), (600, 320), (800, 360), (1440, 900)] {
+    tab.resize(width, height)
+    for page in [5, 4, 1, 203, 202] {
+      go_to(tab, "{page}")
+      wait(1s)
+      line = tab.bounding_box(css("#page-{page} .row:nth-of-type(1)"))
+      if line.y < 0.0 or line.y + line.height > F64(height) { missed.push((width, page)) }
+    }
+  }
+
+  expect missed == []
+}
+
 test "nothing that's clicked or typed at random breaks the page" {
   set_time_limit(3m)
   open_small_proofs().run_random_steps(60)
