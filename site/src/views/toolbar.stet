@@ -64,6 +64,9 @@ view PageFinder() {
     page = pages[latest.map(it => (it + 1) % pages.size) else 0]
     lens.show(:pages, desk.atlas.slots[desk.book.lines.partition_point(it => it.place.page < page)])
     (@typed, @found) = ("", page)
+
+    // On a phone, the right-hand page is under the left.
+    Window.scroll_into_view("page-{page}")
     if pages.size > 1 {
       toasts.show(
         "{pages.size} pages are numbered {number}. This is file page {page}. Enter {number} again for the next."
