@@ -16,7 +16,11 @@ It's written in Stet, whose pages are experimental. It has only been tried in Ch
 
 It opens on a sample novel of 405 pages, which it writes from shuffled phrases and sets itself.
 
-- Scroll or pinch on the strip to zoom, drag to move, and click to look closer.
+- Scroll or pinch on the strip to zoom, drag to move, and click to look closer. Where "Chapter 12" doesn't
+  fit on it, the label is "12", and where that doesn't fit, it's blank. The fit is estimated, with a little
+  to spare. Other titles are just cut short.
+- **Go to page** opens a page's spread, and brings that page into view. On a phone, where the right-hand page
+  is under the left, a tap on the strip or the overview only opens the spread.
 - Choose a paragraph in the list to see it on its page. **Try resetting it** looks for better line
   breaks and tracking, and shows the result beside the original. The proofs aren't changed.
 - Tick a paragraph off to let it stand, or **Ask** for it to be reset, with a note of up to 200

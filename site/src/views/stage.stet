@@ -5,19 +5,11 @@ import ./contact_sheet { ContactSheet }
 import ./facing_pages { FacingPages }
 import ../state/desk
 import ../state/lens
-
-var window_size = Window.size()
-
-task follow_window {
-  loop {
-    await Window.wait_for(["resize"])
-    @window_size = Window.size()
-  }
-}
+import ../state/window
 
 // The stage's width divided by its height. It's only used to choose how many spreads go in a row,
 // so an estimate from the window will do.
-live shape = (1.1 * F64(@window_size.0) / F64(max(@window_size.1, 1))).clamp(1.0, 2.6)
+live shape = (1.1 * F64(window.size.0) / F64(max(window.size.1, 1))).clamp(1.0, 2.6)
 
 pub view Stage() {
   <div class="stage">

@@ -5,6 +5,7 @@ import ./wording { place_text }
 import ../rules/findings { Kind, kind_of }
 import ../state/desk
 import ../state/lens
+import ../state/window
 import ../zoom/graph { Bar, Label, Tone, bars_in, chapter_labels, page_labels, tone_of }
 import ../zoom/viewport { Viewport }
 
@@ -15,6 +16,9 @@ const floor = 70
 
 // With more lines in view than this, their numbers wouldn't fit over their bars.
 const most_numbered_lines = 14.0
+
+// In strip.css, the axis and the padding take up to this many pixels of the window's width.
+const beside_track = 112
 
 live ceiling = desk.standards.loose_above + 140
 live shown = lens.on_strip
@@ -51,7 +55,10 @@ view Track() {
       event.width,
     )}
   >
-    <Labels labels={chapter_labels(desk.atlas, @shown)} class="chapters"/>
+    <Labels
+      labels={chapter_labels(desk.atlas, @shown, window.size.0 - beside_track)}
+      class="chapters"
+    />
     <Graph/>
     if @shown.span <= most_numbered_lines { <Labels labels={line_labels()} class="numbers"/> }
     for kind in lanes { <Lane kind={kind}/> }
@@ -156,7 +163,11 @@ view Lane(kind: Kind) {
 view Labels(labels: [Label], ...div) {
   <div ...>
     for label in labels {
-      <span class.slim={label.width < 15.0} style.left="{label.left}%" style.width="{label.width}%">
+      <span
+        class.slim={label.width < 15.0 and not label.is_number}
+        style.left="{label.left}%"
+        style.width="{label.width}%"
+      >
         {label.text}
       </span>
     }

@@ -4,6 +4,7 @@ import ./atlas { Atlas }
 import ./viewport { Viewport }
 import ../rules/findings { Standards }
 import ../rules/numbering { Start }
+import ../setting/metrics { width_of }
 
 pub type Tone = tight | even | slack | loose
 
@@ -17,10 +18,15 @@ pub fn tone_of(stretch: Int, standards: Standards) -> Tone {
 // never hides a loose one. `at` is its loosest line.
 pub data Bar { key slot: Int, width: Int, at: Int, loosest: Int, tightest: Int }
 
-pub data Label { key slot: Int, text: Text, left: F64, width: F64 }
+// It `is_number` if it has been shortened to its chapter's.
+pub data Label { key slot: Int, text: Text, left: F64, width: F64, is_number: Bool = false }
 
 const most_bars = 1000.0
 const most_page_labels = 10
+
+// These are in pixels, and go with strip.css. The em allows for a font that's wider than Times.
+const label_em = 14.7
+const label_indent = 6.0
 
 pub fn bars_in(atlas: Atlas, viewport: Viewport) -> List<Bar> {
   // The width is a power of two, so the bars hold still while the strip is dragged or zoomed.
@@ -44,15 +50,31 @@ pub fn bars_in(atlas: Atlas, viewport: Viewport) -> List<Bar> {
   bars
 }
 
-pub fn chapter_labels(atlas: Atlas, viewport: Viewport) -> List<Label> {
+// `pixels` is the strip's width.
+pub fn chapter_labels(atlas: Atlas, viewport: Viewport, pixels: Int) -> List<Label> {
   var labels = List<Label>()
   for i, chapter in atlas.chapters {
     end = atlas.chapters.get(i + 1)?.slot else atlas.slot_count()
     label = label_over(viewport, chapter.slot, end, chapter.title)
-    if label.width > 0.5 { labels.push(label) }
+    if label.width > 0.5 {
+      labels.push(fitted(label, label.width * F64(pixels) / 100.0))
+    }
   }
 
   labels
+}
+
+// Where "Chapter 12" doesn't fit, it says "12". A number that was cut might read as another.
+fn fitted(take label: Label, pixels: F64) -> Label {
+  words = label.text.replace("—", " ").words().list().map(word => "{word}")
+  ["Chapter" | "CHAPTER", second, ..] = words else return label
+  if fits("{words[0]} {second}{if words.size > 2 { "…" } else { "" }}", pixels) { return label }
+  number = [".", ":", ","].filter_map(mark => second.strip_suffix(mark)).first() else second
+  Label { ..label, text: if fits(number, pixels) { number } else { "" }, is_number: true }
+}
+
+fn fits(text: Str, pixels: F64) -> Bool {
+  label_indent + F64(width_of(text)) * label_em / 1000.0 <= pixels
 }
 
 // Numbers every page, or every second, fifth, tenth and so on if there are too many.

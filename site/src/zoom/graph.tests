@@ -47,3 +47,19 @@ test "the labels are round printed numbers, and don't overlap where the counting
 
 expect [89, 90, 150, 151, 200, 201].map(stretch => tone_of(stretch, Standards {}))
   == [:tight, :even, :even, :slack, :slack, :loose]
+
+fn labels_at(pixels: Int) -> List<Text> {
+  titles = ["Chapter 12", "CHAPTER IV.", "Chapter 3: Low Water", "Home"]
+  atlas = Atlas(typeset(titles.map(title => "# {title}\nYes.\n").join(""), Design {}))
+
+  // Each of the four has a page.
+  viewport = Viewport { start: F64(atlas.page_slots), span: F64(4 * atlas.page_slots) }
+  chapter_labels(atlas, viewport, 4 * pixels).map(label => label.text)
+}
+
+test "a chapter's label has its title, or its number if that's all that fits, or else nothing" {
+  expect labels_at(120) == ["Chapter 12", "CHAPTER IV.", "Chapter 3: Low Water", "Home"]
+  expect labels_at(75) == ["Chapter 12", "IV", "3", "Home"]
+  expect labels_at(40) == ["12", "IV", "3", "Home"]
+  expect labels_at(15) == ["", "", "3", "Home"]
+}
