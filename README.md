@@ -295,6 +295,41 @@ Besides those that are given with each rule above:
 - Ticks, requests and numberings are kept in the browser's 5 MB, and are never cleared out. Marking 600
   paragraphs and carrying them to a revise takes about 250 kB. If there's no room, a notice says so.
 
+The reviews found these too, and REVIEWS.md has an input for each. In reading a file:
+
+- A paragraph's last line that's just a reference to a chapter, as "Chapter 7.)" is, is taken for a heading.
+  That can hide a widow, or make a false one.
+- One paragraph is listed twice if it's read as two, as when a sentence ends just before a picture, or with a
+  line of a hanging indent.
+- Two paragraphs are read as one if the first ends in a letter within 0.7 em of the margin. Its last line can
+  then be called loose.
+- A quotation isn't checked if it's indented on both sides, or is in small type at the foot of a page.
+- A line that sticks out isn't reported, and "[5]" in the margin can make its line loose.
+- A table is checked as prose, and can head the list. So can a last line that has a sign at the right margin.
+- Proofs that are exported as spreads are read straight across the spine, with no notice.
+
+In a trial resetting, and so in **Corrections**:
+
+- Closing up a hyphen can misspell a word or change a number, with no warning. "Pre-" and "and" become
+  "Preand", and "12-" and "15" become "1215".
+- A trial's measure can be a shade narrower than the print's. So it can claim to cure a line that's just over
+  the limit with the very same breaks. If a quotation mark hangs into the margin, a trial's percentages on
+  that page can be out by a sixth.
+
+In checking a revise:
+
+- A request can be Done although its loose line is still there, if the paragraph is split or the revise lacks
+  that line's page.
+- A quotation mark that comes to hang by half an em moves its page's margin, and so takes the ticks off that
+  page's other paragraphs.
+- If another book is dropped on the **Summary**, that opens by itself with the next revise.
+
+In setting a text:
+
+- A word that's over half as wide as the measure is broken anywhere, with no hyphen. That's so in a trial too.
+- A soft hyphen or a combining accent takes up half an em, although it doesn't show.
+- **Typesetting** isn't remembered. After a reload it has to be set again, before a text's ticks come back.
+
 ## The rules that it keeps
 
 These rules are about the book as it was read. Finding its lines, paragraphs, margins and normal space is
