@@ -54,6 +54,7 @@ notice says so. Other parts keep their numbers.
 - The parts are read as one book, so they have to be in one unit, and all from a PDF or all from scans.
 - A header row has to begin a line. Parts that are joined without theirs are printed over each other, and
   CSVs that are joined with theirs are refused.
+- A renumbered page has moved, so a tick or a request that was saved for it under its old number lapses.
 
 ## Page numbers
 
@@ -149,8 +150,8 @@ read just as if the file had never had them.
 - Anything else that fits the rule is left out too, such as a large chapter number beside two lines, or a
   large initial that isn't at the margin. A large letter that's stamped at the margin can pass for a drop capital.
 - A CSV that numbers its lines has to give every word's top, and a speck has to have a line number to itself.
-- A file that was opened before marks were left out now counts as other proofs. It has to be numbered again.
-  Its ticks and requests lapse where a line has moved, or all of them if it had been compared.
+- A file that was checked before marks were left out keeps its numbering, ticks and requests. A tick or a
+  request can be lost if a mark had cut its paragraph in two, or been read as one of its words.
 
 **A running head** is one or two lines at the top of a page, no larger than the text, and set off from
 it by at least a fifth of a line of extra white. Over half of the pages, and at least three, have to

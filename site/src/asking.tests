@@ -1,5 +1,5 @@
-import test_tabs
-import ./reading/printed { Printed, filler, spread }
+import test_tabs { css }
+import ./reading/printed { Ink, Printed, filler, spread }
 import ./sample_proofs {
   bad, ended, entries, first_proofs, good, indented_by, loose, open_book, open_marked_proofs,
   open_proofs, open_revise,
@@ -160,4 +160,31 @@ test "changed white doesn't bring back what was saved without it and then taken 
   tab.click("Tick off number 2")
   open_book(tab, with_spaces(4.0))
   expect entries(tab) == [marked[0], "2 hook", marked[2]]
+}
+
+// The build before stray marks were left out saved these for a revise, which had a speck that it
+// counted as line 4.
+const speckled_ledger = `{"decisions":{`
+  + `"1.1.2258358773":[{"edition":179793432,"ink":2311,"stance":{"asked":{"note":"","is_repeat":true}},"is_carried":true,"indents":{"lefts":[1201,0,0],"widest":22511}}],`
+  + `"1.5.209834673":[{"edition":179793432,"ink":2311,"stance":{"ticked":[]},"is_carried":true,"indents":{"lefts":[1201,0,0],"widest":22511}}],`
+  + `"1.11.484394278":[{"edition":179793432,"ink":2311,"stance":{"asked":{"note":"Take back a word","is_repeat":true}},"is_carried":true,"indents":{"lefts":[1201,0,0],"widest":22511}}]`
+  + `},"apart":[183992105,179793432]}`
+
+const speckled_numbering =
+  `{"by_proofs":[[179793432,{"starts":[{"page":1,"folio":{"number":17,"is_roman":false}}]}]]}`
+
+test "what was saved for a file that was misread for a speck is kept, until she changes it" {
+  var speckled = copy first_proofs
+  speckled[0] =
+    speckled[0].plus(Ink { text: ".", left: 100.0, drop: 37.0, width: 1.0, height: 1.0 })
+  tab = open_proofs(filler)
+  tab.store(:local, "ledger", speckled_ledger)
+  tab.store(:local, "numberings", speckled_numbering)
+  open_book(tab, speckled)
+  expect entries(tab)
+    == ["1 book, Asked before", "2 hook, ticked", "3 pond, Asked before, Take back a word"]
+  expect tab.texts(css(".where")) == ["p. 17, line 2", "p. 17, line 5", "p. 17, line 11"]
+  tab.click("Tick off number 2")
+  open_book(tab, speckled)
+  expect entries(tab)[1] == "2 hook"
 }

@@ -42,8 +42,19 @@ data Frame { format: Format, top: Int, text_size: Int?, indent: Int? }
 pub fn read_proofs(text: Str) -> Proofs {
   WordTable { boxes: words, renumbered_count } = take read_table(text)
   word_count = words.size
-  var (boxes, sheets) = without_stray_marks(words)
+  (boxes, sheets) = without_stray_marks(words)
   stray_mark_count = word_count - boxes.size
+  Proofs { ..read_sheets(boxes, sheets), stray_mark_count, renumbered_count }
+}
+
+// The book as older builds read it, which is what they saved its marks and numbering under.
+pub fn read_with_stray_marks(text: Str) -> Book {
+  boxes = with_heights_of_type(read_table(text).boxes)
+  sheets = checked_sheets(boxes)
+  read_sheets(boxes, sheets).book
+}
+
+fn read_sheets(take boxes: List<WordBox>, take sheets: List<Sheet>) -> Proofs {
   compounds = compounds_in(sheets)
   heads = take_running_heads(edit sheets)
   numbers = find_margin_numbers(sheets)
@@ -59,8 +70,6 @@ pub fn read_proofs(text: Str) -> Proofs {
   var proofs = proofs_of(sheets, compounds)
   proofs.furniture_count += heads.size
   proofs.margin_number_count = numbers.size
-  proofs.stray_mark_count = stray_mark_count
-  proofs.renumbered_count = renumbered_count
   proofs
 }
 

@@ -74,7 +74,7 @@ pub fn Ledger.decision_on(self, edition: Edition, paragraph: Int) -> Decision? {
   )
 
   // The same goes for one that was saved without its lines' white.
-  if indented_alike.last() is some(it) and it.layout?.whites is none { return it }
+  if indented_alike.last() is some(it) and it.is_old() { return it }
   indented_alike.last_where(
     it => it.edition == edition.id
       or (it.layout is some(layout) and layout.whites is not none and tick.layout.is_like(layout))
@@ -107,6 +107,15 @@ pub fn Ledger.decide(
     is_carried,
     layout: tick.layout,
   })
+}
+
+// It was saved before a line's white counted, and before stray marks were left out.
+pub fn Decision.is_old(self) -> Bool { @layout?.whites is none }
+
+pub fn Ledger.is_apart(self, edition: Edition) -> Bool { @apart.has(edition.id) }
+
+pub fn Ledger.has_old_decisions(self) -> Bool {
+  @decisions.any((_, decisions) => decisions.any(it => it.is_old()))
 }
 
 // Proofs and their revise have many paragraphs in the same places, and not always with the same

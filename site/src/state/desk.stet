@@ -50,6 +50,8 @@ pub fn numbering_for(proofs: Int) -> Numbering {
   @saved_numberings.value.by_proofs.get(proofs) else Numbering()
 }
 
+pub live has_any_numberings = not @saved_numberings.value.by_proofs.is_empty()
+
 // With none, the page loses the number that it was given.
 pub fn number_page(page: Int, folio: Folio?) {
   proofs = @fingerprint

@@ -75,6 +75,7 @@ fn open_table(title: Str, text: Str, purpose: Purpose) {
 
   make_room(purpose)
   desk.set_proofs(title, read.book)
+  if read.stray_mark_count > 0 { review.recover_from_misreading(text) }
   start_over()
   report_guesses(read)
 }

@@ -3,14 +3,14 @@ import json { Json }
 import storage
 import ./desk
 import ./lens
-import ../reading/proofs { read_for_old_ticks }
+import ../reading/proofs { read_for_old_ticks, read_with_stray_marks }
 import ../reading/rows { tolerance }
-import ../revising/carrying { Change, Outcome, carry_over }
+import ../revising/carrying { Change, Outcome, carry_over, keep_old_decisions }
 import ../rules/book { Book }
 import ../rules/findings { Finding, kind_of }
 import ../rules/ledger { Edition, Ledger, Note, Request, Stance }
 import ../rules/ranking { Entry, rank }
-import ../rules/ticks { Tick, old_tick_for, tick_for }
+import ../rules/ticks { Tick, fingerprint_of, old_tick_for, tick_for }
 import ../zoom/viewport { Level }
 
 pub live entries = rank(desk.findings, desk.standards)
@@ -149,4 +149,15 @@ pub fn renew_old_ticks(table: Str) {
       saved.paragraphs.retain(other => other != old_tick)
     })
   }
+}
+
+// The book on the desk was read from this table of words, which has stray marks. An older build
+// took those for text, and so saved the book's decisions and numbering as another's.
+pub fn recover_from_misreading(table: Str) {
+  may_lack_numbering = desk.has_any_numberings and desk.numbering.starts.is_empty()
+  if not may_lack_numbering and not @saved_ledger.value.has_old_decisions() { return }
+  old_book = read_with_stray_marks(table)
+  (from, book, to) = (edition_of(old_book, fingerprint_of(old_book)), desk.book, @edition)
+  desk.start_numbering_from(from.id)
+  @saved_ledger.change(ledger => keep_old_decisions(edit ledger, old_book, from, book, to))
 }
