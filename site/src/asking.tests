@@ -98,6 +98,23 @@ test "a tick or a request lapses if the last line is spaced out" {
   expect shown == ["1 book", entry]
 }
 
+// This is the form that's saved today.
+const saved_tick = `{"decisions":{"1.1.2258358773":[{"edition":3636409848,"ink":2311,`
+  + `"stance":{"ticked":[]},"is_carried":false,`
+  + `"indents":{"lefts":[1200,0,0],"widest":22500,"whites":[3300,4500,1750]}}]},"apart":[]}`
+
+test "a tick that the browser has saved holds, unless a line's white has changed" {
+  tab = open_proofs(filler)
+  tab.store(:local, "ledger", saved_tick)
+  shown = [2.5, 4.0].map(space => {
+    last = spread(8, 0.0, 160.0 + 7.0 * space).saying("book")
+    open_book(tab, loose("book")[..2] + [last] + filler)
+    entries(tab)
+  })
+
+  expect shown == [["1 book, ticked"], ["1 book"]]
+}
+
 // The build before indents counted saved this for the marked proofs.
 const ledger_without_indents = `{"decisions":{`
   + `"1.10.2792269577":[{"edition":183992105,"ink":2311,"stance":{"asked":{"note":"Take back a word","is_repeat":false}},"is_carried":false}],`

@@ -349,3 +349,44 @@ test "a deeply indented quotation that begins a page isn't a chapter" {
   tab = open_pages([[spaced(2, 91.25).saying("Home")] + filler, quotation + filler])
   expect tab.texts(css(".chapters span")) == ["Home Home"]
 }
+
+test "joined parts may have heads, numbers and stamps at once, and only three notices show" {
+  tab = open_tab("/")
+  drop_file(tab, "Joined.tsv", sample_proofs.cluttered_tsv())
+  expect tab.texts(css(".volume span")) == ["3 pages, 27 lines"]
+  expect tab.texts(css(".points")) == List.filled(3, "15 pts")
+  expect tab.texts(css(".fault")) == List.filled_by(3, i => "Loose, 225% p. {i + 1}, line 2")
+  expect [
+    "Renumbered 2 parts of this file, so that no two pages have the same number.",
+    "Left out 3 running heads and folios.",
+    "Left out 3 numbers in the margins.",
+    "Left out 3 stray marks, such as a stamp or a speck.",
+  ].map(notice => tab.is_visible(notice)) == [false, true, true, true]
+}
+
+test "white after a sentence ends its paragraph if it's over two fifths of a line" {
+  (drop, points) = each((5.0, "30 pts"), (5.5, "15 pts, 15 pts"))
+  var ended = copy loose
+  ended.words[8].text = "noon."
+  tab = open_pages([[indented, ended] + ([loose, short] + filler).map(line => line.lowered(drop))])
+  expect tab.texts(css(".points")).join(", ") == points
+  expect tab.texts(css(".fault")) == ["Loose, 225% p. 1, line 2", "Loose, 225% p. 1, line 3"]
+}
+
+// The first page ends in two lines of small type, which begin this far below a line of text would.
+fn open_small_type(drop: F64) -> BrowserTab {
+  small = [footnote[1].lowered(drop), footnote[2].lowered(drop - 3.0)]
+  open_pages([filler + [indented] + small, [short] + filler])
+}
+
+test "small type is a footnote only if it has over a fifth of a line of white above it" {
+  close = open_small_type(3.0)
+  expect close.texts(css(".volume span")) == ["2 pages, 16 lines"]
+  expect close.texts(css(".fault")) == [] and not close.is_visible("Left out 2 lines of footnotes.")
+
+  apart = open_small_type(4.0)
+  expect apart.texts(css(".volume span")) == ["2 pages, 14 lines"]
+  expect apart.texts(css(".points")) == ["30 pts"]
+  expect apart.texts(css(".fault")) == ["Orphan p. 1, line 7", "Widow p. 2, line 1"]
+  expect apart.is_visible("Left out 2 lines of footnotes.")
+}

@@ -1,7 +1,9 @@
 // Small proofs to mark and to revise. Each paragraph has three lines, and one word 26 times.
 import test_tabs { BrowserTab, css, open_tab }
 import ./helpers { drop_file }
-import ./reading/printed { Printed, csv_of, filler, spaced, spread }
+import ./reading/printed {
+  Ink, Printed, csv_of, filler, margin_number, spaced, spread, tsv_of_page, with_line,
+}
 
 pub fn good(word: Str) -> List<Printed> { set(word, 9, 10) }
 
@@ -53,6 +55,15 @@ pub fn reworded_revise() -> List<Printed> {
   var lines = bad("book") + loose("hook") + good("pony") + loose("body") + filler
   (lines[0].words[0].text, lines[4].words[0].text) = ("good", "hood")
   lines
+}
+
+// Three TSVs, joined. Each has loose book and filler on its page 1, with a running head, a number in
+// the margin and a stamp.
+pub fn cluttered_tsv() -> Text {
+  var page = with_line(loose("book") + filler, spaced(3, 86.5, size: 8.0), -30.0)
+  page[0] = page[0].plus(Ink { text: "PROOF", left: 50.0, drop: -9.0, width: 125.0, height: 40.0 })
+  page[4] = page[4].plus(margin_number(5, 241.0))
+  tsv_of_page(1, page).repeat(3)
 }
 
 pub fn open_proofs(lines: List<Printed>) -> BrowserTab {

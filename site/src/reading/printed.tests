@@ -66,6 +66,10 @@ pub fn Printed.left_out(self) -> Printed { Printed { ..self, part: :uncounted } 
 
 pub fn Printed.plus(self, word: Ink) -> Printed { Printed { ..self, words: @words + [word] } }
 
+pub fn Printed.lowered(self, drop: F64) -> Printed {
+  Printed { ..self, words: @words.map(word => Ink { ..word, drop: word.drop + drop }) }
+}
+
 pub fn Printed.saying(self, text: Str) -> Printed {
   Printed { ..self, words: @words.map(word => Ink { ..word, text }) }
 }

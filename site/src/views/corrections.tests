@@ -1,6 +1,6 @@
 import test_tabs { BrowserTab, css }
 import ../helpers { drop_file, open_small_proofs }
-import ../reading/printed { capital, filler, indented, loose, short, spread }
+import ../reading/printed { capital, filler, indented, loose, short, spaced, spread }
 import ../sample_proofs {
   entries, first_proofs, first_revise, open_book, open_marked_proofs, open_proofs, open_revise,
   set_loose_limit,
@@ -96,6 +96,16 @@ test "a request can be withdrawn, and with none there's nothing to download" {
   expect entries(tab) == ["1 book", "2 hook, ticked", "3 pond"]
 }
 
+test "a trial that saves a line says to check the page breaks" {
+  tab = open_proofs([indented, loose, spaced(1, 0.0)].map(line => line.saying("book")) + filler)
+  tab.click("Ask for number 1")
+  expect read_corrections(tab).0[3..] == [
+    "Break the lines as shown. It's 1 line shorter, so check the page breaks after it.",
+    times("book", 9),
+    times("book", 10),
+  ]
+}
+
 test "a paragraph that can't be tried is sent without a trial" {
   beside = spread(9, 25.0, 225.0)
   tab = open_proofs([beside.plus(capital(23.0)), beside, loose, short] + filler)
@@ -122,6 +132,7 @@ test "a trial has no space at a slash or a dash that a line was broken at, unles
     ("and/", "or", "and/or"),
     ("example.org", "/tides", "example.org/tides"),
     ("book", "—book", "book—book"),
+    ("1914–", "18", "1914–18"),
     ("/", "or", "/ or"),
   )
 

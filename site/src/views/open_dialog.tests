@@ -1,6 +1,8 @@
 import test_tabs { css, open_tab, role }
 import ../helpers { drop_file, go_to, level, open_small_proofs, pages_shown }
+import ../reading/printed { filler }
 import ../reading/word_table { write_words }
+import ../sample_proofs { loose, open_proofs }
 import ../setting/sample
 import ../setting/typesetter { Design, typeset }
 
@@ -40,6 +42,15 @@ test "a file that can't be read is explained, and the book stays as it was" {
   expect tab.texts(css(".volume cite")) == ["Small"]
   tab.click("Open a book")
   expect not tab.is_visible(css("dialog .alert"))
+}
+
+test "a text of over 4 MB is refused, and the book stays as it was" {
+  tab = open_proofs(loose("book") + filler)
+  drop_file(tab, "Long.txt", "noon ".repeat(800_000) + "n")
+  expect tab.texts(role(:alert)) == ["That text is over 4 MB. Set it in parts."]
+  tab.click("Cancel")
+  expect tab.texts(css(".volume > *")) == ["First", "1 page, 9 lines"]
+  expect tab.texts(css(".fault")) == ["Loose, 225% p. 1, line 2"]
 }
 
 test "a half-typed text is still there after the dialog is closed" {

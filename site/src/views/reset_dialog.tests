@@ -1,6 +1,6 @@
 import test_tabs { css, open_tab }
 import ../helpers { drop_file }
-import ../reading/printed { filler }
+import ../reading/printed { filler, indented, short }
 import ../sample_proofs { bad, first_proofs, loose, open_proofs, open_revise }
 
 with test_tabs
@@ -42,6 +42,14 @@ test "a line that can't be broken any other way is helped by wider tracking" {
   tab.click("Try resetting it")
   expect tab.texts(css("figcaption span")) == ["Loose, 400%", "No faults"]
   expect tab.has_text(css(".advice"), "Track it out by 10/1000 em")
+}
+
+test "a trial is offered for a paragraph of up to 150 lines" {
+  (loose_lines, is_offered) = each((148, true), (149, false))
+  tab = open_proofs([indented] + List.filled(loose_lines, printed.loose) + [short] + filler)
+  tab.click(css(".opening"))
+  expect tab.count(css(".entry.selected")) == 1
+  expect tab.is_visible("Try resetting it") == is_offered
 }
 
 test "an entry can be seen beside its earlier setting, if it had one" {

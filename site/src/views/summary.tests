@@ -1,8 +1,9 @@
-import test_tabs { BrowserTab, css }
-import ../reading/printed { filler }
+import test_tabs { BrowserTab, css, open_tab }
+import ../helpers { drop_file }
+import ../reading/printed { csv_of, filler }
 import ../sample_proofs {
-  entries, first_proofs, first_revise, loose, open_marked_proofs, open_proofs, open_revise,
-  reworded_revise, set_loose_limit,
+  cluttered_tsv, entries, first_proofs, first_revise, loose, open_marked_proofs, open_proofs,
+  open_revise, reworded_revise, set_loose_limit,
 }
 
 with test_tabs
@@ -41,6 +42,19 @@ test "the summary counts each verdict, and says what's fixed and what became of 
   tab.click("Tick off number 3")
   expect summary(tab)[2]
     == "p. 1, line 10 | pond | Same | Carried over, then ticked | Take back a word"
+}
+
+test "a revise that only adds clutter is the Same, and a request that's withdrawn there says so" {
+  tab = open_tab("/")
+  drop_file(tab, "First.csv", csv_of(List.filled(3, loose("book") + filler)))
+  for button in ["Tick off number 1", "Ask for number 2", "Open revised proofs"] {
+    tab.click(button)
+  }
+
+  drop_file(tab, "Revise.tsv", cluttered_tsv())
+  expect entries(tab) == ["1 book, Same, ticked", "2 book, Same, Asked before", "3 book, Same"]
+  for button in ["Corrections", "Withdraw p. 2, line 1", "Close"] { tab.click(button) }
+  expect summary(tab)[1..] == ["p. 2, line 1 | book | Same | Carried over, then withdrawn"]
 }
 
 test "a request whose paragraph is gone isn't found" {
