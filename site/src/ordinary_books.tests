@@ -207,18 +207,6 @@ test "nor does a folio that's close under the text" {
   expect_findings_of_three_pages(open_pages(three_pages.map(page => with_line(page, folio, 107.0))))
 }
 
-test "a tick in the old form is kept in a file that has running heads, and can be taken back" {
-  head = spaced(3, 86.5, size: 8.0).saying("book")
-  table = csv_of(three_pages.map(page => with_line(page, head, -30.0)))
-  tab = open_tab("/")
-  tab.store(:local, "ticks", `{"paragraphs":["1.7.1803956274"]}`)
-  drop_file(tab, "Proofs.csv", table)
-  expect tab.is_checked("Tick off number 1")
-  tab.click("Tick off number 1")
-  drop_file(tab, "Proofs.csv", table)
-  expect not tab.is_checked("Tick off number 1")
-}
-
 test "line numbers in either margin change no finding, and she's told how many were left out" {
   (step, left, count) = each((5, 241.0, 3), (1, -20.0, 24))
   tab = open_pages(three_pages.map(page => numbered(page, step, left)))

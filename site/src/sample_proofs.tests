@@ -49,6 +49,11 @@ fn set(word: Str, first: Int, second: Int) -> List<Printed> {
 
 pub const first_proofs = loose("book") + loose("hook") + good("pony") + loose("pond") + filler
 
+// The first proofs, with this indent in book's first line in place of 12.
+pub fn with_indents(indent: F64) -> List<Printed> {
+  indented_by(indent, "book") + loose("hook") + good("pony") + loose("pond") + filler
+}
+
 pub const first_revise = filler + good("book") + loose("hook") + loose("pony") + loose("pond")
 
 pub fn reworded_revise() -> List<Printed> {
@@ -81,7 +86,13 @@ pub fn open_revise(tab: BrowserTab, pages: [List<Printed>]) {
   drop_file(tab, "Revise.csv", csv_of(pages))
 }
 
-// Book and pond end up asked for, and hook ticked.
+pub const marked: List<Text> = [
+  "1 book, Asked for",
+  "2 hook, ticked",
+  "3 pond, Asked for, Take back a word",
+]
+
+// Their entries end up as `marked` has them.
 pub fn open_marked_proofs() -> BrowserTab {
   tab = open_proofs(first_proofs)
   tab.click("Ask for number 3")

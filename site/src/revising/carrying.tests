@@ -8,16 +8,16 @@ import ../sample_proofs { bad, good, indented_by, loose }
 import ../setting/sample
 import ../setting/typesetter { Design, PageDepth, typeset }
 
-data Opened { book: Book, edition: Edition }
+pub data Opened { book: Book, edition: Edition }
 
 fn opened(book: Book) -> Opened {
   ticks = Map.of(book.paragraphs(), paragraph => (paragraph, tick_for(book, paragraph)))
   Opened { book, edition: Edition { id: fingerprint_of(book), ticks } }
 }
 
-fn read(lines: List<Printed>) -> Opened { opened(read_proofs(csv_of([lines + filler])).book) }
+pub fn read(lines: List<Printed>) -> Opened { opened(read_proofs(csv_of([lines + filler])).book) }
 
-fn revise(
+pub fn revise(
   edit ledger: Ledger,
   earlier: Opened,
   revised: Opened,
@@ -28,15 +28,15 @@ fn revise(
   carry_over(edit ledger, earlier.edition, revised.edition, changes, standards)
 }
 
-fn stance(ledger: Ledger, proofs: Opened, paragraph: Int) -> Stance {
+pub fn stance(ledger: Ledger, proofs: Opened, paragraph: Int) -> Stance {
   ledger.decision_on(proofs.edition, paragraph)?.stance else :clear
 }
 
-const ticked = Stance.ticked([])
-const asked = Stance.asked(Request { note: "Please" })
+pub const ticked = Stance.ticked([])
+pub const asked = Stance.asked(Request { note: "Please" })
 const asked_before = Stance.asked(Request { note: "Please", is_repeat: true })
 
-fn marked(proofs: Opened, paragraph: Int, stance: Stance) -> Ledger {
+pub fn ledger_with(proofs: Opened, paragraph: Int, stance: Stance) -> Ledger {
   var ledger = Ledger()
   ledger.decide(proofs.edition, paragraph, stance)
   ledger
@@ -45,7 +45,7 @@ fn marked(proofs: Opened, paragraph: Int, stance: Stance) -> Ledger {
 test "a paragraph that stays in its place and gains a fault loses its tick, in the revise alone" {
   // The first line goes from 185% to 205%.
   (first, second) = (read(indented_by(8.0, "book")), read(indented_by(4.0, "book")))
-  var ledger = marked(first, 0, ticked)
+  var ledger = ledger_with(first, 0, ticked)
   expect stance(ledger, second, 0) == ticked
   _ = revise(edit ledger, first, second)
   expect (stance(ledger, first, 0), stance(ledger, second, 0)) == (ticked, :clear)
@@ -54,14 +54,14 @@ test "a paragraph that stays in its place and gains a fault loses its tick, in t
 test "a paragraph doesn't get the request of a twin whose place it takes" {
   (first, second) =
     (read(loose("book") + loose("book")), read(good("pony") + loose("book") + loose("book")))
-  var ledger = marked(first, 1, asked)
+  var ledger = ledger_with(first, 1, asked)
   _ = revise(edit ledger, first, second)
   expect [1, 2].map(it => stance(ledger, second, it)).list() == [:clear, asked_before]
 }
 
 test "a request on a paragraph that has no findings is carried over, or else isn't found" {
   (first, second) = (read(loose("book") + loose("pond")), read(good("book")))
-  var ledger = marked(first, 0, asked)
+  var ledger = ledger_with(first, 0, asked)
   ledger.decide(first.edition, 1, asked)
   outcomes = revise(edit ledger, first, second, standards: Standards { loose_above: 250 })
   expect outcomes.values().map(it => it.fate) == [:carried, :not_found]
@@ -73,14 +73,14 @@ test "a request on a paragraph that has no findings is carried over, or else isn
 
 test "if the same proofs come back, a request has been asked before" {
   first = read(loose("book"))
-  var ledger = marked(first, 0, asked)
+  var ledger = ledger_with(first, 0, asked)
   expect revise(edit ledger, first, first)[0].fate == :carried
   expect stance(ledger, first, 0) == asked_before
 }
 
 test "comparing a revise with the wrong book loses nothing that it had" {
   (first, second) = (read(loose("book")), read(bad("book")))
-  var ledger = marked(first, 0, asked)
+  var ledger = ledger_with(first, 0, asked)
   for earlier in [first, read(loose("pond")), read(good("book"))] {
     _ = revise(edit ledger, earlier, second)
     expect stance(ledger, second, 0) == asked_before
@@ -90,30 +90,11 @@ test "comparing a revise with the wrong book loses nothing that it had" {
 test "a request is still her own after she has made the same one in other proofs" {
   (first, other) = (read(loose("book")), read(loose("book") + good("pony")))
   second = read(bad("book"))
-  var ledger = marked(first, 0, asked)
+  var ledger = ledger_with(first, 0, asked)
   ledger.decide(other.edition, 0, asked)
   _ = revise(edit ledger, first, second)
   _ = revise(edit ledger, second, first)
   expect stance(ledger, first, 0) == asked
-}
-
-test "ticks from before the ledger are carried over, and stand on the revise" {
-  var first = read(loose("book") + loose("pond")), second = read(bad("pond") + loose("book"))
-  first.edition.ticked_of_old = Set.of([0])
-  second.edition.ticked_of_old = Set.of([0])
-  var ledger = marked(first, 1, asked)
-  _ = revise(edit ledger, first, second)
-  expect [stance(ledger, first, 0), stance(ledger, second, 0)].all(it => it == ticked)
-  expect stance(ledger, second, 1).is_ticked(Standards {})
-}
-
-test "a tick from before the ledger doesn't stand on a revise that has lost the indent" {
-  var first = read(loose("book")), second = read(indented_by(0.0, "book"))
-  first.edition.ticked_of_old = Set.of([0])
-  second.edition.ticked_of_old = Set.of([0])
-  var ledger = Ledger()
-  _ = revise(edit ledger, first, second)
-  expect (stance(ledger, first, 0), stance(ledger, second, 0)) == (ticked, :clear)
 }
 
 // Each fault's kind and lines. These books have no captions.

@@ -110,12 +110,3 @@ test "a tick lapses if the paragraph is set differently in later proofs" {
   expect not open_digits(last_word: "22222222222").is_checked("Tick off number 1")
   expect open_digits().is_checked("Tick off number 1")
 }
-
-test "a tick that was saved in the old form is kept, and can be taken back" {
-  tab = open_small_proofs()
-  tab.store(:local, "ticks", `{"paragraphs":["1.1.3486494752"]}`)
-  tab.click("Tick off number 1")
-  expect tab.texts(css(".ticked .rank")) == ["1", "2"]
-  tab.click("Tick off number 2")
-  expect tab.texts(css(".ticked .rank")) == ["1"]
-}
