@@ -62,8 +62,8 @@ pub fn reworded_revise() -> List<Printed> {
   lines
 }
 
-// Three TSVs, joined. Each has loose book and filler on its page 1, with a running head, a number in
-// the margin and a stamp.
+// Three TSVs, joined. Each has loose book and filler on its page 1, with a running head, a number
+// in the margin and a stamp.
 pub fn cluttered_tsv() -> Text {
   var page = with_line(loose("book") + filler, spaced(3, 86.5, size: 8.0), -30.0)
   page[0] = page[0].plus(Ink { text: "PROOF", left: 50.0, drop: -9.0, width: 125.0, height: 40.0 })

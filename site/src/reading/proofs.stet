@@ -47,14 +47,7 @@ pub fn read_proofs(text: Str) -> Proofs {
   Proofs { ..read_sheets(boxes, sheets), stray_mark_count, renumbered_count }
 }
 
-// The book as older builds read it, which is what they saved its marks and numbering under.
-pub fn read_with_stray_marks(text: Str) -> Book {
-  boxes = with_heights_of_type(read_table(text).boxes)
-  sheets = checked_sheets(boxes)
-  read_sheets(boxes, sheets).book
-}
-
-fn read_sheets(take boxes: List<WordBox>, take sheets: List<Sheet>) -> Proofs {
+pub fn read_sheets(take boxes: List<WordBox>, take sheets: List<Sheet>) -> Proofs {
   compounds = compounds_in(sheets)
   heads = take_running_heads(edit sheets)
   numbers = find_margin_numbers(sheets)
@@ -85,12 +78,7 @@ fn without_stray_marks(take words: List<WordBox>) -> (List<WordBox>, List<Sheet>
   }
 }
 
-// The book with its lengths in the em of all the file's words, as ticks in the old form have them.
-pub fn read_for_old_ticks(text: Str) -> Book {
-  proofs_of(checked_sheets(with_heights_of_type(read_table(text).boxes)), Set<Text>()).book
-}
-
-fn checked_sheets(boxes: [WordBox]) -> List<Sheet> {
+pub fn checked_sheets(boxes: [WordBox]) -> List<Sheet> {
   var sheets = sheets_of(boxes)
   for sheet in sheets { check_size(sheet) }
   join_touching_words(edit sheets)
@@ -104,7 +92,7 @@ fn remove_boxes(edit boxes: List<WordBox>, sources: [Source]) {
   }
 }
 
-fn proofs_of(take sheets: List<Sheet>, compounds: Set<Text>) -> Proofs {
+pub fn proofs_of(take sheets: List<Sheet>, compounds: Set<Text>) -> Proofs {
   text_size = text_size_of(sheets)
   leading = leading_of(sheets, text_size, row => row.y)
   mark_furniture(edit sheets, leading, text_size)

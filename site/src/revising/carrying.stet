@@ -1,5 +1,4 @@
 // Carries the checker's ticks and requests over from the earlier proofs to their revise.
-import ./pairing { pair_up }
 import ./verdicts { Comparison, Flaw, Verdict, account_for, accounts_by, is_among }
 import ../rules/book { Book }
 import ../rules/findings { Standards }
@@ -55,28 +54,6 @@ pub fn carry_over(
   }
 
   outcomes
-}
-
-// Both editions are one file, which an older build misread. A tick is kept if its paragraph has the
-// same lines, and a request if that's found at all. Nothing that the file has now is replaced.
-pub fn keep_old_decisions(
-  edit ledger: Ledger,
-  old_book: Book,
-  from: Edition,
-  book: Book,
-  to: Edition,
-) {
-  if ledger.is_apart(from) { ledger.set_apart(to, false) }
-  for pair in pair_up(old_book, book) {
-    (some(was), some(paragraph)) = (pair.earlier, pair.revised) else continue
-    decision = ledger.decision_on(from, was) else continue
-    if not decision.is_old() or ledger.decision_on(to, paragraph) is not none { continue }
-    has_same_lines =
-      old_book.text_of(was).map(it => it.text()) == book.text_of(paragraph).map(it => it.text())
-    if has_same_lines or decision.stance is not :ticked(_) {
-      ledger.decide(to, paragraph, decision.stance, is_carried: decision.is_carried)
-    }
-  }
 }
 
 fn outcomes_of(ledger: Ledger, earlier: Edition, changes: [Change]) -> Map<Int, Outcome> {

@@ -2,6 +2,7 @@
 import json { Json }
 import ./findings { Kind, Standards }
 import ./ticks { Layout, Tick }
+import ../older/forms { lacks_whites, older_decision_on }
 
 pub const longest_note = 200
 
@@ -19,8 +20,8 @@ pub type Stance = clear | ticked(List<Novelty>) | asked(Request)
 pub Stance is Json
 
 // `edition` is the id of the proofs that it's for. `ink` and `layout` are its paragraph's, as in a
-// tick, but the oldest builds saved no layout. It `is_carried` if she didn't make it on those very
-// proofs.
+// tick. It `is_carried` if she didn't make it on those very proofs. Only an older saved form lacks
+// `layout`.
 pub data Decision {
   edition: Int,
   ink: Int,
@@ -31,9 +32,9 @@ pub data Decision {
 
 pub Decision is Json { layout as "indents" }
 
-// One set of proofs, with what each of its paragraphs is known by, and which of those were ticked
-// before there was a ledger.
-pub data Edition { id: Int, ticks: Map<Int, Tick>, ticked_of_old: Set<Int> = Set() }
+// One set of proofs, with what each of its paragraphs is known by. `ticked_outside_ledger` has
+// those that are ticked in an older saved form.
+pub data Edition { id: Int, ticks: Map<Int, Tick>, ticked_outside_ledger: Set<Int> = Set() }
 
 // Decisions are kept under their paragraphs' tick keys, with the latest last. `apart` has the
 // editions that have been compared with another.
@@ -49,8 +50,8 @@ pub fn Stance.is_ticked(self, standards: Standards) -> Bool {
 
 pub fn Ledger.new() -> Ledger { Ledger {} }
 
-// A decision holds for any proofs that have its paragraph in the same place and set the same way,
-// unless they've been set apart.
+// Her latest decision holds for any proofs that have its paragraph in the same place and set the
+// same way, unless they've been set apart.
 pub fn Ledger.decision_on(self, edition: Edition, paragraph: Int) -> Decision? {
   // One from other proofs lapses with a changed indent or white, unless it was saved without those.
   claim if result is some(it) and it.edition != edition.id and it.layout is some(layout) {
@@ -59,26 +60,13 @@ pub fn Ledger.decision_on(self, edition: Edition, paragraph: Int) -> Decision? {
 
   if @apart.has(edition.id) { return @own_decision_on(edition, paragraph) }
   tick = edition.ticks[paragraph]
-  alike = @decisions.get(tick.key)?.filter(it => tick.matches(Tick { ..tick, ink: it.ink })) else []
-  latest = alike.last() else {
-    if not edition.ticked_of_old.has(paragraph) { return none }
-    return Decision { edition: edition.id, ink: tick.ink, stance: :ticked([]) }
-  }
+  candidates = @decisions.get(tick.key)?.filter(it => tick.has_ink(it.ink)) else []
+  if older_decision_on(edition, paragraph, candidates) is some(older) { return older }
+  candidates.last_where(it => it.edition == edition.id or it.has_layout_like(tick.layout))
+}
 
-  // One that was saved without indents holds for any, but only while it's her latest word.
-  // Otherwise a changed indent would bring back a tick that she has since taken off.
-  if latest.layout is none { return latest }
-  indented_alike = alike.filter(
-    it => it.edition == edition.id
-      or (it.layout is some(layout) and tick.layout.is_indented_like(layout))
-  )
-
-  // The same goes for one that was saved without its lines' white.
-  if indented_alike.last() is some(it) and it.is_old() { return it }
-  indented_alike.last_where(
-    it => it.edition == edition.id
-      or (it.layout is some(layout) and layout.whites is not none and tick.layout.is_like(layout))
-  )
+fn Decision.has_layout_like(self, layout: Layout) -> Bool {
+  not lacks_whites(self) and @layout is some(saved) and layout.is_like(saved)
 }
 
 pub fn Ledger.own_decision_on(self, edition: Edition, paragraph: Int) -> Decision? {
@@ -109,13 +97,10 @@ pub fn Ledger.decide(
   })
 }
 
-// It was saved before a line's white counted, and before stray marks were left out.
-pub fn Decision.is_old(self) -> Bool { @layout?.whites is none }
-
 pub fn Ledger.is_apart(self, edition: Edition) -> Bool { @apart.has(edition.id) }
 
-pub fn Ledger.has_old_decisions(self) -> Bool {
-  @decisions.any((_, decisions) => decisions.any(it => it.is_old()))
+pub fn Ledger.has_any(self, is_wanted: fn(Decision) -> Bool) -> Bool {
+  @decisions.any((_, decisions) => decisions.any(is_wanted))
 }
 
 // Proofs and their revise have many paragraphs in the same places, and not always with the same

@@ -9,8 +9,8 @@ import ./spacing { white_in }
 // file, and so shifts with a correction on any page.
 pub data Tick { key: Text, ink: Int, layout: Layout }
 
-// Where each line begins, and how much white is between its words, which older builds didn't save.
-// The widest line is kept with them, to bring them to another file's em.
+// Where each line begins, and how much white is between its words. The widest line is kept with
+// them, to bring them to another file's em. Only an older saved form lacks `whites`.
 pub data Layout is Json { lefts: List<Int>, widest: Length, whites: List<Int>? = none }
 
 // Rounding changes the ink by less than one part in this many, and the least tracking by more.
@@ -26,9 +26,7 @@ pub fn tick_for(book: Book, paragraph: Int) -> Tick {
   Tick { key: "{place_key(lines[0])}.{hash}", ink: ink_of(lines), layout: layout_of(lines) }
 }
 
-pub fn Tick.matches(self, other: Tick) -> Bool {
-  @key == other.key and is_same_ink(@ink, other.ink) and @layout.is_like(other.layout)
-}
+pub fn Tick.has_ink(self, ink: Int) -> Bool { is_same_ink(@ink, ink) }
 
 // Whether a tick would take one paragraph's lines for another's, if they were in the same places.
 pub fn are_set_alike(lines: [Line], others: [Line]) -> Bool {
@@ -127,15 +125,4 @@ pub fn fingerprint_of(book: Book) -> Int {
 // The shift lets a number's high bits count as much as its low ones.
 fn stir(hash: u32, number: Int) -> u32 { (hash ^ (hash >> 15) ^ u32.wrap(number)) *% 16_777_619 }
 
-// Browsers still have ticks that were saved in this form, which only the very same file matches.
-pub fn old_tick_for(book: Book, paragraph: Int) -> Text {
-  (first, end) = book.lines_of(paragraph)
-  var hash: u32 = 0
-  for line in book.lines[first..end] {
-    for word in line.words { hash = hash *% 31 +% u32.wrap(word.left * 7 + word.right) }
-  }
-
-  "{place_key(book.lines[first])}.{hash}"
-}
-
-fn place_key(line: Line) -> Text { "{line.place.page}.{line.place.line}" }
+pub fn place_key(line: Line) -> Text { "{line.place.page}.{line.place.line}" }

@@ -1,3 +1,4 @@
+import ./ledger { Edition, Ledger }
 import ../reading/press { Slug, Style, print, tsv_of }
 import ../reading/proofs { read_proofs }
 import ../reading/whole_books { long }
@@ -5,7 +6,14 @@ import ../reading/whole_books { long }
 // Whether a tick on the paragraph of this line is still there in the later proofs.
 fn stays_ticked(before: [Slug], after: [Slug], at: Int) -> Bool {
   (one, other) = (read(before), read(after))
-  tick_for(one, one.lines[at].paragraph).matches(tick_for(other, other.lines[at].paragraph))
+  var ledger = Ledger()
+  ledger.decide(edition_with(one, at, 1), 0, :ticked([]))
+  ledger.decision_on(edition_with(other, at, 2), 0) is not none
+}
+
+// It has just the paragraph of this line, as number 0.
+fn edition_with(book: Book, at: Int, id: Int) -> Edition {
+  Edition { id, ticks: Map.of_pairs([(0, tick_for(book, book.lines[at].paragraph))]) }
 }
 
 fn read(slugs: [Slug]) -> Book { read_proofs(tsv_of(slugs, :pdftotext)).book }

@@ -4,6 +4,7 @@ import ./desk
 import ./lens
 import ./review
 import ./revise
+import ../older/saves
 import ../reading/proofs { Proofs, read_proofs }
 import ../reading/word_table { Unreadable, is_word_table }
 import ../setting/sample
@@ -69,13 +70,9 @@ pub fn redesign(design: Design) {
 
 fn open_table(title: Str, text: Str, purpose: Purpose) {
   read = read_proofs(text) catch Unreadable(mistake) { return refuse(purpose, mistake.reason) }
-  if read.furniture_count + read.margin_number_count + read.stray_mark_count > 0 {
-    review.renew_old_ticks(text)
-  }
-
   make_room(purpose)
   desk.set_proofs(title, read.book)
-  if read.stray_mark_count > 0 { review.recover_from_misreading(text) }
+  saves.recover(text, read)
   start_over()
   report_guesses(read)
 }

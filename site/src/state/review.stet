@@ -1,16 +1,15 @@
 // The checker's way down the ranked list: which paragraph she's on, and what she has decided.
-import json { Json }
 import storage
 import ./desk
 import ./lens
-import ../reading/proofs { read_for_old_ticks, read_with_stray_marks }
+import ../older/saves
 import ../reading/rows { tolerance }
-import ../revising/carrying { Change, Outcome, carry_over, keep_old_decisions }
+import ../revising/carrying { Change, Outcome, carry_over }
 import ../rules/book { Book }
 import ../rules/findings { Finding, kind_of }
 import ../rules/ledger { Edition, Ledger, Note, Request, Stance }
 import ../rules/ranking { Entry, rank }
-import ../rules/ticks { Tick, fingerprint_of, old_tick_for, tick_for }
+import ../rules/ticks { tick_for }
 import ../zoom/viewport { Level }
 
 pub live entries = rank(desk.findings, desk.standards)
@@ -24,16 +23,8 @@ pub live selected = @selected_index.map(index => @entries[index].paragraph)
 // The paragraph that's being tried in another setting.
 pub var on_trial: Int? = none
 
-// Ticks that were made before there was a ledger. `inks` has each one's ink under its key, and
-// `paragraphs` has those saved in the old form.
-data Ticks { paragraphs: List<Text> = [], inks: Map<Text, Int> = Map() }
-Ticks is Json
-
-live saved_ticks = storage.slot("ticks", Ticks {})
-live old_ticks = Set.of(@saved_ticks.value.paragraphs)
-
-live saved_ledger = storage.slot("ledger", Ledger())
-live edition = edition_of(desk.book, desk.fingerprint)
+pub live saved_ledger = storage.slot("ledger", Ledger())
+pub live edition = edition_of(desk.book, desk.fingerprint)
 
 pub live ticked_count = @entries.count(entry => is_ticked(entry.paragraph))
 
@@ -126,38 +117,7 @@ fn decide(paragraph: Int, stance: Stance) {
   @saved_ledger.change(ledger => ledger.decide(proofs, paragraph, stance))
 }
 
-fn edition_of(book: Book, id: Int) -> Edition {
+pub fn edition_of(book: Book, id: Int) -> Edition {
   ticks = Map.of(book.paragraphs(), paragraph => (paragraph, tick_for(book, paragraph)))
-  ticked = ticks.filter((paragraph, tick) => {
-    (@saved_ticks.value.inks.get(tick.key) is some(ink) and tick.matches(Tick { ..tick, ink }))
-      or (not @old_ticks.is_empty() and @old_ticks.has(old_tick_for(book, paragraph)))
-  })
-
-  Edition { id, ticks, ticked_of_old: Set.of(ticked.keys()) }
-}
-
-// Saves in the new form any old ticks that are for this table of words.
-pub fn renew_old_ticks(table: Str) {
-  if @old_ticks.is_empty() { return }
-  book = read_for_old_ticks(table)
-  for paragraph in Set.of(book.lines.map(line => line.paragraph)) {
-    old_tick = old_tick_for(book, paragraph)
-    if not @old_ticks.has(old_tick) { continue }
-    tick = tick_for(book, paragraph)
-    @saved_ticks.change(saved => {
-      saved.inks[tick.key] = tick.ink
-      saved.paragraphs.retain(other => other != old_tick)
-    })
-  }
-}
-
-// The book on the desk was read from this table of words, which has stray marks. An older build
-// took those for text, and so saved the book's decisions and numbering as another's.
-pub fn recover_from_misreading(table: Str) {
-  may_lack_numbering = desk.has_any_numberings and desk.numbering.starts.is_empty()
-  if not may_lack_numbering and not @saved_ledger.value.has_old_decisions() { return }
-  old_book = read_with_stray_marks(table)
-  (from, book, to) = (edition_of(old_book, fingerprint_of(old_book)), desk.book, @edition)
-  desk.start_numbering_from(from.id)
-  @saved_ledger.change(ledger => keep_old_decisions(edit ledger, old_book, from, book, to))
+  Edition { id, ticks, ticked_outside_ledger: saves.ticked_outside_ledger(book, ticks) }
 }

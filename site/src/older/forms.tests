@@ -1,11 +1,11 @@
 // What earlier builds saved in the browser still opens. The oldest form comes first.
 import test_tabs { css, open_tab }
-import ./helpers { drop_file, open_small_proofs }
-import ./reading/printed { Ink, Printed, csv_of, filler, spaced, spread, three_pages, with_line }
-import ./revising/carrying { asked, ledger_with, read, revise, stance, ticked }
-import ./rules/findings { Standards }
-import ./rules/ledger { Ledger }
-import ./sample_proofs {
+import ../helpers { drop_file, open_small_proofs }
+import ../reading/printed { Ink, Printed, csv_of, filler, spaced, spread, three_pages, with_line }
+import ../revising/carrying { asked, ledger_with, read, revise, stance, ticked }
+import ../rules/findings { Standards }
+import ../rules/ledger { Ledger }
+import ../sample_proofs {
   bad, entries, first_proofs, indented_by, loose, marked, open_book, open_proofs, open_revise,
   with_indents,
 }
@@ -43,8 +43,8 @@ test "a tick that was saved without an edition is kept, and asking clears it" wi
 
 test "ticks without an edition are carried over, and stand on the revise" {
   var first = read(loose("book") + loose("pond")), second = read(bad("pond") + loose("book"))
-  first.edition.ticked_of_old = Set.of([0])
-  second.edition.ticked_of_old = Set.of([0])
+  first.edition.ticked_outside_ledger = Set.of([0])
+  second.edition.ticked_outside_ledger = Set.of([0])
   var ledger = ledger_with(first, 1, asked)
   _ = revise(edit ledger, first, second)
   expect [stance(ledger, first, 0), stance(ledger, second, 0)].all(it => it == ticked)
@@ -53,8 +53,8 @@ test "ticks without an edition are carried over, and stand on the revise" {
 
 test "a tick without an edition doesn't stand on a revise that has lost the indent" {
   var first = read(loose("book")), second = read(indented_by(0.0, "book"))
-  first.edition.ticked_of_old = Set.of([0])
-  second.edition.ticked_of_old = Set.of([0])
+  first.edition.ticked_outside_ledger = Set.of([0])
+  second.edition.ticked_outside_ledger = Set.of([0])
   var ledger = Ledger()
   _ = revise(edit ledger, first, second)
   expect (stance(ledger, first, 0), stance(ledger, second, 0)) == (ticked, :clear)
