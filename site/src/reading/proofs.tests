@@ -1,4 +1,5 @@
 import ./word_table { write_words }
+import ../rules/book { Place }
 import ../rules/findings { Standards, inspect }
 import ../setting/sample
 import ../setting/typesetter { Design, typeset }
