@@ -1,8 +1,9 @@
 // An earlier build lacked some of today's passes, and so made another book of the same file. What
 // it saved can only be found by reading the file again as it did.
 import ./forms { lacks_whites }
+import ../reading/draft { Draft }
 import ../reading/ink { with_heights_of_type }
-import ../reading/proofs { checked_sheets, proofs_of, read_sheets }
+import ../reading/proofs { body_of, read_body, remove_heads_and_numbers }
 import ../reading/word_table { read_table }
 import ../revising/pairing { pair_up }
 import ../rules/book { Book }
@@ -10,16 +11,19 @@ import ../rules/ledger { Edition, Ledger }
 
 // Ticks without ink were saved for this book. Stray marks, running heads and numbers in the margins
 // all have a say in its em, and so in where its words are.
-pub fn read_without_removing_any_words(table: Str) -> Book {
-  proofs_of(checked_sheets(with_heights_of_type(read_table(table).boxes)), Set<Text>()).book
-}
+pub fn read_without_removing_any_words(table: Str) -> Book { book_from(draft_of(table)) }
 
 // Decisions without whites were saved for this book, and so were the numberings of their time.
 pub fn read_without_removing_stray_marks(table: Str) -> Book {
-  boxes = with_heights_of_type(read_table(table).boxes)
-  sheets = checked_sheets(boxes)
-  read_sheets(boxes, sheets).book
+  var draft = draft_of(table)
+  _ = remove_heads_and_numbers(edit draft)
+  book_from(draft)
 }
+
+fn draft_of(table: Str) -> Draft { Draft(with_heights_of_type(read_table(table).boxes)) }
+
+// It needs no compounds, since those only matter to a trial resetting.
+fn book_from(take draft: Draft) -> Book { read_body(body_of(take draft.sheets), Set<Text>()).0 }
 
 // Both books are one file, which was misread for its stray marks. A tick is kept if its paragraph
 // has the same lines, and a request if that's found at all. Nothing that the file has now is

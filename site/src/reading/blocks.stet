@@ -4,7 +4,7 @@ import ./rows { Row, Sheet, are_apart, in_line, is_small }
 import ../setting/manuscript { is_chapter_line }
 
 // The rows have to be measured from their margins, since a block may run on over a page turn.
-pub fn mark_blocks(edit sheets: List<Sheet>, leading: Int, text_size: Int?) {
+pub fn flag_blocks(edit sheets: List<Sheet>, leading: Int, text_size: Int?) {
   for edit sheet in sheets {
     for i in 1..sheet.rows.size {
       (above, row) = (sheet.rows[i - 1], sheet.rows[i])

@@ -8,7 +8,7 @@ import ../rules/book { em }
 // running foot, if they do.
 data Usual { size: Int, leading: Int, foot: Int? }
 
-// Returns how many rows there were. The furniture has to have been marked.
+// Returns how many rows there were.
 pub fn remove_footnotes(edit sheets: List<Sheet>, text_size: Int?) -> Int {
   size = text_size else return 0
   leading = leading_of(sheets, size, row => row.middle)

@@ -11,7 +11,7 @@ data Block { top: Int, bottom: Int, width: Int, text_size: Int? }
 data Body { ys: List<Int>, width: Int, carries_on: Bool, breaks_off: Bool }
 
 // If a file numbers its lines, all count.
-pub fn mark_furniture(edit sheets: List<Sheet>, leading: Int, text_size: Int?) {
+pub fn flag_furniture(edit sheets: List<Sheet>, leading: Int, text_size: Int?) {
   if sheets[0].rows[0].number is not none { return }
   bodies = sheets.map(sheet => body_of(sheet.rows, leading, text_size))
   block = Block {
@@ -77,7 +77,7 @@ fn is_in_company(rows: [Row], at: Int, leading: Int) -> Bool {
 
 fn begins_in_lower_case(row: Row) -> Bool { unicode.is_lower(row.words[0].text.char_list()[0]) }
 
-// Returns how many rows were marked.
+// Returns how many rows were flagged.
 pub fn remove_furniture(edit sheets: List<Sheet>) -> Int {
   count = sheets.sum(sheet => sheet.rows.count(row => row.is_furniture))
   for edit sheet in sheets { sheet.rows.retain(row => not row.is_furniture) }

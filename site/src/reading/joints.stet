@@ -5,8 +5,7 @@ import ./rows { Sheet }
 import ../rules/book { Joint }
 import ../rules/line_ends { has_final_hyphen, meet_at_slash_or_dash }
 
-// The captions have to have been marked.
-pub fn mark_joints(edit sheets: List<Sheet>, compounds: Set<Text>) {
+pub fn flag_joints(edit sheets: List<Sheet>, compounds: Set<Text>) {
   var next_word = ""
   for at in reverse 0..sheets.size {
     for i in reverse 0..sheets[at].rows.size {

@@ -1,10 +1,9 @@
 // Finds the numbers that are printed in the margins, half an em or more outside the justified text.
 import ./contents { is_contents_entry }
-import ./footnotes { remove_footnotes }
-import ./furniture { mark_furniture, remove_furniture }
 import ./measure { full_extent_of, is_justified, margins_of }
 import ./page_numbers { is_in_digits }
-import ./rows { Row, Sheet, Source, leading_of, rounding, text_size_of, tolerance }
+import ./proofs { body_of }
+import ./rows { Row, Sheet, Source, rounding, tolerance }
 import ../rules/book { em }
 
 // Its edges are measured from the right margin.
@@ -43,12 +42,7 @@ fn text_of(sheets: [Sheet]) -> List<Sheet> {
   })
 
   text.retain(sheet => not sheet.rows.is_empty())
-  if text.is_empty() { return text }
-  size = text_size_of(text)
-  mark_furniture(edit text, leading_of(text, size, row => row.y), size)
-  _ = remove_footnotes(edit text, size)
-  _ = remove_furniture(edit text)
-  text
+  if text.is_empty() { text } else { take body_of(text).sheets }
 }
 
 fn trimmed(row: Row) -> Row? {

@@ -7,7 +7,7 @@ import ../setting/manuscript { is_chapter_line }
 // `is_set_off` says that the row has a little white above it, or the page's edge.
 data Spot { sheet: Int, row: Int, is_set_off: Bool }
 
-pub fn mark_pictures(edit sheets: List<Sheet>, measure: Int, text_size: Int?) {
+pub fn flag_pictures(edit sheets: List<Sheet>, measure: Int, text_size: Int?) {
   // A file that numbers its lines may measure from the foot of the page.
   leading = leading_of(sheets, text_size, row => row.middle).abs()
   var spots = List<Spot>()

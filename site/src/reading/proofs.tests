@@ -1,4 +1,4 @@
-import ./word_table { write_words }
+import ./word_table { Unreadable, write_words }
 import ../rules/book { Place }
 import ../rules/findings { Standards, inspect }
 import ../setting/sample

@@ -1,14 +1,26 @@
 // Finds the words that are no part of any line: a stamp across the page, or a speck in a scan.
 import unicode
 import ./capitals { is_twice, may_be_in_capital }
+import ./draft { Draft, remove_boxes }
+import ./ink { with_heights_of_type }
 import ./margin_numbers { find_margin_numbers }
 import ./rows { Row, Sheet, Source, row_reach, sheets_of, show_leading, text_size_of, usual_step }
 import ./word_table { WordBox }
 import ../rules/book { em }
 
-// Some marks hide others, so this is called until it finds none. A large letter comes last, since
-// it may prove to be a drop capital once the rest have gone.
-pub fn find_stray_marks(sheets: [Sheet], boxes: [WordBox]) -> List<Source> {
+// Some marks hide others, so this goes on until it finds none. A mark has a say in the em and in
+// what the heights mean, so those are worked out again each time.
+pub fn without_stray_marks(take words: List<WordBox>) -> Draft {
+  loop {
+    draft = Draft(with_heights_of_type(words))
+    marks = find_stray_marks(draft.sheets, draft.boxes)
+    if marks.is_empty() { return draft }
+    remove_boxes(edit words, marks)
+  }
+}
+
+// A large letter comes last, since it may prove to be a drop capital once the rest have gone.
+fn find_stray_marks(sheets: [Sheet], boxes: [WordBox]) -> List<Source> {
   if boxes.any(box => box.depth is :line(_, none, _)) { return [] }
   text_size = text_size_of(sheets)
   tall = sheets.flat_map(sheet => stamps_on(sheet, text_size))
