@@ -1,6 +1,10 @@
 // Finds the lines that are set as a block, as a quotation's are. One that's indented on both sides
 // looks centered, and would pass for a heading.
-import ./rows { Row, Sheet, are_apart, in_line, is_small }
+import ./endings { ends_sentence }
+import ./leading { are_apart }
+import ./rows { Row, Sheet }
+import ./tolerances { in_line }
+import ./type_sizes { is_large, is_small }
 import ../setting/manuscript { is_chapter_line }
 
 // The rows have to be measured from their margins, since a block may run on over a page turn.
@@ -18,7 +22,7 @@ pub fn flag_blocks(edit sheets: List<Sheet>, leading: Int, text_size: Int?) {
   for at in 1..sheets.size {
     (before, sheet) = (sheets[at - 1], sheets[at])
     last = before.rows[before.rows.size - 1]
-    runs_on = sheet.page == before.page + 1 and not last.ends_sentence()
+    runs_on = sheet.page == before.page + 1 and not ends_sentence(last.words)
     if runs_on and make_block(last, sheet.rows[0], text_size) {
       sheets[at].rows[0].is_in_block = true
     }
@@ -33,7 +37,7 @@ fn make_block(above: Row, below: Row, text_size: Int?) -> Bool {
 }
 
 fn is_plain(row: Row, text_size: Int?) -> Bool {
-  not row.is_large(text_size)
+  not is_large(row.size, text_size)
     and not is_small(row.size, text_size)
     and not is_chapter_line(row.text())
 }

@@ -1,7 +1,11 @@
 // Finds drop capitals. They have to be kept out while words are gathered into rows, since one
 // that's level with a row would join it, and any other would make a row of its own.
 import unicode
-import ./rows { Row, gather, percentile, rounding, tolerance }
+import ./gathering { gather }
+import ./percentiles { percentile }
+import ./rows { Row }
+import ./tolerances { tolerance }
+import ./type_sizes { is_twice }
 import ../rules/book { Capital, Word, em }
 
 const opening_quotes: List<Text> = ["\"", "'", "“", "‘", "„", "‚", "«", "‹", "»", "›"]
@@ -57,8 +61,6 @@ fn find_initials(singles: [Row]) -> List<Initial> {
 
   initials
 }
-
-pub fn is_twice(height: Int, size: Int) -> Bool { height + rounding >= 2 * size }
 
 pub fn may_be_in_capital(text: Str) -> Bool { is_one_letter(text) or opening_quotes.has(text) }
 

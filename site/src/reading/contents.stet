@@ -1,6 +1,7 @@
 // Finds the entries on a contents page.
 import ./page_numbers { is_page_number }
-import ./rows { Row, rounding }
+import ./rows { Row }
+import ./tolerances { rounding }
 import ../rules/book { em }
 
 // It ends in a page number, and the gap before that is over two ems and over twice each other gap.

@@ -1,5 +1,6 @@
 // A file's words with the sheets that they make, for as long as words may still be removed.
-import ./rows { Sheet, Source, sheets_of }
+import ./gathering { sheets_of }
+import ./rows { Sheet, Source }
 import ./touching { join_touching_words }
 import ./word_table { Unreadable, WordBox }
 

@@ -1,7 +1,9 @@
 // Finds footnotes: the rows at the foot of a page, below white space under its text, whose type is
 // no more than nine tenths of the text's size.
 import ./contents { is_contents_entry }
-import ./rows { Row, Sheet, is_small, leading_of }
+import ./leading { leading_of }
+import ./rows { Row, Sheet }
+import ./type_sizes { is_small }
 import ../rules/book { em }
 
 // What most of the book's text is like. `foot` is where most pages begin to have a folio or a
@@ -50,6 +52,7 @@ fn usual_foot(sheets: [Sheet]) -> Int? {
 fn is_foot(rows: [Row], at: Int, usual: Usual) -> Bool {
   row = rows[at]
   if not is_small(row.size, usual.size) { return row.is_furniture or row.is_only_a_number() }
+
   if row.is_only_a_number() { return is_below_white(rows, at, usual) }
   row.is_furniture and usual.foot is some(foot) and row.y > foot - usual.leading / 2
 }

@@ -1,7 +1,12 @@
 // Finds the running heads, folios and printer's slugs that stand alone, above or below where the
 // pages have their text. These needn't repeat, and are found even in a short file.
 import unicode
-import ./rows { Row, Sheet, are_apart, is_small, percentile, tolerance }
+import ./endings { ends_sentence }
+import ./leading { are_apart }
+import ./percentiles { percentile }
+import ./rows { Row, Sheet }
+import ./tolerances { tolerance }
+import ./type_sizes { is_large, is_small }
 
 // Where the pages have their text, and how wide that is.
 data Block { top: Int, bottom: Int, width: Int, text_size: Int? }
@@ -42,7 +47,7 @@ fn Block.is_head_or_folio(self, row: Row, body: Body) -> Bool {
 
 // The block's top and bottom, stretched to take in the rows of this page that read as text.
 fn Block.reach_on(self, sheet: Sheet) -> (Int, Int) {
-  first = sheet.rows.first_where(row => row.is_large(@text_size) or @reads_as_prose(row))?.y
+  first = sheet.rows.first_where(row => is_large(row.size, @text_size) or @reads_as_prose(row))?.y
   last = sheet.rows.last_where(row => @reads_as_prose(row))?.y
   (min(@top, first else @top), max(@bottom, last else @bottom))
 }
@@ -53,7 +58,7 @@ fn Block.reads_as_prose(self, row: Row) -> Bool {
   is_full = 5 * width > 4 * @width and row.gaps().all(gap => 4 * gap < width)
   not is_small(row.size, @text_size)
     and not row.is_only_a_number()
-    and (is_full or row.ends_sentence())
+    and (is_full or ends_sentence(row.words))
 }
 
 fn body_of(rows: [Row], leading: Int, text_size: Int?) -> Body {
@@ -66,7 +71,7 @@ fn body_of(rows: [Row], leading: Int, text_size: Int?) -> Body {
       and rows[i].left() <= margin + tolerance
       and begins_in_lower_case(rows[i]),
     breaks_off: kept.last_where(i => not is_small(rows[i].size, text_size)) is some(i)
-      and not rows[i].ends_sentence(),
+      and not ends_sentence(rows[i].words),
   }
 }
 

@@ -1,6 +1,6 @@
 // Tesseract gives the box of a word's ink, in which "by" is twice as tall as "on". Footnotes and
 // headings are known by the size of their type, so that's worked out from each word's letters.
-import ./rows { percentile }
+import ./percentiles { percentile }
 import ./word_table { Depth, WordBox }
 
 // These are in ems, and are Times's.

@@ -1,7 +1,8 @@
 // Makes a book's lines from the rows of its text, and gives each its place.
 import ./contents { is_contents_entry }
+import ./leading { are_apart }
 import ./roles { role_of }
-import ./rows { Row, Sheet, are_apart }
+import ./rows { Row, Sheet }
 import ../rules/book { Book, Format, Line, Place }
 
 // `top` is how far down the paper a full page's text begins, and `indent` is a paragraph's.

@@ -3,7 +3,8 @@ import ./contents { is_contents_entry }
 import ./measure { full_extent_of, is_justified, margins_of }
 import ./page_numbers { is_in_digits }
 import ./proofs { body_of }
-import ./rows { Row, Sheet, Source, rounding, tolerance }
+import ./rows { Row, Sheet, Source }
+import ./tolerances { rounding, tolerance }
 import ../rules/book { em }
 
 // Its edges are measured from the right margin.

@@ -1,5 +1,8 @@
 // Finds each page's margins, and the width of a full line.
-import ./rows { Sheet, in_line, percentile, tolerance }
+import ./endings { ends_sentence }
+import ./percentiles { percentile }
+import ./rows { Sheet }
+import ./tolerances { in_line, tolerance }
 import ../rules/book { Word }
 
 // At 300 to the inch, a scan's pixel is no more than this.
@@ -72,7 +75,7 @@ fn measure_of(sheets: [Sheet], full_extent: Int) -> Int {
   var least = full_extent - pixel
   for sheet in sheets {
     for row in sheet.rows {
-      if row.right() >= full_extent - in_line / 2 and not row.ends_sentence() {
+      if row.right() >= full_extent - in_line / 2 and not ends_sentence(row.words) {
         least = min(least, row.right())
       }
     }
@@ -118,7 +121,7 @@ fn margin_of_run_on(sheets: [Sheet], side: Int, full_extent: Int) -> Int? {
     (before, sheet) = (sheets[i - 1], sheets[i])
     last = before.rows[before.rows.size - 1]
     runs_on =
-      last.right() - leftmost(before) >= full_extent - tolerance and not last.ends_sentence()
+      last.right() - leftmost(before) >= full_extent - tolerance and not ends_sentence(last.words)
     if sheet.page % 2 == side and runs_on { return leftmost(sheet) }
   }
 

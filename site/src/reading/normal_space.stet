@@ -1,5 +1,8 @@
 // Works out how wide a word space is when it hasn't been stretched.
-import ./rows { Row, Sheet, in_line, is_small, percentile, rounding, tolerance }
+import ./percentiles { percentile }
+import ./rows { Row, Sheet }
+import ./tolerances { in_line, rounding, tolerance }
+import ./type_sizes { is_small }
 import ../rules/book { em }
 import ../setting/metrics { normal_space }
 

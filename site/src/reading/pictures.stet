@@ -1,7 +1,11 @@
 // Finds where a paragraph runs on past a picture. A file shows one only as white space, which may
 // have a caption in it.
 import ./contents { is_contents_entry }
-import ./rows { Row, Sheet, breaks_off, is_small, leading_of, tolerance }
+import ./endings { breaks_off }
+import ./leading { leading_of }
+import ./rows { Row, Sheet }
+import ./tolerances { tolerance }
+import ./type_sizes { is_small }
 import ../setting/manuscript { is_chapter_line }
 
 // `is_set_off` says that the row has a little white above it, or the page's edge.

@@ -9,14 +9,17 @@ import ./draft { Draft }
 import ./footnotes { remove_footnotes }
 import ./furniture { flag_furniture, remove_furniture }
 import ./joints { flag_joints }
+import ./leading { leading_of }
 import ./lines { Frame, book_of }
 import ./margin_numbers { find_margin_numbers }
 import ./measure { align_with_margins }
 import ./normal_space { normal_space_of, paragraph_indent_of }
+import ./percentiles { percentile }
 import ./pictures { flag_pictures }
-import ./rows { Sheet, leading_of, percentile, text_size_of }
+import ./rows { Sheet }
 import ./running_heads { take_running_heads }
 import ./stray_marks { without_stray_marks }
+import ./type_sizes { text_size_of }
 import ./word_table { WordTable, read_table }
 import ../rules/book { Book, Format }
 

@@ -1,6 +1,10 @@
 // Decides which lines are headings, and which begin paragraphs.
+import ./endings { breaks_off }
+import ./leading { are_apart }
 import ./lines { Frame }
-import ./rows { Row, are_apart, breaks_off, in_line, tolerance }
+import ./rows { Row }
+import ./tolerances { in_line, tolerance }
+import ./type_sizes { is_large }
 import ../rules/book { Format, Line, em }
 import ../setting/manuscript { is_chapter_line }
 
@@ -38,8 +42,8 @@ fn looks_like_heading(line: Line, before: [Line], rows: [Row], at: Int, frame: F
 // It's in large type, and ordinary text doesn't go on right under it.
 fn is_displayed(rows: [Row], at: Int, frame: Frame) -> Bool {
   below = rows.get(at + 1) else return false
-  rows[at].is_large(frame.text_size)
-    and (below.is_large(frame.text_size) or are_apart(rows[at], below, frame.format.leading))
+  is_large(rows[at].size, frame.text_size)
+    and (is_large(below.size, frame.text_size) or are_apart(rows[at], below, frame.format.leading))
 }
 
 fn starts_paragraph(line: Line, above: Line, rows: [Row], at: Int, frame: Frame) -> Bool {

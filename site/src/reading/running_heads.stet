@@ -1,8 +1,11 @@
 // Finds the running heads, feet and folios that show what they are by repeating. Those may have two
 // lines, or be close to the text.
 import unicode
+import ./leading { leading_of }
 import ./page_numbers { is_page_number }
-import ./rows { Row, Sheet, leading_of, rounding, text_size_of }
+import ./rows { Row, Sheet }
+import ./tolerances { rounding }
+import ./type_sizes { text_size_of }
 
 type Edge = head | foot
 

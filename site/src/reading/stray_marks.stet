@@ -1,10 +1,13 @@
 // Finds the words that are no part of any line: a stamp across the page, or a speck in a scan.
 import unicode
-import ./capitals { is_twice, may_be_in_capital }
+import ./capitals { may_be_in_capital }
 import ./draft { Draft, remove_boxes }
+import ./gathering { row_reach, sheets_of }
 import ./ink { with_heights_of_type }
+import ./leading { show_leading, usual_step }
 import ./margin_numbers { find_margin_numbers }
-import ./rows { Row, Sheet, Source, row_reach, sheets_of, show_leading, text_size_of, usual_step }
+import ./rows { Row, Sheet, Source }
+import ./type_sizes { is_twice, text_size_of }
 import ./word_table { WordBox }
 import ../rules/book { em }
 

@@ -3,7 +3,7 @@ import storage
 import ./desk
 import ./lens
 import ../older/saves
-import ../reading/rows { tolerance }
+import ../reading/tolerances { tolerance }
 import ../revising/carrying { Change, Outcome, carry_over }
 import ../rules/book { Book }
 import ../rules/findings { Finding, kind_of }
