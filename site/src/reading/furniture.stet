@@ -2,9 +2,9 @@
 // pages have their text. These needn't repeat, and are found even in a short file.
 import unicode
 import ./endings { ends_sentence }
-import ./leading { are_apart }
 import ./percentiles { percentile }
 import ./rows { Row, Sheet }
+import ./text_type { TextType }
 import ./tolerances { tolerance }
 import ./type_sizes { is_large, is_small }
 
@@ -13,36 +13,41 @@ data Block { top: Int, bottom: Int, width: Int, text_size: Int? }
 
 // A page's rows that have another close above or below them. `carries_on` says that they begin in
 // the middle of a sentence, and so as high up as text goes. `breaks_off` says that they end in one.
-data Body { ys: List<Int>, width: Int, carries_on: Bool, breaks_off: Bool }
+data Cluster { ys: List<Int>, width: Int, carries_on: Bool, breaks_off: Bool }
 
 // If a file numbers its lines, all count.
-pub fn flag_furniture(edit sheets: List<Sheet>, leading: Int, text_size: Int?) {
+pub fn flag_furniture(edit sheets: List<Sheet>, text: TextType) {
   if sheets[0].rows[0].number is not none { return }
-  bodies = sheets.map(sheet => body_of(sheet.rows, leading, text_size))
+  clusters = sheets.map(sheet => cluster_of(sheet.rows, text))
+  slack = text.leading / 2
   block = Block {
-    top: (percentile(bodies.filter_map(body => body.ys.first()), 10) else return) - leading / 2,
-    bottom: (percentile(bodies.filter_map(body => body.ys.last()), 90) else return) + leading / 2,
-    width: bodies.map(body => body.width).max() else return,
-    text_size,
+    top: (percentile(clusters.filter_map(cluster => cluster.ys.first()), 10) else return) - slack,
+    bottom: (percentile(clusters.filter_map(cluster => cluster.ys.last()), 90) else return) + slack,
+    width: clusters.map(cluster => cluster.width).max() else return,
+    text_size: text.size,
   }
 
   // In a file of a few pages, or of short chapters, no page may show how far the text can reach.
-  full_pages = min(bodies.count(body => body.carries_on), bodies.count(body => body.breaks_off))
+  full_pages = min(
+    clusters.count(cluster => cluster.carries_on),
+    clusters.count(cluster => cluster.breaks_off),
+  )
   shows_block = full_pages > max(sheets.size / 10, 2)
   is_one_page = sheets.size == 1
   for i, edit sheet in sheets {
     (top, bottom) = if shows_block { (block.top, block.bottom) } else { block.reach_on(sheet) }
     for edit row in sheet.rows {
-      is_outside = not (top <= row.y <= bottom or bodies[i].ys.has(row.y))
-      row.is_furniture = is_outside and (not is_one_page or block.is_head_or_folio(row, bodies[i]))
+      is_outside = not (top <= row.y <= bottom or clusters[i].ys.has(row.y))
+      row.is_furniture =
+        is_outside and (not is_one_page or block.is_head_or_folio(row, clusters[i]))
     }
   }
 }
 
 // With no other page to go by, a row is kept unless it could hardly be anything else.
-fn Block.is_head_or_folio(self, row: Row, body: Body) -> Bool {
+fn Block.is_head_or_folio(self, row: Row, cluster: Cluster) -> Bool {
   if row.y > @bottom { return row.is_only_a_number() }
-  body.carries_on or is_small(row.size, @text_size)
+  cluster.carries_on or is_small(row.size, @text_size)
 }
 
 // The block's top and bottom, stretched to take in the rows of this page that read as text.
@@ -61,23 +66,23 @@ fn Block.reads_as_prose(self, row: Row) -> Bool {
     and (is_full or ends_sentence(row.words))
 }
 
-fn body_of(rows: [Row], leading: Int, text_size: Int?) -> Body {
-  kept = List.filled_by(rows.size, i => i).filter(i => is_in_company(rows, i, leading))
+fn cluster_of(rows: [Row], text: TextType) -> Cluster {
+  kept = List.filled_by(rows.size, i => i).filter(i => is_in_company(rows, i, text))
   margin = kept.map(i => rows[i].left()).min() else 0
-  Body {
+  Cluster {
     ys: kept.map(i => rows[i].y),
     width: (kept.map(i => rows[i].right()).max() else 0) - margin,
     carries_on: kept.first() is some(i)
       and rows[i].left() <= margin + tolerance
       and begins_in_lower_case(rows[i]),
-    breaks_off: kept.last_where(i => not is_small(rows[i].size, text_size)) is some(i)
+    breaks_off: kept.last_where(i => not is_small(rows[i].size, text.size)) is some(i)
       and not ends_sentence(rows[i].words),
   }
 }
 
-fn is_in_company(rows: [Row], at: Int, leading: Int) -> Bool {
-  (at > 0 and not are_apart(rows[at - 1], rows[at], leading))
-    or (at + 1 < rows.size and not are_apart(rows[at], rows[at + 1], leading))
+fn is_in_company(rows: [Row], at: Int, text: TextType) -> Bool {
+  (at > 0 and not text.are_apart(rows[at - 1], rows[at]))
+    or (at + 1 < rows.size and not text.are_apart(rows[at], rows[at + 1]))
 }
 
 fn begins_in_lower_case(row: Row) -> Bool { unicode.is_lower(row.words[0].text.char_list()[0]) }

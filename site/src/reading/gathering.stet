@@ -1,8 +1,8 @@
 // Gathers a file's loose words into the rows that they're printed in.
 import ./capitals { gather_around_capitals }
-import ./leading { usual_leading }
 import ./percentiles { percentile }
 import ./rows { Row, Sheet, Source }
+import ./text_type { usual_leading }
 import ./tolerances { rounding }
 import ./word_table { WordBox }
 import ../rules/book { Word }
@@ -32,15 +32,20 @@ fn rows_of(boxes: [WordBox], on_page: [Int], scale: F64) -> List<Row> {
 
 // Joins rows of one word, which are in order down the page, into the rows that are printed.
 pub fn gather(singles: [Row]) -> List<Row> {
-  var rows = List<Row>(), start = 0
-  for end in 1..=singles.size {
-    if end == singles.size or singles[end].y - singles[end - 1].y > row_reach {
-      rows.push(joined(singles[start..end]))
+  row_ranges(singles.map(single => single.y)).map(((start, end)) => joined(singles[start..end]))
+}
+
+// Given the depths of a page's words in order, says where each row's begin and end among them.
+pub fn row_ranges(depths: [Int]) -> List<(Int, Int)> {
+  var ranges = List<(Int, Int)>(), start = 0
+  for end in 1..=depths.size {
+    if end == depths.size or depths[end] - depths[end - 1] > row_reach {
+      ranges.push((start, end))
       start = end
     }
   }
 
-  rows
+  ranges
 }
 
 fn joined(singles: [Row]) -> Row {

@@ -1,15 +1,17 @@
 // Makes a book's lines from the rows of its text, and gives each its place.
 import ./contents { is_contents_entry }
-import ./leading { are_apart }
 import ./roles { role_of }
 import ./rows { Row, Sheet }
+import ./text_type { TextType }
 import ../rules/book { Book, Format, Line, Place }
 
-// `top` is how far down the paper a full page's text begins, and `indent` is a paragraph's.
-pub data Frame { format: Format, top: Int, text_size: Int?, indent: Int? }
+// How the text is set. `space` is the normal one, `top` is how far down the paper a full page's
+// text begins, and `indent` is a paragraph's.
+pub data Frame { text: TextType, measure: Int, space: Int, top: Int, indent: Int? }
 
 pub fn book_of(sheets: [Sheet], frame: Frame) -> Book {
-  var book = Book(frame.format)
+  var book =
+    Book(Format { measure: frame.measure, space: frame.space, leading: frame.text.leading })
   for sheet in sheets {
     for at, top in tops_of(sheet.rows, frame) {
       var line = line_of(sheet, at, top, frame)
@@ -28,7 +30,7 @@ pub fn book_of(sheets: [Sheet], frame: Frame) -> Book {
 
 // How far down its page each row is drawn. Long stretches of white are shortened.
 fn tops_of(rows: [Row], frame: Frame) -> List<Int> {
-  leading = frame.format.leading
+  leading = frame.text.leading
   first = if rows[0].number is none { (rows[0].y - frame.top).clamp(0, 12 * leading) } else { 0 }
   var tops: List<Int> = [first]
   for i in 1..rows.size {
@@ -41,7 +43,7 @@ fn tops_of(rows: [Row], frame: Frame) -> List<Int> {
 // It has yet to be given its paragraph.
 fn line_of(sheet: Sheet, at: Int, top: Int, frame: Frame) -> Line {
   row = sheet.rows[at]
-  follows_white = at > 0 and are_apart(sheet.rows[at - 1], row, frame.format.leading)
+  follows_white = at > 0 and frame.text.are_apart(sheet.rows[at - 1], row)
   Line {
     place: Place { page: sheet.page, line: row.number else (at + 1) },
     paragraph: 0,

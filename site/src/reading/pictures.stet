@@ -2,8 +2,8 @@
 // have a caption in it.
 import ./contents { is_contents_entry }
 import ./endings { breaks_off }
-import ./leading { leading_of }
 import ./rows { Row, Sheet }
+import ./text_type { TextType }
 import ./tolerances { tolerance }
 import ./type_sizes { is_small }
 import ../setting/manuscript { is_chapter_line }
@@ -11,23 +11,24 @@ import ../setting/manuscript { is_chapter_line }
 // `is_set_off` says that the row has a little white above it, or the page's edge.
 data Spot { sheet: Int, row: Int, is_set_off: Bool }
 
-pub fn flag_pictures(edit sheets: List<Sheet>, measure: Int, text_size: Int?) {
+pub fn flag_pictures(edit sheets: List<Sheet>, measure: Int, text: TextType) {
   // A file that numbers its lines may measure from the foot of the page.
-  leading = leading_of(sheets, text_size, row => row.middle).abs()
+  var by_middles = text.by_middles(sheets)
+  by_middles.leading = by_middles.leading.abs()
   var spots = List<Spot>()
   for at, edit sheet in sheets {
     spots.push(Spot { sheet: at, row: 0, is_set_off: true })
     for i in 1..sheet.rows.size {
       step = (sheet.rows[i].middle - sheet.rows[i - 1].middle).abs()
-      spots.push(Spot { sheet: at, row: i, is_set_off: 10 * step > 12 * leading })
+      spots.push(Spot { sheet: at, row: i, is_set_off: by_middles.has_some_white(step) })
       sheet.rows[i].has_unnumbered_white =
-        sheet.rows[i].number is not none and 10 * step > 14 * leading
+        sheet.rows[i].number is not none and by_middles.has_blank_line(step)
     }
   }
 
   var at = 0
   while at < spots.size - 1 {
-    length = caption_length(sheets, spots[at..], measure, text_size)
+    length = caption_length(sheets, spots[at..], measure, text.size)
     at += 1
     if length is some(lines) {
       for spot in spots[at..at + lines] { sheets[spot.sheet].rows[spot.row].is_caption = true }

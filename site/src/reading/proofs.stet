@@ -9,7 +9,6 @@ import ./draft { Draft }
 import ./footnotes { remove_footnotes }
 import ./furniture { flag_furniture, remove_furniture }
 import ./joints { flag_joints }
-import ./leading { leading_of }
 import ./lines { Frame, book_of }
 import ./margin_numbers { find_margin_numbers }
 import ./measure { align_with_margins }
@@ -19,9 +18,9 @@ import ./pictures { flag_pictures }
 import ./rows { Sheet }
 import ./running_heads { take_running_heads }
 import ./stray_marks { without_stray_marks }
-import ./type_sizes { text_size_of }
+import ./text_type { TextType, text_type_of }
 import ./word_table { WordTable, read_table }
-import ../rules/book { Book, Format }
+import ../rules/book { Book }
 
 // The book, and what she's told about how it was read.
 pub data Proofs {
@@ -35,13 +34,7 @@ pub data Proofs {
 }
 
 // The rows of the text alone, and how many others there were.
-pub data Body {
-  sheets: List<Sheet>,
-  text_size: Int?,
-  leading: Int,
-  furniture_count: Int,
-  footnote_count: Int,
-}
+pub data Body { sheets: List<Sheet>, text: TextType, furniture_count: Int, footnote_count: Int }
 
 pub fn read_proofs(text: Str) -> Proofs {
   WordTable { boxes, renumbered_count } = take read_table(text)
@@ -70,8 +63,8 @@ pub fn read_proofs(text: Str) -> Proofs {
   }
 }
 
-// Returns how many there were of each. These go before anything is measured for the book, since
-// that changes the em.
+// Returns how many there were of each. Removing them changes the em, so it's done before anything
+// is measured for the book.
 pub fn remove_heads_and_numbers(edit draft: Draft) -> (Int, Int) {
   // A head may have its folio in the margin, so it's taken before numbers are looked for there.
   heads = take_running_heads(edit draft.sheets)
@@ -80,42 +73,43 @@ pub fn remove_heads_and_numbers(edit draft: Draft) -> (Int, Int) {
   (heads.size, numbers.size)
 }
 
-// Finding the numbers in the margins takes a first try at this, since the text shows the margins.
+// Leaves just the text. `find_margin_numbers` does this to a copy too, to see where the margins
+// are.
 pub fn body_of(take sheets: List<Sheet>) -> Body {
-  text_size = text_size_of(sheets)
-  leading = leading_of(sheets, text_size, row => row.y)
+  text = text_type_of(sheets, row => row.y)
 
-  // Furniture is only flagged at first. Footnotes are looked for above it, and finding them mends
-  // `is_furniture`, since a note of one line, or the line above a note, can stand alone as it does.
-  flag_furniture(edit sheets, leading, text_size)
-  footnote_count = remove_footnotes(edit sheets, text_size)
+  // Furniture is flagged before footnotes are looked for above it, and is only removed afterward.
+  // A note of one line, or the line above a note, can stand alone as a folio does, so finding the
+  // notes corrects `is_furniture`.
+  flag_furniture(edit sheets, text)
+  footnote_count = remove_footnotes(edit sheets, text)
   furniture_count = remove_furniture(edit sheets)
-  Body { sheets, text_size, leading, furniture_count, footnote_count }
+  Body { sheets, text, furniture_count, footnote_count }
 }
 
 // Returns the book, and whether its normal space is a guess. A page's last row is now followed by
 // the next one's first, so these passes can see across a page turn.
 pub fn read_body(take body: Body, compounds: Set<Text>) -> (Book, Bool) {
-  Body { sheets: unaligned, text_size, leading, .. } = take body
-  var sheets = unaligned
+  text = body.text
+  var sheets = take body.sheets
 
-  // A folio or a slug may lie outside the margins, so those couldn't be found any sooner. All that
-  // follows needs the words to be measured from them.
+  // The margins have waited for the furniture to go, since a folio or a slug may be outside them.
+  // All that follows needs the words to be measured from them.
   measure = align_with_margins(edit sheets)
 
   // This sets `is_caption`, `runs_on` and `has_unnumbered_white`.
-  flag_pictures(edit sheets, measure, text_size)
+  flag_pictures(edit sheets, measure, text)
 
   // This sets `ends_at`. It reads `is_caption`, since a broken word goes on after a caption.
   flag_joints(edit sheets, compounds)
 
   // This sets `is_in_block`, which only keeps a row from being a heading.
-  flag_blocks(edit sheets, leading, text_size)
+  flag_blocks(edit sheets, text)
 
   // The lines are made last, since their paragraphs and headings go by all of those flags.
-  space = normal_space_of(sheets, measure, text_size)
-  format = Format { measure, space: space.width, leading: max(leading, 1) }
+  space = normal_space_of(sheets, measure, text.size)
   top = percentile(sheets.map(sheet => sheet.rows[0].y), 25) else 0
-  frame = Frame { format, top, text_size, indent: paragraph_indent_of(sheets, measure, text_size) }
+  indent = paragraph_indent_of(sheets, measure, text.size)
+  frame = Frame { text, measure, space: space.width, top, indent }
   (book_of(sheets, frame), space.is_guess)
 }

@@ -1,11 +1,10 @@
 // Decides which lines are headings, and which begin paragraphs.
 import ./endings { breaks_off }
-import ./leading { are_apart }
 import ./lines { Frame }
 import ./rows { Row }
 import ./tolerances { in_line, tolerance }
 import ./type_sizes { is_large }
-import ../rules/book { Format, Line, em }
+import ../rules/book { Line, em }
 import ../setting/manuscript { is_chapter_line }
 
 // A line `opens` a paragraph or `continues` one. A heading opens one too.
@@ -26,36 +25,30 @@ pub fn role_of(line: Line, before: [Line], rows: [Row], at: Int, frame: Frame) -
 
 // It's short, and says "Chapter" or is centered, lowered or in large type at the top of a page.
 fn looks_like_heading(line: Line, before: [Line], rows: [Row], at: Int, frame: Frame) -> Bool {
-  (left, format) = (line.words[0].left, frame.format)
-  if not is_short(line, format) or line.is_contents_entry or rows[at].is_beside_capital {
+  left = line.words[0].left
+  if not is_short(line, frame) or line.is_contents_entry or rows[at].is_beside_capital {
     return false
   }
 
   if is_chapter_line(line.text()) { return true }
 
-  is_centered = left > 3 * em and (left + line.right() - format.measure).abs() < em
+  is_centered = left > 3 * em and (left + line.right() - frame.measure).abs() < em
   stands_out = is_centered or is_displayed(rows, at, frame)
-  if at == 0 { return stands_out or line.top > 2 * format.leading }
+  if at == 0 { return stands_out or line.top > 2 * frame.text.leading }
   stands_out and before[before.size - 1].is_heading
 }
 
 // It's in large type, and ordinary text doesn't go on right under it.
 fn is_displayed(rows: [Row], at: Int, frame: Frame) -> Bool {
   below = rows.get(at + 1) else return false
-  is_large(rows[at].size, frame.text_size)
-    and (is_large(below.size, frame.text_size) or are_apart(rows[at], below, frame.format.leading))
+  is_large(rows[at].size, frame.text.size)
+    and (is_large(below.size, frame.text.size) or frame.text.are_apart(rows[at], below))
 }
 
 fn starts_paragraph(line: Line, above: Line, rows: [Row], at: Int, frame: Frame) -> Bool {
-  if above.is_contents_entry or line.is_contents_entry or is_short(above, frame.format) {
-    return true
-  }
-
-  if rows[at].is_beside_capital {
-    return starts_beside_capital(rows[..at + 1], above, frame.format)
-  }
-
-  if at > 0 and are_apart(rows[at - 1], rows[at], frame.format.leading) { return true }
+  if above.is_contents_entry or line.is_contents_entry or is_short(above, frame) { return true }
+  if rows[at].is_beside_capital { return starts_beside_capital(rows[..at + 1], above, frame) }
+  if at > 0 and frame.text.are_apart(rows[at - 1], rows[at]) { return true }
 
   is_next = line.place.page <= above.place.page + 1
   carries_on = is_next and (breaks_off(above.words) or share_inset(above, line, frame))
@@ -63,10 +56,10 @@ fn starts_paragraph(line: Line, above: Line, rows: [Row], at: Int, frame: Frame)
 }
 
 // Whether the last of these rows begins a paragraph. Its indent is from the capital's own row.
-fn starts_beside_capital(rows: [Row], above: Line, format: Format) -> Bool {
+fn starts_beside_capital(rows: [Row], above: Line, frame: Frame) -> Bool {
   row = rows[rows.size - 1]
   if row.capital is not none { return true }
-  above.right() < format.measure
+  above.right() < frame.measure
     and not breaks_off(above.words)
     and rows.last_where(other => other.capital is not none) is some(first)
     and row.left() > first.left() + tolerance
@@ -80,4 +73,4 @@ fn share_inset(above: Line, line: Line, frame: Frame) -> Bool {
     and (left - indent).abs() > in_line
 }
 
-fn is_short(line: Line, format: Format) -> Bool { line.right() < format.measure - tolerance }
+fn is_short(line: Line, frame: Frame) -> Bool { line.right() < frame.measure - tolerance }

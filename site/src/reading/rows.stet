@@ -1,5 +1,4 @@
-// A file's pages, as the rows that are printed on them. The passes in proofs.stet set a row's
-// flags.
+// A file's pages, as the rows that are printed on them. proofs.stet says which pass sets each flag.
 import unicode
 import ./page_numbers { is_page_number }
 import ../rules/book { Capital, Joint, Word }
@@ -8,8 +7,11 @@ import ../rules/book { Capital, Joint, Word }
 // a `number` if the file gave it one.
 pub data Row {
   number: Int?,
-  // In a file that numbers its lines, `y` goes by the numbers. `middle` is measured if it can be.
+  // This puts the rows in order, and places them on the page that's drawn. It goes by the numbers
+  // in a file that numbers its lines, and otherwise by the row's highest word.
   y: Int,
+  // This is for judging a little white. It's measured wherever the file gives tops, so it sees what
+  // line numbers don't, and it goes by the median word, so a note's raised number doesn't move it.
   middle: Int,
   // How tall its type is, if the file gives heights.
   size: Int?,

@@ -1,15 +1,12 @@
 // Finds the running heads, feet and folios that show what they are by repeating. Those may have two
 // lines, or be close to the text.
 import unicode
-import ./leading { leading_of }
 import ./page_numbers { is_page_number }
 import ./rows { Row, Sheet }
+import ./text_type { TextType, text_type_of }
 import ./tolerances { rounding }
-import ./type_sizes { text_size_of }
 
 type Edge = head | foot
-
-data Usual { size: Int?, leading: Int }
 
 // The rows at a page's edge, from the outside in. `lengths` says how many of them could be a head,
 // which may be one, two, either or neither.
@@ -27,13 +24,12 @@ const height_slack = 4
 // Returns the rows, and may leave a sheet with none. If a file numbers its lines, all count.
 pub fn take_running_heads(edit sheets: List<Sheet>) -> List<Row> {
   if sheets[0].rows[0].number is not none { return [] }
-  size = text_size_of(sheets)
-  usual = Usual { size, leading: leading_of(sheets, size, row => row.middle) }
+  text = text_type_of(sheets, row => row.middle)
   var taken = List<Row>()
   for edge in Edge.all {
     // A printer's slug repeats too, and may have a head inside it.
     loop {
-      lengths = head_lengths(sheets.map(sheet => brim_of(sheet.rows, edge, usual)))
+      lengths = head_lengths(sheets.map(sheet => brim_of(sheet.rows, edge, text)))
       if lengths.sum() == 0 or lengths.sum() == sheets.sum(sheet => sheet.rows.size) { break }
       for i, edit sheet in sheets {
         for _ in 0..lengths[i] { taken.push(sheet.rows.remove(edge.index_in(sheet.rows, 0))) }
@@ -48,15 +44,15 @@ fn Edge.index_in(self, rows: [Row], inward: Int) -> Int {
   if self == :head { inward } else { rows.size - 1 - inward }
 }
 
-fn brim_of(rows: [Row], edge: Edge, usual: Usual) -> Brim {
+fn brim_of(rows: [Row], edge: Edge, text: TextType) -> Brim {
   var brim = Brim { heights: [], wordings: [], lengths: [], row_count: rows.size }
   for inward in 0..min(most_lines, rows.size) {
     at = edge.index_in(rows, inward)
-    if usual.excess(rows[at]) > size_error { break }
-    brim.heights.push((10 * rows[at].middle).floor_div(max(usual.leading, 1)))
+    if excess(rows[at], text) > size_error { break }
+    brim.heights.push((10 * rows[at].middle).floor_div(max(text.leading, 1)))
     brim.wordings.push(letters_of(rows[at]))
     below = if edge == :head { at + 1 } else { at }
-    if inward + 1 == rows.size or usual.sets_off(rows[below - 1], rows[below]) {
+    if inward + 1 == rows.size or are_set_off(rows[below - 1], rows[below], text) {
       brim.lengths.push(inward + 1)
     }
   }
@@ -65,14 +61,17 @@ fn brim_of(rows: [Row], edge: Edge, usual: Usual) -> Brim {
 }
 
 // How much larger a row's type is than the text's.
-fn Usual.excess(self, row: Row) -> Int {
-  if row.size is some(size) and @size is some(usual) { size - usual } else { 0 }
+fn excess(row: Row, text: TextType) -> Int {
+  if row.size is some(size) and text.size is some(usual) { size - usual } else { 0 }
 }
 
-// Whether there's a fifth of a line more white between two rows than between lines of text.
-fn Usual.sets_off(self, above: Row, below: Row) -> Bool {
-  extra_white = below.middle - above.middle - @leading - (@excess(above) + @excess(below)) / 2
-  5 * (extra_white + rounding) >= @leading
+// Whether there's a fifth of a line more white between two rows than between lines of text. This
+// isn't `has_some_white`, since just a fifth is enough for a head, and since it measures the white
+// itself, which a head in small type has more of at the same step.
+fn are_set_off(above: Row, below: Row, text: TextType) -> Bool {
+  extra_type = (excess(above, text) + excess(below, text)) / 2
+  extra_white = below.middle - above.middle - text.leading - extra_type
+  5 * (extra_white + rounding) >= text.leading
 }
 
 // What a row says, numbers aside.

@@ -2,11 +2,11 @@
 import unicode
 import ./capitals { may_be_in_capital }
 import ./draft { Draft, remove_boxes }
-import ./gathering { row_reach, sheets_of }
+import ./gathering { row_ranges, row_reach, sheets_of }
 import ./ink { with_heights_of_type }
-import ./leading { show_leading, usual_step }
 import ./margin_numbers { find_margin_numbers }
 import ./rows { Row, Sheet, Source }
+import ./text_type { TextType, leading_of }
 import ./type_sizes { is_twice, text_size_of }
 import ./word_table { WordBox }
 import ../rules/book { em }
@@ -53,7 +53,8 @@ fn stamps_on(sheet: Sheet, text_size: Int?) -> List<Source> {
   // The rows aren't to be trusted, since a stamp can join two of them into one.
   words = sheet.rows.flat_map(row => row.sources)
   text = words.filter(it => not is_double(it.size, text_size) and not is_double(text_size, it.size))
-  lines = middles_of_lines(text.map(word => word.middle).sorted())
+  middles = text.map(word => word.middle).sorted()
+  lines = row_ranges(middles).map(((start, end)) => middles[(start + end) / 2])
   tall.filter(word => {
     lines.count(middle => word.size is some(height) and 2 * (middle - word.middle).abs() <= height)
       >= 2
@@ -64,18 +65,6 @@ fn is_double(size: Int?, beside: Int?) -> Bool {
   size is some(large) and beside is some(small) and is_twice(large, small)
 }
 
-fn middles_of_lines(of_words: [Int]) -> List<Int> {
-  var middles = List<Int>(), start = 0
-  for end in 1..=of_words.size {
-    if end == of_words.size or of_words[end] - of_words[end - 1] > row_reach {
-      middles.push(of_words[(start + end) / 2])
-      start = end
-    }
-  }
-
-  middles
-}
-
 // Where a row is. It `is_lone` if each of its words would make a line by itself, and `is_tiny` if
 // it's too small to be a line of text as well.
 data Tier { at: Int, middle: Int, size: Int, is_lone: Bool, is_tiny: Bool }
@@ -84,19 +73,15 @@ fn specks_in(sheets: [Sheet], text_size: Int?) -> List<Source> {
   pages = sheets.map(sheet => tiers_of(sheet, text_size))
 
   // A scan may have so many specks that they'd halve the leading.
-  var steps = List<Int>()
-  for i, sheet in sheets {
-    lines = with_room(pages[i])
-    for j in 1..lines.size {
-      (above, row) = (sheet.rows[lines[j - 1].at], sheet.rows[lines[j].at])
-      if show_leading(above, row, text_size) { steps.push(row.middle - above.middle) }
-    }
+  lines = pages.map(tiers => with_room(tiers).map(tier => tier.at))
+  text = TextType {
+    size: text_size,
+    leading: leading_of(sheets, lines, text_size, row => row.middle),
   }
 
-  leading = usual_step(steps)
   var specks = List<Source>()
   for i, tiers in pages {
-    for tier in between_lines(tiers, leading) { specks.extend(sheets[i].rows[tier.at].sources) }
+    for tier in between_lines(tiers, text) { specks.extend(sheets[i].rows[tier.at].sources) }
   }
 
   specks
@@ -145,10 +130,10 @@ fn with_room(tiers: [Tier]) -> List<Tier> {
 
 // This goes down the page from line to line, since a line of one word may have a speck on each
 // side.
-fn between_lines(tiers: [Tier], leading: Int) -> List<Tier> {
+fn between_lines(tiers: [Tier], text: TextType) -> List<Tier> {
   var found = List<Tier>(), above = 0
   while above < tiers.size {
-    below = next_line(tiers, above, leading) else (above + 1)
+    below = next_line(tiers, above, text) else (above + 1)
     found += tiers[above + 1..below].filter(
       it => tiers[above].middle + row_reach < it.middle < tiers[below].middle - row_reach
     )
@@ -159,22 +144,22 @@ fn between_lines(tiers: [Tier], leading: Int) -> List<Tier> {
 }
 
 // The line that's under this one at their usual spacing, with nothing but lone words between.
-fn next_line(tiers: [Tier], above: Int, leading: Int) -> Int? {
+fn next_line(tiers: [Tier], above: Int, text: TextType) -> Int? {
   if tiers[above].is_tiny { return none }
   var steps = List<(Int, Int)>()
   for at in above + 1..tiers.size {
     step = tiers[at].middle - tiers[above].middle
-    if 10 * step > 12 * leading { break }
+    if text.has_some_white(step) { break }
     if not tiers[at].is_tiny { steps.push((at, step)) }
     if not tiers[at].is_lone { break }
   }
 
-  (below, step) = try steps.min_by(it => (it.1 - leading).abs())
+  (below, step) = try steps.min_by(it => (it.1 - text.leading).abs())
 
   // Where lines are set closer than the text's, two of their steps can pass for one.
   before =
     tiers[..above].last_where(it => not it.is_lone).map(it => tiers[above].middle - it.middle)
   after =
     tiers[below + 1..].first_where(it => not it.is_lone).map(it => it.middle - tiers[below].middle)
-  if [before, after].all(it => 2 * step < 3 * (it else leading)) { below } else { none }
+  if [before, after].all(it => 2 * step < 3 * (it else text.leading)) { below } else { none }
 }
