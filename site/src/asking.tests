@@ -1,29 +1,29 @@
 import test_tabs { css }
 import ./reading/printed { filler, spread }
 import ./sample_proofs {
-  bad, ended, entries, first_proofs, good, loose, marked, open_book, open_marked_proofs,
+  bad, ended, entries, first_proofs, good, loose, decided, open_book, open_decided_proofs,
   open_proofs, with_indents,
 }
 
 with test_tabs
 
 test "asking clears a tick, and requests outlast a reload with their notes" {
-  tab = open_marked_proofs()
-  expect entries(tab) == marked
+  tab = open_decided_proofs()
+  expect entries(tab) == decided
   tab.reload()
   open_book(tab, first_proofs)
-  expect entries(tab) == marked
+  expect entries(tab) == decided
 }
 
 test "ticking clears a request, and a second click takes one back" {
-  tab = open_marked_proofs()
+  tab = open_decided_proofs()
   tab.click("Tick off number 3")
   tab.click("Ask for number 1")
   expect entries(tab) == ["1 book", "2 hook, ticked", "3 pond, ticked"]
 }
 
 test "a request lapses if its paragraph is reset or moved, and outlasts other changes" {
-  tab = open_marked_proofs()
+  tab = open_decided_proofs()
   open_book(tab, bad("book") + loose("hook") + good("body") + loose("pond") + filler)
   expect entries(tab) == ["1 book", "2 hook, ticked", "3 pond, Asked for, Take back a word"]
   open_book(tab, filler + first_proofs)

@@ -195,7 +195,7 @@ test "the strip, the contact sheet and the close-up have printed numbers" {
   tab.point_at(css(".track"), 2.0, 60.0)
   expect tab.texts(css(".readout b")) == ["p. ii, line 1"]
   tab.click(css(".fault", showing: "p. iii, line 8"))
-  expect tab.texts(css(".row:has(.mark.loose) .place")) == ["p. iii, line 8"]
+  expect tab.texts(css(".row:has(.highlight.loose) .place")) == ["p. iii, line 8"]
 }
 
 test "of pages that have the same number, she's taken first to the one that she numbered" {
@@ -209,7 +209,7 @@ test "of pages that have the same number, she's taken first to the one that she 
   expect visited == ["Page 1, 1, hook", "Page 1, 1, book", "Page 1, 1, hook"]
   expect tab.has_text(css("body"), "2 pages are numbered 1. This is file page 4.")
   tab.click(css(".fault", showing: "(file page 4)"))
-  expect tab.texts(css(".row:has(.mark.loose) .place")) == ["p. 1, line 2", "(file page 4)"]
+  expect tab.texts(css(".row:has(.highlight.loose) .place")) == ["p. 1, line 2", "(file page 4)"]
 }
 
 test "numbering the pages leaves her looking at the same lines" {

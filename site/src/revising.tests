@@ -8,7 +8,7 @@ import ./setting/sample
 import ./setting/typesetter { Design, typeset }
 import ./sample_proofs {
   bad, ended, entries, first_proofs, first_revise, good, indented_by, loose, open_book,
-  open_marked_proofs, open_proofs, open_revise, reworded_revise, set_loose_limit, tracked_to,
+  open_decided_proofs, open_proofs, open_revise, reworded_revise, set_loose_limit, tracked_to,
 }
 
 with test_tabs
@@ -74,7 +74,7 @@ fn corrections(tab: BrowserTab) -> List<Text> {
 }
 
 test "a tick and a request follow their paragraphs, and that's remembered" {
-  tab = open_marked_proofs()
+  tab = open_decided_proofs()
   open_revise(tab, [first_revise])
   expect entries(tab)
     == ["1 hook, Same, ticked", "2 pony, New", "3 pond, Same, Asked before, Take back a word"]
@@ -87,7 +87,7 @@ test "a tick and a request follow their paragraphs, and that's remembered" {
 }
 
 test "what she sets or clears on the revise stands, and the first proofs keep their own" {
-  tab = open_marked_proofs()
+  tab = open_decided_proofs()
   open_revise(tab, [first_revise])
   for rank in [1, 3] { tab.click("Tick off number {rank}") }
   tab.reload()
@@ -100,7 +100,7 @@ test "what she sets or clears on the revise stands, and the first proofs keep th
 
 test "a tick doesn't cover a new widow, even if stranded lines are hidden" {
   hides = each(false, true)
-  tab = open_marked_proofs()
+  tab = open_decided_proofs()
   if hides { tab.click("Stranded lines") }
   open_revise(tab, [first_proofs[..5].list(), first_proofs[5..].list()])
   if hides {
@@ -118,7 +118,7 @@ test "a tick doesn't cover a new widow, even if stranded lines are hidden" {
 }
 
 test "a reworded paragraph keeps its request, and loses its tick" {
-  tab = open_marked_proofs()
+  tab = open_decided_proofs()
   open_revise(tab, [reworded_revise()])
   expect entries(tab) == ["1 good, Worse, Asked before", "2 hook, Level", "3 body, New"]
 }
@@ -176,7 +176,7 @@ test "of two identical paragraphs, only the ticked one's partner is ticked" {
 }
 
 test "a revise in another unit is the Same, and a further one that's refused changes nothing" {
-  tab = open_marked_proofs()
+  tab = open_decided_proofs()
   tab.click("Open revised proofs")
   drop_file(tab, "Revise.csv", csv_of([filler + first_proofs[..12]], scale: 1.37))
   expected: List<Text> = [
@@ -193,7 +193,7 @@ test "a revise in another unit is the Same, and a further one that's refused cha
 }
 
 test "what needs a look is what's asked for, or neither ticked nor the Same, with its own rank" {
-  tab = open_marked_proofs()
+  tab = open_decided_proofs()
   open_revise(tab, [first_revise])
   tab.click("Needs a look")
   expect entries(tab) == ["2 pony, New", "3 pond, Same, Asked before, Take back a word"]
@@ -222,7 +222,7 @@ test "the keys go through just what needs a look, and on from an entry that's ti
 }
 
 test "a comparison and each of its dialogs fit a phone" {
-  tab = open_marked_proofs()
+  tab = open_decided_proofs()
   tab.resize(360, 700)
   tab.type("Note for number 3", "w".repeat(200))
   open_revise(tab, [first_revise])
@@ -239,7 +239,7 @@ test "a comparison and each of its dialogs fit a phone" {
 
 test "nothing that's clicked or typed at random breaks a comparison" {
   set_time_limit(3m)
-  tab = open_marked_proofs()
+  tab = open_decided_proofs()
   open_revise(tab, [first_revise])
   tab.run_random_steps(40)
 }

@@ -1,4 +1,5 @@
-// Small proofs to mark and to revise. Each paragraph has three lines, and one word 26 times.
+// Small proofs to tick, to ask for and to revise. Each paragraph has three lines, and one word 26
+// times.
 import test_tabs { BrowserTab, css, open_tab }
 import ./helpers { drop_file }
 import ./reading/printed {
@@ -86,14 +87,14 @@ pub fn open_revise(tab: BrowserTab, pages: [List<Printed>]) {
   drop_file(tab, "Revise.csv", csv_of(pages))
 }
 
-pub const marked: List<Text> = [
+pub const decided: List<Text> = [
   "1 book, Asked for",
   "2 hook, ticked",
   "3 pond, Asked for, Take back a word",
 ]
 
-// Their entries end up as `marked` has them.
-pub fn open_marked_proofs() -> BrowserTab {
+// Their entries end up as `decided` has them.
+pub fn open_decided_proofs() -> BrowserTab {
   tab = open_proofs(first_proofs)
   tab.click("Ask for number 3")
   tab.type("Note for number 3", "Take back a word")

@@ -6,7 +6,7 @@ import ../revising/carrying { asked, ledger_with, read, revise, stance, ticked }
 import ../rules/findings { Standards }
 import ../rules/ledger { Ledger }
 import ../sample_proofs {
-  bad, entries, first_proofs, indented_by, loose, marked, open_book, open_proofs, open_revise,
+  bad, entries, first_proofs, indented_by, loose, decided, open_book, open_proofs, open_revise,
   with_indents,
 }
 
@@ -60,7 +60,7 @@ test "a tick without an edition doesn't stand on a revise that has lost the inde
   expect (stance(ledger, first, 0), stance(ledger, second, 0)) == (ticked, :clear)
 }
 
-// The build before indents counted saved this for the marked proofs.
+// The build before indents counted saved this for the decided proofs.
 const ledger_without_indents = `{"decisions":{`
   + `"1.10.2792269577":[{"edition":183992105,"ink":2311,"stance":{"asked":{"note":"Take back a word","is_repeat":false}},"is_carried":false}],`
   + `"1.4.2998230898":[{"edition":183992105,"ink":2311,"stance":{"ticked":[]},"is_carried":false}],`
@@ -70,14 +70,14 @@ const ledger_without_indents = `{"decisions":{`
 test "what was saved without indents still counts, in those proofs and in others" with test_tabs {
   tab = open_proofs(first_proofs)
   tab.store(:local, "ledger", ledger_without_indents)
-  expect entries(tab) == marked
+  expect entries(tab) == decided
   open_book(tab, with_indents(0.0))
-  expect entries(tab) == marked
+  expect entries(tab) == decided
 
   // What she decides there is for that indent alone.
   tab.click("Tick off number 1")
   open_book(tab, first_proofs)
-  expect entries(tab) == marked
+  expect entries(tab) == decided
 }
 
 test "a changed indent doesn't bring back what was saved without indents and then taken off"
@@ -86,10 +86,10 @@ test "a changed indent doesn't bring back what was saved without indents and the
   tab.store(:local, "ledger", ledger_without_indents)
   tab.click("Ask for number 1")
   open_book(tab, with_indents(0.0))
-  expect entries(tab) == ["1 book", marked[1], marked[2]]
+  expect entries(tab) == ["1 book", decided[1], decided[2]]
 }
 
-// The build before a line's white counted saved this for the marked proofs.
+// The build before a line's white counted saved this for the decided proofs.
 const ledger_without_whites = ledger_without_indents.replace(
   `"is_carried":false`,
   `"is_carried":false,"indents":{"lefts":[1200,0,0],"widest":22500}`,
@@ -106,11 +106,11 @@ test "what was saved without its lines' white still counts, unless an indent has
     with test_tabs {
   tab = open_proofs(first_proofs)
   tab.store(:local, "ledger", ledger_without_whites)
-  expect entries(tab) == marked
+  expect entries(tab) == decided
   open_book(tab, with_spaces(4.0))
-  expect entries(tab) == marked
+  expect entries(tab) == decided
   open_book(tab, with_indents(0.0))
-  expect entries(tab) == ["1 book", marked[1], marked[2]]
+  expect entries(tab) == ["1 book", decided[1], decided[2]]
 
   // Comparing has both proofs to go by.
   open_book(tab, first_proofs)
@@ -124,7 +124,7 @@ test "changed white doesn't bring back what was saved without it and then taken 
   tab.store(:local, "ledger", ledger_without_whites)
   tab.click("Tick off number 2")
   open_book(tab, with_spaces(4.0))
-  expect entries(tab) == [marked[0], "2 hook", marked[2]]
+  expect entries(tab) == [decided[0], "2 hook", decided[2]]
 }
 
 // The build before stray marks were left out saved these for a revise, which had a speck that it

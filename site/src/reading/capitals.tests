@@ -84,7 +84,7 @@ test "a heading that the capital's box reaches up to isn't beside it" {
   expect_read_as_printed([[heading, beside.opening().plus(letter), beside, short] + filler])
 }
 
-test "a capital marks the margin of a page that has no line under it" {
+test "a capital shows the margin of a page that has no line under it" {
   page = [spread(9, 25.0, 225.0).plus(capital(23.0)), spaced(4, 25.0)]
   expect read_proofs(csv_of([page])).book.lines[0].capital?.word.left == 0
 }

@@ -52,10 +52,12 @@ test "numbers in the margins make no difference at all to the book that's read" 
     if number % 4 == 0 { slug.sorts[slug.sorts.size - 1].text = "1914" }
   }
 
-  (plain, marked) = (read_proofs(tsv_of(bare, writer)), read_proofs(tsv_of(bare + added, writer)))
-  expect marked.book.lines.map(line => line.text()) == plain.book.lines.map(line => line.text())
-  expect marked.book == plain.book
-  expect (plain.margin_number_count, marked.margin_number_count) == (0, added.size)
+  (plain, with_numbers) =
+    (read_proofs(tsv_of(bare, writer)), read_proofs(tsv_of(bare + added, writer)))
+  expect with_numbers.book.lines.map(line => line.text())
+    == plain.book.lines.map(line => line.text())
+  expect with_numbers.book == plain.book
+  expect (plain.margin_number_count, with_numbers.margin_number_count) == (0, added.size)
 }
 
 fn count_in(pages: [List<Printed>]) -> Int { read_proofs(csv_of(pages)).margin_number_count }
@@ -69,8 +71,8 @@ test "it's in digits, and half an em or more outside the text" {
   }
 }
 
-fn expect_same(marked: [List<Printed>], plain: [List<Printed>], is_numbered: Bool = false) {
-  expect read_proofs(csv_of(marked, is_numbered: is_numbered)).book
+fn expect_same(with_numbers: [List<Printed>], plain: [List<Printed>], is_numbered: Bool = false) {
+  expect read_proofs(csv_of(with_numbers, is_numbered: is_numbered)).book
     == read_proofs(csv_of(plain, is_numbered: is_numbered)).book
 }
 

@@ -2,7 +2,7 @@
 import ./printed_line { PrintedLine, baseline }
 import ./wording { place_in_parts }
 import ../rules/findings { Finding }
-import ../rules/marks { findings_between }
+import ../rules/highlights { findings_between }
 import ../rules/spacing { Gap, gaps_of, is_short_last_line, percent_of_space }
 import ../state/desk
 import ../state/lens

@@ -3,7 +3,7 @@ import ./paper { left_margin, top_margin }
 import ./printed_line { DropCapital }
 import ./wording { pages_text }
 import ../rules/findings { Kind }
-import ../rules/marks { findings_between, marks_on }
+import ../rules/highlights { findings_between, highlights_on }
 import ../state/desk
 import ../state/lens
 import ../zoom/atlas { Spread }
@@ -14,8 +14,8 @@ const gutter = 7000
 // With more spreads than this, words are too small to see, and each line is one stroke.
 const most_with_words = 24
 
-// A mark on a tiny page is drawn wider than its gap, or it would vanish.
-const narrowest_tiny_mark = 3000
+// A highlight on a tiny page is drawn wider than its gap, or it would vanish.
+const narrowest_tiny_highlight = 3000
 
 // `shape` is the width of the room that there is, divided by its height.
 pub view ContactSheet(shape: F64) {
@@ -69,7 +69,7 @@ view Thumbnail(spread: Spread, shows_words: Bool) {
       <path class="ink {tone.name}" d={ink_path(spread, tone, shows_words)}/>
     }
     for kind in Kind.all {
-      <path class="mark {kind.name}" d={marks_path(spread, kind, shows_words)}/>
+      <path class="highlight {kind.name}" d={highlights_path(spread, kind, shows_words)}/>
     }
     if shows_words {
       for at in spread.first..spread.end {
@@ -110,20 +110,20 @@ fn ink_tone(at: Int) -> Tone {
   tone_of(desk.atlas.stretches[at] else 100, desk.standards)
 }
 
-// A loose line needs no marks here, since it has a color of its own.
-fn marks_path(spread: Spread, kind: Kind, shows_words: Bool) -> Text {
+// A loose line needs no highlights here, since it has a color of its own.
+fn highlights_path(spread: Spread, kind: Kind, shows_words: Bool) -> Text {
   findings = findings_between(desk.findings, spread.first, spread.end)
   var path = ""
   for at in spread.first..spread.end {
-    for mark in marks_on(desk.book, findings, at) {
-      if mark.kind != kind or kind == :loose { continue }
+    for highlight in highlights_on(desk.book, findings, at) {
+      if highlight.kind != kind or kind == :loose { continue }
       spill = if shows_words {
         200
       } else {
-        max(narrowest_tiny_mark - (mark.right - mark.left), 0) / 2
+        max(narrowest_tiny_highlight - (highlight.right - highlight.left), 0) / 2
       }
 
-      path.add(stroke(at, mark.left - spill, mark.right + spill))
+      path.add(stroke(at, highlight.left - spill, highlight.right + spill))
     }
   }
 

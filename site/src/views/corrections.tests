@@ -2,7 +2,7 @@ import test_tabs { BrowserTab, css }
 import ../helpers { drop_file, open_small_proofs }
 import ../reading/printed { capital, filler, indented, loose, short, spaced, spread }
 import ../sample_proofs {
-  entries, first_proofs, first_revise, open_book, open_marked_proofs, open_proofs, open_revise,
+  entries, first_proofs, first_revise, open_book, open_decided_proofs, open_proofs, open_revise,
   set_loose_limit,
 }
 
@@ -24,7 +24,7 @@ fn read_corrections(tab: BrowserTab) -> (List<Text>, List<Text>) {
 }
 
 test "the dialog and the download have each request in book order, before and after a reload" {
-  tab = open_marked_proofs()
+  tab = open_decided_proofs()
   (shown, sent) = read_corrections(tab)
   expect shown == [
     "p. 1, line 1", times("book", 9), "Loose, 225% at p. 1, line 2",
@@ -59,7 +59,7 @@ test "the dialog and the download have each request in book order, before and af
 }
 
 test "hiding a kind of fault or easing a standard drops no request" {
-  tab = open_marked_proofs()
+  tab = open_decided_proofs()
   before = read_corrections(tab)
   tab.click("Loose lines")
   expect entries(tab) == [] and read_corrections(tab) == before
@@ -86,7 +86,7 @@ test "the order is the book's and not the list's, and a finding gives all of its
 }
 
 test "a request can be withdrawn, and with none there's nothing to download" {
-  tab = open_marked_proofs()
+  tab = open_decided_proofs()
   tab.click("Corrections")
   tab.click("Withdraw p. 1, line 1")
   expect tab.texts(css(".correction h3")) == ["p. 1, line 10"]
@@ -115,7 +115,7 @@ test "a paragraph that can't be tried is sent without a trial" {
 }
 
 test "a request that was carried over says so, to her and to the typesetter" {
-  tab = open_marked_proofs()
+  tab = open_decided_proofs()
   open_revise(tab, [first_revise])
   (shown, sent) = read_corrections(tab)
   expect shown[..2] == ["p. 1, line 16", "Asked before"]

@@ -1,8 +1,8 @@
-// Two facing pages, with the findings marked in the text and named in the margin.
+// Two facing pages, with the findings highlighted in the text and named in the margin.
 import ./paper { left_margin, right_margin, top_margin }
 import ./printed_line { PrintedLine, baseline }
 import ../rules/findings { Finding, kind_of }
-import ../rules/marks { findings_between }
+import ../rules/highlights { findings_between }
 import ../state/desk
 import ../state/lens
 import ../state/review

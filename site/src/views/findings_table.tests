@@ -1,6 +1,6 @@
 import test_tabs { css }
 import ../helpers { level, open_small_proofs }
-import ../sample_proofs { first_revise, open_marked_proofs, open_revise }
+import ../sample_proofs { first_revise, open_decided_proofs, open_revise }
 
 with test_tabs
 
@@ -31,7 +31,7 @@ test "a row of the table leads to its line" {
 }
 
 test "the table and its download have each finding's verdict, request and note" {
-  tab = open_marked_proofs()
+  tab = open_decided_proofs()
   open_revise(tab, [first_revise])
   tab.click("Ask for number 2")
   tab.type("Note for number 2", `=Not "this", surely`)

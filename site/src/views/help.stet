@@ -1,5 +1,5 @@
-// What the marks mean, how paragraphs are ranked, the keys, and how pages are numbered and a revise
-// is checked.
+// What the colors mean, how paragraphs are ranked, the keys, and how pages are numbered and a
+// revise is checked.
 import widgets/dialog
 import widgets/shortcuts
 import ./verdict_badge { VerdictBadge }

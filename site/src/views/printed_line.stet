@@ -1,7 +1,7 @@
-// One line of type and its marks, in an SVG whose units are the book's own.
+// One line of type and its highlights, in an SVG whose units are the book's own.
 import ../rules/book { Book, Capital, em }
 import ../rules/findings { Finding }
-import ../rules/marks { marks_on }
+import ../rules/highlights { highlights_on }
 import ../setting/typesetter { heading_size }
 
 // How tall a capital letter is, in thousandths of its type's size.
@@ -10,17 +10,18 @@ const cap_height = 660
 // How far below the top of its line the type stands.
 pub fn baseline(book: Book) -> Int { book.format.leading / 2 + 300 }
 
-// A river's marks are `pitch` high, which is the distance to the next line, so that they join up.
+// A river's highlights are `pitch` high, which is the distance to the next line, so that they join
+// up.
 pub view PrintedLine(book: Book, findings: [Finding], at: Int, pitch: Int) {
   line = book.lines[at]
 
-  for i, mark in marks_on(book, findings, at) key i {
+  for i, highlight in highlights_on(book, findings, at) key i {
     <rect
-      class="mark {mark.kind.name}"
-      x={mark.left}
-      width={max(mark.right - mark.left, 0)}
-      y={if mark.kind is :river | :hyphens { 0 } else { baseline(book) - 800 }}
-      height={if mark.kind is :river | :hyphens { pitch } else { 1050 }}
+      class="highlight {highlight.kind.name}"
+      x={highlight.left}
+      width={max(highlight.right - highlight.left, 0)}
+      y={if highlight.kind is :river | :hyphens { 0 } else { baseline(book) - 800 }}
+      height={if highlight.kind is :river | :hyphens { pitch } else { 1050 }}
     />
   }
 

@@ -34,14 +34,14 @@ test "a tick stays with its paragraph when the order changes" {
   expect tab.texts(css(".progress")) == ["1 of 3 ticked off"]
 }
 
-test "the facing pages mark each finding on its own line, and shade the chosen paragraph" {
+test "the facing pages highlight each finding on its own line, and shade the chosen paragraph" {
   tab = open_small_proofs()
   tab.click(css(".opening", showing: "gull cried"))
   expect pages_shown(tab) == "Pages 2–3"
   expect tab.texts(css(".row:has(.notes tspan) .line-number")) == ["1", "5", "1"]
   expect tab.texts(css(".notes tspan")) == ["stack", "river", "widow"]
-  expect tab.texts(css(".row:has(.mark.hyphens) .line-number")) == ["1", "2", "3"]
-  expect tab.texts(css(".row:has(.mark.river) .line-number")) == ["5", "6", "7", "8", "9"]
+  expect tab.texts(css(".row:has(.highlight.hyphens) .line-number")) == ["1", "2", "3"]
+  expect tab.texts(css(".row:has(.highlight.river) .line-number")) == ["5", "6", "7", "8", "9"]
   expect tab.texts(css(".row.selected .line-number")) == ["5", "6", "7", "8", "9", "1"]
 }
 
@@ -49,8 +49,8 @@ test "close up, each gap is measured, and the short last line isn't judged" {
   tab = open_small_proofs()
   tab.click(css(".fault.loose"))
   expect level(tab) == "Word gaps"
-  expect tab.texts(css(".row:has(.mark.loose) .place")) == ["p. 1, line 2"]
-  expect tab.texts(css(".row:has(.mark.loose) .gauge text")) == ["400", "400", "100"]
+  expect tab.texts(css(".row:has(.highlight.loose) .place")) == ["p. 1, line 2"]
+  expect tab.texts(css(".row:has(.highlight.loose) .gauge text")) == ["400", "400", "100"]
   wait(1s)
   expect tab.texts(css(".numbers span")) == ["line 1", "line 2", "line 3", "line 4"]
   expect tab.texts(css(".average, .aside")) == ["100%", "300%", "last line", "100%"]
@@ -66,13 +66,14 @@ test "the strip draws the loose line's bar, and the river's lines, in their slot
 
 test "the contact sheet colors the loose line's words, and the river's gaps, on their own spreads" {
   tab = open_small_proofs()
-  strokes = [(1, ".ink.loose"), (2, ".ink.loose"), (1, ".mark.river"), (2, ".mark.river")].map(
-    ((spread, path)) => {
-      (tab.attribute(css(".sheet > g:nth-child({spread}) {path}"), "d") else "").bytes.count(
-        byte => byte == 'M'
-      )
-    }
-  )
+  strokes = [
+    (1, ".ink.loose"), (2, ".ink.loose"), (1, ".highlight.river"), (2, ".highlight.river"),
+  ].map(((spread, path)) => {
+    (tab.attribute(css(".sheet > g:nth-child({spread}) {path}"), "d") else "").bytes.count(
+      byte => byte == 'M'
+    )
+  })
+
   expect strokes == [4, 0, 0, 5]
 }
 
@@ -88,12 +89,13 @@ fn open_digits(last_word: Str = "2222222222") -> BrowserTab {
   tab
 }
 
-test "a tight line hangs below the strip's rule, and a loose one's marks fill its gaps" {
+test "a tight line hangs below the strip's rule, and a loose one's highlights fill its gaps" {
   tab = open_digits()
   expect tab.attribute(css(".bars.tight"), "d") == "M50.250 88.9h2.625v4.1h-2.625z"
-  marks = [1, 2].map(n => css(".row:nth-of-type(2) .mark.loose:nth-of-type({n + 1})"))
-  expect marks.map(mark => (tab.attribute(mark, "x") else "", tab.attribute(mark, "width") else ""))
-    == [("8500", "1250"), ("18250", "1250")]
+  highlights = [1, 2].map(n => css(".row:nth-of-type(2) .highlight.loose:nth-of-type({n + 1})"))
+  expect highlights.map(
+    highlight => (tab.attribute(highlight, "x") else "", tab.attribute(highlight, "width") else "")
+  ) == [("8500", "1250"), ("18250", "1250")]
 }
 
 test "the contact sheet has an odd page on the right of its spread" {

@@ -2,7 +2,7 @@ import test_tabs { BrowserTab, css, open_tab }
 import ../helpers { drop_file }
 import ../reading/printed { csv_of, filler }
 import ../sample_proofs {
-  cluttered_tsv, entries, first_proofs, first_revise, loose, open_marked_proofs, open_proofs,
+  cluttered_tsv, entries, first_proofs, first_revise, loose, open_decided_proofs, open_proofs,
   open_revise, reworded_revise, set_loose_limit,
 }
 
@@ -28,7 +28,7 @@ fn summary(tab: BrowserTab) -> List<Text> {
 }
 
 test "the summary counts each verdict, and says what's fixed and what became of each request" {
-  tab = open_marked_proofs()
+  tab = open_decided_proofs()
   expect tab.count(css(".comparison")) == 0
   open_revise(tab, [first_revise])
   expect tab.texts(css(".comparison dt")).join(" ") == "Same Gone Fixed New Worse Better Level"
@@ -58,7 +58,7 @@ test "a revise that only adds clutter is the Same, and a request that's withdraw
 }
 
 test "a request whose paragraph is gone isn't found" {
-  tab = open_marked_proofs()
+  tab = open_decided_proofs()
   open_revise(tab, [reworded_revise()])
   expect counts(tab) == "0 1 0 1 1 0 1"
   expect summary(tab) == [
@@ -77,7 +77,7 @@ test "the other way round, what was worse is better, and what was new is gone" {
 }
 
 test "the counts follow the standards and not what's hidden, and every request is still listed" {
-  tab = open_marked_proofs()
+  tab = open_decided_proofs()
   open_revise(tab, [first_revise])
   tab.click("Loose lines")
   expect counts(tab) == "2 0 1 1 0 0 0"
