@@ -4,11 +4,12 @@ import ./state/commands
 import ./state/opening
 import ./state/review
 import ./state/revise
+import ./views/earlier_dialog { EarlierDialog }
 import ./views/help { Help }
 import ./views/masthead { Masthead }
 import ./views/open_dialog { OpenDialog, ReviseDialog, open_first }
 import ./views/ranked_list { RankedList }
-import ./views/reset_dialog { EarlierDialog, ResetDialog }
+import ./views/reset_dialog { ResetDialog }
 import ./views/stage { Stage }
 import ./views/strip { Strip }
 import ./views/toolbar { Toolbar }
