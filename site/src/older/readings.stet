@@ -35,7 +35,7 @@ pub fn keep_decisions_without_whites(
   book: Book,
   to: Edition,
 ) {
-  if ledger.is_apart(from) { ledger.set_apart(to, false) }
+  if ledger.is_apart(from) { ledger.set_apart(to, :only_its_own) }
   for pair in pair_up(misread, book) {
     (some(was), some(paragraph)) = (pair.earlier, pair.revised) else continue
     decision = ledger.decision_on(from, was) else continue

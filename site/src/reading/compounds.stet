@@ -2,7 +2,7 @@
 // book prints the same compound within a line.
 import unicode
 import ./rows { Sheet }
-import ../rules/line_ends { hyphens }
+import ../rules/word_breaks { hyphens }
 
 pub fn compounds_in(sheets: [Sheet]) -> Set<Text> {
   var compounds = Set<Text>()

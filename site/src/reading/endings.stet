@@ -1,7 +1,7 @@
 // What a line's last word says about whether its sentence or its paragraph goes on.
 import unicode
 import ../rules/book { Word }
-import ../rules/line_ends { has_final_hyphen }
+import ../rules/word_breaks { has_final_hyphen }
 
 // They end in a full stop or the like, which may be inside quotation marks or brackets.
 pub fn ends_sentence(words: [Word]) -> Bool {

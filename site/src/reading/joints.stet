@@ -3,7 +3,7 @@
 import ./compounds { is_compound }
 import ./rows { Sheet }
 import ../rules/book { Joint }
-import ../rules/line_ends { has_final_hyphen, meet_at_slash_or_dash }
+import ../rules/word_breaks { has_final_hyphen, meet_at_slash_or_dash }
 
 pub fn flag_joints(edit sheets: List<Sheet>, compounds: Set<Text>) {
   var next_word = ""

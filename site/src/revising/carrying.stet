@@ -42,8 +42,8 @@ pub fn carry_over(
   changes: [Change],
   standards: Standards,
 ) -> Map<Int, Outcome> {
-  ledger.set_apart(earlier, true)
-  ledger.set_apart(revised, false)
+  ledger.set_apart(earlier, :all_that_show)
+  ledger.set_apart(revised, :only_its_own)
 
   outcomes = outcomes_of(ledger, earlier, changes)
   for change in changes {

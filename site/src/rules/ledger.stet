@@ -103,16 +103,19 @@ pub fn Ledger.has_any(self, is_wanted: fn(Decision) -> Bool) -> Bool {
   @decisions.any((_, decisions) => decisions.any(is_wanted))
 }
 
+// What proofs keep when they're set apart: just their own decisions, or copies of those that they
+// had from other proofs too.
+pub type Keeping = only_its_own | all_that_show
+
 // Proofs and their revise have many paragraphs in the same places, and not always with the same
-// faults. So from now on, these go by their own decisions alone. They may keep copies of those that
-// they had from other proofs.
-pub fn Ledger.set_apart(edit self, edition: Edition, keeps_others: Bool) {
+// faults. So from now on, these go by their own decisions alone.
+pub fn Ledger.set_apart(edit self, edition: Edition, keeping: Keeping) {
   if @apart.has(edition.id) { return }
   for paragraph, _ in edition.ticks {
     decision = @decision_on(edition, paragraph) else continue
     if decision.edition == edition.id {
       @decide(edition, paragraph, decision.stance)
-    } else if keeps_others {
+    } else if keeping == :all_that_show {
       is_carried = @own_decision_on(edition, paragraph) is none
       @decide(edition, paragraph, decision.stance, is_carried: is_carried)
     }

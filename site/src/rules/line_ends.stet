@@ -1,7 +1,6 @@
 // Faults in where lines break: stacks of hyphens, and lines that are stranded at a page's edge.
 import ./book { Book, Line, is_next_line }
-
-pub const hyphens: List<Text> = ["-", "\u{2010}", "\u{ad}"]
+import ./word_breaks { has_final_hyphen }
 
 // A typewriter's dash, "--", isn't a hyphen, and nor is one that stands by itself.
 pub fn ends_in_hyphen(line: Line) -> Bool {
@@ -10,31 +9,10 @@ pub fn ends_in_hyphen(line: Line) -> Bool {
   line.words.last() is some(word) and has_final_hyphen(word.text)
 }
 
-pub fn has_final_hyphen(word: Str) -> Bool {
-  hyphens.any(hyphen => word.ends_with(hyphen) and word.size > hyphen.size)
-    and not word.ends_with("--")
-}
-
 spec fn is_hyphenated(text: Str) -> Bool {
   (text.ends_with("-") and text != "-" and not text.ends_with("--"))
     or (text.ends_with("\u{2010}") and text != "\u{2010}")
     or (text.ends_with("\u{ad}") and text != "\u{ad}")
-}
-
-pub fn without_hyphen(text: Str) -> Str {
-  for hyphen in hyphens {
-    if text.strip_suffix(hyphen) is some(stem) { return stem }
-  }
-
-  text
-}
-
-// Whether one line's last word and the next one's first are attached by a slash or an em dash. One
-// that stands alone has a space on each side.
-pub fn meet_at_slash_or_dash(last: Str, next: Str) -> Bool {
-  ["/", "—"].any(mark => last.ends_with(mark) or next.starts_with(mark))
-    and not has_final_hyphen(last)
-    and not [last, next].any(word => word.char_list().all(it => it is '/' | '—' | '–' | '-'))
 }
 
 // How many lines are in the stack of hyphens that begins at this line, or 0 if none begins here.

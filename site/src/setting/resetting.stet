@@ -5,8 +5,8 @@ import ./metrics { width_of }
 import ./pieces { Piece, hyphen_width, pieces_of }
 import ../rules/book { Book, Joint, Line, Word, em }
 import ../rules/findings { Finding, Standards, inspect }
-import ../rules/line_ends { meet_at_slash_or_dash, without_hyphen }
 import ../rules/ranking { points_for }
+import ../rules/word_breaks { meet_at_slash_or_dash, without_hyphen }
 
 // One way to set a paragraph. `excerpt` has only that paragraph's text, and `tracking` is what's
 // added to each letter, in thousandths of an em.

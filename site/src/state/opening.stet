@@ -74,49 +74,39 @@ fn open_table(title: Str, text: Str, purpose: Purpose) {
   desk.set_proofs(title, read.book)
   saves.recover(text, read)
   start_over()
-  report_guesses(read)
+  report_reading(read)
 }
 
-fn report_guesses(read: Proofs) {
+// Only the last three notices show, not counting a warning.
+fn report_reading(read: Proofs) {
   if read.renumbered_count > 0 {
-    toasts.show(
-      "Renumbered {read.renumbered_count.with_noun("part", "parts")} of this file, so that no two pages have the same number."
-    )
+    parts = read.renumbered_count.with_noun("part", "parts")
+    toasts.show("Renumbered {parts} of this file, so that no two pages have the same number.")
   }
 
-  if read.furniture_count > 0 {
-    toasts.show(
-      "Left out {read.furniture_count.with_noun("running head or folio", "running heads and folios")}."
-    )
-  }
+  report_left_out(read.furniture_count, "running head or folio", "running heads and folios")
+  report_left_out(read.margin_number_count, "number in the margin", "numbers in the margins")
+  report_left_out(
+    read.stray_mark_count,
+    "stray mark, such as a stamp or a speck",
+    "stray marks, such as a stamp or a speck",
+  )
 
-  if read.margin_number_count > 0 {
-    toasts.show(
-      "Left out {read.margin_number_count.with_noun("number in the margin", "numbers in the margins")}."
-    )
-  }
+  report_left_out(read.footnote_count, "line of footnotes", "lines of footnotes")
+  if spacing_warning(read) is some(warning) { toasts.show(warning, kind: :warning) }
+}
 
-  if read.stray_mark_count > 0 {
-    toasts.show(
-      "Left out {read.stray_mark_count.with_noun("stray mark", "stray marks")}, such as a stamp or a speck."
-    )
-  }
+fn report_left_out(count: Int, one: Str, several: Str) {
+  if count > 0 { toasts.show("Left out {count.with_noun(one, several)}.") }
+}
 
-  if read.footnote_count > 0 {
-    toasts.show("Left out {read.footnote_count.with_noun("line", "lines")} of footnotes.")
-  }
-
+fn spacing_warning(read: Proofs) -> Text? {
   if desk.atlas.stretches.count(stretch => stretch is not none) * 4 < read.book.lines.size {
-    toasts.show(
-      "Few of these lines are justified, so there's little spacing to check.",
-      kind: :warning,
-    )
-  } else if read.is_space_guessed {
-    toasts.show(
-      "Too few lines are short to show the normal space, so it's a guess, and loose lines may be missed.",
-      kind: :warning,
-    )
+    return "Few of these lines are justified, so there's little spacing to check."
   }
+
+  if not read.is_space_guessed { return none }
+  "Too few lines are short to show the normal space, so it's a guess, and loose lines may be missed."
 }
 
 fn make_room(purpose: Purpose) {

@@ -82,7 +82,7 @@ view Thumbnail(spread: Spread, shows_words: Bool) {
       for side in 0..2 {
         if spread.page_on(side) is some(page) {
           <text x={side * paper.width + paper.center} y="2300">
-            {desk.atlas.numbering.folio_of(page).text()}
+            {desk.page_names.number_of(page)}
           </text>
         }
       }

@@ -14,7 +14,7 @@ pub view FacingPages(spread: Spread) {
   <div class="facing">
     for side in 0..2 {
       page = spread.page_on(side)
-      number = page.map(it => desk.atlas.numbering.folio_of(it).text())
+      number = page.map(it => desk.page_names.number_of(it))
       <svg
         id="page-{page else 0}"
         class="page"
