@@ -185,6 +185,7 @@ spec fn is_exact(book: Book, finding: Finding) -> Bool {
 }
 
 // Nobody is sent to look at a fault that the brief rules out, or at the wrong edge of a page.
+// `is_real` overlaps with this, which stays because it has the brief's own rules.
 spec fn is_fair(book: Book, finding: Finding) -> Bool {
   line = book.lines[finding.at]
   match finding.fault {

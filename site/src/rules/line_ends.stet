@@ -18,18 +18,7 @@ spec fn is_hyphenated(text: Str) -> Bool {
 // How many lines are in the stack of hyphens that begins at this line, or 0 if none begins here.
 pub fn stack_from(book: Book, first: Int) -> Int {
   require 0 <= first < book.lines.size
-  claim 0 <= result <= book.lines.size - first
-  claim every at in first..first + result { ends_in_hyphen(book.lines[at]) }
-  claim every at in first + 1..first + result { book.continues_column(at) }
-
-  // The stack is counted whole: it doesn't begin any higher, or go on any further.
-  claim (result > 0)
-    == (ends_in_hyphen(book.lines[first])
-      and not book.lines[first].is_caption
-      and not adds_to_stack(book, first))
-  claim result == 0 or first + result == book.lines.size or not adds_to_stack(book, first + result)
-
-  claim if result > 0 { is_whole_stack(book, first, result) }
+  claim result == 0 or is_whole_stack(book, first, result)
   claim every lines in 1..=book.lines.size {
     if is_whole_stack(book, first, lines) { result == lines }
   }

@@ -64,8 +64,10 @@ fn flows_into(book: Book, above: Gap, below: Gap) -> Bool {
 // Finds the rivers that run through at least `shortest` lines. Of a river that forks, or two that
 // meet, only the longest course is given.
 pub fn find_rivers(book: Book, shortest: Int) -> List<River> {
-  claim every river in result { is_true_river(book, river) and river.gaps.size >= shortest }
-  claim every river in result { is_plain_to_see(book, river) }
+  claim every river in result { is_plain_to_see(book, river) and river.gaps.size >= shortest }
+
+  // That includes this, but this is the brief's own rule, and has to hold whatever counts as plain.
+  claim every river in result { is_true_river(book, river) }
 
   // One that isn't given itself has one that's given running down all of its lines.
   claim every course: River {
