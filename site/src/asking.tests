@@ -1,7 +1,7 @@
-import test_tabs { css }
+import test_tabs
 import ./reading/printed { filler, spread }
 import ./sample_proofs {
-  bad, ended, entries, first_proofs, good, loose, decided, open_book, open_decided_proofs,
+  bad, decided, ended, entries, first_proofs, good, loose, open_book, open_decided_proofs,
   open_proofs, with_indents,
 }
 

@@ -151,7 +151,7 @@ test "two tabs keep each other's numbers" {
 }
 
 // The left and the right page's names, each with its first word.
-fn spread(tab: BrowserTab) -> List<Text> {
+fn facing_pages(tab: BrowserTab) -> List<Text> {
   [1, 2].map(side => {
     page = ".page:nth-child({side})"
     words = tab.texts(css("{page} .folio")) + tab.texts(css("{page} .type text")).first_items(1)
@@ -162,10 +162,10 @@ fn spread(tab: BrowserTab) -> List<Text> {
 test "Go to page takes printed numbers, odd ones are on the right, and a lone page faces a blank" {
   tab = open_numbered()
   go_to(tab, "iv")
-  expect spread(tab) == ["Page iv, iv, pony", "Page 1, 1, hook"]
+  expect facing_pages(tab) == ["Page iv, iv, pony", "Page 1, 1, hook"]
     and pages_shown(tab) == "Pages iv–1"
   go_to(tab, "3")
-  expect spread(tab) == ["Page 2, 2", "Page 3, 3, noon"] and pages_shown(tab) == "Page 3"
+  expect facing_pages(tab) == ["Page 2, 2", "Page 3, 3, noon"] and pages_shown(tab) == "Page 3"
   expect tab.texts(css(".page:nth-child(2) .type text")).has("pond")
   for page in ["6", "2", "i"] {
     go_to(tab, page)
@@ -174,12 +174,12 @@ test "Go to page takes printed numbers, odd ones are on the right, and a lone pa
 
   number(tab, [("1", "i")])
   go_to(tab, "II")
-  expect spread(tab) == ["Page ii, ii, noon", "Page iii, iii, pony"]
+  expect facing_pages(tab) == ["Page ii, ii, noon", "Page iii, iii, pony"]
   go_to(tab, "1")
-  expect spread(tab) == ["A blank", "Page 1, 1, hook"]
+  expect facing_pages(tab) == ["A blank", "Page 1, 1, hook"]
   number(tab, [("4", "4"), ("3", "10")])
   go_to(tab, "10")
-  expect spread(tab) == ["Page 10, 10, pony", "A blank"]
+  expect facing_pages(tab) == ["Page 10, 10, pony", "A blank"]
 }
 
 test "the strip, the contact sheet and the close-up have printed numbers" {
@@ -203,7 +203,7 @@ test "of pages that have the same number, she's taken first to the one that she 
   number(tab, [("4", "1")])
   visited = List.filled_by(3, _ => {
     go_to(tab, "1")
-    spread(tab)[1]
+    facing_pages(tab)[1]
   })
 
   expect visited == ["Page 1, 1, hook", "Page 1, 1, book", "Page 1, 1, hook"]
@@ -219,7 +219,7 @@ test "numbering the pages leaves her looking at the same lines" {
   expect tab.value("File page") == "4"
   give(tab, "2", "21")
   tab.click("Close")
-  expect spread(tab) == ["Page 22, 22, pony", "Page 23, 23, hook"]
+  expect facing_pages(tab) == ["Page 22, 22, pony", "Page 23, 23, hook"]
   tab.click(css(".fault", showing: "p. 25, line 8"))
   wait(1s)
   number(tab, [("3", "31"), ("4", "41")])

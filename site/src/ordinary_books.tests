@@ -4,10 +4,10 @@ import test_tabs { BrowserTab, css, open_tab }
 import ./helpers { drop_file, go_to }
 import ./reading/press { Style, chapter_of, print, tsv_of }
 import ./reading/printed {
-  Ink, Printed, blank, capital, csv_of, filler, footnote, indented, loose, numbered, short, spaced,
-  spread, three_pages, tsv_of_page, with_line,
+  Ink, Printed, blank, capital, csv_of, filler, first_line, footnote, last_line, loose_line,
+  numbered, spaced, spread, three_pages, tsv_of_page, with_line,
 }
-import ./sample_proofs
+import ./sample_proofs { bad, cluttered_tsv, good, loose }
 
 with test_tabs
 
@@ -19,7 +19,7 @@ fn open_pages(pages: [List<Printed>]) -> BrowserTab {
 
 fn open_three_line_capital() -> BrowserTab {
   (eight, nine) = (spread(8, 25.0, 225.0), spread(9, 25.0, 225.0))
-  open_pages([[eight.plus(capital(36.0)), nine, eight, loose, short] + filler])
+  open_pages([[eight.plus(capital(36.0)), nine, eight, loose_line, last_line] + filler])
 }
 
 test "a paragraph that opens with a drop capital is listed once" {
@@ -32,7 +32,7 @@ test "a paragraph that opens with a drop capital is listed once" {
 
 test "a two-line capital isn't counted as a line" {
   beside = spread(9, 25.0, 225.0)
-  tab = open_pages([[beside.plus(capital(23.0)), beside, loose, short] + filler])
+  tab = open_pages([[beside.plus(capital(23.0)), beside, loose_line, last_line] + filler])
   expect tab.texts(css(".volume span")) == ["1 page, 10 lines"]
   expect tab.texts(css(".fault")) == ["Loose, 226% p. 1, line 3"]
 }
@@ -54,14 +54,16 @@ test "a drop capital is drawn as a large letter that stands on the last line bes
 
 test "the overview shows a drop capital on its own page" {
   beside = spread(9, 25.0, 225.0)
-  tab = open_pages([filler, filler, [beside.plus(capital(23.0)), beside, short]])
+  tab = open_pages([filler, filler, [beside.plus(capital(23.0)), beside, last_line]])
   expect tab.texts(css(".sheet > g:nth-child(2) .capital")) == ["T"]
   expect tab.count(css(".capital")) == 1
 }
 
 test "a trial isn't offered for a paragraph that has a drop capital, though it is for the next" {
   beside = spread(8, 25.0, 225.0)
-  tab = open_pages([[beside.plus(capital(23.0)), beside, short, indented, loose, short] + filler])
+  tab = open_pages([
+    [beside.plus(capital(23.0)), beside, last_line, first_line, loose_line, last_line] + filler,
+  ])
   tab.press("j")
   tab.press("r")
   expect not tab.is_visible("Try resetting it") and tab.count(css("dialog")) == 0
@@ -72,7 +74,7 @@ test "a trial isn't offered for a paragraph that has a drop capital, though it i
 }
 
 test "an indented quotation doesn't change the findings in the text" {
-  text = [indented, loose, short, indented, short, indented, short]
+  text = [first_line, loose_line, last_line, first_line, last_line, first_line, last_line]
   quotation = [blank] + List.filled(4, spread(8, 20.0, 205.0)) + [spaced(3, 20.0)]
   for page in [text.list(), text + quotation] {
     expect open_pages([page]).texts(css(".fault")) == ["Loose, 225% p. 1, line 2"]
@@ -80,21 +82,21 @@ test "an indented quotation doesn't change the findings in the text" {
 }
 
 test "a paragraph that runs past a footnote is listed once, and she's told what was left out" {
-  tab = open_pages([filler + [indented, loose] + footnote, [loose, short] + filler])
+  tab = open_pages([filler + [first_line, loose_line] + footnote, [loose_line, last_line] + filler])
   expect tab.texts(css(".points")) == ["30 pts"]
   expect tab.texts(css(".fault")) == ["Loose, 225% p. 1, line 8", "Loose, 225% p. 2, line 1"]
   expect tab.is_visible("Left out 2 lines of footnotes.")
 }
 
 test "a footnote doesn't hide an orphan or a widow" {
-  tab = open_pages([filler + [indented] + footnote, [short] + filler])
+  tab = open_pages([filler + [first_line] + footnote, [last_line] + filler])
   expect tab.texts(css(".points")) == ["30 pts"]
   expect tab.texts(css(".fault")) == ["Orphan p. 1, line 7", "Widow p. 2, line 1"]
 }
 
 fn open_contents() -> BrowserTab {
   entry = spaced(3, 0.0).plus(Ink { text: "12", left: 215.0, width: 10.0 })
-  open_pages([List.filled(5, entry), [indented, loose, short] + filler])
+  open_pages([List.filled(5, entry), [first_line, loose_line, last_line] + filler])
 }
 
 test "a contents page is counted, and has no findings" {
@@ -113,9 +115,9 @@ test "a contents entry is drawn, with no measurements" {
 }
 
 test "prose that ends in a number is checked like any other" {
-  var dated = copy loose
+  var dated = copy loose_line
   dated.words[8].text = "1914"
-  tab = open_pages([[indented, dated, short] + filler])
+  tab = open_pages([[first_line, dated, last_line] + filler])
   expect tab.texts(css(".fault")) == ["Loose, 225% p. 1, line 2"]
 }
 
@@ -145,7 +147,7 @@ test "a TSV's findings are on the pages and lines that were printed, whichever s
 }
 
 test "a tick outlasts a correction on another page" {
-  page = [indented, loose, short] + filler
+  page = [first_line, loose_line, last_line] + filler
   tab = open_pages([page, filler])
   tab.click("Tick off number 1")
   var corrected = copy filler
@@ -155,9 +157,9 @@ test "a tick outlasts a correction on another page" {
 }
 
 test "a tick lapses if the page comes to turn inside its paragraph" {
-  tab = open_pages([filler + [indented, loose, short], filler])
+  tab = open_pages([filler + [first_line, loose_line, last_line], filler])
   tab.click("Tick off number 1")
-  drop_file(tab, "Proofs.csv", csv_of([filler + [indented, loose], [short] + filler]))
+  drop_file(tab, "Proofs.csv", csv_of([filler + [first_line, loose_line], [last_line] + filler]))
   expect tab.texts(css(".fault.stranded")) == ["Widow p. 2, line 1"]
   expect not tab.is_checked("Tick off number 1")
 }
@@ -174,13 +176,14 @@ test "a quotation that's indented only on the left is listed once" {
 }
 
 test "a page that has only one short line still shows its loose ones" {
-  tab = open_pages([[indented, loose, loose, short]])
+  tab = open_pages([[first_line, loose_line, loose_line, last_line]])
   expect tab.texts(css(".fault")) == ["Loose, 225% p. 1, line 2", "Loose, 225% p. 1, line 3"]
   expect not tab.is_visible(guess_warning)
 }
 
 test "she's warned if no short line shows the normal space" {
-  expect open_pages([[indented, loose, loose, spaced(2, 0.0)]]).is_visible(guess_warning)
+  expect open_pages([[first_line, loose_line, loose_line, spaced(2, 0.0)]])
+    .is_visible(guess_warning)
 }
 
 const guess_warning = "Too few lines are short to show the normal space, so it's a guess, and loose lines may be missed."
@@ -215,8 +218,8 @@ test "line numbers in either margin change no finding, and she's told how many w
 }
 
 test "a paragraph that runs past a picture is listed once, and no river crosses the picture" {
-  three = List.filled(3, loose)
-  tab = open_pages([[indented] + three + List.filled(5, blank) + three + [short] + filler])
+  three = List.filled(3, loose_line)
+  tab = open_pages([[first_line] + three + List.filled(5, blank) + three + [last_line] + filler])
   expect tab.texts(css(".volume span")) == ["1 page, 14 lines"]
   expect tab.texts(css(".points")) == ["90 pts"]
   expect tab.texts(css(".fault")) == List.filled_by(6, i => "Loose, 225% p. 1, line {i + 2}")
@@ -225,8 +228,8 @@ test "a paragraph that runs past a picture is listed once, and no river crosses 
 const caption = spaced(4, 77.5, size: 8.0).saying("moon")
 
 test "a caption doesn't hide an orphan or a widow, or start a chapter" {
-  pictured = List.filled(4, blank) + [caption, blank, short, indented, short]
-  tab = open_pages([filler + [indented], pictured, filler + [indented, short]])
+  pictured = List.filled(4, blank) + [caption, blank, last_line, first_line, last_line]
+  tab = open_pages([filler + [first_line], pictured, filler + [first_line, last_line]])
   expect tab.texts(css(".volume span")) == ["3 pages, 19 lines"]
   expect tab.texts(css(".points")) == ["30 pts"]
   expect tab.texts(css(".fault")) == ["Orphan p. 1, line 7", "Widow p. 2, line 2"]
@@ -234,7 +237,7 @@ test "a caption doesn't hide an orphan or a widow, or start a chapter" {
 }
 
 fn pictured(caption_line: Printed) -> List<Printed> {
-  [indented, loose, blank, caption_line, blank, loose, spaced(4, 0.0)] + filler
+  [first_line, loose_line, blank, caption_line, blank, loose_line, spaced(4, 0.0)] + filler
 }
 
 test "a caption is drawn with no measurements, and is no part of its paragraph's trial" {
@@ -264,7 +267,7 @@ test "a short line beside a drop capital ends its paragraph, and isn't called lo
     spread(4, 25.0, 123.0),
     spread(8, 37.0, 225.0),
   ]
-  tab = open_pages([beside + [loose, short] + filler])
+  tab = open_pages([beside + [loose_line, last_line] + filler])
   expect tab.texts(css(".points")) == ["15 pts", "15 pts"]
   expect tab.texts(css(".fault")) == ["Loose, 228% p. 1, line 1", "Loose, 225% p. 1, line 4"]
 }
@@ -280,10 +283,10 @@ test "a text with a line for each paragraph is set so, though its heading has a 
 }
 
 test "a trial keeps the hyphen of a compound that the book prints elsewhere" {
-  var broken = [indented, loose, loose, spaced(4, 0.0)].list()
+  var broken = [first_line, loose_line, loose_line, spaced(4, 0.0)].list()
   (broken[1].words[8].text, broken[2].words[0].text) = ("well-", "known")
   whole = spaced(3, 0.0).plus(Ink { text: "well-known", left: 67.5, width: 46.0 })
-  tab = open_pages([broken + filler + [indented, whole]])
+  tab = open_pages([broken + filler + [first_line, whole]])
   tab.press("j")
   tab.click("Try resetting it")
   words = tab.texts(css("[aria-label=Reset] .type text")).filter(word => word != "noon")
@@ -292,14 +295,14 @@ test "a trial keeps the hyphen of a compound that the book prints elsewhere" {
 
 test "an index doesn't hide the text's loose lines" {
   entries = Printed { words: spaced(3, 0.0).words + spaced(3, 120.0).words }
-  tab = open_pages([sample_proofs.loose("book") + filler, List.filled(8, entries)])
+  tab = open_pages([loose("book") + filler, List.filled(8, entries)])
   expect tab.texts(css(".volume span")) == ["2 pages, 17 lines"]
   expect tab.texts(css(".fault")) == ["Loose, 225% p. 1, line 2"]
 }
 
 test "endnotes don't make the text's lines loose" {
   notes = List.filled(8, spaced(6, 0.0, size: 8.0))
-  tab = open_pages([sample_proofs.good("book") + filler, notes])
+  tab = open_pages([good("book") + filler, notes])
   expect tab.texts(css(".volume span")) == ["2 pages, 17 lines"]
   expect tab.texts(css(".fault")) == []
 }
@@ -311,7 +314,7 @@ test "a stamp or a speck changes no finding, and she's told that it was left out
     Ink { text: "UNCORRECTED", left: -30.0, width: 12.0, height: 87.0 },
   )
 
-  var page = sample_proofs.bad("book") + filler
+  var page = bad("book") + filler
   page[0] = page[0].plus(mark)
   tab = open_pages([page])
   expect tab.texts(css(".volume span")) == ["1 page, 9 lines"]
@@ -323,8 +326,8 @@ test "a stamp or a speck changes no finding, and she's told that it was left out
 test "two TSVs that are joined keep their pages apart, and she's told if any were renumbered" {
   (page, shown) = each((1, 2), (5, 5))
   tab = open_tab("/")
-  first = tsv_of_page(1, sample_proofs.good("pony") + filler)
-  drop_file(tab, "Joined.tsv", first + tsv_of_page(page, sample_proofs.loose("book") + filler))
+  first = tsv_of_page(1, good("pony") + filler)
+  drop_file(tab, "Joined.tsv", first + tsv_of_page(page, loose("book") + filler))
   expect tab.texts(css(".volume span")) == ["2 pages, 18 lines"]
   expect tab.texts(css(".fault")) == ["Loose, 225% p. {shown}, line 2"]
   expect tab.is_visible(
@@ -340,7 +343,7 @@ test "a deeply indented quotation that begins a page isn't a chapter" {
 
 test "joined parts may have heads, numbers and stamps at once, and only three notices show" {
   tab = open_tab("/")
-  drop_file(tab, "Joined.tsv", sample_proofs.cluttered_tsv())
+  drop_file(tab, "Joined.tsv", cluttered_tsv())
   expect tab.texts(css(".volume span")) == ["3 pages, 27 lines"]
   expect tab.texts(css(".points")) == List.filled(3, "15 pts")
   expect tab.texts(css(".fault")) == List.filled_by(3, i => "Loose, 225% p. {i + 1}, line 2")
@@ -354,9 +357,11 @@ test "joined parts may have heads, numbers and stamps at once, and only three no
 
 test "white after a sentence ends its paragraph if it's over two fifths of a line" {
   (drop, points) = each((5.0, "30 pts"), (5.5, "15 pts, 15 pts"))
-  var ended = copy loose
+  var ended = copy loose_line
   ended.words[8].text = "noon."
-  tab = open_pages([[indented, ended] + ([loose, short] + filler).map(line => line.lowered(drop))])
+  tab = open_pages([
+    [first_line, ended] + ([loose_line, last_line] + filler).map(line => line.lowered(drop)),
+  ])
   expect tab.texts(css(".points")).join(", ") == points
   expect tab.texts(css(".fault")) == ["Loose, 225% p. 1, line 2", "Loose, 225% p. 1, line 3"]
 }
@@ -364,7 +369,7 @@ test "white after a sentence ends its paragraph if it's over two fifths of a lin
 // The first page ends in two lines of small type, which begin this far below a line of text would.
 fn open_small_type(drop: F64) -> BrowserTab {
   small = [footnote[1].lowered(drop), footnote[2].lowered(drop - 3.0)]
-  open_pages([filler + [indented] + small, [short] + filler])
+  open_pages([filler + [first_line] + small, [last_line] + filler])
 }
 
 test "small type is a footnote only if it has over a fifth of a line of white above it" {

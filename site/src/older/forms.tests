@@ -6,7 +6,7 @@ import ../revising/carrying { asked, ledger_with, read, revise, stance, ticked }
 import ../rules/findings { Standards }
 import ../rules/ledger { Ledger }
 import ../sample_proofs {
-  bad, entries, first_proofs, indented_by, loose, decided, open_book, open_proofs, open_revise,
+  bad, decided, entries, first_proofs, indented_by, loose, open_book, open_proofs, open_revise,
   with_indents,
 }
 

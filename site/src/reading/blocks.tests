@@ -1,4 +1,4 @@
-import ./printed { Printed, blank, csv_of, filler, indented, loose, spaced, spread }
+import ./printed { Printed, blank, csv_of, filler, first_line, loose_line, spaced, spread }
 import ./proofs { read_proofs }
 
 fn headings_in(pages: [List<Printed>]) -> List<Text> {
@@ -44,12 +44,12 @@ test "a title's lines may be as long as each other, if they're large or say Chap
 }
 
 test "a quotation at the top of a page isn't joined to the paragraph that leads into it" {
-  pages = [filler + [indented, loose], List.filled(3, spread(6, 45.0, 180.0)) + filler]
+  pages = [filler + [first_line, loose_line], List.filled(3, spread(6, 45.0, 180.0)) + filler]
   expect read_proofs(csv_of(pages)).book.starts_paragraph(8)
 }
 
 test "a title may be as long as the last chapter's last line, or as a line that's set off from it" {
   (title, ending) = (spaced(2, 0.0).saying("Home"), spaced(2, 0.0).saying("noon."))
   lowered = List.filled(4, blank) + [title, blank, ending]
-  expect headings_in([filler + [indented, ending], lowered + filler]) == ["Home Home"]
+  expect headings_in([filler + [first_line, ending], lowered + filler]) == ["Home Home"]
 }

@@ -1,6 +1,6 @@
 import ./printed {
-  Count, Ink, Printed, Shape, blank, capital, csv_of, expect_read_as_printed, filler, loose,
-  paragraph, short, spaced, spread,
+  Count, Ink, Printed, Shape, blank, capital, csv_of, expect_read_as_printed, filler, last_line,
+  loose_line, paragraph, spaced, spread,
 }
 import ./proofs { read_proofs }
 import ./word_table { read_table, write_words }
@@ -34,8 +34,8 @@ fn lines_of(opening: Opening) -> List<Printed> {
     :unquoted | :joined => {}
   }
 
-  if opening.goes_on { lines.push(loose) }
-  lines + [short]
+  if opening.goes_on { lines.push(loose_line) }
+  lines + [last_line]
 }
 
 test "whatever its drop capitals, a book's lines are read as they're printed" (
@@ -57,7 +57,7 @@ fn openings(table: Str) -> List<(Text, Int)> {
 
 fn first_line_with(word: Ink) -> (Text, Int) {
   beside = spread(9, 25.0, 225.0)
-  openings(csv_of([[beside.plus(word), beside, short] + filler]))[0]
+  openings(csv_of([[beside.plus(word), beside, last_line] + filler]))[0]
 }
 
 test "a drop capital is one letter, at the margin, and at least twice as tall as the text" {
@@ -81,7 +81,7 @@ test "a large letter that has no smaller text beside it is a word" {
 test "a heading that the capital's box reaches up to isn't beside it" {
   (heading, beside) = (spaced(2, 91.25).opening(), spread(9, 25.0, 225.0))
   letter = Ink { ..capital(36.0), drop: -10.0 }
-  expect_read_as_printed([[heading, beside.opening().plus(letter), beside, short] + filler])
+  expect_read_as_printed([[heading, beside.opening().plus(letter), beside, last_line] + filler])
 }
 
 test "a capital shows the margin of a page that has no line under it" {
@@ -131,11 +131,11 @@ test "no short last line is checked, whichever of the lines beside a capital end
   }
 
   lines[0] = lines[0].plus(capital(13.0 * F64(depth) - 3.0))
-  rest: List<Printed> = if opens { [] } else { [loose, short] }
+  rest: List<Printed> = if opens { [] } else { [loose_line, last_line] }
   expect_read_as_printed([lines + rest + filler], is_numbered: is_numbered)
 }
 
 test "a sentence may end with a full line that's tucked in closer to the capital than the next" {
   tucked = spread(9, 20.0, 225.0).saying("noon.").opening().plus(capital(23.0))
-  expect_read_as_printed([[tucked, spread(8, 30.0, 225.0), short] + filler])
+  expect_read_as_printed([[tucked, spread(8, 30.0, 225.0), last_line] + filler])
 }

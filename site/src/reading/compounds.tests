@@ -1,5 +1,5 @@
 import unicode
-import ./printed { Printed, blank, capital, csv_of, filler, indented, short, spaced, spread }
+import ./printed { Printed, blank, capital, csv_of, filler, first_line, last_line, spaced, spread }
 import ./proofs { read_proofs }
 import ../rules/findings { Standards }
 import ../setting/resetting { Setting, as_printed, improve }
@@ -45,14 +45,14 @@ test "a trial from a file has a broken word's hyphen just if the book prints it 
   elsewhere: Elsewhere,
   parting: Parting,
 ) {
-  var above = copy indented, below = spaced(4, 0.0)
+  var above = copy first_line, below = spaced(4, 0.0)
   above.words[8].text = "{here.before}{broken.head}"
   below.words[0].text = "{broken.tail}{here.after}"
   spelled = if is_in_capitals { unicode.upper(broken.whole) } else { "{broken.whole}" }
   var other = spaced(3, 0.0, size: if elsewhere == :in_footnote { 8.0 } else { 10.0 })
   other.words[1].text = "{there.before}{spelled}{there.after}"
 
-  var pages: List<List<Printed>> = [filler + [indented, spaced(3, 0.0), above]]
+  var pages: List<List<Printed>> = [filler + [first_line, spaced(3, 0.0), above]]
   match parting {
     :next_line => pages[0].push(below)
     :next_page => pages.push([below])
@@ -63,7 +63,7 @@ test "a trial from a file has a broken word's hyphen just if the book prints it 
   match elsewhere {
     :nowhere => {}
     :earlier => pages[0][7] = other
-    :later => pages.push([indented, other])
+    :later => pages.push([first_line, other])
     :in_footnote => pages.push(filler + [blank, other, other])
   }
 
@@ -74,22 +74,23 @@ test "a trial from a file has a broken word's hyphen just if the book prints it 
 
 // What a trial makes of a word that's broken so, in a book that has this page too.
 fn tried(head: Str, tail: Str, page: List<Printed>) -> Text {
-  var above = copy indented, below = spaced(4, 0.0)
+  var above = copy first_line, below = spaced(4, 0.0)
   (above.words[8].text, below.words[0].text) = (head, tail)
   trial_of([[above, below] + filler, page], 0).filter(it => it != "noon").join("")
 }
 
 test "a compound's hyphen shows in a trial though the file broke it with a soft one" {
-  expect tried("well\u{ad}", "known", [indented, short.saying("well-known")]) == "well-known"
+  expect tried("well\u{ad}", "known", [first_line, last_line.saying("well-known")]) == "well-known"
 }
 
 test "it has to be the same compound, and within a line" {
-  expect tried("well-", "known", [indented, short.saying("less-well-known")]) == "wellknown"
-  expect tried("well-", "known", [indented.saying("well-"), short.saying("known")]) == "wellknown"
+  expect tried("well-", "known", [first_line, last_line.saying("less-well-known")]) == "wellknown"
+  expect tried("well-", "known", [first_line.saying("well-"), last_line.saying("known")])
+    == "wellknown"
 }
 
 test "it may begin with a drop capital" {
   beside = spread(9, 25.0, 225.0).saying("ell-known")
-  expect tried("well-", "known", [beside.plus(capital(23.0, text: "W")), beside, short])
+  expect tried("well-", "known", [beside.plus(capital(23.0, text: "W")), beside, last_line])
     == "well-known"
 }

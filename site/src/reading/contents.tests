@@ -1,5 +1,5 @@
 import ./printed {
-  Ink, Printed, Shape, blank, capital, csv_of, expect_read_as_printed, filler, paragraph, short,
+  Ink, Printed, Shape, blank, capital, csv_of, expect_read_as_printed, filler, last_line, paragraph,
   spaced,
 }
 import ./proofs { read_proofs }
@@ -33,7 +33,7 @@ test "a contents entry has no stretch, and is in no other line's paragraph" (
   turn: u8,
   is_numbered: Bool,
 ) {
-  lines = filler + entries.map(entry => line_of(entry)) + [short.opening()] + paragraph(shape)
+  lines = filler + entries.map(entry => line_of(entry)) + [last_line.opening()] + paragraph(shape)
   on_first_page = filler.size + Int(turn) % (entries.size + 1)
   expect_read_as_printed([lines[..on_first_page], lines[on_first_page..]], is_numbered: is_numbered)
 }

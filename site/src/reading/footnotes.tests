@@ -1,6 +1,6 @@
 import ./printed {
-  Ink, Printed, Shape, blank, capital, csv_of, expect_read_as_printed, filler, footnote, indented,
-  loose, paragraph, short, spaced, spread,
+  Ink, Printed, Shape, blank, capital, csv_of, expect_read_as_printed, filler, first_line, footnote,
+  last_line, loose_line, numbered, paragraph, spaced, spread,
 }
 import ./proofs { read_proofs }
 
@@ -123,21 +123,21 @@ test "a folio doesn't hide the footnotes of a single page, and a note may end in
 }
 
 test "a line that stands alone above a footnote isn't taken for a folio" {
-  expect_read_as_printed([filler + [blank, indented] + footnote, [short] + filler])
+  expect_read_as_printed([filler + [blank, first_line] + footnote, [last_line] + filler])
 }
 
 test "a footnote under a drop capital's paragraph leaves it whole" {
   beside = spread(9, 25.0, 225.0)
   opening = [beside.opening().plus(capital(23.0)), beside]
-  expect_read_as_printed([filler + opening + footnote, [loose, short] + filler])
+  expect_read_as_printed([filler + opening + footnote, [loose_line, last_line] + filler])
 
   // Here the page has no other text, and the capital is so wide that none is near the margin.
   narrow = spread(8, 40.0, 225.0)
   wide = [narrow.opening().plus(Ink { ..capital(23.0, text: "W"), width: 38.0 }), narrow]
-  expect_read_as_printed([wide.list() + footnote, [loose, short] + filler])
+  expect_read_as_printed([wide.list() + footnote, [loose_line, last_line] + filler])
 }
 
 test "a page may be nearly all footnotes" {
   notes = List.filled(30, spread(12, 0.0, 225.0, size: 8.0))
-  expect counts([[indented, short, blank] + notes]) == (2, 30, 0)
+  expect counts([[first_line, last_line, blank] + notes]) == (2, 30, 0)
 }

@@ -1,13 +1,13 @@
 // Files that are too short to show where a full page has its text.
 import ./press { Chapter, Furniture, Paragraph, Slug, Style, Writer, chapter_of, print, tsv_of }
 import ./proofs { read_proofs }
-import ./whole_books { expect_read_as_printed, long }
+import ./whole_books { expect_slugs_read_back, long }
 
 // An opening page has room for seven lines.
 const style = Style { even_margin: 54 }
 
 fn check(chapters: [Chapter], writer: Writer) {
-  expect_read_as_printed(print(style, chapters, 0), style, writer)
+  expect_slugs_read_back(print(style, chapters, 0), style, writer)
 }
 
 test "headings aren't taken for running heads where every page opens a chapter" {
@@ -30,7 +30,7 @@ test "an orphan isn't taken for a running foot where no other page has text so l
 test "nor is one that's more white than ink" {
   wide = Style { ..style, size: 9, space: 32, breadth: 123, measure: 19 }
   chapter = [Paragraph { lines: 5 }, Paragraph { lines: 2, begins_section: true }]
-  expect_read_as_printed(print(wide, [chapter], 89), wide, :pdftotext)
+  expect_slugs_read_back(print(wide, [chapter], 89), wide, :pdftotext)
 }
 
 test "in a short file, a head is left out though its folio is at the far margin" {
@@ -50,7 +50,7 @@ test "in a short file, a head in small type is left out though it ends in a full
 
 test "a single page's folio is left out, and its heading is kept even in the text's own type" {
   plain = Style { heading_size: each(100, 140), furniture_size: each(80, 100) }
-  expect_read_as_printed(print(plain, [chapter_of([4, 3])], 0), plain, :pdftotext)
+  expect_slugs_read_back(print(plain, [chapter_of([4, 3])], 0), plain, :pdftotext)
 }
 
 // How many lines and how much furniture are read from these pages.

@@ -1,5 +1,7 @@
 // Paragraphs that are indented all the way down, and reach the right margin.
-import ./printed { Count, Printed, expect_read_as_printed, filler, indented, short, spaced, spread }
+import ./printed {
+  Count, Printed, expect_read_as_printed, filler, first_line, last_line, spaced, spread,
+}
 
 table Block | first: F64 | rest: F64 {
   quotation | 20.0       | 20.0
@@ -44,10 +46,10 @@ test "a paragraph is whole, however its lines are indented and wherever the page
 }
 
 test "a paragraph that happens to fill its last line is apart from the next" {
-  full = ending_in(indented, each("noon.", "noon?”", "noon:", "noon—”", "noon.7", "noon。"))
-  expect_read_as_printed([filler + [full, full, indented, short]])
+  full = ending_in(first_line, each("noon.", "noon?”", "noon:", "noon—”", "noon.7", "noon。"))
+  expect_read_as_printed([filler + [full, full, first_line, last_line]])
 }
 
 test "where the file skips a page, an indent begins a paragraph" {
-  expect_read_as_printed([filler + [indented], [], filler])
+  expect_read_as_printed([filler + [first_line], [], filler])
 }

@@ -1,5 +1,6 @@
 import ./printed {
-  Ink, Printed, blank, capital, expect_read_as_printed, filler, footnote, loose, short, spread,
+  Ink, Printed, blank, capital, expect_read_as_printed, filler, footnote, last_line, loose_line,
+  spread,
 }
 import ./word_table { read_table }
 
@@ -38,7 +39,7 @@ test "a scan's drop capital and footnotes are found, whichever letters their lin
   is_numbered: Bool,
 ) {
   depth = if is_deep { 4 } else { 2 }
-  page = List.filled(depth, spread(9, 25.0, 225.0)) + [loose, short] + filler + footnote
+  page = List.filled(depth, spread(9, 25.0, 225.0)) + [loose_line, last_line] + filler + footnote
   var scanned = List<Printed>(), count = 0
   for line in page {
     var words = List<Ink>()
@@ -75,5 +76,5 @@ fn spelled(line: Printed, spelling: Spelling) -> Printed {
 
 test "in a scan that numbers its lines, a last line of short letters isn't a footnote" {
   text = filler.map(line => spelled(line, :bond))
-  expect_read_as_printed([text + [blank, spelled(short.opening(), :noon)]], is_numbered: true)
+  expect_read_as_printed([text + [blank, spelled(last_line.opening(), :noon)]], is_numbered: true)
 }

@@ -1,7 +1,7 @@
 import ./press { Chapter, Slug, Sort, Style, Writer, print, tsv_of }
 import ./printed {
-  Ink, Printed, blank, capital, csv_of, filler, indented, loose, margin_number, numbered, short,
-  spaced, spread, three_pages, with_line,
+  Ink, Printed, blank, capital, csv_of, filler, first_line, last_line, loose_line, margin_number,
+  numbered, spaced, spread, three_pages, with_line,
 }
 import ./proofs { read_proofs }
 import ./whole_books { long }
@@ -62,7 +62,9 @@ test "numbers in the margins make no difference at all to the book that's read" 
 
 fn count_in(pages: [List<Printed>]) -> Int { read_proofs(csv_of(pages)).margin_number_count }
 
-fn count_with(word: Ink) -> Int { count_in([[indented, loose.plus(word), short] + filler]) }
+fn count_with(word: Ink) -> Int {
+  count_in([[first_line, loose_line.plus(word), last_line] + filler])
+}
 
 test "it's in digits, and half an em or more outside the text" {
   expect [-9.0, -8.9, 229.9, 230.0].map(left => count_with(margin_number(5, left))) == [1, 0, 0, 1]
@@ -80,8 +82,8 @@ test "numbers don't hide a drop capital or a widow, or make a short line a conte
   (step, left, is_numbered) = (each(1, 3, 5), each(-20.0, 241.0, 260.0), each(false, true))
   beside = spread(9, 25.0, 225.0)
   pages: List<List<Printed>> = [
-    [beside.plus(capital(23.0)), beside, short] + filler + [indented],
-    [short],
+    [beside.plus(capital(23.0)), beside, last_line] + filler + [first_line],
+    [last_line],
     filler,
   ]
   expect_same(pages.map(page => numbered(page, step, left)), pages, is_numbered: is_numbered)
@@ -116,7 +118,7 @@ test "contents entries keep their numbers, even outside the margins or with no t
 }
 
 test "a page's margins aren't put out by a quotation mark that hangs, or a number that begins a line" {
-  var page = [indented, loose, short].list()
+  var page = [first_line, loose_line, last_line].list()
   if each(false, true) {
     page = page + filler
     page[1].words[0] = Ink { text: "“noon", left: -4.0, width: 24.0 }
@@ -131,6 +133,6 @@ test "a page's margins aren't put out by a quotation mark that hangs, or a numbe
 }
 
 test "a last line that nearly reaches the margin doesn't put its number out of line with the rest" {
-  pages: List<List<Printed>> = [filler + [indented], [spread(9, 0.0, 219.0), spaced(2, 12.0)]]
+  pages: List<List<Printed>> = [filler + [first_line], [spread(9, 0.0, 219.0), spaced(2, 12.0)]]
   expect_same(pages.map(it => numbered(it, 1, 241.0)), pages)
 }

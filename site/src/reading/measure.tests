@@ -1,11 +1,11 @@
 import ./press { Style, Writer, chapter_of, print }
-import ./printed { expect_read_as_printed, filler, indented, loose, short, spread }
-import ./whole_books { long }
+import ./printed { expect_read_as_printed, filler, first_line, last_line, loose_line, spread }
+import ./whole_books { expect_slugs_read_back, long }
 
 test "a last line that reaches the margin is checked, though it's measured a hair short" {
   var last = spread(9, 0.0, 224.98)
   last.words[8].text = "noon."
-  expect_read_as_printed([[indented, last] + filler])
+  expect_read_as_printed([[first_line, last] + filler])
 }
 
 test "a last line is checked just if it's justified" (
@@ -21,11 +21,13 @@ test "a last line is checked just if it's justified" (
     count += 1
   }
 
-  whole_books.expect_read_as_printed(slugs, style, writer)
+  expect_slugs_read_back(slugs, style, writer)
 }
 
 test "a line that sticks out into the margin doesn't make the others short" {
-  expect_read_as_printed([[indented, loose, spread(10, 0.0, 240.0), loose, short] + filler])
+  expect_read_as_printed([
+    [first_line, loose_line, spread(10, 0.0, 240.0), loose_line, last_line] + filler,
+  ])
 }
 
 // In tenths of an em, from a hanging comma to a word that couldn't be broken.
@@ -44,5 +46,5 @@ test "a short file is read as it's printed, whichever line sticks out and howeve
   justified = List.filled_by(slugs.size, i => i).filter(i => slugs[i].stretch is not none)
   at = justified[Int(line) % justified.size]
   slugs[at] = style.justified(slugs[at], overrun: F64(overrun) / 10.0)
-  whole_books.expect_read_as_printed(slugs, style, writer)
+  expect_slugs_read_back(slugs, style, writer)
 }

@@ -1,7 +1,7 @@
 import ./press { Style, Writer, print, tsv_of }
 import ./printed {
-  Printed, Shape, blank, csv_of, expect_read_as_printed, filler, indented, loose, paragraph, short,
-  spaced, spread,
+  Printed, Shape, blank, csv_of, expect_read_as_printed, filler, first_line, last_line, loose_line,
+  paragraph, spaced, spread,
 }
 import ./proofs { read_proofs }
 import ./whole_books { long }
@@ -37,8 +37,8 @@ test "a quotation's justified lines make no difference to the normal space" (
   white: List<Printed> = if quotation.is_set_off { [blank] } else { [] }
 
   // With under three paragraphs, there are too few short lines to go by.
-  before = [indented, loose, short].repeat(paragraphs) + white
-  after = [spaced(3, left)] + white + [indented, loose]
+  before = [first_line, loose_line, last_line].repeat(paragraphs) + white
+  after = [spaced(3, left)] + white + [first_line, loose_line]
   on_first_page = Int(turn) % (justified.size + 1)
   expect space_in([before + justified[..on_first_page], justified[on_first_page..] + after])
     == space_in([before, after])
@@ -47,16 +47,18 @@ test "a quotation's justified lines make no difference to the normal space" (
 test "lines of dialogue show the normal space, even if they're all as long as each other" {
   speech = spaced(each(4, 8, 9), 12.0)
   ending = spaced(each(1, 3), 0.0)
-  expect space_in([[indented, loose, loose, loose, loose, loose, ending] + List.filled(7, speech)])
-    == 250
+  expect space_in([
+    [first_line, loose_line, loose_line, loose_line, loose_line, loose_line, ending]
+      + List.filled(7, speech),
+  ]) == 250
 }
 
 test "full lines at a paragraph's indent aren't a quotation" {
   // The only short line has too few gaps, so the lower quarter of all the gaps has to do.
-  expect space_in([[indented, indented, indented, loose, spaced(3, 0.0)]]) is 412 | 413
+  expect space_in([[first_line, first_line, first_line, loose_line, spaced(3, 0.0)]]) is 412 | 413
 
   // Here no paragraph has a second line, to show what the indent is.
-  expect space_in([[loose, indented, indented]]) is 412 | 413
+  expect space_in([[loose_line, first_line, first_line]]) is 412 | 413
 }
 
 fn space_of_book(style: Style, seed: u8, writer: Writer) -> Int {
@@ -79,7 +81,7 @@ test "a long scan has the normal space of its PDF, to within a third of a pixel"
 
 test "a last line that was spaced out doesn't pass for normal" {
   even = spread(10, 0.0, 225.0)
-  expect space_in([[indented, even, even, loose, spread(4, 0.0, 120.0)]]) is 277 | 278
+  expect space_in([[first_line, even, even, loose_line, spread(4, 0.0, 120.0)]]) is 277 | 278
 }
 
 // An em is 10, and so is the text's size.
@@ -117,7 +119,7 @@ test "whatever index or notes follow the text, every line is counted and has its
 ) {
   // With few short lines, the normal space is taken from the last lines of paragraphs.
   text = if has_few_short_lines {
-    [indented] + List.filled(15, spread(10, 0.0, 225.0)) + [short]
+    [first_line] + List.filled(15, spread(10, 0.0, 225.0)) + [last_line]
   } else {
     paragraph(shape) + filler + filler + filler
   }

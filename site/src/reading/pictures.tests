@@ -1,6 +1,6 @@
 import ./printed {
-  Ink, Printed, blank, capital, csv_of, expect_read_as_printed, filler, footnote, indented, loose,
-  short, spaced, spread,
+  Ink, Printed, blank, capital, csv_of, expect_read_as_printed, filler, first_line, footnote,
+  last_line, loose_line, spaced, spread,
 }
 import ./proofs { read_proofs }
 import ../rules/findings { Standards, inspect, kind_of }
@@ -26,7 +26,7 @@ data Picture {
 type Pictures = List<Picture> where 1 <= it.size <= 3
 
 // Any two of these make a stack, and any three a river.
-const faulty = loose.saying("noon-")
+const faulty = loose_line.saying("noon-")
 const strict = Standards { stack_lines: 2, river_lines: 3 }
 
 fn caption_of(picture: Picture) -> List<Printed> {
@@ -94,43 +94,45 @@ const caption = spaced(4, 77.5, size: 8.0)
 
 // Whether the line after this white is in the paragraph of the one before it.
 fn runs_on(before: Printed, between: [Printed], after: Printed) -> Bool {
-  book = read_proofs(csv_of([filler + [indented, before] + between + [after, short] + filler])).book
+  book = read_proofs(csv_of([
+    filler + [first_line, before] + between + [after, last_line] + filler,
+  ])).book
   book.lines[7].paragraph == book.lines[book.lines.size - 8].paragraph
 }
 
 test "the line before has to be full and unfinished, and the next has to be text at the margin" {
   white: List<Printed> = if each(false, true) { [blank, caption, blank] } else { [blank] }
   for text in ["noon", "café", "noon,", "noon;", "noon-"] {
-    expect runs_on(loose.saying(text), white, loose)
+    expect runs_on(loose_line.saying(text), white, loose_line)
   }
 
   for text in ["noon.", "noon:", "noon”", "noon—", "1914"] {
-    expect not runs_on(loose.saying(text), white, loose)
+    expect not runs_on(loose_line.saying(text), white, loose_line)
   }
 
-  for before in [short, spread(3, 160.0, 225.0), spread(6, 0.0, 225.0, size: 14.0)] {
-    expect not runs_on(before, white, loose)
+  for before in [last_line, spread(3, 160.0, 225.0), spread(6, 0.0, 225.0, size: 14.0)] {
+    expect not runs_on(before, white, loose_line)
   }
 
   title = Printed { words: [Ink { text: "Chapter", left: 0.0 }, Ink { text: "2", left: 22.5 }] }
   entry = spaced(3, 0.0).plus(Ink { text: "12", left: 215.0, width: 10.0 })
   dropped = spread(9, 25.0, 225.0).plus(capital(20.0))
-  for after in [indented, title, spaced(2, 0.0, size: 14.0), entry, dropped] {
-    expect not runs_on(loose, white, after)
+  for after in [first_line, title, spaced(2, 0.0, size: 14.0), entry, dropped] {
+    expect not runs_on(loose_line, white, after)
   }
 }
 
 test "a caption is as small as a footnote, and has white above and below" {
-  expect runs_on(loose, [blank, spaced(4, 77.5, size: 9.0), blank], loose)
-  expect runs_on(loose, [blank, caption, blank, caption, caption, blank], loose)
-  expect not runs_on(loose, [blank, spaced(4, 77.5, size: 9.1), blank], loose)
-  expect not runs_on(loose, [caption, blank], loose)
-  expect not runs_on(loose, [blank, caption], loose)
+  expect runs_on(loose_line, [blank, spaced(4, 77.5, size: 9.0), blank], loose_line)
+  expect runs_on(loose_line, [blank, caption, blank, caption, caption, blank], loose_line)
+  expect not runs_on(loose_line, [blank, spaced(4, 77.5, size: 9.1), blank], loose_line)
+  expect not runs_on(loose_line, [caption, blank], loose_line)
+  expect not runs_on(loose_line, [blank, caption], loose_line)
 }
 
 test "a caption that's shaped like a contents entry is only a caption" {
   row = spaced(3, 0.0, size: 8.0).plus(Ink { text: "12", left: 215.0, width: 8.0, height: 8.0 })
-  expect runs_on(loose, [blank, row, blank], loose)
+  expect runs_on(loose_line, [blank, row, blank], loose_line)
 }
 
 test "a paragraph in small type runs on past a picture too" {
@@ -140,7 +142,7 @@ test "a paragraph in small type runs on past a picture too" {
 }
 
 test "small type at the foot of a page is still a footnote, and a caption between paragraphs is as before" {
-  expect_read_as_printed([filler + [indented] + footnote, [short] + filler])
+  expect_read_as_printed([filler + [first_line] + footnote, [last_line] + filler])
   expect_read_as_printed([filler + [blank, caption.opening(), blank] + filler])
 }
 

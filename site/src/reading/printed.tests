@@ -19,12 +19,19 @@ pub data Printed { words: List<Ink>, part: Part = :continues, stretch: F64? = no
 
 pub const blank = Printed { words: [], part: :uncounted }
 
-// A paragraph's first line, a line at 225%, and a short last line.
-pub const indented = spread(9, 12.0, 225.0).opening()
-pub const loose = spread(9, 0.0, 225.0)
-pub const short = spaced(8, 0.0)
+// The first line is indented, the loose one is at 225%, and the last is short.
+pub const first_line = spread(9, 12.0, 225.0).opening()
+pub const loose_line = spread(9, 0.0, 225.0)
+pub const last_line = spaced(8, 0.0)
 
-pub const filler: List<Printed> = [indented, short, indented, short, indented, short]
+pub const filler: List<Printed> = [
+  first_line,
+  last_line,
+  first_line,
+  last_line,
+  first_line,
+  last_line,
+]
 
 pub const footnote: List<Printed> = [
   blank,
@@ -34,9 +41,9 @@ pub const footnote: List<Printed> = [
 
 // One paragraph runs from the first page to the second, and is loose on both.
 pub const three_pages: List<List<Printed>> = [
-  filler + [indented, loose],
-  [loose, short] + filler,
-  filler + [indented, short],
+  filler + [first_line, loose_line],
+  [loose_line, last_line] + filler,
+  filler + [first_line, last_line],
 ]
 
 // A justified line.
@@ -105,7 +112,7 @@ pub type Shape = List<Count> where 1 <= it.size <= 5
 pub fn paragraph(shape: [Count]) -> List<Printed> {
   [spread(shape[0], 12.0, 225.0).opening()]
     + shape[1..].map(count => spread(count, 0.0, 225.0))
-    + [short]
+    + [last_line]
 }
 
 // A file may number its lines, as well as saying where they are.

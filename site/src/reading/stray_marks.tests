@@ -1,6 +1,6 @@
 import ./press { Chapter, Slug, Sort, Style, Writer, print, tsv_of }
 import ./printed {
-  Ink, Printed, blank, capital, csv_of, filler, indented, loose, short, spaced, spread,
+  Ink, Printed, blank, capital, csv_of, filler, first_line, last_line, loose_line, spaced, spread,
 }
 import ./proofs { read_proofs }
 import ./whole_books { long }
@@ -119,7 +119,7 @@ test "a sloping stamp of several words doesn't join the lines that it crosses" {
 test "a drop capital is kept, whatever marks are around it" {
   beside = spread(9, 25.0, 225.0)
   hanging = Ink { ..capital(23.0, text: "“"), left: -12.0, width: 12.0 }
-  page = [beside.plus(capital(23.0)).plus(hanging), beside, loose, short] + filler
+  page = [beside.plus(capital(23.0)).plus(hanging), beside, loose_line, last_line] + filler
   expect read_proofs(csv_of([page])).book.lines[0].capital?.word.text == "“T"
   sideways = Ink { text: "UNCORRECTED", left: -30.0, width: 12.0, height: 87.0 }
   expect_left_out([sideways, Ink { ..stamp, left: 0.0 }, speck_under(1, left: -20.0)], page)
@@ -130,8 +130,8 @@ const one_word = spaced(1, 0.0)
 test "a line of one word is kept, with a mark above and below it" {
   word = Ink { text: "stet", left: 100.0, drop: 6.5 }
   marks = each([speck_under(1), speck_under(2)], [word, Ink { ..word, drop: 19.5 }])
-  expect_left_out(marks, [indented, one_word] + filler)
-  expect count_in([indented, one_word].repeat(4)) == 0
+  expect_left_out(marks, [first_line, one_word] + filler)
+  expect count_in([first_line, one_word].repeat(4)) == 0
 }
 
 test "specks are found between every two lines, and several to a gap" {

@@ -1,14 +1,14 @@
 import ./press { Sort, Style, print, tsv_of }
-import ./printed { Ink, expect_read_as_printed, filler, indented, loose, short }
+import ./printed { Ink, expect_read_as_printed, filler, first_line, last_line, loose_line }
 import ./proofs { read_proofs }
 import ./whole_books { long }
 import ../rules/spacing { stretch_of }
 
 test "a note's number that's given as a word of its own doesn't make a loose line tighter" {
-  var noted = copy loose
+  var noted = copy loose_line
   noted.words[3].width = 17.0
   number = Ink { text: "7", left: noted.words[3].left + 17.0, width: 3.0, height: 6.5, drop: -0.5 }
-  expect_read_as_printed([[indented, noted.plus(number), short] + filler])
+  expect_read_as_printed([[first_line, noted.plus(number), last_line] + filler])
 }
 
 // The white between a word's two parts, in hundredths of an em.

@@ -29,7 +29,7 @@ fn outline_as_read(book: Book) -> List<Text> {
 }
 
 // It's proved that the findings and the ranked list follow from what this checks.
-pub fn expect_read_as_printed(slugs: [Slug], style: Style, writer: Writer) {
+pub fn expect_slugs_read_back(slugs: [Slug], style: Style, writer: Writer) {
   proofs = read_proofs(tsv_of(slugs, writer))
   lines = slugs.filter(slug => slug.role != :furniture)
   expect outline_as_read(proofs.book) == outline_as_printed(lines)
@@ -84,7 +84,7 @@ test "whatever its style, a book's lines are read as they're printed" (
     style.heading_size = max(style.heading_size, 115)
   }
 
-  expect_read_as_printed(print(style, book, seed), style, writer)
+  expect_slugs_read_back(print(style, book, seed), style, writer)
 }
 
 test "a heading that repeats on most pages is a running head, unless it's larger than the text" {
@@ -105,7 +105,7 @@ test "a file may begin in the middle of a chapter" (
   var slugs = printed.filter(slug => slug.page > printed[0].page)
   first = slugs.find_where(slug => slug.role != :furniture) else panic("the chapter goes on")
   slugs[first].role = :opens
-  expect_read_as_printed(slugs, style, writer)
+  expect_slugs_read_back(slugs, style, writer)
 }
 
 test "a book that may have no full page is read as it's printed too" (
@@ -122,19 +122,19 @@ test "a book that may have no full page is read as it's printed too" (
   var style = Style { ..drawn, heading_size: max(drawn.heading_size, 125) }
   run_on = print(style, book, seed).filter(slug => slug.role == :continues)
   if Set.of(run_on.map(slug => slug.page % 2)).size < 2 { style.even_margin = style.odd_margin }
-  expect_read_as_printed(print(style, book, seed), style, writer)
+  expect_slugs_read_back(print(style, book, seed), style, writer)
 }
 
 test "headings, folios and sections have no say in the leading, though they outnumber the lines" {
   style = Style { furniture: :folios, furniture_size: 100, heading: :large, even_margin: 54 }
   sections: Chapter = List.filled(each(1, 4), Paragraph { lines: 1, begins_section: true })
   chapters = [chapter_of([5]), sections, sections, sections]
-  expect_read_as_printed(print(style, chapters, 0), style, :pdftotext)
+  expect_slugs_read_back(print(style, chapters, 0), style, :pdftotext)
 }
 
 test "lines of dialogue that end together show the normal space, though they're measured in pixels" {
   style = Style { size: 12, indent: 125, breadth: 90, even_margin: 54, heading: :named, sink: 0 }
-  expect_read_as_printed(
+  expect_slugs_read_back(
     print(style, [chapter_of([5, 1, 1]), chapter_of([2])], 0),
     style,
     :tesseract,
@@ -144,18 +144,18 @@ test "lines of dialogue that end together show the normal space, though they're 
 test "a page of text shows the measure, among pages that have only a short line or two" {
   style = Style { even_margin: 54 }
   chapters = [chapter_of([7])] + List.filled(6, chapter_of([1]))
-  expect_read_as_printed(print(style, chapters, 0), style, :pdftotext)
+  expect_slugs_read_back(print(style, chapters, 0), style, :pdftotext)
 }
 
 test "a widow shows the margin of a side that has no full line" {
   style = Style { odd_margin: 72, even_margin: each(36, 110) }
-  expect_read_as_printed(print(style, [chapter_of([3, 5, 1])], 0), style, :pdftotext)
+  expect_slugs_read_back(print(style, [chapter_of([3, 5, 1])], 0), style, :pdftotext)
 }
 
 test "a title in large type is a heading, even if it's wide or at the margin" {
   heading = each(Heading.numeral_and_title, :large)
   style = Style { heading, heading_size: 190, measure: 18, breadth: 120, sink: 0 }
-  expect_read_as_printed(print(style, [long, long, long], 0), style, :pdftotext)
+  expect_slugs_read_back(print(style, [long, long, long], 0), style, :pdftotext)
 }
 
 test "the text under a heading that's only a little larger isn't taken for a footnote" {
@@ -171,7 +171,7 @@ test "the text under a heading that's only a little larger isn't taken for a foo
     sink: 0,
   }
 
-  expect_read_as_printed(print(style, [long, chapter_of([1])], 0), style, :tesseract)
+  expect_slugs_read_back(print(style, [long, chapter_of([1])], 0), style, :tesseract)
 }
 
 test "a widow in a taller font isn't a heading, since the text goes on right under it" {
@@ -179,5 +179,5 @@ test "a widow in a taller font isn't a heading, since the text goes on right und
   widow =
     slugs.find_where(slug => slug.page == 2 and slug.role == :continues) else panic("it runs on")
   slugs[widow].size *= 1.2
-  expect_read_as_printed(slugs, Style {}, :pdftotext)
+  expect_slugs_read_back(slugs, Style {}, :pdftotext)
 }

@@ -1,6 +1,6 @@
 import ./sample
 import ./typesetter { Design, typeset }
-import ../reading/printed { blank, csv_of, filler, indented, loose, spaced }
+import ../reading/printed { blank, csv_of, filler, first_line, loose_line, spaced }
 import ../reading/proofs { read_proofs }
 import ../rules/ranking { rank }
 
@@ -123,7 +123,8 @@ test "a trial from a file has the author's spaces, wherever its lines were broke
   partings: Partings,
   turn: u8,
 ) {
-  var lines = [indented] + List.filled(partings.size - 1, loose) + [spaced(3, 0.0)], text = ""
+  var lines = [first_line] + List.filled(partings.size - 1, loose_line) + [spaced(3, 0.0)]
+  var text = ""
   for i, parting in partings {
     (lines[i].words[8].text, lines[i + 1].words[0].text) = (parting.last, parting.first)
   }
@@ -144,7 +145,7 @@ test "a trial from a file has the author's spaces, wherever its lines were broke
 
 test "a trial may break at a slash again, and adds no hyphen there or in the address" {
   (last, first) = each(("harbourmaster.org/", "tides"), ("harbourmaster.org", "/tides"))
-  var lines = [indented, spaced(3, 0.0)].list()
+  var lines = [first_line, spaced(3, 0.0)].list()
   (lines[0].words[8].text, lines[1].words[0].text) = (last, first)
   printed = as_printed(read_proofs(csv_of([lines + filler])).book, 0, Standards {})
   trial =
@@ -156,7 +157,7 @@ test "a trial may break at a slash again, and adds no hyphen there or in the add
 test "a line that begins with a dash is attached to the one before a caption" {
   var below = spaced(3, 0.0)
   below.words[0].text = "—or"
-  page = [indented, loose, blank, spaced(4, 77.5, size: 8.0), blank, below] + filler
+  page = [first_line, loose_line, blank, spaced(4, 77.5, size: 8.0), blank, below] + filler
   words = whole_words(read_proofs(csv_of([page])).book.text_of(0))
   expect words[17].map(part => part.text) == ["noon", "—or"]
 }

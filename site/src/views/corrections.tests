@@ -1,6 +1,6 @@
 import test_tabs { BrowserTab, css }
-import ../helpers { drop_file, open_small_proofs }
-import ../reading/printed { capital, filler, indented, loose, short, spaced, spread }
+import ../helpers { open_small_proofs }
+import ../reading/printed { capital, filler, first_line, last_line, loose_line, spaced, spread }
 import ../sample_proofs {
   entries, first_proofs, first_revise, open_book, open_decided_proofs, open_proofs, open_revise,
   set_loose_limit,
@@ -97,7 +97,9 @@ test "a request can be withdrawn, and with none there's nothing to download" {
 }
 
 test "a trial that saves a line says to check the page breaks" {
-  tab = open_proofs([indented, loose, spaced(1, 0.0)].map(line => line.saying("book")) + filler)
+  tab = open_proofs(
+    [first_line, loose_line, spaced(1, 0.0)].map(line => line.saying("book")) + filler
+  )
   tab.click("Ask for number 1")
   expect read_corrections(tab).0[3..] == [
     "Break the lines as shown. It's 1 line shorter, so check the page breaks after it.",
@@ -108,7 +110,7 @@ test "a trial that saves a line says to check the page breaks" {
 
 test "a paragraph that can't be tried is sent without a trial" {
   beside = spread(9, 25.0, 225.0)
-  tab = open_proofs([beside.plus(capital(23.0)), beside, loose, short] + filler)
+  tab = open_proofs([beside.plus(capital(23.0)), beside, loose_line, last_line] + filler)
   tab.click("Ask for number 1")
   expect read_corrections(tab).0
     == ["p. 1, line 1", "T{times("noon", 9)}", "Loose, 226% at p. 1, line 3"]
@@ -136,7 +138,7 @@ test "a trial has no space at a slash or a dash that a line was broken at, unles
     ("/", "or", "/ or"),
   )
 
-  var book = [indented, loose, short].map(line => line.saying("book"))
+  var book = [first_line, loose_line, last_line].map(line => line.saying("book"))
   (book[1].words[8].text, book[2].words[0].text) = (last, first)
   tab = open_proofs(book + filler)
   tab.click("Ask for number 1")

@@ -1,6 +1,6 @@
 import test_tabs { css, open_tab }
 import ../helpers { drop_file }
-import ../reading/printed { filler, indented, short }
+import ../reading/printed { filler, first_line, last_line, loose_line }
 import ../sample_proofs { open_proofs }
 
 with test_tabs
@@ -46,7 +46,7 @@ test "a line that can't be broken any other way is helped by wider tracking" {
 
 test "a trial is offered for a paragraph of up to 150 lines" {
   (loose_lines, is_offered) = each((148, true), (149, false))
-  tab = open_proofs([indented] + List.filled(loose_lines, printed.loose) + [short] + filler)
+  tab = open_proofs([first_line] + List.filled(loose_lines, loose_line) + [last_line] + filler)
   tab.click(css(".opening"))
   expect tab.count(css(".entry.selected")) == 1
   expect tab.is_visible("Try resetting it") == is_offered
