@@ -11,7 +11,7 @@ test "asking clears a tick, and requests outlast a reload with their notes" {
   tab = open_decided_proofs()
   expect entries(tab) == decided
   tab.reload()
-  open_book(tab, first_proofs)
+  open_book(tab, [first_proofs])
   expect entries(tab) == decided
 }
 
@@ -24,25 +24,25 @@ test "ticking clears a request, and a second click takes one back" {
 
 test "a request lapses if its paragraph is reset or moved, and outlasts other changes" {
   tab = open_decided_proofs()
-  open_book(tab, bad("book") + loose("hook") + good("body") + loose("pond") + filler)
+  open_book(tab, [bad("book") + loose("hook") + good("body") + loose("pond") + filler])
   expect entries(tab) == ["1 book", "2 hook, ticked", "3 pond, Asked for, Take back a word"]
-  open_book(tab, filler + first_proofs)
+  open_book(tab, [filler + first_proofs])
   expect entries(tab) == ["1 book", "2 hook", "3 pond"]
 }
 
 test "a note can have 200 characters, whatever their bytes, and its keys aren't shortcuts" {
-  tab = open_proofs(first_proofs)
+  tab = open_proofs([first_proofs])
   for key in ["j", "a"] { tab.press(key) }
   tab.press_in("Note for number 1", "x")
   tab.type("Note for number 1", "é".repeat(200))
   expect tab.attribute("Note for number 1", "maxlength") == "200"
   tab.reload()
-  open_book(tab, first_proofs)
+  open_book(tab, [first_proofs])
   expect entries(tab) == ["1 book, Asked for, {"é".repeat(200)}", "2 hook", "3 pond"]
 }
 
 test "two tabs keep each other's decisions" {
-  (one, other) = (open_proofs(first_proofs), open_proofs(first_proofs))
+  (one, other) = (open_proofs([first_proofs]), open_proofs([first_proofs]))
   one.click("Ask for number 1")
   other.click("Tick off number 2")
   one.click("Tick off number 3")
@@ -54,11 +54,11 @@ test "two tabs keep each other's decisions" {
 test "a tick or a request lapses if an indent changes by half an em" {
   (button, entry) =
     each(("Tick off number 1", "1 book, ticked"), ("Ask for number 1", "1 book, Asked for"))
-  tab = open_proofs(first_proofs)
+  tab = open_proofs([first_proofs])
   tab.click(button)
   tab.reload()
   shown = [0.0, 7.0, 10.0, 12.0].map(indent => {
-    open_book(tab, with_indents(indent))
+    open_book(tab, [with_indents(indent)])
     entries(tab)[0]
   })
 
@@ -68,10 +68,10 @@ test "a tick or a request lapses if an indent changes by half an em" {
 test "a tick or a request lapses if the last line is spaced out" {
   (button, entry) =
     each(("Tick off number 1", "1 book, ticked"), ("Ask for number 1", "1 book, Asked for"))
-  tab = open_proofs(ended(loose("book"), false) + filler)
+  tab = open_proofs([ended(loose("book"), false) + filler])
   tab.click(button)
   shown = [true, false].map(is_spaced_out => {
-    open_book(tab, ended(loose("book"), is_spaced_out) + filler)
+    open_book(tab, [ended(loose("book"), is_spaced_out) + filler])
     entries(tab)[0]
   })
 
@@ -84,11 +84,11 @@ const saved_tick = `{"decisions":{"1.1.2258358773":[{"edition":3636409848,"ink":
   + `"indents":{"lefts":[1200,0,0],"widest":22500,"whites":[3300,4500,1750]}}]},"apart":[]}`
 
 test "a tick that the browser has saved holds, unless a line's white has changed" {
-  tab = open_proofs(filler)
+  tab = open_proofs([filler])
   tab.store(:local, "ledger", saved_tick)
   shown = [2.5, 4.0].map(space => {
     last = spread(8, 0.0, 160.0 + 7.0 * space).saying("book")
-    open_book(tab, loose("book")[..2] + [last] + filler)
+    open_book(tab, [loose("book")[..2] + [last] + filler])
     entries(tab)
   })
 

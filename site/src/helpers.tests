@@ -1,3 +1,4 @@
+import csv
 import test_tabs { BrowserTab, css, open_tab }
 import ./reading/word_table { write_words }
 import ./rules/sketches { sketch }
@@ -14,6 +15,30 @@ pub fn go_to(tab: BrowserTab, page: Str) {
 pub fn drop_file(tab: BrowserTab, name: Str, bytes: [u8]) {
   tab.add_file(name, "text/plain", bytes)
   tab.drop_files(css(if tab.count(css("dialog")) > 0 { "dialog" } else { ".app" }), [name])
+}
+
+pub fn open_file(name: Str, bytes: [u8]) -> BrowserTab {
+  tab = open_tab("/")
+  drop_file(tab, name, bytes)
+  tab
+}
+
+pub fn last_download(tab: BrowserTab) -> Text {
+  file = tab.downloads().last() else panic("it has been downloaded")
+  file.body.utf8_lossy()
+}
+
+// The rows under the header. All findings has to be open.
+pub fn downloaded_findings(tab: BrowserTab) -> List<List<Text>> {
+  tab.click("Download these as CSV")
+  csv.rows(last_download(tab), ',')[1..].list()
+}
+
+pub fn all_findings(tab: BrowserTab) -> List<List<Text>> {
+  tab.click("All findings")
+  rows = downloaded_findings(tab)
+  tab.click("Close")
+  rows
 }
 
 // Three pages, with one fault of each kind. A space here is 100%.
@@ -39,7 +64,5 @@ const proofs: List<Str> = [
 ]
 
 pub fn open_small_proofs() -> BrowserTab {
-  tab = open_tab("/")
-  drop_file(tab, "Small.csv", write_words(sketch(proofs).lines))
-  tab
+  open_file("Small.csv", write_words(sketch(proofs).lines))
 }

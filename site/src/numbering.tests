@@ -1,9 +1,10 @@
 // What the page shows once pages have been given their printed numbers.
-import csv
-import test_tabs { BrowserTab, css, open_tab, role, wait }
-import ./helpers { drop_file, go_to, level, pages_shown }
+import test_tabs { BrowserTab, css, role, wait }
+import ./helpers {
+  all_findings, downloaded_findings, drop_file, go_to, last_download, level, pages_shown,
+}
 import ./reading/printed { Printed, csv_of, filler }
-import ./sample_proofs { entries, good, loose, open_revise }
+import ./sample_proofs { entries, good, loose, open_book, open_proofs, open_revise }
 
 with test_tabs
 
@@ -17,14 +18,8 @@ const proofs: List<List<Printed>> = [
   filler + loose("pond"),
 ]
 
-fn open_unnumbered() -> BrowserTab {
-  tab = open_tab("/")
-  drop_file(tab, "Proofs.csv", csv_of(proofs))
-  tab
-}
-
 fn open_numbered() -> BrowserTab {
-  tab = open_unnumbered()
+  tab = open_proofs(proofs)
   number(tab, [("1", "ii"), ("4", "1")])
   tab
 }
@@ -64,7 +59,7 @@ test "the list and a trial resetting have printed numbers, and a blank page is c
 }
 
 test "ticks and requests stay, the corrections are in book order, and it's all remembered" {
-  tab = open_unnumbered()
+  tab = open_proofs(proofs)
   tab.click("Tick off number 2")
   for rank in [4, 3, 1] { tab.click("Ask for number {rank}") }
   number(tab, [("1", "ii"), ("4", "1")])
@@ -74,11 +69,7 @@ test "ticks and requests stay, the corrections are in book order, and it's all r
     tab.click("Corrections")
     expect tab.texts(css(".correction h3")) == ["p. iii, line 7", "p. 1, line 1", "p. 3, line 7"]
     tab.click("Download as text")
-    file = tab.downloads().last() else panic("it has been downloaded")
-    expect file.body.utf8_lossy()
-        .lines()
-        .filter(it => it.contains("p. "))
-        .map(it => "{it.cut(':').0}")
+    expect last_download(tab).lines().filter(it => it.contains("p. ")).map(it => "{it.cut(':').0}")
       == [
         "p. iii, line 7", "  Loose, 225% at p. iii, line 8", "  Widow at p. iv, line 1",
         "p. 1, line 1", "  Loose, 225% at p. 1, line 2",
@@ -90,7 +81,7 @@ test "ticks and requests stay, the corrections are in book order, and it's all r
   }
 
   // Other proofs have their own.
-  drop_file(tab, "Proofs.csv", csv_of(proofs + [filler]))
+  open_book(tab, proofs + [filler])
   expect places(tab) == file_places
 }
 
@@ -144,7 +135,7 @@ test "pages that come to have the same number are told apart" {
 }
 
 test "two tabs keep each other's numbers" {
-  (one, other) = (open_unnumbered(), open_unnumbered())
+  (one, other) = (open_proofs(proofs), open_proofs(proofs))
   number(one, [("4", "1")])
   number(other, [("1", "ii")])
   for tab in [one, other] { expect places(tab) == numbered_places }
@@ -199,7 +190,7 @@ test "the strip, the contact sheet and the close-up have printed numbers" {
 }
 
 test "of pages that have the same number, she's taken first to the one that she numbered" {
-  tab = open_unnumbered()
+  tab = open_proofs(proofs)
   number(tab, [("4", "1")])
   visited = List.filled_by(3, _ => {
     go_to(tab, "1")
@@ -213,7 +204,7 @@ test "of pages that have the same number, she's taken first to the one that she 
 }
 
 test "numbering the pages leaves her looking at the same lines" {
-  tab = open_unnumbered()
+  tab = open_proofs(proofs)
   go_to(tab, "4")
   tab.click("Page numbers")
   expect tab.value("File page") == "4"
@@ -224,12 +215,6 @@ test "numbering the pages leaves her looking at the same lines" {
   wait(1s)
   number(tab, [("3", "31"), ("4", "41")])
   expect level(tab) == "Word gaps" and tab.texts(css(".close-up .place"))[4] == "p. 43, line 8"
-}
-
-fn downloaded_findings(tab: BrowserTab) -> List<List<Text>> {
-  tab.click("Download these as CSV")
-  file = tab.downloads().last() else panic("it has been downloaded")
-  csv.rows(file.body.utf8_lossy(), ',')[1..].list()
 }
 
 // Each row's page and file page, which have to be the same in the download.
@@ -279,16 +264,16 @@ test "a revise starts with a copy of the numbering, and the earlier proofs go by
   }
 
   tab.reload()
-  drop_file(tab, "Proofs.csv", csv_of(proofs))
+  open_book(tab, proofs)
   expect places(tab) == numbered_places
   open_revise(tab, revise)
   expect places(tab)[3] == "p. 13, line 2"
 }
 
 test "a revise's copy is remembered, and so is its removal" {
-  tab = open_unnumbered()
+  tab = open_proofs(proofs)
   open_revise(tab, revise)
-  drop_file(tab, "Proofs.csv", csv_of(proofs))
+  open_book(tab, proofs)
   number(tab, [("1", "11")])
   open_revise(tab, revise)
   tab.reload()
@@ -296,7 +281,7 @@ test "a revise's copy is remembered, and so is its removal" {
   expect places(tab)[3] == "p. 16, line 2"
 
   for button in ["Page numbers", "Remove file page 1", "Close"] { tab.click(button) }
-  drop_file(tab, "Proofs.csv", csv_of(proofs))
+  open_book(tab, proofs)
   open_revise(tab, revise)
   expect places(tab)[3] == "p. 6, line 2"
 }
@@ -310,7 +295,7 @@ test "a copied number that's past the revise's last page can still be changed" {
 }
 
 test "no numbering changes a fault, its points, a rank, a tick, a request or a verdict" {
-  tab = open_unnumbered()
+  tab = open_proofs(proofs)
   for button in ["Tick off number 2", "Ask for number 1"] { tab.click(button) }
   open_revise(tab, revise)
   tab.click("Ask for number 3")
@@ -324,9 +309,7 @@ test "no numbering changes a fault, its points, a rank, a tick, a request or a v
     [("6", "ii"), ("4", "9")],
   ] {
     number(tab, given)
-    tab.click("All findings")
-    rows = downloaded_findings(tab).map(row => row[1..].list())
-    tab.click("Close")
+    rows = all_findings(tab).map(row => row[1..].list())
     seen.push((entries(tab) + tab.texts(css(".points, .kind b, .comparison dd")), rows))
   }
 
@@ -336,7 +319,7 @@ test "no numbering changes a fault, its points, a rank, a tick, a request or a v
 }
 
 test "pages can be numbered and found on a phone" {
-  tab = open_unnumbered()
+  tab = open_proofs(proofs)
   tab.resize(360, 700)
   tab.click("Page numbers")
   for (page, printed) in [("1", "xxxviii"), ("4", "xxxviii"), ("6", "iiii")] {

@@ -1,25 +1,19 @@
 // What the page shows for proofs that have more in them than plain prose. Words are rounded to
 // thousandths of an em as they're read, so a percentage may be one off what's worked out by hand.
-import test_tabs { BrowserTab, css, open_tab }
-import ./helpers { drop_file, go_to }
+import test_tabs { BrowserTab, css }
+import ./helpers { drop_file, go_to, open_file }
 import ./reading/press { Style, chapter_of, print, tsv_of }
 import ./reading/printed {
-  Ink, Printed, blank, capital, csv_of, filler, first_line, footnote, last_line, loose_line,
-  numbered, spaced, spread, three_pages, tsv_of_page, with_line,
+  Ink, Printed, blank, capital, filler, first_line, footnote, last_line, loose_line, numbered,
+  spaced, spread, three_pages, tsv_of_page, with_words,
 }
-import ./sample_proofs { bad, cluttered_tsv, good, loose }
+import ./sample_proofs { bad, cluttered_tsv, good, loose, open_book, open_proofs }
 
 with test_tabs
 
-fn open_pages(pages: [List<Printed>]) -> BrowserTab {
-  tab = open_tab("/")
-  drop_file(tab, "Proofs.csv", csv_of(pages))
-  tab
-}
-
 fn open_three_line_capital() -> BrowserTab {
   (eight, nine) = (spread(8, 25.0, 225.0), spread(9, 25.0, 225.0))
-  open_pages([[eight.plus(capital(36.0)), nine, eight, loose_line, last_line] + filler])
+  open_proofs([[eight.plus(capital(36.0)), nine, eight, loose_line, last_line] + filler])
 }
 
 test "a paragraph that opens with a drop capital is listed once" {
@@ -32,7 +26,7 @@ test "a paragraph that opens with a drop capital is listed once" {
 
 test "a two-line capital isn't counted as a line" {
   beside = spread(9, 25.0, 225.0)
-  tab = open_pages([[beside.plus(capital(23.0)), beside, loose_line, last_line] + filler])
+  tab = open_proofs([[beside.plus(capital(23.0)), beside, loose_line, last_line] + filler])
   expect tab.texts(css(".volume span")) == ["1 page, 10 lines"]
   expect tab.texts(css(".fault")) == ["Loose, 226% p. 1, line 3"]
 }
@@ -54,14 +48,14 @@ test "a drop capital is drawn as a large letter that stands on the last line bes
 
 test "the overview shows a drop capital on its own page" {
   beside = spread(9, 25.0, 225.0)
-  tab = open_pages([filler, filler, [beside.plus(capital(23.0)), beside, last_line]])
+  tab = open_proofs([filler, filler, [beside.plus(capital(23.0)), beside, last_line]])
   expect tab.texts(css(".sheet > g:nth-child(2) .capital")) == ["T"]
   expect tab.count(css(".capital")) == 1
 }
 
 test "a trial isn't offered for a paragraph that has a drop capital, though it is for the next" {
   beside = spread(8, 25.0, 225.0)
-  tab = open_pages([
+  tab = open_proofs([
     [beside.plus(capital(23.0)), beside, last_line, first_line, loose_line, last_line] + filler,
   ])
   tab.press("j")
@@ -77,26 +71,29 @@ test "an indented quotation doesn't change the findings in the text" {
   text = [first_line, loose_line, last_line, first_line, last_line, first_line, last_line]
   quotation = [blank] + List.filled(4, spread(8, 20.0, 205.0)) + [spaced(3, 20.0)]
   for page in [text.list(), text + quotation] {
-    expect open_pages([page]).texts(css(".fault")) == ["Loose, 225% p. 1, line 2"]
+    expect open_proofs([page]).texts(css(".fault")) == ["Loose, 225% p. 1, line 2"]
   }
 }
 
 test "a paragraph that runs past a footnote is listed once, and she's told what was left out" {
-  tab = open_pages([filler + [first_line, loose_line] + footnote, [loose_line, last_line] + filler])
+  tab = open_proofs([
+    filler + [first_line, loose_line] + footnote,
+    [loose_line, last_line] + filler,
+  ])
   expect tab.texts(css(".points")) == ["30 pts"]
   expect tab.texts(css(".fault")) == ["Loose, 225% p. 1, line 8", "Loose, 225% p. 2, line 1"]
   expect tab.is_visible("Left out 2 lines of footnotes.")
 }
 
 test "a footnote doesn't hide an orphan or a widow" {
-  tab = open_pages([filler + [first_line] + footnote, [last_line] + filler])
+  tab = open_proofs([filler + [first_line] + footnote, [last_line] + filler])
   expect tab.texts(css(".points")) == ["30 pts"]
   expect tab.texts(css(".fault")) == ["Orphan p. 1, line 7", "Widow p. 2, line 1"]
 }
 
 fn open_contents() -> BrowserTab {
   entry = spaced(3, 0.0).plus(Ink { text: "12", left: 215.0, width: 10.0 })
-  open_pages([List.filled(5, entry), [first_line, loose_line, last_line] + filler])
+  open_proofs([List.filled(5, entry), [first_line, loose_line, last_line] + filler])
 }
 
 test "a contents page is counted, and has no findings" {
@@ -117,7 +114,7 @@ test "a contents entry is drawn, with no measurements" {
 test "prose that ends in a number is checked like any other" {
   var dated = copy loose_line
   dated.words[8].text = "1914"
-  tab = open_pages([[first_line, dated, last_line] + filler])
+  tab = open_proofs([[first_line, dated, last_line] + filler])
   expect tab.texts(css(".fault")) == ["Loose, 225% p. 1, line 2"]
 }
 
@@ -125,8 +122,7 @@ test "a TSV's findings are on the pages and lines that were printed, whichever s
   // An opening page has a heading and seven lines, and the others have twelve. Page 4 is blank.
   chapters = [chapter_of([6, 7, 7, 3]), chapter_of([4, 3, 3, 3, 2, 2, 3])]
   slugs = print(Style { opens_on_the_right: true }, chapters, 0)
-  tab = open_tab("/")
-  drop_file(tab, "Proofs.tsv", tsv_of(slugs, :pdftotext))
+  tab = open_file("Proofs.tsv", tsv_of(slugs, :pdftotext))
   expect tab.texts(css(".volume span")) == ["6 pages, 45 lines"]
   expect tab.is_visible("Left out 10 running heads and folios.")
   expect tab.texts(css(".chapters span")) == ["A Long Day", "Low Water"]
@@ -148,25 +144,25 @@ test "a TSV's findings are on the pages and lines that were printed, whichever s
 
 test "a tick outlasts a correction on another page" {
   page = [first_line, loose_line, last_line] + filler
-  tab = open_pages([page, filler])
+  tab = open_proofs([page, filler])
   tab.click("Tick off number 1")
   var corrected = copy filler
   corrected[1].words[2].text = "moon"
-  drop_file(tab, "Proofs.csv", csv_of([page, corrected]))
+  open_book(tab, [page, corrected])
   expect tab.is_checked("Tick off number 1")
 }
 
 test "a tick lapses if the page comes to turn inside its paragraph" {
-  tab = open_pages([filler + [first_line, loose_line, last_line], filler])
+  tab = open_proofs([filler + [first_line, loose_line, last_line], filler])
   tab.click("Tick off number 1")
-  drop_file(tab, "Proofs.csv", csv_of([filler + [first_line, loose_line], [last_line] + filler]))
+  open_book(tab, [filler + [first_line, loose_line], [last_line] + filler])
   expect tab.texts(css(".fault.stranded")) == ["Widow p. 2, line 1"]
   expect not tab.is_checked("Tick off number 1")
 }
 
 test "a quotation that's indented only on the left is listed once" {
   quotation = [blank] + List.filled(3, spread(8, 20.0, 225.0)) + [spaced(3, 20.0)]
-  tab = open_pages([filler + quotation])
+  tab = open_proofs([filler + quotation])
   expect tab.texts(css(".points")) == ["63 pts"]
   expect tab.texts(css(".where")) == ["p. 1, line 7", "p. 1, line 8", "p. 1, line 9"]
 
@@ -176,13 +172,13 @@ test "a quotation that's indented only on the left is listed once" {
 }
 
 test "a page that has only one short line still shows its loose ones" {
-  tab = open_pages([[first_line, loose_line, loose_line, last_line]])
+  tab = open_proofs([[first_line, loose_line, loose_line, last_line]])
   expect tab.texts(css(".fault")) == ["Loose, 225% p. 1, line 2", "Loose, 225% p. 1, line 3"]
   expect not tab.is_visible(guess_warning)
 }
 
 test "she's warned if no short line shows the normal space" {
-  expect open_pages([[first_line, loose_line, loose_line, spaced(2, 0.0)]])
+  expect open_proofs([[first_line, loose_line, loose_line, spaced(2, 0.0)]])
     .is_visible(guess_warning)
 }
 
@@ -196,30 +192,31 @@ fn expect_findings_of_three_pages(tab: BrowserTab) {
 
 test "a running head of two lines, or one that's close to the text, changes no finding" {
   head = spaced(3, 86.5, size: 8.0).saying("book")
-  tab = open_pages(three_pages.map(page => with_line(with_line(page, head, -40.0), head, -30.0)))
+  two_lines = head.words_at(-40.0) + head.words_at(-30.0)
+  tab = open_proofs(three_pages.map(page => with_words(page, two_lines)))
   expect_findings_of_three_pages(tab)
   expect tab.is_visible("Left out 6 running heads and folios.")
 
-  drop_file(tab, "Close.csv", csv_of(three_pages.map(page => with_line(page, head, -16.0))))
+  open_book(tab, three_pages.map(page => with_words(page, head.words_at(-16.0))))
   expect_findings_of_three_pages(tab)
   expect tab.is_visible("Left out 3 running heads and folios.")
 }
 
 test "nor does a folio that's close under the text" {
-  folio = Printed { words: [Ink { text: "12", left: 107.5, width: 10.0 }] }
-  expect_findings_of_three_pages(open_pages(three_pages.map(page => with_line(page, folio, 107.0))))
+  folio = Ink { text: "12", left: 107.5, width: 10.0, drop: 107.0 }
+  expect_findings_of_three_pages(open_proofs(three_pages.map(page => with_words(page, [folio]))))
 }
 
 test "line numbers in either margin change no finding, and she's told how many were left out" {
   (step, left, count) = each((5, 241.0, 3), (1, -20.0, 24))
-  tab = open_pages(three_pages.map(page => numbered(page, step, left)))
+  tab = open_proofs(three_pages.map(page => numbered(page, step, left)))
   expect_findings_of_three_pages(tab)
   expect tab.is_visible("Left out {count} numbers in the margins.")
 }
 
 test "a paragraph that runs past a picture is listed once, and no river crosses the picture" {
   three = List.filled(3, loose_line)
-  tab = open_pages([[first_line] + three + List.filled(5, blank) + three + [last_line] + filler])
+  tab = open_proofs([[first_line] + three + List.filled(5, blank) + three + [last_line] + filler])
   expect tab.texts(css(".volume span")) == ["1 page, 14 lines"]
   expect tab.texts(css(".points")) == ["90 pts"]
   expect tab.texts(css(".fault")) == List.filled_by(6, i => "Loose, 225% p. 1, line {i + 2}")
@@ -229,7 +226,7 @@ const caption = spaced(4, 77.5, size: 8.0).saying("moon")
 
 test "a caption doesn't hide an orphan or a widow, or start a chapter" {
   pictured = List.filled(4, blank) + [caption, blank, last_line, first_line, last_line]
-  tab = open_pages([filler + [first_line], pictured, filler + [first_line, last_line]])
+  tab = open_proofs([filler + [first_line], pictured, filler + [first_line, last_line]])
   expect tab.texts(css(".volume span")) == ["3 pages, 19 lines"]
   expect tab.texts(css(".points")) == ["30 pts"]
   expect tab.texts(css(".fault")) == ["Orphan p. 1, line 7", "Widow p. 2, line 2"]
@@ -241,7 +238,7 @@ fn pictured(caption_line: Printed) -> List<Printed> {
 }
 
 test "a caption is drawn with no measurements, and is no part of its paragraph's trial" {
-  tab = open_pages([pictured(caption)])
+  tab = open_proofs([pictured(caption)])
   tab.press("j")
   expect tab.texts(css("#page-1 .row:nth-of-type(3) .type text")) == List.filled(4, "moon")
   expect tab.texts(css(".row.selected .line-number")) == ["1", "2", "4", "5"]
@@ -255,9 +252,9 @@ test "a caption is drawn with no measurements, and is no part of its paragraph's
 }
 
 test "a tick outlasts a correction to a caption" {
-  tab = open_pages([pictured(caption)])
+  tab = open_proofs([pictured(caption)])
   tab.click("Tick off number 1")
-  drop_file(tab, "Proofs.csv", csv_of([pictured(caption.saying("soon"))]))
+  open_book(tab, [pictured(caption.saying("soon"))])
   expect tab.is_checked("Tick off number 1")
 }
 
@@ -267,15 +264,14 @@ test "a short line beside a drop capital ends its paragraph, and isn't called lo
     spread(4, 25.0, 123.0),
     spread(8, 37.0, 225.0),
   ]
-  tab = open_pages([beside + [loose_line, last_line] + filler])
+  tab = open_proofs([beside + [loose_line, last_line] + filler])
   expect tab.texts(css(".points")) == ["15 pts", "15 pts"]
   expect tab.texts(css(".fault")) == ["Loose, 228% p. 1, line 1", "Loose, 225% p. 1, line 4"]
 }
 
 test "a text with a line for each paragraph is set so, though its heading has a blank line after it" {
   lines = List.filled(10, List.filled(60, "noon").join(" "))
-  tab = open_tab("/")
-  drop_file(tab, "Spaced.txt", "Chapter 1\n\n{lines.join("\n\n")}")
+  tab = open_file("Spaced.txt", "Chapter 1\n\n{lines.join("\n\n")}")
   (points, faults) = (tab.texts(css(".points")), tab.texts(css(".fault")))
   drop_file(tab, "Close.txt", "Chapter 1\n\n{lines.join("\n")}")
   expect tab.texts(css(".points")) == points and tab.texts(css(".fault")) == faults
@@ -286,7 +282,7 @@ test "a trial keeps the hyphen of a compound that the book prints elsewhere" {
   var broken = [first_line, loose_line, loose_line, spaced(4, 0.0)].list()
   (broken[1].words[8].text, broken[2].words[0].text) = ("well-", "known")
   whole = spaced(3, 0.0).plus(Ink { text: "well-known", left: 67.5, width: 46.0 })
-  tab = open_pages([broken + filler + [first_line, whole]])
+  tab = open_proofs([broken + filler + [first_line, whole]])
   tab.press("j")
   tab.click("Try resetting it")
   words = tab.texts(css("[aria-label=Reset] .type text")).filter(word => word != "noon")
@@ -295,14 +291,14 @@ test "a trial keeps the hyphen of a compound that the book prints elsewhere" {
 
 test "an index doesn't hide the text's loose lines" {
   entries = Printed { words: spaced(3, 0.0).words + spaced(3, 120.0).words }
-  tab = open_pages([loose("book") + filler, List.filled(8, entries)])
+  tab = open_proofs([loose("book") + filler, List.filled(8, entries)])
   expect tab.texts(css(".volume span")) == ["2 pages, 17 lines"]
   expect tab.texts(css(".fault")) == ["Loose, 225% p. 1, line 2"]
 }
 
 test "endnotes don't make the text's lines loose" {
   notes = List.filled(8, spaced(6, 0.0, size: 8.0))
-  tab = open_pages([good("book") + filler, notes])
+  tab = open_proofs([good("book") + filler, notes])
   expect tab.texts(css(".volume span")) == ["2 pages, 17 lines"]
   expect tab.texts(css(".fault")) == []
 }
@@ -316,7 +312,7 @@ test "a stamp or a speck changes no finding, and she's told that it was left out
 
   var page = bad("book") + filler
   page[0] = page[0].plus(mark)
-  tab = open_pages([page])
+  tab = open_proofs([page])
   expect tab.texts(css(".volume span")) == ["1 page, 9 lines"]
   expect tab.texts(css(".points")) == ["45 pts"]
   expect tab.texts(css(".fault")) == ["Loose, 303% p. 1, line 1", "Loose, 225% p. 1, line 2"]
@@ -325,9 +321,8 @@ test "a stamp or a speck changes no finding, and she's told that it was left out
 
 test "two TSVs that are joined keep their pages apart, and she's told if any were renumbered" {
   (page, shown) = each((1, 2), (5, 5))
-  tab = open_tab("/")
   first = tsv_of_page(1, good("pony") + filler)
-  drop_file(tab, "Joined.tsv", first + tsv_of_page(page, loose("book") + filler))
+  tab = open_file("Joined.tsv", first + tsv_of_page(page, loose("book") + filler))
   expect tab.texts(css(".volume span")) == ["2 pages, 18 lines"]
   expect tab.texts(css(".fault")) == ["Loose, 225% p. {shown}, line 2"]
   expect tab.is_visible(
@@ -337,13 +332,12 @@ test "two TSVs that are joined keep their pages apart, and she's told if any wer
 
 test "a deeply indented quotation that begins a page isn't a chapter" {
   quotation = List.filled(3, spread(6, 45.0, 180.0)) + [spaced(3, 45.0)]
-  tab = open_pages([[spaced(2, 91.25).saying("Home")] + filler, quotation + filler])
+  tab = open_proofs([[spaced(2, 91.25).saying("Home")] + filler, quotation + filler])
   expect tab.texts(css(".chapters span")) == ["Home Home"]
 }
 
 test "joined parts may have heads, numbers and stamps at once, and only three notices show" {
-  tab = open_tab("/")
-  drop_file(tab, "Joined.tsv", cluttered_tsv())
+  tab = open_file("Joined.tsv", cluttered_tsv())
   expect tab.texts(css(".volume span")) == ["3 pages, 27 lines"]
   expect tab.texts(css(".points")) == List.filled(3, "15 pts")
   expect tab.texts(css(".fault")) == List.filled_by(3, i => "Loose, 225% p. {i + 1}, line 2")
@@ -359,7 +353,7 @@ test "white after a sentence ends its paragraph if it's over two fifths of a lin
   (drop, points) = each((5.0, "30 pts"), (5.5, "15 pts, 15 pts"))
   var ended = copy loose_line
   ended.words[8].text = "noon."
-  tab = open_pages([
+  tab = open_proofs([
     [first_line, ended] + ([loose_line, last_line] + filler).map(line => line.lowered(drop)),
   ])
   expect tab.texts(css(".points")).join(", ") == points
@@ -369,7 +363,7 @@ test "white after a sentence ends its paragraph if it's over two fifths of a lin
 // The first page ends in two lines of small type, which begin this far below a line of text would.
 fn open_small_type(drop: F64) -> BrowserTab {
   small = [footnote[1].lowered(drop), footnote[2].lowered(drop - 3.0)]
-  open_pages([filler + [first_line] + small, [last_line] + filler])
+  open_proofs([filler + [first_line] + small, [last_line] + filler])
 }
 
 test "small type is a footnote only if it has over a fifth of a line of white above it" {

@@ -1,32 +1,31 @@
 // What the page shows for revised proofs. A percentage may be one off what's worked out by hand.
-import csv
 import test_tabs { BrowserTab, css, open_tab, role }
-import ./helpers { drop_file }
+import ./helpers { all_findings, drop_file }
 import ./reading/printed { csv_of, filler }
 import ./reading/word_table { write_words }
-import ./setting/sample
-import ./setting/typesetter { Design, typeset }
 import ./sample_proofs {
   bad, ended, entries, first_proofs, first_revise, good, indented_by, loose, open_book,
   open_decided_proofs, open_proofs, open_revise, reworded_revise, set_loose_limit, tracked_to,
 }
+import ./setting/sample
+import ./setting/typesetter { Design, typeset }
 
 with test_tabs
 
 test "each entry shows its verdict, until another book is opened" {
-  tab = open_proofs(first_proofs)
+  tab = open_proofs([first_proofs])
   open_revise(tab, [first_revise])
   expect tab.texts(css(".volume cite")) == ["Revise"]
   expect entries(tab) == ["1 hook, Same", "2 pony, New", "3 pond, Same"]
   tab.click("Open a book")
   tab.click("Cancel")
   expect entries(tab) == ["1 hook, Same", "2 pony, New", "3 pond, Same"]
-  open_book(tab, first_revise)
+  open_book(tab, [first_revise])
   expect entries(tab) == ["1 hook", "2 pony", "3 pond"]
 }
 
 test "a further revise is compared with the one before it, and a reload ends that" {
-  tab = open_proofs(first_proofs)
+  tab = open_proofs([first_proofs])
   open_revise(tab, [first_revise])
   open_revise(tab, [loose("book") + loose("pony") + filler])
   expect entries(tab) == ["1 book, New", "2 pony, Same"]
@@ -35,7 +34,7 @@ test "a further revise is compared with the one before it, and a reload ends tha
 }
 
 test "verdicts follow the present standards" {
-  tab = open_proofs(loose("book") + filler)
+  tab = open_proofs([loose("book") + filler])
   open_revise(tab, [bad("book") + filler])
   expect entries(tab) == ["1 book, Worse"]
   set_loose_limit(tab, 250)
@@ -43,13 +42,13 @@ test "verdicts follow the present standards" {
 }
 
 test "a file that's refused changes nothing, and the next is still taken for a revise" {
-  tab = open_proofs(first_proofs)
+  tab = open_proofs([first_proofs])
   tab.click("Open revised proofs")
   drop_file(tab, "proofs.pdf", "%PDF-1.7")
   expect tab.has_text(role(:alert), "pdftotext")
   expect tab.is_visible(role(:dialog, "Open revised proofs"))
   expect entries(tab) == ["1 book", "2 hook", "3 pond"]
-  open_book(tab, first_revise)
+  open_book(tab, [first_revise])
   expect entries(tab) == ["1 hook, Same", "2 pony, New", "3 pond, Same"]
 }
 
@@ -81,7 +80,7 @@ test "a tick and a request follow their paragraphs, and that's remembered" {
   expect tab.texts(css(".where")) == ["p. 1, line 11", "p. 1, line 14", "p. 1, line 17"]
   expect corrections(tab) == ["p. 1, line 16"]
   tab.reload()
-  open_book(tab, first_revise)
+  open_book(tab, [first_revise])
   tab.type("Note for number 3", "Again")
   expect entries(tab) == ["1 hook, ticked", "2 pony", "3 pond, Asked before, Again"]
 }
@@ -91,7 +90,7 @@ test "what she sets or clears on the revise stands, and the first proofs keep th
   open_revise(tab, [first_revise])
   for rank in [1, 3] { tab.click("Tick off number {rank}") }
   tab.reload()
-  open_book(tab, first_proofs)
+  open_book(tab, [first_proofs])
   expect entries(tab)
     == ["1 book, Asked for", "2 hook, ticked", "3 pond, Asked for, Take back a word"]
   open_revise(tab, [first_revise])
@@ -126,7 +125,7 @@ test "a reworded paragraph keeps its request, and loses its tick" {
 test "a paragraph that loses its indent needs a look, and one whose indent is eased is the Same" {
   (indent, entry, points) =
     each((0.0, "1 book, Worse", "30 pts"), (10.0, "1 book, Same, ticked", "15 pts"))
-  tab = open_proofs(loose("book") + filler)
+  tab = open_proofs([loose("book") + filler])
   tab.click("Tick off number 1")
   open_revise(tab, [indented_by(indent, "book") + filler])
   expect entries(tab) == [entry] and tab.texts(css(".points")) == [points]
@@ -135,7 +134,7 @@ test "a paragraph that loses its indent needs a look, and one whose indent is ea
 }
 
 test "a paragraph whose last line is spaced out is New, and needs a look" {
-  tab = open_proofs(ended(good("book"), false) + filler)
+  tab = open_proofs([ended(good("book"), false) + filler])
   open_revise(tab, [ended(good("book"), true) + filler])
   tab.click("Needs a look")
   expect entries(tab) == ["1 book, New"]
@@ -143,7 +142,7 @@ test "a paragraph whose last line is spaced out is New, and needs a look" {
 }
 
 test "a paragraph whose last line is closed up again is Fixed, and its request is done" {
-  tab = open_proofs(ended(good("book"), true) + filler)
+  tab = open_proofs([ended(good("book"), true) + filler])
   tab.click("Ask for number 1")
   open_revise(tab, [ended(good("book"), false) + filler])
   expect corrections(tab) == []
@@ -152,7 +151,7 @@ test "a paragraph whose last line is closed up again is Fixed, and its request i
 }
 
 test "an entry that's the Same needs a look if it has a new fault, until it's ticked" {
-  tab = open_proofs(tracked_to(20.6, "book") + filler)
+  tab = open_proofs([tracked_to(20.6, "book") + filler])
   expect entries(tab) == []
   open_revise(tab, [tracked_to(20.5, "book") + filler])
   tab.click("Needs a look")
@@ -168,7 +167,7 @@ test "an entry that's the Same needs a look if it has a new fault, until it's ti
 }
 
 test "of two identical paragraphs, only the ticked one's partner is ticked" {
-  tab = open_proofs(loose("book") + loose("book") + filler)
+  tab = open_proofs([loose("book") + loose("book") + filler])
   tab.click("Tick off number 2")
   open_revise(tab, [filler + loose("book") + loose("book")])
   expect entries(tab) == ["1 book, Same", "2 book, Same, ticked"]
@@ -204,12 +203,12 @@ test "what needs a look is what's asked for, or neither ticked nor the Same, wit
   tab.click("Needs a look")
   expect entries(tab) == ["1 hook, Same, ticked", "2 pony, New, ticked", "3 pond, Same"]
   tab.click("Needs a look")
-  open_book(tab, first_revise)
+  open_book(tab, [first_revise])
   expect entries(tab).size == 3
 }
 
 test "the keys go through just what needs a look, and on from an entry that's ticked away" {
-  tab = open_proofs(loose("hook") + loose("pond") + filler)
+  tab = open_proofs([loose("hook") + loose("pond") + filler])
   open_revise(tab, [["hook", "book", "pond", "pony", "body"].flat_map(it => loose(it)) + filler])
   tab.click("Needs a look")
   var visited = List<Text>()
@@ -255,16 +254,8 @@ test "comparing four hundred pages changes no finding or rank, and gives every e
   expect tab.texts(css(".correction .badge")) == ["Asked before", "Asked before"]
   tab.click("Close")
 
-  compared = findings(tab)
+  compared = all_findings(tab)
   expect compared.size > 400 and compared.all(row => row[6] != "")
   drop_file(tab, "Revise.csv", table)
-  expect findings(tab).map(row => row[..6].list()) == compared.map(row => row[..6].list())
-}
-
-fn findings(tab: BrowserTab) -> List<List<Text>> {
-  tab.click("All findings")
-  tab.click("Download these as CSV")
-  tab.click("Close")
-  file = tab.downloads().last() else panic("it has been downloaded")
-  csv.rows(file.body.utf8_lossy(), ',')[1..].list()
+  expect all_findings(tab).map(row => row[..6].list()) == compared.map(row => row[..6].list())
 }

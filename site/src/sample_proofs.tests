@@ -3,7 +3,7 @@
 import test_tabs { BrowserTab, css, open_tab }
 import ./helpers { drop_file }
 import ./reading/printed {
-  Ink, Printed, csv_of, filler, margin_number, spaced, spread, tsv_of_page, with_line,
+  Ink, Printed, csv_of, filler, margin_number, spaced, spread, tsv_of_page, with_words,
 }
 
 pub fn good(word: Str) -> List<Printed> { set(word, 9, 10) }
@@ -66,20 +66,20 @@ pub fn reworded_revise() -> List<Printed> {
 // Three TSVs, joined. Each has loose book and filler on its page 1, with a running head, a number
 // in the margin and a stamp.
 pub fn cluttered_tsv() -> Text {
-  var page = with_line(loose("book") + filler, spaced(3, 86.5, size: 8.0), -30.0)
+  var page = with_words(loose("book") + filler, spaced(3, 86.5, size: 8.0).words_at(-30.0))
   page[0] = page[0].plus(Ink { text: "PROOF", left: 50.0, drop: -9.0, width: 125.0, height: 40.0 })
   page[4] = page[4].plus(margin_number(5, 241.0))
   tsv_of_page(1, page).repeat(3)
 }
 
-pub fn open_proofs(lines: List<Printed>) -> BrowserTab {
+pub fn open_proofs(pages: [List<Printed>]) -> BrowserTab {
   tab = open_tab("/")
-  open_book(tab, lines)
+  open_book(tab, pages)
   tab
 }
 
-pub fn open_book(tab: BrowserTab, lines: List<Printed>) {
-  drop_file(tab, "First.csv", csv_of([lines]))
+pub fn open_book(tab: BrowserTab, pages: [List<Printed>]) {
+  drop_file(tab, "First.csv", csv_of(pages))
 }
 
 pub fn open_revise(tab: BrowserTab, pages: [List<Printed>]) {
@@ -95,7 +95,7 @@ pub const decided: List<Text> = [
 
 // Their entries end up as `decided` has them.
 pub fn open_decided_proofs() -> BrowserTab {
-  tab = open_proofs(first_proofs)
+  tab = open_proofs([first_proofs])
   tab.click("Ask for number 3")
   tab.type("Note for number 3", "Take back a word")
   tab.click("Tick off number 2")

@@ -1,7 +1,7 @@
 // What earlier builds saved in the browser still opens. The oldest form comes first.
 import test_tabs { css, open_tab }
-import ../helpers { drop_file, open_small_proofs }
-import ../reading/printed { Ink, Printed, csv_of, filler, spaced, spread, three_pages, with_line }
+import ../helpers { open_small_proofs }
+import ../reading/printed { Ink, Printed, filler, spaced, spread, three_pages, with_words }
 import ../revising/carrying { asked, ledger_with, read, revise, stance, ticked }
 import ../rules/findings { Standards }
 import ../rules/ledger { Ledger }
@@ -21,18 +21,18 @@ test "a tick that was saved without its ink is kept, and can be taken back" with
 
 test "it's kept in a file that has running heads too, and can be taken back" with test_tabs {
   head = spaced(3, 86.5, size: 8.0).saying("book")
-  table = csv_of(three_pages.map(page => with_line(page, head, -30.0)))
+  pages = three_pages.map(page => with_words(page, head.words_at(-30.0)))
   tab = open_tab("/")
   tab.store(:local, "ticks", `{"paragraphs":["1.7.1803956274"]}`)
-  drop_file(tab, "Proofs.csv", table)
+  open_book(tab, pages)
   expect tab.is_checked("Tick off number 1")
   tab.click("Tick off number 1")
-  drop_file(tab, "Proofs.csv", table)
+  open_book(tab, pages)
   expect not tab.is_checked("Tick off number 1")
 }
 
 test "a tick that was saved without an edition is kept, and asking clears it" with test_tabs {
-  tab = open_proofs(first_proofs)
+  tab = open_proofs([first_proofs])
   tab.store(:local, "ticks", `{"paragraphs":[],"inks":{"1.4.2998230898":2311}}`)
   expect entries(tab) == ["1 book", "2 hook, ticked", "3 pond"]
   tab.click("Ask for number 2")
@@ -68,24 +68,24 @@ const ledger_without_indents = `{"decisions":{`
   + `},"apart":[]}`
 
 test "what was saved without indents still counts, in those proofs and in others" with test_tabs {
-  tab = open_proofs(first_proofs)
+  tab = open_proofs([first_proofs])
   tab.store(:local, "ledger", ledger_without_indents)
   expect entries(tab) == decided
-  open_book(tab, with_indents(0.0))
+  open_book(tab, [with_indents(0.0)])
   expect entries(tab) == decided
 
   // What she decides there is for that indent alone.
   tab.click("Tick off number 1")
-  open_book(tab, first_proofs)
+  open_book(tab, [first_proofs])
   expect entries(tab) == decided
 }
 
 test "a changed indent doesn't bring back what was saved without indents and then taken off"
     with test_tabs {
-  tab = open_proofs(with_indents(11.0))
+  tab = open_proofs([with_indents(11.0)])
   tab.store(:local, "ledger", ledger_without_indents)
   tab.click("Ask for number 1")
-  open_book(tab, with_indents(0.0))
+  open_book(tab, [with_indents(0.0)])
   expect entries(tab) == ["1 book", decided[1], decided[2]]
 }
 
@@ -104,26 +104,26 @@ fn with_spaces(space: F64) -> List<Printed> {
 
 test "what was saved without its lines' white still counts, unless an indent has changed"
     with test_tabs {
-  tab = open_proofs(first_proofs)
+  tab = open_proofs([first_proofs])
   tab.store(:local, "ledger", ledger_without_whites)
   expect entries(tab) == decided
-  open_book(tab, with_spaces(4.0))
+  open_book(tab, [with_spaces(4.0)])
   expect entries(tab) == decided
-  open_book(tab, with_indents(0.0))
+  open_book(tab, [with_indents(0.0)])
   expect entries(tab) == ["1 book", decided[1], decided[2]]
 
   // Comparing has both proofs to go by.
-  open_book(tab, first_proofs)
+  open_book(tab, [first_proofs])
   open_revise(tab, [with_spaces(4.0)])
   expect entries(tab)[1] == "2 hook, Level"
 }
 
 test "changed white doesn't bring back what was saved without it and then taken off"
     with test_tabs {
-  tab = open_proofs(with_spaces(2.6))
+  tab = open_proofs([with_spaces(2.6)])
   tab.store(:local, "ledger", ledger_without_whites)
   tab.click("Tick off number 2")
-  open_book(tab, with_spaces(4.0))
+  open_book(tab, [with_spaces(4.0)])
   expect entries(tab) == [decided[0], "2 hook", decided[2]]
 }
 
@@ -143,14 +143,14 @@ test "what was saved for a file that was misread for a speck is kept, until she 
   var speckled = copy first_proofs
   speckled[0] =
     speckled[0].plus(Ink { text: ".", left: 100.0, drop: 37.0, width: 1.0, height: 1.0 })
-  tab = open_proofs(filler)
+  tab = open_proofs([filler])
   tab.store(:local, "ledger", speckled_ledger)
   tab.store(:local, "numberings", speckled_numbering)
-  open_book(tab, speckled)
+  open_book(tab, [speckled])
   expect entries(tab)
     == ["1 book, Asked before", "2 hook, ticked", "3 pond, Asked before, Take back a word"]
   expect tab.texts(css(".where")) == ["p. 17, line 2", "p. 17, line 5", "p. 17, line 11"]
   tab.click("Tick off number 2")
-  open_book(tab, speckled)
+  open_book(tab, [speckled])
   expect entries(tab)[1] == "2 hook"
 }

@@ -2,7 +2,7 @@ import unicode
 import ./printed { Printed, blank, capital, csv_of, filler, first_line, last_line, spaced, spread }
 import ./proofs { read_proofs }
 import ../rules/findings { Standards }
-import ../setting/resetting { Setting, as_printed, improve }
+import ../setting/resetting { as_printed, forced_trial }
 
 // A word as it's broken between two lines, and as the author wrote it.
 table Broken | head: Str     | tail: Str | whole: Str {
@@ -30,10 +30,7 @@ type Parting = next_line | next_page | picture
 
 fn trial_of(pages: [List<Printed>], paragraph: Int) -> List<Text> {
   printed = as_printed(read_proofs(csv_of(pages)).book, paragraph, Standards {})
-
-  // With so many points to beat, any trial that fits is given.
-  trial =
-    improve(Setting { ..printed, points: 1_000_000 }, Standards {}, false) else panic("it fits")
+  trial = forced_trial(printed) else panic("it fits")
   trial.excerpt.lines.flat_map(line => line.words.map(word => word.text))
 }
 

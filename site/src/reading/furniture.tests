@@ -1,5 +1,5 @@
 // Files that are too short to show where a full page has its text.
-import ./press { Chapter, Furniture, Paragraph, Slug, Style, Writer, chapter_of, print, tsv_of }
+import ./press { Chapter, Paragraph, Slug, Style, Writer, chapter_of, print, tsv_of }
 import ./proofs { read_proofs }
 import ./whole_books { expect_slugs_read_back, long }
 

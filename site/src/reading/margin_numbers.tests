@@ -1,7 +1,7 @@
 import ./press { Chapter, Slug, Sort, Style, Writer, print, tsv_of }
 import ./printed {
   Ink, Printed, blank, capital, csv_of, filler, first_line, last_line, loose_line, margin_number,
-  numbered, spaced, spread, three_pages, with_line,
+  numbered, spaced, spread, three_pages, with_words,
 }
 import ./proofs { read_proofs }
 import ./whole_books { long }
@@ -96,7 +96,10 @@ test "a number beside a blank line isn't a line" {
 
 test "numbers and running heads may be in one file" {
   (head, left) = (spaced(3, 86.5, size: 8.0), each(-20.0, 241.0))
-  expect_same(three_pages.map(page => with_line(numbered(page, 1, left), head, -16.0)), three_pages)
+  expect_same(
+    three_pages.map(page => with_words(numbered(page, 1, left), head.words_at(-16.0))),
+    three_pages,
+  )
 }
 
 fn entries(count: Int, left: F64) -> List<Printed> {

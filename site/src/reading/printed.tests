@@ -77,15 +77,16 @@ pub fn Printed.lowered(self, drop: F64) -> Printed {
   Printed { ..self, words: @words.map(word => Ink { ..word, drop: word.drop + drop }) }
 }
 
+// For a line that isn't on its page's grid.
+pub fn Printed.words_at(self, drop: F64) -> List<Ink> { @lowered(drop).words }
+
 pub fn Printed.saying(self, text: Str) -> Printed {
   Printed { ..self, words: @words.map(word => Ink { ..word, text }) }
 }
 
-// The page with a line that isn't on its grid, and whose top is this far below its first line's.
-pub fn with_line(page: [Printed], line: Printed, drop: F64) -> List<Printed> {
-  var lines = page.list()
-  lines[0].words += line.words.map(word => Ink { ..word, drop })
-  lines
+// The page with more words, whose drops are from the top of its first line.
+pub fn with_words(page: [Printed], words: [Ink]) -> List<Printed> {
+  [Printed { ..page[0], words: page[0].words + words }] + page[1..]
 }
 
 pub fn margin_number(number: Int, left: F64) -> Ink {

@@ -1,5 +1,5 @@
 import ./press { Chapter, Slug, Sort, Style, Writer, chapter_of, print, tsv_of }
-import ./printed { Printed, blank, csv_of, filler, spaced, with_line }
+import ./printed { Printed, blank, csv_of, filler, spaced, with_words }
 import ./proofs { read_proofs }
 import ./whole_books { long }
 import ../setting/metrics { width_of }
@@ -104,7 +104,7 @@ fn counts(heads: [List<Str>], size: F64 = 8.0, white: F64 = 2.6) -> (Int, Int) {
     var page = copy filler
     for i, text in reverse lines {
       drop = -3.0 - white - size - 10.0 * F64(lines.size - 1 - i)
-      page = with_line(page, spaced(3, 86.5, size: size).saying(text), drop)
+      page = with_words(page, spaced(3, 86.5, size: size).saying(text).words_at(drop))
     }
 
     page
@@ -146,12 +146,12 @@ test "then a head at that height is left out, whatever it says and whether it ha
 test "a line that's set off at another height is kept" {
   head = spaced(3, 86.5, size: 8.0)
   opening = [spaced(3, 86.5, size: 8.0), blank] + filler
-  expect counts_of(List.filled(3, with_line(filler, head, -16.0)) + [opening]) == (1, 3)
+  expect counts_of(List.filled(3, with_words(filler, head.words_at(-16.0))) + [opening]) == (1, 3)
 }
 
 test "a printer's slug doesn't hide a head of two lines" {
   line = spaced(3, 86.5, size: 8.0)
-  page = with_line(with_line(with_line(filler, line, -80.0), line, -40.0), line, -30.0)
+  page = with_words(filler, [-80.0, -40.0, -30.0].flat_map(drop => line.words_at(drop)))
   expect counts_of(List.filled(3, page)) == (0, 9)
 }
 

@@ -1,6 +1,7 @@
 import ./press { Chapter, Slug, Sort, Style, Writer, print, tsv_of }
 import ./printed {
   Ink, Printed, blank, capital, csv_of, filler, first_line, last_line, loose_line, spaced, spread,
+  with_words,
 }
 import ./proofs { read_proofs }
 import ./whole_books { long }
@@ -77,15 +78,10 @@ test "stamps and specks make no difference at all to the book that's read" (
   expect (plain.stray_mark_count, marked.stray_mark_count) == (0, marks.size)
 }
 
-// Each mark's `drop` is from the top of the page's first line.
-fn with_marks(page: [Printed], marks: [Ink]) -> List<Printed> {
-  [Printed { ..page[0], words: page[0].words + marks }] + page[1..]
-}
-
 fn count_in(page: List<Printed>) -> Int { read_proofs(csv_of([page])).stray_mark_count }
 
 fn expect_left_out(marks: [Ink], page: List<Printed>) {
-  marked = read_proofs(csv_of([with_marks(page, marks)]))
+  marked = read_proofs(csv_of([with_words(page, marks)]))
   expect marked.book == read_proofs(csv_of([page])).book and marked.stray_mark_count == marks.size
 }
 
@@ -97,16 +93,16 @@ fn speck_under(line: Int, left: F64 = 100.0) -> Ink {
 }
 
 test "a stamp is at least twice as tall as the text, with two lines beside or behind it" {
-  expect [19.9, 20.0].map(height => count_in(with_marks(filler, [
+  expect [19.9, 20.0].map(height => count_in(with_words(filler, [
     Ink { ..stamp, height, drop: 4.5 },
   ]))) == [0, 1]
-  expect [-34.0, -21.0].map(drop => count_in(with_marks(filler, [Ink { ..stamp, drop }]))) == [0, 1]
+  expect [-34.0, -21.0].map(drop => count_in(with_words(filler, [Ink { ..stamp, drop }]))) == [0, 1]
 }
 
 test "a large heading is kept, even with specks beside it" {
   heading = Printed { words: [Ink { text: "Tides", left: 80.0, width: 65.0, height: 30.0 }] }
   specks = [0.0, 25.0].map(drop => Ink { ..speck_under(1), drop })
-  expect count_in(with_marks([heading, blank, blank, blank] + filler, specks)) == 0
+  expect count_in(with_words([heading, blank, blank, blank] + filler, specks)) == 0
 }
 
 test "a sloping stamp of several words doesn't join the lines that it crosses" {
@@ -141,19 +137,19 @@ test "specks are found between every two lines, and several to a gap" {
 
 test "a word in white space is a line, and so are several words between two lines" {
   expect count_in(filler + [blank] + filler) == 0
-  expect count_in(with_marks(filler + [blank] + filler, [speck_under(6)])) == 0
-  gloss = spaced(3, 0.0).words.map(word => Ink { ..word, drop: 6.5 })
-  expect count_in(with_marks(filler, gloss)) == 0
+  expect count_in(with_words(filler + [blank] + filler, [speck_under(6)])) == 0
+  gloss = spaced(3, 0.0).words_at(6.5)
+  expect count_in(with_words(filler, gloss)) == 0
 }
 
 test "a line of one word is kept among lines that are set closer than the text" {
   notes = [3, 3, 1, 3, 3].map(count => spaced(count, 0.0, size: 7.0))
-  words = List.filled_by(5, i => notes[i].words.map(it => Ink { ..it, drop: 7.5 * F64(i) }))
+  words = List.filled_by(5, i => notes[i].words_at(7.5 * F64(i)))
   expect read_proofs(csv_of([filler, [Printed { words: words.flatten() }]])).stray_mark_count == 0
 }
 
 test "a file that numbers its lines has to give their tops for a mark to be found" {
-  table = csv_of([with_marks(filler, [stamp])], is_numbered: true) + "1,9,100,111,1,1,.\n"
+  table = csv_of([with_words(filler, [stamp])], is_numbered: true) + "1,9,100,111,1,1,.\n"
   expect read_proofs(table).book == read_proofs(csv_of([filler], is_numbered: true)).book
   expect read_proofs(table.replace(",top,", ",unused,")).stray_mark_count == 0
 }

@@ -1,4 +1,4 @@
-import ../reading/press { Slug, Style, print, tsv_of }
+import ../reading/press { Style, print, tsv_of }
 import ../reading/printed { Printed, blank, csv_of, filler, spaced, spread }
 import ../reading/proofs { read_proofs }
 import ../reading/whole_books { long }

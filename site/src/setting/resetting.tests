@@ -4,6 +4,11 @@ import ../reading/printed { blank, csv_of, filler, first_line, loose_line, space
 import ../reading/proofs { read_proofs }
 import ../rules/ranking { rank }
 
+// With so many points to beat, any trial that fits is given.
+pub fn forced_trial(printed: Setting, hyphenates: Bool = false) -> Setting? {
+  improve(Setting { ..printed, points: 1_000_000 }, Standards {}, hyphenates)
+}
+
 fn prose(setting: Setting) -> Text {
   var text = ""
   for line in setting.excerpt.lines {
@@ -81,10 +86,7 @@ test "a trial has the author's text, with no space or hyphen gained or lost insi
 ) {
   text = words.map(word => word.text).join(" ")
   printed = as_printed(typeset(text, design), 0, Standards {})
-
-  // With so many points to beat, any trial that fits is given.
-  trial =
-    improve(Setting { ..printed, points: 1_000_000 }, Standards {}, design.hyphenates) else return
+  trial = forced_trial(printed, hyphenates: design.hyphenates) else return
   expect_text(trial, text)
 }
 
@@ -137,10 +139,7 @@ test "a trial from a file has the author's spaces, wherever its lines were broke
   book =
     read_proofs(csv_of([filler + lines[..on_first_page], lines[on_first_page..] + filler])).book
   printed = as_printed(book, 3, Standards {})
-  expect_text(
-    improve(Setting { ..printed, points: 1_000_000 }, Standards {}, false) else panic("it fits"),
-    text,
-  )
+  expect_text(forced_trial(printed) else panic("it fits"), text)
 }
 
 test "a trial may break at a slash again, and adds no hyphen there or in the address" {
@@ -148,8 +147,7 @@ test "a trial may break at a slash again, and adds no hyphen there or in the add
   var lines = [first_line, spaced(3, 0.0)].list()
   (lines[0].words[8].text, lines[1].words[0].text) = (last, first)
   printed = as_printed(read_proofs(csv_of([lines + filler])).book, 0, Standards {})
-  trial =
-    improve(Setting { ..printed, points: 1_000_000 }, Standards {}, true) else panic("it fits")
+  trial = forced_trial(printed, hyphenates: true) else panic("it fits")
   expect trial.excerpt.lines.map(line => line.text())
     == printed.excerpt.lines.map(line => line.text())
 }

@@ -1,5 +1,5 @@
 import test_tabs { BrowserTab, css }
-import ../helpers { open_small_proofs }
+import ../helpers { last_download, open_small_proofs }
 import ../reading/printed { capital, filler, first_line, last_line, loose_line, spaced, spread }
 import ../sample_proofs {
   entries, first_proofs, first_revise, open_book, open_decided_proofs, open_proofs, open_revise,
@@ -19,8 +19,7 @@ fn read_corrections(tab: BrowserTab) -> (List<Text>, List<Text>) {
   shown = tab.texts(css(".correction :is(h3, .badge, q, p, li)"))
   tab.click("Download as text")
   tab.click("Close")
-  file = tab.downloads().last() else panic("it has been downloaded")
-  (shown, file.body.utf8_lossy().lines().map(line => "{line}"))
+  (shown, last_download(tab).lines().map(line => "{line}"))
 }
 
 test "the dialog and the download have each request in book order, before and after a reload" {
@@ -54,7 +53,7 @@ test "the dialog and the download have each request in book order, before and af
   ]
 
   tab.reload()
-  open_book(tab, first_proofs)
+  open_book(tab, [first_proofs])
   expect read_corrections(tab) == (shown, sent)
 }
 
@@ -97,9 +96,9 @@ test "a request can be withdrawn, and with none there's nothing to download" {
 }
 
 test "a trial that saves a line says to check the page breaks" {
-  tab = open_proofs(
-    [first_line, loose_line, spaced(1, 0.0)].map(line => line.saying("book")) + filler
-  )
+  tab = open_proofs([
+    [first_line, loose_line, spaced(1, 0.0)].map(line => line.saying("book")) + filler,
+  ])
   tab.click("Ask for number 1")
   expect read_corrections(tab).0[3..] == [
     "Break the lines as shown. It's 1 line shorter, so check the page breaks after it.",
@@ -110,7 +109,7 @@ test "a trial that saves a line says to check the page breaks" {
 
 test "a paragraph that can't be tried is sent without a trial" {
   beside = spread(9, 25.0, 225.0)
-  tab = open_proofs([beside.plus(capital(23.0)), beside, loose_line, last_line] + filler)
+  tab = open_proofs([[beside.plus(capital(23.0)), beside, loose_line, last_line] + filler])
   tab.click("Ask for number 1")
   expect read_corrections(tab).0
     == ["p. 1, line 1", "T{times("noon", 9)}", "Loose, 226% at p. 1, line 3"]
@@ -140,7 +139,7 @@ test "a trial has no space at a slash or a dash that a line was broken at, unles
 
   var book = [first_line, loose_line, last_line].map(line => line.saying("book"))
   (book[1].words[8].text, book[2].words[0].text) = (last, first)
-  tab = open_proofs(book + filler)
+  tab = open_proofs([book + filler])
   tab.click("Ask for number 1")
   (shown, sent) = read_corrections(tab)
   expect shown[3..] == [as_shown, times("book", 9), "{times("book", 8)} {whole}", times("book", 7)]

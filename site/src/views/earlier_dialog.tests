@@ -1,12 +1,12 @@
-import test_tabs { css, open_tab }
-import ../helpers { drop_file }
+import test_tabs { css }
+import ../helpers { drop_file, open_file }
 import ../reading/printed { filler }
 import ../sample_proofs { bad, first_proofs, loose, open_proofs, open_revise }
 
 with test_tabs
 
 test "an entry can be seen beside its earlier setting, if it had one" {
-  tab = open_proofs(first_proofs)
+  tab = open_proofs([first_proofs])
   open_revise(tab, [bad("pond") + loose("body") + filler])
   tab.click("Earlier setting of number 1")
   expect tab.texts(css("dialog h2")) == ["The paragraph at p. 1, line 1 Worse"]
@@ -21,8 +21,7 @@ test "an entry can be seen beside its earlier setting, if it had one" {
 }
 
 test "a paragraph of many pages is drawn only where it's in view" {
-  tab = open_tab("/")
-  drop_file(tab, "First.txt", "3333 ".repeat(20_000))
+  tab = open_file("First.txt", "3333 ".repeat(20_000))
   tab.click("Open revised proofs")
   drop_file(tab, "Revise.txt", "3333 ".repeat(20_001))
   tab.click("Earlier setting of number 1")

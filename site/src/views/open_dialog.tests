@@ -1,5 +1,5 @@
 import test_tabs { css, open_tab, role }
-import ../helpers { drop_file, go_to, level, open_small_proofs, pages_shown }
+import ../helpers { drop_file, go_to, level, open_file, open_small_proofs, pages_shown }
 import ../reading/printed { filler }
 import ../reading/word_table { write_words }
 import ../sample_proofs { loose, open_proofs }
@@ -45,7 +45,7 @@ test "a file that can't be read is explained, and the book stays as it was" {
 }
 
 test "a text of over 4 MB is refused, and the book stays as it was" {
-  tab = open_proofs(loose("book") + filler)
+  tab = open_proofs([loose("book") + filler])
   drop_file(tab, "Long.txt", "noon ".repeat(800_000) + "n")
   expect tab.texts(role(:alert)) == ["That text is over 4 MB. Set it in parts."]
   tab.click("Cancel")
@@ -71,8 +71,7 @@ test "the example file can be opened" {
 }
 
 test "she's warned if the proofs aren't justified" {
-  tab = open_tab("/")
-  drop_file(tab, "verse.csv", "page,line,left,width,text\n1,1,0,90,Tyger\n1,2,0,30,In")
+  tab = open_file("verse.csv", "page,line,left,width,text\n1,1,0,90,Tyger\n1,2,0,30,In")
   expect tab.is_visible("Few of these lines are justified, so there's little spacing to check.")
 }
 

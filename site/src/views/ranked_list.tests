@@ -1,6 +1,6 @@
 // These read back what the page shows for a small book, whose answers were worked out by hand.
-import test_tabs { BrowserTab, css, open_tab, wait }
-import ../helpers { drop_file, level, open_small_proofs, pages_shown }
+import test_tabs { BrowserTab, css, wait }
+import ../helpers { level, open_file, open_small_proofs, pages_shown }
 
 with test_tabs
 
@@ -80,13 +80,7 @@ test "the contact sheet colors the loose line's words, and the river's gaps, on 
 // Each digit is 500 wide, and a line is 28,000. The first line has ten words, with 222 between
 // them. The second has three, with 1,250 between them.
 fn open_digits(last_word: Str = "2222222222") -> BrowserTab {
-  tab = open_tab("/")
-  drop_file(
-    tab,
-    "Digits.txt",
-    "{"33333 ".repeat(9)}3333333 {"11111111111111111 ".repeat(3)}{last_word}",
-  )
-  tab
+  open_file("Digits.txt", "{"33333 ".repeat(9)}3333333 {"11111111111111111 ".repeat(3)}{last_word}")
 }
 
 test "a tight line hangs below the strip's rule, and a loose one's highlights fill its gaps" {
@@ -99,8 +93,7 @@ test "a tight line hangs below the strip's rule, and a loose one's highlights fi
 }
 
 test "the contact sheet has an odd page on the right of its spread" {
-  tab = open_tab("/")
-  drop_file(tab, "Short.txt", "11\n".repeat(33))
+  tab = open_file("Short.txt", "11\n".repeat(33))
 
   // A page is 35,200 wide, with a margin of 3,000. Page 2's only line has an indent of 1,200.
   inks = [1, 2].map(n => tab.attribute(css(".sheet > g:nth-child({n}) .ink.even"), "d") else "")

@@ -1,5 +1,5 @@
-import test_tabs { css, open_tab }
-import ../helpers { drop_file }
+import test_tabs { css }
+import ../helpers { open_file }
 import ../reading/printed { filler, first_line, last_line, loose_line }
 import ../sample_proofs { open_proofs }
 
@@ -13,8 +13,7 @@ fn text() -> Text {
 }
 
 test "a trial shows the paragraph both ways, says what to do, and leaves the proofs as they are" {
-  tab = open_tab("/")
-  drop_file(tab, "Digits.txt", text())
+  tab = open_file("Digits.txt", text())
   tab.click(css(".opening"))
   tab.click("Try resetting it")
   expect tab.texts(css("dialog h2")) == ["The paragraph at p. 1, line 1"]
@@ -26,8 +25,7 @@ test "a trial shows the paragraph both ways, says what to do, and leaves the pro
 }
 
 test "a trial that finds nothing better says so" {
-  tab = open_tab("/")
-  drop_file(tab, "Orphan.txt", "{"Yes.\n".repeat(31)}{"3333 ".repeat(30)}")
+  tab = open_file("Orphan.txt", "{"Yes.\n".repeat(31)}{"3333 ".repeat(30)}")
   expect tab.texts(css(".fault")) == ["Orphan p. 1, line 32"]
   tab.click(css(".opening"))
   tab.click("Try resetting it")
@@ -36,8 +34,7 @@ test "a trial that finds nothing better says so" {
 }
 
 test "a line that can't be broken any other way is helped by wider tracking" {
-  tab = open_tab("/")
-  drop_file(tab, "Digits.txt", "{"1".repeat(27)} {"2".repeat(27)} {"3".repeat(20)}")
+  tab = open_file("Digits.txt", "{"1".repeat(27)} {"2".repeat(27)} {"3".repeat(20)}")
   tab.click(css(".opening"))
   tab.click("Try resetting it")
   expect tab.texts(css("figcaption span")) == ["Loose, 400%", "No faults"]
@@ -46,7 +43,7 @@ test "a line that can't be broken any other way is helped by wider tracking" {
 
 test "a trial is offered for a paragraph of up to 150 lines" {
   (loose_lines, is_offered) = each((148, true), (149, false))
-  tab = open_proofs([first_line] + List.filled(loose_lines, loose_line) + [last_line] + filler)
+  tab = open_proofs([[first_line] + List.filled(loose_lines, loose_line) + [last_line] + filler])
   tab.click(css(".opening"))
   expect tab.count(css(".entry.selected")) == 1
   expect tab.is_visible("Try resetting it") == is_offered

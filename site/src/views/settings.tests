@@ -1,5 +1,5 @@
 import test_tabs { css, open_tab }
-import ../helpers { drop_file, open_small_proofs }
+import ../helpers { open_file, open_small_proofs }
 
 with test_tabs
 
@@ -20,8 +20,7 @@ test "the findings follow the standards, which are remembered" {
 }
 
 test "a text is set again when its design changes" {
-  tab = open_tab("/")
-  drop_file(tab, "Short.txt", "Yes.\n".repeat(41))
+  tab = open_file("Short.txt", "Yes.\n".repeat(41))
   expect tab.texts(css(".volume span")) == ["2 pages, 41 lines"]
   tab.click("Typesetting")
   tab.type("Lines on a page", "20")

@@ -1,14 +1,12 @@
-import test_tabs { BrowserTab, css, open_tab }
-import ../helpers { drop_file }
+import test_tabs { BrowserTab, css }
+import ../helpers { open_file }
 
 with test_tabs
 
 // Each chapter has this many pages.
 fn open_chapters(count: Int, pages: Int) -> BrowserTab {
-  tab = open_tab("/")
   chapters = List.filled_by(count, i => "Chapter {i + 1}\n{"Yes.\n".repeat(32 * pages - 12)}")
-  drop_file(tab, "Chapters.txt", chapters.join(""))
-  tab
+  open_file("Chapters.txt", chapters.join(""))
 }
 
 test "chapters are labeled by their numbers if there's no room for more" {

@@ -1,6 +1,6 @@
-import test_tabs { BrowserTab, css, open_tab }
+import test_tabs { BrowserTab, css }
 import ../helpers { drop_file }
-import ../reading/printed { csv_of, filler }
+import ../reading/printed { filler }
 import ../sample_proofs {
   cluttered_tsv, entries, first_proofs, first_revise, loose, open_decided_proofs, open_proofs,
   open_revise, reworded_revise, set_loose_limit,
@@ -45,8 +45,7 @@ test "the summary counts each verdict, and says what's fixed and what became of 
 }
 
 test "a revise that only adds clutter is the Same, and a request that's withdrawn there says so" {
-  tab = open_tab("/")
-  drop_file(tab, "First.csv", csv_of(List.filled(3, loose("book") + filler)))
+  tab = open_proofs(List.filled(3, loose("book") + filler))
   for button in ["Tick off number 1", "Ask for number 2", "Open revised proofs"] {
     tab.click(button)
   }
@@ -69,7 +68,7 @@ test "a request whose paragraph is gone isn't found" {
 }
 
 test "the other way round, what was worse is better, and what was new is gone" {
-  tab = open_proofs(reworded_revise())
+  tab = open_proofs([reworded_revise()])
   open_revise(tab, [first_proofs])
   expect entries(tab) == ["1 book, Better", "2 hook, Level", "3 pond, New"]
   expect summary(tab)
@@ -88,7 +87,7 @@ test "the counts follow the standards and not what's hidden, and every request i
 }
 
 test "twins are both the Same, until the limit leaves them no findings" {
-  tab = open_proofs(loose("book") + loose("book") + filler)
+  tab = open_proofs([loose("book") + loose("book") + filler])
   open_revise(tab, [filler + loose("book") + loose("book")])
   expect counts(tab) == "2 0 0 0 0 0 0"
   set_loose_limit(tab, 250)
