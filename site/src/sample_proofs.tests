@@ -3,7 +3,8 @@
 import test_tabs { BrowserTab, css, open_tab }
 import ./helpers { drop_file }
 import ./reading/printed {
-  Ink, Printed, csv_of, filler, margin_number, spaced, spread, tsv_of_page, with_words,
+  Ink, Printed, blank, csv_of, filler, first_line, loose_line, margin_number, spaced, spread,
+  tsv_of_page, with_words,
 }
 
 pub fn good(word: Str) -> List<Printed> { set(word, 9, 10) }
@@ -46,6 +47,13 @@ fn set(word: Str, first: Int, second: Int) -> List<Printed> {
   [spread(first, 12.0, 225.0), spread(second, 0.0, 225.0), spaced(26 - first - second, 0.0)].map(
     line => line.saying(word)
   )
+}
+
+pub const caption = spaced(4, 77.5, size: 8.0).saying("moon")
+
+// One paragraph runs past this caption, and is loose on each side of it.
+pub fn pictured(caption_line: Printed) -> List<Printed> {
+  [first_line, loose_line, blank, caption_line, blank, loose_line, spaced(4, 0.0)] + filler
 }
 
 pub const first_proofs = loose("book") + loose("hook") + good("pony") + loose("pond") + filler

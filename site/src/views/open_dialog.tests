@@ -30,6 +30,15 @@ test "a pasted text is set, and the view of the last book is forgotten" {
   expect pages_shown(tab) == "Pages 1–405"
 }
 
+test "a text with a line for each paragraph is set so, though its heading has a blank line after it" {
+  lines = List.filled(10, List.filled(60, "noon").join(" "))
+  tab = open_file("Spaced.txt", "Chapter 1\n\n{lines.join("\n\n")}")
+  (points, faults) = (tab.texts(css(".points")), tab.texts(css(".fault")))
+  drop_file(tab, "Close.txt", "Chapter 1\n\n{lines.join("\n")}")
+  expect tab.texts(css(".points")) == points and tab.texts(css(".fault")) == faults
+  expect points == ["30 pts", "20 pts"]
+}
+
 test "a file that can't be read is explained, and the book stays as it was" {
   tab = open_small_proofs()
   drop_file(tab, "bad.csv", "page,line,left,width,text\n1,x,0,5,a")

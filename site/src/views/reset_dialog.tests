@@ -1,6 +1,8 @@
 import test_tabs { css }
 import ../helpers { open_file }
-import ../reading/printed { filler, first_line, last_line, loose_line }
+import ../reading/printed {
+  Ink, capital, filler, first_line, last_line, loose_line, spaced, spread,
+}
 import ../sample_proofs { open_proofs }
 
 with test_tabs
@@ -39,6 +41,31 @@ test "a line that can't be broken any other way is helped by wider tracking" {
   tab.click("Try resetting it")
   expect tab.texts(css("figcaption span")) == ["Loose, 400%", "No faults"]
   expect tab.has_text(css(".advice"), "Track it out by 10/1000 em")
+}
+
+test "a trial isn't offered for a paragraph that has a drop capital, though it is for the next" {
+  beside = spread(8, 25.0, 225.0)
+  tab = open_proofs([
+    [beside.plus(capital(23.0)), beside, last_line, first_line, loose_line, last_line] + filler,
+  ])
+  tab.press("j")
+  tab.press("r")
+  expect not tab.is_visible("Try resetting it") and tab.count(css("dialog")) == 0
+  tab.press("j")
+  expect tab.is_visible("Try resetting it")
+  tab.press("r")
+  expect tab.count(css("dialog")) == 1
+}
+
+test "a trial keeps the hyphen of a compound that the book prints elsewhere" {
+  var broken = [first_line, loose_line, loose_line, spaced(4, 0.0)].list()
+  (broken[1].words[8].text, broken[2].words[0].text) = ("well-", "known")
+  whole = spaced(3, 0.0).plus(Ink { text: "well-known", left: 67.5, width: 46.0 })
+  tab = open_proofs([broken + filler + [first_line, whole]])
+  tab.press("j")
+  tab.click("Try resetting it")
+  words = tab.texts(css("[aria-label=Reset] .type text")).filter(word => word != "noon")
+  expect words == ["well-known"] or words == ["well-", "known"]
 }
 
 test "a trial is offered for a paragraph of up to 150 lines" {

@@ -1,8 +1,9 @@
-import test_tabs
-import ./reading/printed { filler, spread }
+// Ticks and requests, and how long they last. Those in older saved forms are in older/forms.tests.
+import test_tabs { css }
+import ./reading/printed { filler, first_line, last_line, loose_line, spread }
 import ./sample_proofs {
-  bad, decided, ended, entries, first_proofs, good, loose, open_book, open_decided_proofs,
-  open_proofs, with_indents,
+  bad, caption, decided, ended, entries, first_proofs, good, loose, open_book, open_decided_proofs,
+  open_proofs, pictured, with_indents,
 }
 
 with test_tabs
@@ -76,6 +77,31 @@ test "a tick or a request lapses if the last line is spaced out" {
   })
 
   expect shown == ["1 book", entry]
+}
+
+test "a tick outlasts a correction on another page" {
+  page = [first_line, loose_line, last_line] + filler
+  tab = open_proofs([page, filler])
+  tab.click("Tick off number 1")
+  var corrected = copy filler
+  corrected[1].words[2].text = "moon"
+  open_book(tab, [page, corrected])
+  expect tab.is_checked("Tick off number 1")
+}
+
+test "a tick lapses if the page comes to turn inside its paragraph" {
+  tab = open_proofs([filler + [first_line, loose_line, last_line], filler])
+  tab.click("Tick off number 1")
+  open_book(tab, [filler + [first_line, loose_line], [last_line] + filler])
+  expect tab.texts(css(".fault.stranded")) == ["Widow p. 2, line 1"]
+  expect not tab.is_checked("Tick off number 1")
+}
+
+test "a tick outlasts a correction to a caption" {
+  tab = open_proofs([pictured(caption)])
+  tab.click("Tick off number 1")
+  open_book(tab, [pictured(caption.saying("soon"))])
+  expect tab.is_checked("Tick off number 1")
 }
 
 // This is the form that's saved today.
