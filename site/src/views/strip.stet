@@ -6,7 +6,7 @@ import ../rules/findings { Kind, kind_of }
 import ../state/desk
 import ../state/lens
 import ../state/window
-import ../zoom/graph { Bar, Label, Tone, bars_in, chapter_labels, page_labels, tone_of }
+import ../zoom/graph { Label, Tone, bars_in, chapter_labels, page_labels, tone_of }
 import ../zoom/viewport { Viewport }
 
 const lanes: List<Kind> = [:hyphens, :river, :stranded]
