@@ -45,5 +45,5 @@ pub fn Row.gaps(self) -> List<Int> {
 }
 
 pub fn Row.is_only_a_number(self) -> Bool {
-  @words.all(word => is_page_number(word.text) or not word.text.char_list().any(unicode.is_letter))
+  @words.all(word => is_page_number(word.text) or not word.text.chars.any(unicode.is_letter))
 }

@@ -103,9 +103,7 @@ fn tiers_of(sheet: Sheet, text_size: Int?) -> List<Tier> {
 fn has_no_neighbors(row: Row) -> Bool {
   var right: Int? = none
   for word in row.words {
-    if not word.text.char_list().any(it => unicode.is_letter(it) or unicode.is_digit(it)) {
-      continue
-    }
+    if not word.text.chars.any(it => unicode.is_letter(it) or unicode.is_digit(it)) { continue }
 
     if right is some(edge) and word.left - edge <= 2 * em { return false }
     right = word.right
